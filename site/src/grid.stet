@@ -1,0 +1,50 @@
+// Squares, the four directions, and quarter turns.
+
+// Rows are counted from the top.
+pub data Square { column: Int, row: Int }
+
+// The directions are listed clockwise.
+pub table Direction | across: Int | downward: Int | mark: Char {
+  up                | 0           | -1            | '^'
+  right             | 1           | 0             | '>'
+  down              | 0           | 1             | 'v'
+  left              | -1          | 0             | '<'
+}
+
+pub table Spin     | quarters: Int {
+  clockwise        | 1
+  counterclockwise | -1
+}
+
+pub fn Direction.from_mark(mark: Char) -> Direction? {
+  Direction.all.first_where(direction => direction.mark == mark)
+}
+
+pub table turned(direction: Direction, spin: Spin) -> Direction {
+  :up    | :clockwise        => :right
+  :right | :clockwise        => :down
+  :down  | :clockwise        => :left
+  :left  | :clockwise        => :up
+  :up    | :counterclockwise => :left
+  :left  | :counterclockwise => :down
+  :down  | :counterclockwise => :right
+  :right | :counterclockwise => :up
+}
+
+// A swing is exactly a quarter turn, the way of the spin.
+claim every direction: Direction {
+  every spin: Spin {
+    Int(turned(direction, spin)) == (Int(direction) + spin.quarters + 4) % 4
+  }
+}
+
+pub fn Direction.opposite(self) -> Direction { turned(turned(self, :clockwise), :clockwise) }
+
+pub fn Square.toward(self, direction: Direction) -> Square {
+  Square { column: @column + direction.across, row: @row + direction.downward }
+}
+
+// Squares that only touch at a corner aren't beside each other.
+pub fn Square.is_beside(self, other: Square) -> Bool {
+  (@column - other.column).abs() + (@row - other.row).abs() == 1
+}
