@@ -7,6 +7,7 @@
 //     B#  the barber's shop, and likewise T tailor, P phones and S studio
 //     b1  the barber's door, where the first thief has something to return
 import ./grid { Direction, Square }
+import ./rules { Move }
 import ./street { Ground, Guardian, Position, Shop, Sign, Street, Thief }
 
 data Mark { at: Square, first: Char, second: Char }
@@ -73,4 +74,18 @@ fn thief_numbered(number: Char, marks: [Mark]) -> Thief? {
   start = try marks.first_where(mark => mark.first == number)
   sack = marks.filter(mark => mark.second == number).filter_map(mark => shop_of(mark.first))
   Thief { at: start.at, heading: try Direction.from_mark(start.second), sack }
+}
+
+// Reads moves such as "1>>v 2<", in which a digit chooses the guardian for the steps after it.
+pub fn read_moves(text: Str) -> List<Move>? {
+  var moves = List<Move>(), guardian = 0
+  for mark in text.chars {
+    if mark.to_digit(10) is some(number) {
+      guardian = number - 1
+    } else if mark != ' ' {
+      moves.push(Move { guardian, direction: try Direction.from_mark(mark) })
+    }
+  }
+
+  moves
 }

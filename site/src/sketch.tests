@@ -23,3 +23,12 @@ test "a sketch gives the ground, and everyone on it" {
 test "ragged rows and unknown squares are refused" {
   expect read(each(".. ..\n..", ".. Q#", ".. .", "Z? ..", "1x ..", "b3 ..")) is none
 }
+
+test "a digit chooses the guardian for the steps after it" {
+  expect read_moves("> 2^<") == [
+    Move { guardian: 0, direction: :right },
+    Move { guardian: 1, direction: :up },
+    Move { guardian: 1, direction: :left },
+  ]
+  expect read_moves(">x") is none
+}

@@ -1,0 +1,119 @@
+// A turn: one guardian steps, its wind swings the signs, and then each thief moves.
+import ./grid { Direction, Spin, Square, turned }
+import ./street { Ground, Guardian, Position, Sign, Street, Thief }
+
+pub data Move { guardian: Int, direction: Direction }
+
+// A thief who turns back stays where he is. The direction is the one that he couldn't take.
+pub type Intent = run(Direction) | turn_back(Direction) | stay
+
+pub type Outcome = underway | solved | escaped | hemmed_in
+
+// The square that a move leads to, or none if the move isn't allowed.
+pub fn destination(street: Street, position: Position, move: Move) -> Square? {
+  guardian = try position.guardians.get(move.guardian)
+  to = guardian.at.toward(move.direction)
+  is_taken = position.has_sign_at(to) or position.has_guardian_at(to) or position.has_thief_at(to)
+  if is_taken or street.ground(to) is not (:road | :door(_) | :water) { return none }
+  to
+}
+
+pub fn allowed_moves(street: Street, position: Position) -> List<Move> {
+  var moves = List<Move>()
+  if is_over(street, position) { return moves }
+  for guardian in 0..position.guardians.size {
+    for direction in Direction.all {
+      move = Move { guardian, direction }
+      if destination(street, position, move) is not none { moves.push(move) }
+    }
+  }
+
+  moves
+}
+
+// Whether the wind of a guardian that arrives at `gust` swings this sign.
+pub fn is_swung(sign: Sign, signs: [Sign], gust: Square) -> Bool {
+  if sign.pole is none { return sign.at.is_beside(gust) }
+  signs.any(other => other.pole == sign.pole and other.at.is_beside(gust))
+}
+
+fn swung(signs: [Sign], gust: Square, spin: Spin) -> List<Sign> {
+  signs.map(sign => {
+    if is_swung(sign, signs, gust) {
+      Sign { ..sign, points: turned(sign.points, spin) }
+    } else {
+      sign
+    }
+  })
+}
+
+// What a thief does if he moves now.
+pub fn intent(street: Street, position: Position, thief: Thief) -> Intent {
+  if street.ground(thief.at) == :elders { return :stay }
+  way = position.signs.first_where(sign => sign.at == thief.at)?.points else thief.heading
+  ahead = thief.at.toward(way)
+  is_open = admits(street.ground(ahead), thief) and not position.has_guardian_at(ahead)
+  if is_open { :run(way) } else { :turn_back(way) }
+}
+
+fn admits(ground: Ground, thief: Thief) -> Bool {
+  match ground {
+    :road | :door(_) | :way_out => true
+    :elders => thief.sack.is_empty()
+    :house | :tree | :water | :shop(_) => false
+  }
+}
+
+// The thief after he has done what he intends.
+pub fn moved(street: Street, position: Position, thief: Thief) -> Thief {
+  match intent(street, position, thief) {
+    :stay => thief
+    :turn_back(way) => Thief { ..thief, heading: way.opposite() }
+    :run(way) => {
+      at = thief.at.toward(way)
+      ground = street.ground(at)
+      Thief { at, heading: way, sack: thief.sack.filter(shop => ground != :door(shop)) }
+    }
+  }
+}
+
+// The first half of a turn: the guardian has stepped and the signs have swung.
+pub fn after_guardian(street: Street, position: Position, move: Move) -> Position? {
+  if is_over(street, position) { return none }
+  to = try destination(street, position, move)
+  var guardians = position.guardians
+  guardians[move.guardian].at = to
+  signs = swung(position.signs, to, guardians[move.guardian].spin)
+  Position { guardians, signs, thieves: position.thieves }
+}
+
+// A whole turn, or none if the move isn't allowed.
+pub fn after_turn(street: Street, position: Position, move: Move) -> Position? {
+  var next = try after_guardian(street, position, move)
+  next.thieves = position.thieves.map(thief => moved(street, next, thief))
+  next
+}
+
+// The position after several turns, or none if one of them isn't allowed.
+pub fn after_turns(street: Street, start: Position, moves: [Move]) -> Position? {
+  last = moves.last() else return copy start
+  after_turn(street, try after_turns(street, start, moves[..moves.size - 1]), last)
+}
+
+pub fn is_solved(street: Street, position: Position) -> Bool {
+  position.thieves.all(thief => street.ground(thief.at) == :elders and thief.sack.is_empty())
+}
+
+pub fn has_escaped(street: Street, position: Position) -> Bool {
+  position.thieves.any(thief => street.ground(thief.at) == :way_out)
+}
+
+fn is_over(street: Street, position: Position) -> Bool {
+  is_solved(street, position) or has_escaped(street, position)
+}
+
+pub fn outcome(street: Street, position: Position) -> Outcome {
+  if is_solved(street, position) { return :solved }
+  if has_escaped(street, position) { return :escaped }
+  if allowed_moves(street, position).is_empty() { :hemmed_in } else { :underway }
+}
