@@ -1,0 +1,114 @@
+// What the game promises about every turn, on any street. These are worded apart from the helpers
+// in rules.stet, so that a slip in one of those can't change the promise along with the code.
+import ./grid { Square, turned }
+import ./rules { Move, after_guardian, after_turn, intent }
+import ./street { Position, Shop, Street }
+
+spec fn distance(a: Square, b: Square) -> Int {
+  (a.column - b.column).abs() + (a.row - b.row).abs()
+}
+
+spec fn nobody_touches(position: Position) -> Bool {
+  every guardian in position.guardians {
+    every thief in position.thieves { guardian.at != thief.at }
+  }
+}
+
+pub proof fn one_guardian_takes_one_step(
+  street: Street,
+  before: Position,
+  move: Move,
+  after: Position,
+) {
+  require after_turn(street, before, move) == some(after)
+  claim after.guardians.size == before.guardians.size
+  claim every i, was in before.guardians {
+    after.guardians[i].spin == was.spin
+      and distance(after.guardians[i].at, was.at) == if i == move.guardian { 1 } else { 0 }
+  }
+}
+
+// A sign turns if the guardian steps beside it or beside another on its pole, and otherwise
+// doesn't.
+pub proof fn wind_swings_what_it_passes(
+  street: Street,
+  before: Position,
+  move: Move,
+  after: Position,
+) {
+  require after_turn(street, before, move) == some(after)
+
+  spec mover = after.guardians[move.guardian]
+  claim after.signs.size == before.signs.size
+  claim every i, was in before.signs {
+    is_passed = any other in before.signs {
+      distance(other.at, mover.at) == 1
+        and (other == was or (was.pole is not none and other.pole == was.pole))
+    }
+
+    after.signs[i].at == was.at
+      and after.signs[i].pole == was.pole
+      and after.signs[i].points
+        == if is_passed { turned(was.points, mover.spin) } else { was.points }
+  }
+}
+
+pub proof fn nobody_is_struck(street: Street, before: Position, move: Move, after: Position) {
+  require after_turn(street, before, move) == some(after) and nobody_touches(before)
+  claim nobody_touches(after)
+
+  // Nor do they meet halfway through the turn, before the thieves have moved.
+  claim every guardian in after.guardians {
+    every thief in before.thieves { guardian.at != thief.at }
+  }
+}
+
+// A thief only ever leaves a sign the way that it points, once the wind has swung it.
+pub proof fn thieves_obey_signs(street: Street, before: Position, move: Move, after: Position) {
+  require after_turn(street, before, move) == some(after)
+  claim after.thieves.size == before.thieves.size
+  claim every i, was in before.thieves {
+    now = after.thieves[i].at
+    now == was.at
+      or if (any sign in after.signs { sign.at == was.at }) {
+        any sign in after.signs { sign.at == was.at and now == was.at.toward(sign.points) }
+      } else {
+        now == was.at.toward(was.heading)
+      }
+  }
+}
+
+// The page draws a move's preview from `intent`, so this says that the preview comes true.
+pub proof fn thieves_do_as_foretold(
+  street: Street,
+  before: Position,
+  move: Move,
+  halfway: Position,
+  after: Position,
+) {
+  require after_guardian(street, before, move) == some(halfway)
+  require after_turn(street, before, move) == some(after)
+  claim every i, thief in halfway.thieves {
+    after.thieves[i].at == match intent(street, halfway, thief) {
+      :run(way) => thief.at.toward(way)
+      :turn_back(_) | :stay => thief.at
+    }
+  }
+}
+
+// A thing leaves the sack when the thief runs onto its own shop's door, and at no other time.
+pub proof fn things_drop_at_their_own_doors(
+  street: Street,
+  before: Position,
+  move: Move,
+  after: Position,
+) {
+  require after_turn(street, before, move) == some(after)
+  claim every i, was in before.thieves {
+    now = after.thieves[i]
+    every shop: Shop {
+      is_home = now.at != was.at and street.ground(now.at) == :door(shop)
+      now.sack.has(shop) == (was.sack.has(shop) and not is_home)
+    }
+  }
+}
