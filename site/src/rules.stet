@@ -68,7 +68,7 @@ fn admits(ground: Ground, thief: Thief) -> Bool {
 pub fn moved(street: Street, position: Position, thief: Thief) -> Thief {
   match intent(street, position, thief) {
     :stay => thief
-    :turn_back(way) => Thief { ..thief, heading: way.opposite() }
+    :turn_back(way) => thief.facing(way.opposite())
     :run(way) => {
       at = thief.at.toward(way)
       ground = street.ground(at)

@@ -42,6 +42,8 @@ pub data Sign { at: Square, points: Direction, pole: Int? = none }
 // The sack lists the shops whose things he still has.
 pub data Thief { at: Square, heading: Direction, sack: List<Shop> }
 
+pub fn Thief.facing(self, heading: Direction) -> Thief { Thief { ..self, heading } }
+
 // Everything that a turn can change.
 pub data Position { guardians: List<Guardian>, signs: List<Sign>, thieves: List<Thief> }
 

@@ -1,0 +1,35 @@
+// A level is a street that is known to have a solution.
+import ./rules { Move }
+import ./street { Position, Street }
+
+pub fn wins(street: Street, start: Position, moves: [Move]) -> Bool {
+  rules.after_turns(street, start, moves) is some(end) and rules.is_solved(street, end)
+}
+
+// Other files can't build one of these, so every level that the page shows has passed this check.
+pub type Level {
+  pub readonly street: Street,
+  pub readonly start: Position,
+  pub readonly solution: List<Move>,
+}
+  claim wins(@street, @start, @solution)
+
+pub fn Level.verified(
+  take street: Street,
+  take start: Position,
+  take solution: List<Move>,
+) -> Level? {
+  if not wins(street, start, solution) { return none }
+  Level { street, start, solution }
+}
+
+// The number of steps to match.
+pub fn Level.par(self) -> Int { @solution.size }
+
+// The same promise in a player's words, without leaning on `rules.is_solved`.
+pub proof fn every_thief_can_be_brought_home(level: Level) {
+  claim rules.after_turns(level.street, level.start, level.solution) is some(end)
+    and every thief in end.thieves {
+      level.street.ground(thief.at) == :elders and thief.sack.size == 0
+    }
+}

@@ -1,0 +1,94 @@
+// Finds a shortest solution by A* search. It only proposes: level.stet checks what it finds.
+import ./grid { Direction }
+import ./rules { Move }
+import ./street { Position, Street, Thief }
+
+// `effort` is how many positions the search may look at before it gives up.
+pub data Limits { steps: Int = 60, effort: Int }
+
+data Node { position: Position, steps: Int, came_by: (Int, Move)? }
+
+pub fn solve(street: Street, start: Position, limits: Limits) -> List<Move>? {
+  distances = thief_distances(street, start)
+  var nodes: List<Node> = [Node { position: start, steps: 0, came_by: none }]
+  var fewest_steps = Map<Position, Int>()
+
+  // Each entry is the least that its whole solution could take, the part of that still to go, and
+  // its node. The second breaks ties in favor of the positions that are nearest the end.
+  var frontier = Heap.of([(0, 0, 0)], (a, b) => a < b)
+  while frontier.pop((a, b) => a < b) is some((_, _, index)) {
+    position = copy nodes[index].position
+    if rules.is_solved(street, position) { return moves_to(index, nodes) }
+    if nodes.size > limits.effort { return none }
+
+    steps = nodes[index].steps + 1
+    for move in rules.allowed_moves(street, position) {
+      next = rules.after_turn(street, position, move) else continue
+      to_go = least_to_go(next, distances) else continue
+      if steps + to_go > limits.steps { continue }
+      edit fewest = fewest_steps.get_or_insert(next, limits.steps + 1)
+      if fewest <= steps { continue }
+      fewest = steps
+      frontier.push((steps + to_go, to_go, nodes.size), (a, b) => a < b)
+      nodes.push(Node { position: next, steps, came_by: (index, move) })
+    }
+  }
+
+  none
+}
+
+fn moves_to(last: Int, nodes: [Node]) -> List<Move> {
+  var moves = List<Move>(), index = last
+  while nodes[index].came_by is some((parent, move)) {
+    moves.push(move)
+    index = parent
+  }
+
+  moves.reversed()
+}
+
+// This is none if a thief can no longer get home, whatever the guardians do.
+fn least_to_go(position: Position, distances: Map<Thief, Int>) -> Int? {
+  var most = 0
+  for thief in position.thieves { most = max(most, try distances.get(thief)) }
+  most
+}
+
+// How many turns a thief would need to get home if every sign and guardian were just where it was
+// wanted. The real game is never quicker, which is what A* needs of an estimate.
+fn thief_distances(street: Street, start: Position) -> Map<Thief, Int> {
+  var sources = Map.of(start.thieves, thief => (thief, List<Thief>()))
+  var pending = copy start.thieves
+  while pending.pop() is some(thief) {
+    for next in lucky_steps(street, start, thief) {
+      if not sources.has(next) { pending.push(copy next) }
+      sources.get_or_insert(next, []).push(copy thief)
+    }
+  }
+
+  var queue = sources.keys().filter(thief => street.ground(thief.at) == :elders)
+  var distances = Map.of(queue, thief => (thief, 0))
+  var done = 0
+  while done < queue.size {
+    thief = copy queue[done]
+    distance = distances.get(thief) else panic("a queued thief has a distance")
+    for source in sources.get(thief) else [] {
+      if distances.has(source) { continue }
+      distances[source] = distance + 1
+      queue.push(source)
+    }
+
+    done += 1
+  }
+
+  distances
+}
+
+// Under a sign he might run any way, and anywhere a guardian might turn him back.
+fn lucky_steps(street: Street, start: Position, thief: Thief) -> List<Thief> {
+  if street.ground(thief.at) is :way_out | :elders { return [] }
+  nobody = Position { guardians: [], signs: [], thieves: [] }
+  ways = Direction.all.filter(way => way == thief.heading or start.has_sign_at(thief.at))
+  ways.map(way => rules.moved(street, nobody, thief.facing(way)))
+    + [thief.facing(thief.heading.opposite())]
+}
