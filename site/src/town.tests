@@ -1,0 +1,15 @@
+import ./helpers
+import ./solver
+
+test "every designed street is well formed, and nothing shorter than its par solves it" {
+  set_time_limit(120s)
+  (_, level) = visit(each(1..=designs.size))
+  helpers.expect_well_formed(level)
+  limits = solver.Limits { steps: level.par(), effort: 1_000_000 }
+  expect solver.solve(level.street, level.start, limits)?.size == level.par()
+}
+
+test "a street knows its name and its quarter" {
+  (place, _) = visit(7)
+  expect (place.number, place.name, place.quarter) == (7, "Market Gate", "Night Market")
+}
