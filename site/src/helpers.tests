@@ -1,7 +1,9 @@
 import ./grid { Direction }
 import ./level { Level }
+import ./play { Play }
 import ./rules { Move }
 import ./sketch
+import ./town
 
 pub fn moves(text: Str) -> List<Move> { sketch.read_moves(text) else panic("bad moves") }
 
@@ -27,4 +29,10 @@ pub fn expect_well_formed(level: Level) {
   expect start.signs.all(
     sign => sign.pole is none or start.signs.count(it => it.pole == sign.pole) == 2
   )
+}
+
+pub fn played(number: Int, text: Str) -> Play {
+  var play = Play(town.visit(number).1)
+  for move in moves(text) { expect play.step(move) }
+  play
 }

@@ -1,0 +1,67 @@
+// One attempt at a level, with every position that it has been through, so that undo has no limit.
+import ./level { Level }
+import ./rules { Move, Outcome }
+import ./street { Position }
+
+// The first `steps` moves have been played. Any after those were undone, and can be redone.
+pub type Play {
+  pub readonly level: Level,
+  pub readonly moves: List<Move>,
+  pub readonly positions: List<Position>,
+  pub readonly steps: Int,
+}
+  claim 0 <= @steps <= @moves.size and @positions.size == @moves.size + 1
+  claim @positions[0] == @level.start
+  claim every i, move in @moves {
+    rules.after_turn(@level.street, @positions[i], move) == some(@positions[i + 1])
+  }
+
+pub fn Play.new(take level: Level) -> Play {
+  Play { positions: [level.start], level, moves: [], steps: 0 }
+}
+
+pub fn Play.position(self) -> read Position { @positions[@steps] }
+
+pub fn Play.outcome(self) -> Outcome { rules.outcome(@level.street, @position()) }
+
+// Returns false if the rules don't allow the move.
+pub fn Play.step(edit self, move: Move) -> Bool {
+  claim result == (rules.after_turn(@level.street, old @position(), move) is not none)
+  claim if result {
+    @steps == old @steps + 1 and @moves[old @steps] == move
+  } else {
+    identical(self, old self)
+  }
+
+  // Nothing that came before is forgotten, however long the game.
+  claim every i in 0..=old @steps { @positions[i] == (old @positions)[i] }
+
+  next = rules.after_turn(@level.street, @position(), move) else return false
+  @moves.truncate(@steps)
+  @positions.truncate(@steps + 1)
+  @moves.push(move)
+  @positions.push(next)
+  @steps += 1
+  true
+}
+
+pub fn Play.undo(edit self) {
+  claim @steps == max(old @steps - 1, 0) and @positions == old @positions
+
+  if @steps > 0 { @steps -= 1 }
+}
+
+pub fn Play.can_redo(self) -> Bool { @steps < @moves.size }
+
+pub fn Play.redo(edit self) {
+  claim @steps == min(old @steps + 1, @moves.size) and @positions == old @positions
+
+  if @can_redo() { @steps += 1 }
+}
+
+// This undoes every step, so a restart by mistake can be redone.
+pub fn Play.restart(edit self) {
+  claim @steps == 0 and @position() == @level.start and @positions == old @positions
+
+  @steps = 0
+}
