@@ -1,3 +1,4 @@
+import ./art/alphabet
 import ./helpers
 import ./solver
 
@@ -12,4 +13,9 @@ test "every designed street is well formed, and nothing shorter than its par sol
 test "a street knows its name and its quarter" {
   (place, _) = visit(7)
   expect (place.number, place.name, place.quarter) == (7, "Market Gate", "Night Market")
+}
+
+test "every name can be painted" {
+  expect designs.all(design => alphabet.can_paint(design.name))
+  expect quarters.all(quarter => alphabet.can_paint(quarter.name))
 }
