@@ -28,3 +28,11 @@ body {
 .backdrop-1 { background: var(--sky); }
 .backdrop-2 { background: var(--yellow); }
 .backdrop-3 { background: var(--pink); }
+
+svg { stroke-linecap: round; stroke-linejoin: round; }
+:where(.outlined) { stroke: var(--ink); stroke-width: 2.2; }
+
+.shop-barber { --shop: #b3201c; --shop-tint: #ffb9a8; }
+.shop-tailor { --shop: #0f7a4e; --shop-tint: #b2e8a8; }
+.shop-phones { --shop: #174f9f; --shop-tint: #a5e0f5; }
+.shop-studio { --shop: #5b2fa8; --shop-tint: #dcc4ff; }

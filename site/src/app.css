@@ -2,5 +2,3 @@
 
 .masthead { display: flex; align-items: center; gap: 0.6rem; margin-bottom: 0.9rem; }
 .masthead h1 { flex: 1; min-width: 0; margin: 0; font-size: 2.5rem; color: var(--yellow); --shade: var(--red); }
-
-.frieze { display: grid; grid-template-columns: repeat(6, 1fr); }

@@ -89,6 +89,8 @@ fn lucky_steps(street: Street, start: Position, thief: Thief) -> List<Thief> {
   if street.ground(thief.at) is :way_out | :elders { return [] }
   nobody = Position { guardians: [], signs: [], thieves: [] }
   ways = Direction.all.filter(way => way == thief.heading or start.has_sign_at(thief.at))
-  ways.map(way => rules.moved(street, nobody, thief.facing(way)))
-    + [thief.facing(thief.heading.opposite())]
+  ways.flat_map(way => [
+    rules.moved(street, nobody, thief.facing(way)),
+    thief.facing(way.opposite()),
+  ])
 }

@@ -1,14 +1,22 @@
 // Every street of the game, by its number.
 import ./design { Design }
 import ./level { Level }
+import ./streets/contrary_winds
 import ./streets/first_watch
+import ./streets/lagoon
 import ./streets/night_market
+import ./streets/one_pole
+import ./streets/two_thieves
 
 pub data Quarter { name: Text, designs: List<Design> }
 
 pub const quarters: List<Quarter> = [
   Quarter { name: "First Watch", designs: first_watch.designs },
   Quarter { name: "Night Market", designs: night_market.designs },
+  Quarter { name: "Contrary Winds", designs: contrary_winds.designs },
+  Quarter { name: "One Pole", designs: one_pole.designs },
+  Quarter { name: "The Lagoon", designs: lagoon.designs },
+  Quarter { name: "Two Thieves", designs: two_thieves.designs },
 ]
 
 pub const designs = quarters.flat_map(quarter => quarter.designs)

@@ -1,5 +1,4 @@
 .portrait { display: block; width: 100%; }
-.head, .portrait { stroke-linecap: round; stroke-linejoin: round; }
 .outlined { stroke: var(--ink); stroke-width: 1.6; }
 .shadow { fill: rgb(30 10 0 / 0.3); }
 .shine { fill: none; stroke: rgb(255 225 180 / 0.2); stroke-width: 3; }

@@ -1,0 +1,13 @@
+.board {
+  position: relative;
+  width: min(100%, max(24rem, (100dvh - 11.5rem) * var(--columns) / var(--rows)));
+  aspect-ratio: var(--columns) / var(--rows);
+  margin-inline: auto;
+  border-radius: 2px;
+  background: #171a42;
+  box-shadow: 0 0 0 3px var(--ink), 0 0 0 6px var(--yellow), 0 1rem 3rem rgb(0 0 0 / 0.5);
+  user-select: none;
+  touch-action: manipulation;
+}
+
+.board > svg { position: absolute; inset: 0; width: 100%; height: 100%; overflow: visible; }
