@@ -36,3 +36,10 @@ svg { stroke-linecap: round; stroke-linejoin: round; }
 .shop-tailor { --shop: #0f7a4e; --shop-tint: #b2e8a8; }
 .shop-phones { --shop: #174f9f; --shop-tint: #a5e0f5; }
 .shop-studio { --shop: #5b2fa8; --shop-tint: #dcc4ff; }
+
+.spin-clockwise { --straw: #efbd55; --dye: #c81e6a; }
+.spin-counterclockwise { --straw: #ead9a0; --dye: #0b8a6c; }
+
+@media (prefers-reduced-motion: reduce) {
+  * { animation: none !important; }
+}

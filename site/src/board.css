@@ -11,3 +11,4 @@
 }
 
 .board > svg { position: absolute; inset: 0; width: 100%; height: 100%; overflow: visible; }
+.moving { will-change: transform; }

@@ -1,6 +1,8 @@
 // The street, and everyone in it.
 import ./art/scenery { Scenery }
 import ./art/shops { Door }
+import ./figures { Figures }
+import ./motion
 import ./play { Play }
 import ./point { center, square_size }
 import ./street { Shop }
@@ -18,6 +20,10 @@ pub view Board(play: Play) {
           <Door shop={shop} is_returned={play.position().is_returned(shop)}/>
         </g>
       }
+    </svg>
+    // A layer of its own, so that the scenery isn't painted again for each frame.
+    <svg class="moving" viewBox={@frame} aria-hidden="true">
+      <Figures scene={motion.scene_at(play.positions, F64(play.steps))}/>
     </svg>
   </div>
 }

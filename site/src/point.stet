@@ -16,3 +16,9 @@ pub fn Point.shifted(self, x: F64, y: F64) -> Point { Point { x: @x + x, y: @y +
 
 // As SVG writes a point in a path or a transform.
 pub fn Point.text(self) -> Text { "{@x.to_fixed(1)} {@y.to_fixed(1)}" }
+
+pub fn Point.mixed(self, other: Point, share: F64) -> Point {
+  @shifted((other.x - @x) * share, (other.y - @y) * share)
+}
+
+pub fn Point.distance(self, other: Point) -> F64 { (@x - other.x).hypot(@y - other.y) }
