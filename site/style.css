@@ -23,6 +23,39 @@ body {
   color: var(--cream);
 }
 
+/* An enamel board, with a painted line inside its edge and the marks of a wide brush. */
+.signboard {
+  padding: 1.1rem 1.25rem;
+  border: 3px solid var(--ink);
+  border-radius: 10px 6px 12px 7px;
+  outline: 2px solid var(--line, var(--red));
+  outline-offset: -9px;
+  background:
+    repeating-linear-gradient(177deg, transparent 0 13px, rgb(255 255 255 / 0.05) 15px 21px, transparent 24px 41px),
+    repeating-linear-gradient(2deg, transparent 0 29px, rgb(90 40 0 / 0.03) 31px 38px, transparent 40px 67px),
+    var(--board, var(--cream));
+  box-shadow: 3px 5px 0 rgb(0 0 0 / 0.35);
+  color: var(--ink);
+}
+
+/* A button cut from painted tin. */
+.tin {
+  min-height: 2.75rem;
+  border: 2px solid var(--ink);
+  border-radius: 8px 5px 9px 5px;
+  background: var(--paint, var(--cream));
+  box-shadow: inset 0 -4px 0 rgb(0 0 0 / 0.15), 2px 3px 0 rgb(0 0 0 / 0.35);
+  color: var(--ink);
+  font-style: italic;
+  font-weight: 700;
+}
+
+.tin.bright { --paint: var(--yellow); }
+.tin:hover:enabled { filter: brightness(1.06); rotate: -1deg; }
+.tin:active:enabled { translate: 1px 2px; }
+.tin:disabled { opacity: 0.45; }
+.tin:focus-visible { outline: 3px solid #3aa8ff; outline-offset: 2px; }
+
 /* The grounds that portraits are painted on. */
 .backdrop-0 { background: #a6e0a0; }
 .backdrop-1 { background: var(--sky); }

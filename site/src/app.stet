@@ -1,13 +1,23 @@
+import widgets/shortcuts
 import ./art/lettering { Lettering }
 import ./board { Board }
-import ./play { Play }
-import ./town
+import ./commands { Toolbar }
+import ./placard { Errands, NamePlate }
 
 view Page() {
-  <div class="page">
+  var keys = shortcuts.Listener()
+
+  <div
+    class="page light"
+    on.keydown={if @keys.press(event, commands.all) is some(command) { commands.perform(command) }}
+  >
     <header class="masthead">
       <h1><Lettering text="Every Sign Points Home"/></h1>
     </header>
-    <Board play={Play(town.visit(36).1)}/>
+    <main>
+      <div class="name"><NamePlate/></div>
+      <div class="stage"><Board/></div>
+      <div class="aside"><Toolbar/><Errands/></div>
+    </main>
   </div>
 }

@@ -1,7 +1,45 @@
-import test_tabs { css, open_tab }
+import test_tabs { css, open_tab, wait }
 
 with test_tabs
 
 test "the painted title can be read as text" {
   expect open_tab("/").texts(css("h1")) == ["Every Sign Points Home"]
+}
+
+test "a step moves the guardian, swings the sign and moves the thief" {
+  tab = open_tab("/")
+  for _ in 0..3 { tab.click("Step right") }
+  wait(2s)
+  expect tab.attribute(css(".guardian"), "transform") == "translate(550.0 150.0)"
+  expect tab.attribute(css(".swivel"), "transform") == "rotate(90)"
+  expect tab.attribute(css(".thief"), "transform") == "translate(550.0 250.0)"
+  expect tab.texts(css(".score")) == ["3 steps · par 5"]
+  expect tab.texts(css(".errand")) == ["The barber's clippers stolen"]
+  expect (tab.count(css(".loot")), tab.count(css(".door.returned"))) == (1, 0)
+
+  tab.press("left")
+  wait(1s)
+  expect tab.texts(css(".errand")) == ["The barber's clippers home"]
+  expect (tab.count(css(".loot")), tab.count(css(".door.returned"))) == (0, 1)
+}
+
+test "a step into a wall, a tree or the thief isn't offered, and costs nothing" {
+  tab = open_tab("/")
+  expect tab.count(css(".foothold")) == 1
+  for key in ["up", "left", "down", "z", "y"] { tab.press(key) }
+  expect tab.texts(css(".score")) == ["0 steps · par 5"]
+  expect tab.is_disabled("Undo") and tab.is_disabled("Redo") and tab.is_disabled("Restart")
+}
+
+test "a restart can be redone, and a new step may interrupt the rewind" {
+  tab = open_tab("/")
+  for _ in 0..3 { tab.press("right") }
+  wait(2s)
+  tab.click("Restart")
+  tab.click("Redo")
+  tab.press("left")
+  wait(2s)
+  expect tab.attribute(css(".guardian"), "transform") == "translate(250.0 150.0)"
+  expect tab.attribute(css(".swivel"), "transform") == "rotate(0)"
+  expect tab.texts(css(".score")) == ["2 steps · par 5"] and tab.is_disabled("Redo")
 }

@@ -2,28 +2,35 @@
 import ./art/scenery { Scenery }
 import ./art/shops { Door }
 import ./figures { Figures }
+import ./footholds { Footholds }
+import ./game
 import ./motion
-import ./play { Play }
 import ./point { center, square_size }
 import ./street { Shop }
 
-pub view Board(play: Play) {
-  live ground = play.level.street
+pub view Board() {
+  live ground = game.play.level.street
   live frame = "0 0 {@ground.width() * square_size} {@ground.height() * square_size}"
+  live doors = Shop.all.filter_map(shop => (shop, try @ground.find(:door(shop))))
+  live scene = motion.scene_at(game.play.positions, game.shown_time)
 
-  <div class="board" style.--columns={@ground.width()} style.--rows={@ground.height()}>
-    <svg viewBox={@frame} aria-hidden="true">
-      <Scenery street={@ground}/>
-      for shop in Shop.all {
-        door = @ground.find(:door(shop)) else continue
+  <div
+    class="board"
+    role="group"
+    aria-label="The street"
+    style.--columns={@ground.width()}
+    style.--rows={@ground.height()}
+  >
+    <svg viewBox={@frame} aria-hidden="true"><Scenery street={@ground}/></svg>
+    // What moves has a layer of its own, so that the scenery isn't painted again for each frame.
+    <svg class="moving" viewBox={@frame} aria-hidden="true">
+      for (shop, door) in @doors key shop {
         <g transform="translate({center(door).text()})">
-          <Door shop={shop} is_returned={play.position().is_returned(shop)}/>
+          <Door shop={shop} is_returned={not @scene.thieves.any(thief => thief.sack.has(shop))}/>
         </g>
       }
+      <Figures scene={@scene}/>
     </svg>
-    // A layer of its own, so that the scenery isn't painted again for each frame.
-    <svg class="moving" viewBox={@frame} aria-hidden="true">
-      <Figures scene={motion.scene_at(play.positions, F64(play.steps))}/>
-    </svg>
+    if game.outcome == :underway { <Footholds/> }
   </div>
 }

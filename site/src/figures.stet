@@ -18,7 +18,7 @@ pub view Figures(scene: Scene) {
   }
   for i, pose in scene.thieves key i {
     <g class="thief thief-{i}" transform="translate({pose.at.text()})">
-      <Runner index={i} pose={pose}/>
+      <Runner index={i} pose={pose} crouch={scene.crouch(pose)}/>
     </g>
   }
   for i, sign in scene.signs key i { <HangingSign pose={sign}/> }

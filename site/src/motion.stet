@@ -57,7 +57,7 @@ fn thief_pose(before: Thief, after: Thief, share: F64) -> ThiefPose {
 fn sign_pose(sign: Sign, points_next: Direction, share: F64, thieves: [ThiefPose]) -> SignPose {
   at = center(sign.at)
   swing = Spin.all.first_where(spin => turned(sign.points, spin) == points_next)?.quarters else 0
-  lift = thieves.map(thief => ease(thief.at.distance(at), 100.0, 30.0)).max() else 0.0
+  lift = thieves.map(thief => nearness(thief.at, at)).max() else 0.0
   SignPose {
     at,
     degrees: 90.0 * (F64(Int(sign.points) - 1) + F64(swing) * share),
@@ -65,6 +65,13 @@ fn sign_pose(sign: Sign, points_next: Direction, share: F64, thieves: [ThiefPose
     pole: sign.pole,
   }
 }
+
+// How far a thief has ducked under a sign, from 0 to 1.
+pub fn Scene.crouch(self, thief: ThiefPose) -> F64 {
+  @signs.map(sign => nearness(thief.at, sign.at)).max() else 0.0
+}
+
+fn nearness(thief: Point, sign: Point) -> F64 { ease(thief.distance(sign), 100.0, 30.0) }
 
 // Two thieves on one square stand shoulder to shoulder, so that neither is hidden.
 fn make_room(edit thieves: List<ThiefPose>) {

@@ -25,7 +25,7 @@ pub view HandBoard(pole: Int?) {
 pub view HangingSign(pose: SignPose) {
   <g
     class="sign"
-    transform="translate({pose.at.shifted(0.0, -46.0 * pose.lift).text()}) scale({(1.0 - 0.25 * pose.lift).to_fixed(2)})"
+    transform="translate({pose.at.shifted(-20.0 * pose.lift, -36.0 * pose.lift).text()}) scale({(1.0 - 0.3 * pose.lift).to_fixed(2)})"
   >
     <g class="swivel" transform="rotate({pose.degrees.to_fixed(0)})">
       <HandBoard pole={pose.pole}/>

@@ -1,0 +1,42 @@
+// The keys, and the row of buttons under the street.
+import icons { Icon }
+import widgets/shortcuts { Command }
+import ./game
+import ./grid { Direction }
+
+pub type Action = step(Direction) | switch | undo | redo | restart
+
+pub const all: List<Command<Action>> = [
+  Command { id: :step(:up), label: "Step up", keys: "up" },
+  Command { id: :step(:down), label: "Step down", keys: "down" },
+  Command { id: :step(:left), label: "Step left", keys: "left" },
+  Command { id: :step(:right), label: "Step right", keys: "right" },
+  Command { id: :switch, label: "Lead the other Zangbeto", keys: "x" },
+  Command { id: :undo, label: "Undo", keys: "z" },
+  Command { id: :redo, label: "Redo", keys: "y" },
+  Command { id: :restart, label: "Restart", keys: "r" },
+]
+
+pub fn perform(command: Action) {
+  match command {
+    :step(direction) => game.step(direction)
+    :switch => game.choose_next()
+    :undo => game.undo()
+    :redo => game.redo()
+    :restart => game.restart()
+  }
+}
+
+pub view Toolbar() {
+  <div class="toolbar">
+    <button class="tin" disabled={game.play.steps == 0} on.click={game.undo()}>
+      <Icon name={icons.undo_2}/>"Undo"
+    </button>
+    <button class="tin" disabled={not game.play.can_redo()} on.click={game.redo()}>
+      <Icon name={icons.redo_2}/>"Redo"
+    </button>
+    <button class="tin" disabled={game.play.steps == 0} on.click={game.restart()}>
+      <Icon name={icons.rewind}/>"Restart"
+    </button>
+  </div>
+}

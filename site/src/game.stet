@@ -1,0 +1,75 @@
+// The street that's being played, and what the player can do in it.
+import ./grid { Direction }
+import ./play { Play }
+import ./rules { Move }
+import ./town
+
+const turns_a_second = 2.2
+
+pub var place = town.visit(1).0
+pub var play = Play(town.visit(1).1)
+
+// The guardian that the player is leading.
+pub var chosen = 0
+
+// The turn that the drawing has reached. It chases the real one, so no input waits for an
+// animation.
+pub var shown_time = 0.0
+
+pub live outcome = @play.outcome()
+pub live is_settled = @shown_time == F64(@play.steps)
+
+pub fn open(number: Int) {
+  (found, level) = town.visit(number)
+  @place = found
+  @play = Play(level)
+  @chosen = 0
+  @shown_time = 0.0
+}
+
+pub fn choose(guardian: Int) { @chosen = guardian }
+
+pub fn choose_next() { choose((@chosen + 1) % @play.position().guardians.size) }
+
+pub fn step(direction: Direction) {
+  if not @play.step(Move { guardian: @chosen, direction }) { return }
+
+  // An undo may still be rewinding through turns that this step has just replaced.
+  @shown_time = min(@shown_time, F64(@play.steps - 1))
+}
+
+pub fn undo() {
+  if @play.steps == 0 { return }
+  @play.undo()
+  choose(@play.moves[@play.steps].guardian)
+}
+
+pub fn redo() {
+  if not @play.can_redo() { return }
+  choose(@play.moves[@play.steps].guardian)
+  @play.redo()
+}
+
+pub fn restart() {
+  @play.restart()
+  choose(0)
+}
+
+pub fn prefers_stillness() -> Bool { Window.matches_media("(prefers-reduced-motion: reduce)") }
+
+task catch_up {
+  run while not @is_settled
+
+  var last_frame = await Window.next_frame()
+  loop {
+    now = await Window.next_frame()
+    target = F64(@play.steps)
+    gap = target - @shown_time
+
+    // The further behind the drawing is, the faster it goes.
+    reach = (now - last_frame) / 1000.0 * turns_a_second * max(1.0, 2.0 * gap.abs() - 1.0)
+    last_frame = now
+    has_arrived = gap.abs() <= reach or prefers_stillness()
+    @shown_time = if has_arrived { target } else { @shown_time + gap.clamp(-reach, reach) }
+  }
+}
