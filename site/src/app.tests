@@ -43,3 +43,29 @@ test "a restart can be redone, and a new step may interrupt the rewind" {
   expect tab.attribute(css(".swivel"), "transform") == "rotate(0)"
   expect tab.texts(css(".score")) == ["2 steps · par 5"] and tab.is_disabled("Redo")
 }
+
+test "the address chooses the street" {
+  tab = open_tab("/?street=14")
+  expect tab.texts(css("h2")) == ["Two on Watch"]
+  expect tab.texts(css(".address")) == ["No. 14 · Contrary Winds"]
+}
+
+test "an address that names no street opens the first" {
+  tab = open_tab("/?street={each("0", "-3", "ten", "", "99999999999999999999")}")
+  expect tab.texts(css("h2")) == ["One Good Turn"] and tab.address() == "/?street=1"
+}
+
+test "only the chosen guardian steps, and undo goes back to the one that stepped" {
+  tab = open_tab("/?street=14")
+  tab.click("Green Zangbeto, counterclockwise")
+  tab.click("Step down")
+  wait(1s)
+  expect tab.attribute(css(".guardian:has(.spin-clockwise)"), "transform")
+    == "translate(250.0 350.0)"
+  expect tab.attribute(css(".guardian:has(.spin-counterclockwise)"), "transform")
+    == "translate(350.0 450.0)"
+  tab.press("x")
+  expect tab.attribute("Crimson Zangbeto, clockwise", "aria-pressed") == "true"
+  tab.press("z")
+  expect tab.attribute("Green Zangbeto, counterclockwise", "aria-pressed") == "true"
+}

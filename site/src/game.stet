@@ -1,8 +1,9 @@
 // The street that's being played, and what the player can do in it.
+import router
 import ./grid { Direction }
 import ./play { Play }
 import ./rules { Move }
-import ./town
+import ./town { StreetNumber }
 
 const turns_a_second = 2.2
 
@@ -19,7 +20,18 @@ pub var shown_time = 0.0
 pub live outcome = @play.outcome()
 pub live is_settled = @shown_time == F64(@play.steps)
 
-pub fn open(number: Int) {
+// The address names the street, so that one can be sent to a friend, and Back works.
+task follow_address {
+  restart on router.query("street")
+
+  if street_in_address() is some(number) { open(number) } else { router.replace("?street=1") }
+}
+
+fn street_in_address() -> StreetNumber? {
+  StreetNumber.of(try (try router.query("street")).to_int())
+}
+
+fn open(number: StreetNumber) {
   (found, level) = town.visit(number)
   @place = found
   @play = Play(level)

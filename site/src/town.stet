@@ -21,10 +21,11 @@ pub const quarters: List<Quarter> = [
 
 pub const designs = quarters.flat_map(quarter => quarter.designs)
 
-pub data Place { number: Int, name: Text, quarter: Text, advice: Text }
+pub data Place { number: StreetNumber, name: Text, quarter: Text, advice: Text }
 
-// Streets are numbered from 1.
-pub fn visit(number: Int) -> (Place, Level) {
+pub type StreetNumber = Int where 1 <= it <= 36
+
+pub fn visit(number: StreetNumber) -> (Place, Level) {
   design = designs[number - 1]
   quarter = quarters.first_where(it => it.designs.has(design)) else panic("it came from one")
   place = Place { number, name: design.name, quarter: quarter.name, advice: design.advice }
