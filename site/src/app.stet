@@ -2,6 +2,7 @@ import widgets/shortcuts
 import ./art/lettering { Lettering }
 import ./board { Board }
 import ./commands { Toolbar }
+import ./crier { Crier }
 import ./placard { Errands, NamePlate }
 
 view Page() {
@@ -16,7 +17,7 @@ view Page() {
     </header>
     <main>
       <div class="name"><NamePlate/></div>
-      <div class="stage"><Board/></div>
+      <div class="stage"><Board/><Crier/></div>
       <div class="aside"><Toolbar/><Errands/></div>
     </main>
   </div>

@@ -1,6 +1,6 @@
 .board {
   position: relative;
-  width: min(100%, max(24rem, (100dvh - 11.5rem) * var(--columns) / var(--rows)));
+  width: min(100%, max(24rem, (100dvh - 9.75rem) * var(--columns) / var(--rows)));
   aspect-ratio: var(--columns) / var(--rows);
   margin-inline: auto;
   border-radius: 2px;
@@ -11,4 +11,5 @@
 }
 
 .board > svg { position: absolute; inset: 0; width: 100%; height: 100%; overflow: visible; }
-.moving { will-change: transform; }
+.moving { will-change: transform; pointer-events: none; }
+.halo { fill: rgb(255 220 120 / 0.45); stroke: var(--yellow); stroke-width: 3; }

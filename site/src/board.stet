@@ -5,6 +5,7 @@ import ./figures { Figures }
 import ./footholds { Footholds }
 import ./game
 import ./motion
+import ./omens { Gusts, NextSteps, Trails }
 import ./point { center, square_size }
 import ./street { Shop }
 
@@ -29,8 +30,21 @@ pub view Board() {
           <Door shop={shop} is_returned={not @scene.thieves.any(thief => thief.sack.has(shop))}/>
         </g>
       }
+      if game.outcome == :underway {
+        <Trails/>
+        <ellipse
+          class="halo"
+          cy="28"
+          rx="53"
+          ry="23"
+          transform="translate({@scene.guardians[game.chosen].at.text()})"
+        />
+      }
       <Figures scene={@scene}/>
     </svg>
-    if game.outcome == :underway { <Footholds/> }
+    if game.outcome == :underway {
+      <Footholds/>
+      <svg class="moving" viewBox={@frame} aria-hidden="true"><Gusts/><NextSteps/></svg>
+    }
   </div>
 }

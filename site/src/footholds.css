@@ -22,3 +22,4 @@
 .disc { fill: none; stroke: white; stroke-width: 4; transition: scale 0.15s; }
 .disc circle { fill: var(--dye); stroke: var(--cream); stroke-width: 2.5; }
 .foothold:hover .disc { scale: 1.25; }
+.consequence circle { fill: var(--night); stroke: var(--cream); stroke-width: 3; }

@@ -1,7 +1,9 @@
 // The buttons that lie over the street: one on each guardian, and one on each square that the
 // chosen guardian can step to.
+import ./forecast
 import ./game
 import ./grid { Direction, Spin, Square }
+import ./omens { StepArrow }
 import ./rules { Move }
 
 table color(spin: Spin) -> Str {
@@ -36,12 +38,33 @@ view Foothold(move: Move, to: Square, spin: Spin) {
     style.--row={to.row}
     aria-label="Step {move.direction.name}"
     on.click={game.step(move.direction)}
+    on.pointermove={game.consider(move.direction)}
+    on.pointerleave={game.consider(none)}
+    on.focus={game.consider(move.direction)}
+    on.blur={game.consider(none)}
   >
     <svg viewBox="-50 -50 100 100" aria-hidden="true">
       <g class="disc">
         <circle r="17"/>
         <path d="M-7 3L0 -5L7 3" transform="rotate({90 * Int(move.direction)})"/>
       </g>
+      <Consequences move={move}/>
     </svg>
   </button>
+}
+
+// A step that would change what a thief does next carries his new arrow, so that it can be seen
+// with no pointer to hover.
+view Consequences(move: Move) {
+  (street, now) = (game.play.level.street, game.play.position())
+  halfway = rules.after_guardian(street, now, move) else return
+  unchanged = forecast.foretell(street, now)
+
+  for i, next in forecast.foretell(street, halfway) key i {
+    if next == unchanged[i] { continue }
+    <g class="consequence" transform="translate(28 {56 * i - 28}) scale(0.66)">
+      <circle r="28"/>
+      <StepArrow thief={i} next={next}/>
+    </g>
+  }
 }

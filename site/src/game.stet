@@ -1,8 +1,10 @@
 // The street that's being played, and what the player can do in it.
 import router
+import ./forecast
 import ./grid { Direction }
 import ./play { Play }
 import ./rules { Move }
+import ./street { Position }
 import ./town { StreetNumber }
 
 const turns_a_second = 2.2
@@ -13,12 +15,24 @@ pub var play = Play(town.visit(1).1)
 // The guardian that the player is leading.
 pub var chosen = 0
 
+// The step that the player is pointing at, and hasn't yet taken.
+var considered: Direction? = none
+
 // The turn that the drawing has reached. It chases the real one, so no input waits for an
 // animation.
 pub var shown_time = 0.0
 
 pub live outcome = @play.outcome()
 pub live is_settled = @shown_time == F64(@play.steps)
+
+// The position that the thieves will move from: as things stand, or after the considered step.
+pub live foreseen = after_considered_step() else @play.position()
+pub live forecasts = forecast.foretell(@play.level.street, @foreseen)
+
+fn after_considered_step() -> Position? {
+  move = Move { guardian: @chosen, direction: try @considered }
+  rules.after_guardian(@play.level.street, @play.position(), move)
+}
 
 // The address names the street, so that one can be sent to a friend, and Back works.
 task follow_address {
@@ -35,16 +49,22 @@ fn open(number: StreetNumber) {
   (found, level) = town.visit(number)
   @place = found
   @play = Play(level)
-  @chosen = 0
+  choose(0)
   @shown_time = 0.0
 }
 
-pub fn choose(guardian: Int) { @chosen = guardian }
+pub fn choose(guardian: Int) {
+  @chosen = guardian
+  @considered = none
+}
+
+pub fn consider(direction: Direction?) { @considered = direction }
 
 pub fn choose_next() { choose((@chosen + 1) % @play.position().guardians.size) }
 
 pub fn step(direction: Direction) {
   if not @play.step(Move { guardian: @chosen, direction }) { return }
+  @considered = none
 
   // An undo may still be rewinding through turns that this step has just replaced.
   @shown_time = min(@shown_time, F64(@play.steps - 1))

@@ -1,3 +1,4 @@
+import test_tabs
 import ./grid { Direction }
 import ./level { Level }
 import ./play { Play }
@@ -35,4 +36,14 @@ pub fn played(number: Int, text: Str) -> Play {
   var play = Play(town.visit(number).1)
   for move in moves(text) { expect play.step(move) }
   play
+}
+
+// Plays moves on a page by its keys, starting with the first guardian chosen.
+pub fn walk(tab: test_tabs.BrowserTab, text: Str) {
+  var chosen = 0
+  for move in moves(text) {
+    if move.guardian != chosen { tab.press("x") }
+    chosen = move.guardian
+    tab.press(move.direction.name)
+  }
 }

@@ -1,7 +1,8 @@
 // What the game promises about every turn, on any street. These are worded apart from the helpers
 // in rules.stet, so that a slip in one of those can't change the promise along with the code.
+import ./forecast { foretell }
 import ./grid { Square, turned }
-import ./rules { Move, after_guardian, after_turn, intent }
+import ./rules { Move, after_guardian, after_turn }
 import ./street { Position, Shop, Street }
 
 spec fn distance(a: Square, b: Square) -> Int {
@@ -78,7 +79,7 @@ pub proof fn thieves_obey_signs(street: Street, before: Position, move: Move, af
   }
 }
 
-// The page draws a move's preview from `intent`, so this says that the preview comes true.
+// The page draws a move's preview from `foretell`, so this says that the preview comes true.
 pub proof fn thieves_do_as_foretold(
   street: Street,
   before: Position,
@@ -88,11 +89,15 @@ pub proof fn thieves_do_as_foretold(
 ) {
   require after_guardian(street, before, move) == some(halfway)
   require after_turn(street, before, move) == some(after)
-  claim every i, thief in halfway.thieves {
-    after.thieves[i].at == match intent(street, halfway, thief) {
-      :run(way) => thief.at.toward(way)
-      :turn_back(_) | :stay => thief.at
-    }
+  claim foretell(street, halfway).size == after.thieves.size
+  claim every i, next in foretell(street, halfway) {
+    lands_on = if next.intent is :run(way) { next.at.toward(way) } else { next.at }
+    next.at == before.thieves[i].at and after.thieves[i].at == lands_on
+  }
+
+  // No thief ever escapes without a warning, and no warning is false.
+  claim every i, next in foretell(street, halfway) {
+    next.escapes == (street.ground(after.thieves[i].at) == :way_out)
   }
 }
 

@@ -42,7 +42,7 @@ pub data Sign { at: Square, points: Direction, pole: Int? = none }
 // The sack lists the shops whose things he still has.
 pub data Thief { at: Square, heading: Direction, sack: List<Shop> }
 
-pub fn Thief.facing(self, heading: Direction) -> Thief { Thief { ..self, heading } }
+pub fn Thief.facing(self, heading: Direction) -> Thief { Thief { ..copy self, heading } }
 
 // Everything that a turn can change.
 pub data Position { guardians: List<Guardian>, signs: List<Sign>, thieves: List<Thief> }

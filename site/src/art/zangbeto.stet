@@ -59,7 +59,7 @@ pub view Zangbeto(spin: Spin) {
   </g>
 }
 
-view SpinMark(spin: Spin) {
+pub view SpinMark(spin: Spin) {
   <g class="spin-mark" transform="scale({spin.quarters} 1)">
     <circle r="14"/>
     <path d="M5.5 5.5A7.5 7.5 0 1 1 6.5 -3.5M8 -8.5L7.5 -2.5L1.5 -3"/>

@@ -1,0 +1,16 @@
+// The line under the street, which says what happens next or how the street ended.
+import ./forecast
+import ./game
+
+pub view Crier() {
+  live is_urgent = game.outcome is :escaped | :hemmed_in or game.forecasts.any(next => next.escapes)
+
+  <p class="crier" class.urgent={@is_urgent} role="status">
+    match game.outcome {
+      :underway => "{forecast.in_words(game.forecasts)}"
+      :escaped => "He has slipped away into the night. Undo, and try another step."
+      :hemmed_in => "No Zangbeto has room to step. Undo, and try another way."
+      :solved => "Everything is home. The elders will take it from here."
+    }
+  </p>
+}

@@ -1,0 +1,44 @@
+// What each thief is about to do, in the form that the page shows it.
+import ./grid { Square }
+import ./rules { Intent }
+import ./street { Position, Street, Thief }
+
+pub data Forecast { at: Square, intent: Intent, escapes: Bool }
+
+pub fn foretell(street: Street, position: Position) -> List<Forecast> {
+  position.thieves.map(thief => {
+    intent = rules.intent(street, position, thief)
+    escapes = intent is :run(way) and street.ground(thief.at.toward(way)) == :way_out
+    Forecast { at: thief.at, intent, escapes }
+  })
+}
+
+// The squares that a thief would run through if the guardians stood still, until he starts to
+// repeat himself.
+pub fn trail(street: Street, position: Position, take thief: Thief) -> List<Square> {
+  var seen = Set<Thief>(), squares = List<Square>(), runner = thief
+  while not seen.has(runner) {
+    seen.add(copy runner)
+    squares.push(runner.at)
+    if street.ground(runner.at) == :way_out { break }
+    runner = rules.moved(street, position, runner)
+  }
+
+  squares
+}
+
+pub fn in_words(forecasts: [Forecast]) -> Text {
+  match forecasts.map(deed) {
+    [first, second] => "Next, the thief in white {first}, and the one in blue {second}."
+    deeds => "Next, the thief {deeds.join(", ")}."
+  }
+}
+
+fn deed(forecast: Forecast) -> Text {
+  match forecast.intent {
+    :run(way) if forecast.escapes => "runs {way.name} and escapes"
+    :run(way) => "runs {way.name}"
+    :turn_back(_) => "is turned back"
+    :stay => "stays with the elders"
+  }
+}

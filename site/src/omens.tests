@@ -1,0 +1,65 @@
+import test_tabs { css, open_tab, wait }
+import ./helpers { walk }
+
+with test_tabs
+
+test "the next step is drawn and said, and the dots run on to the way out" {
+  tab = open_tab("/")
+  walk(tab, ">>")
+  expect tab.texts(css(".crier")) == ["Next, the thief runs right."]
+  expect tab.attribute(css(".next-step"), "transform") == "translate(512.0 250.0)"
+  expect tab.attribute(css(".next-step .arrow"), "transform") == "rotate(90)"
+  expect tab.attribute(css(".trail"), "d") == "M450.0 250.0L550.0 250.0M550.0 250.0L650.0 250.0"
+}
+
+test "an escape is announced, and can be undone" {
+  tab = open_tab("/")
+  walk(tab, "><>")
+  expect tab.texts(css(".crier.urgent")) == ["Next, the thief runs right and escapes."]
+  expect tab.count(css(".next-step .escaping")) == 1
+  walk(tab, "<>>")
+  expect tab.has_text(css(".crier"), "He has slipped away")
+  expect tab.texts(css(".score")) == ["4 steps · par 5"] and tab.count(css(".foothold")) == 0
+  tab.click("Undo")
+  expect tab.count(css(".next-step .escaping")) == 1
+}
+
+test "a step that saves the night shows its effect before it's taken" {
+  tab = open_tab("/?street=2")
+  walk(tab, "^><")
+  expect tab.texts(css(".crier")) == ["Next, the thief runs left."]
+  expect tab.attribute(css("[aria-label='Step down'] .arrow"), "transform") == "rotate(0)"
+  expect tab.count(css("[aria-label='Step left'] .arrow")) == 0
+
+  tab.hover("Step down")
+  expect tab.texts(css(".crier")) == ["Next, the thief runs up."] and tab.count(css(".gust")) == 1
+  tab.hover("Undo")
+  expect tab.texts(css(".crier")) == ["Next, the thief runs left."] and tab.count(css(".gust")) == 0
+
+  tab.click("Step down")
+  wait(2s)
+  expect tab.attribute(css(".thief"), "transform") == "translate(550.0 250.0)"
+}
+
+test "a preview doesn't outlast an undo" {
+  tab = open_tab("/?street=2")
+  walk(tab, "^<")
+  tab.hover("Step right")
+  tab.press("z")
+  expect tab.count(css(".gust")) == 0
+}
+
+test "a thief who is blocked gets a different arrow" {
+  tab = open_tab("/?street=4")
+  walk(tab, ">>")
+  tab.hover("Step up")
+  expect tab.texts(css(".crier")) == ["Next, the thief is turned back."]
+  expect tab.count(css(".next-step .about-turn")) == 1
+}
+
+test "each of two thieves has his own arrow" {
+  tab = open_tab("/?street=31")
+  expect tab.count(css(".next-step")) == 2
+  expect tab.texts(css(".crier"))
+    == ["Next, the thief in white runs right, and the one in blue runs left."]
+}
