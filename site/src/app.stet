@@ -3,7 +3,8 @@ import ./art/lettering { Lettering }
 import ./board { Board }
 import ./commands { Toolbar }
 import ./crier { Crier }
-import ./placard { Errands, NamePlate }
+import ./game
+import ./placard { Applause, Errands, NamePlate }
 
 view Page() {
   var keys = shortcuts.Listener()
@@ -18,7 +19,11 @@ view Page() {
     <main>
       <div class="name"><NamePlate/></div>
       <div class="stage"><Board/><Crier/></div>
-      <div class="aside"><Toolbar/><Errands/></div>
+      <div class="aside">
+        if game.outcome == :solved { <Applause/> }
+        <Toolbar/>
+        if game.outcome != :solved { <Errands/> }
+      </div>
     </main>
   </div>
 }

@@ -13,3 +13,6 @@
 .board > svg { position: absolute; inset: 0; width: 100%; height: 100%; overflow: visible; }
 .moving { will-change: transform; pointer-events: none; }
 .halo { fill: rgb(255 220 120 / 0.45); stroke: var(--yellow); stroke-width: 3; }
+
+.still { transition: filter 0.8s; }
+.dancing .still { filter: brightness(0.8); }

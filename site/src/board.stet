@@ -1,6 +1,8 @@
 // The street, and everyone in it.
 import ./art/scenery { Scenery }
 import ./art/shops { Door }
+import ./choreography
+import ./dance { Ribbons }
 import ./figures { Figures }
 import ./footholds { Footholds }
 import ./game
@@ -13,16 +15,21 @@ pub view Board() {
   live ground = game.play.level.street
   live frame = "0 0 {@ground.width() * square_size} {@ground.height() * square_size}"
   live doors = Shop.all.filter_map(shop => (shop, try @ground.find(:door(shop))))
-  live scene = motion.scene_at(game.play.positions, game.shown_time)
+  live elders = center(@ground.find(:elders) else panic("a level has elders"))
+  live scene = match dance.time {
+    some(time) => choreography.scene_at(game.play.positions, time)
+    none => motion.scene_at(game.play.positions, game.shown_time)
+  }
 
   <div
     class="board"
+    class.dancing={dance.time is not none}
     role="group"
     aria-label="The street"
     style.--columns={@ground.width()}
     style.--rows={@ground.height()}
   >
-    <svg viewBox={@frame} aria-hidden="true"><Scenery street={@ground}/></svg>
+    <svg class="still" viewBox={@frame} aria-hidden="true"><Scenery street={@ground}/></svg>
     // What moves has a layer of its own, so that the scenery isn't painted again for each frame.
     <svg class="moving" viewBox={@frame} aria-hidden="true">
       for (shop, door) in @doors key shop {
@@ -40,7 +47,8 @@ pub view Board() {
           transform="translate({@scene.guardians[game.chosen].at.text()})"
         />
       }
-      <Figures scene={@scene}/>
+      <Ribbons/>
+      <Figures scene={@scene} elders={@elders}/>
     </svg>
     if game.outcome == :underway {
       <Footholds/>

@@ -3,10 +3,11 @@ import ./art/signs { Bracket, HangingSign, SharedPoles }
 import ./art/thief { Runner }
 import ./art/zangbeto { Zangbeto }
 import ./motion { Scene }
+import ./point { Point }
 
 // Signs and thieves are drawn over the tall guardians, since the player has to be able to read
 // them.
-pub view Figures(scene: Scene) {
+pub view Figures(scene: Scene, elders: Point) {
   for i, sign in scene.signs key i {
     <g transform="translate({sign.at.text()})"><Bracket/></g>
   }
@@ -18,7 +19,12 @@ pub view Figures(scene: Scene) {
   }
   for i, pose in scene.thieves key i {
     <g class="thief thief-{i}" transform="translate({pose.at.text()})">
-      <Runner index={i} pose={pose} crouch={scene.crouch(pose)}/>
+      <Runner
+        index={i}
+        pose={pose}
+        crouch={scene.crouch(pose)}
+        bow={motion.nearness(pose.at, elders)}
+      />
     </g>
   }
   for i, sign in scene.signs key i { <HangingSign pose={sign}/> }

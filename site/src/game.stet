@@ -53,6 +53,8 @@ fn open(number: StreetNumber) {
   @shown_time = 0.0
 }
 
+pub fn go_to(number: Int) { router.push("?street={number}") }
+
 pub fn choose(guardian: Int) {
   @chosen = guardian
   @considered = none

@@ -8,15 +8,17 @@ import ./street { Position, Shop, Sign, Thief }
 pub data GuardianPose { at: Point, spin: Spin }
 
 // `degrees` runs clockwise from pointing right. `lift` goes from 0 to 1 as a thief ducks under.
-pub data SignPose { at: Point, degrees: F64, lift: F64, pole: Int? }
+pub data SignPose { at: Point, degrees: F64, lift: F64 = 0.0, pole: Int? }
 
 // `stride` swings between -1 and 1 as he runs.
 pub data ThiefPose { at: Point, faces_left: Bool, stride: F64, sack: List<Shop> }
 
 pub data Scene { guardians: List<GuardianPose>, signs: List<SignPose>, thieves: List<ThiefPose> }
 
+pub fn scene_at(positions: [Position], time: F64) -> Scene { poses_at(positions, time).with_room() }
+
 // The guardian goes first, then the signs, and then the thieves, so that cause comes before effect.
-pub fn scene_at(positions: [Position], time: F64) -> Scene {
+pub fn poses_at(positions: [Position], time: F64) -> Scene {
   last = positions.size - 1
   turn = time.floor().to_int_clamped(0, last)
   (before, after) = (positions[turn], positions[min(turn + 1, last)])
@@ -27,15 +29,14 @@ pub fn scene_at(positions: [Position], time: F64) -> Scene {
     GuardianPose { at, spin: before.guardians[i].spin }
   })
 
-  var thieves = List.filled_by(
+  thieves = List.filled_by(
     before.thieves.size,
     i => thief_pose(before.thieves[i], after.thieves[i], ease(phase, 0.5, 1.0)),
   )
   signs = List.filled_by(
     before.signs.size,
-    i => sign_pose(before.signs[i], after.signs[i].points, ease(phase, 0.2, 0.7), thieves),
+    i => sign_pose(before.signs[i], after.signs[i].points, ease(phase, 0.2, 0.7)),
   )
-  make_room(edit thieves)
   Scene { guardians, signs, thieves }
 }
 
@@ -54,16 +55,10 @@ fn thief_pose(before: Thief, after: Thief, share: F64) -> ThiefPose {
   }
 }
 
-fn sign_pose(sign: Sign, points_next: Direction, share: F64, thieves: [ThiefPose]) -> SignPose {
+fn sign_pose(sign: Sign, points_next: Direction, share: F64) -> SignPose {
   at = center(sign.at)
   swing = Spin.all.first_where(spin => turned(sign.points, spin) == points_next)?.quarters else 0
-  lift = thieves.map(thief => nearness(thief.at, at)).max() else 0.0
-  SignPose {
-    at,
-    degrees: 90.0 * (F64(Int(sign.points) - 1) + F64(swing) * share),
-    lift,
-    pole: sign.pole,
-  }
+  SignPose { at, degrees: 90.0 * (F64(Int(sign.points) - 1) + F64(swing) * share), pole: sign.pole }
 }
 
 // How far a thief has ducked under a sign, from 0 to 1.
@@ -71,12 +66,23 @@ pub fn Scene.crouch(self, thief: ThiefPose) -> F64 {
   @signs.map(sign => nearness(thief.at, sign.at)).max() else 0.0
 }
 
-fn nearness(thief: Point, sign: Point) -> F64 { ease(thief.distance(sign), 100.0, 30.0) }
+// Rises from 0 to 1 as someone comes from the next square onto this one.
+pub fn nearness(someone: Point, square: Point) -> F64 {
+  ease(someone.distance(square), 100.0, 30.0)
+}
 
-// Two thieves on one square stand shoulder to shoulder, so that neither is hidden.
-fn make_room(edit thieves: List<ThiefPose>) {
-  if thieves.size != 2 { return }
-  room = 20.0 * ease(thieves[0].at.distance(thieves[1].at), 80.0, 0.0)
-  thieves[0].at.x -= room
-  thieves[1].at.x += room
+// Lifts the signs over the thieves, and stands two thieves on one square shoulder to shoulder, so
+// that nobody is hidden.
+pub fn Scene.with_room(take self) -> Scene {
+  for edit sign in @signs {
+    sign.lift = @thieves.map(thief => nearness(thief.at, sign.at)).max() else 0.0
+  }
+
+  if @thieves.size == 2 {
+    room = 20.0 * ease(@thieves[0].at.distance(@thieves[1].at), 80.0, 0.0)
+    @thieves[0].at.x -= room
+    @thieves[1].at.x += room
+  }
+
+  self
 }

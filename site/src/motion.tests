@@ -13,5 +13,5 @@ test "a sign swings the short way, and lifts for the thief" {
   expect [2.0, 3.0].map(time => scene_at(positions, time).signs[0].lift) == [0.0, 1.0]
 
   upward = Sign { at: grid.Square { column: 0, row: 0 }, points: :up }
-  expect sign_pose(upward, :left, 0.5, []).degrees == -135.0
+  expect sign_pose(upward, :left, 0.5).degrees == -135.0
 }

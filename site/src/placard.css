@@ -15,6 +15,11 @@ p, h2, ul { margin: 0; padding: 0; }
   border-radius: 45% 45% 0.5rem 0.5rem / 32% 32% 0.5rem 0.5rem;
 }
 
+.applause { --board: var(--green); --line: var(--yellow); display: grid; gap: 0.6rem; color: white; text-align: center; }
+.applause h3 { display: flex; justify-content: center; margin: 0; font-size: 2.2rem; color: var(--yellow); }
+.onward { display: grid; grid-template-columns: 1fr 1fr; gap: 0.5rem; }
+.onward button { padding-inline: 0.3rem; }
+
 .advice { margin-bottom: 0.7rem; line-height: 1.4; }
 .errand { display: flex; align-items: center; gap: 0.55rem; margin: 0.3rem 0 0; font-size: 0.87rem; line-height: 1.2; }
 .errand svg { flex: none; width: 2.1rem; height: 2.1rem; border: 2px solid var(--shop); border-radius: 50%; background: var(--shop-tint); }

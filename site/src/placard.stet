@@ -1,7 +1,9 @@
 // The signboards beside the street: its name, and what has to be done in it.
+import icons { Icon }
 import ./art/haircuts { Portrait }
 import ./art/lettering { Lettering }
 import ./art/shops { Thing }
+import ./dance
 import ./game
 
 pub view NamePlate() {
@@ -34,5 +36,28 @@ pub view Errands() {
         </li>
       }
     </ul>
+  </div>
+}
+
+pub view Applause() {
+  live extra = game.play.steps - game.play.level.par()
+
+  <div class="signboard applause">
+    <h3><Lettering text="All home!"/></h3>
+    <p class="verdict">
+      if @extra > 0 {
+        "There is a way that's {@extra.with_noun("step", "steps")} shorter."
+      } else {
+        "Not one step wasted."
+      }
+    </p>
+    <div class="onward">
+      <button class="tin" on.click={dance.encore()}>
+        <Icon name={icons.rotate_cw}/>"Dance again"
+      </button>
+      <button class="tin bright" autofocus on.click={game.go_to(game.place.number + 1)}>
+        "Next street"<Icon name={icons.arrow_right}/>
+      </button>
+    </div>
   </div>
 }

@@ -8,10 +8,12 @@ const looks: List<Sitter> = [
   Sitter { haircut: :soleil, skin: "#7d4526", shirt: "#8fdcf0", flourish: :dark_glasses },
 ]
 
-pub view Runner(index: Int, pose: ThiefPose, crouch: F64) {
+// He crouches to one side under a sign, and makes himself smaller still before the elders.
+pub view Runner(index: Int, pose: ThiefPose, crouch: F64, bow: F64) {
   live look = looks[index % looks.size]
   live swing = (pose.stride * 35.0).round()
-  live ducking = "translate({12.0 * crouch} {10.0 * crouch}) scale({1.0 - 0.2 * crouch})"
+  live size = 1.0 - 0.2 * crouch - 0.42 * bow
+  live ducking = "translate({12.0 * crouch} {10.0 * crouch + 34.0 * bow}) scale({@size})"
 
   <g transform="{@ducking} scale({if pose.faces_left { -1 } else { 1 }} 1)">
     <g transform="translate(-2 20) rotate({22.0 - @swing})"><Leg/></g>
