@@ -1,4 +1,6 @@
 import test_tabs { css, open_tab, wait }
+import ./helpers
+import ./town
 
 with test_tabs
 
@@ -68,4 +70,13 @@ test "only the chosen guardian steps, and undo goes back to the one that stepped
   expect tab.attribute("Crimson Zangbeto, clockwise", "aria-pressed") == "true"
   tab.press("z")
   expect tab.attribute("Green Zangbeto, counterclockwise", "aria-pressed") == "true"
+}
+
+test "the last designed street leads on to a seeded one, which can be solved at par" {
+  tab = open_tab("/?street=36")
+  helpers.walk(tab, town.designs[35].solution)
+  tab.click("Next street")
+  expect tab.texts(css(".address")) == ["No. 37 · The Long Night"]
+  helpers.press_moves(tab, town.visit(37).1.solution)
+  expect tab.texts(css(".verdict")) == ["Not one step wasted."]
 }

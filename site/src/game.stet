@@ -53,7 +53,9 @@ fn open(number: StreetNumber) {
   @shown_time = 0.0
 }
 
-pub fn go_to(number: Int) { router.push("?street={number}") }
+pub fn go_on() {
+  router.push("?street={@place.number % town.last_street + 1}")
+}
 
 pub fn choose(guardian: Int) {
   @chosen = guardian

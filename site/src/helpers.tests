@@ -39,9 +39,11 @@ pub fn played(number: Int, text: Str) -> Play {
 }
 
 // Plays moves on a page by its keys, starting with the first guardian chosen.
-pub fn walk(tab: test_tabs.BrowserTab, text: Str) {
+pub fn walk(tab: test_tabs.BrowserTab, text: Str) { press_moves(tab, moves(text)) }
+
+pub fn press_moves(tab: test_tabs.BrowserTab, route: [Move]) {
   var chosen = 0
-  for move in moves(text) {
+  for move in route {
     if move.guardian != chosen { tab.press("x") }
     chosen = move.guardian
     tab.press(move.direction.name)

@@ -55,7 +55,7 @@ pub view Applause() {
       <button class="tin" on.click={dance.encore()}>
         <Icon name={icons.rotate_cw}/>"Dance again"
       </button>
-      <button class="tin bright" autofocus on.click={game.go_to(game.place.number + 1)}>
+      <button class="tin bright" autofocus on.click={game.go_on()}>
         "Next street"<Icon name={icons.arrow_right}/>
       </button>
     </div>

@@ -13,8 +13,7 @@ pub type Outcome = underway | solved | escaped | hemmed_in
 pub fn destination(street: Street, position: Position, move: Move) -> Square? {
   guardian = try position.guardians.get(move.guardian)
   to = guardian.at.toward(move.direction)
-  is_taken = position.has_sign_at(to) or position.has_guardian_at(to) or position.has_thief_at(to)
-  if is_taken or street.ground(to) is not (:road | :door(_) | :water) { return none }
+  if position.is_taken(to) or street.ground(to) is not (:road | :door(_) | :water) { return none }
   to
 }
 

@@ -57,6 +57,10 @@ pub fn Position.has_thief_at(self, square: Square) -> Bool {
 
 pub fn Position.has_sign_at(self, square: Square) -> Bool { @signs.any(sign => sign.at == square) }
 
+pub fn Position.is_taken(self, square: Square) -> Bool {
+  @has_sign_at(square) or @has_guardian_at(square) or @has_thief_at(square)
+}
+
 pub fn Position.is_returned(self, shop: Shop) -> Bool {
   not @thieves.any(thief => thief.sack.has(shop))
 }

@@ -1,0 +1,63 @@
+// The streets that follow the designed ones. A street's number is its seed, so it's the same for
+// everyone.
+import random { Rng }
+import ../forecast
+import ../grid { Spin }
+import ../level { Level }
+import ../rules
+import ../solver
+import ./draft { Draft, Recipe }
+import ./route { wander }
+
+const least_par = 11
+
+// Drafts are drawn until one is solved by the search, and is worth playing.
+pub fn level_for(seed: Int) -> Level {
+  var rng = random.new(seed)
+  recipe = recipe_for(seed)
+  loop {
+    route = wander(edit rng, recipe.corners) else continue
+    limits = solver.Limits { steps: route.squares.size + 1, effort: 1000 }
+    draft = Draft.around(route, recipe, edit rng) else continue
+    if not is_urgent(draft) { continue }
+    solution = solver.solve(draft.street, draft.start, limits) else continue
+    level = Level.verified(copy draft.street, copy draft.start, solution) else continue
+    if level.par() >= least_par and signs_changed(level) >= 3 { return level }
+  }
+}
+
+// The twists come round at different rates, so that neighboring streets differ.
+fn recipe_for(seed: Int) -> Recipe {
+  is_alone = seed % 4 == 1
+  Recipe {
+    spins: if is_alone { [Spin.all[seed / 4 % 2]] } else { [:clockwise, :counterclockwise] },
+    corners: 5 - seed % 2,
+    has_pole: seed % 3 == 0,
+    has_lagoon: seed % 5 is 0 | 3,
+    has_partner: seed % 4 == 3,
+  }
+}
+
+// Left alone, a thief would get away.
+fn is_urgent(draft: Draft) -> Bool {
+  draft.start.thieves.any(thief => {
+    forecast.trail(draft.street, draft.start, copy thief)
+      .any(at => draft.street.ground(at) == :way_out)
+  })
+}
+
+fn signs_changed(level: Level) -> Int {
+  end = rules.after_turns(level.street, level.start, level.solution) else panic("it's verified")
+  end.signs.count(sign => not level.start.signs.has(sign))
+}
+
+const landmarks: List<Text> = [
+  "Mango", "Indigo", "Calabash", "Lantern", "Pirogue", "Cowrie", "Iroko", "Pepper", "Weaver",
+  "Moonlit", "Drummer", "Hibiscus", "Palm Oil",
+]
+
+const ways: List<Text> = ["Lane", "Square", "Row", "Crossing", "Yard", "Corner", "Walk"]
+
+pub fn name_for(seed: Int) -> Text {
+  "{landmarks[seed % landmarks.size]} {ways[seed % ways.size]}"
+}
