@@ -22,7 +22,7 @@ pub fn level_for(seed: Int) -> Level {
     if not is_urgent(draft) { continue }
     solution = solver.solve(draft.street, draft.start, limits) else continue
     level = Level.verified(copy draft.street, copy draft.start, solution) else continue
-    if level.par() >= least_par and signs_changed(level) >= 3 { return level }
+    if is_worth_playing(level) { return level }
   }
 }
 
@@ -44,6 +44,13 @@ fn is_urgent(draft: Draft) -> Bool {
     forecast.trail(draft.street, draft.start, copy thief)
       .any(at => draft.street.ground(at) == :way_out)
   })
+}
+
+fn is_worth_playing(level: Level) -> Bool {
+  movers = Set.of(level.solution.map(move => move.guardian))
+  level.par() >= least_par
+    and signs_changed(level) >= 3
+    and movers.size == level.start.guardians.size
 }
 
 fn signs_changed(level: Level) -> Int {

@@ -16,3 +16,9 @@ test "a seed always gives the same street, and the next seed another" {
   expect level_for(40) == level_for(40)
   expect level_for(40).street != level_for(41).street
 }
+
+// Street 38 once had a guardian walled up in a corner.
+test "every guardian has a part in the solution" {
+  level = level_for(each(37..=48))
+  for i in 0..level.start.guardians.size { expect level.solution.any(move => move.guardian == i) }
+}
