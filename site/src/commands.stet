@@ -4,7 +4,7 @@ import widgets/shortcuts { Command }
 import ./game
 import ./grid { Direction }
 
-pub type Action = step(Direction) | switch | undo | redo | restart
+pub type Action = step(Direction) | switch | undo | redo | restart | hint
 
 pub const all: List<Command<Action>> = [
   Command { id: :step(:up), label: "Step up", keys: "up" },
@@ -15,6 +15,7 @@ pub const all: List<Command<Action>> = [
   Command { id: :undo, label: "Undo", keys: "z" },
   Command { id: :redo, label: "Redo", keys: "y" },
   Command { id: :restart, label: "Restart", keys: "r" },
+  Command { id: :hint, label: "Hint", keys: "h" },
 ]
 
 pub fn perform(command: Action) {
@@ -24,6 +25,7 @@ pub fn perform(command: Action) {
     :undo => game.undo()
     :redo => game.redo()
     :restart => game.restart()
+    :hint => game.ask_for_hint()
   }
 }
 
@@ -37,6 +39,9 @@ pub view Toolbar() {
     </button>
     <button class="tin" disabled={game.play.steps == 0} on.click={game.restart()}>
       <Icon name={icons.rewind}/>"Restart"
+    </button>
+    <button class="tin bright" disabled={game.outcome == :solved} on.click={game.ask_for_hint()}>
+      <Icon name={icons.lightbulb}/>"Hint"
     </button>
   </div>
 }

@@ -9,6 +9,8 @@
   text-align: center;
 }
 
+span.hint { color: #ffe08a; }
+button.hint { min-height: 2rem; margin-left: 0.7rem; }
 .urgent { background: var(--red); color: white; }
 
 /* Room for two lines keeps the buttons below from jumping. */

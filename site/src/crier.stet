@@ -12,5 +12,12 @@ pub view Crier() {
       :hemmed_in => "No Zangbeto has room to step. Undo, and try another way."
       :solved => "Everything is home. The elders will take it from here."
     }
+    match game.shown_hint {
+      some(:step(move)) => <span class="hint">" Try a step {move.direction.name}."</span>
+      some(:go_back(steps)) => <button class="tin bright hint" on.click={game.go_back_as_hinted()}>
+        "Go back {steps.with_noun("step", "steps")}"
+      </button>
+      none => {}
+    }
   </p>
 }

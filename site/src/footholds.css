@@ -23,3 +23,6 @@
 .disc circle { fill: var(--dye); stroke: var(--cream); stroke-width: 2.5; }
 .foothold:hover .disc { scale: 1.25; }
 .consequence circle { fill: var(--night); stroke: var(--cream); stroke-width: 3; }
+
+.beacon { fill: none; stroke: var(--yellow); stroke-width: 15; stroke-dasharray: 5 11.75; stroke-linecap: butt; animation: turn 8s linear infinite; }
+@keyframes turn { to { rotate: 1turn; } }

@@ -34,6 +34,7 @@ pub view Footholds() {
 view Foothold(move: Move, to: Square, spin: Spin) {
   <button
     class="plain square foothold spin-{spin.name}"
+    class.hinted={game.shown_hint == :step(move)}
     style.--column={to.column}
     style.--row={to.row}
     aria-label="Step {move.direction.name}"
@@ -44,6 +45,7 @@ view Foothold(move: Move, to: Square, spin: Spin) {
     on.blur={game.consider(none)}
   >
     <svg viewBox="-50 -50 100 100" aria-hidden="true">
+      if game.shown_hint == :step(move) { <circle class="beacon" r="32"/> }
       <g class="disc">
         <circle r="17"/>
         <path d="M-7 3L0 -5L7 3" transform="rotate({90 * Int(move.direction)})"/>

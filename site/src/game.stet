@@ -2,6 +2,7 @@
 import router
 import ./forecast
 import ./grid { Direction }
+import ./hint { Hint }
 import ./play { Play }
 import ./rules { Move }
 import ./street { Position }
@@ -17,6 +18,10 @@ pub var chosen = 0
 
 // The step that the player is pointing at, and hasn't yet taken.
 var considered: Direction? = none
+
+// A hint lasts until the player does something. Its route is kept, so that the next one agrees.
+pub var shown_hint: Hint? = none
+var hinted_route = List<Move>()
 
 // The turn that the drawing has reached. It chases the real one, so no input waits for an
 // animation.
@@ -51,6 +56,7 @@ fn open(number: StreetNumber) {
   @play = Play(level)
   choose(0)
   @shown_time = 0.0
+  @hinted_route = []
 }
 
 pub fn go_on() {
@@ -59,7 +65,12 @@ pub fn go_on() {
 
 pub fn choose(guardian: Int) {
   @chosen = guardian
+  clear_marks()
+}
+
+fn clear_marks() {
   @considered = none
+  @shown_hint = none
 }
 
 pub fn consider(direction: Direction?) { @considered = direction }
@@ -68,7 +79,7 @@ pub fn choose_next() { choose((@chosen + 1) % @play.position().guardians.size) }
 
 pub fn step(direction: Direction) {
   if not @play.step(Move { guardian: @chosen, direction }) { return }
-  @considered = none
+  clear_marks()
 
   // An undo may still be rewinding through turns that this step has just replaced.
   @shown_time = min(@shown_time, F64(@play.steps - 1))
@@ -89,6 +100,20 @@ pub fn redo() {
 pub fn restart() {
   @play.restart()
   choose(0)
+}
+
+pub fn ask_for_hint() {
+  if @outcome == :solved { return }
+  @hinted_route = hint.way_home(@play, @hinted_route)
+  found = hint.along(@play, @hinted_route)
+  if found is some(:step(move)) { choose(move.guardian) }
+  @shown_hint = found
+}
+
+pub fn go_back_as_hinted() {
+  some(:go_back(steps)) = @shown_hint else return
+  for _ in 0..steps { undo() }
+  ask_for_hint()
 }
 
 pub fn prefers_stillness() -> Bool { Window.matches_media("(prefers-reduced-motion: reduce)") }

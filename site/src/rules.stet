@@ -80,10 +80,10 @@ pub fn moved(street: Street, position: Position, thief: Thief) -> Thief {
 pub fn after_guardian(street: Street, position: Position, move: Move) -> Position? {
   if is_over(street, position) { return none }
   to = try destination(street, position, move)
-  var guardians = position.guardians
+  var guardians = copy position.guardians
   guardians[move.guardian].at = to
   signs = swung(position.signs, to, guardians[move.guardian].spin)
-  Position { guardians, signs, thieves: position.thieves }
+  Position { guardians, signs, thieves: copy position.thieves }
 }
 
 // A whole turn, or none if the move isn't allowed.
@@ -95,8 +95,9 @@ pub fn after_turn(street: Street, position: Position, move: Move) -> Position? {
 
 // The position after several turns, or none if one of them isn't allowed.
 pub fn after_turns(street: Street, start: Position, moves: [Move]) -> Position? {
-  last = moves.last() else return copy start
-  after_turn(street, try after_turns(street, start, moves[..moves.size - 1]), last)
+  var position = copy start
+  for move in moves { position = try after_turn(street, position, move) }
+  position
 }
 
 pub fn is_solved(street: Street, position: Position) -> Bool {

@@ -1,0 +1,49 @@
+// A hint is part of a whole winning route, so following hints always gets the thieves home.
+import ./level { wins }
+import ./play { Play }
+import ./rules { Move }
+import ./solver
+
+pub type Hint = step(Move) | go_back(steps: Int)
+
+// These keep the page from stalling. If the searches give up, a route that's known is used.
+const most_searches = 8
+const effort = 6000
+
+// A winning route from the start, which keeps as many of the player's steps as it can find a way
+// to. `earlier` is the route that the last hint came from, if there was one.
+pub fn way_home(play: Play, earlier: [Move]) -> List<Move> {
+  claim wins(play.level.street, play.level.start, result)
+
+  (street, start) = (play.level.street, play.level.start)
+  known: List<Move> = if wins(street, start, earlier) { earlier } else { play.level.solution }
+  furthest_back = max(steps_along(play, known), play.steps - most_searches) + 1
+  for kept in reverse furthest_back..=play.steps {
+    rest = solver.solve(street, play.positions[kept], solver.Limits { effort }) else continue
+    route = play.moves[..kept] + rest
+    if wins(street, start, route) { return route }
+  }
+
+  known
+}
+
+// What the player should do next to follow a route. This is none once they're at its end.
+pub fn along(play: Play, route: [Move]) -> Hint? {
+  claim if result is some(:step(move)) {
+    route[..play.steps] == play.moves[..play.steps] and route[play.steps] == move
+  }
+
+  claim if result is some(:go_back(steps)) {
+    0 < steps <= play.steps and route[..play.steps - steps] == play.moves[..play.steps - steps]
+  }
+
+  kept = steps_along(play, route)
+  if kept < play.steps { :go_back(play.steps - kept) } else { :step(try route.get(kept)) }
+}
+
+// How far the player went before leaving the route.
+fn steps_along(play: Play, route: [Move]) -> Int {
+  var steps = 0
+  while steps < play.steps and route.get(steps) == play.moves[steps] { steps += 1 }
+  steps
+}

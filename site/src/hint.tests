@@ -1,0 +1,63 @@
+import test_tabs { css, open_tab }
+import ./helpers { played, walk }
+
+type Designed = Int where 1 <= it <= 36
+
+test "from wherever a player has wandered, following the hints wins" (
+  number: Designed,
+  choices: List<u8>,
+) {
+  set_time_limit(120s)
+  var play = played(number, ""), route = List<Move>()
+  for choice in choices {
+    allowed = rules.allowed_moves(play.level.street, play.position())
+    if allowed.is_empty() { break }
+    expect play.step(allowed[Int(choice) % allowed.size])
+  }
+
+  for asked in 0..100 {
+    if play.outcome() == :solved { break }
+    route = way_home(play, route)
+    match along(play, route) else panic("there's no hint") {
+      :step(move) => expect play.step(move)
+      :go_back(steps) => {
+        expect asked == 0
+        for _ in 0..steps { play.undo() }
+      }
+    }
+  }
+
+  expect play.outcome() == :solved
+}
+
+test "a hint keeps the player's own steps, if they can still win" {
+  play = played(2, "v")
+  expect along(play, way_home(play, [])) == :step(Move { guardian: 0, direction: :right })
+}
+
+test "a hint can be had after twenty thousand steps" {
+  play = played(8, ">>" + "v^".repeat(9999))
+  expect along(play, way_home(play, [])) is some(:step(_))
+}
+
+test "a hint chooses the guardian and marks its step, until that's taken" with test_tabs {
+  tab = open_tab("/?street=21")
+  tab.click("Hint")
+  expect tab.attribute("Crimson Zangbeto, clockwise", "aria-pressed") == "true"
+  expect tab.attribute(css(".hinted"), "aria-label") == "Step down"
+  expect tab.texts(css(".hint")) == ["Try a step down."]
+  tab.click("Step down")
+  expect tab.count(css(".hinted")) == 0 and tab.count(css(".hint")) == 0
+}
+
+test "after an escape, a hint offers to go back to where it went wrong" with test_tabs {
+  tab = open_tab("/")
+  walk(tab, "><><")
+  tab.press("h")
+  tab.click("Go back 3 steps")
+  expect tab.texts(css(".score")) == ["1 step · par 5"]
+  expect tab.texts(css(".hint")) == ["Try a step right."]
+  walk(tab, ">><<")
+  tab.press("h")
+  expect tab.is_disabled("Hint") and tab.count(css(".hint")) == 0
+}
