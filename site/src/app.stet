@@ -1,13 +1,16 @@
+import icons { Icon }
 import widgets/shortcuts
 import ./art/lettering { Lettering }
 import ./board { Board }
 import ./commands { Toolbar }
 import ./crier { Crier }
+import ./directory { Directory }
 import ./game
 import ./placard { Applause, Errands, NamePlate }
 
 view Page() {
   var keys = shortcuts.Listener()
+  var shows_directory = false
 
   <div
     class="page light"
@@ -15,6 +18,9 @@ view Page() {
   >
     <header class="masthead">
       <h1><Lettering text="Every Sign Points Home"/></h1>
+      <button class="tin" aria-label="Streets" on.click={@shows_directory = true}>
+        <Icon name={icons.signpost}/><span class="wide-only">"Streets"</span>
+      </button>
     </header>
     <main>
       <div class="name"><NamePlate/></div>
@@ -25,5 +31,6 @@ view Page() {
         if game.outcome != :solved { <Errands/> }
       </div>
     </main>
+    if @shows_directory { <Directory on.close={@shows_directory = false}/> }
   </div>
 }

@@ -1,9 +1,11 @@
 // The street that's being played, and what the player can do in it.
 import router
+import storage
 import ./forecast
 import ./grid { Direction }
 import ./hint { Hint }
 import ./play { Play }
+import ./progress { Progress, Score }
 import ./rules { Move }
 import ./street { Position }
 import ./town { StreetNumber }
@@ -27,6 +29,9 @@ var hinted_route = List<Move>()
 // animation.
 pub var shown_time = 0.0
 
+live saved = storage.slot("progress", Progress {})
+
+pub live achieved = @saved.value
 pub live outcome = @play.outcome()
 pub live is_settled = @shown_time == F64(@play.steps)
 
@@ -43,7 +48,11 @@ fn after_considered_step() -> Position? {
 task follow_address {
   restart on router.query("street")
 
-  if street_in_address() is some(number) { open(number) } else { router.replace("?street=1") }
+  if street_in_address() is some(number) {
+    open(number)
+  } else {
+    router.replace("?street={@achieved.next_street()}")
+  }
 }
 
 fn street_in_address() -> StreetNumber? {
@@ -59,9 +68,9 @@ fn open(number: StreetNumber) {
   @hinted_route = []
 }
 
-pub fn go_on() {
-  router.push("?street={@place.number % town.last_street + 1}")
-}
+pub fn go_to(number: StreetNumber) { router.push("?street={number}") }
+
+pub fn go_on() { go_to(@place.number % town.last_street + 1) }
 
 pub fn choose(guardian: Int) {
   @chosen = guardian
@@ -83,6 +92,12 @@ pub fn step(direction: Direction) {
 
   // An undo may still be rewinding through turns that this step has just replaced.
   @shown_time = min(@shown_time, F64(@play.steps - 1))
+  if @outcome == :solved { save_score() }
+}
+
+fn save_score() {
+  (number, score) = (@place.number, Score { steps: @play.steps, par: @play.level.par() })
+  @saved.change(it => it.record(number, score))
 }
 
 pub fn undo() {

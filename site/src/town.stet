@@ -29,7 +29,7 @@ pub data Place { number: StreetNumber, name: Text, quarter: Text, advice: Text }
 
 pub const last_street = 9999
 
-pub type StreetNumber = Int where 1 <= it <= last_street
+pub type StreetNumber = Int where 1 <= it <= last_street, "There is no such street."
 
 pub fn visit(number: StreetNumber) -> (Place, Level) {
   if number > designs.size {

@@ -1,0 +1,38 @@
+.tally { margin: 0 0 0.6rem; }
+.quarters { display: grid; grid-template-columns: repeat(auto-fit, minmax(min(25rem, 100%), 1fr)); gap: 0.7rem 2rem; }
+h3 { margin: 0 0 0.3rem; font-size: 1.15rem; color: var(--blue); --shade: var(--yellow); }
+.heads { display: grid; grid-template-columns: repeat(6, minmax(0, 1fr)); gap: 0.45rem; }
+
+.entry { position: relative; color: var(--ink); text-align: center; text-decoration: none; transition: rotate 0.15s; }
+.entry:hover { rotate: -3deg; }
+.picture { display: block; padding-top: 0.15rem; overflow: hidden; border: 2px solid var(--ink); border-radius: 6px; }
+.entry[aria-current] .picture { box-shadow: 0 0 0 3px var(--red); }
+
+/* Until its street is solved, a head is only underpainted. */
+.entry:not(.solved) .picture { border-color: #b39c72; background: #f3e3bd; }
+.entry:not(.solved) .picture :global(svg) { filter: grayscale(1) sepia(1); opacity: 0.4; }
+
+.numeral {
+  position: absolute;
+  top: -0.2rem;
+  left: -0.2rem;
+  min-width: 1.4rem;
+  padding-inline: 0.2rem;
+  border-radius: 0.7rem;
+  background: var(--red);
+  color: white;
+  font-size: 0.8rem;
+  font-weight: 700;
+  line-height: 1.4rem;
+}
+
+.star { position: absolute; top: -0.45rem; right: -0.3rem; line-height: 1; }
+.star :global(svg) { width: 1.6rem; height: 1.6rem; fill: var(--yellow); }
+.cut { display: block; font-size: 0.72rem; font-style: italic; font-weight: 700; white-space: nowrap; }
+
+form { display: flex; flex-direction: row; align-items: end; align-self: center; gap: 0.6rem; }
+input { min-height: 2.75rem; border: 2px solid var(--ink); }
+
+@media (max-width: 32rem) {
+  .heads { grid-template-columns: repeat(3, minmax(0, 1fr)); }
+}

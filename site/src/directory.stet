@@ -1,0 +1,88 @@
+// The list of streets, laid out as a barber's board. Solving a street paints its haircut.
+import icons { Icon }
+import ./art/haircuts { Portrait }
+import ./art/lettering { Lettering }
+import ./game
+import ./notice { Notice }
+import ./progress { Score }
+import ./town { StreetNumber }
+
+const seeded_shown = 6
+
+pub view Directory(on.close) {
+  live solved = game.achieved.best.size
+
+  <Notice title="The barber's board" on.close={on.close()}>
+    <p class="tally">
+      "{@solved.with_noun("street", "streets")} solved. Each one paints a haircut, and par earns a star."
+    </p>
+    <div class="quarters">
+      for i, quarter in town.quarters key i {
+        first = 1 + town.quarters[..i].sum(earlier => earlier.designs.size)
+        <Row name={quarter.name} first={first} count={quarter.designs.size} on.pick={on.close()}/>
+      }
+      <Outskirts on.pick={on.close()}/>
+    </div>
+  </Notice>
+}
+
+// There are too many seeded streets to list, so this shows the row that the player has reached.
+view Outskirts(on.pick) {
+  var wanted: StreetNumber? = none
+
+  live reached = game.achieved.first_unsolved(town.designs.size + 1)
+  live first = @reached - (@reached - town.designs.size - 1) % seeded_shown
+
+  fn go() {
+    game.go_to(@wanted else return)
+    on.pick()
+  }
+
+  <Row
+    name={town.outskirts}
+    first={@first}
+    count={min(seeded_shown, town.last_street + 1 - @first)}
+    on.pick={on.pick()}
+  />
+  <form on.submit={go()}>
+    <label>
+      "Any street, from 1 to {town.last_street}" <input inputmode="numeric" value={edit @wanted}/>
+    </label>
+    <button class="tin bright" disabled={@wanted is none}>"Go"</button>
+  </form>
+}
+
+view Row(name: Str, first: Int, count: Int, on.pick) {
+  <section>
+    <h3><Lettering text={name}/></h3>
+    <div class="heads">
+      for number in first..first + count { <Entry number={number} on.pick={on.pick()}/> }
+    </div>
+  </section>
+}
+
+view Entry(number: Int, on.pick) {
+  live score = game.achieved.best.get(number)
+  live sitter = haircuts.sitter_for(number)
+
+  <a
+    class="entry"
+    class.solved={@score is not none}
+    href="?street={number}"
+    aria-label="Street {number}, {standing(@score)}"
+    aria-current={if number == game.place.number { "page" }}
+    on.click={on.pick()}
+  >
+    <span class="picture backdrop-{number % 4}"><Portrait sitter={@sitter}/></span>
+    <span class="numeral">"{number}"</span>
+    if @score is some(score) and score.steps <= score.par {
+      <span class="star"><Icon name={icons.star}/></span>
+    }
+    <span class="cut">{@sitter.haircut.title}</span>
+  </a>
+}
+
+fn standing(best: Score?) -> Text {
+  score = best else return "not yet solved"
+  "solved in {score.steps} steps, par {score.par}"
+}

@@ -1,0 +1,69 @@
+import test_tabs { css, open_tab }
+import ./helpers { walk }
+
+with test_tabs
+
+test "a solved street is remembered, and the game carries on after it" {
+  walk(open_tab("/"), ">>><<")
+  tab = open_tab("/")
+  expect tab.texts(css("h2")) == ["Twice Round"]
+  tab.click("Streets")
+  expect tab.has_text(css(".tally"), "1 street solved.")
+  expect tab.texts(css(".numeral")) == List.filled_by(42, i => "{i + 1}")
+  expect tab.texts(css(".solved .numeral")) == ["1"]
+  tab.click("Street 1, solved in 5 steps, par 5")
+  expect tab.texts(css("h2")) == ["One Good Turn"]
+}
+
+test "only par earns a star, and a slower night doesn't take it away" {
+  // This way blocks the thief once, and keeps him waiting under the sign.
+  slow = "^><><v^"
+  tab = open_tab("/?street=2")
+  for (route, stars) in [(slow, 0), ("^><v^^", 1), (slow, 1)] {
+    tab.press("r")
+    walk(tab, route)
+    tab.click("Streets")
+    expect tab.count(css(".solved")) == 1 and tab.count(css(".star")) == stars
+    tab.click("Close")
+  }
+
+  expect tab.texts(css(".verdict")) == ["There is a way that's 1 step shorter."]
+}
+
+test "two tabs keep each other's progress" {
+  (first, second) = (open_tab("/?street=1"), open_tab("/?street=2"))
+  walk(first, ">>><")
+  walk(second, "^><v^^")
+  walk(first, "<")
+  second.click("Streets")
+  expect second.texts(css(".solved .numeral")) == ["1", "2"]
+}
+
+test "any street can be opened by its number, but no other number" {
+  tab = open_tab("/")
+  tab.click("Streets")
+  for wrong in ["", "0", "10000", "soon"] {
+    tab.type(css("input"), wrong)
+    expect tab.is_disabled("Go")
+  }
+
+  tab.type(css("input"), "9999")
+  tab.click("Go")
+  expect tab.texts(css(".address")) == ["No. 9999 · The Long Night"]
+  expect tab.count(css("dialog")) == 0
+}
+
+test "looking at the board leaves the street as it was" {
+  tab = open_tab("/")
+  tab.press("right")
+  tab.click("Streets")
+  tab.press("right")
+  tab.click("Street 1, not yet solved")
+  expect tab.texts(css(".score")) == ["1 step · par 5"]
+}
+
+test "a damaged save is treated as a new game" {
+  tab = open_tab("/")
+  tab.store(:local, "progress", each("[", `{"last_solved":-4}`))
+  expect open_tab("/").texts(css("h2")) == ["One Good Turn"]
+}

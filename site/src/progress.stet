@@ -1,0 +1,29 @@
+// What the player has solved. This is saved in the browser.
+import json { Json }
+import ./town { StreetNumber }
+
+pub data Score { steps: Int, par: Int }
+Score is Json
+
+pub data Progress { best: Map<Int, Score> = Map(), last_solved: StreetNumber? = none }
+Progress is Json
+
+pub fn Progress.record(edit self, street: StreetNumber, score: Score) {
+  claim @best.get(street) is some(best) and best.steps <= score.steps
+
+  // Playing again never loses a solved street, or makes a score worse.
+  claim every number, was in old @best { @best.get(number) is some(now) and now.steps <= was.steps }
+
+  @last_solved = street
+  if @best.get(street) is some(best) and best.steps < score.steps { return }
+  @best[street] = score
+}
+
+pub fn Progress.first_unsolved(self, from: StreetNumber) -> StreetNumber {
+  var street = from
+  while street < town.last_street and @best.has(street) { street += 1 }
+  street
+}
+
+// Where to carry on from.
+pub fn Progress.next_street(self) -> StreetNumber { @first_unsolved(@last_solved else 1) }
