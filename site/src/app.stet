@@ -6,11 +6,13 @@ import ./commands { Toolbar }
 import ./crier { Crier }
 import ./directory { Directory }
 import ./game
+import ./help { Help }
 import ./placard { Applause, Errands, NamePlate }
 
 view Page() {
   var keys = shortcuts.Listener()
   var shows_directory = false
+  var shows_help = false
 
   <div
     class="page light"
@@ -20,6 +22,9 @@ view Page() {
       <h1><Lettering text="Every Sign Points Home"/></h1>
       <button class="tin" aria-label="Streets" on.click={@shows_directory = true}>
         <Icon name={icons.signpost}/><span class="wide-only">"Streets"</span>
+      </button>
+      <button class="tin" aria-label="How to play" on.click={@shows_help = true}>
+        <Icon name={icons.book_open}/><span class="wide-only">"How to play"</span>
       </button>
     </header>
     <main>
@@ -31,6 +36,7 @@ view Page() {
         if game.outcome != :solved { <Errands/> }
       </div>
     </main>
+    if @shows_help { <Help on.close={@shows_help = false}/> }
     if @shows_directory { <Directory on.close={@shows_directory = false}/> }
   </div>
 }

@@ -80,3 +80,13 @@ test "the last designed street leads on to a seeded one, which can be solved at 
   helpers.press_moves(tab, town.visit(37).1.solution)
   expect tab.texts(css(".verdict")) == ["Not one step wasted."]
 }
+
+test "the keys rest while the help is open, and work again once it's closed" {
+  tab = open_tab("/")
+  tab.click("How to play")
+  expect tab.has_text(css("dialog"), "Lead the other Zangbeto")
+  tab.press("right")
+  tab.press("escape")
+  tab.press("right")
+  expect tab.texts(css(".score")) == ["1 step · par 5"]
+}

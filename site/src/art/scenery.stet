@@ -100,7 +100,7 @@ view WayOut(degrees: Int) {
   <g class="sortie"><PaintedWord text="Sortie" y={0.0} width={68.0} height={15.0}/></g>
 }
 
-view Elders() {
+pub view Elders() {
   <rect x="-50" y="-50" width="100" height="100" fill="#f3c45e"/>
   <rect class="weave" x="-45" y="-45" width="90" height="90"/>
   <g class="outlined">

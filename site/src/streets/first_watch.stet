@@ -4,8 +4,9 @@ import ../design { Design }
 pub const designs: List<Design> = [
   Design {
     name: "One Good Turn",
-    advice: "Walk the Zangbeto to the right. When it steps beside the sign, the hand swings a "
-      + "quarter turn. Then keep stepping until the thief is home.",
+    advice: "A thief is lost in Porto-Novo, and runs wherever the signs point. Walk the "
+      + "Zangbeto to the right, so that its wind swings the sign. Then keep stepping until he "
+      + "reaches the elders.",
     solution: ">>><>",
     drawing: """
       ## ## ## ## ## ## ##
