@@ -1,6 +1,7 @@
 import icons { Icon }
 import widgets/shortcuts
 import ./art/lettering { Lettering }
+import ./band { SoundSwitch }
 import ./board { Board }
 import ./commands { Toolbar }
 import ./crier { Crier }
@@ -26,6 +27,7 @@ view Page() {
       <button class="tin" aria-label="How to play" on.click={@shows_help = true}>
         <Icon name={icons.book_open}/><span class="wide-only">"How to play"</span>
       </button>
+      <SoundSwitch/>
     </header>
     <main>
       <div class="name"><NamePlate/></div>

@@ -90,3 +90,13 @@ test "the keys rest while the help is open, and work again once it's closed" {
   tab.press("right")
   expect tab.texts(css(".score")) == ["1 step · par 5"]
 }
+
+test "the sound is off until it's asked for, and then stays on" {
+  set_time_limit(120s)
+  tab = open_tab("/")
+  expect tab.attribute("Sound", "aria-pressed") == "false"
+  tab.click("Sound")
+  tab.reload()
+  tab.press("right")
+  expect tab.attribute("Sound", "aria-pressed") == "true"
+}
