@@ -100,3 +100,38 @@ test "the sound is off until it's asked for, and then stays on" {
   tab.press("right")
   expect tab.attribute("Sound", "aria-pressed") == "true"
 }
+
+test "each hand is drawn the way that its sign points, and a pole joins the pair that share it" {
+  tab = open_tab("/?street=20")
+  expect tab.attribute(css(".bamboo"), "d") == "M158.0 106.0h-52L506.0 106.0h52"
+  for sign in town.visit(20).1.start.signs {
+    place = "translate({sign.at.column}50.0 {sign.at.row}50.0)"
+    degrees = match sign.points {
+      :up => -90
+      :right => 0
+      :down => 90
+      :left => 180
+    }
+
+    expect tab.attribute(css(".sign[transform^='{place}'] .swivel"), "transform")
+      == "rotate({degrees})"
+  }
+}
+
+test "the widest street fits a phone, and can be played by touch" {
+  set_time_limit(120s)
+  tab = test_tabs.open_blank_tab()
+  tab.add_touch_screen()
+  tab.resize(360, 740)
+  tab.visit("/?street=36")
+  tab.tap("Step left")
+  expect tab.texts(css(".score")) == ["1 step · par 19"] and tab.count(css(".gust")) == 0
+  expect not tab.overflows_horizontally(css("html"))
+}
+
+test "pressing things at random breaks nothing" {
+  set_time_limit(120s)
+  tab = open_tab("/?street={each(1, 33)}")
+  tab.run_random_steps(40)
+  expect tab.count(css(".board")) == 1
+}

@@ -13,6 +13,7 @@ pub const all: List<Command<Action>> = [
   Command { id: :step(:right), label: "Step right", keys: "right" },
   Command { id: :switch, label: "Lead the other Zangbeto", keys: "x" },
   Command { id: :undo, label: "Undo", keys: "z" },
+  Command { id: :undo, label: "Undo, too", keys: "mod+z" },
   Command { id: :redo, label: "Redo", keys: "y" },
   Command { id: :restart, label: "Restart", keys: "r" },
   Command { id: :hint, label: "Hint", keys: "h" },

@@ -1,4 +1,5 @@
 .crier {
+  position: relative;
   width: fit-content;
   margin: 1rem auto 0;
   padding: 0.35rem 0.9rem;

@@ -17,7 +17,9 @@ pub view Crier() {
       some(:go_back(steps)) => <button class="tin bright hint" on.click={game.go_back_as_hinted()}>
         "Go back {steps.with_noun("step", "steps")}"
       </button>
-      none => {}
+      none => if game.must_switch {
+        <span class="hint">" This Zangbeto has no room, so lead the other."</span>
+      }
     }
   </p>
 }

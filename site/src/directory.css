@@ -31,6 +31,7 @@ h3 { margin: 0 0 0.3rem; font-size: 1.15rem; color: var(--blue); --shade: var(--
 .cut { display: block; font-size: 0.72rem; font-style: italic; font-weight: 700; white-space: nowrap; }
 
 form { display: flex; flex-direction: row; align-items: end; align-self: center; gap: 0.6rem; }
+form button { align-self: end; }
 input { min-height: 2.75rem; border: 2px solid var(--ink); }
 
 @media (max-width: 32rem) {

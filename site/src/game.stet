@@ -33,6 +33,11 @@ live saved = storage.slot("progress", Progress {})
 
 pub live achieved = @saved.value
 pub live outcome = @play.outcome()
+
+pub live must_switch = @outcome == :underway
+  and not rules.allowed_moves(@play.level.street, @play.position())
+    .any(it => it.guardian == @chosen)
+
 pub live is_settled = @shown_time == F64(@play.steps)
 
 // The position that the thieves will move from: as things stand, or after the considered step.

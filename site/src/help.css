@@ -7,6 +7,7 @@ h3 { margin: 0 0 0.2rem; font-size: 1.4rem; color: var(--blue); --shade: var(--y
 section p { margin: 0; }
 
 .keys { display: grid; grid-template-columns: repeat(4, 1fr); gap: 0 1.5rem; margin: 1.2rem 0 0; font-size: 0.85rem; }
+.keys :global(kbd kbd) { border-color: var(--ink); background: white; color: var(--ink); font-size: 0.85rem; }
 
 @media (max-width: 54rem) {
   .keys { grid-template-columns: 1fr 1fr; }

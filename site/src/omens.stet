@@ -25,7 +25,10 @@ fn dotted_line(squares: [Square]) -> Text {
 pub view NextSteps() {
   for i, next in game.forecasts key i {
     (:run(way) | :turn_back(way)) = next.intent else continue
-    edge = center(next.at).shifted(F64(way.across) * 62.0, F64(way.downward) * 64.0)
+
+    // An arrow that points up stands aside, so as not to cover a sign that's lifted over him.
+    aside = if way == :up { 16.0 } else { 0.0 }
+    edge = center(next.at).shifted(F64(way.across) * 62.0 + aside, F64(way.downward) * 64.0)
     <g class="next-step" transform="translate({edge.text()})"><StepArrow thief={i} next={next}/></g>
   }
 }

@@ -63,3 +63,17 @@ test "each of two thieves has his own arrow" {
   expect tab.texts(css(".crier"))
     == ["Next, the thief in white runs right, and the one in blue runs left."]
 }
+
+test "a player with nowhere to step is told what to do" {
+  tab = open_tab("/?street=15")
+  walk(tab, ">^^<")
+  expect tab.texts(css(".hint")) == ["This Zangbeto has no room, so lead the other."]
+  tab.press("x")
+  expect tab.count(css(".hint")) == 0 and tab.count(css(".foothold")) > 0
+
+  tab.visit("/?street=19")
+  walk(tab, ">v^v")
+  expect tab.has_text(css(".crier"), "No Zangbeto has room to step.")
+  tab.press("ctrl+z")
+  expect tab.texts(css(".score")) == ["3 steps · par 9"]
+}

@@ -18,7 +18,7 @@ pub const designs: List<Design> = [
   },
   Design {
     name: "Twice Round",
-    advice: "A half turn takes two passes. Step away from the sign, and come back.",
+    advice: "A half turn takes two passes. Get out of his way, and step beside the sign twice.",
     solution: "^><v^^",
     drawing: """
       ## ## ## ## ## EE ##

@@ -30,7 +30,7 @@ pub const designs: List<Design> = [
   },
   Design {
     name: "Two Bridges",
-    advice: "He has to cross both. You needn't cross either.",
+    advice: "He needs the bridges. The Zangbeto don't.",
     solution: "1> 2^^>v^v< 1> 2><v<< 1^",
     drawing: """
       ## ## :: ~~ ~~ ## :: ##

@@ -71,7 +71,7 @@ pub const designs: List<Design> = [
   },
   Design {
     name: "Sign Painters' Row",
-    advice: "He needn't visit the shops in the order that you first see.",
+    advice: "Two poles and four doors. The barber's is the nearest.",
     solution: "1><v< 2><><v^ 1> 2v^v 1>^v^>",
     drawing: """
       ## ## :: ## T# ## :: ## ##
