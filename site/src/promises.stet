@@ -117,3 +117,23 @@ pub proof fn things_drop_at_their_own_doors(
     }
   }
 }
+
+// A thief on the run never just stands there, and the elders never receive one who has something
+// left.
+pub proof fn thieves_stop_only_when_blocked(
+  street: Street,
+  before: Position,
+  move: Move,
+  after: Position,
+) {
+  require after_turn(street, before, move) == some(after)
+  claim every i, was in before.thieves {
+    way = after.signs.first_where(sign => sign.at == was.at)?.points else was.heading
+    ahead = was.at.toward(way)
+    is_blocked = street.ground(ahead) is :house | :tree | :water | :shop(_)
+      or (street.ground(ahead) == :elders and was.sack.size > 0)
+      or (any guardian in after.guardians { guardian.at == ahead })
+    has_arrived = street.ground(was.at) == :elders
+    after.thieves[i].at == if has_arrived or is_blocked { was.at } else { ahead }
+  }
+}
