@@ -77,3 +77,15 @@ test "a player with nowhere to step is told what to do" {
   tab.press("ctrl+z")
   expect tab.texts(css(".score")) == ["3 steps · par 9"]
 }
+
+test "each thief's arrow is in his own color" {
+  tab = open_tab("/?street=31")
+  expect tab.attribute(css(".next-step .runner-0"), "transform") == "rotate(90)"
+  expect tab.attribute(css(".next-step .runner-1"), "transform") == "rotate(270)"
+}
+
+test "the dots turn at a sign, and end at the elders" {
+  tab = open_tab("/")
+  walk(tab, ">>>")
+  expect tab.attribute(css(".trail"), "d") == "M550.0 250.0L550.0 350.0M550.0 350.0L550.0 450.0"
+}

@@ -1,0 +1,48 @@
+import test_tabs { BrowserTab, css, open_tab, wait }
+import ./helpers { walk }
+
+with test_tabs
+
+fn is_on_square(tab: BrowserTab, label: Str, column: Int, row: Int) -> Bool {
+  style = tab.attribute(label, "style") else ""
+  style.contains("--column: {column}") and style.contains("--row: {row}")
+}
+
+test "each button lies on the square that it stands for" {
+  tab = open_tab("/?street=14")
+  expect is_on_square(tab, "Crimson Zangbeto, clockwise", 2, 3)
+  expect is_on_square(tab, "Step left", 1, 3) and tab.count(css(".foothold")) == 1
+  tab.press("x")
+  expect is_on_square(tab, "Step up", 3, 2) and is_on_square(tab, "Step down", 3, 4)
+  expect tab.count(css(".foothold")) == 2
+}
+
+test "doors, shops, ways out and elders are drawn where the sketch has them" {
+  tab = open_tab("/?street=14")
+  for (place, part) in [
+    ("450.0 450.0", ".door.shop-barber"),
+    ("650.0 250.0", ".door.shop-tailor"),
+    ("450.0 350.0", ".shop-barber .fascia"),
+    ("750.0 450.0", ".sortie"),
+    ("650.0 150.0", ".weave"),
+  ] {
+    expect tab.count(css("[transform='translate({place})'] {part}")) == 1
+  }
+
+  expect tab.count(css(".sortie")) == 5
+}
+
+test "only the counterclockwise guardian's mark is mirrored" {
+  tab = open_tab("/?street=14")
+  expect tab.attribute(css(".spin-clockwise .spin-mark"), "transform") == "scale(1 1)"
+  expect tab.attribute(css(".spin-counterclockwise .spin-mark"), "transform") == "scale(-1 1)"
+}
+
+test "the first step in the next street is drawn from its start" {
+  tab = open_tab("/")
+  walk(tab, ">>><<")
+  wait(2s)
+  tab.click("Next street")
+  walk(tab, "^>")
+  expect tab.attribute(css(".thief"), "transform") == "translate(250.0 350.0)"
+}
