@@ -1,4 +1,6 @@
+import test_tabs { css, open_tab }
 import ../helpers
+import ../survey
 import ../town { StreetNumber }
 
 test "a seeded street is well formed, and has what its recipe asks for" (seed: StreetNumber) {
@@ -12,9 +14,34 @@ test "a seeded street is well formed, and has what its recipe asks for" (seed: S
   expect (level.street.find(:water) is not none) == recipe.has_lagoon
 }
 
+// test/every_street.stet holds all the others to their fingerprints.
 test "a seed always gives the same street, and the next seed another" {
+  expect survey.drawing(level_for(40)) == """
+    ## :: ## T# :: ~~ ## ##
+    :: <. .. t1 v. B# .. ##
+    ## .. v. .. .. b1 1< ##
+    ## EE .. .. .. ~~ .. ##
+    ## .. .. S# .. Z+ .. ##
+    ## Z- >. s1 v. ~~ .. ##
+    ## ## :: ## :: ~~ ## ##
+    """
   expect level_for(40) == level_for(40)
   expect level_for(40).street != level_for(41).street
+}
+
+// The page runs the generator as JavaScript, while the other tests run it as native code.
+test "a route that once solved a seeded street at par still does on the page" with test_tabs {
+  (number, name, route) = each(
+    (37, "Hibiscus Row", ">^v<v<v^<<^>v"),
+    (40, "Indigo Corner", "1^>^<<vv^v> 2^>^>^^< 1^"),
+    (75, "Drummer Corner", "1^>< 2v^v 1>< 2^v 1v^><>"),
+    (9999, "Calabash Crossing", "1>v^<< 2^ 1> 2^ 1v^v^>"),
+  )
+  tab = open_tab("/?street={number}")
+  helpers.walk(tab, route)
+  par = helpers.moves(route).size
+  expect tab.texts(css("h2")) == [name] and tab.is_visible("Next street")
+  expect tab.texts(css(".score")) == ["{par} steps · par {par}"]
 }
 
 // Street 38 once had a guardian walled up in a corner.

@@ -1,0 +1,48 @@
+// Makes all 9,999 streets, which is too slow for a test, and checks that none has changed.
+import codec
+import parallel
+import sha256
+import ../site/src/survey
+import ../site/src/town { StreetNumber }
+
+data Block { first: StreetNumber, last: StreetNumber, fingerprint: Text }
+
+// Saved scores and shared addresses know a street only by its number. So if one of these no longer
+// matches, it's the change to the generator, the solver or the rules that has to give way.
+const published: List<Block> = [
+  Block { first: 1, last: 36, fingerprint: "d658a6052a4a1cc3" },
+  Block { first: 37, last: 999, fingerprint: "60f4fa4af8f9a321" },
+  Block { first: 1000, last: 1999, fingerprint: "de5ec4de0f477288" },
+  Block { first: 2000, last: 2999, fingerprint: "f996752801d857d2" },
+  Block { first: 3000, last: 3999, fingerprint: "5bf503566e57d3e2" },
+  Block { first: 4000, last: 4999, fingerprint: "47948d51d4099d1b" },
+  Block { first: 5000, last: 5999, fingerprint: "df81144757fd567d" },
+  Block { first: 6000, last: 6999, fingerprint: "1786d4640938b501" },
+  Block { first: 7000, last: 7999, fingerprint: "6bef0e3941fad582" },
+  Block { first: 8000, last: 8999, fingerprint: "f973d071cbae0563" },
+  Block { first: 9000, last: 9999, fingerprint: "09bd8b19365006ea" },
+]
+
+// All that makes a street the puzzle that it is. The guardians' order says which is led first.
+fn likeness(number: StreetNumber) -> Text {
+  (place, level) = town.visit(number)
+  spins = level.start.guardians.map(guardian => guardian.spin.name).join(" ")
+  "{number} {place.name}, par {level.par()}, {spins}\n{survey.drawing(level)}\n"
+}
+
+fn Block.complaints(self) -> List<Text> {
+  likenesses = parallel.filled_by(@last - @first + 1, i => likeness(@first + i))
+  fingerprint = codec.hex(sha256.sha256(likenesses.join(""))[..8])
+  if fingerprint == @fingerprint { return [] }
+  ["A street from {@first} to {@last} has changed. Their fingerprint is now {fingerprint}."]
+}
+
+fn main() -> u8 {
+  var complaints = published.flat_map(block => block.complaints())
+  if published.sum(block => block.last - block.first + 1) != town.last_street {
+    complaints.push("Some streets are in no block.")
+  }
+
+  for complaint in complaints { Console.print(complaint) }
+  if complaints.is_empty() { 0 } else { 1 }
+}
