@@ -1,7 +1,9 @@
-// Makes all 9,999 streets, which is too slow for a test, and checks that none has changed.
+// Makes all 9,999 streets, which is too slow for a test. Each has to load, be well formed, and be
+// the street that it was when it was published.
 import codec
 import parallel
 import sha256
+import ../site/src/art/alphabet
 import ../site/src/survey
 import ../site/src/town { StreetNumber }
 
@@ -23,18 +25,31 @@ const published: List<Block> = [
   Block { first: 9000, last: 9999, fingerprint: "09bd8b19365006ea" },
 ]
 
-// All that makes a street the puzzle that it is. The guardians' order says which is led first.
-fn likeness(number: StreetNumber) -> Text {
+// The likeness is all that makes a street the puzzle that it is.
+data Report { likeness: Text, complaints: List<Text> }
+
+fn inspect(number: StreetNumber) -> Report {
   (place, level) = town.visit(number)
+  var flaws = survey.flaws(level)
+  if not alphabet.can_paint(place.name) { flaws.push("its name can't be painted") }
+
+  // The guardians' order says which is led first.
   spins = level.start.guardians.map(guardian => guardian.spin.name).join(" ")
-  "{number} {place.name}, par {level.par()}, {spins}\n{survey.drawing(level)}\n"
+  Report {
+    likeness: "{number} {place.name}, par {level.par()}, {spins}\n{survey.drawing(level)}\n",
+    complaints: flaws.map(flaw => "In street {number}, {flaw}."),
+  }
 }
 
 fn Block.complaints(self) -> List<Text> {
-  likenesses = parallel.filled_by(@last - @first + 1, i => likeness(@first + i))
-  fingerprint = codec.hex(sha256.sha256(likenesses.join(""))[..8])
-  if fingerprint == @fingerprint { return [] }
-  ["A street from {@first} to {@last} has changed. Their fingerprint is now {fingerprint}."]
+  reports = parallel.filled_by(@last - @first + 1, i => inspect(@first + i))
+  var found = reports.flat_map(report => report.complaints)
+  fingerprint = codec.hex(sha256.sha256(reports.map(report => report.likeness).join(""))[..8])
+  if fingerprint != @fingerprint {
+    found.push("A street from {@first} to {@last} has changed. They now come to {fingerprint}.")
+  }
+
+  found
 }
 
 fn main() -> u8 {

@@ -1,11 +1,11 @@
 import ./art/alphabet
-import ./helpers
 import ./solver
+import ./survey
 
 test "every designed street is well formed, and nothing shorter than its par solves it" {
   set_time_limit(120s)
   (_, level) = visit(each(1..=designs.size))
-  helpers.expect_well_formed(level)
+  expect survey.flaws(level) == []
   limits = solver.Limits { steps: level.par(), effort: 1_000_000 }
   expect solver.solve(level.street, level.start, limits)?.size == level.par()
 }

@@ -6,7 +6,7 @@ import ../town { StreetNumber }
 test "a seeded street is well formed, and has what its recipe asks for" (seed: StreetNumber) {
   set_time_limit(120s)
   (level, recipe) = (level_for(seed), recipe_for(seed))
-  helpers.expect_well_formed(level)
+  expect survey.flaws(level) == []
   expect level.par() >= 11
   expect level.start.guardians.map(guardian => guardian.spin) == recipe.spins
   expect (level.start.thieves.size == 2) == recipe.has_partner
