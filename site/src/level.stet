@@ -1,4 +1,5 @@
 // A level is a street that is known to have a solution.
+import ./promises { guardians_are_apart, nobody_touches }
 import ./rules { Move }
 import ./street { Position, Street }
 
@@ -6,21 +7,32 @@ pub fn wins(street: Street, start: Position, moves: [Move]) -> Bool {
   rules.after_turns(street, start, moves) is some(end) and rules.is_solved(street, end)
 }
 
-// Other files can't build one of these, so every level that the page shows has passed this check.
+// Other files can't build one of these, so every level that the page shows has passed these checks.
 pub type Level {
   pub readonly street: Street,
   pub readonly start: Position,
   pub readonly solution: List<Move>,
 }
   claim wins(@street, @start, @solution)
+  claim nobody_touches(@start) and guardians_are_apart(@start)
 
 pub fn Level.verified(
   take street: Street,
   take start: Position,
   take solution: List<Move>,
 ) -> Level? {
-  if not wins(street, start, solution) { return none }
+  if is_crowded(start) or not wins(street, start, solution) { return none }
   Level { street, start, solution }
+}
+
+// Whether a guardian shares its square with anyone.
+fn is_crowded(start: Position) -> Bool {
+  for i, guardian in start.guardians {
+    if start.has_thief_at(guardian.at) { return true }
+    if start.guardians[..i].any(earlier => earlier.at == guardian.at) { return true }
+  }
+
+  false
 }
 
 // The number of steps to match.

@@ -1,5 +1,6 @@
 // One attempt at a level, with every position that it has been through, so that undo has no limit.
 import ./level { Level }
+import ./promises { guardians_are_apart, nobody_touches }
 import ./rules { Move, Outcome }
 import ./street { Position }
 
@@ -15,6 +16,8 @@ pub type Play {
   claim every i, move in @moves {
     rules.after_turn(@level.street, @positions[i], move) == some(@positions[i + 1])
   }
+  // Nobody ever shares a square with a guardian, whatever the player does.
+  claim every position in @positions { nobody_touches(position) and guardians_are_apart(position) }
 
 pub fn Play.new(take level: Level) -> Play {
   Play { positions: [level.start], level, moves: [], steps: 0 }
@@ -64,4 +67,12 @@ pub fn Play.restart(edit self) {
   claim @steps == 0 and @position() == @level.start and @positions == old @positions
 
   @steps = 0
+}
+
+// Nor does a guardian meet a thief halfway through a turn, when it has stepped and he hasn't.
+pub proof fn nobody_is_ever_struck(play: Play, turn: Int) {
+  require 0 <= turn < play.moves.size
+  claim every guardian in play.positions[turn + 1].guardians {
+    every thief in play.positions[turn].thieves { guardian.at != thief.at }
+  }
 }

@@ -9,9 +9,15 @@ spec fn distance(a: Square, b: Square) -> Int {
   (a.column - b.column).abs() + (a.row - b.row).abs()
 }
 
-spec fn nobody_touches(position: Position) -> Bool {
+pub spec fn nobody_touches(position: Position) -> Bool {
   every guardian in position.guardians {
     every thief in position.thieves { guardian.at != thief.at }
+  }
+}
+
+pub spec fn guardians_are_apart(position: Position) -> Bool {
+  every i, one in position.guardians {
+    every j, other in position.guardians { i == j or one.at != other.at }
   }
 }
 
@@ -54,6 +60,8 @@ pub proof fn wind_swings_what_it_passes(
   }
 }
 
+// This and the next are about one turn. A Level starts with everyone apart, and play.stet carries
+// that through a whole game.
 pub proof fn nobody_is_struck(street: Street, before: Position, move: Move, after: Position) {
   require after_turn(street, before, move) == some(after) and nobody_touches(before)
   claim nobody_touches(after)
@@ -62,6 +70,11 @@ pub proof fn nobody_is_struck(street: Street, before: Position, move: Move, afte
   claim every guardian in after.guardians {
     every thief in before.thieves { guardian.at != thief.at }
   }
+}
+
+pub proof fn guardians_stay_apart(street: Street, before: Position, move: Move, after: Position) {
+  require after_turn(street, before, move) == some(after) and guardians_are_apart(before)
+  claim guardians_are_apart(after)
 }
 
 // A thief only ever leaves a sign the way that it points, once the wind has swung it.
