@@ -15,18 +15,27 @@ pub type Level {
 }
   claim wins(@street, @start, @solution)
   claim nobody_touches(@start) and guardians_are_apart(@start)
+  // There's something to solve: a thief, something in each sack, and a step to take.
+  claim has_been_robbed(@start) and @solution.size > 0
+
+spec fn has_been_robbed(start: Position) -> Bool {
+  start.thieves.size > 0 and every thief in start.thieves { thief.sack.size > 0 }
+}
 
 pub fn Level.verified(
   take street: Street,
   take start: Position,
   take solution: List<Move>,
 ) -> Level? {
+  if start.thieves.is_empty() or start.thieves.any(thief => thief.sack.is_empty()) { return none }
   if is_crowded(start) or not wins(street, start, solution) { return none }
   Level { street, start, solution }
 }
 
 // Whether a guardian shares its square with anyone.
 fn is_crowded(start: Position) -> Bool {
+  claim result == not (nobody_touches(start) and guardians_are_apart(start))
+
   for i, guardian in start.guardians {
     if start.has_thief_at(guardian.at) { return true }
     if start.guardians[..i].any(earlier => earlier.at == guardian.at) { return true }
@@ -41,7 +50,16 @@ pub fn Level.par(self) -> Int { @solution.size }
 // The same promise in a player's words, without leaning on `rules.is_solved`.
 pub proof fn every_thief_can_be_brought_home(level: Level) {
   claim rules.after_turns(level.street, level.start, level.solution) is some(end)
+    and end.thieves.size == level.start.thieves.size
     and every thief in end.thieves {
       level.street.ground(thief.at) == :elders and thief.sack.size == 0
     }
+}
+
+// A check that refused everything would keep Level's claims too.
+pub proof fn no_good_level_is_refused(street: Street, start: Position, solution: List<Move>) {
+  require has_been_robbed(start) and nobody_touches(start) and guardians_are_apart(start)
+  require wins(street, start, solution)
+  claim Level.verified(street, start, solution) is some(level)
+    and (level.street, level.start, level.solution) == (street, start, solution)
 }

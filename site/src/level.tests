@@ -1,3 +1,4 @@
+import ./helpers
 import ./sketch
 import ./street { Guardian }
 import ./town
@@ -6,6 +7,7 @@ fn par_with(moves: Str) -> Int? {
   (street, start) = sketch.read("""
     Z+ .. .. ##
     ## 1> >. ::
+    ## B# b1 ##
     ## ## EE ##
     """)
     else panic("a bad sketch")
@@ -14,11 +16,20 @@ fn par_with(moves: Str) -> Int? {
 }
 
 test par_with {
-  ">>"  => 2
-  ""    => none
-  ">"   => none
-  "><"  => none
-  ">><" => none
+  ">><"  => 3
+  ""     => none
+  ">"    => none
+  ">>"   => none
+  "><"   => none
+  ">><<" => none
+}
+
+test "a level needs a thief, and each thief something to return" {
+  (drawing, steps) =
+    each(("Z+ .. EE", ""), ("Z+ ..\n1> EE", ">"), ("Z+ .. .. ..\n1> b1 EE 2<", ">>"))
+  (street, start) = sketch.read(drawing) else panic("a bad sketch")
+  expect wins(street, start, helpers.moves(steps))
+  expect Level.verified(street, start, helpers.moves(steps)) is none
 }
 
 test "a guardian can't start on a thief or on another guardian, even if the solution wins" {

@@ -95,6 +95,8 @@ pub fn after_turn(street: Street, position: Position, move: Move) -> Position? {
 
 // The position after several turns, or none if one of them isn't allowed.
 pub fn after_turns(street: Street, start: Position, moves: [Move]) -> Position? {
+  claim if result is some(end) { end.thieves.size == start.thieves.size }
+
   var position = copy start
   for move in moves { position = try after_turn(street, position, move) }
   position
