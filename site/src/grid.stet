@@ -41,6 +41,14 @@ claim every direction: Direction {
 pub fn Direction.opposite(self) -> Direction { turned(turned(self, :clockwise), :clockwise) }
 
 pub fn Square.toward(self, direction: Direction) -> Square {
+  // The promises share this with the rules, so it's held to the words here.
+  claim match direction {
+    :up => result.column == @column and result.row == @row - 1
+    :down => result.column == @column and result.row == @row + 1
+    :left => result.column == @column - 1 and result.row == @row
+    :right => result.column == @column + 1 and result.row == @row
+  }
+
   Square { column: @column + direction.across, row: @row + direction.downward }
 }
 

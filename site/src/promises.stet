@@ -21,6 +21,47 @@ pub spec fn guardians_are_apart(position: Position) -> Bool {
   }
 }
 
+spec fn all_are_home(street: Street, position: Position) -> Bool {
+  every thief in position.thieves { street.ground(thief.at) == :elders and thief.sack.size == 0 }
+}
+
+spec fn one_got_away(street: Street, position: Position) -> Bool {
+  any thief in position.thieves { street.ground(thief.at) == :way_out }
+}
+
+// Until the street has ended, a guardian may step anywhere that nothing is in its way.
+pub spec fn is_allowed(street: Street, position: Position, move: Move) -> Bool {
+  mover = position.guardians.get(move.guardian) else return false
+  to = mover.at.toward(move.direction)
+  not all_are_home(street, position)
+    and not one_got_away(street, position)
+    and street.ground(to) is not (:house | :tree | :shop(_) | :elders | :way_out)
+    and (every sign in position.signs { sign.at != to })
+    and (every guardian in position.guardians { guardian.at != to })
+    and (every thief in position.thieves { thief.at != to })
+}
+
+pub proof fn exactly_the_allowed_steps_are_accepted(street: Street, before: Position, move: Move) {
+  claim (after_turn(street, before, move) is not none) == is_allowed(street, before, move)
+
+  // The same steps can be previewed.
+  claim (after_guardian(street, before, move) is not none) == is_allowed(street, before, move)
+}
+
+// Nobody is told that they've won or lost when they haven't, or is left to look for a step when
+// there's none.
+pub proof fn the_outcome_is_true(street: Street, position: Position) {
+  spec outcome = rules.outcome(street, position)
+  claim (outcome == :solved) == all_are_home(street, position)
+  claim (outcome == :escaped) == one_got_away(street, position)
+  claim if outcome == :underway {
+    rules.allowed_moves(street, position).first() is some(move)
+      and is_allowed(street, position, move)
+  } else {
+    every move: Move { not is_allowed(street, position, move) }
+  }
+}
+
 pub proof fn one_guardian_takes_one_step(
   street: Street,
   before: Position,
@@ -33,6 +74,10 @@ pub proof fn one_guardian_takes_one_step(
     after.guardians[i].spin == was.spin
       and distance(after.guardians[i].at, was.at) == if i == move.guardian { 1 } else { 0 }
   }
+
+  // It goes the way that it was asked to.
+  claim after.guardians[move.guardian].at
+    == before.guardians[move.guardian].at.toward(move.direction)
 }
 
 // A sign turns if the guardian steps beside it or beside another on its pole, and otherwise

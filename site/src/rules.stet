@@ -1,5 +1,6 @@
 // A turn: one guardian steps, its wind swings the signs, and then each thief moves.
 import ./grid { Direction, Spin, Square, turned }
+import ./promises { is_allowed }
 import ./street { Ground, Guardian, Position, Sign, Street, Thief }
 
 pub data Move { guardian: Int, direction: Direction }
@@ -18,9 +19,18 @@ pub fn destination(street: Street, position: Position, move: Move) -> Square? {
 }
 
 pub fn allowed_moves(street: Street, position: Position) -> List<Move> {
+  claim every move in result { is_allowed(street, position, move) }
+  claim every move: Move {
+    if is_allowed(street, position, move) { result.has(move) }
+  }
+
   var moves = List<Move>()
   if is_over(street, position) { return moves }
   for guardian in 0..position.guardians.size {
+    invariant every move: Move {
+      if move.guardian < guardian and is_allowed(street, position, move) { moves.has(move) }
+    }
+
     for direction in Direction.all {
       move = Move { guardian, direction }
       if destination(street, position, move) is not none { moves.push(move) }

@@ -20,6 +20,12 @@ pub fn Street.height(self) -> Int { @rows.size }
 
 // Everything past the edge counts as a house, so the only ways out are those that are drawn.
 pub fn Street.ground(self, at: Square) -> Ground {
+  claim if 0 <= at.row < @rows.size and 0 <= at.column < @rows[at.row].size {
+    result == @rows[at.row][at.column]
+  } else {
+    result == :house
+  }
+
   row = @rows.get(at.row) else return :house
   row.get(at.column) else :house
 }
