@@ -1,9 +1,9 @@
 // What the game promises about every turn, on any street. These are worded apart from the helpers
 // in rules.stet, so that a slip in one of those can't change the promise along with the code.
 import ./forecast { foretell }
-import ./grid { Square, turned }
+import ./grid { Direction, Square, turned }
 import ./rules { Move, after_guardian, after_turn }
-import ./street { Position, Shop, Street }
+import ./street { Position, Shop, Street, Thief }
 
 spec fn distance(a: Square, b: Square) -> Int {
   (a.column - b.column).abs() + (a.row - b.row).abs()
@@ -39,6 +39,24 @@ pub spec fn is_allowed(street: Street, position: Position, move: Move) -> Bool {
     and (every sign in position.signs { sign.at != to })
     and (every guardian in position.guardians { guardian.at != to })
     and (every thief in position.thieves { thief.at != to })
+}
+
+// The way that a thief wants to go, among the signs of this position.
+spec fn wanted_way(position: Position, thief: Thief) -> Direction {
+  position.signs.first_where(sign => sign.at == thief.at)?.points else thief.heading
+}
+
+spec fn is_blocked(street: Street, position: Position, thief: Thief) -> Bool {
+  ahead = thief.at.toward(wanted_way(position, thief))
+  street.ground(ahead) is :house | :tree | :water | :shop(_)
+    or (street.ground(ahead) == :elders and thief.sack.size > 0)
+    or (any guardian in position.guardians { guardian.at == ahead })
+}
+
+spec fn has_arrived(street: Street, thief: Thief) -> Bool { street.ground(thief.at) == :elders }
+
+spec fn are_opposite(a: Direction, b: Direction) -> Bool {
+  (a, b) is (:up, :down) | (:down, :up) | (:left, :right) | (:right, :left)
 }
 
 pub proof fn exactly_the_allowed_steps_are_accepted(street: Street, before: Position, move: Move) {
@@ -153,6 +171,16 @@ pub proof fn thieves_do_as_foretold(
     next.at == before.thieves[i].at and after.thieves[i].at == lands_on
   }
 
+  // One who "is turned back" turns round and isn't with the elders, and one who "stays" is.
+  claim every i, next in foretell(street, halfway) {
+    now = after.thieves[i]
+    match next.intent {
+      :run(way) => now.heading == way
+      :turn_back(way) => are_opposite(now.heading, way) and not has_arrived(street, now)
+      :stay => now == before.thieves[i] and has_arrived(street, now)
+    }
+  }
+
   // No thief ever escapes without a warning, and no warning is false.
   claim every i, next in foretell(street, halfway) {
     next.escapes == (street.ground(after.thieves[i].at) == :way_out)
@@ -186,12 +214,45 @@ pub proof fn thieves_stop_only_when_blocked(
 ) {
   require after_turn(street, before, move) == some(after)
   claim every i, was in before.thieves {
-    way = after.signs.first_where(sign => sign.at == was.at)?.points else was.heading
-    ahead = was.at.toward(way)
-    is_blocked = street.ground(ahead) is :house | :tree | :water | :shop(_)
-      or (street.ground(ahead) == :elders and was.sack.size > 0)
-      or (any guardian in after.guardians { guardian.at == ahead })
-    has_arrived = street.ground(was.at) == :elders
-    after.thieves[i].at == if has_arrived or is_blocked { was.at } else { ahead }
+    stops = has_arrived(street, was) or is_blocked(street, after, was)
+    after.thieves[i].at == if stops { was.at } else { was.at.toward(wanted_way(after, was)) }
+  }
+}
+
+// He keeps the way that he ran, or faces back from the way that he couldn't.
+pub proof fn thieves_face_onward_or_back(
+  street: Street,
+  before: Position,
+  move: Move,
+  after: Position,
+) {
+  require after_turn(street, before, move) == some(after)
+  claim every i, was in before.thieves {
+    now = after.thieves[i]
+    if has_arrived(street, was) {
+      now.heading == was.heading
+    } else if now.at == was.at {
+      are_opposite(now.heading, wanted_way(after, was))
+    } else {
+      now.at == was.at.toward(now.heading)
+    }
+  }
+}
+
+// This holds of any position, so it covers the forecast as things stand as well as a preview.
+pub proof fn every_thief_has_a_true_forecast(street: Street, position: Position) {
+  claim foretell(street, position).size == position.thieves.size
+  claim every i, next in foretell(street, position) {
+    thief = position.thieves[i]
+    way = wanted_way(position, thief)
+    next.at == thief.at
+      and if has_arrived(street, thief) {
+        next.intent == :stay and not next.escapes
+      } else if is_blocked(street, position, thief) {
+        next.intent == :turn_back(way) and not next.escapes
+      } else {
+        next.intent == :run(way)
+          and next.escapes == (street.ground(thief.at.toward(way)) == :way_out)
+      }
   }
 }
