@@ -37,6 +37,8 @@ pub fn along(play: Play, route: [Move]) -> Hint? {
     0 < steps <= play.steps and route[..play.steps - steps] == play.moves[..play.steps - steps]
   }
 
+  claim (result is none) == (route == play.moves[..play.steps])
+
   kept = steps_along(play, route)
   if kept < play.steps { :go_back(play.steps - kept) } else { :step(try route.get(kept)) }
 }

@@ -76,3 +76,9 @@ pub proof fn nobody_is_ever_struck(play: Play, turn: Int) {
     every thief in play.positions[turn].thieves { guardian.at != thief.at }
   }
 }
+
+// The dance goes through all of a solved street's positions, so none may be one that was undone.
+pub proof fn nothing_follows_the_end(play: Play) {
+  require play.outcome() == :solved
+  claim play.positions.size == play.steps + 1
+}

@@ -14,6 +14,11 @@ pub fn Progress.record(edit self, street: StreetNumber, score: Score) {
   // Playing again never loses a solved street, or makes a score worse.
   claim every number, was in old @best { @best.get(number) is some(now) and now.steps <= was.steps }
 
+  // Nor does it make one up, for this street or any other.
+  claim every number, now in @best {
+    (old @best).get(number) == now or (number == street and now == score)
+  }
+
   @last_solved = street
   if @best.get(street) is some(best) and best.steps < score.steps { return }
   @best[street] = score
