@@ -1,5 +1,5 @@
-// Makes all 9,999 streets, which is too slow for a test. Each has to load, be well formed, and be
-// the street that it was when it was published.
+// Makes all 9,999 streets, which is too slow for a test. Each has to load, be well formed, dance
+// cleanly, and be the street that it was when it was published.
 import codec
 import parallel
 import sha256
@@ -32,6 +32,9 @@ fn inspect(number: StreetNumber) -> Report {
   (place, level) = town.visit(number)
   var flaws = survey.flaws(level)
   if not alphabet.can_paint(place.name) { flaws.push("its name can't be painted") }
+  if survey.dance_flaw(survey.positions_along(level, level.solution)) is some(flaw) {
+    flaws.push(flaw)
+  }
 
   // The guardians' order says which is led first.
   spins = level.start.guardians.map(guardian => guardian.spin.name).join(" ")

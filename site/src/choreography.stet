@@ -13,8 +13,12 @@ pub fn end_time(positions: [Position]) -> F64 { F64(positions.size) }
 const ribbon_turns = 40.0
 const ribbon_points_a_turn = 14.0
 
-// A guardian keeps a whole square between itself and a thief.
+// A guardian tries to keep a whole square between its center and anyone else's.
 const berth = 100.0
+
+// As in play, the guardians are half a turn ahead of the thieves. That takes one out of a square
+// before two thieves close on it from both sides, when leaning from one would only meet the other.
+const lead = 0.5
 
 pub fn scene_at(positions: [Position], time: F64) -> Scene {
   var scene = motion.poses_at(positions, max(time, 0.0))
@@ -48,23 +52,43 @@ fn line_until(time: F64, place: fn(F64) -> Point) -> List<Point> {
 fn guardian_at(positions: [Position], guardian: Int, time: F64) -> Point {
   end = end_time(positions)
   swell = ease(time, start_time, start_time + 1.5) * ease(time, end, end - 1.5)
-  var middle = glide(positions, time, position => center(position.guardians[guardian].at))
+  middle = pivot(positions, guardian, time)
   var radius = swell * (38.0 + 9.0 * (time * 1.1).sin())
 
-  // It draws in as a thief goes by, and leans away where their rounded corners would meet.
   for thief in 0..positions[0].thieves.size {
-    passer = thief_at(positions, thief, time)
-    gap = middle.distance(passer)
-    radius *= ease(gap, 80.0, 180.0)
-    if gap < berth { middle = passer.mixed(middle, berth / gap) }
+    radius *= room_to_circle(middle, thief_at(positions, thief, time))
+  }
+
+  for other in 0..positions[0].guardians.size {
+    if other != guardian {
+      radius *= room_to_circle(middle, pivot(positions, other, time))
+    }
   }
 
   angle = time * tau * 0.42 * F64(positions[0].guardians[guardian].spin.quarters)
   middle.shifted(radius * angle.cos(), radius * angle.sin())
 }
 
+// A guardian draws in as anyone comes near, and keeps to its path once they're a square away.
+fn room_to_circle(middle: Point, neighbor: Point) -> F64 {
+  ease(middle.distance(neighbor), berth, 2.0 * berth)
+}
+
+// The point that a guardian circles, which leans off its path where a thief would pass too close.
+fn pivot(positions: [Position], guardian: Int, time: F64) -> Point {
+  var middle =
+    glide(positions, time + lead / 2.0, position => center(position.guardians[guardian].at))
+  for thief in 0..positions[0].thieves.size {
+    passer = thief_at(positions, thief, time)
+    gap = middle.distance(passer)
+    if gap < berth { middle = passer.mixed(middle, berth / gap) }
+  }
+
+  middle
+}
+
 fn thief_at(positions: [Position], thief: Int, time: F64) -> Point {
-  glide(positions, time, position => center(position.thieves[thief].at))
+  glide(positions, time - lead / 2.0, position => center(position.thieves[thief].at))
 }
 
 // A quadratic B-spline through the places where someone stood after each turn.

@@ -1,18 +1,55 @@
-import ./helpers { played }
-import ./town
+import random
+import ./grid { Direction }
+import ./helpers { wandered }
+import ./hint
+import ./rules
+import ./sketch
+import ./survey { dance_flaw, positions_along }
+import ./town { StreetNumber }
 
+fn flaw_in_solution(number: StreetNumber) -> Text? {
+  level = town.visit(number).1
+  dance_flaw(positions_along(level, level.solution))
+}
+
+// test/every_street.stet does the same for each seeded street.
 test "a dance starts and ends where the game did, and nobody jumps or collides" {
-  number = each(1..=town.designs.size)
-  positions = played(number, town.designs[number - 1].solution).positions
-  expect scene_at(positions, start_time) == motion.scene_at(positions, 0.0)
-  expect scene_at(positions, end_time(positions))
-    == motion.scene_at(positions, F64(positions.size - 1))
+  expect flaw_in_solution(each(1..=town.designs.size)) == none
+}
 
-  for tick in -20..positions.size * 20 {
-    now = scene_at(positions, F64(tick) / 20.0)
-    next = scene_at(positions, F64(tick + 1) / 20.0)
-    for i, guardian in now.guardians { expect guardian.at.distance(next.guardians[i].at) < 15.0 }
-    expect now.guardians.all(it => now.thieves.all(thief => it.at.distance(thief.at) > 75.0))
-    for i, thief in now.thieves { expect thief.at.distance(next.thieves[i].at) < 10.0 }
+test "two guardians that circle side by side keep clear of each other" {
+  expect flaw_in_solution(each(23, 34, 71, 682)) == none
+}
+
+test "a guardian gets clear of two thieves who close on its square from both sides" {
+  expect flaw_in_solution(3947) == none
+}
+
+test "a route of the player's own dances as cleanly" (number: StreetNumber, choices: List<u8>) {
+  set_time_limit(120s)
+  play = wandered(number, choices)
+  expect dance_flaw(play.positions) == none
+  expect dance_flaw(positions_along(play.level, hint.way_home(play, []))) == none
+}
+
+// The thieves turn at random, as if a sign hung everywhere, which makes for closer shaves than any
+// real street does.
+test "nobody collides in a crowded yard" (seed: u32) {
+  set_time_limit(120s)
+  var rng = random.new(seed)
+  (yard, start) = sketch.read("""
+    Z+ .. 1> ..
+    .. .. .. ..
+    2> .. Z- ..
+    """)
+    else panic("a bad sketch")
+  var positions: List<Position> = [start]
+  for turn in 0..200 {
+    var now = copy positions[turn]
+    for edit thief in now.thieves { thief.heading = Direction.all[rng.below(4)] }
+    move = rng.choice(rules.allowed_moves(yard, now)) else break
+    positions.push(rules.after_turn(yard, now, move) else panic("it's allowed"))
   }
+
+  expect dance_flaw(positions) == none
 }

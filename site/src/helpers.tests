@@ -12,6 +12,18 @@ pub fn played(number: Int, text: Str) -> Play {
   play
 }
 
+// Each choice picks one of the steps that are allowed, until there are none.
+pub fn wandered(number: Int, choices: [u8]) -> Play {
+  var play = played(number, "")
+  for choice in choices {
+    allowed = rules.allowed_moves(play.level.street, play.position())
+    if allowed.is_empty() { break }
+    expect play.step(allowed[Int(choice) % allowed.size])
+  }
+
+  play
+}
+
 // Plays moves on a page by its keys, starting with the first guardian chosen.
 pub fn walk(tab: test_tabs.BrowserTab, text: Str) { press_moves(tab, moves(text)) }
 

@@ -1,5 +1,5 @@
 import test_tabs { css, open_tab }
-import ./helpers { played, walk }
+import ./helpers { played, walk, wandered }
 
 type Designed = Int where 1 <= it <= 36
 
@@ -8,13 +8,7 @@ test "from wherever a player has wandered, following the hints wins" (
   choices: List<u8>,
 ) {
   set_time_limit(120s)
-  var play = played(number, ""), route = List<Move>()
-  for choice in choices {
-    allowed = rules.allowed_moves(play.level.street, play.position())
-    if allowed.is_empty() { break }
-    expect play.step(allowed[Int(choice) % allowed.size])
-  }
-
+  var play = wandered(number, choices), route = List<Move>()
   for asked in 0..100 {
     if play.outcome() == :solved { break }
     route = way_home(play, route)

@@ -1,8 +1,21 @@
 // Looks a level over. The page doesn't use this. It's shared by the tests and by
 // test/every_street.stet, which as a script can't import a .tests file.
+import ./choreography
 import ./grid { Direction, Square }
 import ./level { Level }
-import ./street { Shop, Street }
+import ./motion { Scene }
+import ./play { Play }
+import ./rules { Move }
+import ./street { Position, Shop, Street }
+
+// How far apart centers have to stay in a dance, where a square is 100. Raffia is 94 across.
+const guardians_clearance = 94.0
+const thief_clearance = 75.0
+
+// A dance is looked at this often, and nobody may go further than this between two looks.
+const looks_a_turn = 20
+const guardian_reach = 15.0
+const thief_reach = 10.0
 
 // The ways in which a level's start isn't what the pictures take for granted.
 pub fn flaws(level: Level) -> List<Text> {
@@ -30,6 +43,59 @@ pub fn flaws(level: Level) -> List<Text> {
 fn has_doorstep(street: Street, shop: Shop) -> Bool {
   door = street.find(:door(shop)) else return false
   Direction.all.any(way => street.ground(door.toward(way)) == :shop(shop))
+}
+
+// Every position that a route goes through.
+pub fn positions_along(level: Level, route: [Move]) -> List<Position> {
+  var play = Play(level)
+  for move in route {
+    if not play.step(move) { panic("the route takes a step that isn't allowed") }
+  }
+
+  play.positions
+}
+
+// The first thing that goes wrong in the dance through these positions.
+pub fn dance_flaw(positions: [Position]) -> Text? {
+  var scene = choreography.scene_at(positions, choreography.start_time)
+  if scene != motion.scene_at(positions, 0.0) { return "the dance starts in the wrong place" }
+
+  for look in -looks_a_turn..=positions.size * looks_a_turn {
+    time = F64(look) / F64(looks_a_turn)
+    next = choreography.scene_at(positions, time)
+    if misstep(scene, next) is some(what) { return "{what} at turn {time} of the dance" }
+    scene = next
+  }
+
+  ending = choreography.scene_at(positions, choreography.end_time(positions))
+  if ending != motion.scene_at(positions, F64(positions.size - 1)) {
+    return "the dance ends in the wrong place"
+  }
+
+  none
+}
+
+// Each comparison says what's wanted, so that a place that isn't a number fails it.
+fn misstep(before: Scene, now: Scene) -> Text? {
+  for i, guardian in now.guardians {
+    if not (guardian.at.distance(before.guardians[i].at) < guardian_reach) {
+      return "a guardian jumps"
+    }
+
+    if not now.thieves.all(thief => guardian.at.distance(thief.at) > thief_clearance) {
+      return "a guardian brushes a thief"
+    }
+
+    if not now.guardians[..i].all(other => guardian.at.distance(other.at) > guardians_clearance) {
+      return "the guardians brush each other"
+    }
+  }
+
+  for i, thief in now.thieves {
+    if not (thief.at.distance(before.thieves[i].at) < thief_reach) { return "a thief jumps" }
+  }
+
+  none
 }
 
 // The start of a level, in the notation of sketch.stet.
