@@ -1,0 +1,295 @@
+// Plays the page in any order beside a plain model, and reads the thieves' next steps back after
+// everything that the player does.
+import random
+import test_tabs { BrowserTab, css, open_tab, wait }
+import ./forecast { Forecast, foretell }
+import ./level { Level }
+import ./motion
+
+with test_tabs
+
+// A u8 picks one of the markers that are showing.
+type Deed =
+  | press_arrow(Direction)
+  | press_marker(u8)
+  | point_at_marker(u8)
+  | focus_marker(u8)
+  | look_away
+  | switch
+  | undo
+  | redo
+  | restart
+  | ask_for_hint
+  | follow_hint
+  | open_street(StreetNumber)
+  | pause
+
+// `undone` has the step that would be redone last in it.
+data Model {
+  number: StreetNumber,
+  level: Level,
+  taken: List<Move> = [],
+  undone: List<Move> = [],
+  leader: Int = 0,
+  previewed: Direction? = none,
+}
+
+fn Model.new(number: StreetNumber) -> Model { Model { number, level: town.visit(number).1 } }
+
+fn Model.position(self) -> Position {
+  rules.after_turns(@level.street, @level.start, @taken) else panic("each step was allowed")
+}
+
+fn Model.outcome(self) -> rules.Outcome { rules.outcome(@level.street, @position()) }
+
+fn Model.halfway(self, direction: Direction) -> Position? {
+  rules.after_guardian(@level.street, @position(), Move { guardian: @leader, direction })
+}
+
+fn Model.marker(self, pick: u8) -> Direction? {
+  ways = Direction.all.filter(way => @halfway(way) is not none)
+  if ways.is_empty() { none } else { ways[Int(pick) % ways.size] }
+}
+
+fn Model.lead(edit self, guardian: Int) {
+  @leader = guardian
+  @previewed = none
+}
+
+fn Model.step(edit self, direction: Direction) {
+  if @halfway(direction) is none { return }
+  @taken.push(Move { guardian: @leader, direction })
+  @undone = []
+  @previewed = none
+}
+
+fn Model.undo(edit self) {
+  move = @taken.pop() else return
+  @undone.push(move)
+  @lead(move.guardian)
+}
+
+fn Model.redo(edit self) {
+  move = @undone.pop() else return
+  @taken.push(move)
+  @lead(move.guardian)
+}
+
+fn perform(tab: BrowserTab, edit model: Model, deed: Deed) {
+  match deed {
+    :press_arrow(way) => {
+      tab.press(way.name)
+      model.step(way)
+    }
+    :press_marker(pick) => {
+      way = model.marker(pick) else return
+      tab.click("Step {way.name}")
+      model.step(way)
+    }
+    :point_at_marker(pick) => {
+      way = model.marker(pick) else return
+      tab.hover(css("h1"))
+      tab.hover("Step {way.name}")
+      model.previewed = way
+    }
+    :focus_marker(pick) => {
+      way = model.marker(pick) else return
+      tab.focus("Streets")
+      tab.focus("Step {way.name}")
+      model.previewed = way
+    }
+    :look_away => {
+      tab.hover(css("h1"))
+      tab.focus("Streets")
+      model.previewed = none
+    }
+    :switch => {
+      tab.press("x")
+      model.lead((model.leader + 1) % model.level.start.guardians.size)
+    }
+    :undo => {
+      tab.press("z")
+      model.undo()
+    }
+    :redo => {
+      tab.press("y")
+      model.redo()
+    }
+    :restart => {
+      tab.press("r")
+      while not model.taken.is_empty() { model.undo() }
+      model.lead(0)
+    }
+    :ask_for_hint => _ = read_hint(tab, edit model)
+    :follow_hint => follow_hint(tab, edit model)
+    :open_street(number) => {
+      tab.click("Streets")
+      tab.type(css("input"), "{number}")
+      tab.click("Go")
+      if number != model.number { model = Model(number) }
+      model.previewed = none
+    }
+    // This is less than a turn takes to draw.
+    :pause => wait(300ms)
+  }
+}
+
+// The model takes the page's word for which hint it is. hint.tests checks that hints are good.
+fn read_hint(tab: BrowserTab, edit model: Model) -> Hint? {
+  tab.press("h")
+  if model.outcome() == :solved { return none }
+  [words] = tab.texts(css(".hint")) else panic("there's no hint")
+  if words.words().list() is ["Go", "back", count, _] {
+    return :go_back(count.to_int() else panic("that's no number"))
+  }
+
+  direction = Direction.all.first_where(way => words == "Try a step {way.name}.")
+    else panic("that's no direction")
+  guardian = model.level.start.guardians.find_where(it => {
+    tab.count(css(".hinted.spin-{it.spin.name}")) == 1
+  }) else panic("no marker is hinted")
+
+  model.lead(guardian)
+  :step(Move { guardian, direction })
+}
+
+fn follow_hint(tab: BrowserTab, edit model: Model) {
+  match read_hint(tab, edit model) else return {
+    :step(move) => {
+      tab.click(css(".hinted"))
+      model.step(move.direction)
+    }
+    :go_back(steps) => {
+      tab.click(css("button.hint"))
+      for _ in 0..steps { model.undo() }
+      expect read_hint(tab, edit model) is some(:step(_))
+    }
+  }
+}
+
+table degrees(way: Direction) -> Int {
+  :up    => 0
+  :right => 90
+  :down  => 180
+  :left  => 270
+}
+
+// From the top left corner of a thief's square to his arrow.
+table arrow_offset(way: Direction) -> (Int, Int) {
+  :up    => (66, -14)
+  :right => (112, 50)
+  :down  => (50, 114)
+  :left  => (-12, 50)
+}
+
+fn phrase(next: Forecast) -> Text {
+  match next.intent {
+    :run(way) => "runs {way.name}{if next.escapes { " and escapes" } else { "" }}"
+    :turn_back(_) => "is turned back"
+    :stay => "stays with the elders"
+  }
+}
+
+fn expect_arrow(tab: BrowserTab, arrow: Str, next: Forecast) {
+  (:run(way) | :turn_back(way)) = next.intent else {
+    expect tab.count(css(arrow)) == 0
+    return
+  }
+
+  shape = if next.intent is :run(_) { "onward" } else { "about-turn" }
+  warning = if next.escapes { ".escaping" } else { ":not(.escaping)" }
+  expect tab.attribute(css(arrow), "transform") == "rotate({degrees(way)})"
+  expect tab.is_visible(css("{arrow}{warning} .{shape}"))
+}
+
+fn expect_next_steps(tab: BrowserTab, model: Model) {
+  if model.outcome() != :underway {
+    expect tab.count(css(".arrow, .foothold")) == 0
+    expect tab.has_text(css(".crier"), match model.outcome() {
+      :solved => "Everything is home."
+      :escaped => "He has slipped away"
+      else => "No Zangbeto has room"
+    })
+
+    return
+  }
+
+  due = foretell(model.level.street, match model.previewed {
+    some(way) => model.halfway(way) else panic("only a marker can be previewed")
+    none => model.position()
+  })
+
+  for i, next in due {
+    expect_arrow(tab, ".next-step .runner-{i}", next)
+    (:run(way) | :turn_back(way)) = next.intent else continue
+    (x, y) = arrow_offset(way)
+    expect tab.attribute(css(".next-step:has(.runner-{i})"), "transform")
+      == "translate({100 * next.at.column + x}.0 {100 * next.at.row + y}.0)"
+  }
+
+  expect tab.has_text(css(".crier"), match due.map(phrase) {
+    [white, blue] => "Next, the thief in white {white}, and the one in blue {blue}."
+    phrases => "Next, the thief {phrases[0]}."
+  })
+
+  expect_markers(tab, model)
+}
+
+// Each allowed step has a marker, which carries a thief's arrow just if the step would change it.
+fn expect_markers(tab: BrowserTab, model: Model) {
+  standing = foretell(model.level.street, model.position())
+  for way in Direction.all {
+    marker = ".foothold[aria-label='Step {way.name}']"
+    expect tab.is_visible(css(marker)) == (model.halfway(way) is not none)
+    for i, next in foretell(model.level.street, model.halfway(way) else continue) {
+      if next == standing[i] {
+        expect tab.count(css("{marker} .runner-{i}")) == 0
+      } else {
+        expect_arrow(tab, "{marker} .runner-{i}", next)
+      }
+    }
+  }
+}
+
+fn play_through(number: StreetNumber, deeds: [Deed]) -> Model {
+  tab = open_tab("/?street={number}")
+  tab.set_frame_rate(8)
+  var model = Model(number)
+  expect_next_steps(tab, model)
+  for deed in deeds {
+    perform(tab, edit model, deed)
+    expect tab.texts(css(".score"))
+      == ["{model.taken.size.with_noun("step", "steps")} · par {model.level.par()}"]
+    expect_next_steps(tab, model)
+  }
+
+  // Once the drawing has caught up, and any dance is over, each thief is on his own square.
+  wait(20s)
+  for i, pose in motion.scene_at([model.position()], 0.0).thieves {
+    expect tab.attribute(css(".thief-{i}"), "transform") == "translate({pose.at.text()})"
+  }
+
+  model
+}
+
+type Deeds = List<Deed> where it.size <= 30
+
+test "the next step is shown after any mix of deeds" (number: StreetNumber, deeds: Deeds) {
+  set_time_limit(300s)
+  _ = play_through(number, deeds)
+}
+
+// Generated lists seldom get far into a street, so here hints carry the player to its end.
+test "the next step is shown all the way home, with a detour at each step" {
+  set_time_limit(300s)
+  number = each(4, 21, 31, 36, 75)
+  var rng = random.new(number), deeds = List<Deed>()
+  for _ in 0..town.visit(number).1.par() {
+    pick = u8(rng.below(12))
+    deeds.extend([:switch, :point_at_marker(pick), :press_marker(pick), :focus_marker(pick)])
+    deeds.extend([:undo, :redo, :undo, :follow_hint])
+  }
+
+  deeds.extend(List.filled(10, Deed.follow_hint))
+  expect play_through(number, deeds).outcome() == :solved
+}
