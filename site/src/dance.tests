@@ -1,4 +1,4 @@
-import test_tabs { becomes_true, css, open_tab, wait }
+import test_tabs { BrowserTab, becomes_true, css, open_tab, wait }
 import ./helpers { walk }
 
 with test_tabs
@@ -38,4 +38,64 @@ test "the next street can be opened in the middle of the dance, and Back returns
   expect tab.texts(css(".score")) == ["1 step · par 6"]
   tab.back()
   expect tab.texts(css("h2")) == ["One Good Turn"]
+}
+
+fn open_first_street(is_reduced: Bool) -> BrowserTab {
+  tab = test_tabs.open_blank_tab()
+  tab.set_reduced_motion(is_reduced)
+  tab.set_frame_rate(10)
+  tab.visit("/?street=1")
+  tab
+}
+
+// Each place where the thief is drawn, frame by frame, over the next few seconds.
+fn places_seen(tab: BrowserTab, seconds: Int) -> List<Text> {
+  var places = List<Text>()
+  for _ in 0..seconds * 10 {
+    place = tab.attribute(css(".thief"), "transform") else panic("he has no place")
+    if places.last() != place { places.push(place) }
+    wait(100ms)
+  }
+
+  places
+}
+
+test "with reduced motion, a step and its undo are drawn without gliding" {
+  set_time_limit(120s)
+  is_reduced = each(true, false)
+  tab = open_first_street(is_reduced)
+  (start, next) = ("translate(250.0 250.0)", "translate(350.0 250.0)")
+  for (key, from, to) in [("right", start, next), ("z", next, start)] {
+    tab.press(key)
+    places = places_seen(tab, 1)
+    expect places.last() == to
+    expect places.all(place => place == from or place == to) == is_reduced
+    expect tab.is_visible(css(".next-step .onward"))
+  }
+}
+
+test "with reduced motion, the ribbons appear finished, and the dance waits to be asked for" {
+  set_time_limit(120s)
+  tab = open_first_street(true)
+  walk(tab, ">>><<")
+  wait(300ms)
+  expect places_seen(tab, 2) == ["translate(550.0 450.0)"]
+  line = tab.attribute(css(".ribbon .bristle-0"), "d") else ""
+  expect line.starts_with("M250.0 150.0") and line.ends_with("L350.0 150.0")
+
+  tab.click("Dance again")
+  places = places_seen(tab, 4)
+  expect places.has("translate(250.0 250.0)") and places.last() == "translate(550.0 450.0)"
+  expect places.size > 10
+}
+
+// A test's tab pauses the style sheets' animations, which leaves swaying raffia tilted.
+test "with reduced motion, the raffia stands upright over its shadow" {
+  set_time_limit(120s)
+  is_reduced = each(true, false)
+  tab = open_first_street(is_reduced)
+  raffia = tab.bounding_box(css(".raffia"))
+  shadow = tab.bounding_box(css(".zangbeto .shadow"))
+  tilt = (raffia.x + raffia.width / 2.0) - (shadow.x + shadow.width / 2.0)
+  expect (tilt.abs() < 0.01) == is_reduced
 }
