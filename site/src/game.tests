@@ -214,11 +214,14 @@ fn expect_next_steps(tab: BrowserTab, model: Model) {
     return
   }
 
-  due = foretell(model.level.street, match model.previewed {
+  now = model.position()
+  shown = match model.previewed {
     some(way) => model.halfway(way) else panic("only a marker can be previewed")
-    none => model.position()
-  })
+    none => now
+  }
 
+  expect tab.count(css(".gust")) == shown.signs.count(sign => not now.signs.has(sign))
+  due = foretell(model.level.street, shown)
   for i, next in due {
     expect_arrow(tab, ".next-step .runner-{i}", next)
     (:run(way) | :turn_back(way)) = next.intent else continue
@@ -286,8 +289,12 @@ test "the next step is shown all the way home, with a detour at each step" {
   var rng = random.new(number), deeds = List<Deed>()
   for _ in 0..town.visit(number).1.par() {
     pick = u8(rng.below(12))
-    deeds.extend([:switch, :point_at_marker(pick), :press_marker(pick), :focus_marker(pick)])
-    deeds.extend([:undo, :redo, :undo, :follow_hint])
+    preview: Deed = if rng.chance(0.5) { :point_at_marker(pick) } else { :focus_marker(pick) }
+
+    // A preview comes before each change, and mustn't outlast it.
+    for change in [Deed.switch, :press_marker(pick), :undo, :redo, :undo, :follow_hint] {
+      deeds.extend([preview, change])
+    }
   }
 
   deeds.extend(List.filled(10, Deed.follow_hint))
