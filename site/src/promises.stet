@@ -59,6 +59,12 @@ spec fn are_opposite(a: Direction, b: Direction) -> Bool {
   (a, b) is (:up, :down) | (:down, :up) | (:left, :right) | (:right, :left)
 }
 
+// Solutions and hints are checked by a replay, which has to take every turn, in order.
+pub spec fn replayed(street: Street, start: Position, moves: [Move]) -> Position? {
+  last = moves.last() else return start
+  after_turn(street, try replayed(street, start, moves[..moves.size - 1]), last)
+}
+
 pub proof fn exactly_the_allowed_steps_are_accepted(street: Street, before: Position, move: Move) {
   claim (after_turn(street, before, move) is not none) == is_allowed(street, before, move)
 

@@ -1,6 +1,6 @@
 // A turn: one guardian steps, its wind swings the signs, and then each thief moves.
 import ./grid { Direction, Spin, Square, turned }
-import ./promises { is_allowed }
+import ./promises { is_allowed, replayed }
 import ./street { Ground, Guardian, Position, Sign, Street, Thief }
 
 pub data Move { guardian: Int, direction: Direction }
@@ -105,6 +105,7 @@ pub fn after_turn(street: Street, position: Position, move: Move) -> Position? {
 
 // The position after several turns, or none if one of them isn't allowed.
 pub fn after_turns(street: Street, start: Position, moves: [Move]) -> Position? {
+  claim result == replayed(street, start, moves)
   claim if result is some(end) { end.thieves.size == start.thieves.size }
 
   var position = copy start
