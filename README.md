@@ -8,7 +8,7 @@ It's HTML and SVG, written in Stet, and even the lettering is drawn stroke by st
 
     stet run --watch                  # serves it on port 8080
     stet prove --thorough             # proves the claims
-    stet test --thorough --scripts    # runs the tests, a few of them in Chromium
+    stet test --thorough --scripts    # runs the tests, a few in Chromium, and makes every street
     stet release                      # writes the site to site/dist
 
 ## Playing
@@ -23,26 +23,40 @@ Each turn goes like this.
 
 ## What's proved
 
-These hold on any street, for calls that return. The first six are in `promises.stet`.
+The proofs are about the rules, and not about what the page draws or which rule a key calls. They hold on any street, for calls that return.
 
-- A turn moves exactly one guardian, by one square.
+Of each turn, in `promises.stet`:
+
+- A step is accepted exactly when the street hasn't ended, and it leads to road, a doorstep or water with no sign or anyone on it.
+- It moves that one guardian, by one square, the way that was asked.
 - The signs that it passes, and those on their poles, make a quarter turn its way. No other sign moves.
-- A guardian never steps onto a thief, and a thief never runs into a guardian.
-- A thief follows the sign above him, and stops only when he's blocked or has reached the elders.
-- The forecast for a move is what the thieves then do, and it warns of an escape exactly when one follows. Drawing the forecast is only tested.
+- A thief follows the sign above him, and stops only when he's blocked or has reached the elders. He then faces the way that he ran, or back from the way that was blocked.
 - A thing leaves a sack when its thief runs onto its own door, and at no other time.
-- Every level holds a solution that brings each thief to the elders with an empty sack (`level.stet`). That's so because it's checked, by replaying it, each time that a level is made.
-- A step never forgets a position that led to it, and undo goes back exactly one, all the way to the start (`play.stet`).
-- The route that hints come from wins, which is also checked by replaying it. A hint is that route's next step, or goes back to a place on it (`hint.stet`).
-- Recording a score never loses a solved street or makes a best score worse (`progress.stet`). Saving it is only tested.
+- Each thief has a forecast, which rightly says whether he runs, is turned back or stays with the elders. The forecast for a move is what the thieves then do, and it warns of an escape exactly when one follows.
+- A street is solved exactly when every thief is before the elders with an empty sack, lost exactly when one is in a way out, and under way exactly when there's a step to take.
+
+Of a level, in `level.stet`. The first two are so because they're checked each time that a level is made, and the proof is that none can be made without passing.
+
+- It has a thief, each thief has stolen something, and no guardian starts on a thief or on another guardian.
+- It holds a solution, of at least one step, that brings each thief to the elders with an empty sack.
+- The check refuses nothing that meets those two.
+
+Of a whole game:
+
+- A guardian never shares a square with a thief or with another guardian, at the start or after any steps, undos, redos and restarts. Nor does it step onto a thief who has yet to move (`play.stet`).
+- A step never forgets a position that led to it, and undo goes back exactly one, all the way to the start. A solved street holds no undone steps for the dance to replay (`play.stet`).
+- The route that hints come from wins, which is checked each time by replaying it. There's a hint until the player is at that route's end, and it's the route's next step, or goes back to a place on it (`hint.stet`).
+- Recording a score never loses a solved street, makes a best score worse, or makes one up (`progress.stet`). Saving it is only tested.
 
 ## What's only tested
 
-- Which steps a guardian is allowed. The promises above are about the moves that were accepted.
-- That each designed street loads, and that the search finds nothing shorter than its par. The search is compared with brute force on small streets. The layouts were drawn by hand, and a search helped to choose where the guardians start, how the signs first hang, and a few trees.
-- That the generator finishes, and gives a well-formed street. The tests try a sample of seeds. All of them were run once by hand, and passed.
-- That following hints from a random position ends in a win.
-- All that the page draws and does, including the arrows, the dance, the keys, touch and two tabs at once. In the dance of each designed street's solution, the guardians keep clear of the thieves.
+- **Every street loads, and stays the same.** `test/every_street.stet` makes all 9,999. Each has to be well formed, and to keep its name, layout and par, since saved scores and shared addresses know it only by its number. If a change alters a fingerprint there, it's the change that has to give way. That script runs as native code, and only a sample of streets is compared with the page's JavaScript.
+- **Par is the fewest steps.** The search finds nothing shorter on any designed street, and a seeded street's par is what the search found. It's compared with brute force on small streets. The designed layouts were drawn by hand, and a search helped to choose where the guardians start, how the signs first hang, and a few trees.
+- **Nobody collides or jumps in the dance.** Where a square is 100, the guardians' centers stay over 94 apart, which is the width of their raffia, and over 75 from a thief's. That's measured twenty times a turn, on every street's solution, on random routes of a player's own, and in a crowded yard. A Zangbeto is taller than a square, so its peak can still pass in front of whoever is behind it.
+- **The thief's next step is always shown,** while there's a step to take. `game.tests` plays the page with random mixes of steps, undo, redo, restart, hints, previews and changes of guardian or street. After each, it reads back every arrow, every marker and the words. If two thieves leave one square the same way, one's arrow lies over the other's, and the words give both.
+- **Following hints wins,** from a random position on a designed street.
+- **With reduced motion,** steps don't glide, the raffia doesn't sway, and the dance shows only its finished ribbons until it's asked for. One style rule stops the raffia and the other animations, and only the raffia is measured.
+- All else that the page draws and does, including the keys, touch and two tabs at once.
 
 The arrow by a thief shows his next step as things stand. If a step of the chosen Zangbeto would change it, that step's marker carries the new arrow, and pointing at the marker previews it in full.
 
@@ -57,6 +71,7 @@ That the Zangbeto stay dignified, and are never uncovered or explained, is a mat
 | Movement | `point`, `motion`, `choreography` |
 | The page's state | `game`, `dance`, `band` |
 | The views | `app`, `board`, `figures`, `footholds`, `omens`, `crier`, `commands`, `placard`, `notice`, `directory`, `help`, `art/` |
+| For the tests and the script alone | `survey` |
 
 Of Stet's own parts, it uses the look, icons, dialog and shortcuts. It leaves these:
 
