@@ -89,3 +89,17 @@ test "the dots turn at a sign, and end at the elders" {
   walk(tab, ">>>")
   expect tab.attribute(css(".trail"), "d") == "M550.0 250.0L550.0 350.0M550.0 350.0L550.0 450.0"
 }
+
+test "a Zangbeto that has to step out of his way isn't shown turning him back" {
+  tab = open_tab("/?street=11")
+  walk(tab, ">")
+  expect tab.texts(css(".crier")) == ["Next, the thief runs up."]
+  expect tab.count(css(".next-step .onward")) == 1 and tab.count(css(".consequence, .gust")) == 0
+  expect (tab.attribute(css(".trail"), "d") else "").starts_with("M250.0 250.0L250.0 150.0")
+}
+
+test "an escape that every step leads to is announced" {
+  tab = open_tab("/?street=51")
+  walk(tab, "2<> 1v")
+  expect tab.count(css(".crier.urgent")) == 1 and tab.count(css(".next-step .escaping")) == 1
+}
