@@ -13,6 +13,9 @@ pub fn foretell(street: Street, position: Position) -> List<Forecast> {
   })
 }
 
+// The position to foretell from, while the player has yet to choose a step.
+pub fn outlook(_street: Street, position: Position) -> Position { position }
+
 // The squares that a thief would run through if the guardians stood still, until he starts to
 // repeat himself.
 pub fn trail(street: Street, position: Position, take thief: Thief) -> List<Square> {

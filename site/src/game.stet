@@ -40,8 +40,10 @@ pub live must_switch = @outcome == :underway
 
 pub live is_settled = @shown_time == F64(@play.steps)
 
-// The position that the thieves will move from: as things stand, or after the considered step.
-pub live foreseen = after_considered_step() else @play.position()
+live outlook = forecast.outlook(@play.level.street, @play.position())
+
+// The position that the thieves' arrows are drawn from.
+pub live foreseen = after_considered_step() else @outlook
 pub live forecasts = forecast.foretell(@play.level.street, @foreseen)
 
 fn after_considered_step() -> Position? {

@@ -1,6 +1,6 @@
 // What the game promises about every turn, on any street. These are worded apart from the helpers
 // in rules.stet, so that a slip in one of those can't change the promise along with the code.
-import ./forecast { foretell }
+import ./forecast { foretell, outlook }
 import ./grid { Direction, Square, turned }
 import ./rules { Move, after_guardian, after_turn }
 import ./street { Position, Shop, Street, Thief }
@@ -261,4 +261,21 @@ pub proof fn every_thief_has_a_true_forecast(street: Street, position: Position)
           and next.escapes == (street.ground(thief.at.toward(way)) == :way_out)
       }
   }
+}
+
+// What's shown before a step is chosen can really happen. So an escape that every step leads to is
+// announced, and one that none leads to isn't.
+pub proof fn the_outlook_can_come_true(street: Street, position: Position) {
+  require rules.outcome(street, position) == :underway
+  claim any move in rules.allowed_moves(street, position) {
+    after_guardian(street, position, move) is some(halfway)
+      and foretell(street, halfway) == foretell(street, outlook(street, position))
+  }
+}
+
+// It departs from what the player can see only when no step would bear that out.
+pub proof fn the_outlook_keeps_to_the_street(street: Street, position: Position, move: Move) {
+  require after_guardian(street, position, move) is some(halfway)
+    and foretell(street, halfway) == foretell(street, position)
+  claim outlook(street, position) == position
 }
