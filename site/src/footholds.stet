@@ -60,7 +60,7 @@ view Foothold(move: Move, to: Square, spin: Spin) {
 view Consequences(move: Move) {
   (street, now) = (game.play.level.street, game.play.position())
   halfway = rules.after_guardian(street, now, move) else return
-  unchanged = forecast.foretell(street, now)
+  unchanged = forecast.foretell(street, game.outlook)
 
   for i, next in forecast.foretell(street, halfway) key i {
     if next == unchanged[i] { continue }

@@ -1,6 +1,6 @@
 // What each thief is about to do, in the form that the page shows it.
 import ./grid { Square }
-import ./rules { Intent }
+import ./rules { Intent, Move }
 import ./street { Position, Street, Thief }
 
 pub data Forecast { at: Square, intent: Intent, escapes: Bool }
@@ -13,8 +13,24 @@ pub fn foretell(street: Street, position: Position) -> List<Forecast> {
   })
 }
 
-// The position to foretell from, while the player has yet to choose a step.
-pub fn outlook(_street: Street, position: Position) -> Position { position }
+// The position to foretell from, while the player has yet to choose a step. There's no passing, so
+// the street as it stands will do only if some step leaves the thieves to it. The next simplest
+// thing is that the guardians get out of their way.
+pub fn outlook(street: Street, position: Position) -> Position {
+  moves = rules.allowed_moves(street, position)
+  first = moves.first() else return position
+  if moves.any(move => bears_out(street, position, move, position)) { return position }
+
+  unguarded = Position { ..copy position, guardians: [] }
+  if moves.any(move => bears_out(street, position, move, unguarded)) { return unguarded }
+  rules.after_guardian(street, position, first) else panic("it's allowed")
+}
+
+// Whether, after this move, the thieves do what they would in the supposed position.
+fn bears_out(street: Street, position: Position, move: Move, supposed: Position) -> Bool {
+  rules.after_guardian(street, position, move) is some(halfway)
+    and foretell(street, halfway) == foretell(street, supposed)
+}
 
 // The squares that a thief would run through if the guardians stood still, until he starts to
 // repeat himself.

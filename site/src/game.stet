@@ -40,10 +40,11 @@ pub live must_switch = @outcome == :underway
 
 pub live is_settled = @shown_time == F64(@play.steps)
 
-live outlook = forecast.outlook(@play.level.street, @play.position())
+pub live outlook = forecast.outlook(@play.level.street, @play.position())
+pub live previewed = after_considered_step()
 
 // The position that the thieves' arrows are drawn from.
-pub live foreseen = after_considered_step() else @outlook
+pub live foreseen = @previewed else @outlook
 pub live forecasts = forecast.foretell(@play.level.street, @foreseen)
 
 fn after_considered_step() -> Position? {

@@ -46,6 +46,11 @@ fn Model.halfway(self, direction: Direction) -> Position? {
   rules.after_guardian(@level.street, @position(), Move { guardian: @leader, direction })
 }
 
+// What's shown with no preview. promises.stet proves that it can come true.
+fn Model.standing(self) -> List<Forecast> {
+  foretell(@level.street, forecast.outlook(@level.street, @position()))
+}
+
 fn Model.marker(self, pick: u8) -> Direction? {
   ways = Direction.all.filter(way => @halfway(way) is not none)
   if ways.is_empty() { none } else { ways[Int(pick) % ways.size] }
@@ -221,7 +226,7 @@ fn expect_next_steps(tab: BrowserTab, model: Model) {
   }
 
   expect tab.count(css(".gust")) == shown.signs.count(sign => not now.signs.has(sign))
-  due = foretell(model.level.street, shown)
+  due = if model.previewed is none { model.standing() } else { foretell(model.level.street, shown) }
   for i, next in due {
     expect_arrow(tab, ".next-step .runner-{i}", next)
     (:run(way) | :turn_back(way)) = next.intent else continue
@@ -240,7 +245,7 @@ fn expect_next_steps(tab: BrowserTab, model: Model) {
 
 // Each allowed step has a marker, which carries a thief's arrow just if the step would change it.
 fn expect_markers(tab: BrowserTab, model: Model) {
-  standing = foretell(model.level.street, model.position())
+  standing = model.standing()
   for way in Direction.all {
     marker = ".foothold[aria-label='Step {way.name}']"
     expect tab.is_visible(css(marker)) == (model.halfway(way) is not none)

@@ -56,8 +56,10 @@ pub view StepArrow(thief: Int, next: Forecast) {
 pub view Gusts() {
   live now = game.play.position()
 
+  previewed = game.previewed else return
+
   for i, sign in @now.signs key i {
-    if game.foreseen.signs[i] == sign { continue }
+    if previewed.signs[i] == sign { continue }
     spin = @now.guardians[game.chosen].spin
     <g
       class="gust spin-{spin.name}"

@@ -103,3 +103,11 @@ test "an escape that every step leads to is announced" {
   walk(tab, "2<> 1v")
   expect tab.count(css(".crier.urgent")) == 1 and tab.count(css(".next-step .escaping")) == 1
 }
+
+test "a swing that can't be avoided is foretold, but marked only in a preview" {
+  tab = open_tab("/?street=51")
+  walk(tab, "2<> 1v")
+  expect tab.count(css(".gust")) == 0
+  tab.hover(css(".foothold"))
+  expect tab.count(css(".gust")) > 0 and tab.count(css(".next-step .escaping")) == 1
+}

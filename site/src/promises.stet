@@ -1,6 +1,6 @@
 // What the game promises about every turn, on any street. These are worded apart from the helpers
 // in rules.stet, so that a slip in one of those can't change the promise along with the code.
-import ./forecast { foretell, outlook }
+import ./forecast { Forecast, foretell, outlook }
 import ./grid { Direction, Square, turned }
 import ./rules { Move, after_guardian, after_turn }
 import ./street { Position, Shop, Street, Thief }
@@ -265,11 +265,11 @@ pub proof fn every_thief_has_a_true_forecast(street: Street, position: Position)
 
 // What's shown before a step is chosen can really happen. So an escape that every step leads to is
 // announced, and one that none leads to isn't.
-pub proof fn the_outlook_can_come_true(street: Street, position: Position) {
+pub proof fn the_outlook_can_come_true(street: Street, position: Position, shown: List<Forecast>) {
   require rules.outcome(street, position) == :underway
+  require shown == foretell(street, outlook(street, position))
   claim any move in rules.allowed_moves(street, position) {
-    after_guardian(street, position, move) is some(halfway)
-      and foretell(street, halfway) == foretell(street, outlook(street, position))
+    after_guardian(street, position, move) is some(halfway) and foretell(street, halfway) == shown
   }
 }
 
@@ -278,4 +278,7 @@ pub proof fn the_outlook_keeps_to_the_street(street: Street, position: Position,
   require after_guardian(street, position, move) is some(halfway)
     and foretell(street, halfway) == foretell(street, position)
   claim outlook(street, position) == position
+
+  exactly_the_allowed_steps_are_accepted(street, position, move)
+  prove rules.allowed_moves(street, position).has(move)
 }
