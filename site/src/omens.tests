@@ -111,3 +111,17 @@ test "a swing that can't be avoided is foretold, but marked only in a preview" {
   tab.hover(css(".foothold"))
   expect tab.count(css(".gust")) > 0 and tab.count(css(".next-step .escaping")) == 1
 }
+
+test "a thief's arrow covers neither his partner's nor the one on a marker" {
+  set_time_limit(120s)
+  (number, route) = each((35, "1< 2^^ 1vv"), (33, "2^^> 1>"))
+  tab = open_tab("/?street={number}")
+  walk(tab, route)
+  arrows = tab.bounding_boxes(css(".arrow"))
+  expect arrows.size >= 2
+  for arrow in arrows {
+    (x, y) = (arrow.x + arrow.width / 2.0, arrow.y + arrow.height / 2.0)
+    middle = test_tabs.BoundingBox { x, y, width: 1.0, height: 1.0 }
+    expect arrows.count(other => other.overlaps(middle)) == 1
+  }
+}
