@@ -1,5 +1,6 @@
 // The buttons that lie over the street: one on each guardian, and one on each square that the
 // chosen guardian can step to.
+import ./arrows
 import ./forecast
 import ./game
 import ./grid { Direction, Spin, Square }
@@ -50,21 +51,23 @@ view Foothold(move: Move, to: Square, spin: Spin) {
         <circle r="17"/>
         <path d="M-7 3L0 -5L7 3" transform="rotate({90 * Int(move.direction)})"/>
       </g>
-      <Consequences move={move}/>
+      <Consequences move={move} to={to}/>
     </svg>
   </button>
 }
 
 // A step that would change what a thief does next carries his new arrow, so that it can be seen
 // with no pointer to hover.
-view Consequences(move: Move) {
+view Consequences(move: Move, to: Square) {
   (street, now) = (game.play.level.street, game.play.position())
   halfway = rules.after_guardian(street, now, move) else return
   unchanged = forecast.foretell(street, game.outlook)
+  forecasts = forecast.foretell(street, halfway)
 
-  for i, next in forecast.foretell(street, halfway) key i {
+  for i, next in forecasts key i {
     if next == unchanged[i] { continue }
-    <g class="consequence" transform="translate(28 {56 * i - 28}) scale(0.66)">
+    corner = arrows.on_marker(to, forecasts, i)
+    <g class="consequence" transform="translate({corner.text()}) scale(0.66)">
       <circle r="28"/>
       <StepArrow thief={i} next={next}/>
     </g>

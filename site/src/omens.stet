@@ -1,4 +1,5 @@
 // The marks that show what is about to happen.
+import ./arrows
 import ./art/zangbeto { SpinMark }
 import ./forecast { Forecast }
 import ./game
@@ -24,11 +25,7 @@ fn dotted_line(squares: [Square]) -> Text {
 
 pub view NextSteps() {
   for i, next in game.forecasts key i {
-    (:run(way) | :turn_back(way)) = next.intent else continue
-
-    // An arrow that points up stands aside, so as not to cover a sign that's lifted over him.
-    aside = if way == :up { 16.0 } else { 0.0 }
-    edge = center(next.at).shifted(F64(way.across) * 62.0 + aside, F64(way.downward) * 64.0)
+    edge = arrows.by_thief(game.forecasts, i) else continue
     <g class="next-step" transform="translate({edge.text()})"><StepArrow thief={i} next={next}/></g>
   }
 }
