@@ -3,6 +3,7 @@
 import random
 import test_tabs { BrowserTab, css, open_tab, wait }
 import ./forecast { Forecast, foretell }
+import ./helpers
 import ./level { Level }
 import ./motion
 
@@ -187,6 +188,22 @@ table arrow_offset(way: Direction) -> (Int, Int) {
   :left  => (-12, 50)
 }
 
+// Two arrows across the same edge take a lane each.
+fn lane_offset(due: [Forecast], thief: Int, way: Direction) -> (Int, Int) {
+  partner = due.get(1 - thief) else return (0, 0)
+  (:run(other) | :turn_back(other)) = partner.intent else return (0, 0)
+  at = due[thief].at
+  if not [(at, way), (at.toward(way), way.opposite())].has((partner.at, other)) { return (0, 0) }
+
+  lane = [-20, 20][thief]
+  match (way, other) {
+    (:left | :right, _) => (0, lane)
+    (:down, :up) => (lane + 8, 0)
+    (:up, :down) => (lane - 8, 0)
+    else => (lane, 0)
+  }
+}
+
 fn phrase(next: Forecast) -> Text {
   match next.intent {
     :run(way) => "runs {way.name}{if next.escapes { " and escapes" } else { "" }}"
@@ -230,7 +247,8 @@ fn expect_next_steps(tab: BrowserTab, model: Model) {
   for i, next in due {
     expect_arrow(tab, ".next-step .runner-{i}", next)
     (:run(way) | :turn_back(way)) = next.intent else continue
-    (x, y) = arrow_offset(way)
+    (offset, lane) = (arrow_offset(way), lane_offset(due, i, way))
+    (x, y) = (offset.0 + lane.0, offset.1 + lane.1)
     expect tab.attribute(css(".next-step:has(.runner-{i})"), "transform")
       == "translate({100 * next.at.column + x}.0 {100 * next.at.row + y}.0)"
   }
@@ -304,4 +322,17 @@ test "the next step is shown all the way home, with a detour at each step" {
 
   deeds.extend(List.filled(10, Deed.follow_hint))
   expect play_through(number, deeds).outcome() == :solved
+}
+
+test "two thieves who cross the same edge each have a lane" {
+  (number, route) = each((31, "<>"), (33, "2^^>v 1>^"), (39, "1v>v^ 2>"))
+  var deeds = List<Deed>(), leader = 0
+  for move in helpers.moves(route) {
+    if move.guardian != leader { deeds.push(:switch) }
+    leader = move.guardian
+    deeds.push(:press_arrow(move.direction))
+  }
+
+  due = play_through(number, deeds).standing()
+  expect due[0].intent is :run(way) and lane_offset(due, 0, way) != (0, 0)
 }
