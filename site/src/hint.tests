@@ -55,3 +55,15 @@ test "after an escape, a hint offers to go back to where it went wrong" with tes
   tab.press("h")
   expect tab.is_disabled("Hint") and tab.count(css(".hint")) == 0
 }
+
+test "after a restart, hints don't lead through the steps that were wasted" with test_tabs {
+  tab = open_tab("/?street=2")
+  walk(tab, "^><><")
+  for key in ["h", "r"] { tab.press(key) }
+  while not tab.is_disabled("Hint") {
+    tab.click("Hint")
+    tab.click(css(".hinted"))
+  }
+
+  expect tab.texts(css(".score")) == ["6 steps · par 6"]
+}
