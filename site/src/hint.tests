@@ -1,3 +1,4 @@
+import random
 import test_tabs { css, open_tab }
 import ./helpers { played, walk, wandered }
 
@@ -66,4 +67,30 @@ test "after a restart, hints don't lead through the steps that were wasted" with
   }
 
   expect tab.texts(css(".score")) == ["6 steps · par 6"]
+}
+
+test "whatever was hinted and undone before, hints take the fewest steps from where they begin" (
+  number: Designed,
+  seed: u32,
+) {
+  set_time_limit(120s)
+  var rng = random.new(seed), play = played(number, ""), route = List<Move>()
+  for _ in 0..3 {
+    for _ in 0..8 {
+      move = rng.choice(rules.allowed_moves(play.level.street, play.position())) else break
+      expect play.step(move)
+    }
+
+    route = way_home(play, route)
+    for _ in 0..rng.below(play.steps + 1) { play.undo() }
+  }
+
+  route = way_home(play, route)
+  if along(play, route) is some(:go_back(steps)) {
+    for _ in 0..steps { play.undo() }
+  }
+
+  shorter = solver.Limits { steps: route.size - play.steps - 1, effort: 1_000_000 }
+  expect play.outcome() == :solved
+    or solver.solve(play.level.street, play.position(), shorter) is none
 }
