@@ -3,7 +3,7 @@ import router
 import storage
 import ./forecast
 import ./grid { Direction }
-import ./hint { Hint }
+import ./hint { Hint, Route }
 import ./play { Play }
 import ./progress { Progress, Score }
 import ./rules { Move }
@@ -23,7 +23,7 @@ var considered: Direction? = none
 
 // A hint lasts until the player does something. Its route is kept, so that the next one agrees.
 pub var shown_hint: Hint? = none
-var hinted_route = List<Move>()
+var hinted_route = Route {}
 
 // The turn that the drawing has reached. It chases the real one, so no input waits for an
 // animation.
@@ -73,7 +73,7 @@ fn open(number: StreetNumber) {
   @play = Play(level)
   choose(0)
   @shown_time = 0.0
-  @hinted_route = []
+  @hinted_route = Route {}
 }
 
 pub fn go_to(number: StreetNumber) { router.push("?street={number}") }
@@ -128,7 +128,7 @@ pub fn restart() {
 pub fn ask_for_hint() {
   if @outcome == :solved { return }
   @hinted_route = hint.way_home(@play, @hinted_route)
-  found = hint.along(@play, @hinted_route)
+  found = hint.along(@play, @hinted_route.moves)
   if found is some(:step(move)) { choose(move.guardian) }
   @shown_hint = found
 }

@@ -10,18 +10,24 @@ pub type Hint = step(Move) | go_back(steps: Int)
 const most_searches = 8
 const effort = 6000
 
+// The first `own_steps` moves were the player's, and may wander. The rest waste nothing.
+pub data Route { moves: List<Move> = [], own_steps: Int = 0 }
+
 // A winning route from the start, which keeps as many of the player's steps as it can find a way
-// to. `earlier` is the route that the last hint came from, if there was one.
-pub fn way_home(play: Play, earlier: [Move]) -> List<Move> {
-  claim wins(play.level.street, play.level.start, result)
+// to. `earlier` is the route that the last hint came from. It's dropped once the player has taken
+// back any of their own steps in it, or hints would lead them through those again.
+pub fn way_home(play: Play, earlier: Route) -> Route {
+  claim wins(play.level.street, play.level.start, result.moves)
 
   (street, start) = (play.level.street, play.level.start)
-  known: List<Move> = if wins(street, start, earlier) { earlier } else { play.level.solution }
-  furthest_back = max(steps_along(play, known), play.steps - most_searches) + 1
+  still_serves =
+    steps_along(play, earlier.moves) >= earlier.own_steps and wins(street, start, earlier.moves)
+  known = if still_serves { earlier } else { Route { moves: play.level.solution } }
+  furthest_back = max(steps_along(play, known.moves), play.steps - most_searches) + 1
   for kept in reverse furthest_back..=play.steps {
     rest = solver.solve(street, play.positions[kept], solver.Limits { effort }) else continue
-    route = play.moves[..kept] + rest
-    if wins(street, start, route) { return route }
+    moves = play.moves[..kept] + rest
+    if wins(street, start, moves) { return Route { moves, own_steps: kept } }
   }
 
   known

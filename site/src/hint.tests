@@ -9,11 +9,11 @@ test "from wherever a player has wandered, following the hints wins" (
   choices: List<u8>,
 ) {
   set_time_limit(120s)
-  var play = wandered(number, choices), route = List<Move>()
+  var play = wandered(number, choices), route = Route {}
   for asked in 0..100 {
     if play.outcome() == :solved { break }
     route = way_home(play, route)
-    match along(play, route) else panic("there's no hint") {
+    match along(play, route.moves) else panic("there's no hint") {
       :step(move) => expect play.step(move)
       :go_back(steps) => {
         expect asked == 0
@@ -27,12 +27,13 @@ test "from wherever a player has wandered, following the hints wins" (
 
 test "a hint keeps the player's own steps, if they can still win" {
   play = played(2, "v")
-  expect along(play, way_home(play, [])) == :step(Move { guardian: 0, direction: :right })
+  expect along(play, way_home(play, Route {}).moves)
+    == :step(Move { guardian: 0, direction: :right })
 }
 
 test "a hint can be had after twenty thousand steps" {
   play = played(8, ">>" + "v^".repeat(9999))
-  expect along(play, way_home(play, [])) is some(:step(_))
+  expect along(play, way_home(play, Route {}).moves) is some(:step(_))
 }
 
 test "a hint chooses the guardian and marks its step, until that's taken" with test_tabs {
@@ -74,7 +75,7 @@ test "whatever was hinted and undone before, hints take the fewest steps from wh
   seed: u32,
 ) {
   set_time_limit(120s)
-  var rng = random.new(seed), play = played(number, ""), route = List<Move>()
+  var rng = random.new(seed), play = played(number, ""), route = Route {}
   for _ in 0..3 {
     for _ in 0..8 {
       move = rng.choice(rules.allowed_moves(play.level.street, play.position())) else break
@@ -86,11 +87,11 @@ test "whatever was hinted and undone before, hints take the fewest steps from wh
   }
 
   route = way_home(play, route)
-  if along(play, route) is some(:go_back(steps)) {
+  if along(play, route.moves) is some(:go_back(steps)) {
     for _ in 0..steps { play.undo() }
   }
 
-  shorter = solver.Limits { steps: route.size - play.steps - 1, effort: 1_000_000 }
+  shorter = solver.Limits { steps: route.moves.size - play.steps - 1, effort: 1_000_000 }
   expect play.outcome() == :solved
     or solver.solve(play.level.street, play.position(), shorter) is none
 }
