@@ -67,3 +67,16 @@ test "a damaged save is treated as a new game" {
   tab.store(:local, "progress", each("[", `{"last_solved":-4}`))
   expect open_tab("/").texts(css("h2")) == ["One Good Turn"]
 }
+
+test "a seeded street paints its haircut, even if it ends a row or is far ahead" {
+  tab = open_tab("/")
+  for number in [37, 38, 39, 40, 41, 42, 500] {
+    tab.visit("/?street={number}")
+    helpers.press_moves(tab, town.visit(number).1.solution)
+  }
+
+  tab.click("Streets")
+  expect tab.texts(css(".solved .numeral")) == ["37", "38", "39", "40", "41", "42", "500"]
+  expect tab.count(css(".star")) == 7
+  expect tab.texts(css(".numeral")) == List.filled_by(48, i => "{i + 1}") + ["500"]
+}
