@@ -7,8 +7,6 @@ import ./notice { Notice }
 import ./progress { Score }
 import ./town { StreetNumber }
 
-const seeded_shown = 6
-
 pub view Directory(on.close) {
   live solved = game.achieved.best.size
 
@@ -19,31 +17,23 @@ pub view Directory(on.close) {
     <div class="quarters">
       for i, quarter in town.quarters key i {
         first = 1 + town.quarters[..i].sum(earlier => earlier.designs.size)
-        <Row name={quarter.name} first={first} count={quarter.designs.size} on.pick={on.close()}/>
+        numbers = List.filled_by(quarter.designs.size, offset => first + offset)
+        <Row name={quarter.name} numbers={numbers} on.pick={on.close()}/>
       }
       <Outskirts on.pick={on.close()}/>
     </div>
   </Notice>
 }
 
-// There are too many seeded streets to list, so this shows the row that the player has reached.
 view Outskirts(on.pick) {
   var wanted: StreetNumber? = none
-
-  live reached = game.achieved.first_unsolved(town.designs.size + 1)
-  live first = @reached - (@reached - town.designs.size - 1) % seeded_shown
 
   fn go() {
     game.go_to(@wanted else return)
     on.pick()
   }
 
-  <Row
-    name={town.outskirts}
-    first={@first}
-    count={min(seeded_shown, town.last_street + 1 - @first)}
-    on.pick={on.pick()}
-  />
+  <Row name={town.outskirts} numbers={game.achieved.seeded_to_list()} on.pick={on.pick()}/>
   <form on.submit={go()}>
     <label>
       "Any street, from 1 to {town.last_street}" <input inputmode="numeric" value={edit @wanted}/>
@@ -52,11 +42,11 @@ view Outskirts(on.pick) {
   </form>
 }
 
-view Row(name: Str, first: Int, count: Int, on.pick) {
+view Row(name: Str, numbers: [Int], on.pick) {
   <section>
     <h3><Lettering text={name}/></h3>
     <div class="heads">
-      for number in first..first + count { <Entry number={number} on.pick={on.pick()}/> }
+      for number in numbers { <Entry number={number} on.pick={on.pick()}/> }
     </div>
   </section>
 }

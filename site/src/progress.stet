@@ -32,3 +32,20 @@ pub fn Progress.first_unsolved(self, from: StreetNumber) -> StreetNumber {
 
 // Where to carry on from.
 pub fn Progress.next_street(self) -> StreetNumber { @first_unsolved(@last_solved else 1) }
+
+const row_size = 6
+
+// There are too many seeded streets to list, so this gives the row that the player has reached.
+pub fn Progress.seeded_to_list(self) -> List<Int> {
+  claim every number in result { town.designs.size < number <= town.last_street }
+
+  // Nobody loses sight of a street that they've solved.
+  claim every number, _ in @best {
+    if town.designs.size < number <= town.last_street { result.has(number) }
+  }
+
+  first_seeded = town.designs.size + 1
+  reached = @first_unsolved(first_seeded)
+  row = reached - (reached - first_seeded) % row_size
+  List.filled_by(min(row_size, town.last_street + 1 - row), i => row + i)
+}
