@@ -2,6 +2,7 @@
 .quarters { display: grid; grid-template-columns: repeat(auto-fit, minmax(min(25rem, 100%), 1fr)); gap: 0.7rem 2rem; }
 h3 { margin: 0 0 0.3rem; font-size: 1.15rem; color: var(--blue); --shade: var(--yellow); }
 .heads { display: grid; grid-template-columns: repeat(6, minmax(0, 1fr)); gap: 0.45rem; }
+.outskirts .heads { padding-bottom: 0.45rem; }
 
 .entry { position: relative; color: var(--ink); text-align: center; text-decoration: none; transition: rotate 0.15s; }
 .entry:hover { rotate: -3deg; }
@@ -30,7 +31,7 @@ h3 { margin: 0 0 0.3rem; font-size: 1.15rem; color: var(--blue); --shade: var(--
 .star :global(svg) { width: 1.6rem; height: 1.6rem; fill: var(--yellow); }
 .cut { display: block; font-size: 0.72rem; font-style: italic; font-weight: 700; white-space: nowrap; }
 
-form { display: flex; flex-direction: row; align-items: end; align-self: center; gap: 0.6rem; }
+form { display: flex; flex-direction: row; align-items: end; align-self: start; gap: 0.6rem; margin-top: 1.5rem; }
 form button { align-self: end; }
 input { min-height: 2.75rem; border: 2px solid var(--ink); }
 

@@ -7,6 +7,9 @@ import ./notice { Notice }
 import ./progress { Score }
 import ./town { StreetNumber }
 
+// A screen reader sees only the portraits that are drawn, but thousands would take seconds.
+const most_drawn_at_once = 120
+
 pub view Directory(on.close) {
   live solved = game.achieved.best.size
 
@@ -18,7 +21,10 @@ pub view Directory(on.close) {
       for i, quarter in town.quarters key i {
         first = 1 + town.quarters[..i].sum(earlier => earlier.designs.size)
         numbers = List.filled_by(quarter.designs.size, offset => first + offset)
-        <Row name={quarter.name} numbers={numbers} on.pick={on.close()}/>
+        <section>
+          <h3><Lettering text={quarter.name}/></h3>
+          <Row numbers={numbers} on.pick={on.close()}/>
+        </section>
       }
       <Outskirts on.pick={on.close()}/>
     </div>
@@ -28,12 +34,22 @@ pub view Directory(on.close) {
 view Outskirts(on.pick) {
   var wanted: StreetNumber? = none
 
+  live listed = game.achieved.seeded_to_list()
+
   fn go() {
     game.go_to(@wanted else return)
     on.pick()
   }
 
-  <Row name={town.outskirts} numbers={game.achieved.seeded_to_list()} on.pick={on.pick()}/>
+  <section class="outskirts">
+    <h3><Lettering text={town.outskirts}/></h3>
+    rows = @listed.chunks(progress.row_size)
+    if @listed.size <= most_drawn_at_once {
+      for i, row in rows key i { <Row numbers={row} on.pick={on.pick()}/> }
+    } else {
+      for i, row in rows key i row_height 118 { <Row numbers={row} on.pick={on.pick()}/> }
+    }
+  </section>
   <form on.submit={go()}>
     <label>
       "Any street, from 1 to {town.last_street}" <input inputmode="numeric" value={edit @wanted}/>
@@ -42,13 +58,10 @@ view Outskirts(on.pick) {
   </form>
 }
 
-view Row(name: Str, numbers: [Int], on.pick) {
-  <section>
-    <h3><Lettering text={name}/></h3>
-    <div class="heads">
-      for number in numbers { <Entry number={number} on.pick={on.pick()}/> }
-    </div>
-  </section>
+view Row(numbers: [Int], on.pick) {
+  <div class="heads">
+    for number in numbers { <Entry number={number} on.pick={on.pick()}/> }
+  </div>
 }
 
 view Entry(number: Int, on.pick) {

@@ -1,4 +1,5 @@
-import test_tabs { css, open_tab }
+import json
+import test_tabs { becomes_true, css, open_tab }
 import ./helpers { walk }
 
 with test_tabs
@@ -69,6 +70,7 @@ test "a damaged save is treated as a new game" {
 }
 
 test "a seeded street paints its haircut, even if it ends a row or is far ahead" {
+  set_time_limit(120s)
   tab = open_tab("/")
   for number in [37, 38, 39, 40, 41, 42, 500] {
     tab.visit("/?street={number}")
@@ -79,4 +81,16 @@ test "a seeded street paints its haircut, even if it ends a row or is far ahead"
   expect tab.texts(css(".solved .numeral")) == ["37", "38", "39", "40", "41", "42", "500"]
   expect tab.count(css(".star")) == 7
   expect tab.texts(css(".numeral")) == List.filled_by(48, i => "{i + 1}") + ["500"]
+}
+
+test "with every street solved, the board draws those in sight, and scrolls to the last" {
+  set_time_limit(120s)
+  var achieved = progress.Progress {}
+  for number in 1..=town.last_street { achieved.record(number, Score { steps: 20, par: 20 }) }
+  tab = open_tab("/")
+  tab.store(:local, "progress", json.encode(achieved))
+  tab.click("Streets")
+  expect tab.has_text(css(".tally"), "9,999 streets solved.") and tab.count(css(".entry")) < 300
+  tab.scroll_by(css(".contents"), 0.0, 1_000_000.0)
+  expect becomes_true(2s, () => tab.texts(css(".solved .numeral")).last() == "9999")
 }

@@ -33,9 +33,10 @@ pub fn Progress.first_unsolved(self, from: StreetNumber) -> StreetNumber {
 // Where to carry on from.
 pub fn Progress.next_street(self) -> StreetNumber { @first_unsolved(@last_solved else 1) }
 
-const row_size = 6
+pub const row_size = 6
 
-// There are too many seeded streets to list, so this gives the row that the player has reached.
+// There are too many seeded streets to list, so this gives those that are solved, and the row that
+// the player has reached.
 pub fn Progress.seeded_to_list(self) -> List<Int> {
   claim every number in result { town.designs.size < number <= town.last_street }
 
@@ -47,5 +48,12 @@ pub fn Progress.seeded_to_list(self) -> List<Int> {
   first_seeded = town.designs.size + 1
   reached = @first_unsolved(first_seeded)
   row = reached - (reached - first_seeded) % row_size
-  List.filled_by(min(row_size, town.last_street + 1 - row), i => row + i)
+  var listed = List<Int>()
+  for number in first_seeded..=town.last_street {
+    invariant every earlier in first_seeded..number { if @best.has(earlier) { listed.has(earlier) } }
+
+    if @best.has(number) or row <= number < row + row_size { listed.push(number) }
+  }
+
+  listed
 }
