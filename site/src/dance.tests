@@ -99,3 +99,11 @@ test "with reduced motion, the raffia stands upright over its shadow" {
   tilt = (raffia.x + raffia.width / 2.0) - (shadow.x + shadow.width / 2.0)
   expect (tilt.abs() < 0.01) == is_reduced
 }
+
+test "solving a street on a phone that's held sideways doesn't scroll its dance away" {
+  set_time_limit(120s)
+  tab = open_first_street(false)
+  tab.resize(740, 360)
+  walk(tab, ">>><<")
+  expect tab.bounding_box(css(".board")).y > -1.0 and tab.is_focused("Next street")
+}
