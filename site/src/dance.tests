@@ -107,3 +107,22 @@ test "solving a street on a phone that's held sideways doesn't scroll its dance 
   walk(tab, ">>><<")
   expect tab.bounding_box(css(".board")).y > -1.0 and tab.is_focused("Next street")
 }
+
+fn expect_street_in_sight(tab: BrowserTab, width: Int, height: Int) {
+  board = tab.bounding_box(css(".board"))
+  expect board.x > -1.0 and board.x + board.width < F64(width + 1)
+  expect board.y > -1.0 and board.y + board.height < F64(height + 1)
+}
+
+// No street is taller for its width than the seventh.
+test "on any screen, the whole street is in sight for its dance and for an encore" {
+  set_time_limit(120s)
+  (width, height) = each((320, 568), (360, 740), (740, 360), (800, 600), (930, 400), (1280, 800))
+  tab = open_first_street(false)
+  tab.resize(width, height)
+  tab.visit("/?street=7")
+  walk(tab, "^v^v>>^v><^v^")
+  expect_street_in_sight(tab, width, height)
+  tab.click("Dance again")
+  expect_street_in_sight(tab, width, height)
+}
