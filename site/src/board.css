@@ -1,8 +1,10 @@
 .board {
   position: relative;
-  width: min(100%, max(24rem, (100dvh - 9.75rem) * var(--columns) / var(--rows)));
+  --shape: calc(var(--columns) / var(--rows));
+  width: min(100%, (100dvh - 12px) * var(--shape), max(24rem, (100dvh - 9.75rem) * var(--shape)));
   aspect-ratio: var(--columns) / var(--rows);
   margin-inline: auto;
+  scroll-margin: 6px;
   border-radius: 2px;
   background: #171a42;
   box-shadow: 0 0 0 3px var(--ink), 0 0 0 6px var(--yellow), 0 1rem 3rem rgb(0 0 0 / 0.5);

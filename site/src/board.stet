@@ -22,6 +22,7 @@ pub view Board() {
   }
 
   <div
+    id="street"
     class="board"
     class.dancing={dance.time is not none}
     role="group"

@@ -16,6 +16,14 @@ pub live time = if @is_due { @clock } else { none }
 
 pub fn encore() { @encores += 1 }
 
+// A small screen has to scroll to the buttons that follow a solved street, and one takes the focus.
+task keep_in_sight {
+  run while game.outcome == :solved
+  restart on @encores
+
+  Window.scroll_into_view("street")
+}
+
 task perform {
   restart on @is_due, @encores
 
