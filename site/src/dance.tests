@@ -126,3 +126,20 @@ test "on any screen, the whole street is in sight for its dance and for an encor
   tab.click("Dance again")
   expect_street_in_sight(tab, width, height)
 }
+
+test "with reduced motion, a marker doesn't swell under the pointer, nor a portrait or a button tilt" {
+  set_time_limit(120s)
+  is_reduced = each(true, false)
+  tab = open_first_street(is_reduced)
+  expect keeps_still(tab, "Step right", css(".disc")) == is_reduced
+  expect keeps_still(tab, "Hint", "Hint") == is_reduced
+  tab.click("Streets")
+  expect keeps_still(tab, "Street 2, not yet solved", "Street 2, not yet solved") == is_reduced
+}
+
+fn keeps_still(tab: BrowserTab, pointed_at: Str, measured: Str) -> Bool {
+  before = tab.bounding_box(measured).height
+  tab.hover(pointed_at)
+  wait(300ms)
+  tab.bounding_box(measured).height == before
+}
