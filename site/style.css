@@ -74,5 +74,6 @@ svg { stroke-linecap: round; stroke-linejoin: round; }
 .spin-counterclockwise { --straw: #ead9a0; --dye: #0b8a6c; }
 
 @media (prefers-reduced-motion: reduce) {
-  * { animation: none !important; }
+  *, ::backdrop { animation: none !important; transition: none !important; }
+  :hover, :hover .disc { rotate: none !important; scale: none !important; }
 }
