@@ -19,6 +19,12 @@ pub data Route { moves: List<Move> = [], own_steps: Int = 0 }
 pub fn way_home(play: Play, earlier: Route) -> Route {
   claim wins(play.level.street, play.level.start, result.moves)
 
+  // Hints don't change their mind while they're being followed, so the end gets nearer each time.
+  spec is_followed = wins(play.level.street, play.level.start, earlier.moves)
+    and earlier.own_steps <= play.steps <= earlier.moves.size
+    and earlier.moves[..play.steps] == play.moves[..play.steps]
+  claim if is_followed { result == earlier }
+
   (street, start) = (play.level.street, play.level.start)
   still_serves =
     steps_along(play, earlier.moves) >= earlier.own_steps and wins(street, start, earlier.moves)
@@ -41,6 +47,11 @@ pub fn along(play: Play, route: [Move]) -> Hint? {
 
   claim if result is some(:go_back(steps)) {
     0 < steps <= play.steps and route[..play.steps - steps] == play.moves[..play.steps - steps]
+  }
+
+  // Nobody is sent back past a step that was right, or hints could go round in a circle.
+  claim if result is some(:go_back(steps)) {
+    route.get(play.steps - steps) != play.moves[play.steps - steps]
   }
 
   claim (result is none) == (route == play.moves[..play.steps])

@@ -1,9 +1,12 @@
 // A level is a street that is known to have a solution.
-import ./promises { guardians_are_apart, nobody_touches }
+import ./promises { all_are_home, guardians_are_apart, nobody_touches, replayed }
 import ./rules { Move }
 import ./street { Position, Street }
 
 pub fn wins(street: Street, start: Position, moves: [Move]) -> Bool {
+  // The claims on levels and hints share this with their checks, so it's held to the words here.
+  claim result == (replayed(street, start, moves) is some(last) and all_are_home(street, last))
+
   rules.after_turns(street, start, moves) is some(end) and rules.is_solved(street, end)
 }
 

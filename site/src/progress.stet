@@ -50,7 +50,9 @@ pub fn Progress.seeded_to_list(self) -> List<Int> {
   row = reached - (reached - first_seeded) % row_size
   var listed = List<Int>()
   for number in first_seeded..=town.last_street {
-    invariant every earlier in first_seeded..number { if @best.has(earlier) { listed.has(earlier) } }
+    invariant every earlier in first_seeded..number {
+      if @best.has(earlier) { listed.has(earlier) }
+    }
 
     if @best.has(number) or row <= number < row + row_size { listed.push(number) }
   }

@@ -21,7 +21,7 @@ pub spec fn guardians_are_apart(position: Position) -> Bool {
   }
 }
 
-spec fn all_are_home(street: Street, position: Position) -> Bool {
+pub spec fn all_are_home(street: Street, position: Position) -> Bool {
   every thief in position.thieves { street.ground(thief.at) == :elders and thief.sack.size == 0 }
 }
 
