@@ -11,9 +11,18 @@ It's HTML and SVG, written in Stet, and even the lettering is drawn stroke by st
     stet test --thorough --scripts    # runs the tests, a few in Chromium, and makes every street
     stet release                      # writes the site to site/dist
 
+## Questions for the owner
+
+The spec is silent on these.
+
+- **Should a half-played street be kept?** A reload, Back, or opening another street loses its steps and their undo, and a solved street's dance. Only best scores are saved. The steps could be saved for each street too.
+- **Should a hint say when its search has given up?** It then says to go back, though the street can still be won, as on street 34 after the crimson Zangbeto steps left and right. It could say that it's unsure, or search for longer than the 0.4 s or so that it takes now.
+- **Should undo be silent?** With the sound on, it plays the turn that it goes back to, including the bell for a thing that was returned then.
+- **May a Zangbeto hide what's behind it?** It covers a doorstep that it stands on, and its peak reaches into the square above. It could be drawn smaller, but would tower less.
+
 ## Playing
 
-Press a marker beside the Zangbeto to step there, or use the arrow keys. Press the other Zangbeto, or X, to lead it. Z undoes, Y redoes, R restarts and H gives a hint. Every street is open from the start, and has an address such as `?street=21`. Best scores are kept in the browser, but a street that's half played is not. Sound is off until you turn it on.
+Press a marker beside the Zangbeto to step there, or use the arrow keys. Press the other Zangbeto, or X, to lead it. Z undoes, Y redoes, R restarts and H gives a hint. Every street is open from the start, and has an address such as `?street=21`. Best scores are kept in the browser. Sound is off until you turn it on.
 
 Each turn goes like this.
 
@@ -33,6 +42,7 @@ Of each turn, in `promises.stet`:
 - A thief follows the sign above him, and stops only when he's blocked or has reached the elders. He then faces the way that he ran, or back from the way that was blocked.
 - A thing leaves a sack when its thief runs onto its own door, and at no other time.
 - Each thief has a forecast, which rightly says whether he runs, is turned back or stays with the elders. The forecast for a move is what the thieves then do, and it warns of an escape exactly when one follows.
+- The forecast that's shown before a step is chosen comes true after at least one allowed step. It's that of the street as it stands, whenever some step bears that out.
 - A street is solved exactly when every thief is before the elders with an empty sack, lost exactly when one is in a way out, and under way exactly when there's a step to take.
 
 Of a level, in `level.stet`. The first two are so because they're checked each time that a level is made, and the proof is that none can be made without passing.
@@ -45,20 +55,21 @@ Of a whole game:
 
 - A guardian never shares a square with a thief or with another guardian, at the start or after any steps, undos, redos and restarts. Nor does it step onto a thief who has yet to move (`play.stet`).
 - A step never forgets a position that led to it, and undo goes back exactly one, all the way to the start. A solved street holds no undone steps for the dance to replay (`play.stet`).
-- The route that hints come from wins, which is checked each time by replaying it. There's a hint until the player is at that route's end, and it's the route's next step, or goes back to a place on it (`hint.stet`).
-- Recording a score never loses a solved street, makes a best score worse, or makes one up (`progress.stet`). Saving it is only tested.
+- The route that hints come from wins, which is checked each time by replaying it. There's a hint until the player is at that route's end, and it's the route's next step, or goes back to where they left it. The route doesn't change while it's being followed (`hint.stet`).
+- Recording a score never loses a solved street, makes a best score worse, or makes one up (`progress.stet`). Each seeded street that's solved is in the list for the barber's board. Saving the scores and drawing the board are only tested.
 
 ## What's only tested
 
 - **Every street loads, and stays the same.** `test/every_street.stet` makes all 9,999. Each has to be well formed, and to keep its name, layout and par, since saved scores and shared addresses know it only by its number. If a change alters a fingerprint there, it's the change that has to give way. That script runs as native code, and only a sample of streets is compared with the page's JavaScript.
 - **Par is the fewest steps.** The search finds nothing shorter on any designed street, and a seeded street's par is what the search found. It's compared with brute force on small streets. The designed layouts were drawn by hand, and a search helped to choose where the guardians start, how the signs first hang, and a few trees.
 - **Nobody collides or jumps in the dance.** Where a square is 100, the guardians' centers stay over 94 apart, which is the width of their raffia, and over 75 from a thief's. That's measured twenty times a turn, on every street's solution, on random routes of a player's own, and in a crowded yard. A Zangbeto is taller than a square, so its peak can still pass in front of whoever is behind it.
-- **The thief's next step is always shown,** while there's a step to take. `game.tests` plays the page with random mixes of steps, undo, redo, restart, hints, previews and changes of guardian or street. After each, it reads back every arrow, every marker and the words. If two thieves leave one square the same way, one's arrow lies over the other's, and the words give both.
-- **Following hints wins,** from a random position on a designed street.
-- **With reduced motion,** steps don't glide, the raffia doesn't sway, and the dance shows only its finished ribbons until it's asked for. One style rule stops the raffia and the other animations, and only the raffia is measured.
+- **The thief's next step is always shown,** while there's a step to take. `game.tests` plays the page with random mixes of steps, undo, redo, restart, hints, previews and changes of guardian or street. After each, it reads back every arrow, every marker and the words. `arrows.tests` checks that no arrow hides another, however two thieves stand near a marker.
+- **Following hints wins,** from a random position on a designed street, and takes the fewest steps from where they begin, whatever was hinted and undone before.
+- **The whole street is in sight for its dance,** on six sizes of screen.
+- **With reduced motion,** steps don't glide, the raffia doesn't sway, nothing moves under the pointer, and the dance shows only its finished ribbons until it's asked for. One style rule stops the raffia and the other animations and transitions, and of those only the raffia is measured.
 - All else that the page draws and does, including the keys, touch and two tabs at once.
 
-The arrow by a thief shows his next step as things stand. If a step of the chosen Zangbeto would change it, that step's marker carries the new arrow, and pointing at the marker previews it in full.
+The arrow by a thief shows his next step as things stand, unless no step would leave him to it, as when a lone Zangbeto blocks him and has to move. It then shows what he does after one that can be taken. If a step of the chosen Zangbeto would change it, that step's marker carries the new arrow, and pointing at the marker previews it in full.
 
 That the Zangbeto stay dignified, and are never uncovered or explained, is a matter of the pictures and the words, which no test judges. Nor does any test listen to the sound.
 
@@ -68,7 +79,7 @@ That the Zangbeto stay dignified, and are never uncovered or explained, is a mat
 |-|-|
 | The rules | `grid`, `street`, `rules`, `forecast`, `promises`, `level`, `play`, `progress` |
 | The levels | `sketch`, `design`, `streets/`, `seeded/`, `town`, `solver`, `hint` |
-| Movement | `point`, `motion`, `choreography` |
+| Places and movement | `point`, `arrows`, `motion`, `choreography` |
 | The page's state | `game`, `dance`, `band` |
 | The views | `app`, `board`, `figures`, `footholds`, `omens`, `crier`, `commands`, `placard`, `notice`, `directory`, `help`, `art/` |
 | For the tests and the script alone | `survey` |
