@@ -11,15 +11,6 @@ It's HTML and SVG, written in Stet, and even the lettering is drawn stroke by st
     stet test --thorough --scripts    # runs the tests, a few in Chromium, and makes every street
     stet release                      # writes the site to site/dist
 
-## Questions for the owner
-
-The spec is silent on these.
-
-- **Should a half-played street be kept?** A reload, Back, or opening another street loses its steps and their undo, and a solved street's dance. Only best scores are saved. The steps could be saved for each street too.
-- **Should a hint say when its search has given up?** It then says to go back, though the street can still be won, as on street 34 after the crimson Zangbeto steps left and right. It could say that it's unsure, or search for longer than the 0.4 s or so that it takes now.
-- **Should undo be silent?** With the sound on, it plays the turn that it goes back to, including the bell for a thing that was returned then.
-- **May a Zangbeto hide what's behind it?** It covers a doorstep that it stands on, and its peak reaches into the square above. It could be drawn smaller, but would tower less.
-
 ## Playing
 
 Press a marker beside the Zangbeto to step there, or use the arrow keys. Press the other Zangbeto, or X, to lead it. Z undoes, Y redoes, R restarts and H gives a hint. Every street is open from the start, and has an address such as `?street=21`. Best scores are kept in the browser. Sound is off until you turn it on.
@@ -29,6 +20,25 @@ Each turn goes like this.
 1. One Zangbeto steps one square. There's no passing. It can cross water, but can't step under a sign, onto anyone, onto the elders' mat or into a way out.
 2. Each sign on the four squares beside its new one makes a quarter turn, the way that it spins. So does any sign on the same pole.
 3. Each thief runs one square: the way that a sign above him points, or else straight on. If a building, a tree, water or a Zangbeto is in his way, he spends the turn turning back. The elders turn him back too, until his sack is empty. Two thieves can share a square.
+
+### Coming back to a street
+
+- Each street keeps its own steps in the browser, including those that Redo would bring back. However the player returns, it's as they left it, and Undo, Redo and Restart work as if they had never gone.
+- It opens at once, with no gliding, sound or hint. The Zangbeto that took the last step leads, or the first one at the street's start.
+- An escape opens as an escape. A solved street opens with its finished ribbons, and dances the player's route at "Dance again". Opening a street never changes a score.
+- An address that names no street opens the one in which the player last took a step, unless it stands solved. Undo, Redo and Restart don't count as steps for this. Otherwise it opens the first unsolved street from the one that was last solved.
+- The barber's board marks as "begun" each street that has never been solved and stands past its start, and tells a screen reader too. It lists a seeded street that's begun, however far ahead that is.
+- Two tabs on different streets don't lose each other's steps. On the same street the later change is kept, and neither tab moves under its player. Opening a street isn't a change, and nor is a hint, a change of leader, or a key that does nothing.
+- If a street's saved steps can't be read, or the rules refuse any of them, even an undone one, it opens at its start and isn't begun. Other streets and the best scores are unharmed.
+- If the browser won't save, play and undo go on, and the player is told. The tab still remembers each street until it's closed or reloaded.
+
+### Hints, sound and the look
+
+- Beside "Go back", a hint says "This street can't be won from here." only when that's certain. If its search has merely given up, it says "No way home was found from here." It says neither after an escape, or with no room to step.
+- A hint's search gives up after 6,000 positions, and looks no more than 60 steps ahead. It's tried from where the player stands, and then from at most the seven positions before that.
+- Undo, Restart and a hint's "Go back" make no sound. A step and a Redo do.
+- A Zangbeto may cover its doorstep and reach into the square above. Signs, thieves and arrows are drawn in front of it.
+- The first thief wears white with no blue, and the second plain blue, each like his own arrow. Where there are two, the list of stolen things says which of them carries each one that's still stolen.
 
 ## What's proved
 
