@@ -1,7 +1,7 @@
 import icons { Icon }
 import widgets/shortcuts
 import ./art/lettering { Lettering }
-import ./band { SoundSwitch }
+import ./band { BrowserSpeaker, SoundSwitch, Speaker }
 import ./board { Board }
 import ./commands { Toolbar }
 import ./crier { Crier }
@@ -9,6 +9,8 @@ import ./directory { Directory }
 import ./game
 import ./help { Help }
 import ./placard { Applause, Errands, NamePlate }
+
+with Speaker = BrowserSpeaker {}
 
 view Page() {
   var keys = shortcuts.Listener()

@@ -18,9 +18,9 @@ live steps = game.play.steps
 live pulse = dance.time.map(time => ((time + 1.0) * pulses_a_turn).floor().to_int() else 0)
 
 task mark_step {
+  run while game.has_advanced
   restart on @steps
 
-  if @steps == 0 { return }
   (before, now) = (copy game.play.positions[@steps - 1], copy game.play.position())
   drum()
   await sleep(160ms)
@@ -50,7 +50,23 @@ fn bell(pitch: F64) {
 }
 
 fn strike(first_pitch: F64, last_pitch: F64, loudness: F64) {
-  if not @is_on.value { return }
+  if @is_on.value { Speaker.play(first_pitch, last_pitch, loudness) }
+}
+
+// Every note goes through this, so that a test can hear it.
+pub port Speaker {
+  play(first_pitch: F64, last_pitch: F64, loudness: F64)
+}
+
+pub data BrowserSpeaker {}
+
+pub BrowserSpeaker is Speaker {
+  fn play(self, first_pitch: F64, last_pitch: F64, loudness: F64) {
+    play_tone(first_pitch, last_pitch, loudness)
+  }
+}
+
+fn play_tone(first_pitch: F64, last_pitch: F64, loudness: F64) {
   if @audio is none and window.supports("AudioContext") { @audio = AudioContext() }
   context = @audio else return
   (start, end) = (context.current_time, context.current_time + 0.3)

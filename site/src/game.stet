@@ -29,6 +29,9 @@ var hinted_route = Route {}
 // animation.
 pub var shown_time = 0.0
 
+// Whether a step or a Redo led here, and not going back or opening the street.
+pub var has_advanced = false
+
 live saved = storage.slot("progress", Progress {})
 
 pub live achieved = @saved.value
@@ -73,6 +76,7 @@ fn open(number: StreetNumber) {
   @play = Play(level)
   choose(0)
   @shown_time = 0.0
+  @has_advanced = false
   @hinted_route = Route {}
 }
 
@@ -97,6 +101,7 @@ pub fn choose_next() { choose((@chosen + 1) % @play.position().guardians.size) }
 pub fn step(direction: Direction) {
   if not @play.step(Move { guardian: @chosen, direction }) { return }
   clear_marks()
+  @has_advanced = true
 
   // An undo may still be rewinding through turns that this step has just replaced.
   @shown_time = min(@shown_time, F64(@play.steps - 1))
@@ -111,6 +116,7 @@ fn save_score() {
 pub fn undo() {
   if @play.steps == 0 { return }
   @play.undo()
+  @has_advanced = false
   choose(@play.moves[@play.steps].guardian)
 }
 
@@ -118,10 +124,12 @@ pub fn redo() {
   if not @play.can_redo() { return }
   choose(@play.moves[@play.steps].guardian)
   @play.redo()
+  @has_advanced = true
 }
 
 pub fn restart() {
   @play.restart()
+  @has_advanced = false
   choose(0)
 }
 

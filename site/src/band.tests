@@ -1,0 +1,57 @@
+import test_tabs { BrowserTab, open_tab, wait }
+import ./helpers { walk }
+
+type Ear { notes: List<Text> = [] }
+
+Ear is Speaker {
+  fn play(edit self, first_pitch: F64, _last_pitch: F64, _loudness: F64) {
+    if first_pitch == 170.0 { @notes.push("drum") }
+    if first_pitch == 587.0 { @notes.push("low bell") }
+    if first_pitch == 880.0 { @notes.push("high bell") }
+  }
+}
+
+with test_tabs, Speaker = Ear {}
+
+fn open_with_sound(number: Int) -> BrowserTab {
+  tab = open_tab("/?street={number}")
+  tab.set_frame_rate(10)
+  tab.click("Sound")
+  tab
+}
+
+// The notes that play from the start of a deed until two seconds after it.
+fn heard(deed: fn()) -> List<Text> {
+  earlier = Speaker.notes.size
+  deed()
+  wait(2s)
+  Speaker.notes[earlier..]
+}
+
+// Each step swings a sign, which rings the low bell, and the high one is for the clippers.
+test "a step and a redo sound, and an undo doesn't" {
+  tab = open_with_sound(6)
+  expect heard(() => tab.press("down")) == ["drum", "low bell", "high bell"]
+  expect heard(() => tab.press("up")) == ["drum", "low bell"]
+  for _ in 0..2 { expect heard(() => tab.click("Undo")) == [] }
+  expect heard(() => tab.click("Redo")) == ["drum", "low bell", "high bell"]
+}
+
+test "Restart and a hint's Go back are silent" {
+  tab = open_with_sound(6)
+  expect heard(() => walk(tab, "v<")).has("drum")
+  tab.click("Hint")
+  button = each("Restart", "Go back 1 step")
+  expect heard(() => tab.click(button)) == []
+}
+
+test "a quick undo stops the bell that was to come" {
+  tab = open_with_sound(6)
+  tab.press("down")
+  expect heard(() => tab.press("z")) == []
+}
+
+test "nothing plays with the sound off" {
+  tab = open_tab("/?street=6")
+  expect heard(() => tab.press("down")) == []
+}
