@@ -23,6 +23,17 @@ pub fn Play.new(take level: Level) -> Play {
   Play { positions: [level.start], level, moves: [], steps: 0 }
 }
 
+// The play that has these moves, of which all but the first `steps` have been undone. This is none
+// if the rules refuse any of them.
+pub fn Play.resumed(take level: Level, take moves: List<Move>, steps: Int) -> Play? {
+  claim if result is some(play) { (play.level, play.moves, play.steps) == (level, moves, steps) }
+
+  if not 0 <= steps <= moves.size { return none }
+  var positions: List<Position> = [level.start]
+  for i, move in moves { positions.push(try rules.after_turn(level.street, positions[i], move)) }
+  Play { level, moves, positions, steps }
+}
+
 pub fn Play.position(self) -> read Position { @positions[@steps] }
 
 pub fn Play.outcome(self) -> Outcome { rules.outcome(@level.street, @position()) }

@@ -1,0 +1,40 @@
+import ./helpers { played, wandered }
+
+type Designed = Int where 1 <= it <= 36
+
+test "a play comes back from its bookmark, with what was undone" (
+  number: Designed,
+  choices: List<u8>,
+  undone: u8,
+) {
+  var play = wandered(number, choices)
+  for _ in 0..Int(undone) % (play.steps + 1) { play.undo() }
+  expect json.decode<Bookmark>(json.encode(Bookmark(play))).resume(play.level) == play
+}
+
+// Players' browsers hold these numbers, so they can't change their meaning.
+test "each number stands for the same step that it always has" {
+  expect [0, 1, 2, 3, 4, 5, 6, 7].map(move_of) == helpers.moves("1^>v< 2^>v<")
+}
+
+test "a bookmark is dropped whole if the rules refuse any of it, even a step that was undone" {
+  start = played(6, "")
+  expect Bookmark { moves: [2, 0, 3], steps: 3 }.resume(start.level) == played(6, "v^<")
+  for refused in [
+    Bookmark { moves: [0, 0, 3], steps: 2 },
+    Bookmark { moves: [2, 0, 0], steps: 2 },
+    Bookmark { moves: [2, 4], steps: 1 },
+    Bookmark { moves: [-2], steps: 1 },
+    Bookmark { moves: [Int.max_value(), Int.min_value()], steps: 1 },
+    Bookmark { moves: [2], steps: 2 },
+    Bookmark { moves: [2], steps: -1 },
+  ] {
+    expect refused.resume(start.level) == start
+  }
+}
+
+test "no step can follow a win" {
+  start = played(1, "")
+  expect Bookmark { moves: [1, 1, 1, 3, 1], steps: 5 }.resume(start.level).outcome() == :solved
+  expect Bookmark { moves: [1, 1, 1, 3, 1, 3], steps: 5 }.resume(start.level) == start
+}
