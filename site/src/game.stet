@@ -1,9 +1,11 @@
 // The street that's being played, and what the player can do in it.
 import router
 import storage
+import ./bookmark { Bookmark }
 import ./forecast
 import ./grid { Direction }
 import ./hint { Hint, Route }
+import ./journal
 import ./play { Play }
 import ./progress { Progress, Score }
 import ./rules { Move }
@@ -73,9 +75,9 @@ fn street_in_address() -> StreetNumber? {
 fn open(number: StreetNumber) {
   (found, level) = town.visit(number)
   @place = found
-  @play = Play(level)
-  choose(0)
-  @shown_time = 0.0
+  @play = journal.read(number).resume(level)
+  choose(if @play.steps == 0 { 0 } else { @play.moves[@play.steps - 1].guardian })
+  @shown_time = F64(@play.steps)
   @has_advanced = false
   @hinted_route = Route {}
 }
@@ -106,18 +108,25 @@ pub fn step(direction: Direction) {
   // An undo may still be rewinding through turns that this step has just replaced.
   @shown_time = min(@shown_time, F64(@play.steps - 1))
   if @outcome == :solved { save_score() }
+  save_steps()
 }
+
+// Only a real change may call this, or it would overwrite a later one from another tab.
+fn save_steps() { journal.write(@place.number, Bookmark(@play)) }
 
 fn save_score() {
   (number, score) = (@place.number, Score { steps: @play.steps, par: @play.level.par() })
   @saved.change(it => it.record(number, score))
 }
 
-pub fn undo() {
+pub fn undo() { go_back(1) }
+
+fn go_back(steps: Int) {
   if @play.steps == 0 { return }
-  @play.undo()
+  for _ in 0..steps { @play.undo() }
   @has_advanced = false
   choose(@play.moves[@play.steps].guardian)
+  save_steps()
 }
 
 pub fn redo() {
@@ -125,12 +134,15 @@ pub fn redo() {
   choose(@play.moves[@play.steps].guardian)
   @play.redo()
   @has_advanced = true
+  save_steps()
 }
 
 pub fn restart() {
+  choose(0)
+  if @play.steps == 0 { return }
   @play.restart()
   @has_advanced = false
-  choose(0)
+  save_steps()
 }
 
 pub fn ask_for_hint() {
@@ -143,7 +155,7 @@ pub fn ask_for_hint() {
 
 pub fn go_back_as_hinted() {
   some(:go_back(steps)) = @shown_hint else return
-  for _ in 0..steps { undo() }
+  go_back(steps)
   ask_for_hint()
 }
 

@@ -9,6 +9,8 @@ import ./motion
 
 with test_tabs
 
+type Designed = Int where 1 <= it <= 36
+
 // A u8 picks one of the markers that are showing.
 type Deed =
   | press_arrow(Direction)
@@ -23,9 +25,12 @@ type Deed =
   | ask_for_hint
   | follow_hint
   | open_street(StreetNumber)
+  | glance_at(Designed)
+  | reload
   | pause
 
-// `undone` has the step that would be redone last in it.
+// `undone` has the step that would be redone last in it. `left` has the steps that were taken and
+// undone in each street that the player has been to.
 data Model {
   number: StreetNumber,
   level: Level,
@@ -33,6 +38,7 @@ data Model {
   undone: List<Move> = [],
   leader: Int = 0,
   previewed: Direction? = none,
+  left: Map<Int, (List<Move>, List<Move>)> = Map(),
 }
 
 fn Model.new(number: StreetNumber) -> Model { Model { number, level: town.visit(number).1 } }
@@ -79,6 +85,13 @@ fn Model.redo(edit self) {
   move = @undone.pop() else return
   @taken.push(move)
   @lead(move.guardian)
+}
+
+fn Model.open(edit self, number: StreetNumber) {
+  @left[@number] = (@taken, @undone)
+  (taken, undone) = @left.get(number) else ([], [])
+  level = if number == @number { @level } else { town.visit(number).1 }
+  self = Model { number, level, taken, undone, leader: taken.last()?.guardian else 0, left: @left }
 }
 
 fn perform(tab: BrowserTab, edit model: Model, deed: Deed) {
@@ -132,8 +145,19 @@ fn perform(tab: BrowserTab, edit model: Model, deed: Deed) {
       tab.click("Streets")
       tab.type(css("input"), "{number}")
       tab.click("Go")
-      if number != model.number { model = Model(number) }
+      if number != model.number { model.open(number) }
       model.previewed = none
+    }
+    :glance_at(number) => {
+      if number == model.number { return }
+      tab.click("Streets")
+      tab.click(css(".entry[href='?street={number}']"))
+      tab.back()
+      model.open(model.number)
+    }
+    :reload => {
+      tab.reload()
+      model.open(model.number)
     }
     // This is less than a turn takes to draw.
     :pause => wait(300ms)
@@ -286,6 +310,7 @@ fn play_through(number: StreetNumber, deeds: [Deed]) -> Model {
     perform(tab, edit model, deed)
     expect tab.texts(css(".score"))
       == ["{model.taken.size.with_noun("step", "steps")} · par {model.level.par()}"]
+    expect tab.is_disabled("Redo") == model.undone.is_empty()
     expect_next_steps(tab, model)
   }
 

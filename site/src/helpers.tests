@@ -35,3 +35,15 @@ pub fn press_moves(tab: test_tabs.BrowserTab, route: [Move]) {
     tab.press(move.direction.name)
   }
 }
+
+pub fn steps_shown(tab: test_tabs.BrowserTab) -> Int {
+  count = tab.texts(test_tabs.css(".score"))[0].cut(' ').0
+  count.replace(",", "").to_int() else panic("that's no number")
+}
+
+// Opens a street from the barber's board, with no reload.
+pub fn go_to_street(tab: test_tabs.BrowserTab, number: Int) {
+  tab.click("Streets")
+  tab.type(test_tabs.css("input"), "{number}")
+  tab.click("Go")
+}

@@ -26,11 +26,16 @@ pub fn Play.new(take level: Level) -> Play {
 // The play that has these moves, of which all but the first `steps` have been undone. This is none
 // if the rules refuse any of them.
 pub fn Play.resumed(take level: Level, take moves: List<Move>, steps: Int) -> Play? {
-  claim if result is some(play) { (play.level, play.moves, play.steps) == (level, moves, steps) }
+  claim if result is some(play) {
+    (play.level, play.moves, play.steps) == (level, moves, steps)
+  }
 
   if not 0 <= steps <= moves.size { return none }
   var positions: List<Position> = [level.start]
-  for i, move in moves { positions.push(try rules.after_turn(level.street, positions[i], move)) }
+  for i, move in moves {
+    positions.push(try rules.after_turn(level.street, positions[i], move))
+  }
+
   Play { level, moves, positions, steps }
 }
 

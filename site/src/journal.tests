@@ -1,0 +1,106 @@
+import test_tabs { css, open_tab, wait }
+import ./helpers { go_to_street, steps_shown, walk }
+
+with test_tabs
+
+test "a reload keeps the steps, and those that were undone or restarted" {
+  tab = open_tab("/?street=6")
+  walk(tab, "v^<")
+  tab.click("Undo")
+  tab.reload()
+  expect steps_shown(tab) == 2 and tab.texts(css(".errand.done")) == ["The barber's clippers home"]
+  expect tab.texts(css(".crier")) == ["Next, the thief runs right."]
+  tab.click("Redo")
+  expect steps_shown(tab) == 3
+  expect tab.texts(css(".crier")) == ["Next, the thief runs right and escapes."]
+
+  tab.click("Restart")
+  tab.reload()
+  expect steps_shown(tab) == 0
+  for _ in 0..3 { tab.click("Redo") }
+  tab.reload()
+  expect steps_shown(tab) == 3 and tab.is_disabled("Redo")
+}
+
+test "a street opens at once, with no hint, and led by the Zangbeto that stepped last" {
+  tab = open_tab("/?street=14")
+  walk(tab, "2v")
+  wait(1s)
+  thief = tab.attribute(css(".thief"), "transform")
+  for key in ["x", "h"] { tab.press(key) }
+  expect tab.count(css(".hint")) == 1
+  if each(true, false) {
+    tab.reload()
+  } else {
+    go_to_street(tab, 1)
+    tab.back()
+  }
+
+  expect tab.attribute(css(".thief"), "transform") == thief and tab.count(css(".hint")) == 0
+  expect tab.attribute("Green Zangbeto, counterclockwise", "aria-pressed") == "true"
+  tab.press("z")
+  tab.reload()
+  expect tab.attribute("Crimson Zangbeto, clockwise", "aria-pressed") == "true"
+}
+
+test "an escape opens as an escape" {
+  walk(open_tab("/?street=1"), "><><")
+  tab = open_tab("/?street=1")
+  expect steps_shown(tab) == 4 and tab.has_text(css(".crier"), "He has slipped away")
+}
+
+test "two thousand steps are kept, and can all be undone" {
+  set_time_limit(300s)
+  tab = open_tab("/?street=8")
+  walk(tab, ">>" + "v^".repeat(999))
+  tab.reload()
+  expect tab.has_text(css(".score"), "2,000 steps")
+  expect tab.texts(css(".crier")) == ["Next, the thief runs up."]
+  for _ in 0..1999 { tab.press("z") }
+  expect steps_shown(tab) == 1
+  tab.press("z")
+  expect steps_shown(tab) == 0 and tab.is_disabled("Undo")
+}
+
+test "two tabs keep each other's steps, and a step that's refused spoils only its own street" {
+  walk(open_tab("/?street=1"), ">>><>")
+  (first, second) = (open_tab("/?street=6"), open_tab("/?street=8"))
+  walk(first, "v")
+  walk(second, ">>")
+  expect steps_shown(open_tab("/?street=6")) == 1 and steps_shown(open_tab("/?street=8")) == 2
+
+  saved = first.stored(:local, "street/6") else panic("it wasn't saved")
+  first.store(
+    :local,
+    "street/6",
+    each(saved.replace("[2]", "[0]"), saved.first_bytes(12), "", "[]"),
+  )
+  tab = open_tab("/?street=6")
+  expect steps_shown(tab) == 0 and tab.is_disabled("Redo")
+  go_to_street(tab, 8)
+  expect steps_shown(tab) == 2
+  tab.click("Streets")
+  expect tab.texts(css(".entry:has(.star) .numeral")) == ["1"]
+}
+
+test "on one street the later change is kept, and neither tab moves" {
+  (first, second) = (open_tab("/?street=6"), open_tab("/?street=6"))
+  walk(first, "v^<")
+  walk(second, "v")
+  expect (steps_shown(first), steps_shown(second)) == (3, 1)
+  expect steps_shown(open_tab("/?street=6")) == 1
+  first.press("z")
+  expect (steps_shown(first), steps_shown(second)) == (2, 1)
+  go_to_street(second, 1)
+  second.back()
+  expect steps_shown(second) == 2
+}
+
+test "opening a street, a hint and keys that do nothing aren't changes" {
+  idle = open_tab("/?street=6")
+  expect idle.stored_keys(:local) == []
+  walk(open_tab("/?street=6"), "v^")
+  for key in ["r", "z", "y", "x", "h", "up"] { idle.press(key) }
+  idle.reload()
+  expect steps_shown(idle) == 2
+}
