@@ -30,6 +30,7 @@ task mark_step {
 }
 
 task play_for_dance {
+  run while dance.is_performed
   restart on @pulse
 
   count = @pulse else return

@@ -1,5 +1,5 @@
 import test_tabs { BrowserTab, open_tab, wait }
-import ./helpers { walk }
+import ./helpers { go_to_street, walk }
 
 type Ear { notes: List<Text> = [] }
 
@@ -54,4 +54,25 @@ test "a quick undo stops the bell that was to come" {
 test "nothing plays with the sound off" {
   tab = open_tab("/?street=6")
   expect heard(() => tab.press("down")) == []
+}
+
+test "coming back to a street is silent" {
+  tab = open_with_sound(6)
+  expect heard(() => tab.press("down")).has("high bell")
+  expect heard(() => go_to_street(tab, 1)) == []
+  expect heard(() => tab.back()) == []
+  expect heard(() => tab.reload()) == []
+}
+
+test "a solved street opens silently, and plays for its encore" {
+  walk(open_tab("/?street=2"), "^><v^^")
+  wait(10s)
+  tab = open_with_sound(1)
+  walk(tab, ">>><>")
+  wait(2s)
+  expect heard(() => {}).has("high bell")
+  expect heard(() => tab.click("Next street")) == []
+  expect heard(() => tab.click("Dance again")).has("high bell")
+  expect heard(() => tab.back()) == []
+  expect heard(() => tab.reload()) == []
 }

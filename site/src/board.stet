@@ -35,7 +35,11 @@ pub view Board() {
     <svg class="moving" viewBox={@frame} aria-hidden="true">
       for (shop, door) in @doors key shop {
         <g transform="translate({center(door).text()})">
-          <Door shop={shop} is_returned={not @scene.thieves.any(thief => thief.sack.has(shop))}/>
+          <Door
+            key={game.place.number}
+            shop={shop}
+            is_returned={not @scene.thieves.any(thief => thief.sack.has(shop))}
+          />
         </g>
       }
       if game.outcome == :underway {

@@ -46,3 +46,20 @@ test "the first step in the next street is drawn from its start" {
   walk(tab, "^>")
   expect tab.attribute(css(".thief"), "transform") == "translate(250.0 350.0)"
 }
+
+test "a thing lands on its mat when it's returned, and not when its street is opened" {
+  landing = css(".door.missed.returned")
+  tab = open_tab("/?street=6")
+  walk(tab, "v")
+  wait(1s)
+  expect tab.count(landing) == 1
+  helpers.go_to_street(tab, 1)
+  tab.back()
+  expect tab.count(landing) == 0 and tab.count(css(".door.returned")) == 1
+  for key in ["z", "y"] {
+    tab.press(key)
+    wait(1s)
+  }
+
+  expect tab.count(landing) == 1
+}

@@ -11,10 +11,22 @@ var encores = 0
 
 live is_due = game.outcome == :solved and game.is_settled
 
+// A street that was solved when it was opened shows the dance's end, until there's an encore.
+pub live is_performed = game.has_advanced or @encores > 0
+
+live end = choreography.end_time(game.play.positions)
+
 // How far the dance has gone, in turns, or none if there's no dance to show.
-pub live time = if @is_due { @clock } else { none }
+pub live time: F64? = if not @is_due { none } else if @is_performed { @clock } else { @end }
 
 pub fn encore() { @encores += 1 }
+
+// One solved street may follow straight after another.
+task forget_encores {
+  restart on game.place.number
+
+  @encores = 0
+}
 
 // A small screen has to scroll to the buttons that follow a solved street, and one takes the focus.
 task keep_in_sight {
@@ -25,7 +37,7 @@ task keep_in_sight {
 }
 
 task perform {
-  restart on @is_due, @encores
+  restart on @is_due, @is_performed, @encores
 
   @clock = none
   if not @is_due {
@@ -33,12 +45,12 @@ task perform {
     return
   }
 
-  end = choreography.end_time(game.play.positions)
+  if not @is_performed { return }
   if @encores == 0 { await sleep(600ms) }
 
   // Someone who has asked for less motion sees the finished ribbons, unless they ask for the dance.
-  if @encores > 0 or not game.prefers_stillness() { await run_clock_to(end) }
-  @clock = end
+  if @encores > 0 or not game.prefers_stillness() { await run_clock_to(@end) }
+  @clock = @end
 }
 
 fn run_clock_to(end: F64) {

@@ -40,6 +40,43 @@ test "the next street can be opened in the middle of the dance, and Back returns
   expect tab.texts(css("h2")) == ["One Good Turn"]
 }
 
+fn ribbon(tab: BrowserTab) -> Text? { tab.attribute(css(".ribbon .bristle-0"), "d") }
+
+test "a solved street opens with its finished ribbons, and dances only when it's asked to" {
+  tab = open_tab("/?street=1")
+  tab.set_frame_rate(10)
+  walk(tab, ">>><>")
+  wait(10s)
+  finished = ribbon(tab) else panic("it has no ribbon")
+  expect finished.ends_with("L550.0 150.0")
+  tab.click("Next street")
+  tab.back()
+  if each(true, false) { tab.reload() }
+  expect tab.texts(css(".score")) == ["5 steps · par 5"] and ribbon(tab) == finished
+  expect places_seen(tab, 2) == ["translate(550.0 450.0)"]
+
+  tab.click("Dance again")
+  expect places_seen(tab, 4).size > 10 and ribbon(tab) == finished
+
+  tab.click("Restart")
+  tab.reload()
+  expect tab.texts(css(".score")) == ["0 steps · par 5"] and tab.count(css(".ribbon")) == 0
+}
+
+test "neither a dance nor an encore carries over to another solved street" {
+  walk(open_tab("/?street=2"), "^><v^^")
+  tab = open_tab("/?street=1")
+  tab.set_frame_rate(10)
+  walk(tab, ">>><>")
+  wait(3s)
+  if each(true, false) { tab.click("Dance again") }
+  wait(500ms)
+  tab.click("Next street")
+  expect tab.count(css(".ribbon")) == 1 and places_seen(tab, 2).size == 1
+  tab.click("Dance again")
+  expect places_seen(tab, 2).size > 10
+}
+
 fn open_first_street(is_reduced: Bool) -> BrowserTab {
   tab = test_tabs.open_blank_tab()
   tab.set_reduced_motion(is_reduced)

@@ -104,3 +104,12 @@ test "opening a street, a hint and keys that do nothing aren't changes" {
   idle.reload()
   expect steps_shown(idle) == 2
 }
+
+test "opening a solved street changes no score" {
+  tab = open_tab("/?street=1")
+  walk(tab, ">>><>")
+  expect tab.stored(:local, "progress") is not none
+  tab.store(:local, "progress", none)
+  tab.reload()
+  expect tab.is_visible("Dance again") and tab.stored(:local, "progress") is none
+}

@@ -8,7 +8,6 @@
 .missing { scale: 1.1; }
 .door:not(.returned) .thing * { fill: var(--shop); stroke: var(--shop-tint); }
 .returned .mat { fill: var(--shop-tint); fill-opacity: 1; stroke: var(--cream); stroke-dasharray: none; }
-.returned .missing { animation: land 0.5s ease-out; }
 .tick { fill: none; stroke: white; stroke-width: 3.5; }
 
 .burst {
@@ -18,8 +17,10 @@
   stroke-dasharray: 4 19;
   stroke-linecap: butt;
   opacity: 0;
-  animation: burst 0.7s ease-out;
 }
+
+.missed.returned .missing { animation: land 0.5s ease-out; }
+.missed .burst { animation: burst 0.7s ease-out; }
 
 @keyframes land { from { scale: 1.9; rotate: -40deg; } }
 @keyframes burst { from { opacity: 1; scale: 0.5; } to { scale: 1.7; } }

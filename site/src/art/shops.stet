@@ -30,7 +30,16 @@ pub view ShopFront(shop: Shop) {
 
 // A mat that shows what's missing, and is lit once that has come back.
 pub view Door(shop: Shop, is_returned: Bool) {
-  <g class="door shop-{shop.name}" class.returned={is_returned}>
+  // A thing that was already home when its street was opened doesn't land again.
+  var was_missed = not is_returned
+
+  task notice_loss {
+    run while not is_returned
+
+    @was_missed = true
+  }
+
+  <g class="door shop-{shop.name}" class.returned={is_returned} class.missed={@was_missed}>
     <rect class="mat" x="-39" y="-39" width="78" height="78" rx="14"/>
     <g class="missing"><Thing shop={shop}/></g>
     if is_returned {
