@@ -8,6 +8,7 @@ import ./crier { Crier }
 import ./directory { Directory }
 import ./game
 import ./help { Help }
+import ./journal { Retries }
 import ./placard { Applause, Errands, NamePlate }
 
 with Speaker = BrowserSpeaker {}
@@ -42,5 +43,6 @@ view Page() {
     </main>
     if @shows_help { <Help on.close={@shows_help = false}/> }
     if @shows_directory { <Directory on.close={@shows_directory = false}/> }
+    <Retries/>
   </div>
 }

@@ -113,3 +113,37 @@ test "opening a solved street changes no score" {
   tab.reload()
   expect tab.is_visible("Dance again") and tab.stored(:local, "progress") is none
 }
+
+const unsaved_notice = "Your changes couldn't be saved on this device."
+
+test "if the browser won't save, the player is told, and the tab still keeps the street" {
+  tab = open_tab("/?street=6")
+  walk(tab, "v")
+  expect not tab.screen().contains(unsaved_notice)
+  tab.set_storage_full(true)
+  walk(tab, "^<")
+  tab.press("z")
+  expect steps_shown(tab) == 2 and tab.screen().contains(unsaved_notice)
+  go_to_street(tab, 1)
+  tab.back()
+  expect steps_shown(tab) == 2 and steps_shown(open_tab("/?street=6")) == 1
+
+  tab.set_storage_full(false)
+  tab.press("y")
+  expect steps_shown(open_tab("/?street=6")) == 3 and not tab.screen().contains(unsaved_notice)
+}
+
+test "another tab's later change replaces one that couldn't be saved" {
+  (first, second) = (open_tab("/?street=6"), open_tab("/?street=6"))
+  first.set_storage_full(true)
+  walk(first, "v")
+  first.set_storage_full(false)
+  walk(second, "v^")
+  expect steps_shown(first) == 1
+  go_to_street(first, 1)
+  first.back()
+  expect steps_shown(first) == 2
+  wait(1m)
+  first.close()
+  expect steps_shown(open_tab("/?street=6")) == 2
+}
