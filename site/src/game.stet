@@ -35,6 +35,7 @@ pub var shown_time = 0.0
 pub var has_advanced = false
 
 live saved = storage.slot("progress", Progress {})
+live last_stepped_in = storage.slot<StreetNumber?>("last-street", none)
 
 pub live achieved = @saved.value
 pub live outcome = @play.outcome()
@@ -64,8 +65,14 @@ task follow_address {
   if street_in_address() is some(number) {
     open(number)
   } else {
-    router.replace("?street={@achieved.next_street()}")
+    router.replace("?street={street_to_carry_on()}")
   }
+}
+
+fn street_to_carry_on() -> StreetNumber {
+  number = @last_stepped_in.value else return @achieved.next_street()
+  as_left = journal.read(number).resume(town.visit(number).1)
+  if as_left.outcome() == :solved { @achieved.next_street() } else { number }
 }
 
 fn street_in_address() -> StreetNumber? {
@@ -109,6 +116,7 @@ pub fn step(direction: Direction) {
   @shown_time = min(@shown_time, F64(@play.steps - 1))
   if @outcome == :solved { save_score() }
   save_steps()
+  @last_stepped_in.set(@place.number)
 }
 
 // Only a real change may call this, or it would overwrite a later one from another tab.
