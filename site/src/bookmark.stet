@@ -1,23 +1,37 @@
 // A street as the player left it, in the form that's saved. It has no positions, so the only way
 // back to one is through the rules.
+import crc
 import json { Json }
 import ./grid { Direction }
 import ./level { Level }
 import ./play { Play }
 import ./rules { Move }
+import ./town { StreetNumber }
 
 // The first `steps` moves have been played, and the rest can be redone. So that a long game stays
 // small, 0 to 3 stand for the first guardian's up, right, down and left, and 4 to 7 the second's.
-pub data Bookmark { moves: List<Int>, steps: Int }
+pub data Bookmark { moves: List<Int>, steps: Int, checksum: u32? = none }
 pub Bookmark is Json { is_saved = true }
 
-pub fn Bookmark.new(play: Play) -> Bookmark {
-  Bookmark { moves: play.moves.map(code_of), steps: play.steps }
+pub fn Bookmark.new(number: StreetNumber, play: Play) -> Bookmark {
+  moves = play.moves.map(code_of)
+  Bookmark { checksum: checksum_of(number, moves, play.steps), moves, steps: play.steps }
 }
 
 // A bookmark that the rules refuse gives the street's start.
 pub fn Bookmark.resume(self, level: Level) -> Play {
   Play.resumed(level, @moves.map(move_of), @steps) else Play(level)
+}
+
+// Whether the street would open past its start. Making a seeded street takes a while, and the
+// barber's board may ask about hundreds, so only a bookmark that's been altered is replayed.
+pub fn Bookmark.is_past_start(self, number: StreetNumber) -> Bool {
+  if @steps <= 0 { return false }
+  @checksum == checksum_of(number, @moves, @steps) or @resume(town.visit(number).1).steps > 0
+}
+
+fn checksum_of(number: StreetNumber, moves: List<Int>, steps: Int) -> u32 {
+  crc.crc32(0, "{number} {steps} {json.encode(moves)}")
 }
 
 fn code_of(move: Move) -> Int { 4 * move.guardian + Int(move.direction) }

@@ -9,7 +9,7 @@ test "a play comes back from its bookmark, with what was undone" (
 ) {
   var play = wandered(number, choices)
   for _ in 0..Int(undone) % (play.steps + 1) { play.undo() }
-  expect json.decode<Bookmark>(json.encode(Bookmark(play))).resume(play.level) == play
+  expect json.decode<Bookmark>(json.encode(Bookmark(number, play))).resume(play.level) == play
 }
 
 // Players' browsers hold these numbers, so they can't change their meaning.
@@ -37,4 +37,21 @@ test "no step can follow a win" {
   start = played(1, "")
   expect Bookmark { moves: [1, 1, 1, 3, 1], steps: 5 }.resume(start.level).outcome() == :solved
   expect Bookmark { moves: [1, 1, 1, 3, 1, 3], steps: 5 }.resume(start.level) == start
+}
+
+test "a bookmark is past the start just if it opens so, however it's been altered" (
+  number: Designed,
+  other: Designed,
+  choices: List<u8>,
+  noise: i8,
+) {
+  var bookmark = Bookmark(number, wandered(number, choices)), street = number
+  match each(0..4) {
+    0 => street = other
+    1 => bookmark.steps = noise
+    2 => bookmark.moves.push(noise)
+    else => {}
+  }
+
+  expect bookmark.is_past_start(street) == (bookmark.resume(town.visit(street).1).steps > 0)
 }

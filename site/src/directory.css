@@ -29,6 +29,23 @@ h3 { margin: 0 0 0.3rem; font-size: 1.15rem; color: var(--blue); --shade: var(--
 
 .star { position: absolute; top: -0.45rem; right: -0.3rem; line-height: 1; }
 .star :global(svg) { width: 1.6rem; height: 1.6rem; fill: var(--yellow); }
+
+.begun {
+  position: absolute;
+  bottom: 1.35rem;
+  left: 50%;
+  padding-inline: 0.35rem;
+  border: 2px solid var(--ink);
+  border-radius: 4px;
+  background: var(--yellow);
+  font-size: 0.75rem;
+  font-weight: 700;
+  line-height: 1.3;
+  white-space: nowrap;
+  translate: -50%;
+  rotate: -6deg;
+}
+
 .cut { display: block; font-size: 0.72rem; font-style: italic; font-weight: 700; white-space: nowrap; }
 
 form { display: flex; flex-direction: row; align-items: end; align-self: start; gap: 0.6rem; margin-top: 1.5rem; }

@@ -1,6 +1,6 @@
 import json
-import test_tabs { becomes_true, css, open_tab }
-import ./helpers { walk }
+import test_tabs { BrowserTab, becomes_true, css, open_tab }
+import ./helpers { go_to_street, walk }
 
 with test_tabs
 
@@ -59,7 +59,7 @@ test "looking at the board leaves the street as it was" {
   tab.press("right")
   tab.click("Streets")
   tab.press("right")
-  tab.click("Street 1, not yet solved")
+  tab.click("Street 1, begun, not yet solved")
   expect tab.texts(css(".score")) == ["1 step · par 5"]
 }
 
@@ -93,4 +93,56 @@ test "with every street solved, the board draws those in sight, and scrolls to t
   expect tab.has_text(css(".tally"), "9,999 streets solved.") and tab.count(css(".entry")) < 300
   tab.scroll_by(css(".contents"), 0.0, 1_000_000.0)
   expect becomes_true(2s, () => tab.texts(css(".solved .numeral")).last() == "9999")
+}
+
+fn marked_begun(tab: BrowserTab) -> List<Text> { tab.texts(css(".entry:has(.begun) .numeral")) }
+
+test "a street that's been stepped in is begun, and one that's only been opened isn't" {
+  tab = open_tab("/?street=6")
+  tab.set_storage_full(each(false, true))
+  walk(tab, "v")
+  go_to_street(tab, 33)
+  tab.click("Streets")
+  expect marked_begun(tab) == ["6"] and tab.texts(css(".begun")) == ["begun"]
+  expect tab.is_visible("Street 33, not yet solved")
+  tab.click("Street 6, begun, not yet solved")
+  tab.click("Restart")
+  tab.click("Streets")
+  expect marked_begun(tab) == []
+}
+
+test "a street that has ever been solved keeps its star, and isn't begun" {
+  tab = open_tab("/?street=1")
+  walk(tab, ">>><>")
+  tab.click(each("Dance again", "Undo", "Restart"))
+  tab.reload()
+  tab.click("Streets")
+  expect marked_begun(tab) == [] and tab.texts(css(".entry:has(.star) .numeral")) == ["1"]
+}
+
+test "a seeded street that's begun is listed, however far ahead it is" {
+  tab = open_tab("/?street=500")
+  helpers.press_moves(tab, town.visit(500).1.solution[..1])
+  tab.click("Streets")
+  expect marked_begun(tab) == ["500"]
+}
+
+test "a street whose steps are damaged isn't begun" {
+  walk(open_tab("/?street=6"), "v")
+  tab = open_tab("/?street=8")
+  walk(tab, ">>")
+  saved = tab.stored(:local, "street/6") else panic("it wasn't saved")
+  tab.store(:local, "street/6", each(saved.replace("[2]", "[0]"), "["))
+  for key in ["street/0", "street/10000", "street/six"] { tab.store(:local, key, saved) }
+  tab.click("Streets")
+  expect marked_begun(tab) == ["8"]
+}
+
+test "an open board follows another tab, as it begins a street and solves it" {
+  (watching, playing) = (open_tab("/?street=2"), open_tab("/?street=1"))
+  watching.click("Streets")
+  walk(playing, ">>><")
+  expect marked_begun(watching) == ["1"]
+  walk(playing, ">")
+  expect marked_begun(watching) == []
 }

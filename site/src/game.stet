@@ -120,7 +120,7 @@ pub fn step(direction: Direction) {
 }
 
 // Only a real change may call this, or it would overwrite a later one from another tab.
-fn save_steps() { journal.write(@place.number, Bookmark(@play)) }
+fn save_steps() { journal.write(@place.number, Bookmark(@place.number, @play)) }
 
 fn save_score() {
   (number, score) = (@place.number, Score { steps: @play.steps, par: @play.level.par() })

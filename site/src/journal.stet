@@ -3,9 +3,10 @@
 import json
 import storage
 import ./bookmark { Bookmark }
+import ./progress { Progress }
 import ./town { StreetNumber }
 
-const prefix = "street/"
+pub const prefix = "street/"
 
 const unplayed = Bookmark { moves: [], steps: 0 }
 
@@ -17,6 +18,10 @@ data Spare { bookmark: Bookmark, stored: Text? }
 var spares = Map<StreetNumber, Spare>()
 
 fn key_for(number: StreetNumber) -> Text { "{prefix}{number}" }
+
+fn number_in(key: Str) -> StreetNumber? {
+  StreetNumber.of(try (try key.strip_prefix(prefix)).to_int())
+}
 
 // A bookmark that can't be read counts as none.
 pub fn read(number: StreetNumber) -> Bookmark {
@@ -30,6 +35,16 @@ pub fn write(number: StreetNumber, bookmark: Bookmark) {
   if not is_saved or @spares.has(number) {
     @spares[number] = Spare { bookmark, stored: Storage.get(:local, key_for(number)) }
   }
+}
+
+// The streets that have never been solved, and stand past their start.
+pub fn begun(achieved: Progress) -> Set<Int> {
+  var found = Set<Int>()
+  for number in Storage.keys(:local).filter_map(key => number_in(key)) + @spares.keys() {
+    if not achieved.best.has(number) and read(number).is_past_start(number) { found.add(number) }
+  }
+
+  found
 }
 
 // This draws nothing. It saves each spare through a slot, which puts up the same notice as the

@@ -35,13 +35,18 @@ pub fn Progress.next_street(self) -> StreetNumber { @first_unsolved(@last_solved
 
 pub const row_size = 6
 
-// There are too many seeded streets to list, so this gives those that are solved, and the row that
-// the player has reached.
-pub fn Progress.seeded_to_list(self) -> List<Int> {
+// There are too many seeded streets to list, so this gives those that are solved or begun, and the
+// row that the player has reached.
+pub fn Progress.seeded_to_list(self, begun: Set<Int>) -> List<Int> {
   claim every number in result { town.designs.size < number <= town.last_street }
 
   // Nobody loses sight of a street that they've solved.
   claim every number, _ in @best {
+    if town.designs.size < number <= town.last_street { result.has(number) }
+  }
+
+  // Nor of one that they've begun.
+  claim every number in begun {
     if town.designs.size < number <= town.last_street { result.has(number) }
   }
 
@@ -51,10 +56,10 @@ pub fn Progress.seeded_to_list(self) -> List<Int> {
   var listed = List<Int>()
   for number in first_seeded..=town.last_street {
     invariant every earlier in first_seeded..number {
-      if @best.has(earlier) { listed.has(earlier) }
+      if @best.has(earlier) or begun.has(earlier) { listed.has(earlier) }
     }
 
-    if @best.has(number) or row <= number < row + row_size { listed.push(number) }
+    if @best.has(number) or begun.has(number) or row <= number < row + row_size { listed.push(number) }
   }
 
   listed
