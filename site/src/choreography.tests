@@ -29,7 +29,8 @@ test "a route of the player's own dances as cleanly" (number: StreetNumber, choi
   set_time_limit(120s)
   play = wandered(number, choices)
   expect dance_flaw(play.positions) == none
-  expect dance_flaw(positions_along(play.level, hint.way_home(play, hint.Route {}).moves)) == none
+  route = hint.way_home(play, hint.Route {}).route
+  expect dance_flaw(positions_along(play.level, route.moves)) == none
 }
 
 // The thieves turn at random, as if a sign hung everywhere, which makes for closer shaves than any

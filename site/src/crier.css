@@ -10,7 +10,7 @@
   text-align: center;
 }
 
-span.hint { color: #ffe08a; }
+span.hint, .reason { color: #ffe08a; }
 button.hint { min-height: 2rem; margin-left: 0.7rem; }
 .urgent { background: var(--red); color: white; }
 

@@ -2,6 +2,11 @@
 import ./forecast
 import ./game
 
+table reason(is_lost: Bool) -> Str {
+  true => "This street can't be won from here."
+  false => "No way home was found from here."
+}
+
 pub view Crier() {
   live is_urgent = game.outcome is :escaped | :hemmed_in or game.forecasts.any(next => next.escapes)
 
@@ -14,9 +19,12 @@ pub view Crier() {
     }
     match game.shown_hint {
       some(:step(move)) => <span class="hint">" Try a step {move.direction.name}."</span>
-      some(:go_back(steps)) => <button class="tin bright hint" on.click={game.go_back_as_hinted()}>
-        "Go back {steps.with_noun("step", "steps")}"
-      </button>
+      some(:go_back(steps)) => {
+        if game.outcome == :underway { <span class="reason">" {reason(game.advice.is_lost)}"</span> }
+        <button class="tin bright hint" on.click={game.go_back_as_hinted()}>
+          "Go back {steps.with_noun("step", "steps")}"
+        </button>
+      }
       none => if game.must_switch {
         <span class="hint">" This Zangbeto has no room, so lead the other."</span>
       }

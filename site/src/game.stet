@@ -4,7 +4,7 @@ import storage
 import ./bookmark { Bookmark }
 import ./forecast
 import ./grid { Direction }
-import ./hint { Hint, Route }
+import ./hint { Advice, Hint }
 import ./journal
 import ./play { Play }
 import ./progress { Progress, Score }
@@ -25,7 +25,7 @@ var considered: Direction? = none
 
 // A hint lasts until the player does something. Its route is kept, so that the next one agrees.
 pub var shown_hint: Hint? = none
-var hinted_route = Route {}
+pub var advice = Advice {}
 
 // The turn that the drawing has reached. It chases the real one, so no input waits for an
 // animation.
@@ -86,7 +86,7 @@ fn open(number: StreetNumber) {
   choose(if @play.steps == 0 { 0 } else { @play.moves[@play.steps - 1].guardian })
   @shown_time = F64(@play.steps)
   @has_advanced = false
-  @hinted_route = Route {}
+  @advice = Advice {}
 }
 
 pub fn go_to(number: StreetNumber) { router.push("?street={number}") }
@@ -155,8 +155,8 @@ pub fn restart() {
 
 pub fn ask_for_hint() {
   if @outcome == :solved { return }
-  @hinted_route = hint.way_home(@play, @hinted_route)
-  found = hint.along(@play, @hinted_route.moves)
+  @advice = hint.way_home(@play, @advice.route)
+  found = hint.along(@play, @advice.route.moves)
   if found is some(:step(move)) { choose(move.guardian) }
   @shown_hint = found
 }

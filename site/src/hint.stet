@@ -1,8 +1,9 @@
 // A hint is part of a whole winning route, so following hints always gets the thieves home.
+import ./dead_end { DeadEnd }
 import ./level { wins }
 import ./play { Play }
 import ./rules { Move }
-import ./solver
+import ./solver { Finding }
 
 pub type Hint = step(Move) | go_back(steps: Int)
 
@@ -13,30 +14,46 @@ const effort = 6000
 // The first `own_steps` moves were the player's, and may wander. The rest waste nothing.
 pub data Route { moves: List<Move> = [], own_steps: Int = 0 }
 
+// `is_lost` means that the street certainly can't be won from where the player stands.
+pub data Advice { route: Route = Route {}, is_lost: Bool = false }
+
 // A winning route from the start, which keeps as many of the player's steps as it can find a way
 // to. `earlier` is the route that the last hint came from. It's dropped once the player has taken
 // back any of their own steps in it, or hints would lead them through those again.
-pub fn way_home(play: Play, earlier: Route) -> Route {
-  claim wins(play.level.street, play.level.start, result.moves)
+pub fn way_home(play: Play, earlier: Route) -> Advice {
+  claim wins(play.level.street, play.level.start, result.route.moves)
 
   // Hints don't change their mind while they're being followed, so the end gets nearer each time.
   spec is_followed = wins(play.level.street, play.level.start, earlier.moves)
     and earlier.own_steps <= play.steps <= earlier.moves.size
     and earlier.moves[..play.steps] == play.moves[..play.steps]
-  claim if is_followed { result == earlier }
+  claim if is_followed { result.route == earlier }
 
   (street, start) = (play.level.street, play.level.start)
   still_serves =
     steps_along(play, earlier.moves) >= earlier.own_steps and wins(street, start, earlier.moves)
   known = if still_serves { earlier } else { Route { moves: play.level.solution } }
   furthest_back = max(steps_along(play, known.moves), play.steps - most_searches) + 1
+  var is_lost = false
   for kept in reverse furthest_back..=play.steps {
-    rest = solver.solve(street, play.positions[kept], solver.Limits { effort }) else continue
+    finding = solver.search(street, play.positions[kept], solver.Limits { effort })
+    if kept == play.steps { is_lost = rules_out_a_win(finding, play) }
+    :solution(rest) = finding else continue
     moves = play.moves[..kept] + rest
-    if wins(street, start, moves) { return Route { moves, own_steps: kept } }
+    if wins(street, start, moves) {
+      return Advice { route: Route { moves, own_steps: kept }, is_lost }
+    }
   }
 
-  known
+  Advice { route: known, is_lost }
+}
+
+// A search also runs out if every way home is too long for it, so its word isn't enough.
+fn rules_out_a_win(finding: Finding, play: Play) -> Bool {
+  :ran_out(reached) = finding else return false
+  (street, here) = (play.level.street, play.position())
+  positions = Set.of(reached.keys() + [here])
+  DeadEnd { positions, strays: solver.strays(street, here) }.traps(street, here)
 }
 
 // What the player should do next to follow a route. This is none once they're at its end.

@@ -12,7 +12,7 @@ test "from wherever a player has wandered, following the hints wins" (
   var play = wandered(number, choices), route = Route {}
   for asked in 0..100 {
     if play.outcome() == :solved { break }
-    route = way_home(play, route)
+    route = way_home(play, route).route
     match along(play, route.moves) else panic("there's no hint") {
       :step(move) => expect play.step(move)
       :go_back(steps) => {
@@ -27,13 +27,13 @@ test "from wherever a player has wandered, following the hints wins" (
 
 test "a hint keeps the player's own steps, if they can still win" {
   play = played(2, "v")
-  expect along(play, way_home(play, Route {}).moves)
+  expect along(play, way_home(play, Route {}).route.moves)
     == :step(Move { guardian: 0, direction: :right })
 }
 
 test "a hint can be had after twenty thousand steps" {
   play = played(8, ">>" + "v^".repeat(9999))
-  expect along(play, way_home(play, Route {}).moves) is some(:step(_))
+  expect along(play, way_home(play, Route {}).route.moves) is some(:step(_))
 }
 
 test "a hint chooses the guardian and marks its step, until that's taken" with test_tabs {
@@ -50,6 +50,7 @@ test "after an escape, a hint offers to go back to where it went wrong" with tes
   tab = open_tab("/")
   walk(tab, "><><")
   tab.press("h")
+  expect tab.count(css(".reason")) == 0
   tab.click("Go back 3 steps")
   expect tab.texts(css(".score")) == ["1 step · par 5"]
   expect tab.texts(css(".hint")) == ["Try a step right."]
@@ -82,11 +83,11 @@ test "whatever was hinted and undone before, hints take the fewest steps from wh
       expect play.step(move)
     }
 
-    route = way_home(play, route)
+    route = way_home(play, route).route
     for _ in 0..rng.below(play.steps + 1) { play.undo() }
   }
 
-  route = way_home(play, route)
+  route = way_home(play, route).route
   if along(play, route.moves) is some(:go_back(steps)) {
     for _ in 0..steps { play.undo() }
   }
@@ -94,4 +95,54 @@ test "whatever was hinted and undone before, hints take the fewest steps from wh
   shorter = solver.Limits { steps: route.moves.size - play.steps - 1, effort: 1_000_000 }
   expect play.outcome() == :solved
     or solver.solve(play.level.street, play.position(), shorter) is none
+}
+
+test "a hint says that a street can't be won, when that's certain" with test_tabs {
+  tab = open_tab("/?street=6")
+  walk(tab, "v<")
+  for _ in 0..2 {
+    tab.click("Hint")
+    expect tab.texts(css(".reason")) == ["This street can't be won from here."]
+  }
+
+  tab.click("Go back 1 step")
+  expect tab.count(css(".reason")) == 0
+  tab.reload()
+  expect helpers.steps_shown(tab) == 1
+}
+
+test "a hint says only that it found no way, when its search gave up" with test_tabs {
+  set_time_limit(120s)
+  expect played(34, "1<> 2vv<><>v 1<><><v 2^ 1^ 2v^v^v^ 1>>v").outcome() == :solved
+  tab = open_tab("/?street=34")
+  tab.click("Crimson Zangbeto, clockwise")
+  for key in ["left", "right", "h"] { tab.press(key) }
+  expect tab.texts(css(".reason")) == ["No way home was found from here."]
+  expect tab.is_visible("Go back 1 step")
+}
+
+test "with no room to step, a hint adds no words to its button" with test_tabs {
+  tab = open_tab("/?street=19")
+  walk(tab, ">v^v")
+  tab.press("h")
+  expect tab.count(css("button.hint")) == 1 and tab.count(css(".reason")) == 0
+}
+
+test "a search that ran out because it couldn't look far enough rules nothing out" {
+  play = played(each(1..=12), "")
+  limits = solver.Limits { steps: play.level.par() - 1, effort: 100_000 }
+  finding = solver.search(play.level.street, play.position(), limits)
+  expect finding is :ran_out(_) and not rules_out_a_win(finding, play)
+}
+
+test "a search that ran out with nothing to cut it short is always believed" (
+  number: Designed,
+  choices: List<u8>,
+) {
+  set_time_limit(120s)
+  var play = wandered(number, choices)
+  if play.outcome() != :underway { play.undo() }
+  finding =
+    solver.search(play.level.street, play.position(), solver.Limits { steps: 9999, effort: 1000 })
+  expect rules_out_a_win(finding, play) == (finding is :ran_out(_))
 }

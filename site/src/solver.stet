@@ -1,5 +1,6 @@
-// Finds a shortest solution by A* search. It only proposes: level.stet checks what it finds.
-import ./grid { Direction }
+// Finds a shortest solution by A* search. It only proposes: level.stet checks a solution, and
+// dead_end.stet checks that there's none.
+import ./dead_end { lucky_steps }
 import ./rules { Move }
 import ./street { Position, Street, Thief }
 
@@ -8,8 +9,15 @@ pub data Limits { steps: Int = 60, effort: Int }
 
 data Node { position: Position, steps: Int, came_by: (Int, Move)? }
 
+// A search that runs out of positions to try gives those that it reached, with the steps to each.
+pub type Finding = solution(List<Move>) | ran_out(Map<Position, Int>) | gave_up
+
 pub fn solve(street: Street, start: Position, limits: Limits) -> List<Move>? {
-  distances = thief_distances(street, start)
+  if search(street, start, limits) is :solution(moves) { moves } else { none }
+}
+
+pub fn search(street: Street, start: Position, limits: Limits) -> Finding {
+  distances = thief_distances(street, thief_sources(street, start))
   var nodes: List<Node> = [Node { position: start, steps: 0, came_by: none }]
   var fewest_steps = Map<Position, Int>()
 
@@ -18,8 +26,8 @@ pub fn solve(street: Street, start: Position, limits: Limits) -> List<Move>? {
   var frontier = Heap.of([(0, 0, 0)], (a, b) => a < b)
   while frontier.pop((a, b) => a < b) is some((_, _, index)) {
     position = copy nodes[index].position
-    if rules.is_solved(street, position) { return moves_to(index, nodes) }
-    if nodes.size > limits.effort { return none }
+    if rules.is_solved(street, position) { return :solution(moves_to(index, nodes)) }
+    if nodes.size > limits.effort { return :gave_up }
 
     steps = nodes[index].steps + 1
     for move in rules.allowed_moves(street, position) {
@@ -34,7 +42,14 @@ pub fn solve(street: Street, start: Position, limits: Limits) -> List<Move>? {
     }
   }
 
-  none
+  :ran_out(fewest_steps)
+}
+
+// The states of a thief that the search doesn't follow up, since no luck would get him home.
+pub fn strays(street: Street, start: Position) -> Set<Thief> {
+  sources = thief_sources(street, start)
+  distances = thief_distances(street, sources)
+  Set.of(sources.keys().filter(thief => not distances.has(thief)))
 }
 
 fn moves_to(last: Int, nodes: [Node]) -> List<Move> {
@@ -54,9 +69,8 @@ fn least_to_go(position: Position, distances: Map<Thief, Int>) -> Int? {
   most
 }
 
-// How many turns a thief would need to get home if every sign and guardian were just where it was
-// wanted. The real game is never quicker, which is what A* needs of an estimate.
-fn thief_distances(street: Street, start: Position) -> Map<Thief, Int> {
+// Each state that a thief might come to, with those that he might come to it from.
+fn thief_sources(street: Street, start: Position) -> Map<Thief, List<Thief>> {
   var sources = Map.of(start.thieves, thief => (thief, List<Thief>()))
   var pending = copy start.thieves
   while pending.pop() is some(thief) {
@@ -66,6 +80,12 @@ fn thief_distances(street: Street, start: Position) -> Map<Thief, Int> {
     }
   }
 
+  sources
+}
+
+// How many turns a thief would need to get home if every sign and guardian were just where it was
+// wanted. The real game is never quicker, which is what A* needs of an estimate.
+fn thief_distances(street: Street, sources: Map<Thief, List<Thief>>) -> Map<Thief, Int> {
   var queue = sources.keys().filter(thief => street.ground(thief.at) == :elders)
   var distances = Map.of(queue, thief => (thief, 0))
   var done = 0
@@ -82,15 +102,4 @@ fn thief_distances(street: Street, start: Position) -> Map<Thief, Int> {
   }
 
   distances
-}
-
-// Under a sign he might run any way, and anywhere a guardian might turn him back.
-fn lucky_steps(street: Street, start: Position, thief: Thief) -> List<Thief> {
-  if street.ground(thief.at) is :way_out | :elders { return [] }
-  nobody = Position { guardians: [], signs: [], thieves: [] }
-  ways = Direction.all.filter(way => way == thief.heading or start.has_sign_at(thief.at))
-  ways.flat_map(way => [
-    rules.moved(street, nobody, thief.facing(way)),
-    thief.facing(way.opposite()),
-  ])
 }

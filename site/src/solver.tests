@@ -1,3 +1,4 @@
+import ./grid { Direction }
 import ./sketch
 
 // Tries every list of moves, shortest first.
