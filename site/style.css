@@ -13,6 +13,9 @@
   --blue: #1b5fbd;
   --sky: #8fdcf0;
   --pink: #f7a8b8;
+  /* Each thief shares his color with his arrow. */
+  --first-thief: #fffaf0;
+  --second-thief: #2f9bff;
   --font-sans: "Trebuchet MS", "Segoe UI", "Liberation Sans", sans-serif;
   --font-size: 1rem;
 }

@@ -63,3 +63,17 @@ test "a thing lands on its mat when it's returned, and not when its street is op
 
   expect tab.count(landing) == 1
 }
+
+test "signs, thieves and arrows are drawn in front of every Zangbeto" {
+  tab = open_tab("/?street=33")
+  expect tab.count(css(".guardian ~ .thief")) == 2 and tab.count(css(".guardian ~ .sign")) == 3
+  expect tab.count(css(".thief ~ .guardian, .sign ~ .guardian")) == 0
+  expect tab.count(css("svg:has(.guardian) ~ svg .arrow")) == 2
+}
+
+test "each thief is dressed in his own color" {
+  tab = open_tab("/?street=33")
+  for i, color in ["var(--first-thief)", "var(--second-thief)"] {
+    expect (tab.attribute(css(".thief-{i} .shirt"), "style") else "").contains(color)
+  }
+}

@@ -46,9 +46,12 @@ pub fn trail(street: Street, position: Position, take thief: Thief) -> List<Squa
   squares
 }
 
+// What the thieves are called on a street that has two.
+pub const thief_names: List<Text> = ["the thief in white", "the one in blue"]
+
 pub fn in_words(forecasts: [Forecast]) -> Text {
   match forecasts.map(deed) {
-    [first, second] => "Next, the thief in white {first}, and the one in blue {second}."
+    [first, second] => "Next, {thief_names[0]} {first}, and {thief_names[1]} {second}."
     deeds => "Next, the thief {deeds.join(", ")}."
   }
 }

@@ -1,8 +1,8 @@
-.runner-0 { --runner: #fffaf0; }
-.runner-1 { --runner: var(--sky); }
+.runner-0 { --runner: var(--first-thief); }
+.runner-1 { --runner: var(--second-thief); }
 
 .trail { fill: none; stroke: var(--runner); stroke-width: 6; stroke-dasharray: 0 20; opacity: 0.55; }
-.trail.runner-1 { translate: 8px 8px; }
+.trail.runner-1 { translate: 8px 8px; opacity: 0.95; }
 
 .arrow { fill: var(--runner); }
 .arrow path { animation: beckon 0.7s ease-in-out infinite alternate; }

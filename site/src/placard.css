@@ -23,6 +23,7 @@ p, h2, ul { margin: 0; padding: 0; }
 .advice { margin-bottom: 0.7rem; line-height: 1.4; }
 .errand { display: flex; align-items: center; gap: 0.55rem; margin: 0.3rem 0 0; font-size: 0.87rem; line-height: 1.2; }
 .errand svg { flex: none; width: 2.1rem; height: 2.1rem; border: 2px solid var(--shop); border-radius: 50%; background: var(--shop-tint); }
+.carrier { display: block; font-size: 0.8rem; font-style: italic; }
 .errand strong { margin-left: auto; font-size: 0.72rem; letter-spacing: 0.05em; text-transform: uppercase; color: #b3201c; }
 .errand.done strong { padding: 0.15rem 0.4rem; border-radius: 3px; background: var(--green); color: white; rotate: -5deg; }
 

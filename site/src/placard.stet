@@ -4,6 +4,7 @@ import ./art/haircuts { Portrait }
 import ./art/lettering { Lettering }
 import ./art/shops { Thing }
 import ./dance
+import ./forecast { thief_names }
 import ./game
 
 pub view NamePlate() {
@@ -22,6 +23,8 @@ pub view NamePlate() {
 }
 
 pub view Errands() {
+  live thieves = game.play.position().thieves
+
   <div class="signboard errands">
     <p class="advice">{game.place.advice}</p>
     <ul aria-label="Stolen things">
@@ -29,7 +32,12 @@ pub view Errands() {
         is_returned = game.play.position().is_returned(shop)
         <li class="errand shop-{shop.name}" class.done={is_returned}>
           <svg viewBox="-30 -30 60 60" aria-hidden="true"><Thing shop={shop}/></svg>
-          <span>"The {shop.keeper}'s {shop.thing} "</span>
+          <span>
+            "The {shop.keeper}'s {shop.thing} "
+            if @thieves.size > 1 and @thieves.find_where(it => it.sack.has(shop)) is some(carrier) {
+              <span class="carrier">"carried by {thief_names[carrier]} "</span>
+            }
+          </span>
           <strong>
             if is_returned { "home" } else { "stolen" }
           </strong>
