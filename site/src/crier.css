@@ -12,9 +12,11 @@
 
 span.hint, .reason { color: #ffe08a; }
 button.hint { min-height: 2rem; margin-left: 0.7rem; }
+.way-back { display: inline-block; margin-inline: 0.3rem; }
 .urgent { background: var(--red); color: white; }
 
 /* Room for two lines keeps the buttons below from jumping. */
 @media (max-width: 54rem) {
   .crier { display: grid; place-items: center; width: auto; min-height: 3.1rem; margin-top: 0.75rem; font-size: 0.9rem; }
+  .way-back { display: contents; }
 }

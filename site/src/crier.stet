@@ -19,12 +19,12 @@ pub view Crier() {
     }
     match game.shown_hint {
       some(:step(move)) => <span class="hint">" Try a step {move.direction.name}."</span>
-      some(:go_back(steps)) => {
+      some(:go_back(steps)) => <span class="way-back">
         if game.outcome == :underway { <span class="reason">" {reason(game.advice.is_lost)}"</span> }
         <button class="tin bright hint" on.click={game.go_back_as_hinted()}>
           "Go back {steps.with_noun("step", "steps")}"
         </button>
-      }
+      </span>
       none => if game.must_switch {
         <span class="hint">" This Zangbeto has no room, so lead the other."</span>
       }
