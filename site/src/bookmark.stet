@@ -4,7 +4,8 @@ import crc
 import json { Json }
 import ./grid { Direction }
 import ./level { Level }
-import ./play { Play }
+import ./play { Play, every_play_can_be_resumed, positions_follow_from_moves }
+import ./promises { replayed }
 import ./rules { Move }
 import ./town { StreetNumber }
 
@@ -20,6 +21,9 @@ pub fn Bookmark.new(number: StreetNumber, play: Play) -> Bookmark {
 
 // A bookmark that the rules refuse gives the street's start.
 pub fn Bookmark.resume(self, level: Level) -> Play {
+  // It's followed in full, or else not at all.
+  claim (result.moves == @moves.map(move_of) and result.steps == @steps) or result.moves.is_empty()
+
   Play.resumed(level, @moves.map(move_of), @steps) else Play(level)
 }
 
@@ -38,4 +42,28 @@ fn code_of(move: Move) -> Int { 4 * move.guardian + Int(move.direction) }
 
 fn move_of(code: Int) -> Move {
   Move { guardian: code.floor_div(4), direction: Direction.all[code.floor_mod(4)] }
+}
+
+// A street that's saved and read back is exactly as it was left, with all that can be undone or
+// redone, however long the game.
+pub proof fn a_street_comes_back_as_it_was_left(number: StreetNumber, play: Play) {
+  claim json.try_decode<Bookmark>(json.encode(Bookmark(number, play))) is some(found)
+    and found.resume(play.level) == play
+
+  every_play_can_be_resumed(play)
+}
+
+// Whatever a bookmark holds, each position that it gives is one that the rules lead to from the
+// street's own start.
+pub proof fn no_bookmark_gets_round_the_rules(
+  bookmark: Bookmark,
+  level: Level,
+  play: Play,
+  turn: Int,
+) {
+  require play == bookmark.resume(level) and 0 <= turn < play.positions.size
+  claim play.level == level
+  claim replayed(level.street, level.start, play.moves[..turn]) == play.positions[turn]
+
+  positions_follow_from_moves(play, turn)
 }

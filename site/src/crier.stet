@@ -3,7 +3,7 @@ import ./forecast
 import ./game
 
 table reason(is_lost: Bool) -> Str {
-  true => "This street can't be won from here."
+  true  => "This street can't be won from here."
   false => "No way home was found from here."
 }
 
@@ -20,7 +20,9 @@ pub view Crier() {
     match game.shown_hint {
       some(:step(move)) => <span class="hint">" Try a step {move.direction.name}."</span>
       some(:go_back(steps)) => <span class="way-back">
-        if game.outcome == :underway { <span class="reason">" {reason(game.advice.is_lost)}"</span> }
+        if game.outcome == :underway {
+          <span class="reason">" {reason(game.advice.is_lost)}"</span>
+        }
         <button class="tin bright hint" on.click={game.go_back_as_hinted()}>
           "Go back {steps.with_noun("step", "steps")}"
         </button>

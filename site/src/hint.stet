@@ -1,5 +1,5 @@
 // A hint is part of a whole winning route, so following hints always gets the thieves home.
-import ./dead_end { DeadEnd }
+import ./dead_end { DeadEnd, a_trap_cannot_be_won, cannot_be_won }
 import ./level { wins }
 import ./play { Play }
 import ./rules { Move }
@@ -22,6 +22,9 @@ pub data Advice { route: Route = Route {}, is_lost: Bool = false }
 // back any of their own steps in it, or hints would lead them through those again.
 pub fn way_home(play: Play, earlier: Route) -> Advice {
   claim wins(play.level.street, play.level.start, result.route.moves)
+
+  // Nobody is told that a street can't be won when it can.
+  claim if result.is_lost { cannot_be_won(play.level.street, play.position()) }
 
   // Hints don't change their mind while they're being followed, so the end gets nearer each time.
   spec is_followed = wins(play.level.street, play.level.start, earlier.moves)
@@ -50,10 +53,15 @@ pub fn way_home(play: Play, earlier: Route) -> Advice {
 
 // A search also runs out if every way home is too long for it, so its word isn't enough.
 fn rules_out_a_win(finding: Finding, play: Play) -> Bool {
+  claim if result { cannot_be_won(play.level.street, play.position()) }
+
   :ran_out(reached) = finding else return false
   (street, here) = (play.level.street, play.position())
   positions = Set.of(reached.keys() + [here])
-  DeadEnd { positions, strays: solver.strays(street, here) }.traps(street, here)
+  evidence = DeadEnd { positions, strays: solver.strays(street, here) }
+  if not evidence.traps(street, here) { return false }
+  proof a_trap_cannot_be_won(evidence, street, here)
+  true
 }
 
 // What the player should do next to follow a route. This is none once they're at its end.

@@ -1,6 +1,6 @@
 // One attempt at a level, with every position that it has been through, so that undo has no limit.
 import ./level { Level }
-import ./promises { guardians_are_apart, nobody_touches }
+import ./promises { guardians_are_apart, nobody_touches, replayed }
 import ./rules { Move, Outcome }
 import ./street { Position }
 
@@ -28,6 +28,12 @@ pub fn Play.new(take level: Level) -> Play {
 pub fn Play.resumed(take level: Level, take moves: List<Move>, steps: Int) -> Play? {
   claim if result is some(play) {
     (play.level, play.moves, play.steps) == (level, moves, steps)
+      and every i, position in play.positions {
+        replayed(level.street, level.start, moves[..i]) == position
+      }
+  } else {
+    not 0 <= steps <= moves.size
+      or any i in 0..=moves.size { replayed(level.street, level.start, moves[..i]) is none }
   }
 
   if not 0 <= steps <= moves.size { return none }
@@ -97,4 +103,21 @@ pub proof fn nobody_is_ever_struck(play: Play, turn: Int) {
 pub proof fn nothing_follows_the_end(play: Play) {
   require play.outcome() == :solved
   claim play.positions.size == play.steps + 1
+}
+
+pub proof fn positions_follow_from_moves(play: Play, turn: Int) {
+  require 0 <= turn <= play.moves.size
+  claim replayed(play.level.street, play.level.start, play.moves[..turn]) == play.positions[turn]
+
+  if turn > 0 { positions_follow_from_moves(play, turn - 1) }
+}
+
+pub proof fn every_play_can_be_resumed(play: Play) {
+  claim Play.resumed(play.level, play.moves, play.steps) == play
+
+  prove every turn in 0..=play.moves.size {
+    replayed(play.level.street, play.level.start, play.moves[..turn]) == play.positions[turn]
+  } by {
+    positions_follow_from_moves(play, turn)
+  }
 }

@@ -59,7 +59,9 @@ pub fn Progress.seeded_to_list(self, begun: Set<Int>) -> List<Int> {
       if @best.has(earlier) or begun.has(earlier) { listed.has(earlier) }
     }
 
-    if @best.has(number) or begun.has(number) or row <= number < row + row_size { listed.push(number) }
+    if @best.has(number) or begun.has(number) or row <= number < row + row_size {
+      listed.push(number)
+    }
   }
 
   listed

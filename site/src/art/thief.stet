@@ -5,7 +5,12 @@ import ./shops { Thing }
 
 const looks: List<Sitter> = [
   Sitter { haircut: :concorde, skin: "#8a4c2c", shirt: "var(--first-thief)" },
-  Sitter { haircut: :soleil, skin: "#7d4526", shirt: "var(--second-thief)", flourish: :dark_glasses },
+  Sitter {
+    haircut: :soleil,
+    skin: "#7d4526",
+    shirt: "var(--second-thief)",
+    flourish: :dark_glasses,
+  },
 ]
 
 // He crouches to one side under a sign, and makes himself smaller still before the elders.
