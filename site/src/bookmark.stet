@@ -65,5 +65,6 @@ pub proof fn no_bookmark_gets_round_the_rules(
   claim play.level == level
   claim replayed(level.street, level.start, play.moves[..turn]) == play.positions[turn]
 
+  // This is so of any Play, however it was made.
   positions_follow_from_moves(play, turn)
 }

@@ -80,7 +80,6 @@ proof fn no_turn_leads_out(
     every_step_is_lucky(street, start, halfway, before.thieves[stray])
     prove dead_end.strays.has(after.thieves[stray])
   } else {
-    promises.exactly_the_allowed_steps_are_accepted(street, before, move)
     prove rules.allowed_moves(street, before).has(move)
   }
 }

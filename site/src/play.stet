@@ -118,6 +118,7 @@ pub proof fn every_play_can_be_resumed(play: Play) {
   prove every turn in 0..=play.moves.size {
     replayed(play.level.street, play.level.start, play.moves[..turn]) == play.positions[turn]
   } by {
+    // A replay meets the same positions that the player did, so no move is refused.
     positions_follow_from_moves(play, turn)
   }
 }
