@@ -25,7 +25,7 @@ Each turn goes like this.
 
 - Each street keeps its own steps in the browser, including those that Redo would bring back. However the player returns, it's as they left it, and Undo, Redo and Restart work as if they had never gone.
 - It opens at once, with no gliding, sound or hint. The Zangbeto that took the last step leads, or the first one at the street's start.
-- An escape opens as an escape. A solved street opens with its finished ribbons, and dances the player's route at "Dance again". Opening a street never changes a score.
+- An escape opens as an escape. A solved street opens with its finished ribbons, and dances the player's route at "Dance again". Opening a street never changes a score. If its score has been lost, redoing the winning step records it again.
 - An address that names no street opens the one in which the player last took a step, unless it stands solved. Undo, Redo and Restart don't count as steps for this. Otherwise it opens the first unsolved street from the one that was last solved.
 - The barber's board marks as "begun" each street that has never been solved and stands past its start, and tells a screen reader too. It lists a seeded street that's begun, however far ahead that is.
 - Two tabs on different streets don't lose each other's steps. On the same street the later change is kept, and neither tab moves under its player. Opening a street isn't a change, and nor is a hint, a change of leader, or a key that does nothing.

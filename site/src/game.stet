@@ -142,6 +142,9 @@ pub fn redo() {
   choose(@play.moves[@play.steps].guardian)
   @play.redo()
   @has_advanced = true
+
+  // The steps can outlast their score, if that was damaged or couldn't be saved.
+  if @outcome == :solved and not @achieved.best.has(@place.number) { save_score() }
   save_steps()
 }
 

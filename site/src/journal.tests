@@ -114,6 +114,16 @@ test "opening a solved street changes no score" {
   expect tab.is_visible("Dance again") and tab.stored(:local, "progress") is none
 }
 
+test "redoing a win brings back a score that was lost" {
+  tab = open_tab("/?street=1")
+  walk(tab, ">>><>")
+  tab.store(:local, "progress", "[")
+  tab.reload()
+  for key in ["z", "y"] { tab.press(key) }
+  tab.click("Streets")
+  expect tab.is_visible("Street 1, solved in 5 steps, par 5")
+}
+
 const unsaved_notice = "Your changes couldn't be saved on this device."
 
 test "if the browser won't save, the player is told, and the tab still keeps the street" {
