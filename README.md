@@ -13,7 +13,7 @@ It's HTML and SVG, written in Stet, and even the lettering is drawn stroke by st
 
 ## Playing
 
-Press a marker beside the Zangbeto to step there, or use the arrow keys. Press the other Zangbeto, or X, to lead it. Z undoes, Y redoes, R restarts and H gives a hint. Every street is open from the start, and has an address such as `?street=21`. Best scores are kept in the browser. Sound is off until you turn it on.
+Press a marker beside the Zangbeto to step there, or use the arrow keys. Press the other Zangbeto, or X, to lead it. Z undoes, Y redoes, R restarts and H gives a hint. Every street is open from the start, and has an address such as `?street=21`. Best scores and each street's steps are kept in the browser. Sound is off until you turn it on.
 
 Each turn goes like this.
 
@@ -66,31 +66,36 @@ Of a whole game:
 - A guardian never shares a square with a thief or with another guardian, at the start or after any steps, undos, redos and restarts. Nor does it step onto a thief who has yet to move (`play.stet`).
 - A step never forgets a position that led to it, and undo goes back exactly one, all the way to the start. A solved street holds no undone steps for the dance to replay (`play.stet`).
 - The route that hints come from wins, which is checked each time by replaying it. There's a hint until the player is at that route's end, and it's the route's next step, or goes back to where they left it. The route doesn't change while it's being followed (`hint.stet`).
-- Recording a score never loses a solved street, makes a best score worse, or makes one up (`progress.stet`). Each seeded street that's solved is in the list for the barber's board. Saving the scores and drawing the board are only tested.
+- A hint finds that a street can't be won only if no list of steps, of any length, wins from where the player stands (`hint.stet`). The search's evidence is checked each time, and it's the check that's proved right (`dead_end.stet`). That a hint does find so when its search has tried everything, and which words the page then shows, are only tested.
+- A street's steps, written as JSON and read back, give exactly the game that was left, with all that can be undone and redone, however long it is (`bookmark.stet`).
+- Whatever steps are read back, each position that they give is one that the rules reach from the street's start. They're followed in full or not at all (`bookmark.stet`).
+- Recording a score never loses a solved street, makes a best score worse, or makes one up (`progress.stet`). Each seeded street that's solved, or found to be begun, is in the list for the barber's board. Saving the scores, finding the begun streets and drawing the board are only tested.
 
 ## What's only tested
 
 - **Every street loads, and stays the same.** `test/every_street.stet` makes all 9,999. Each has to be well formed, and to keep its name, layout and par, since saved scores and shared addresses know it only by its number. If a change alters a fingerprint there, it's the change that has to give way. That script runs as native code, and only a sample of streets is compared with the page's JavaScript.
 - **Par is the fewest steps.** The search finds nothing shorter on any designed street, and a seeded street's par is what the search found. It's compared with brute force on small streets. The designed layouts were drawn by hand, and a search helped to choose where the guardians start, how the signs first hang, and a few trees.
 - **Nobody collides or jumps in the dance.** Where a square is 100, the guardians' centers stay over 94 apart, which is the width of their raffia, and over 75 from a thief's. That's measured twenty times a turn, on every street's solution, on random routes of a player's own, and in a crowded yard. A Zangbeto is taller than a square, so its peak can still pass in front of whoever is behind it.
-- **The thief's next step is always shown,** while there's a step to take. `game.tests` plays the page with random mixes of steps, undo, redo, restart, hints, previews and changes of guardian or street. After each, it reads back every arrow, every marker and the words. `arrows.tests` checks that no arrow hides another, however two thieves stand near a marker.
+- **The thief's next step is always shown,** while there's a step to take. `game.tests` plays the page with random mixes of steps, undo, redo, restart, hints, previews, reloads and changes of guardian or street. After each, it reads back every arrow, every marker and the words. `arrows.tests` checks that no arrow hides another, however two thieves stand near a marker.
 - **Following hints wins,** from a random position on a designed street, and takes the fewest steps from where they begin, whatever was hinted and undone before.
+- **Each change reaches the browser's storage, and is read back for the right street.** `journal.tests` tries reloads, 2,000 steps, two tabs, damaged saves and full storage. A step takes two characters of the 5 MB or so that a browser gives a site.
+- **Going back and opening a street are silent.** `band.tests` reads which notes are played.
 - **The whole street is in sight for its dance,** on six sizes of screen.
 - **With reduced motion,** steps don't glide, the raffia doesn't sway, nothing moves under the pointer, and the dance shows only its finished ribbons until it's asked for. One style rule stops the raffia and the other animations and transitions, and of those only the raffia is measured.
 - All else that the page draws and does, including the keys, touch and two tabs at once.
 
 The arrow by a thief shows his next step as things stand, unless no step would leave him to it, as when a lone Zangbeto blocks him and has to move. It then shows what he does after one that can be taken. If a step of the chosen Zangbeto would change it, that step's marker carries the new arrow, and pointing at the marker previews it in full.
 
-That the Zangbeto stay dignified, and are never uncovered or explained, is a matter of the pictures and the words, which no test judges. Nor does any test listen to the sound.
+That the Zangbeto stay dignified, and are never uncovered or explained, is a matter of the pictures and the words, which no test judges. Nor does any test judge how the notes sound, or whether the thieves can be told apart at a glance.
 
 ## The code, in site/src
 
 | | |
 |-|-|
-| The rules | `grid`, `street`, `rules`, `forecast`, `promises`, `level`, `play`, `progress` |
-| The levels | `sketch`, `design`, `streets/`, `seeded/`, `town`, `solver`, `hint` |
+| The rules | `grid`, `street`, `rules`, `forecast`, `promises`, `level`, `play`, `bookmark`, `progress` |
+| The levels | `sketch`, `design`, `streets/`, `seeded/`, `town`, `solver`, `dead_end`, `hint` |
 | Places and movement | `point`, `arrows`, `motion`, `choreography` |
-| The page's state | `game`, `dance`, `band` |
+| The page's state | `game`, `journal`, `dance`, `band` |
 | The views | `app`, `board`, `figures`, `footholds`, `omens`, `crier`, `commands`, `placard`, `notice`, `directory`, `help`, `art/` |
 | For the tests and the script alone | `survey` |
 
