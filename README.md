@@ -32,6 +32,45 @@ Each turn goes like this.
 - If a street's saved steps can't be read, or the rules refuse any of them, even an undone one, it opens at its start and isn't begun. Other streets and the best scores are unharmed.
 - If the browser won't save, play and undo go on, and the player is told. The tab still remembers each street until it's closed or reloaded.
 
+### Painting a street
+
+"Paint a street" opens the player's one draft. Choose a brush, and press a square to paint it. By keys, the arrows move over the squares and Enter paints. T turns a sign or a thief, Shift with an arrow points it, Delete removes, Z undoes and Y redoes.
+
+- The first draft is a blank yard, 5 by 5, called "My Street". "Blank yard" keeps the draft's size. A copy of the street that was being played takes its name, and has to be won afresh.
+- Each side is 5 to 9 squares. Resizing cuts, or adds houses, at the right and bottom.
+- A sign, a Zangbeto or a thief replaces any other on its square, and stays if the ground is painted under it. Painting a Zangbeto or a thief that's already in the street moves it. "Remove" takes away what stands on a square, or else leaves road there, or a house on the edge.
+- A name has 1 to 24 plain letters, digits, spaces or apostrophes, and isn't all spaces. It's taken at Enter, or when the field is left. A phone's curly apostrophe is read as a plain one.
+- Every change can be undone and redone, without limit, until a reload. The draft and its win outlast one. An unreadable draft opens blank. Tabs share the draft, and another tab's change can be undone like one's own.
+
+A draft is sound if it meets all of these, and the workshop lists each that's broken. Only a sound draft can be searched or tried.
+
+- It has one elders' mat, and a way out. Ways out are only on the edge, and road and doorsteps never are.
+- It has one or two Zangbeto, of different spins. It has the thief in white, and may have the one in blue. Each carries something.
+- Each shop appears once at most, with one doorstep, which is beside it, and its thing in exactly one sack. No doorstep or thing lacks its shop.
+- There are two poles at most, each joining exactly two signs.
+- Signs, Zangbeto and thieves start on road, one to a square.
+
+It can be shared once it's been won.
+
+- "Find a way home" makes one search, with a hint's limits. It gives the par, or says "This street can't be won." only if that's certain, or else "No way home was found."
+- "Try it" plays the draft with no hints or score, and saves no steps. The shortest win is kept. One of over 200 steps doesn't count, and the painter is told.
+- Any change but renaming takes the win away, and undoing that change brings it back. Winning isn't a change, and nor is painting what's already there.
+
+### Painted streets
+
+- "Share" shows an address, `?painted=…`, that holds the whole street in under 2,000 characters. Each address is a street of its own, with hints, the dance, kept steps and a best score. Of two Zangbeto, the one that's first in reading order leads.
+- The par is the fewest steps whenever the search can find them. Otherwise it's the painter's best, shown as "painter's par". Matching or beating that earns the star, and a player who beats it is told.
+- An address that names no street returns to a painted one as it does to any other. "Next street" leads to the first unsolved numbered street.
+- A damaged address says "This street can't be opened.", offers the barber's board, and saves nothing. So does one whose street is unsound, or isn't won by the steps that it holds.
+- The board's "Painted streets" lists those that the player has shared or stepped in, with stars and "begun". The one that joined the list last comes first. They don't count in the tally, and two tabs don't lose each other's.
+- One can be removed, with its steps and score, after asking. If it's open in that tab, it goes back to its start. If it's open in another, playing on there lists it again.
+
+These always hold:
+
+- No address, however altered, opens a street that's unsound or can't be won.
+- A friend gets exactly the street that was painted.
+- Painting and painted streets never change a numbered street, its steps or its score.
+
 ### Hints, sound and the look
 
 - Beside "Go back", a hint says "This street can't be won from here." only when that's certain. If its search has merely given up, it says "No way home was found from here." It says neither after an escape, or with no room to step.
@@ -39,6 +78,7 @@ Each turn goes like this.
 - Undo, Restart and a hint's "Go back" make no sound. A step and a Redo do.
 - A Zangbeto may cover its doorstep and reach into the square above. Signs, thieves and arrows are drawn in front of it.
 - The first thief wears white with no blue, and the second plain blue, each like his own arrow. Where there are two, the list of stolen things says which of them carries each one that's still stolen.
+- Each designed street has a haircut of its own, with its own title. Seeded streets go round the first twelve.
 
 ## What's proved
 
