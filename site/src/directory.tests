@@ -146,3 +146,12 @@ test "an open board follows another tab, as it begins a street and solves it" {
   walk(playing, ">")
   expect marked_begun(watching) == []
 }
+
+test "each designed street has a haircut of its own, and seeded ones go round the first twelve" {
+  tab = open_tab("/")
+  tab.click("Streets")
+  titles = tab.texts(css(".cut"))
+  shapes = List.filled_by(36, i => tab.attribute(css("[href='?street={i + 1}'] path.hair"), "d"))
+  expect Set.of(titles[..36]).size == 36 and Set.of(shapes).size == 36
+  expect titles[36..] == titles[..6] and haircuts.sitter_for(49).haircut == :plateau
+}
