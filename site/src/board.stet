@@ -12,7 +12,7 @@ import ./point { center, square_size }
 import ./street { Shop }
 
 pub view Board() {
-  live ground = game.play.level.street
+  live ground = game.play.layout.street
   live frame = "0 0 {@ground.width() * square_size} {@ground.height() * square_size}"
   live doors = Shop.all.filter_map(shop => (shop, try @ground.find(:door(shop))))
   live elders = center(@ground.find(:elders) else panic("a level has elders"))

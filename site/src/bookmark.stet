@@ -3,7 +3,7 @@
 import crc
 import json { Json }
 import ./grid { Direction }
-import ./level { Level }
+import ./level { Layout }
 import ./play { Play, every_play_can_be_resumed, positions_follow_from_moves }
 import ./promises { replayed }
 import ./rules { Move }
@@ -20,18 +20,19 @@ pub fn Bookmark.new(number: StreetNumber, play: Play) -> Bookmark {
 }
 
 // A bookmark that the rules refuse gives the street's start.
-pub fn Bookmark.resume(self, level: Level) -> Play {
+pub fn Bookmark.resume(self, layout: Layout) -> Play {
   // It's followed in full, or else not at all.
   claim (result.moves == @moves.map(move_of) and result.steps == @steps) or result.moves.is_empty()
 
-  Play.resumed(level, @moves.map(move_of), @steps) else Play(level)
+  Play.resumed(layout, @moves.map(move_of), @steps) else Play(layout)
 }
 
 // Whether the street would open past its start. Making a seeded street takes a while, and the
 // barber's board may ask about hundreds, so only a bookmark that's been altered is replayed.
 pub fn Bookmark.is_past_start(self, number: StreetNumber) -> Bool {
   if @steps <= 0 { return false }
-  @checksum == checksum_of(number, @moves, @steps) or @resume(town.visit(number).1).steps > 0
+  @checksum == checksum_of(number, @moves, @steps)
+    or @resume(town.visit(number).1.layout()).steps > 0
 }
 
 fn checksum_of(number: StreetNumber, moves: List<Int>, steps: Int) -> u32 {
@@ -48,7 +49,7 @@ fn move_of(code: Int) -> Move {
 // redone, however long the game.
 pub proof fn a_street_comes_back_as_it_was_left(number: StreetNumber, play: Play) {
   claim json.try_decode<Bookmark>(json.encode(Bookmark(number, play))) is some(found)
-    and found.resume(play.level) == play
+    and found.resume(play.layout) == play
 
   every_play_can_be_resumed(play)
 }
@@ -57,13 +58,13 @@ pub proof fn a_street_comes_back_as_it_was_left(number: StreetNumber, play: Play
 // street's own start.
 pub proof fn no_bookmark_gets_round_the_rules(
   bookmark: Bookmark,
-  level: Level,
+  layout: Layout,
   play: Play,
   turn: Int,
 ) {
-  require play == bookmark.resume(level) and 0 <= turn < play.positions.size
-  claim play.level == level
-  claim replayed(level.street, level.start, play.moves[..turn]) == play.positions[turn]
+  require play == bookmark.resume(layout) and 0 <= turn < play.positions.size
+  claim play.layout == layout
+  claim replayed(layout.street, layout.start, play.moves[..turn]) == play.positions[turn]
 
   // This is so of any Play, however it was made.
   positions_follow_from_moves(play, turn)

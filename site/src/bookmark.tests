@@ -9,7 +9,7 @@ test "a play comes back from its bookmark, with what was undone" (
 ) {
   var play = wandered(number, choices)
   for _ in 0..Int(undone) % (play.steps + 1) { play.undo() }
-  expect json.decode<Bookmark>(json.encode(Bookmark(number, play))).resume(play.level) == play
+  expect json.decode<Bookmark>(json.encode(Bookmark(number, play))).resume(play.layout) == play
 }
 
 // Players' browsers hold these numbers, so they can't change their meaning.
@@ -19,7 +19,7 @@ test "each number stands for the same step that it always has" {
 
 test "a bookmark is dropped whole if the rules refuse any of it, even a step that was undone" {
   start = played(6, "")
-  expect Bookmark { moves: [2, 0, 3], steps: 3 }.resume(start.level) == played(6, "v^<")
+  expect Bookmark { moves: [2, 0, 3], steps: 3 }.resume(start.layout) == played(6, "v^<")
   for refused in [
     Bookmark { moves: [0, 0, 3], steps: 2 },
     Bookmark { moves: [2, 0, 0], steps: 2 },
@@ -29,14 +29,14 @@ test "a bookmark is dropped whole if the rules refuse any of it, even a step tha
     Bookmark { moves: [2], steps: 2 },
     Bookmark { moves: [2], steps: -1 },
   ] {
-    expect refused.resume(start.level) == start
+    expect refused.resume(start.layout) == start
   }
 }
 
 test "no step can follow a win" {
   start = played(1, "")
-  expect Bookmark { moves: [1, 1, 1, 3, 1], steps: 5 }.resume(start.level).outcome() == :solved
-  expect Bookmark { moves: [1, 1, 1, 3, 1, 3], steps: 5 }.resume(start.level) == start
+  expect Bookmark { moves: [1, 1, 1, 3, 1], steps: 5 }.resume(start.layout).outcome() == :solved
+  expect Bookmark { moves: [1, 1, 1, 3, 1, 3], steps: 5 }.resume(start.layout) == start
 }
 
 test "a bookmark is past the start just if it opens so, however it's been altered" (
@@ -53,5 +53,6 @@ test "a bookmark is past the start just if it opens so, however it's been altere
     else => {}
   }
 
-  expect bookmark.is_past_start(street) == (bookmark.resume(town.visit(street).1).steps > 0)
+  expect bookmark.is_past_start(street)
+    == (bookmark.resume(town.visit(street).1.layout()).steps > 0)
 }

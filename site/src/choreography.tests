@@ -29,8 +29,9 @@ test "a route of the player's own dances as cleanly" (number: StreetNumber, choi
   set_time_limit(120s)
   play = wandered(number, choices)
   expect dance_flaw(play.positions) == none
-  route = hint.way_home(play, hint.Route {}).route
-  expect dance_flaw(positions_along(play.level, route.moves)) == none
+  level = town.visit(number).1
+  route = hint.way_home(level, play, hint.Route {}).route
+  expect dance_flaw(positions_along(level, route.moves)) == none
 }
 
 // The thieves turn at random, as if a sign hung everywhere, which makes for closer shaves than any

@@ -27,7 +27,7 @@ pub view Footholds() {
   }
   for direction in Direction.all {
     move = Move { guardian: game.chosen, direction }
-    to = rules.destination(game.play.level.street, @position, move) else continue
+    to = rules.destination(game.play.layout.street, @position, move) else continue
     <Foothold move={move} to={to} spin={@position.guardians[game.chosen].spin}/>
   }
 }
@@ -59,7 +59,7 @@ view Foothold(move: Move, to: Square, spin: Spin) {
 // A step that would change what a thief does next carries his new arrow, so that it can be seen
 // with no pointer to hover.
 view Consequences(move: Move, to: Square) {
-  (street, now) = (game.play.level.street, game.play.position())
+  (street, now) = (game.play.layout.street, game.play.position())
   halfway = rules.after_guardian(street, now, move) else return
   unchanged = forecast.foretell(street, game.outlook)
   forecasts = forecast.foretell(street, halfway)

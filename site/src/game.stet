@@ -15,7 +15,8 @@ import ./town { StreetNumber }
 const turns_a_second = 2.2
 
 pub var place = town.visit(1).0
-pub var play = Play(town.visit(1).1)
+pub var puzzle = town.visit(1).1
+pub var play = Play(@puzzle.layout())
 
 // The guardian that the player is leading.
 pub var chosen = 0
@@ -41,21 +42,21 @@ pub live achieved = @saved.value
 pub live outcome = @play.outcome()
 
 pub live must_switch = @outcome == :underway
-  and not rules.allowed_moves(@play.level.street, @play.position())
+  and not rules.allowed_moves(@play.layout.street, @play.position())
     .any(it => it.guardian == @chosen)
 
 pub live is_settled = @shown_time == F64(@play.steps)
 
-pub live outlook = forecast.outlook(@play.level.street, @play.position())
+pub live outlook = forecast.outlook(@play.layout.street, @play.position())
 pub live previewed = after_considered_step()
 
 // The position that the thieves' arrows are drawn from.
 pub live foreseen = @previewed else @outlook
-pub live forecasts = forecast.foretell(@play.level.street, @foreseen)
+pub live forecasts = forecast.foretell(@play.layout.street, @foreseen)
 
 fn after_considered_step() -> Position? {
   move = Move { guardian: @chosen, direction: try @considered }
-  rules.after_guardian(@play.level.street, @play.position(), move)
+  rules.after_guardian(@play.layout.street, @play.position(), move)
 }
 
 // The address names the street, so that one can be sent to a friend, and Back works.
@@ -71,7 +72,7 @@ task follow_address {
 
 fn street_to_carry_on() -> StreetNumber {
   number = @last_stepped_in.value else return @achieved.next_street()
-  as_left = journal.read(number).resume(town.visit(number).1)
+  as_left = journal.read(number).resume(town.visit(number).1.layout())
   if as_left.outcome() == :solved { @achieved.next_street() } else { number }
 }
 
@@ -80,9 +81,8 @@ fn street_in_address() -> StreetNumber? {
 }
 
 fn open(number: StreetNumber) {
-  (found, level) = town.visit(number)
-  @place = found
-  @play = journal.read(number).resume(level)
+  (@place, @puzzle) = town.visit(number)
+  @play = journal.read(number).resume(@puzzle.layout())
   choose(if @play.steps == 0 { 0 } else { @play.moves[@play.steps - 1].guardian })
   @shown_time = F64(@play.steps)
   @has_advanced = false
@@ -123,7 +123,7 @@ pub fn step(direction: Direction) {
 fn save_steps() { journal.write(@place.number, Bookmark(@place.number, @play)) }
 
 fn save_score() {
-  (number, score) = (@place.number, Score { steps: @play.steps, par: @play.level.par() })
+  (number, score) = (@place.number, Score { steps: @play.steps, par: @puzzle.par() })
   @saved.change(it => it.record(number, score))
 }
 
@@ -158,7 +158,7 @@ pub fn restart() {
 
 pub fn ask_for_hint() {
   if @outcome == :solved { return }
-  @advice = hint.way_home(@play, @advice.route)
+  @advice = hint.way_home(@puzzle, @play, @advice.route)
   found = hint.along(@play, @advice.route.moves)
   if found is some(:step(move)) { choose(move.guardian) }
   @shown_hint = found

@@ -7,7 +7,7 @@ import ./town
 pub fn moves(text: Str) -> List<Move> { sketch.read_moves(text) else panic("bad moves") }
 
 pub fn played(number: Int, text: Str) -> Play {
-  var play = Play(town.visit(number).1)
+  var play = Play(town.visit(number).1.layout())
   for move in moves(text) { expect play.step(move) }
   play
 }
@@ -16,7 +16,7 @@ pub fn played(number: Int, text: Str) -> Play {
 pub fn wandered(number: Int, choices: [u8]) -> Play {
   var play = played(number, "")
   for choice in choices {
-    allowed = rules.allowed_moves(play.level.street, play.position())
+    allowed = rules.allowed_moves(play.layout.street, play.position())
     if allowed.is_empty() { break }
     expect play.step(allowed[Int(choice) % allowed.size])
   }

@@ -1,9 +1,10 @@
 // A hint is part of a whole winning route, so following hints always gets the thieves home.
 import ./dead_end { DeadEnd, a_trap_cannot_be_won, cannot_be_won }
-import ./level { wins }
+import ./level { Level, wins }
 import ./play { Play }
 import ./rules { Move }
 import ./solver { Finding }
+import ./street { Position, Street }
 
 pub type Hint = step(Move) | go_back(steps: Int)
 
@@ -20,27 +21,28 @@ pub data Advice { route: Route = Route {}, is_lost: Bool = false }
 // A winning route from the start, which keeps as many of the player's steps as it can find a way
 // to. `earlier` is the route that the last hint came from. It's dropped once the player has taken
 // back any of their own steps in it, or hints would lead them through those again.
-pub fn way_home(play: Play, earlier: Route) -> Advice {
-  claim wins(play.level.street, play.level.start, result.route.moves)
+pub fn way_home(level: Level, play: Play, earlier: Route) -> Advice {
+  require play.layout == level.layout()
+  claim wins(play.layout.street, play.layout.start, result.route.moves)
 
   // Nobody is told that a street can't be won when it can.
-  claim if result.is_lost { cannot_be_won(play.level.street, play.position()) }
+  claim if result.is_lost { cannot_be_won(play.layout.street, play.position()) }
 
   // Hints don't change their mind while they're being followed, so the end gets nearer each time.
-  spec is_followed = wins(play.level.street, play.level.start, earlier.moves)
+  spec is_followed = wins(play.layout.street, play.layout.start, earlier.moves)
     and earlier.own_steps <= play.steps <= earlier.moves.size
     and earlier.moves[..play.steps] == play.moves[..play.steps]
   claim if is_followed { result.route == earlier }
 
-  (street, start) = (play.level.street, play.level.start)
+  (street, start) = (play.layout.street, play.layout.start)
   still_serves =
     steps_along(play, earlier.moves) >= earlier.own_steps and wins(street, start, earlier.moves)
-  known = if still_serves { earlier } else { Route { moves: play.level.solution } }
+  known = if still_serves { earlier } else { Route { moves: level.solution } }
   furthest_back = max(steps_along(play, known.moves), play.steps - most_searches) + 1
   var is_lost = false
   for kept in reverse furthest_back..=play.steps {
     finding = solver.search(street, play.positions[kept], solver.Limits { effort })
-    if kept == play.steps { is_lost = rules_out_a_win(finding, play) }
+    if kept == play.steps { is_lost = rules_out_a_win(finding, street, play.position()) }
     :solution(rest) = finding else continue
     moves = play.moves[..kept] + rest
     if wins(street, start, moves) {
@@ -52,11 +54,10 @@ pub fn way_home(play: Play, earlier: Route) -> Advice {
 }
 
 // A search also runs out if every way home is too long for it, so its word isn't enough.
-fn rules_out_a_win(finding: Finding, play: Play) -> Bool {
-  claim if result { cannot_be_won(play.level.street, play.position()) }
+fn rules_out_a_win(finding: Finding, street: Street, here: Position) -> Bool {
+  claim if result { cannot_be_won(street, here) }
 
   :ran_out(reached) = finding else return false
-  (street, here) = (play.level.street, play.position())
   positions = Set.of(reached.keys() + [here])
   evidence = DeadEnd { positions, strays: solver.strays(street, here) }
   if not evidence.traps(street, here) { return false }

@@ -1,6 +1,7 @@
 import random
 import test_tabs { css, open_tab }
 import ./helpers { played, walk, wandered }
+import ./town
 
 type Designed = Int where 1 <= it <= 36
 
@@ -9,10 +10,11 @@ test "from wherever a player has wandered, following the hints wins" (
   choices: List<u8>,
 ) {
   set_time_limit(120s)
+  level = town.visit(number).1
   var play = wandered(number, choices), route = Route {}
   for asked in 0..100 {
     if play.outcome() == :solved { break }
-    route = way_home(play, route).route
+    route = way_home(level, play, route).route
     match along(play, route.moves) else panic("there's no hint") {
       :step(move) => expect play.step(move)
       :go_back(steps) => {
@@ -27,13 +29,13 @@ test "from wherever a player has wandered, following the hints wins" (
 
 test "a hint keeps the player's own steps, if they can still win" {
   play = played(2, "v")
-  expect along(play, way_home(play, Route {}).route.moves)
+  expect along(play, way_home(town.visit(2).1, play, Route {}).route.moves)
     == :step(Move { guardian: 0, direction: :right })
 }
 
 test "a hint can be had after twenty thousand steps" {
   play = played(8, ">>" + "v^".repeat(9999))
-  expect along(play, way_home(play, Route {}).route.moves) is some(:step(_))
+  expect along(play, way_home(town.visit(8).1, play, Route {}).route.moves) is some(:step(_))
 }
 
 test "a hint chooses the guardian and marks its step, until that's taken" with test_tabs {
@@ -76,25 +78,26 @@ test "whatever was hinted and undone before, hints take the fewest steps from wh
   seed: u32,
 ) {
   set_time_limit(120s)
+  level = town.visit(number).1
   var rng = random.new(seed), play = played(number, ""), route = Route {}
   for _ in 0..3 {
     for _ in 0..8 {
-      move = rng.choice(rules.allowed_moves(play.level.street, play.position())) else break
+      move = rng.choice(rules.allowed_moves(play.layout.street, play.position())) else break
       expect play.step(move)
     }
 
-    route = way_home(play, route).route
+    route = way_home(level, play, route).route
     for _ in 0..rng.below(play.steps + 1) { play.undo() }
   }
 
-  route = way_home(play, route).route
+  route = way_home(level, play, route).route
   if along(play, route.moves) is some(:go_back(steps)) {
     for _ in 0..steps { play.undo() }
   }
 
   shorter = solver.Limits { steps: route.moves.size - play.steps - 1, effort: 1_000_000 }
   expect play.outcome() == :solved
-    or solver.solve(play.level.street, play.position(), shorter) is none
+    or solver.solve(play.layout.street, play.position(), shorter) is none
 }
 
 test "a hint says that a street can't be won, when that's certain" with test_tabs {
@@ -129,10 +132,10 @@ test "with no room to step, a hint adds no words to its button" with test_tabs {
 }
 
 test "a search that ran out because it couldn't look far enough rules nothing out" {
-  play = played(each(1..=12), "")
-  limits = solver.Limits { steps: play.level.par() - 1, effort: 100_000 }
-  finding = solver.search(play.level.street, play.position(), limits)
-  expect finding is :ran_out(_) and not rules_out_a_win(finding, play)
+  level = town.visit(each(1..=12)).1
+  limits = solver.Limits { steps: level.par() - 1, effort: 100_000 }
+  finding = solver.search(level.street, level.start, limits)
+  expect finding is :ran_out(_) and not rules_out_a_win(finding, level.street, level.start)
 }
 
 test "a search that ran out with nothing to cut it short is always believed" (
@@ -143,6 +146,6 @@ test "a search that ran out with nothing to cut it short is always believed" (
   var play = wandered(number, choices)
   if play.outcome() != :underway { play.undo() }
   finding =
-    solver.search(play.level.street, play.position(), solver.Limits { steps: 9999, effort: 1000 })
-  expect rules_out_a_win(finding, play) == (finding is :ran_out(_))
+    solver.search(play.layout.street, play.position(), solver.Limits { steps: 9999, effort: 1000 })
+  expect rules_out_a_win(finding, play.layout.street, play.position()) == (finding is :ran_out(_))
 }

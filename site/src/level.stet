@@ -10,6 +10,15 @@ pub fn wins(street: Street, start: Position, moves: [Move]) -> Bool {
   rules.after_turns(street, start, moves) is some(end) and rules.is_solved(street, end)
 }
 
+// All that it takes to play. Unlike a level, it may have no solution.
+pub type Layout { pub readonly street: Street, pub readonly start: Position }
+  claim nobody_touches(@start) and guardians_are_apart(@start)
+
+// This is none if a guardian shares its square with anyone.
+pub fn Layout.of(take street: Street, take start: Position) -> Layout? {
+  if is_crowded(start) { none } else { Layout { street, start } }
+}
+
 // Other files can't build one of these, so every level that the page shows has passed these checks.
 pub type Level {
   pub readonly street: Street,
@@ -46,6 +55,8 @@ fn is_crowded(start: Position) -> Bool {
 
   false
 }
+
+pub fn Level.layout(self) -> Layout { Layout { street: @street, start: @start } }
 
 // The number of steps to match.
 pub fn Level.par(self) -> Int { @solution.size }

@@ -8,7 +8,7 @@ import ./point { center }
 
 pub view Trails() {
   for i, thief in game.foreseen.thieves key i {
-    squares = forecast.trail(game.play.level.street, game.foreseen, thief)
+    squares = forecast.trail(game.play.layout.street, game.foreseen, thief)
     <path class="trail runner-{i}" d={dotted_line(squares)}/>
   }
 }

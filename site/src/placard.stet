@@ -16,7 +16,7 @@ pub view NamePlate() {
       <p class="address">"No. {game.place.number} · {game.place.quarter}"</p>
       <h2><Lettering text={game.place.name}/></h2>
       <p class="score">
-        "{game.play.steps.with_noun("step", "steps")} · par {game.play.level.par()}"
+        "{game.play.steps.with_noun("step", "steps")} · par {game.puzzle.par()}"
       </p>
     </div>
   </div>
@@ -28,7 +28,7 @@ pub view Errands() {
   <div class="signboard errands">
     <p class="advice">{game.place.advice}</p>
     <ul aria-label="Stolen things">
-      for shop in game.play.level.start.thieves.flat_map(thief => thief.sack) {
+      for shop in game.play.layout.start.thieves.flat_map(thief => thief.sack) {
         is_returned = game.play.position().is_returned(shop)
         <li class="errand shop-{shop.name}" class.done={is_returned}>
           <svg viewBox="-30 -30 60 60" aria-hidden="true"><Thing shop={shop}/></svg>
@@ -48,7 +48,7 @@ pub view Errands() {
 }
 
 pub view Applause() {
-  live extra = game.play.steps - game.play.level.par()
+  live extra = game.play.steps - game.puzzle.par()
 
   <div class="signboard applause">
     <h3><Lettering text="All home!"/></h3>

@@ -1,57 +1,57 @@
-// One attempt at a level, with every position that it has been through, so that undo has no limit.
-import ./level { Level }
+// One attempt at a street, with every position that it has been through, so that undo has no limit.
+import ./level { Layout }
 import ./promises { guardians_are_apart, nobody_touches, replayed }
 import ./rules { Move, Outcome }
 import ./street { Position }
 
 // The first `steps` moves have been played. Any after those were undone, and can be redone.
 pub type Play {
-  pub readonly level: Level,
+  pub readonly layout: Layout,
   pub readonly moves: List<Move>,
   pub readonly positions: List<Position>,
   pub readonly steps: Int,
 }
   claim 0 <= @steps <= @moves.size and @positions.size == @moves.size + 1
-  claim @positions[0] == @level.start
+  claim @positions[0] == @layout.start
   claim every i, move in @moves {
-    rules.after_turn(@level.street, @positions[i], move) == some(@positions[i + 1])
+    rules.after_turn(@layout.street, @positions[i], move) == some(@positions[i + 1])
   }
   // Nobody ever shares a square with a guardian, whatever the player does.
   claim every position in @positions { nobody_touches(position) and guardians_are_apart(position) }
 
-pub fn Play.new(take level: Level) -> Play {
-  Play { positions: [level.start], level, moves: [], steps: 0 }
+pub fn Play.new(take layout: Layout) -> Play {
+  Play { positions: [layout.start], layout, moves: [], steps: 0 }
 }
 
 // The play that has these moves, of which all but the first `steps` have been undone. This is none
 // if the rules refuse any of them.
-pub fn Play.resumed(take level: Level, take moves: List<Move>, steps: Int) -> Play? {
+pub fn Play.resumed(take layout: Layout, take moves: List<Move>, steps: Int) -> Play? {
   claim if result is some(play) {
-    (play.level, play.moves, play.steps) == (level, moves, steps)
+    (play.layout, play.moves, play.steps) == (layout, moves, steps)
       and every i, position in play.positions {
-        replayed(level.street, level.start, moves[..i]) == position
+        replayed(layout.street, layout.start, moves[..i]) == position
       }
   } else {
     not 0 <= steps <= moves.size
-      or any i in 0..=moves.size { replayed(level.street, level.start, moves[..i]) is none }
+      or any i in 0..=moves.size { replayed(layout.street, layout.start, moves[..i]) is none }
   }
 
   if not 0 <= steps <= moves.size { return none }
-  var positions: List<Position> = [level.start]
+  var positions: List<Position> = [layout.start]
   for i, move in moves {
-    positions.push(try rules.after_turn(level.street, positions[i], move))
+    positions.push(try rules.after_turn(layout.street, positions[i], move))
   }
 
-  Play { level, moves, positions, steps }
+  Play { layout, moves, positions, steps }
 }
 
 pub fn Play.position(self) -> read Position { @positions[@steps] }
 
-pub fn Play.outcome(self) -> Outcome { rules.outcome(@level.street, @position()) }
+pub fn Play.outcome(self) -> Outcome { rules.outcome(@layout.street, @position()) }
 
 // Returns false if the rules don't allow the move.
 pub fn Play.step(edit self, move: Move) -> Bool {
-  claim result == (rules.after_turn(@level.street, old @position(), move) is not none)
+  claim result == (rules.after_turn(@layout.street, old @position(), move) is not none)
   claim if result {
     @steps == old @steps + 1 and @moves[old @steps] == move
   } else {
@@ -61,7 +61,7 @@ pub fn Play.step(edit self, move: Move) -> Bool {
   // Nothing that came before is forgotten, however long the game.
   claim every i in 0..=old @steps { @positions[i] == (old @positions)[i] }
 
-  next = rules.after_turn(@level.street, @position(), move) else return false
+  next = rules.after_turn(@layout.street, @position(), move) else return false
   @moves.truncate(@steps)
   @positions.truncate(@steps + 1)
   @moves.push(move)
@@ -86,7 +86,7 @@ pub fn Play.redo(edit self) {
 
 // This undoes every step, so a restart by mistake can be redone.
 pub fn Play.restart(edit self) {
-  claim @steps == 0 and @position() == @level.start and @positions == old @positions
+  claim @steps == 0 and @position() == @layout.start and @positions == old @positions
 
   @steps = 0
 }
@@ -107,16 +107,16 @@ pub proof fn nothing_follows_the_end(play: Play) {
 
 pub proof fn positions_follow_from_moves(play: Play, turn: Int) {
   require 0 <= turn <= play.moves.size
-  claim replayed(play.level.street, play.level.start, play.moves[..turn]) == play.positions[turn]
+  claim replayed(play.layout.street, play.layout.start, play.moves[..turn]) == play.positions[turn]
 
   if turn > 0 { positions_follow_from_moves(play, turn - 1) }
 }
 
 pub proof fn every_play_can_be_resumed(play: Play) {
-  claim Play.resumed(play.level, play.moves, play.steps) == play
+  claim Play.resumed(play.layout, play.moves, play.steps) == play
 
   prove every turn in 0..=play.moves.size {
-    replayed(play.level.street, play.level.start, play.moves[..turn]) == play.positions[turn]
+    replayed(play.layout.street, play.layout.start, play.moves[..turn]) == play.positions[turn]
   } by {
     // A replay meets the same positions that the player did, so no move is refused.
     positions_follow_from_moves(play, turn)

@@ -5,7 +5,7 @@ test "five thousand steps can all be undone" {
   var play = played(8, ">>" + "v^".repeat(2499))
   expect play.steps == 5000
   for _ in 0..5000 { play.undo() }
-  expect play.steps == 0 and play.position() == play.level.start
+  expect play.steps == 0 and play.position() == play.layout.start
 }
 
 test "a new step replaces those that were undone" {

@@ -47,7 +47,7 @@ fn has_doorstep(street: Street, shop: Shop) -> Bool {
 
 // Every position that a route goes through.
 pub fn positions_along(level: Level, route: [Move]) -> List<Position> {
-  var play = Play(level)
+  var play = Play(level.layout())
   for move in route {
     if not play.step(move) { panic("the route takes a step that isn't allowed") }
   }
