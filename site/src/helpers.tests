@@ -1,4 +1,5 @@
 import test_tabs
+import ./plan { Plan }
 import ./play { Play }
 import ./rules { Move }
 import ./sketch
@@ -46,4 +47,14 @@ pub fn go_to_street(tab: test_tabs.BrowserTab, number: Int) {
   tab.click("Streets")
   tab.type(test_tabs.css("input"), "{number}")
   tab.click("Go")
+}
+
+pub fn plan_of(number: Int) -> Plan {
+  level = town.visit(number).1
+  Plan.copied(level.street, level.start)
+}
+
+pub fn sketched(drawing: Str) -> Plan {
+  (street, start) = sketch.read(drawing) else panic("bad sketch")
+  Plan.copied(street, start)
 }
