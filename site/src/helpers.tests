@@ -58,3 +58,7 @@ pub fn sketched(drawing: Str) -> Plan {
   (street, start) = sketch.read(drawing) else panic("bad sketch")
   Plan.copied(street, start)
 }
+
+// Wins of street 8, either side of the longest that a painter may share.
+pub const win_in_200 = ">>" + "v^".repeat(94) + "^^v^v^v^^v"
+pub const win_in_201 = ">>v^^^v^^v" + "<>".repeat(93) + "^vv^^"
