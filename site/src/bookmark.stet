@@ -39,9 +39,9 @@ fn checksum_of(number: StreetNumber, moves: List<Int>, steps: Int) -> u32 {
   crc.crc32(0, "{number} {steps} {json.encode(moves)}")
 }
 
-fn code_of(move: Move) -> Int { 4 * move.guardian + Int(move.direction) }
+pub fn code_of(move: Move) -> Int { 4 * move.guardian + Int(move.direction) }
 
-fn move_of(code: Int) -> Move {
+pub fn move_of(code: Int) -> Move {
   Move { guardian: code.floor_div(4), direction: Direction.all[code.floor_mod(4)] }
 }
 

@@ -1,4 +1,6 @@
 import test_tabs
+import ./draft { Draft }
+import ./name { Name }
 import ./plan { Plan }
 import ./play { Play }
 import ./rules { Move }
@@ -62,3 +64,22 @@ pub fn sketched(drawing: Str) -> Plan {
 // Wins of street 8, either side of the longest that a painter may share.
 pub const win_in_200 = ">>" + "v^".repeat(94) + "^^v^v^v^^v"
 pub const win_in_201 = ">>v^^^v^^v" + "<>".repeat(93) + "^vv^^"
+
+pub fn won(name: Name, plan: Plan, route: Str) -> Draft {
+  var draft = Draft(name, plan)
+  expect draft.record_win(moves(route))
+  draft
+}
+
+// The ticket's first case.
+pub fn mas_yard() -> Draft {
+  plan = sketched("""
+    ## ## ## ## ##
+    ## Z- .. .. ##
+    ## 1> .. >. ::
+    ## .. .. t1 T#
+    ## ## ## EE ##
+    """)
+
+  won("Ma's Yard 2", plan, ">><v^><")
+}
