@@ -83,3 +83,22 @@ pub fn mas_yard() -> Draft {
 
   won("Ma's Yard 2", plan, ">><v^><")
 }
+
+// The ticket's sixth case, which the search gives up on.
+pub fn long_way_round() -> Draft {
+  plan = sketched("""
+    ## ## :: ## ## ## :: ## ##
+    :: .. v. .. Z+ .. v. .. ::
+    ## .. 1v .. .. Z- 2v .. ##
+    ## T# t2 .. EE .. b1 B# ##
+    ## .. .. .. .. .. .. .. ##
+    :: .. <1 .. v1 .. <. .. ::
+    ## ## ## ## :: ## ## ## ##
+    """)
+
+  won("Crossed Paths", plan, win_in_25)
+}
+
+const twenty_steps = "2vv<><>v 1<><><v 2^ 1^ 2v^v^v"
+pub const win_in_25 = "{twenty_steps} 1> 2^ 1>v^"
+pub const win_in_24 = "{twenty_steps} 2^ 1>>v"

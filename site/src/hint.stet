@@ -10,7 +10,7 @@ pub type Hint = step(Move) | go_back(steps: Int)
 
 // These keep the page from stalling. If the searches give up, a route that's known is used.
 const most_searches = 8
-const effort = 6000
+pub const effort = 6000
 
 // The first `own_steps` moves were the player's, and may wander. The rest waste nothing.
 pub data Route { moves: List<Move> = [], own_steps: Int = 0 }
@@ -54,7 +54,7 @@ pub fn way_home(level: Level, play: Play, earlier: Route) -> Advice {
 }
 
 // A search also runs out if every way home is too long for it, so its word isn't enough.
-fn rules_out_a_win(finding: Finding, street: Street, here: Position) -> Bool {
+pub fn rules_out_a_win(finding: Finding, street: Street, here: Position) -> Bool {
   claim if result { cannot_be_won(street, here) }
 
   :ran_out(reached) = finding else return false
