@@ -6,9 +6,9 @@ import ./board { Board }
 import ./commands { Toolbar }
 import ./crier { Crier }
 import ./directory { Directory }
+import ./drawer { Retries }
 import ./game
 import ./help { Help }
-import ./journal { Retries }
 import ./placard { Applause, Errands, NamePlate }
 
 with Speaker = BrowserSpeaker {}
