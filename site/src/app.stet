@@ -10,6 +10,7 @@ import ./drawer { Retries }
 import ./game
 import ./help { Help }
 import ./placard { Applause, Errands, NamePlate }
+import ./roadblock { Roadblock }
 
 with Speaker = BrowserSpeaker {}
 
@@ -20,7 +21,10 @@ view Page() {
 
   <div
     class="page light"
-    on.keydown={if @keys.press(event, commands.all) is some(command) { commands.perform(command) }}
+    on.keydown={
+      if game.screen != :street { return }
+      if @keys.press(event, commands.all) is some(command) { commands.perform(command) }
+    }
   >
     <header class="masthead">
       <h1><Lettering text="Every Sign Points Home"/></h1>
@@ -33,16 +37,23 @@ view Page() {
       <SoundSwitch/>
     </header>
     <main>
-      <div class="name"><NamePlate/></div>
-      <div class="stage"><Board/><Crier/></div>
-      <div class="aside">
-        if game.outcome == :solved { <Applause/> }
-        <Toolbar/>
-        if game.outcome != :solved { <Errands/> }
-      </div>
+      match game.screen {
+        :street => <Street/>
+        :roadblock => <Roadblock on.browse={@shows_directory = true}/>
+      }
     </main>
     if @shows_help { <Help on.close={@shows_help = false}/> }
     if @shows_directory { <Directory on.close={@shows_directory = false}/> }
     <Retries/>
+  </div>
+}
+
+view Street() {
+  <div class="name"><NamePlate/></div>
+  <div class="stage"><Board/><Crier/></div>
+  <div class="aside">
+    if game.outcome == :solved { <Applause/> }
+    <Toolbar/>
+    if game.outcome != :solved { <Errands/> }
   </div>
 }

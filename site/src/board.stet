@@ -36,7 +36,7 @@ pub view Board() {
       for (shop, door) in @doors key shop {
         <g transform="translate({center(door).text()})">
           <Door
-            key={game.place.number}
+            key={game.place.id}
             shop={shop}
             is_returned={not @scene.thieves.any(thief => thief.sack.has(shop))}
           />

@@ -7,16 +7,16 @@ import ./level { Layout }
 import ./play { Play, every_play_can_be_resumed, positions_follow_from_moves }
 import ./promises { replayed }
 import ./rules { Move }
-import ./town { StreetNumber }
+import ./venue { StreetId }
 
 // The first `steps` moves have been played, and the rest can be redone. So that a long game stays
 // small, 0 to 3 stand for the first guardian's up, right, down and left, and 4 to 7 the second's.
 pub data Bookmark { moves: List<Int>, steps: Int, checksum: u32? = none }
 pub Bookmark is Json { is_saved = true }
 
-pub fn Bookmark.new(number: StreetNumber, play: Play) -> Bookmark {
+pub fn Bookmark.new(id: StreetId, play: Play) -> Bookmark {
   moves = play.moves.map(code_of)
-  Bookmark { checksum: checksum_of(number, moves, play.steps), moves, steps: play.steps }
+  Bookmark { checksum: checksum_of(id, moves, play.steps), moves, steps: play.steps }
 }
 
 // A bookmark that the rules refuse gives the street's start.
@@ -29,14 +29,14 @@ pub fn Bookmark.resume(self, layout: Layout) -> Play {
 
 // Whether the street would open past its start. Making a seeded street takes a while, and the
 // barber's board may ask about hundreds, so only a bookmark that's been altered is replayed.
-pub fn Bookmark.is_past_start(self, number: StreetNumber) -> Bool {
+pub fn Bookmark.is_past_start(self, id: StreetId) -> Bool {
   if @steps <= 0 { return false }
-  @checksum == checksum_of(number, @moves, @steps)
-    or @resume(town.visit(number).1.layout()).steps > 0
+  @checksum == checksum_of(id, @moves, @steps)
+    or (id.level() is some(level) and @resume(level.layout()).steps > 0)
 }
 
-fn checksum_of(number: StreetNumber, moves: List<Int>, steps: Int) -> u32 {
-  crc.crc32(0, "{number} {steps} {json.encode(moves)}")
+fn checksum_of(id: StreetId, moves: List<Int>, steps: Int) -> u32 {
+  crc.crc32(0, "{id.text()} {steps} {json.encode(moves)}")
 }
 
 pub fn code_of(move: Move) -> Int { 4 * move.guardian + Int(move.direction) }
@@ -47,8 +47,8 @@ pub fn move_of(code: Int) -> Move {
 
 // A street that's saved and read back is exactly as it was left, with all that can be undone or
 // redone, however long the game.
-pub proof fn a_street_comes_back_as_it_was_left(number: StreetNumber, play: Play) {
-  claim json.try_decode<Bookmark>(json.encode(Bookmark(number, play))) is some(found)
+pub proof fn a_street_comes_back_as_it_was_left(id: StreetId, play: Play) {
+  claim json.try_decode<Bookmark>(json.encode(Bookmark(id, play))) is some(found)
     and found.resume(play.layout) == play
 
   every_play_can_be_resumed(play)

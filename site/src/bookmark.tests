@@ -1,4 +1,5 @@
 import ./helpers { played, wandered }
+import ./town
 
 type Designed = Int where 1 <= it <= 36
 
@@ -9,7 +10,8 @@ test "a play comes back from its bookmark, with what was undone" (
 ) {
   var play = wandered(number, choices)
   for _ in 0..Int(undone) % (play.steps + 1) { play.undo() }
-  expect json.decode<Bookmark>(json.encode(Bookmark(number, play))).resume(play.layout) == play
+  expect json.decode<Bookmark>(json.encode(Bookmark(:numbered(number), play))).resume(play.layout)
+    == play
 }
 
 // Players' browsers hold these numbers, so they can't change their meaning.
@@ -45,7 +47,7 @@ test "a bookmark is past the start just if it opens so, however it's been altere
   choices: List<u8>,
   noise: i8,
 ) {
-  var bookmark = Bookmark(number, wandered(number, choices)), street = number
+  var bookmark = Bookmark(:numbered(number), wandered(number, choices)), street = number
   match each(0..4) {
     0 => street = other
     1 => bookmark.steps = noise
@@ -53,6 +55,10 @@ test "a bookmark is past the start just if it opens so, however it's been altere
     else => {}
   }
 
-  expect bookmark.is_past_start(street)
+  expect bookmark.is_past_start(:numbered(street))
     == (bookmark.resume(town.visit(street).1.layout()).steps > 0)
+}
+
+test "a bookmark that was saved before there were painted streets has the same checksum" {
+  expect Bookmark(:numbered(6), played(6, "v^<")).checksum == crc.crc32(0, "6 3 [2,0,3]")
 }

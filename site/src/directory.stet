@@ -83,7 +83,7 @@ view Entry(number: Int, is_begun: Bool, on.pick) {
     class.solved={@score is not none}
     href="?street={number}"
     aria-label="Street {number}, {standing(@score, is_begun)}"
-    aria-current={if number == game.place.number { "page" }}
+    aria-current={if game.screen == :street and game.place.id == :numbered(number) { "page" }}
     on.click={on.pick()}
   >
     <span class="picture backdrop-{number % 4}"><Portrait sitter={@sitter}/></span>

@@ -3,6 +3,7 @@ import router
 import storage
 import ./bookmark { Bookmark }
 import ./forecast
+import ./gallery
 import ./grid { Direction }
 import ./hint { Advice, Hint }
 import ./journal
@@ -11,12 +12,16 @@ import ./progress { Progress, Score }
 import ./rules { Move }
 import ./street { Position }
 import ./town { StreetNumber }
+import ./venue { StreetId }
 
 const turns_a_second = 2.2
 
-pub var place = town.visit(1).0
-pub var puzzle = town.visit(1).1
-pub var play = Play(@puzzle.layout())
+// A roadblock stands in for a street whose address is damaged.
+pub type Screen = street | roadblock
+
+pub var screen = Screen.street
+pub var place = venue.numbered(1)
+pub var play = Play(@place.level.layout())
 
 // The guardian that the player is leading.
 pub var chosen = 0
@@ -36,7 +41,10 @@ pub var shown_time = 0.0
 pub var has_advanced = false
 
 live saved = storage.slot("progress", Progress {})
-live last_stepped_in = storage.slot<StreetNumber?>("last-street", none)
+live last_numbered = storage.slot<StreetNumber?>("last-street", none)
+
+// This is none unless the player's very last step was in a painted street.
+live last_painted = storage.slot<Text?>("last-painted", none)
 
 pub live achieved = @saved.value
 pub live outcome = @play.outcome()
@@ -61,37 +69,62 @@ fn after_considered_step() -> Position? {
 
 // The address names the street, so that one can be sent to a friend, and Back works.
 task follow_address {
-  restart on router.query("street")
+  restart on @id_in_address
 
-  if street_in_address() is some(number) {
-    open(number)
-  } else {
-    router.replace("?street={street_to_carry_on()}")
+  if @id_in_address is some(id) { open(id) } else { go_to_last_street() }
+}
+
+live id_in_address = read_address()
+
+fn read_address() -> StreetId? {
+  if router.query("painted") is some(code) { return :painted(code) }
+  :numbered(try StreetNumber.of(try (try router.query("street")).to_int()))
+}
+
+fn go_to_last_street() {
+  id = unfinished_street() else :numbered(@achieved.next_street())
+  router.replace(id.address())
+}
+
+// The street that was last stepped in, unless it stands solved.
+fn unfinished_street() -> StreetId? {
+  id: StreetId = match @last_painted.value {
+    some(code) => :painted(code)
+    none => :numbered(try @last_numbered.value)
   }
+
+  as_left = journal.read(id).resume((try id.level()).layout())
+  if as_left.outcome() == :solved { none } else { id }
 }
 
-fn street_to_carry_on() -> StreetNumber {
-  number = @last_stepped_in.value else return @achieved.next_street()
-  as_left = journal.read(number).resume(town.visit(number).1.layout())
-  if as_left.outcome() == :solved { @achieved.next_street() } else { number }
+fn open(id: StreetId) {
+  found = venue.open(id) else {
+    @screen = :roadblock
+    begin(Play(@place.level.layout()))
+    return
+  }
+
+  @place = found
+  @screen = :street
+  begin(journal.read(id).resume(@place.level.layout()))
 }
 
-fn street_in_address() -> StreetNumber? {
-  StreetNumber.of(try (try router.query("street")).to_int())
-}
-
-fn open(number: StreetNumber) {
-  (@place, @puzzle) = town.visit(number)
-  @play = journal.read(number).resume(@puzzle.layout())
+fn begin(take resumed: Play) {
+  @play = resumed
   choose(if @play.steps == 0 { 0 } else { @play.moves[@play.steps - 1].guardian })
   @shown_time = F64(@play.steps)
   @has_advanced = false
   @advice = Advice {}
 }
 
-pub fn go_to(number: StreetNumber) { router.push("?street={number}") }
+pub fn go_to(number: StreetNumber) { router.push(StreetId.numbered(number).address()) }
 
-pub fn go_on() { go_to(@place.number % town.last_street + 1) }
+pub fn go_on() {
+  go_to(match @place.id {
+    :numbered(number) => number % town.last_street + 1
+    :painted(_) => @achieved.first_unsolved(1)
+  })
+}
 
 pub fn choose(guardian: Int) {
   @chosen = guardian
@@ -116,15 +149,34 @@ pub fn step(direction: Direction) {
   @shown_time = min(@shown_time, F64(@play.steps - 1))
   if @outcome == :solved { save_score() }
   save_steps()
-  @last_stepped_in.set(@place.number)
+  match @place.id {
+    :numbered(number) => {
+      @last_numbered.set(number)
+      if @last_painted.value is not none { @last_painted.set(none) }
+    }
+    :painted(code) => @last_painted.set(code)
+  }
 }
 
 // Only a real change may call this, or it would overwrite a later one from another tab.
-fn save_steps() { journal.write(@place.number, Bookmark(@place.number, @play)) }
+fn save_steps() {
+  journal.write(@place.id, Bookmark(@place.id, @play))
+  if @place.id is :painted(code) { gallery.add(code, @place.name) }
+}
 
 fn save_score() {
-  (number, score) = (@place.number, Score { steps: @play.steps, par: @puzzle.par() })
-  @saved.change(it => it.record(number, score))
+  (id, score) = (copy @place.id, Score { steps: @play.steps, par: @place.level.par() })
+  match id {
+    :numbered(number) => @saved.change(it => it.record(number, score))
+    :painted(code) => gallery.record(code, @place.name, score)
+  }
+}
+
+fn has_score() -> Bool {
+  match @place.id {
+    :numbered(number) => @achieved.best.has(number)
+    :painted(code) => gallery.read(code)?.best is not none
+  }
 }
 
 pub fn undo() { go_back(1) }
@@ -144,7 +196,7 @@ pub fn redo() {
   @has_advanced = true
 
   // The steps can outlast their score, if that was damaged or couldn't be saved.
-  if @outcome == :solved and not @achieved.best.has(@place.number) { save_score() }
+  if @outcome == :solved and not has_score() { save_score() }
   save_steps()
 }
 
@@ -158,7 +210,7 @@ pub fn restart() {
 
 pub fn ask_for_hint() {
   if @outcome == :solved { return }
-  @advice = hint.way_home(@puzzle, @play, @advice.route)
+  @advice = hint.way_home(@place.level, @play, @advice.route)
   found = hint.along(@play, @advice.route.moves)
   if found is some(:step(move)) { choose(move.guardian) }
   @shown_hint = found

@@ -1,6 +1,7 @@
 import test_tabs
 import ./draft { Draft }
 import ./name { Name }
+import ./parcel
 import ./plan { Plan }
 import ./play { Play }
 import ./rules { Move }
@@ -102,3 +103,10 @@ pub fn long_way_round() -> Draft {
 const twenty_steps = "2vv<><>v 1<><><v 2^ 1^ 2v^v^v"
 pub const win_in_25 = "{twenty_steps} 1> 2^ 1>v^"
 pub const win_in_24 = "{twenty_steps} 2^ 1>>v"
+
+pub fn address_of(draft: Draft) -> Text { "/?painted={parcel.pack(draft)}" }
+
+// All that the browser has saved.
+pub fn all_saved(tab: test_tabs.BrowserTab) -> List<(Text, Text?)> {
+  tab.stored_keys(:local).map(key => (key, tab.stored(:local, key)))
+}

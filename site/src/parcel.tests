@@ -1,3 +1,4 @@
+import test_tabs { css, open_tab }
 import ./grid { Square }
 import ./helpers { mas_yard, moves, plan_of, won }
 import ./soundness
@@ -37,7 +38,7 @@ test "a parcel that's cut short, added to or has any one character changed is re
 }
 
 // These have the right checksum.
-pub fn forged(draft: Draft, at: Square, cell: Cell) -> Text {
+fn forged(draft: Draft, at: Square, cell: Cell) -> Text {
   var plan = copy draft.plan
   plan.set(at, cell)
   sealed(contents(draft.name, plan, draft.win?.solution else []))
@@ -74,4 +75,26 @@ test "each byte stands for what it always has" {
 
   expect figure_of(2) == :guardian(:clockwise)
   expect figure_of(8) == :sign(:up, :yellow) and figure_of(14) == :sign(:down, :blue)
+}
+
+test "a damaged address says so, offers the board and saves nothing" with test_tabs {
+  (yard, first) = (mas_yard(), won("One Good Turn", plan_of(1), ">>><>"))
+  code = each(
+    pack(yard).first_bytes(pack(yard).size / 2),
+    forged(first, Square { column: 5, row: 2 }, Cell { ground: :road }),
+    forged(yard, Square { column: 0, row: 0 }, Cell { ground: :elders }),
+    pack(Draft("Never Won", yard.plan)),
+    "",
+  )
+
+  tab = open_tab("/?street=1")
+  tab.press("right")
+  before = helpers.all_saved(tab)
+  tab.visit("/?painted={code}")
+  expect tab.is_visible("This street can't be opened.") and tab.count(css(".board")) == 0
+  for key in ["right", "z", "y", "r", "h"] { tab.press(key) }
+  tab.click("The barber's board")
+  expect tab.count(css("[aria-current]")) == 0
+  tab.click("Street 1, begun, not yet solved")
+  expect helpers.steps_shown(tab) == 1 and helpers.all_saved(tab) == before
 }

@@ -8,15 +8,17 @@ import ./forecast { thief_names }
 import ./game
 
 pub view NamePlate() {
-  live sitter = haircuts.sitter_for(game.place.number)
+  live portrait = game.place.id.portrait()
+  live sitter = haircuts.sitter_for(@portrait)
+  live par = if game.place.has_painters_par { "painter's par" } else { "par" }
 
   <div class="signboard name-plate">
-    <div class="sitter backdrop-{game.place.number % 4}"><Portrait sitter={@sitter}/></div>
+    <div class="sitter backdrop-{@portrait % 4}"><Portrait sitter={@sitter}/></div>
     <div class="words">
-      <p class="address">"No. {game.place.number} · {game.place.quarter}"</p>
+      <p class="address">{game.place.district}</p>
       <h2><Lettering text={game.place.name}/></h2>
       <p class="score">
-        "{game.play.steps.with_noun("step", "steps")} · par {game.puzzle.par()}"
+        "{game.play.steps.with_noun("step", "steps")} · {@par} {game.place.level.par()}"
       </p>
     </div>
   </div>
@@ -48,13 +50,17 @@ pub view Errands() {
 }
 
 pub view Applause() {
-  live extra = game.play.steps - game.puzzle.par()
+  live extra = game.play.steps - game.place.level.par()
 
   <div class="signboard applause">
     <h3><Lettering text="All home!"/></h3>
     <p class="verdict">
       if @extra > 0 {
         "There is a way that's {@extra.with_noun("step", "steps")} shorter."
+      } else if @extra < 0 {
+        "You beat the painter by {(-@extra).with_noun("step", "steps")}!"
+      } else if game.place.has_painters_par {
+        "You matched the painter."
       } else {
         "Not one step wasted."
       }

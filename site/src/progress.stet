@@ -3,7 +3,7 @@ import json { Json }
 import ./town { StreetNumber }
 
 pub data Score { steps: Int, par: Int }
-Score is Json
+pub Score is Json
 
 pub data Progress { best: Map<Int, Score> = Map(), last_solved: StreetNumber? = none }
 Progress is Json
