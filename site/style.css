@@ -59,6 +59,9 @@ body {
 .tin:disabled { opacity: 0.45; }
 .tin:focus-visible { outline: 3px solid #3aa8ff; outline-offset: 2px; }
 
+/* A question, such as whether to remove a street. */
+dialog.confirm { border: 3px solid var(--ink); background: var(--cream); color: var(--ink); overflow-wrap: anywhere; }
+
 /* The grounds that portraits are painted on. */
 .backdrop-0 { background: #a6e0a0; }
 .backdrop-1 { background: var(--sky); }

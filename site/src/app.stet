@@ -1,4 +1,5 @@
 import icons { Icon }
+import widgets/dialog
 import widgets/shortcuts
 import ./art/lettering { Lettering }
 import ./band { BrowserSpeaker, SoundSwitch, Speaker }
@@ -44,6 +45,7 @@ view Page() {
     </main>
     if @shows_help { <Help on.close={@shows_help = false}/> }
     if @shows_directory { <Directory on.close={@shows_directory = false}/> }
+    <dialog.ConfirmDialog/>
     <Retries/>
   </div>
 }

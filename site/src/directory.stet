@@ -1,13 +1,16 @@
 // The list of streets, laid out as a barber's board. Solving a street paints its haircut.
 import icons { Icon }
 import storage
+import widgets/dialog
 import ./art/haircuts { Portrait }
 import ./art/lettering { Lettering }
+import ./gallery
 import ./game
 import ./journal
 import ./notice { Notice }
 import ./progress { Score }
 import ./town { StreetNumber }
+import ./venue { StreetId }
 
 // A screen reader sees only the portraits that are drawn, but thousands would take seconds.
 const most_drawn_at_once = 120
@@ -32,6 +35,7 @@ pub view Directory(on.close) {
           <Row numbers={numbers} begun={@begun} on.pick={on.close()}/>
         </section>
       }
+      <PaintedStreets on.pick={on.close()}/>
       <Outskirts begun={@begun} on.pick={on.close()}/>
     </div>
   </Notice>
@@ -75,24 +79,93 @@ view Row(numbers: [Int], begun: Set<Int>, on.pick) {
 }
 
 view Entry(number: Int, is_begun: Bool, on.pick) {
-  live score = game.achieved.best.get(number)
-  live sitter = haircuts.sitter_for(number)
+  <Tile
+    id={:numbered(number)}
+    name="Street {number}"
+    best={game.achieved.best.get(number)}
+    is_begun={is_begun}
+    on.pick={on.pick()}
+  >
+    <span class="numeral">"{number}"</span>
+    <span class="cut">{haircuts.sitter_for(number).haircut.title}</span>
+  </Tile>
+}
 
+data Painted { key code: Text, name: Text, best: Score?, is_begun: Bool }
+
+fn read_painted() -> List<Painted> {
+  gallery.entries().map(((code, entry)) => {
+    is_begun = entry.best is none and journal.is_past_start(:painted(code))
+    Painted { code, name: entry.name, best: entry.best, is_begun }
+  })
+}
+
+view PaintedStreets(on.pick) {
+  var listed = read_painted()
+
+  // Both the entries and the steps have keys that begin with this.
+  live other_tabs = storage.watch("painted", on.outside_change: @listed = read_painted())
+
+  action remove(code: Text, name: Text) {
+    skip if running
+
+    detail = "Your steps and your best score in it go too. Its address will still open it."
+    if await dialog.confirm(
+      "Remove {name}?",
+      detail: detail,
+      accept: "Remove",
+      is_destructive: true,
+    ) {
+      game.forget(code)
+      @listed = read_painted()
+    }
+  }
+
+  <section class="painted" tabindex="-1">
+    <h3><Lettering text="Painted streets"/></h3>
+    if @listed.is_empty() { <p>"Those that you share or step in will hang here."</p> }
+    <ul>
+      for street in @listed {
+        <li>
+          <Tile
+            id={:painted(street.code)}
+            name={street.name}
+            best={street.best}
+            is_begun={street.is_begun}
+            on.pick={on.pick()}
+          >
+            <span class="street-name">{street.name}</span>
+          </Tile>
+          <button
+            class="tin"
+            aria-label="Remove {street.name}"
+            on.click={remove(street.code, street.name)}
+          >
+            <Icon name={icons.trash_2}/>
+          </button>
+        </li>
+      }
+    </ul>
+  </section>
+}
+
+view Tile(id: StreetId, name: Str, best: Score?, is_begun: Bool, children: view(), on.pick) {
   <a
     class="entry"
-    class.solved={@score is not none}
-    href="?street={number}"
-    aria-label="Street {number}, {standing(@score, is_begun)}"
-    aria-current={if game.screen == :street and game.place.id == :numbered(number) { "page" }}
+    class.solved={best is not none}
+    href={id.address()}
+    aria-label="{name}, {standing(best, is_begun)}"
+    aria-current={if game.screen == :street and game.place.id == id { "page" }}
     on.click={on.pick()}
   >
-    <span class="picture backdrop-{number % 4}"><Portrait sitter={@sitter}/></span>
-    <span class="numeral">"{number}"</span>
-    if @score is some(score) and score.steps <= score.par {
+    <span class="picture backdrop-{id.portrait() % 4}">
+      <Portrait sitter={haircuts.sitter_for(id.portrait())}/>
+    </span>
+    if best is some(score) and score.steps <= score.par {
       <span class="star"><Icon name={icons.star}/></span>
     }
     if is_begun { <span class="begun">"begun"</span> }
-    <span class="cut">{@sitter.haircut.title}</span>
+    children()
   </a>
 }
 

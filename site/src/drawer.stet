@@ -21,6 +21,11 @@ pub fn write(key: Str, text: Str) {
   }
 }
 
+pub fn remove(key: Str) {
+  _ = Storage.set(:local, key, none)
+  _ = @spares.swap_remove(key)
+}
+
 // What follows the prefix, in each key that has it.
 pub fn names_under(prefix: Str) -> Set<Text> {
   var names = Set<Text>()

@@ -37,3 +37,5 @@ pub fn record(code: Str, name: Str, score: Score) {
   entry.best = score
   write(code, entry)
 }
+
+pub fn remove(code: Str) { drawer.remove(key_for(code)) }

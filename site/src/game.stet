@@ -179,6 +179,14 @@ fn has_score() -> Bool {
   }
 }
 
+// Removes a painted street from the barber's board, with its steps and its score.
+pub fn forget(code: Str) {
+  gallery.remove(code)
+  journal.forget(:painted(code))
+  if @last_painted.value == code { @last_painted.set(none) }
+  if @screen == :street and @place.id == :painted(code) { begin(Play(@place.level.layout())) }
+}
+
 pub fn undo() { go_back(1) }
 
 fn go_back(steps: Int) {

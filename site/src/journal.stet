@@ -24,6 +24,8 @@ pub fn read(id: StreetId) -> Bookmark {
 
 pub fn write(id: StreetId, bookmark: Bookmark) { drawer.write(key_for(id), json.encode(bookmark)) }
 
+pub fn forget(id: StreetId) { drawer.remove(key_for(id)) }
+
 pub fn is_past_start(id: StreetId) -> Bool { read(id).is_past_start(id) }
 
 // The numbered streets that have never been solved, and stand past their start.
