@@ -7,11 +7,6 @@ import ./grid { Direction, Spin, Square }
 import ./omens { StepArrow }
 import ./rules { Move }
 
-table color(spin: Spin) -> Str {
-  :clockwise        => "Crimson"
-  :counterclockwise => "Green"
-}
-
 pub view Footholds() {
   live position = game.play.position()
 
@@ -20,7 +15,7 @@ pub view Footholds() {
       class="plain square lead"
       style.--column={guardian.at.column}
       style.--row={guardian.at.row}
-      aria-label="{color(guardian.spin)} Zangbeto, {guardian.spin.name}"
+      aria-label="{guardian.spin.color} Zangbeto, {guardian.spin.name}"
       aria-pressed={i == game.chosen}
       on.click={game.choose(i)}
     ></button>

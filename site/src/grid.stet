@@ -11,9 +11,9 @@ pub table Direction | across: Int | downward: Int | mark: Char {
   left              | -1          | 0             | '<'
 }
 
-pub table Spin     | quarters: Int {
-  clockwise        | 1
-  counterclockwise | -1
+pub table Spin     | quarters: Int | color: Str {
+  clockwise        | 1 | "Crimson"
+  counterclockwise | -1 | "Green"
 }
 
 pub fn Direction.from_mark(mark: Char) -> Direction? {
