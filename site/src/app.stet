@@ -4,10 +4,12 @@ import widgets/shortcuts
 import ./art/lettering { Lettering }
 import ./band { BrowserSpeaker, SoundSwitch, Speaker }
 import ./board { Board }
+import ./canvas { Brushes, Canvas }
 import ./commands { Toolbar }
 import ./crier { Crier }
 import ./directory { Directory }
 import ./drawer { Retries }
+import ./fittings { Fittings, Rewinder }
 import ./game
 import ./help { Help }
 import ./placard { Applause, Errands, NamePlate }
@@ -23,8 +25,11 @@ view Page() {
   <div
     class="page light"
     on.keydown={
-      if game.screen != :street { return }
-      if @keys.press(event, commands.all) is some(command) { commands.perform(command) }
+      match game.screen {
+        :street => if @keys.press(event, commands.all) is some(command) { commands.perform(command) }
+        :workshop => if @keys.press(event, fittings.commands) is some(command) { fittings.perform(command) }
+        :roadblock => {}
+      }
     }
   >
     <header class="masthead">
@@ -32,6 +37,15 @@ view Page() {
       <button class="tin" aria-label="Streets" on.click={@shows_directory = true}>
         <Icon name={icons.signpost}/><span class="wide-only">"Streets"</span>
       </button>
+      if game.screen == :workshop {
+        <button class="tin" aria-label="Back to the street" on.click={game.leave_workshop()}>
+          <Icon name={icons.arrow_left}/><span class="wide-only">"Back to the street"</span>
+        </button>
+      } else {
+        <button class="tin" aria-label="Paint a street" on.click={game.go_to_workshop()}>
+          <Icon name={icons.paintbrush}/><span class="wide-only">"Paint a street"</span>
+        </button>
+      }
       <button class="tin" aria-label="How to play" on.click={@shows_help = true}>
         <Icon name={icons.book_open}/><span class="wide-only">"How to play"</span>
       </button>
@@ -40,6 +54,7 @@ view Page() {
     <main>
       match game.screen {
         :street => <Street/>
+        :workshop => <Workshop/>
         :roadblock => <Roadblock on.browse={@shows_directory = true}/>
       }
     </main>
@@ -58,4 +73,9 @@ view Street() {
     <Toolbar/>
     if game.outcome != :solved { <Errands/> }
   </div>
+}
+
+view Workshop() {
+  <div class="stage"><Brushes/><Canvas/><Fittings/></div>
+  <div class="aside"><Rewinder/></div>
 }

@@ -17,7 +17,7 @@ import ./venue { StreetId }
 const turns_a_second = 2.2
 
 // A roadblock stands in for a street whose address is damaged.
-pub type Screen = street | roadblock
+pub type Screen = street | roadblock | workshop
 
 pub var screen = Screen.street
 pub var place = venue.numbered(1)
@@ -69,7 +69,7 @@ fn after_considered_step() -> Position? {
 
 // The address names the street, so that one can be sent to a friend, and Back works.
 task follow_address {
-  restart on @id_in_address
+  restart on @id_in_address, router.query("workshop")
 
   if @id_in_address is some(id) { open(id) } else { go_to_last_street() }
 }
@@ -83,7 +83,8 @@ fn read_address() -> StreetId? {
 
 fn go_to_last_street() {
   id = unfinished_street() else :numbered(@achieved.next_street())
-  router.replace(id.address())
+  is_painting = router.query("workshop") is not none
+  router.replace(if is_painting { router.with_current_query(id.address()) } else { id.address() })
 }
 
 // The street that was last stepped in, unless it stands solved.
@@ -98,15 +99,16 @@ fn unfinished_street() -> StreetId? {
 }
 
 fn open(id: StreetId) {
-  found = venue.open(id) else {
-    @screen = :roadblock
-    begin(Play(@place.level.layout()))
-    return
-  }
-
-  @place = found
+  if id != @place.id { @place = venue.open(id) else return show(:roadblock) }
+  if router.query("workshop") is not none { return show(:workshop) }
   @screen = :street
   begin(journal.read(id).resume(@place.level.layout()))
+}
+
+// The street is put back at its start, so that no dance goes on behind another screen.
+fn show(other: Screen) {
+  @screen = other
+  begin(Play(@place.level.layout()))
 }
 
 fn begin(take resumed: Play) {
@@ -118,6 +120,14 @@ fn begin(take resumed: Play) {
 }
 
 pub fn go_to(number: StreetNumber) { router.push(StreetId.numbered(number).address()) }
+
+// The address goes on naming the street, so that it can still be copied after a reload.
+pub fn go_to_workshop() {
+  to: Href = "?workshop=paint"
+  router.push(if @screen == :roadblock { to } else { router.with_current_query(to) })
+}
+
+pub fn leave_workshop() { router.push(@place.id.address()) }
 
 pub fn go_on() {
   go_to(match @place.id {

@@ -110,3 +110,22 @@ pub fn address_of(draft: Draft) -> Text { "/?painted={parcel.pack(draft)}" }
 pub fn all_saved(tab: test_tabs.BrowserTab) -> List<(Text, Text?)> {
   tab.stored_keys(:local).map(key => (key, tab.stored(:local, key)))
 }
+
+pub fn square(column: Int, row: Int) -> Text { test_tabs.css("#square-{column}-{row}") }
+
+// What a screen reader is told is on a square of the draft.
+pub fn on_square(tab: test_tabs.BrowserTab, column: Int, row: Int) -> Text {
+  tab.name_of(square(column, row)).strip_prefix("Column {column}, row {row}: ")
+    else panic("the square is misnamed")
+}
+
+pub fn paint(tab: test_tabs.BrowserTab, brush: Str, column: Int, row: Int) {
+  tab.click(brush)
+  tab.click(square(column, row))
+}
+
+pub fn open_workshop(number: Int) -> test_tabs.BrowserTab {
+  tab = test_tabs.open_tab("/?street={number}")
+  tab.click("Paint a street")
+  tab
+}

@@ -1,0 +1,62 @@
+// The player's one draft, and what they can do to it.
+import storage
+import ./brush { Brush, Stroke }
+import ./draft { Draft }
+import ./easel { Easel }
+import ./grid { Square }
+import ./name { Name }
+import ./parcel
+import ./plan { Plan }
+
+// Another tab's change is taken like one of this tab's own, so it too can be undone.
+live saved = storage.slot<Text>("draft", "", on.outside_change: @easel.put(read_draft()))
+
+pub var easel = Easel(read_draft())
+pub var in_hand = Brush.ground(:road)
+
+var last_chosen = Square { column: 1, row: 1 }
+
+pub live painted = @easel.draft.plan
+
+// The chosen square, which moves in if its own is cut off.
+pub live cursor = Square {
+  column: min(@last_chosen.column, @painted.width - 1),
+  row: min(@last_chosen.row, @painted.height - 1),
+}
+
+// A draft that can't be read opens blank.
+fn read_draft() -> Draft { parcel.unpack(@saved.value) else Draft.blank() }
+
+fn save() { @saved.set(parcel.pack(@easel.draft)) }
+
+fn change(take name: Name, take plan: Plan) {
+  changed = @easel.draft.changed(name, plan)
+  if changed == @easel.draft { return }
+  @easel.put(changed)
+  save()
+}
+
+pub fn pick_up(brush: Brush) { @in_hand = brush }
+
+pub fn choose(at: Square) {
+  if @painted.contains(at) { @last_chosen = at }
+}
+
+pub fn strike(stroke: Stroke) { change(@easel.draft.name, brush.struck(@painted, @cursor, stroke)) }
+
+pub fn paint(at: Square) {
+  choose(at)
+  strike(:paint(@in_hand))
+}
+
+pub fn undo() {
+  if not @easel.can_undo() { return }
+  @easel.undo()
+  save()
+}
+
+pub fn redo() {
+  if not @easel.can_redo() { return }
+  @easel.redo()
+  save()
+}
