@@ -1,9 +1,13 @@
 // Makes all 9,999 streets, which is too slow for a test. Each has to load, be well formed, dance
-// cleanly, and be the street that it was when it was published.
+// cleanly, make a sound draft, and be the street that it was when it was published.
 import codec
 import parallel
 import sha256
 import ../site/src/art/alphabet
+import ../site/src/level { Level }
+import ../site/src/name { Name }
+import ../site/src/plan { Plan, Sack }
+import ../site/src/soundness
 import ../site/src/survey
 import ../site/src/town { StreetNumber }
 
@@ -32,6 +36,8 @@ fn inspect(number: StreetNumber) -> Report {
   (place, level) = town.visit(number)
   var flaws = survey.flaws(level)
   if not alphabet.can_paint(place.name) { flaws.push("its name can't be painted") }
+  if Name.of(place.name) is none { flaws.push("its name can't be a draft's") }
+  if not can_be_copied(level) { flaws.push("its copy in the workshop differs, or is unsound") }
   if survey.dance_flaw(survey.positions_along(level, level.solution)) is some(flaw) {
     flaws.push(flaw)
   }
@@ -42,6 +48,18 @@ fn inspect(number: StreetNumber) -> Report {
     likeness: "{number} {place.name}, par {level.par()}, {spins}\n{survey.drawing(level)}\n",
     complaints: flaws.map(flaw => "In street {number}, {flaw}."),
   }
+}
+
+// A copy may list the guardians, the signs and what's in a sack in another order.
+fn can_be_copied(level: Level) -> Bool {
+  copied = Plan.copied(level.street, level.start)
+  start = copied.start()
+  soundness.faults(copied).is_empty()
+    and copied.street() == level.street
+    and Set.of(start.guardians) == Set.of(level.start.guardians)
+    and Set.of(start.signs) == Set.of(level.start.signs)
+    and start.thieves.map(it => (it.at, it.heading, Sack.of(it.sack)))
+      == level.start.thieves.map(it => (it.at, it.heading, Sack.of(it.sack)))
 }
 
 fn Block.complaints(self) -> List<Text> {

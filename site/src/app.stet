@@ -3,6 +3,7 @@ import widgets/dialog
 import widgets/shortcuts
 import ./art/lettering { Lettering }
 import ./band { BrowserSpeaker, SoundSwitch, Speaker }
+import ./bench { Checklist, FreshStart, Heading }
 import ./board { Board }
 import ./canvas { Brushes, Canvas }
 import ./commands { Toolbar }
@@ -76,6 +77,7 @@ view Street() {
 }
 
 view Workshop() {
+  <div class="name"><Heading/></div>
   <div class="stage"><Brushes/><Canvas/><Fittings/></div>
-  <div class="aside"><Rewinder/></div>
+  <div class="aside"><Rewinder/><Checklist/><FreshStart/></div>
 }

@@ -78,7 +78,7 @@ pub fn Brush.sample(self) -> Cell {
 
 pub fn Brush.label(self) -> Text {
   match self {
-    :pointer => "Choose a square"
+    :pointer => "Select"
     :eraser => "Eraser"
     :sign => "Sign"
     :guardian(spin) => "{spin.color} Zangbeto"

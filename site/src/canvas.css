@@ -5,7 +5,7 @@
   margin: 1.1rem auto;
   border-radius: 2px;
   background: #171a42;
-  box-shadow: 0 0 0 3px var(--ink), 0 0 0 6px var(--yellow), 0 1rem 3rem rgb(0 0 0 / 0.5);
+  box-shadow: 0 0 0 3px var(--ink), 0 0 0 6px var(--yellow);
   user-select: none;
   touch-action: manipulation;
 }
@@ -36,13 +36,14 @@
 [aria-selected="true"] button, [aria-selected="true"] button:hover { box-shadow: inset 0 0 0 3px var(--yellow), inset 0 0 0 5px var(--ink); }
 [role="gridcell"] button:focus-visible { outline: 3px solid white; outline-offset: 0; }
 
-.brushes { display: grid; grid-template-columns: repeat(21, minmax(0, 1fr)); gap: 0.25rem; min-width: 0; margin: 0; padding: 0.65rem 0.85rem 0.85rem; }
+.brushes { display: grid; grid-template-columns: repeat(21, minmax(0, 1fr)); gap: 0.25rem; min-width: 0; margin: 0; padding: 0.65rem 0.85rem 0.85rem; border: 3px solid var(--ink); }
 .brushes legend { float: left; grid-column: 1 / -1; margin: 0; padding: 0; font-size: 0.9rem; font-style: italic; font-weight: 400; }
 
 .brushes label {
   position: relative;
-  display: grid;
-  place-items: center;
+  display: flex;
+  align-items: center;
+  justify-content: center;
   aspect-ratio: 1;
   overflow: hidden;
   border: 2px solid var(--ink);

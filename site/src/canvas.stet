@@ -106,7 +106,9 @@ view Contents(cell: Cell) {
 
 pub view Brushes() {
   <fieldset class="signboard brushes">
-    <legend>"Brush: " <strong>{workshop.in_hand.label()}</strong></legend>
+    <legend>
+      "Pick a brush, and press a square. " <strong>{workshop.in_hand.label()}</strong>
+    </legend>
     for i, choice in brush.all key i {
       <label title={choice.label()}>
         <input

@@ -47,6 +47,7 @@ pub view Fittings() {
       some(:thief(_, way, sack)) => {
         <Compass way={way}/>
         <div class="choices">
+          <span class="caption">"Sack"</span>
           for shop in Shop.all { <SackButton shop={shop} is_carried={sack.has(shop)}/> }
         </div>
       }

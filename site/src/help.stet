@@ -6,6 +6,7 @@ import ./art/signs { HandBoard }
 import ./art/thief { Runner }
 import ./art/zangbeto { Zangbeto }
 import ./commands
+import ./fittings
 import ./motion { ThiefPose }
 import ./notice { Notice }
 import ./point { Point }
@@ -50,6 +51,12 @@ pub view Help(on.close) {
       </Lesson>
     </div>
     <shortcuts.Sheet class="keys" commands={commands.all}/>
+    <h3 class="painting"><Lettering text="Paint a street"/></h3>
+    <p class="note">
+      "In the workshop, pick a brush and press a square, or move with the arrow keys and paint with "
+      "Enter. Once your street is sound and has been won, you can send it to a friend."
+    </p>
+    <shortcuts.Sheet class="keys" commands={fittings.commands}/>
   </Notice>
 }
 

@@ -129,3 +129,15 @@ pub fn open_workshop(number: Int) -> test_tabs.BrowserTab {
   tab.click("Paint a street")
   tab
 }
+
+// Opens the workshop on a copy of a designed street.
+pub fn open_copy(number: Int) -> test_tabs.BrowserTab {
+  tab = open_workshop(number)
+  tab.click("Copy {town.designs[number - 1].name}")
+  tab
+}
+
+pub fn rename(tab: test_tabs.BrowserTab, name: Str) {
+  tab.type("Name", name)
+  tab.press("enter")
+}

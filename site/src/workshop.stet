@@ -4,19 +4,22 @@ import ./brush { Brush, Stroke }
 import ./draft { Draft }
 import ./easel { Easel }
 import ./grid { Square }
+import ./level { Level }
 import ./name { Name }
 import ./parcel
-import ./plan { Plan }
+import ./plan { Plan, Side }
+import ./soundness
 
 // Another tab's change is taken like one of this tab's own, so it too can be undone.
 live saved = storage.slot<Text>("draft", "", on.outside_change: @easel.put(read_draft()))
 
 pub var easel = Easel(read_draft())
-pub var in_hand = Brush.ground(:road)
+pub var in_hand = Brush.pointer
 
 var last_chosen = Square { column: 1, row: 1 }
 
 pub live painted = @easel.draft.plan
+pub live faults = soundness.faults(@painted)
 
 // The chosen square, which moves in if its own is cut off.
 pub live cursor = Square {
@@ -48,6 +51,16 @@ pub fn paint(at: Square) {
   choose(at)
   strike(:paint(@in_hand))
 }
+
+pub fn rename(name: Name) { change(name, @painted) }
+
+pub fn resize(width: Side, height: Side) {
+  change(@easel.draft.name, @painted.resized(width, height))
+}
+
+pub fn clear() { change(draft.untitled, Plan.blank(@painted.width, @painted.height)) }
+
+pub fn copy_in(name: Name, level: Level) { change(name, Plan.copied(level.street, level.start)) }
 
 pub fn undo() {
   if not @easel.can_undo() { return }
