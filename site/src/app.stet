@@ -15,6 +15,7 @@ import ./game
 import ./help { Help }
 import ./placard { Applause, Errands, NamePlate }
 import ./roadblock { Roadblock }
+import ./trial { TrialPlate, TrialVerdict }
 
 with Speaker = BrowserSpeaker {}
 
@@ -27,7 +28,7 @@ view Page() {
     class="page light"
     on.keydown={
       match game.screen {
-        :street => if @keys.press(event, commands.all) is some(command) { commands.perform(command) }
+        :street | :trial => if @keys.press(event, commands.all) is some(command) { commands.perform(command) }
         :workshop => if @keys.press(event, fittings.commands) is some(command) { fittings.perform(command) }
         :roadblock => {}
       }
@@ -56,6 +57,7 @@ view Page() {
       match game.screen {
         :street => <Street/>
         :workshop => <Workshop/>
+        :trial => <Trial/>
         :roadblock => <Roadblock on.browse={@shows_directory = true}/>
       }
     </main>
@@ -72,7 +74,7 @@ view Street() {
   <div class="aside">
     if game.outcome == :solved { <Applause/> }
     <Toolbar/>
-    if game.outcome != :solved { <Errands/> }
+    if game.outcome != :solved { <Errands advice={game.place.advice}/> }
   </div>
 }
 
@@ -80,4 +82,14 @@ view Workshop() {
   <div class="name"><Heading/></div>
   <div class="stage"><Brushes/><Canvas/><Fittings/></div>
   <div class="aside"><Rewinder/><Checklist/><FreshStart/></div>
+}
+
+view Trial() {
+  <div class="name"><TrialPlate/></div>
+  <div class="stage"><Board/><Crier/></div>
+  <div class="aside">
+    if game.outcome == :solved { <TrialVerdict/> }
+    <Toolbar/>
+    if game.outcome != :solved { <Errands advice={trial.advice}/> }
+  </div>
 }

@@ -18,6 +18,9 @@ input, select { width: 100%; min-width: 0; min-height: 2.75rem; border: 2px soli
 ul { margin: 0.3rem 0 0; padding-left: 1.1rem; font-size: 0.9rem; }
 li { margin: 0.15rem 0 0; }
 li::marker { color: var(--red); }
+.finding { margin-top: 0.4rem; color: var(--blue); font-weight: 700; }
+.deeds { display: grid; grid-template-columns: auto auto; gap: 0.5rem; }
+.deeds button { padding-inline: 0.4rem; font-size: 0.9rem; }
 
 @media (max-width: 54rem) {
   .heading { padding-block: 0.8rem; }

@@ -3,6 +3,7 @@ import icons { Icon }
 import ./art/lettering { Lettering }
 import ./game
 import ./name { Name }
+import ./par { Verdict }
 import ./plan { Side, longest_side, shortest_side }
 import ./workshop
 
@@ -73,13 +74,35 @@ pub view Checklist() {
   <div class="signboard checklist">
     <div role="status">
       if workshop.faults.is_empty() {
-        <p class="standing">"This street is sound."</p>
+        <p class="standing">
+          match workshop.easel.draft.win {
+            some(best) => "This street has been won in {best.par().with_noun("step", "steps")}, and can be shared."
+            none => "This street is sound. It can be shared once it's been won."
+          }
+        </p>
       } else {
         <p class="standing">"This street isn't sound yet."</p>
         <ul>
           for fault in workshop.faults { <li class="fault">{fault}</li> }
         </ul>
       }
+      if workshop.verdict is some(verdict) { <p class="finding">{in_words(verdict)}</p> }
+    </div>
+    <div class="deeds">
+      <button class="tin" disabled={workshop.layout is none} on.click={workshop.search()}>
+        <Icon name={icons.search}/>"Find a way home"
+      </button>
+      <button class="tin" disabled={workshop.layout is none} on.click={game.start_trial()}>
+        <Icon name={icons.footprints}/>"Try it"
+      </button>
     </div>
   </div>
+}
+
+fn in_words(verdict: Verdict) -> Text {
+  match verdict {
+    :shortest(level) => "There's a way home, and it's par {level.par()}."
+    :hopeless => "This street can't be won."
+    :not_found => "No way home was found."
+  }
 }

@@ -41,8 +41,14 @@ pub view Toolbar() {
     <button class="tin" disabled={game.play.steps == 0} on.click={game.restart()}>
       <Icon name={icons.rewind}/>"Restart"
     </button>
-    <button class="tin bright" disabled={game.outcome == :solved} on.click={game.ask_for_hint()}>
-      <Icon name={icons.lightbulb}/>"Hint"
-    </button>
+    if game.screen == :trial {
+      <button class="tin bright" on.click={game.end_trial()}>
+        <Icon name={icons.paintbrush}/>"Workshop"
+      </button>
+    } else {
+      <button class="tin bright" disabled={game.outcome == :solved} on.click={game.ask_for_hint()}>
+        <Icon name={icons.lightbulb}/>"Hint"
+      </button>
+    }
   </div>
 }

@@ -13,11 +13,13 @@ import ./rules { Move }
 import ./street { Position }
 import ./town { StreetNumber }
 import ./venue { StreetId }
+import ./workshop
 
 const turns_a_second = 2.2
 
-// A roadblock stands in for a street whose address is damaged.
-pub type Screen = street | roadblock | workshop
+// A roadblock stands in for a street whose address is damaged. In a trial, it's the draft
+// that's played, and nothing is saved but its win.
+pub type Screen = street | roadblock | workshop | trial
 
 pub var screen = Screen.street
 pub var place = venue.numbered(1)
@@ -100,9 +102,18 @@ fn unfinished_street() -> StreetId? {
 
 fn open(id: StreetId) {
   if id != @place.id { @place = venue.open(id) else return show(:roadblock) }
-  if router.query("workshop") is not none { return show(:workshop) }
-  @screen = :street
-  begin(journal.read(id).resume(@place.level.layout()))
+  match router.query("workshop") {
+    none => {
+      @screen = :street
+      begin(journal.read(id).resume(@place.level.layout()))
+    }
+    some("try") => {
+      layout = workshop.layout else return router.replace(workshop_address())
+      @screen = :trial
+      begin(Play(layout))
+    }
+    else => show(:workshop)
+  }
 }
 
 // The street is put back at its start, so that no dance goes on behind another screen.
@@ -122,10 +133,15 @@ fn begin(take resumed: Play) {
 pub fn go_to(number: StreetNumber) { router.push(StreetId.numbered(number).address()) }
 
 // The address goes on naming the street, so that it can still be copied after a reload.
+fn workshop_address() -> Href { router.with_current_query("?workshop=paint") }
+
 pub fn go_to_workshop() {
-  to: Href = "?workshop=paint"
-  router.push(if @screen == :roadblock { to } else { router.with_current_query(to) })
+  router.push(if @screen == :roadblock { "?workshop=paint" } else { workshop_address() })
 }
+
+pub fn start_trial() { router.push(router.with_current_query("?workshop=try")) }
+
+pub fn end_trial() { router.return_to(workshop_address()) }
 
 pub fn leave_workshop() { router.push(@place.id.address()) }
 
@@ -159,6 +175,10 @@ pub fn step(direction: Direction) {
   @shown_time = min(@shown_time, F64(@play.steps - 1))
   if @outcome == :solved { save_score() }
   save_steps()
+  if @screen == :street { save_last_street() }
+}
+
+fn save_last_street() {
   match @place.id {
     :numbered(number) => {
       @last_numbered.set(number)
@@ -170,11 +190,13 @@ pub fn step(direction: Direction) {
 
 // Only a real change may call this, or it would overwrite a later one from another tab.
 fn save_steps() {
+  if @screen != :street { return }
   journal.write(@place.id, Bookmark(@place.id, @play))
   if @place.id is :painted(code) { gallery.add(code, @place.name) }
 }
 
 fn save_score() {
+  if @screen != :street { return workshop.record_win(@play.moves) }
   (id, score) = (copy @place.id, Score { steps: @play.steps, par: @place.level.par() })
   match id {
     :numbered(number) => @saved.change(it => it.record(number, score))
@@ -183,6 +205,7 @@ fn save_score() {
 }
 
 fn has_score() -> Bool {
+  if @screen != :street { return workshop.easel.draft.win is not none }
   match @place.id {
     :numbered(number) => @achieved.best.has(number)
     :painted(code) => gallery.read(code)?.best is not none
@@ -227,7 +250,7 @@ pub fn restart() {
 }
 
 pub fn ask_for_hint() {
-  if @outcome == :solved { return }
+  if @screen != :street or @outcome == :solved { return }
   @advice = hint.way_home(@place.level, @play, @advice.route)
   found = hint.along(@play, @advice.route.moves)
   if found is some(:step(move)) { choose(move.guardian) }

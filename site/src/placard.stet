@@ -8,27 +8,29 @@ import ./forecast { thief_names }
 import ./game
 
 pub view NamePlate() {
-  live portrait = game.place.id.portrait()
-  live sitter = haircuts.sitter_for(@portrait)
   live par = if game.place.has_painters_par { "painter's par" } else { "par" }
 
+  <Plate portrait={game.place.id.portrait()} district={game.place.district} name={game.place.name}>
+    "{game.play.steps.with_noun("step", "steps")} · {@par} {game.place.level.par()}"
+  </Plate>
+}
+
+pub view Plate(portrait: Int, district: Str, name: Str, children: view()) {
   <div class="signboard name-plate">
-    <div class="sitter backdrop-{@portrait % 4}"><Portrait sitter={@sitter}/></div>
+    <div class="sitter backdrop-{portrait % 4}"><Portrait sitter={haircuts.sitter_for(portrait)}/></div>
     <div class="words">
-      <p class="address">{game.place.district}</p>
-      <h2><Lettering text={game.place.name}/></h2>
-      <p class="score">
-        "{game.play.steps.with_noun("step", "steps")} · {@par} {game.place.level.par()}"
-      </p>
+      <p class="address">{district}</p>
+      <h2><Lettering text={name}/></h2>
+      <p class="score">children()</p>
     </div>
   </div>
 }
 
-pub view Errands() {
+pub view Errands(advice: Str) {
   live thieves = game.play.position().thieves
 
   <div class="signboard errands">
-    <p class="advice">{game.place.advice}</p>
+    <p class="advice">{advice}</p>
     <ul aria-label="Stolen things">
       for shop in game.play.layout.start.thieves.flat_map(thief => thief.sack) {
         is_returned = game.play.position().is_returned(shop)
@@ -52,8 +54,7 @@ pub view Errands() {
 pub view Applause() {
   live extra = game.play.steps - game.place.level.par()
 
-  <div class="signboard applause">
-    <h3><Lettering text="All home!"/></h3>
+  <Cheer>
     <p class="verdict">
       if @extra > 0 {
         "There is a way that's {@extra.with_noun("step", "steps")} shorter."
@@ -73,5 +74,12 @@ pub view Applause() {
         "Next street"<Icon name={icons.arrow_right}/>
       </button>
     </div>
+  </Cheer>
+}
+
+pub view Cheer(children: view()) {
+  <div class="signboard applause">
+    <h3><Lettering text="All home!"/></h3>
+    children()
   </div>
 }

@@ -4,10 +4,12 @@ import ./brush { Brush, Stroke }
 import ./draft { Draft }
 import ./easel { Easel }
 import ./grid { Square }
-import ./level { Level }
+import ./level { Layout, Level }
 import ./name { Name }
+import ./par { Verdict }
 import ./parcel
 import ./plan { Plan, Side }
+import ./rules { Move }
 import ./soundness
 
 // Another tab's change is taken like one of this tab's own, so it too can be undone.
@@ -21,10 +23,22 @@ var last_chosen = Square { column: 1, row: 1 }
 pub live painted = @easel.draft.plan
 pub live faults = soundness.faults(@painted)
 
+// This is none unless the draft is sound.
+pub live layout = if @faults.is_empty() { Layout.of(@painted.street(), @painted.start()) } else { none }
+
 // The chosen square, which moves in if its own is cut off.
 pub live cursor = Square {
   column: min(@last_chosen.column, @painted.width - 1),
   row: min(@last_chosen.row, @painted.height - 1),
+}
+
+// What the last search found, until the plan changes.
+pub var verdict: Verdict? = none
+
+task forget_verdict {
+  restart on @painted
+
+  @verdict = none
 }
 
 // A draft that can't be read opens blank.
@@ -61,6 +75,17 @@ pub fn resize(width: Side, height: Side) {
 pub fn clear() { change(draft.untitled, Plan.blank(@painted.width, @painted.height)) }
 
 pub fn copy_in(name: Name, level: Level) { change(name, Plan.copied(level.street, level.start)) }
+
+pub fn record_win(moves: [Move]) {
+  if @easel.record_win(moves) { save() }
+}
+
+pub fn search() {
+  sound = @layout else return
+  found = par.search(sound.street, sound.start)
+  if found is :shortest(level) { record_win(level.solution) }
+  @verdict = found
+}
 
 pub fn undo() {
   if not @easel.can_undo() { return }

@@ -1,0 +1,94 @@
+import test_tabs { BrowserTab, css, open_tab, wait }
+import ./helpers { open_copy, steps_shown, walk }
+
+with test_tabs
+
+fn standing(tab: BrowserTab) -> Text { tab.texts(css(".standing"))[0] }
+
+const unwon = "This street is sound. It can be shared once it's been won."
+
+test "a trial shows the thief's next step and has undo, but no hints, par or saved steps" {
+  tab = open_copy(1)
+  tab.click("Try it")
+  expect tab.texts(css(".crier")) == ["Next, the thief runs right."]
+  walk(tab, "><><")
+  expect tab.has_text(css(".crier"), "He has slipped away")
+  for key in ["z", "h"] { tab.press(key) }
+  expect tab.texts(css(".score")) == ["3 steps"] and tab.count(css(".hint")) == 0
+  expect not tab.is_visible("Hint") and tab.stored_keys(:local) == ["draft"]
+  tab.click("Workshop")
+  expect standing(tab) == unwon
+}
+
+test "the shortest win is kept, and the street that was copied isn't touched" {
+  tab = open_copy(2)
+  for (route, verdict, best) in [
+    ("^><><v^", "That wins in 7 steps. Your street can be shared.", 7),
+    ("^><v^^", "That wins in 6 steps. Your street can be shared.", 6),
+    ("^><><v^", "That wins in 7 steps. The shorter way, of 6, is kept.", 6),
+  ] {
+    tab.click("Try it")
+    walk(tab, route)
+    for key in ["z", "y"] { tab.press(key) }
+    expect tab.texts(css(".verdict")) == [verdict]
+    tab.click("Back to the workshop")
+    expect standing(tab) == "This street has been won in {best} steps, and can be shared."
+  }
+
+  expect tab.stored_keys(:local) == ["draft"]
+  tab.click("Back to the street")
+  expect tab.texts(css(".score")) == ["0 steps · par 6"]
+}
+
+test "a win of over 200 steps doesn't count, and the painter is told" {
+  set_time_limit(120s)
+  tab = open_copy(8)
+  tab.click("Try it")
+  walk(tab, helpers.win_in_201)
+  expect tab.texts(css(".verdict")) == ["That took 201 steps. A win of over 200 doesn't count."]
+  tab.click("Back to the workshop")
+  expect standing(tab) == unwon
+  tab.click("Try it")
+  walk(tab, helpers.win_in_200)
+  tab.back()
+  expect standing(tab) == "This street has been won in 200 steps, and can be shared."
+}
+
+test "a win doesn't count for a draft that another tab has changed meanwhile" {
+  tab = open_copy(1)
+  tab.click("Try it")
+  walk(tab, ">>")
+  helpers.paint(helpers.open_workshop(1), "Eraser", 6, 3)
+  walk(tab, "><>")
+  expect tab.texts(css(".verdict"))
+    == ["That wins, but the draft has since been changed in another tab."]
+  tab.click("Back to the workshop")
+  expect standing(tab) == unwon
+}
+
+test "an unsound draft can't be tried, even by its address" {
+  tab = open_tab("/?street=1&workshop=try")
+  expect tab.count(css(".board")) == 0 and tab.is_disabled("Try it")
+}
+
+test "a trial starts again after a reload, and its dance stops when it's left" {
+  tab = open_copy(1)
+  tab.click("Try it")
+  walk(tab, ">>")
+  tab.reload()
+  expect steps_shown(tab) == 0
+  walk(tab, ">>><>")
+  wait(3s)
+  expect tab.count(css(".ribbon")) == 1
+  tab.click("Back to the workshop")
+  tab.click("Back to the street")
+  expect tab.count(css(".ribbon")) == 0
+}
+
+test "a search's finding is shown until the draft changes" {
+  tab = open_copy(1)
+  tab.click("Find a way home")
+  expect tab.texts(css(".finding")) == ["There's a way home, and it's par 5."]
+  helpers.paint(tab, "Eraser", 6, 3)
+  expect tab.count(css(".finding")) == 0 and standing(tab) == unwon
+}
