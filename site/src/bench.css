@@ -13,13 +13,14 @@ input, select { width: 100%; min-width: 0; min-height: 2.75rem; border: 2px soli
 .fresh-start button { height: auto; padding-inline: 0.6rem; font-size: 0.9rem; line-height: 1.1; }
 .fresh-start span { min-width: 0; white-space: normal; overflow-wrap: anywhere; }
 
-.checklist { display: grid; gap: 0.6rem; line-height: 1.3; }
+.checklist { line-height: 1.3; }
 .standing { font-style: italic; font-weight: 700; }
 ul { margin: 0.3rem 0 0; padding-left: 1.1rem; font-size: 0.9rem; }
 li { margin: 0.15rem 0 0; }
 li::marker { color: var(--red); }
-.finding { margin-top: 0.4rem; color: var(--blue); font-weight: 700; }
-.deeds { display: grid; grid-template-columns: auto auto; gap: 0.5rem; }
+.finding { margin-top: 0.7rem; color: var(--blue); font-weight: 700; }
+.deeds { display: grid; grid-template-columns: auto auto; gap: 0.5rem; margin-top: 0.7rem; }
+.share { grid-column: 1 / -1; }
 .deeds button { padding-inline: 0.4rem; font-size: 0.9rem; }
 
 @media (max-width: 54rem) {

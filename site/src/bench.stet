@@ -5,6 +5,7 @@ import ./game
 import ./name { Name }
 import ./par { Verdict }
 import ./plan { Side, longest_side, shortest_side }
+import ./share { Share }
 import ./workshop
 
 pub view Heading() {
@@ -71,6 +72,8 @@ pub view FreshStart() {
 }
 
 pub view Checklist() {
+  var sent: Text? = none
+
   <div class="signboard checklist">
     <div role="status">
       if workshop.faults.is_empty() {
@@ -86,7 +89,6 @@ pub view Checklist() {
           for fault in workshop.faults { <li class="fault">{fault}</li> }
         </ul>
       }
-      if workshop.verdict is some(verdict) { <p class="finding">{in_words(verdict)}</p> }
     </div>
     <div class="deeds">
       <button class="tin" disabled={workshop.layout is none} on.click={workshop.search()}>
@@ -95,8 +97,19 @@ pub view Checklist() {
       <button class="tin" disabled={workshop.layout is none} on.click={game.start_trial()}>
         <Icon name={icons.footprints}/>"Try it"
       </button>
+      <button
+        class="tin bright share"
+        disabled={workshop.easel.draft.win is none}
+        on.click={@sent = workshop.share()}
+      >
+        <Icon name={icons.send}/>"Share"
+      </button>
+    </div>
+    <div role="status">
+      if workshop.verdict is some(verdict) { <p class="finding">{in_words(verdict)}</p> }
     </div>
   </div>
+  if @sent is some(code) { <Share id={:painted(code)} on.close={@sent = none}/> }
 }
 
 fn in_words(verdict: Verdict) -> Text {

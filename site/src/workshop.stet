@@ -3,6 +3,7 @@ import storage
 import ./brush { Brush, Stroke }
 import ./draft { Draft }
 import ./easel { Easel }
+import ./gallery
 import ./grid { Square }
 import ./level { Layout, Level }
 import ./name { Name }
@@ -24,7 +25,11 @@ pub live painted = @easel.draft.plan
 pub live faults = soundness.faults(@painted)
 
 // This is none unless the draft is sound.
-pub live layout = if @faults.is_empty() { Layout.of(@painted.street(), @painted.start()) } else { none }
+pub live layout = if @faults.is_empty() {
+  Layout.of(@painted.street(), @painted.start())
+} else {
+  none
+}
 
 // The chosen square, which moves in if its own is cut off.
 pub live cursor = Square {
@@ -59,7 +64,9 @@ pub fn choose(at: Square) {
   if @painted.contains(at) { @last_chosen = at }
 }
 
-pub fn strike(stroke: Stroke) { change(@easel.draft.name, brush.struck(@painted, @cursor, stroke)) }
+pub fn strike(stroke: Stroke) {
+  change(@easel.draft.name, brush.struck(@painted, @cursor, stroke))
+}
 
 pub fn paint(at: Square) {
   choose(at)
@@ -72,7 +79,9 @@ pub fn resize(width: Side, height: Side) {
   change(@easel.draft.name, @painted.resized(width, height))
 }
 
-pub fn clear() { change(draft.untitled, Plan.blank(@painted.width, @painted.height)) }
+pub fn clear() {
+  change(draft.untitled, Plan.blank(@painted.width, @painted.height))
+}
 
 pub fn copy_in(name: Name, level: Level) { change(name, Plan.copied(level.street, level.start)) }
 
@@ -85,6 +94,15 @@ pub fn search() {
   found = par.search(sound.street, sound.start)
   if found is :shortest(level) { record_win(level.solution) }
   @verdict = found
+}
+
+// Lists the draft on the barber's board, and gives its parcel. This is none until it's been won.
+pub fn share() -> Text? {
+  // With the search's solution, a street has the same address however it was won.
+  if par.at_fewest(try @easel.draft.win) is some(fewest) { record_win(fewest.solution) }
+  code = parcel.pack(@easel.draft)
+  gallery.add(code, @easel.draft.name)
+  code
 }
 
 pub fn undo() {
