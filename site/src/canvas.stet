@@ -107,7 +107,7 @@ view Contents(cell: Cell) {
 pub view Brushes() {
   <fieldset class="signboard brushes">
     <legend>
-      "Pick a brush, and press a square. " <strong>{workshop.in_hand.label()}</strong>
+      <span class="wide-only">"Pick a brush, and press a square. "</span>"Brush: " <strong>{workshop.in_hand.label()}</strong>
     </legend>
     for i, choice in brush.all key i {
       <label title={choice.label()}>

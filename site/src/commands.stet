@@ -43,7 +43,7 @@ pub view Toolbar() {
     </button>
     if game.screen == :trial {
       <button class="tin bright" on.click={game.end_trial()}>
-        <Icon name={icons.paintbrush}/>"Workshop"
+        <Icon name={icons.paintbrush}/>"Paint"
       </button>
     } else {
       <button class="tin bright" disabled={game.outcome == :solved} on.click={game.ask_for_hint()}>

@@ -151,7 +151,7 @@ fn expect_street_in_sight(tab: BrowserTab, width: Int, height: Int) {
   expect board.y > -1.0 and board.y + board.height < F64(height + 1)
 }
 
-// No street is taller for its width than the seventh.
+// No numbered street is taller for its width than the seventh.
 test "on any screen, the whole street is in sight for its dance and for an encore" {
   set_time_limit(120s)
   (width, height) = each((320, 568), (360, 740), (740, 360), (800, 600), (930, 400), (1280, 800))
@@ -161,6 +161,17 @@ test "on any screen, the whole street is in sight for its dance and for an encor
   walk(tab, "^v^v>>^v><^v^")
   expect_street_in_sight(tab, width, height)
   tab.click("Dance again")
+  expect_street_in_sight(tab, width, height)
+}
+
+test "so is the tallest street that can be painted" {
+  set_time_limit(120s)
+  (width, height) = each((320, 568), (740, 360), (1280, 800))
+  plan = helpers.mas_yard().plan.resized(5, 9)
+  tab = open_first_street(false)
+  tab.resize(width, height)
+  tab.visit(helpers.address_of(helpers.won("Tall", plan, ">><v^><")))
+  walk(tab, ">><v^><")
   expect_street_in_sight(tab, width, height)
 }
 

@@ -50,8 +50,8 @@ h3 { margin: 0 0 0.3rem; font-size: 1.15rem; color: var(--blue); --shade: var(--
 
 .painted { grid-column: 1 / -1; outline: none; }
 .painted p { margin: 0; font-style: italic; }
-.painted ul { display: grid; grid-template-columns: repeat(auto-fill, minmax(min(17rem, 100%), 1fr)); gap: 0.6rem 2rem; margin: 0; padding: 0; }
-.painted li { display: flex; align-items: center; gap: 0.5rem; margin: 0; }
+.painted ul { display: grid; grid-template-columns: repeat(auto-fill, minmax(min(17rem, 100%), 1fr)); gap: 0.6rem; margin: 0; padding: 0; }
+.painted li { display: flex; align-items: center; gap: 0.5rem; margin: 0; padding: 0.4rem 0.6rem 0.4rem 0.4rem; border: 2px solid #b39c72; border-radius: 8px; }
 .painted .entry { display: grid; flex: 1; grid-template-columns: 4rem minmax(0, 1fr); align-items: center; gap: 0.7rem; text-align: start; }
 .painted .star { right: auto; left: 2.8rem; }
 .painted .begun { bottom: 0.2rem; left: 2rem; }

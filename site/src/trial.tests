@@ -16,7 +16,7 @@ test "a trial shows the thief's next step and has undo, but no hints, par or sav
   for key in ["z", "h"] { tab.press(key) }
   expect tab.texts(css(".score")) == ["3 steps"] and tab.count(css(".hint")) == 0
   expect not tab.is_visible("Hint") and tab.stored_keys(:local) == ["draft"]
-  tab.click("Workshop")
+  tab.click("Paint")
   expect standing(tab) == unwon
 }
 
