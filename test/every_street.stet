@@ -37,7 +37,10 @@ fn inspect(number: StreetNumber) -> Report {
   var flaws = survey.flaws(level)
   if not alphabet.can_paint(place.name) { flaws.push("its name can't be painted") }
   if Name.of(place.name) is none { flaws.push("its name can't be a draft's") }
-  if not can_be_copied(level) { flaws.push("its copy in the workshop differs, or is unsound") }
+  if not can_be_copied(level) {
+    flaws.push("its copy in the workshop differs, or is unsound")
+  }
+
   if survey.dance_flaw(survey.positions_along(level, level.solution)) is some(flaw) {
     flaws.push(flaw)
   }

@@ -26,13 +26,15 @@ view Page() {
 
   <div
     class="page light"
-    on.keydown={
-      match game.screen {
-        :street | :trial => if @keys.press(event, commands.all) is some(command) { commands.perform(command) }
-        :workshop => if @keys.press(event, fittings.commands) is some(command) { fittings.perform(command) }
-        :roadblock => {}
+    on.keydown={match game.screen {
+      :street | :trial => if @keys.press(event, commands.all) is some(command) {
+        commands.perform(command)
       }
-    }
+      :workshop => if @keys.press(event, fittings.commands) is some(command) {
+        fittings.perform(command)
+      }
+      :roadblock => {}
+    }}
   >
     <header class="masthead">
       <h1><Lettering text="Every Sign Points Home"/></h1>

@@ -79,7 +79,9 @@ pub view Checklist() {
       if workshop.faults.is_empty() {
         <p class="standing">
           match workshop.easel.draft.win {
-            some(best) => "This street has been won in {best.par().with_noun("step", "steps")}, and can be shared."
+            some(
+              best
+            ) => "This street has been won in {best.par().with_noun("step", "steps")}, and can be shared."
             none => "This street is sound. It can be shared once it's been won."
           }
         </p>

@@ -107,7 +107,9 @@ view Contents(cell: Cell) {
 pub view Brushes() {
   <fieldset class="signboard brushes">
     <legend>
-      <span class="wide-only">"Pick a brush, and press a square. "</span>"Brush: " <strong>{workshop.in_hand.label()}</strong>
+      <span class="wide-only">"Pick a brush, and press a square. "</span>
+      "Brush: "
+      <strong>{workshop.in_hand.label()}</strong>
     </legend>
     for i, choice in brush.all key i {
       <label title={choice.label()}>

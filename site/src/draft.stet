@@ -33,6 +33,10 @@ pub fn Draft.changed(self, take name: Name, take plan: Plan) -> Draft {
 // Returns false if the moves don't count as a win. Of those that do, the shortest is kept.
 pub fn Draft.record_win(edit self, moves: [Move]) -> Bool {
   claim @name == old @name and @plan == old @plan
+  claim result
+    == (moves.size <= longest_win
+      and is_sound(@plan)
+      and Level.verified(@plan.street(), @plan.start(), moves) is not none)
   claim if result {
     wins(@plan.street(), @plan.start(), moves)
       and moves.size <= longest_win
@@ -43,7 +47,9 @@ pub fn Draft.record_win(edit self, moves: [Move]) -> Bool {
     @win == old @win
   }
 
-  claim if old @win is some(was) { @win is some(best) and best.solution.size <= was.solution.size }
+  claim if old @win is some(was) {
+    @win is some(best) and best.solution.size <= was.solution.size
+  }
 
   if moves.size > longest_win or not soundness.faults(@plan).is_empty() { return false }
   level = Level.verified(@plan.street(), @plan.start(), moves) else return false

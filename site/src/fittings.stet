@@ -68,7 +68,9 @@ view Compass(way: Direction) {
         aria-pressed={choice == way}
         on.click={workshop.strike(:point(choice))}
       >
-        <span class="needle" style.rotate="{90 * Int(choice)}deg"><Icon name={icons.arrow_up}/></span>
+        <span class="needle" style.rotate="{90 * Int(choice)}deg">
+          <Icon name={icons.arrow_up}/>
+        </span>
       </button>
     }
     <button class="tin" aria-label="Turn" on.click={workshop.strike(:turn)}>

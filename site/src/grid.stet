@@ -12,8 +12,8 @@ pub table Direction | across: Int | downward: Int | mark: Char {
 }
 
 pub table Spin     | quarters: Int | color: Str {
-  clockwise        | 1 | "Crimson"
-  counterclockwise | -1 | "Green"
+  clockwise        | 1             | "Crimson"
+  counterclockwise | -1            | "Green"
 }
 
 pub fn Direction.from_mark(mark: Char) -> Direction? {

@@ -2,7 +2,8 @@
 
 pub const longest = 24
 
-pub type Name = Text where 1 <= it.size <= longest and it.bytes.all(is_plain) and it.bytes.any(is_ink)
+pub type Name = Text
+  where 1 <= it.size <= longest and it.bytes.all(is_plain) and it.bytes.any(is_ink)
 
 fn is_plain(byte: u8) -> Bool { byte is 'a'..='z' | 'A'..='Z' | '0'..='9' | ' ' | '\'' }
 

@@ -130,7 +130,21 @@ fn sack_of(code: u8) -> Sack {
 }
 
 // A draft that's saved or sent comes back with the same name, squares and win.
-pub proof fn a_draft_arrives_as_it_was_painted(draft: Draft) { claim unpack(pack(draft)) == draft }
+pub proof fn a_draft_arrives_as_it_was_painted(draft: Draft) {
+  claim if unpack(pack(draft)) returns found { found == draft }
+
+  moves = draft.win?.solution else []
+  contents_read_back(draft.name, draft.plan, moves)
+}
+
+proof fn contents_read_back(name: Name, plan: Plan, moves: [Move]) {
+  claim if contents(name, plan, moves) returns bytes {
+    read_contents(bytes) is some(found) and found.0 == name and found.1 == plan and found.2 == moves
+  }
+
+  prove every ground: Ground { ground_of(ground_code(ground)) == ground }
+  prove every figure: Figure? { figure_of(figure_code(figure)) == figure }
+}
 
 // That leaves a site over 1,200 characters for the rest of an address.
 pub proof fn a_parcel_is_short(draft: Draft) { claim pack(draft).size <= 788 }

@@ -17,7 +17,9 @@ pub view NamePlate() {
 
 pub view Plate(portrait: Int, district: Str, name: Str, children: view()) {
   <div class="signboard name-plate">
-    <div class="sitter backdrop-{portrait % 4}"><Portrait sitter={haircuts.sitter_for(portrait)}/></div>
+    <div class="sitter backdrop-{portrait % 4}">
+      <Portrait sitter={haircuts.sitter_for(portrait)}/>
+    </div>
     <div class="words">
       <p class="address">{district}</p>
       <h2><Lettering text={name}/></h2>

@@ -40,7 +40,11 @@ pub fn Sack.has(self, shop: Shop) -> Bool {
   }
 }
 
-pub fn Sack.shops(self) -> List<Shop> { Shop.all.filter(shop => @has(shop)) }
+pub fn Sack.shops(self) -> List<Shop> {
+  claim every shop: Shop { result.has(shop) == @has(shop) }
+
+  Shop.all.filter(shop => @has(shop))
+}
 
 pub type Figure = sign(Direction, Pole?) | guardian(Spin) | thief(Outfit, Direction, Sack)
 
@@ -107,7 +111,15 @@ pub fn Plan.is_edge(self, at: Square) -> Bool {
 
 // Every square, in reading order.
 pub fn Plan.squares(self) -> List<Square> {
-  List.filled_by(@cells.size, i => Square { column: i % @width, row: i / @width })
+  claim every at: Square { result.has(at) == @contains(at) }
+  claim result.size == @cells.size and every i, cell in @cells { @cell(result[i]) == cell }
+
+  squares = List.filled_by(@cells.size, i => Square { column: i % @width, row: i / @width })
+  prove every at: Square {
+    if @contains(at) { squares[at.row * @width + at.column] == at }
+  }
+
+  squares
 }
 
 // As in a street, everything past the edge counts as a house.
@@ -154,4 +166,35 @@ pub fn Plan.thieves_in(self, outfit: Outfit) -> List<Thief> {
 fn Plan.thief_at(self, at: Square, outfit: Outfit) -> Thief? {
   some(:thief(worn, heading, sack)) = @cell(at).figure else return none
   if worn == outfit { Thief { at, heading, sack: sack.shops() } } else { none }
+}
+
+// The street that's played has the ground that was painted, and houses beyond it.
+pub proof fn the_ground_is_as_painted(plan: Plan, at: Square) {
+  claim plan.street().ground(at) == plan.cell(at).ground
+}
+
+// It starts with each figure that was painted, just as it was painted, and with no other.
+pub proof fn the_figures_are_as_painted(plan: Plan, at: Square) {
+  spec figure = plan.cell(at).figure
+  claim every spin: Spin {
+    plan.start().guardians.has(Guardian { at, spin }) == (figure == :guardian(spin))
+  }
+
+  claim every sign: Sign {
+    if sign.at == at {
+      plan.start().signs.has(sign)
+        == (figure is some(:sign(points, pole))
+          and sign.points == points
+          and sign.pole == pole?.number)
+    }
+  }
+
+  claim every thief: Thief {
+    if thief.at == at {
+      plan.start().thieves.has(thief)
+        == (figure is some(:thief(_, heading, sack))
+          and thief.heading == heading
+          and thief.sack == sack.shops())
+    }
+  }
 }

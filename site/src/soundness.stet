@@ -1,6 +1,6 @@
 // What a plan needs before it can be played, and what to tell the painter of one that lacks it.
 import ./grid { Direction, Spin, Square }
-import ./plan { Cell, Outfit, Plan, Pole }
+import ./plan { Outfit, Plan, Pole }
 import ./street { Ground, Shop }
 
 // A sentence for each rule that's broken.
@@ -15,6 +15,8 @@ pub fn faults(plan: Plan) -> List<Text> {
 }
 
 fn ground_faults(plan: Plan) -> List<Text> {
+  claim result.is_empty() == has_sound_ground(plan)
+
   var found = List<Text>()
   mats = plan.cells.count(cell => cell.ground == :elders)
   if mats == 0 { found.push("The elders' mat is missing.") }
@@ -36,6 +38,8 @@ fn ground_faults(plan: Plan) -> List<Text> {
 }
 
 fn guardian_faults(plan: Plan) -> List<Text> {
+  claim result.is_empty() == has_sound_guardians(plan)
+
   counts = Spin.all.map(spin => plan.cells.count(cell => cell.figure == :guardian(spin)))
   if counts.all(count => count == 0) { return ["There's no Zangbeto."] }
   if counts.any(count => count > 1) { return ["Two Zangbeto have the same spin."] }
@@ -43,6 +47,8 @@ fn guardian_faults(plan: Plan) -> List<Text> {
 }
 
 fn thief_faults(plan: Plan, outfit: Outfit) -> List<Text> {
+  claim result.is_empty() == has_sound_thief(plan, outfit)
+
   var found = List<Text>()
   count = plan.cells.count(cell => cell.figure is some(:thief(worn, _, _)) and worn == outfit)
   if count == 0 and outfit == :white { found.push("The thief in white is missing.") }
@@ -56,10 +62,15 @@ fn thief_faults(plan: Plan, outfit: Outfit) -> List<Text> {
 }
 
 fn shop_faults(plan: Plan, shop: Shop) -> List<Text> {
+  claim result.is_empty() == has_sound_shop(plan, shop)
+
   fronts = plan.cells.count(cell => cell.ground == :shop(shop))
   doors = plan.cells.count(cell => cell.ground == :door(shop))
   sacks = plan.cells.count(cell => cell.figure is some(:thief(_, _, sack)) and sack.has(shop))
   owner = "The {shop.keeper}'s"
+  prove if fronts > 0 {
+    any at in plan.squares() { plan.cell(at).ground == :shop(shop) }
+  }
 
   var found = List<Text>()
   if fronts == 0 and (doors > 0 or sacks > 0) { found.push("{owner} shop is missing.") }
@@ -82,10 +93,15 @@ fn shop_faults(plan: Plan, shop: Shop) -> List<Text> {
 }
 
 fn has_door(plan: Plan, front: Square, shop: Shop) -> Bool {
+  claim if result { squares_of(plan, :door(shop)) > 0 }
+  claim result == any way: Direction { plan.cell(front.toward(way)).ground == :door(shop) }
+
   Direction.all.any(way => plan.cell(front.toward(way)).ground == :door(shop))
 }
 
 fn pole_faults(plan: Plan, pole: Pole) -> List<Text> {
+  claim result.is_empty() == has_sound_pole(plan, pole)
+
   signs = plan.cells.count(cell => cell.figure is some(:sign(_, joined)) and joined == pole)
   if signs is 0 | 2 { [] } else { ["The {pole.name} pole has to join exactly two signs."] }
 }
@@ -93,18 +109,20 @@ fn pole_faults(plan: Plan, pole: Pole) -> List<Text> {
 // The owner's rules. A plan's type sees to the rest: its size, two poles at most, and one figure to
 // a square.
 pub spec fn is_sound(plan: Plan) -> Bool {
+  has_sound_ground(plan)
+    and has_sound_guardians(plan)
+    and (every outfit: Outfit { has_sound_thief(plan, outfit) })
+    and (every shop: Shop { has_sound_shop(plan, shop) })
+    and (every pole: Pole { has_sound_pole(plan, pole) })
+}
+
+spec fn has_sound_ground(plan: Plan) -> Bool {
   squares_of(plan, :elders) == 1
     and squares_of(plan, :way_out) >= 1
     and (every at: Square {
       if plan.contains(at) { is_in_its_place(plan, at) }
     })
-    and guardians(plan, :clockwise) + guardians(plan, :counterclockwise) >= 1
-    and (every spin: Spin { guardians(plan, spin) <= 1 })
-    and thieves(plan, :white) == 1
-    and thieves(plan, :blue) <= 1
-    and (every cell in plan.cells { is_well_placed(cell) })
-    and (every shop: Shop { is_whole_or_absent(plan, shop) })
-    and (every pole: Pole { signs_on(plan, pole) == 0 or signs_on(plan, pole) == 2 })
+    and (every cell in plan.cells { cell.figure is none or cell.ground == :road })
 }
 
 spec fn is_in_its_place(plan: Plan, at: Square) -> Bool {
@@ -112,40 +130,40 @@ spec fn is_in_its_place(plan: Plan, at: Square) -> Bool {
   match plan.cell(at).ground {
     :way_out => not is_inside
     :road | :door(_) => is_inside
-    :shop(shop) => any way: Direction { plan.cell(at.toward(way)).ground == :door(shop) }
     else => true
   }
 }
 
-spec fn is_well_placed(cell: Cell) -> Bool {
-  match cell.figure {
-    none => true
-    some(:thief(_, _, sack)) => cell.ground == :road and any shop: Shop { sack.has(shop) }
-    else => cell.ground == :road
+spec fn has_sound_guardians(plan: Plan) -> Bool {
+  crimson = plan.cells.count(cell => cell.figure == :guardian(:clockwise))
+  green = plan.cells.count(cell => cell.figure == :guardian(:counterclockwise))
+  crimson + green >= 1 and crimson <= 1 and green <= 1
+}
+
+spec fn has_sound_thief(plan: Plan, outfit: Outfit) -> Bool {
+  thieves = plan.cells.count(cell => cell.figure is some(:thief(worn, _, _)) and worn == outfit)
+  (thieves == 1 or (thieves == 0 and outfit == :blue)) and every cell in plan.cells {
+    if cell.figure is some(:thief(worn, _, sack)) and worn == outfit {
+      any shop: Shop { sack.has(shop) }
+    }
   }
 }
 
-spec fn is_whole_or_absent(plan: Plan, shop: Shop) -> Bool {
+spec fn has_sound_shop(plan: Plan, shop: Shop) -> Bool {
   fronts = squares_of(plan, :shop(shop))
-  fronts <= 1 and squares_of(plan, :door(shop)) == fronts and carriers(plan, shop) == fronts
+  sacks = plan.cells.count(cell => cell.figure is some(:thief(_, _, sack)) and sack.has(shop))
+  fronts <= 1 and squares_of(plan, :door(shop)) == fronts and sacks == fronts and every at: Square {
+    if plan.cell(at).ground == :shop(shop) {
+      any way: Direction { plan.cell(at.toward(way)).ground == :door(shop) }
+    }
+  }
+}
+
+spec fn has_sound_pole(plan: Plan, pole: Pole) -> Bool {
+  signs = plan.cells.count(cell => cell.figure is some(:sign(_, joined)) and joined == pole)
+  signs == 0 or signs == 2
 }
 
 spec fn squares_of(plan: Plan, ground: Ground) -> Int {
   plan.cells.count(cell => cell.ground == ground)
-}
-
-spec fn guardians(plan: Plan, spin: Spin) -> Int {
-  plan.cells.count(cell => cell.figure == :guardian(spin))
-}
-
-spec fn thieves(plan: Plan, outfit: Outfit) -> Int {
-  plan.cells.count(cell => cell.figure is some(:thief(worn, _, _)) and worn == outfit)
-}
-
-spec fn carriers(plan: Plan, shop: Shop) -> Int {
-  plan.cells.count(cell => cell.figure is some(:thief(_, _, sack)) and sack.has(shop))
-}
-
-spec fn signs_on(plan: Plan, pole: Pole) -> Int {
-  plan.cells.count(cell => cell.figure is some(:sign(_, joined)) and joined == pole)
 }

@@ -1,8 +1,10 @@
 // Whatever street an address can name, whether it's numbered or painted.
 import crc
-import ./level { Level }
+import ./draft { Draft }
+import ./level { Level, wins }
 import ./par
-import ./parcel
+import ./parcel { a_draft_arrives_as_it_was_painted }
+import ./soundness { is_sound }
 import ./town { StreetNumber }
 
 // A painted street is known by its parcel, so each address is a street of its own.
@@ -74,4 +76,27 @@ fn painted(code: Str) -> Venue? {
     has_painters_par: fewest is none,
     level: fewest else painters,
   }
+}
+
+// However an address has been altered, what it opens is a sound plan, and can be won.
+pub proof fn no_address_opens_a_bad_street(code: Text, found: Venue) {
+  require open(:painted(code)) == found
+  claim parcel.unpack(code) is some(held)
+    and is_sound(held.plan)
+    and found.level.street == held.plan.street()
+    and found.level.start == held.plan.start()
+  claim wins(found.level.street, found.level.start, found.level.solution)
+}
+
+// The address of any draft that's been won opens, and gives that name, street and start.
+pub proof fn a_friend_gets_the_street_that_was_painted(sent: Draft) {
+  require sent.win is not none
+  claim if open(:painted(parcel.pack(sent))) returns opened {
+    opened is some(found)
+      and found.name == sent.name
+      and found.level.street == sent.plan.street()
+      and found.level.start == sent.plan.start()
+  }
+
+  a_draft_arrives_as_it_was_painted(sent)
 }
