@@ -11,11 +11,18 @@ import ./crier { Crier }
 import ./directory { Directory }
 import ./drawer { Retries }
 import ./fittings { Fittings, Rewinder }
+import ./gallery
 import ./game
+import ./journal
 import ./help { Help }
 import ./placard { Applause, Errands, NamePlate }
 import ./roadblock { Roadblock }
 import ./trial { TrialPlate, TrialVerdict }
+
+// Each of these claims that what it does for a painted street stays under keys that begin with
+// "painted", where no numbered street's steps or score are kept.
+claim never uses drawer.remove except [journal.forget_painted, gallery.remove]
+claim never uses drawer.write except [journal.write, gallery.write]
 
 with Speaker = BrowserSpeaker {}
 

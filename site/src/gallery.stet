@@ -15,7 +15,11 @@ fn key_for(code: Str) -> Text { "{prefix}{code}" }
 // An entry that can't be read counts as none.
 pub fn read(code: Str) -> Entry? { json.try_decode<Entry>(try drawer.read(key_for(code))) }
 
-fn write(code: Str, entry: Entry) { drawer.write(key_for(code), json.encode(entry)) }
+fn write(code: Str, entry: Entry) {
+  claim before drawer.write(key, _) { key.starts_with("painted") }
+
+  drawer.write(key_for(code), json.encode(entry))
+}
 
 // Each street's parcel and entry, newest first.
 pub fn entries() -> List<(Text, Entry)> {
@@ -38,4 +42,8 @@ pub fn record(code: Str, name: Str, score: Score) {
   write(code, entry)
 }
 
-pub fn remove(code: Str) { drawer.remove(key_for(code)) }
+pub fn remove(code: Str) {
+  claim before drawer.remove(key) { key.starts_with("painted") }
+
+  drawer.remove(key_for(code))
+}

@@ -215,7 +215,7 @@ fn has_score() -> Bool {
 // Removes a painted street from the barber's board, with its steps and its score.
 pub fn forget(code: Str) {
   gallery.remove(code)
-  journal.forget(:painted(code))
+  journal.forget_painted(code)
   if @last_painted.value == code { @last_painted.set(none) }
   if @screen == :street and @place.id == :painted(code) { begin(Play(@place.level.layout())) }
 }

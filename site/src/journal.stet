@@ -22,9 +22,17 @@ pub fn read(id: StreetId) -> Bookmark {
   json.try_decode<Bookmark>(drawer.read(key_for(id)) else return unplayed) else unplayed
 }
 
-pub fn write(id: StreetId, bookmark: Bookmark) { drawer.write(key_for(id), json.encode(bookmark)) }
+pub fn write(id: StreetId, bookmark: Bookmark) {
+  claim before drawer.write(key, _) { key.starts_with("painted") == (id is :painted(_)) }
 
-pub fn forget(id: StreetId) { drawer.remove(key_for(id)) }
+  drawer.write(key_for(id), json.encode(bookmark))
+}
+
+pub fn forget_painted(code: Str) {
+  claim before drawer.remove(key) { key.starts_with("painted") }
+
+  drawer.remove(key_for(:painted(code)))
+}
 
 pub fn is_past_start(id: StreetId) -> Bool { read(id).is_past_start(id) }
 

@@ -203,3 +203,56 @@ test "pressing things at random in the workshop breaks nothing" {
   tab.run_random_steps(60)
   expect tab.count(css(".board, .canvas")) == 1
 }
+
+type Pastime = paint_key(u8) | play_key(u8) | search | solve_trial | solve_shared | remove | reload
+type Pastimes = List<Pastime> where it.size <= 6
+
+fn is_numbered(key: Str) -> Bool { key != "draft" and not key.contains("painted") }
+
+test "no mix of painting and painted streets changes what's saved of the numbered ones" (
+  pastimes: Pastimes,
+) {
+  set_time_limit(300s)
+  tab = open_tab("/?street=1")
+  walk(tab, ">>><>")
+  tab.press("z")
+  before = helpers.all_saved(tab)
+  for button in ["Paint a street", "Copy One Good Turn"] { tab.click(button) }
+
+  // After this the copy can't be undone, so the draft stays sound.
+  tab.reload()
+  for pastime in pastimes {
+    pass_time(tab, pastime)
+    if not tab.is_visible("Share") { tab.click("Paint a street") }
+    expect helpers.all_saved(tab).filter(((key, _)) => is_numbered(key)) == before
+  }
+
+  tab.visit("/?street=1")
+  expect tab.texts(css(".score")) == ["4 steps · par 5"] and tab.is_enabled("Redo")
+}
+
+fn pass_time(tab: BrowserTab, pastime: Pastime) {
+  keys = ["right", "left", "z", "y", "r", "h", "t"]
+  match pastime {
+    :paint_key(pick) => tab.press_in(square(6, 3), keys[Int(pick) % keys.size])
+    :search => _ = search_says(tab)
+    :reload => tab.reload()
+    :play_key(pick) => {
+      tab.click("Try it")
+      for key in ["right", keys[Int(pick) % keys.size]] { tab.press(key) }
+    }
+    :solve_trial => {
+      tab.click("Try it")
+      walk(tab, ">>><>")
+    }
+    :solve_shared | :remove => {
+      _ = search_says(tab)
+      if not can_share(tab) { return }
+      for button in ["Share", "Open"] { tab.click(button) }
+      walk(tab, ">>><>")
+      if pastime != :remove { return }
+      tab.click("Streets")
+      for button in [css("li:has([aria-current]) button"), "Remove", "Close"] { tab.click(button) }
+    }
+  }
+}
