@@ -39,7 +39,7 @@ Each turn goes like this.
 - The first draft is a blank yard, 5 by 5, called "My Street". "Blank yard" keeps the draft's size. A copy of the street that was being played takes its name, and has to be won afresh.
 - Each side is 5 to 9 squares. Resizing cuts, or adds houses, at the right and bottom.
 - A sign, a Zangbeto or a thief replaces any other on its square, and stays if the ground is painted under it. Painting a Zangbeto or a thief that's already in the street moves it. "Remove" takes away what stands on a square, or else leaves road there, or a house on the edge.
-- A name has 1 to 24 plain letters, digits, spaces or apostrophes, and isn't all spaces. It's taken at Enter, or when the field is left. A phone's curly apostrophe is read as a plain one.
+- A name has 1 to 24 plain letters, digits, spaces or apostrophes, and isn't all spaces. It's taken at Enter, when the field is left, or after a second's pause. A phone's curly apostrophe is read as a plain one.
 - Every change can be undone and redone, without limit, until a reload. The draft and its win outlast one. An unreadable draft opens blank. Tabs share the draft, and another tab's change can be undone like one's own.
 
 A draft is sound if it meets all of these, and the workshop lists each that's broken. Only a sound draft can be searched or tried.

@@ -36,6 +36,16 @@ view NameField(title: Str) {
     @typed = title
   }
 
+  fn accept() { workshop.rename(Name.of(@wanted) else return) }
+
+  // A name is taken once the typing pauses, so that it isn't left to be lost in a reload.
+  task accept_after_pause {
+    restart on @wanted
+
+    await sleep(1s)
+    accept()
+  }
+
   <label>
     "Name"
     <input
@@ -43,7 +53,7 @@ view NameField(title: Str) {
       aria-invalid={@objection is not none}
       aria-describedby="objection"
       value={edit @typed}
-      on.change={if Name.of(@wanted) is some(accepted) { workshop.rename(accepted) }}
+      on.change={accept()}
     />
   </label>
   if @objection is some(reason) {

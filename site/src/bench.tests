@@ -1,4 +1,4 @@
-import test_tabs { BrowserTab, css, open_tab }
+import test_tabs { BrowserTab, css, open_tab, wait }
 import ./helpers { on_square, open_copy, open_workshop, rename }
 
 with test_tabs
@@ -57,6 +57,16 @@ test "a bad name is refused, with the reason" {
   expect tab.count(css(".objection")) == 0 and tab.texts(css("h2")) == ["Ma's Lazy Yard"]
   tab.click("Undo")
   expect tab.value("Name") == "My Street" and tab.is_disabled("Undo")
+}
+
+test "a name is taken once the typing pauses, and stays undone once it's undone" {
+  tab = open_workshop(1)
+  tab.type("Name", "Quiet Lane")
+  wait(2s)
+  expect open_workshop(1).texts(css("h2")) == ["Quiet Lane"]
+  tab.click("Undo")
+  wait(2s)
+  expect tab.texts(css("h2")) == ["My Street"] and tab.is_enabled("Redo")
 }
 
 test "the largest draft, with the widest name, fits a phone" {
