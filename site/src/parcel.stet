@@ -142,6 +142,7 @@ proof fn contents_read_back(name: Name, plan: Plan, moves: [Move]) {
     read_contents(bytes) is some(found) and found.0 == name and found.1 == plan and found.2 == moves
   }
 
+  // Each byte stands for just one thing, so the rest is a matter of where each part begins.
   prove every ground: Ground { ground_of(ground_code(ground)) == ground }
   prove every figure: Figure? { figure_of(figure_code(figure)) == figure }
 }
