@@ -1,6 +1,7 @@
 import icons { Icon }
 import widgets/dialog
 import widgets/shortcuts
+import widgets/tooltips
 import ./art/lettering { Lettering }
 import ./band { BrowserSpeaker, SoundSwitch, Speaker }
 import ./bench { Checklist, FreshStart, Heading }
@@ -91,6 +92,7 @@ view Workshop() {
   <div class="name"><Heading/></div>
   <div class="stage"><Brushes/><Canvas/><Fittings/></div>
   <div class="aside"><Rewinder/><Checklist/><FreshStart/></div>
+  <tooltips.Tooltips/>
 }
 
 view Trial() {

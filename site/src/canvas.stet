@@ -112,10 +112,11 @@ pub view Brushes() {
       <strong>{workshop.in_hand.label()}</strong>
     </legend>
     for i, choice in brush.all key i {
-      <label title={choice.label()}>
+      <label>
         <input
           type="radio"
           name="brush"
+          data-tip={choice.label()}
           aria-label={choice.label()}
           checked={choice == workshop.in_hand}
           on.change={workshop.pick_up(choice)}

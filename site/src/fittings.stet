@@ -73,7 +73,13 @@ view Compass(way: Direction) {
         </span>
       </button>
     }
-    <button class="tin" aria-label="Turn" on.click={workshop.strike(:turn)}>
+    <button
+      class="tin"
+      aria-label="Turn"
+      data-tip="Turn"
+      data-tip-keys="T"
+      on.click={workshop.strike(:turn)}
+    >
       <Icon name={icons.rotate_cw}/>
     </button>
   </div>
@@ -92,7 +98,7 @@ view PoleButton(pole: Pole?, is_pressed: Bool) {
 view SackButton(shop: Shop, is_carried: Bool) {
   <button
     class="tin"
-    title="Carry the {shop.thing}"
+    data-tip="Carry the {shop.thing}"
     aria-label="Carry the {shop.thing}"
     aria-pressed={is_carried}
     on.click={workshop.strike(:carry(shop, not is_carried))}

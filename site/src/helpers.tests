@@ -120,7 +120,7 @@ pub fn on_square(tab: test_tabs.BrowserTab, column: Int, row: Int) -> Text {
 }
 
 pub fn paint(tab: test_tabs.BrowserTab, brush: Str, column: Int, row: Int) {
-  tab.click(brush)
+  tab.click(test_tabs.role(:radio, brush))
   tab.click(square(column, row))
 }
 

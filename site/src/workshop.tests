@@ -1,5 +1,5 @@
 // From painting a street to a friend's opening it.
-import test_tabs { BrowserTab, css, open_tab, wait }
+import test_tabs { BrowserTab, css, open_tab, role, wait }
 import ./helpers { on_square, open_copy, square, walk }
 
 with test_tabs
@@ -55,7 +55,7 @@ test "a street is painted, won and shared by keys alone" {
   for (brush, column, row) in yard {
     tab.press("shift+tab")
     for _ in 0..21 {
-      if not tab.is_checked(brush) { tab.press("right") }
+      if not tab.is_checked(role(:radio, brush)) { tab.press("right") }
     }
 
     tab.press("tab")
@@ -68,7 +68,7 @@ test "a street is painted, won and shared by keys alone" {
     tab.press("enter")
   }
 
-  press_by_keys(tab, "Carry the wax cloth")
+  press_by_keys(tab, role(:button, "Carry the wax cloth"))
   expect tab.count(css(".fault")) == 0 and not can_share(tab)
   press_by_keys(tab, "Find a way home")
   expect tab.texts(css(".finding")) == ["There's a way home, and it's par 7."]
