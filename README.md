@@ -2,7 +2,7 @@
 
 A puzzle for the browser. It's night in Porto-Novo, and a thief runs wherever the shop signs point. You choose the steps of the Zangbeto, whose wind swings the painted hands, until he has dropped each stolen thing at its own door and stands before the elders.
 
-There are 36 designed streets, which bring in opposing spins, shared poles, the lagoon and a second thief. Streets 37 to 9999 grow from their numbers. Each solved street replays as a dance, and paints a haircut on the barber's board.
+There are 36 designed streets, which bring in opposing spins, shared poles, the lagoon and a second thief. Streets 37 to 9999 grow from their numbers. Each solved street replays as a dance, and paints a haircut on the barber's board. Players can also paint streets of their own, and send them to friends.
 
 It's HTML and SVG, written in Stet, and even the lettering is drawn stroke by stroke. **Stet's pages are experimental,** and this one has been tried only in Chromium.
 
@@ -34,7 +34,7 @@ Each turn goes like this.
 
 ### Painting a street
 
-"Paint a street" opens the player's one draft. Choose a brush, and press a square to paint it. By keys, the arrows move over the squares and Enter paints. T turns a sign or a thief, Shift with an arrow points it, Delete removes, Z undoes and Y redoes.
+"Paint a street" opens the player's one draft. Choose a brush, and press a square to paint it. The controls under the draft then point what's there, join a sign to a pole, or pack a thief's sack. The first brush only selects a square. By keys, the arrows move over the squares and Enter paints. T turns a sign or a thief, Shift with an arrow points it, Delete removes, Z undoes and Y redoes.
 
 - The first draft is a blank yard, 5 by 5, called "My Street". "Blank yard" keeps the draft's size. A copy of the street that was being played takes its name, and has to be won afresh.
 - Each side is 5 to 9 squares. Resizing cuts, or adds houses, at the right and bottom.
@@ -59,7 +59,7 @@ It can be shared once it's been won.
 ### Painted streets
 
 - "Share" shows an address, `?painted=…`, that holds the whole street in under 2,000 characters. Each address is a street of its own, with hints, the dance, kept steps and a best score. Of two Zangbeto, the one that's first in reading order leads.
-- The par is the fewest steps whenever the search can find them. Otherwise it's the painter's best, shown as "painter's par". Matching or beating that earns the star, and a player who beats it is told.
+- The par is the fewest steps whenever the search can find them. Otherwise it's the painter's best, shown as "painter's par". Matching or beating that earns the star, and a player who beats it is told. The search is made again whenever the address is opened, so that no address can give a false par.
 - An address that names no street returns to a painted one as it does to any other. "Next street" leads to the first unsolved numbered street.
 - A damaged address says "This street can't be opened.", offers the barber's board, and saves nothing. So does one whose street is unsound, or isn't won by the steps that it holds.
 - The board's "Painted streets" lists those that the player has shared or stepped in, with stars and "begun". The one that joined the list last comes first. They don't count in the tally, and two tabs don't lose each other's.
@@ -111,22 +111,35 @@ Of a whole game:
 - Whatever steps are read back, each position that they give is one that the rules reach from the street's start. They're followed in full or not at all (`bookmark.stet`).
 - Recording a score never loses a solved street, makes a best score worse, or makes one up (`progress.stet`). Each seeded street that's solved, or found to be begun, is in the list for the barber's board. Saving the scores, finding the begun streets and drawing the board are only tested.
 
+Of painted streets:
+
+- The workshop's list of faults is empty exactly when the draft is sound (`soundness.stet`). Which sentence names which fault is only tested. A name is refused exactly when it breaks the rule (`name.stet`).
+- No address, however altered, opens a street that's unsound or can't be won (`venue.stet`). Both are checked each time that one is opened, and the proof is that the checks are right and can't be got round.
+- The address of any draft that's been won opens, with that draft's name, ground and figures, and no others (`venue.stet`, `plan.stet`). Which Zangbeto leads and which thief is drawn in white are only tested.
+- A draft that's saved or sent comes back the same, with its win, in at most 788 characters, and no other text gives that draft (`parcel.stet`). That a damaged address gives no other street rests on a 32-bit checksum, and is tested with every cut, and a change of each character, in one address.
+- A draft holds a win only if it's sound and the win's steps, 200 at most, solve it. A change to any square or to its size takes the win away, renaming doesn't, and a longer win never replaces a shorter (`draft.stet`). That undo brings a win back is only tested.
+- "Find a way home" finds that a street can't be won only if no list of steps wins (`par.stet`).
+- A painted street's steps, score and place on the board are written and removed only under keys that begin with "painted", and a numbered street's steps never are (`app.stet`, `journal.stet`, `gallery.stet`). That the page saves each under the right street, and a trial's under none, is only tested.
+
 ## What's only tested
 
-- **Every street loads, and stays the same.** `test/every_street.stet` makes all 9,999. Each has to be well formed, and to keep its name, layout and par, since saved scores and shared addresses know it only by its number. If a change alters a fingerprint there, it's the change that has to give way. That script runs as native code, and only a sample of streets is compared with the page's JavaScript.
-- **Par is the fewest steps.** The search finds nothing shorter on any designed street, and a seeded street's par is what the search found. It's compared with brute force on small streets. The designed layouts were drawn by hand, and a search helped to choose where the guardians start, how the signs first hang, and a few trees.
+- **Every street loads, and stays the same.** `test/every_street.stet` makes all 9,999. Each has to be well formed, to make a sound draft when it's copied, and to keep its name, layout and par, since saved scores and shared addresses know it only by its number. If a change alters a fingerprint there, it's the change that has to give way. That script runs as native code, and only a sample of streets is compared with the page's JavaScript.
+- **Par is the fewest steps.** The search finds nothing shorter on any designed street, and a seeded or painted street's par is what the search found, unless it's the painter's. It's compared with brute force on small streets. The designed layouts were drawn by hand, and a search helped to choose where the guardians start, how the signs first hang, and a few trees.
 - **Nobody collides or jumps in the dance.** Where a square is 100, the guardians' centers stay over 94 apart, which is the width of their raffia, and over 75 from a thief's. That's measured twenty times a turn, on every street's solution, on random routes of a player's own, and in a crowded yard. A Zangbeto is taller than a square, so its peak can still pass in front of whoever is behind it.
 - **The thief's next step is always shown,** while there's a step to take. `game.tests` plays the page with random mixes of steps, undo, redo, restart, hints, previews, reloads and changes of guardian or street. After each, it reads back every arrow, every marker and the words. `arrows.tests` checks that no arrow hides another, however two thieves stand near a marker.
 - **Following hints wins,** from a random position on a designed street, and takes the fewest steps from where they begin, whatever was hinted and undone before.
 - **Each change reaches the browser's storage, and is read back for the right street.** `journal.tests` tries reloads, 2,000 steps, two tabs, damaged saves and full storage. A step takes two characters of the 5 MB or so that a browser gives a site.
+- **Painting and painted streets never change a numbered street.** `workshop.tests` mixes painting, searching, trying, sharing, solving and removing at random, and compares all else that's saved after each. It also paints a street by keys alone, and by touch.
+- **The workshop's undo and redo** are compared with a plain list of versions in `easel.tests`, and tried over 1,001 changes on the page.
+- **Two tabs keep each other's painted streets.** Each street has keys of its own, and `gallery.tests` plays three at once.
 - **Going back and opening a street are silent.** `band.tests` reads which notes are played.
-- **The whole street is in sight for its dance,** on six sizes of screen.
+- **The whole street is in sight for its dance,** on six sizes of screen, and the tallest that can be painted on three.
 - **With reduced motion,** steps don't glide, the raffia doesn't sway, nothing moves under the pointer, and the dance shows only its finished ribbons until it's asked for. One style rule stops the raffia and the other animations and transitions, and of those only the raffia is measured.
 - All else that the page draws and does, including the keys, touch and two tabs at once.
 
 The arrow by a thief shows his next step as things stand, unless no step would leave him to it, as when a lone Zangbeto blocks him and has to move. It then shows what he does after one that can be taken. If a step of the chosen Zangbeto would change it, that step's marker carries the new arrow, and pointing at the marker previews it in full.
 
-That the Zangbeto stay dignified, and are never uncovered or explained, is a matter of the pictures and the words, which no test judges. Nor does any test judge how the notes sound, or whether the thieves can be told apart at a glance.
+That the Zangbeto stay dignified, and are never uncovered or explained, is a matter of the pictures and the words, which no test judges. Nor does any test judge how the notes sound, or whether the thieves or the haircuts can be told apart at a glance. A test only finds that the 36 outlines and titles differ.
 
 ## The code, in site/src
 
@@ -134,14 +147,16 @@ That the Zangbeto stay dignified, and are never uncovered or explained, is a mat
 |-|-|
 | The rules | `grid`, `street`, `rules`, `forecast`, `promises`, `level`, `play`, `bookmark`, `progress` |
 | The levels | `sketch`, `design`, `streets/`, `seeded/`, `town`, `solver`, `dead_end`, `hint` |
+| Painted streets | `plan`, `brush`, `name`, `soundness`, `draft`, `easel`, `par`, `parcel`, `venue` |
 | Places and movement | `point`, `arrows`, `motion`, `choreography` |
-| The page's state | `game`, `journal`, `dance`, `band` |
-| The views | `app`, `board`, `figures`, `footholds`, `omens`, `crier`, `commands`, `placard`, `notice`, `directory`, `help`, `art/` |
+| The page's state | `game`, `workshop`, `journal`, `gallery`, `drawer`, `dance`, `band` |
+| The views | `app`, `board`, `figures`, `footholds`, `omens`, `crier`, `commands`, `placard`, `notice`, `directory`, `help`, `roadblock`, `art/` |
+| The workshop's views | `canvas`, `fittings`, `bench`, `trial`, `share` |
 | For the tests and the script alone | `survey` |
 
-Of Stet's own parts, it uses the look, icons, dialog and shortcuts. It leaves these:
+Of Stet's own parts, it uses the look, icons, dialog and shortcuts, and in the workshop tooltips and extra/undo. It leaves these:
 
-- **extra/undo,** since the dance and the hints read the whole history, and undo has a claim of its own.
-- **extra/data_table and tabs,** since the list of streets is one board of portraits, with nothing to sort or hide.
-- **toasts and tooltips,** since the forecast has to stay on the screen, and work without a pointer.
+- **extra/undo, in play,** since the dance and the hints read the whole history, and undo has a claim of its own.
+- **extra/data_table and tabs,** since the list of streets is one board of portraits, with nothing to sort or hide. The draft is a picture, so the table's grid doesn't suit it, and list_keys moves along only one axis.
+- **toasts, and tooltips in play,** since the forecast has to stay on the screen, and work without a pointer.
 - **extra/zoomable,** since every street fits the screen.
