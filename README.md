@@ -13,13 +13,30 @@ It's HTML and SVG, written in Stet, and even the lettering is drawn stroke by st
 
 ## Playing
 
-Press a marker beside the Zangbeto to step there, or use the arrow keys. Press the other Zangbeto, or X, to lead it. Z undoes, Y redoes, R restarts and H gives a hint. Every street is open from the start, and has an address such as `?street=21`. Best scores and each street's steps are kept in the browser. Sound is off until you turn it on.
+Press a marker beside the Zangbeto to step there, or use the arrow keys. Press the other Zangbeto, or X, to lead it. Z undoes, Y redoes, R restarts, H gives a hint and F lets the thief run the rest of the way. Every street is open from the start, and has an address such as `?street=21`. Best scores and each street's steps are kept in the browser. Sound is off until you turn it on.
 
 Each turn goes like this.
 
-1. One Zangbeto steps one square. There's no passing. It can cross water, but can't step under a sign, onto anyone, onto the elders' mat or into a way out.
+1. One Zangbeto steps one square. There's no passing, except in a run (below). It can cross water, but can't step under a sign, onto anyone, onto the elders' mat or into a way out.
 2. Each sign on the four squares beside its new one makes a quarter turn, the way that it spins. So does any sign on the same pole.
 3. Each thief runs one square: the way that a sign above him points, or else straight on. If a building, a tree, water or a Zangbeto is in his way, he spends the turn turning back. The elders turn him back too, until his sack is empty. Two thieves can share a square.
+
+### Letting him run
+
+- "Let him run", or "Let them run" where there are two thieves, is offered whenever a street is under way and every thief would reach the elders with an empty sack if the Zangbeto stood still. Otherwise it isn't shown, and F does nothing. A screen reader is told when it appears, and the street doesn't shift.
+- It takes the remaining turns at once, and in them the Zangbeto do stand still, since often every step would send a thief another way. The thieves are then drawn running at the pace of a step, with its sounds, and the dance follows. With reduced motion they go a square at a time.
+- Each turn counts as a step, and is undone, redone and kept like one. The run replaces any steps that could have been redone. Partway through one that's been undone, the player can step by hand, or let him run again, even if no Zangbeto has room to step there.
+- It works in painted streets and in "Try it", where it's a win like any other, and can be shared.
+- A street with no room to step isn't under way, so a run can't begin there.
+- Par is still the fewest steps by hand. A run that beats it earns the star, and the player is told.
+- Hints and "Find a way home" still search only for steps by hand. Where only a run would win, they say that no way home was found, and never that the street can't be won. A hint names the run only when it's following a painter who won by one.
+- The arrow and the dotted trail still show what follows a step. So where a Zangbeto blocks a thief and any step would free him, they differ from the run, in which he's turned back.
+
+These always hold:
+
+- Whenever it's pressed, the street ends solved.
+- It adds exactly as many steps as the last thief needs to get home.
+- Nothing runs until the player asks.
 
 ### Coming back to a street
 
