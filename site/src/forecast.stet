@@ -32,18 +32,9 @@ fn bears_out(street: Street, position: Position, move: Move, supposed: Position)
     and foretell(street, halfway) == foretell(street, supposed)
 }
 
-// The squares that a thief would run through if the guardians stood still, until he starts to
-// repeat himself.
-pub fn trail(street: Street, position: Position, take thief: Thief) -> List<Square> {
-  var seen = Set<Thief>(), squares = List<Square>(), runner = thief
-  while not seen.has(runner) {
-    seen.add(copy runner)
-    squares.push(runner.at)
-    if street.ground(runner.at) == :way_out { break }
-    runner = rules.moved(street, position, runner)
-  }
-
-  squares
+// The squares that a thief would run through if the guardians stood still.
+pub fn trail(street: Street, position: Position, thief: Thief) -> List<Square> {
+  rules.course(street, position, thief).map(runner => runner.at)
 }
 
 // What the thieves are called on a street that has two.

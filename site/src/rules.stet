@@ -86,6 +86,25 @@ pub fn moved(street: Street, position: Position, thief: Thief) -> Thief {
   }
 }
 
+// All that a thief would go through if the guardians stood still, until he gets away or starts to
+// repeat himself.
+pub fn course(street: Street, position: Position, thief: Thief) -> List<Thief> {
+  var seen = Set<Thief>(), states = List<Thief>(), runner = copy thief
+  while not seen.has(runner) {
+    seen.add(copy runner)
+    states.push(copy runner)
+    if street.ground(runner.at) == :way_out { break }
+    runner = moved(street, position, runner)
+  }
+
+  states
+}
+
+// Whether every thief would get home if the guardians stood still.
+pub fn all_would_get_home(street: Street, position: Position) -> Bool {
+  position.thieves.all(thief => course(street, position, thief).any(it => is_home(street, it)))
+}
+
 // The first half of a turn: the guardian has stepped and the signs have swung.
 pub fn after_guardian(street: Street, position: Position, move: Move) -> Position? {
   if is_over(street, position) { return none }
@@ -113,8 +132,12 @@ pub fn after_turns(street: Street, start: Position, moves: [Move]) -> Position? 
   position
 }
 
+fn is_home(street: Street, thief: Thief) -> Bool {
+  street.ground(thief.at) == :elders and thief.sack.is_empty()
+}
+
 pub fn is_solved(street: Street, position: Position) -> Bool {
-  position.thieves.all(thief => street.ground(thief.at) == :elders and thief.sack.is_empty())
+  position.thieves.all(thief => is_home(street, thief))
 }
 
 pub fn has_escaped(street: Street, position: Position) -> Bool {

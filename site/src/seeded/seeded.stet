@@ -41,8 +41,7 @@ fn recipe_for(seed: Int) -> Recipe {
 // Left alone, a thief would get away.
 fn is_urgent(draft: Draft) -> Bool {
   draft.start.thieves.any(thief => {
-    forecast.trail(draft.street, draft.start, copy thief)
-      .any(at => draft.street.ground(at) == :way_out)
+    forecast.trail(draft.street, draft.start, thief).any(at => draft.street.ground(at) == :way_out)
   })
 }
 
