@@ -17,6 +17,7 @@ test "a play comes back from its bookmark, with what was undone" (
 // Players' browsers hold these numbers, so they can't change their meaning.
 test "each number stands for the same step that it always has" {
   expect [0, 1, 2, 3, 4, 5, 6, 7].map(move_of) == helpers.moves("1^>v< 2^>v<")
+  expect move_of(-1) == :stand_still
 }
 
 test "a bookmark is dropped whole if the rules refuse any of it, even a step that was undone" {
@@ -27,6 +28,7 @@ test "a bookmark is dropped whole if the rules refuse any of it, even a step tha
     Bookmark { moves: [2, 0, 0], steps: 2 },
     Bookmark { moves: [2, 4], steps: 1 },
     Bookmark { moves: [-2], steps: 1 },
+    Bookmark { moves: [-1], steps: 1 },
     Bookmark { moves: [Int.max_value(), Int.min_value()], steps: 1 },
     Bookmark { moves: [2], steps: 2 },
     Bookmark { moves: [2], steps: -1 },

@@ -49,7 +49,7 @@ test "nobody collides in a crowded yard" (seed: u32) {
   for turn in 0..200 {
     var now = copy positions[turn]
     for edit thief in now.thieves { thief.heading = Direction.all[rng.below(4)] }
-    move = rng.choice(rules.allowed_moves(yard, now)) else break
+    move = rng.choice(rules.allowed_steps(yard, now)) else break
     positions.push(rules.after_turn(yard, now, move) else panic("it's allowed"))
   }
 

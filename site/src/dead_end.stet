@@ -11,7 +11,7 @@ fn DeadEnd.holds(self, position: Position) -> Bool {
   position.thieves.any(thief => @strays.has(thief)) or @positions.has(position)
 }
 
-// Whether `start` is in the dead end, no step leads out of it, and nothing in it is a win.
+// Whether `start` is in the dead end, no move leads out of it, and nothing in it is a win.
 pub fn DeadEnd.traps(self, street: Street, start: Position) -> Bool {
   @holds(start)
     and @strays.all(thief => @keeps_astray(street, start, thief))
@@ -25,7 +25,8 @@ fn DeadEnd.keeps_astray(self, street: Street, start: Position, thief: Thief) -> 
 
 fn DeadEnd.keeps_in(self, street: Street, position: Position) -> Bool {
   not rules.is_solved(street, position)
-    and rules.allowed_moves(street, position)
+    and not rules.can_run(street, position)
+    and rules.allowed_steps(street, position)
       .all(move => rules.after_turn(street, position, move) is some(next) and @holds(next))
 }
 
@@ -80,7 +81,7 @@ proof fn no_turn_leads_out(
     every_step_is_lucky(street, start, halfway, before.thieves[stray])
     prove dead_end.strays.has(after.thieves[stray])
   } else {
-    prove rules.allowed_moves(street, before).has(move)
+    prove rules.allowed_steps(street, before).has(move)
   }
 }
 

@@ -17,7 +17,7 @@ pub fn foretell(street: Street, position: Position) -> List<Forecast> {
 // the street as it stands will do only if some step leaves the thieves to it. The next simplest
 // thing is that the guardians get out of their way.
 pub fn outlook(street: Street, position: Position) -> Position {
-  moves = rules.allowed_moves(street, position)
+  moves = rules.allowed_steps(street, position)
   first = moves.first() else return position
   if moves.any(move => bears_out(street, position, move, position)) { return position }
 

@@ -50,7 +50,7 @@ fn Model.position(self) -> Position {
 fn Model.outcome(self) -> rules.Outcome { rules.outcome(@level.street, @position()) }
 
 fn Model.halfway(self, direction: Direction) -> Position? {
-  rules.after_guardian(@level.street, @position(), Move { guardian: @leader, direction })
+  rules.after_guardian(@level.street, @position(), :step(@leader, direction))
 }
 
 // What's shown with no preview. promises.stet proves that it can come true.
@@ -70,7 +70,7 @@ fn Model.lead(edit self, guardian: Int) {
 
 fn Model.step(edit self, direction: Direction) {
   if @halfway(direction) is none { return }
-  @taken.push(Move { guardian: @leader, direction })
+  @taken.push(:step(@leader, direction))
   @undone = []
   @previewed = none
 }
@@ -78,20 +78,21 @@ fn Model.step(edit self, direction: Direction) {
 fn Model.undo(edit self) {
   move = @taken.pop() else return
   @undone.push(move)
-  @lead(move.guardian)
+  @lead(move.mover() else @leader)
 }
 
 fn Model.redo(edit self) {
   move = @undone.pop() else return
   @taken.push(move)
-  @lead(move.guardian)
+  @lead(move.mover() else @leader)
 }
 
 fn Model.open(edit self, number: StreetNumber) {
   @left[@number] = (@taken, @undone)
   (taken, undone) = @left.get(number) else ([], [])
   level = if number == @number { @level } else { town.visit(number).1 }
-  self = Model { number, level, taken, undone, leader: taken.last()?.guardian else 0, left: @left }
+  leader = taken.filter_map(move => move.mover()).last() else 0
+  self = Model { number, level, taken, undone, leader, left: @left }
 }
 
 fn perform(tab: BrowserTab, edit model: Model, deed: Deed) {
@@ -180,19 +181,20 @@ fn read_hint(tab: BrowserTab, edit model: Model) -> Hint? {
   }) else panic("no marker is hinted")
 
   model.lead(guardian)
-  :step(Move { guardian, direction })
+  :make(:step(guardian, direction))
 }
 
 fn follow_hint(tab: BrowserTab, edit model: Model) {
   match read_hint(tab, edit model) else return {
-    :step(move) => {
+    :make(move) => {
+      :step(_, direction) = move else panic("a numbered street's hints are all steps")
       tab.click(css(".hinted"))
-      model.step(move.direction)
+      model.step(direction)
     }
     :go_back(steps) => {
       tab.click(css("button.hint"))
       for _ in 0..steps { model.undo() }
-      expect read_hint(tab, edit model) is some(:step(_))
+      expect read_hint(tab, edit model) is some(:make(_))
     }
   }
 }
@@ -353,9 +355,10 @@ test "two thieves who cross the same edge each have a lane" {
   (number, route) = each((31, "<>"), (33, "2^^>v 1>^"), (39, "1v>v^ 2>"))
   var deeds = List<Deed>(), leader = 0
   for move in helpers.moves(route) {
-    if move.guardian != leader { deeds.push(:switch) }
-    leader = move.guardian
-    deeds.push(:press_arrow(move.direction))
+    :step(guardian, direction) = move else panic("these routes have no run")
+    if guardian != leader { deeds.push(:switch) }
+    leader = guardian
+    deeds.push(:press_arrow(direction))
   }
 
   due = play_through(number, deeds).standing()

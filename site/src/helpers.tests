@@ -20,7 +20,7 @@ pub fn played(number: Int, text: Str) -> Play {
 pub fn wandered(number: Int, choices: [u8]) -> Play {
   var play = played(number, "")
   for choice in choices {
-    allowed = rules.allowed_moves(play.layout.street, play.position())
+    allowed = rules.allowed_steps(play.layout.street, play.position())
     if allowed.is_empty() { break }
     expect play.step(allowed[Int(choice) % allowed.size])
   }
@@ -34,9 +34,10 @@ pub fn walk(tab: test_tabs.BrowserTab, text: Str) { press_moves(tab, moves(text)
 pub fn press_moves(tab: test_tabs.BrowserTab, route: [Move]) {
   var chosen = 0
   for move in route {
-    if move.guardian != chosen { tab.press("x") }
-    chosen = move.guardian
-    tab.press(move.direction.name)
+    :step(guardian, direction) = move else panic("a run has a key of its own")
+    if guardian != chosen { tab.press("x") }
+    chosen = guardian
+    tab.press(direction.name)
   }
 }
 

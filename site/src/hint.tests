@@ -16,7 +16,7 @@ test "from wherever a player has wandered, following the hints wins" (
     if play.outcome() == :solved { break }
     route = way_home(level, play, route).route
     match along(play, route.moves) else panic("there's no hint") {
-      :step(move) => expect play.step(move)
+      :make(move) => expect play.step(move)
       :go_back(steps) => {
         expect asked == 0
         for _ in 0..steps { play.undo() }
@@ -30,12 +30,12 @@ test "from wherever a player has wandered, following the hints wins" (
 test "a hint keeps the player's own steps, if they can still win" {
   play = played(2, "v")
   expect along(play, way_home(town.visit(2).1, play, Route {}).route.moves)
-    == :step(Move { guardian: 0, direction: :right })
+    == :make(:step(0, :right))
 }
 
 test "a hint can be had after twenty thousand steps" {
   play = played(8, ">>" + "v^".repeat(9999))
-  expect along(play, way_home(town.visit(8).1, play, Route {}).route.moves) is some(:step(_))
+  expect along(play, way_home(town.visit(8).1, play, Route {}).route.moves) is some(:make(_))
 }
 
 test "a hint chooses the guardian and marks its step, until that's taken" with test_tabs {
@@ -82,7 +82,7 @@ test "whatever was hinted and undone before, hints take the fewest steps from wh
   var rng = random.new(seed), play = played(number, ""), route = Route {}
   for _ in 0..3 {
     for _ in 0..8 {
-      move = rng.choice(rules.allowed_moves(play.layout.street, play.position())) else break
+      move = rng.choice(rules.allowed_steps(play.layout.street, play.position())) else break
       expect play.step(move)
     }
 

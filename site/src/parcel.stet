@@ -4,7 +4,7 @@
 //     a version, the width, the height, and the size of the name
 //     the name
 //     each square's ground, and then each square's figure
-//     each step of the win, if there is one
+//     each move of the win, if there is one, as a signed byte
 //     four bytes of checksum
 //
 // People's addresses hold these numbers, so they can't change their meaning.
@@ -50,7 +50,7 @@ fn contents(name: Name, plan: Plan, moves: [Move]) -> List<u8> {
   bytes.extend(name)
   bytes.extend(plan.cells.map(cell => ground_code(cell.ground)))
   bytes.extend(plan.cells.map(cell => figure_code(cell.figure)))
-  bytes.extend(moves.map(move => u8(code_of(move))))
+  bytes.extend(moves.map(move => u8.wrap(i8(code_of(move)))))
   bytes
 }
 
@@ -68,7 +68,7 @@ fn read_contents(bytes: [u8]) -> (Name, Plan, List<Move>)? {
     figure: figure_of(bytes[figures + i]),
   })
 
-  (name, try Plan.of(width, height, cells), bytes[steps..].map(code => move_of(code)))
+  (name, try Plan.of(width, height, cells), bytes[steps..].map(code => move_of(i8.wrap(code))))
 }
 
 table ground_code(ground: Ground) -> u8 {

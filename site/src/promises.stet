@@ -29,15 +29,24 @@ spec fn one_got_away(street: Street, position: Position) -> Bool {
   any thief in position.thieves { street.ground(thief.at) == :way_out }
 }
 
-// Until the street has ended, a guardian may step anywhere that nothing is in its way.
+// Until the street has ended, a guardian may step anywhere that nothing is in its way. They may all
+// stand still only if that would bring every thief home, and can't begin to with no room to step.
 pub spec fn is_allowed(street: Street, position: Position, move: Move) -> Bool {
-  mover = position.guardians.get(move.guardian) else return false
-  to = mover.at.toward(move.direction)
-  not all_are_home(street, position)
-    and not one_got_away(street, position)
-    and street.ground(to) is not (:house | :tree | :shop(_) | :elders | :way_out)
+  not all_are_home(street, position) and not one_got_away(street, position) and match move {
+    :step(guardian, direction) => has_room(street, position, guardian, direction)
+    :stand_still => rules.all_would_get_home(street, position)
+      and (position.is_running or any guardian in 0..position.guardians.size {
+        any direction: Direction { has_room(street, position, guardian, direction) }
+      })
+  }
+}
+
+spec fn has_room(street: Street, position: Position, guardian: Int, direction: Direction) -> Bool {
+  mover = position.guardians.get(guardian) else return false
+  to = mover.at.toward(direction)
+  street.ground(to) is not (:house | :tree | :shop(_) | :elders | :way_out)
     and (every sign in position.signs { sign.at != to })
-    and (every guardian in position.guardians { guardian.at != to })
+    and (every other in position.guardians { other.at != to })
     and (every thief in position.thieves { thief.at != to })
 }
 
@@ -79,8 +88,10 @@ pub proof fn the_outcome_is_true(street: Street, position: Position) {
   claim (outcome == :solved) == all_are_home(street, position)
   claim (outcome == :escaped) == one_got_away(street, position)
   claim if outcome == :underway {
-    rules.allowed_moves(street, position).first() is some(move)
-      and is_allowed(street, position, move)
+    match rules.allowed_steps(street, position).first() {
+      some(move) => is_allowed(street, position, move)
+      none => position.is_running and is_allowed(street, position, :stand_still)
+    }
   } else {
     every move: Move { not is_allowed(street, position, move) }
   }
@@ -89,19 +100,28 @@ pub proof fn the_outcome_is_true(street: Street, position: Position) {
 pub proof fn one_guardian_takes_one_step(
   street: Street,
   before: Position,
-  move: Move,
+  guardian: Int,
+  direction: Direction,
   after: Position,
 ) {
-  require after_turn(street, before, move) == some(after)
+  require after_turn(street, before, :step(guardian, direction)) == some(after)
   claim after.guardians.size == before.guardians.size
   claim every i, was in before.guardians {
     after.guardians[i].spin == was.spin
-      and distance(after.guardians[i].at, was.at) == if i == move.guardian { 1 } else { 0 }
+      and distance(after.guardians[i].at, was.at) == if i == guardian { 1 } else { 0 }
   }
 
   // It goes the way that it was asked to.
-  claim after.guardians[move.guardian].at
-    == before.guardians[move.guardian].at.toward(move.direction)
+  claim after.guardians[guardian].at == before.guardians[guardian].at.toward(direction)
+}
+
+pub proof fn standing_still_moves_no_guardian_or_sign(
+  street: Street,
+  before: Position,
+  after: Position,
+) {
+  require after_turn(street, before, :stand_still) == some(after)
+  claim after.guardians == before.guardians and after.signs == before.signs
 }
 
 // A sign turns if the guardian steps beside it or beside another on its pole, and otherwise
@@ -109,12 +129,13 @@ pub proof fn one_guardian_takes_one_step(
 pub proof fn wind_swings_what_it_passes(
   street: Street,
   before: Position,
-  move: Move,
+  guardian: Int,
+  direction: Direction,
   after: Position,
 ) {
-  require after_turn(street, before, move) == some(after)
+  require after_turn(street, before, :step(guardian, direction)) == some(after)
 
-  spec mover = after.guardians[move.guardian]
+  spec mover = after.guardians[guardian]
   claim after.signs.size == before.signs.size
   claim every i, was in before.signs {
     is_passed = any other in before.signs {
@@ -268,17 +289,25 @@ pub proof fn every_thief_has_a_true_forecast(street: Street, position: Position)
 pub proof fn the_outlook_can_come_true(street: Street, position: Position, shown: List<Forecast>) {
   require rules.outcome(street, position) == :underway
   require shown == foretell(street, outlook(street, position))
-  claim any move in rules.allowed_moves(street, position) {
-    after_guardian(street, position, move) is some(halfway) and foretell(street, halfway) == shown
+
+  spec steps = rules.allowed_steps(street, position)
+  claim if steps.is_empty() {
+    after_guardian(street, position, :stand_still) is some(halfway)
+      and foretell(street, halfway) == shown
+  } else {
+    any move in steps {
+      after_guardian(street, position, move) is some(halfway) and foretell(street, halfway) == shown
+    }
   }
 }
 
 // It departs from what the player can see only when no step would bear that out.
 pub proof fn the_outlook_keeps_to_the_street(street: Street, position: Position, move: Move) {
+  require move is :step(_, _)
   require after_guardian(street, position, move) is some(halfway)
     and foretell(street, halfway) == foretell(street, position)
   claim outlook(street, position) == position
 
   exactly_the_allowed_steps_are_accepted(street, position, move)
-  prove rules.allowed_moves(street, position).has(move)
+  prove rules.allowed_steps(street, position).has(move)
 }

@@ -1,39 +1,47 @@
-// A turn: one guardian steps, its wind swings the signs, and then each thief moves.
+// A turn: one guardian steps, its wind swings the signs, and then each thief moves. Once the
+// thieves would get home by themselves, the guardians may stand still instead, and such turns make
+// a run.
 import ./grid { Direction, Spin, Square, turned }
 import ./promises { is_allowed, replayed }
 import ./street { Ground, Guardian, Position, Sign, Street, Thief }
 
-pub data Move { guardian: Int, direction: Direction }
+pub type Move = step(guardian: Int, direction: Direction) | stand_still
+
+// The guardian that steps, if any does.
+pub fn Move.mover(self) -> Int? {
+  if self is :step(guardian, _) { guardian } else { none }
+}
 
 // A thief who turns back stays where he is. The direction is the one that he couldn't take.
 pub type Intent = run(Direction) | turn_back(Direction) | stay
 
 pub type Outcome = underway | solved | escaped | hemmed_in
 
-// The square that a move leads to, or none if the move isn't allowed.
-pub fn destination(street: Street, position: Position, move: Move) -> Square? {
-  guardian = try position.guardians.get(move.guardian)
-  to = guardian.at.toward(move.direction)
+// The square that a step leads to, or none if the step isn't allowed.
+pub fn destination(street: Street, position: Position, guardian: Int, way: Direction) -> Square? {
+  to = (try position.guardians.get(guardian)).at.toward(way)
   if position.is_taken(to) or street.ground(to) is not (:road | :door(_) | :water) { return none }
   to
 }
 
-pub fn allowed_moves(street: Street, position: Position) -> List<Move> {
-  claim every move in result { is_allowed(street, position, move) }
+pub fn allowed_steps(street: Street, position: Position) -> List<Move> {
+  claim every move in result { move is :step(_, _) and is_allowed(street, position, move) }
   claim every move: Move {
-    if is_allowed(street, position, move) { result.has(move) }
+    if move is :step(_, _) and is_allowed(street, position, move) { result.has(move) }
   }
 
   var moves = List<Move>()
   if is_over(street, position) { return moves }
   for guardian in 0..position.guardians.size {
     invariant every move: Move {
-      if move.guardian < guardian and is_allowed(street, position, move) { moves.has(move) }
+      if move is :step(earlier, _) and earlier < guardian and is_allowed(street, position, move) {
+        moves.has(move)
+      }
     }
 
     for direction in Direction.all {
-      move = Move { guardian, direction }
-      if destination(street, position, move) is not none { moves.push(move) }
+      if destination(street, position, guardian, direction) is none { continue }
+      moves.push(:step(guardian, direction))
     }
   }
 
@@ -105,13 +113,23 @@ pub fn all_would_get_home(street: Street, position: Position) -> Bool {
   position.thieves.all(thief => course(street, position, thief).any(it => is_home(street, it)))
 }
 
+// Whether the guardians may stand still, and let the thieves run.
+pub fn can_run(street: Street, position: Position) -> Bool {
+  all_would_get_home(street, position) and outcome(street, position) == :underway
+}
+
 // The first half of a turn: the guardian has stepped and the signs have swung.
 pub fn after_guardian(street: Street, position: Position, move: Move) -> Position? {
+  :step(guardian, direction) = move else {
+    if not can_run(street, position) { return none }
+    return Position { ..copy position, is_running: true }
+  }
+
   if is_over(street, position) { return none }
-  to = try destination(street, position, move)
+  to = try destination(street, position, guardian, direction)
   var guardians = copy position.guardians
-  guardians[move.guardian].at = to
-  signs = swung(position.signs, to, guardians[move.guardian].spin)
+  guardians[guardian].at = to
+  signs = swung(position.signs, to, guardians[guardian].spin)
   Position { guardians, signs, thieves: copy position.thieves }
 }
 
@@ -151,5 +169,8 @@ fn is_over(street: Street, position: Position) -> Bool {
 pub fn outcome(street: Street, position: Position) -> Outcome {
   if is_solved(street, position) { return :solved }
   if has_escaped(street, position) { return :escaped }
-  if allowed_moves(street, position).is_empty() { :hemmed_in } else { :underway }
+
+  // A run goes on even while a passing thief leaves the guardians no room.
+  if position.is_running and all_would_get_home(street, position) { return :underway }
+  if allowed_steps(street, position).is_empty() { :hemmed_in } else { :underway }
 }

@@ -112,3 +112,24 @@ test "two thieves both have to get home" {
   expect would_get_home("1> b1 EE b2 .. 2<")
   expect not would_get_home(each("1> b1 EE b2 .. 2^", "1^ b1 EE b2 .. 2<"))
 }
+
+test "the guardians may stand still only while that would bring the thief home" {
+  drawing = """
+    Z+ .. .. ##
+    1> b1 >. ::
+    ## ## EE ##
+    """
+  expect try_play(drawing, each(".", ">.", ">>...")) is none
+  expect outcome_of(drawing, ">>.") == :solved
+}
+
+test "a run can't begin with no room to step, but goes on when a thief passes the only way out" {
+  drawing = """
+    ## Z+ ## ## ##
+    1> .. .. b1 EE
+    """
+  expect outcome_of(drawing, ".") == :underway and outcome_of(drawing, "....") == :solved
+  (street, midway) = try_play(drawing, ".") else panic("refused")
+  expect allowed_steps(street, midway) == []
+  expect try_play("## Z+ ## ##\n.. 1> b1 EE", ".") is none
+}

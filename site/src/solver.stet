@@ -30,7 +30,7 @@ pub fn search(street: Street, start: Position, limits: Limits) -> Finding {
     if nodes.size > limits.effort { return :gave_up }
 
     steps = nodes[index].steps + 1
-    for move in rules.allowed_moves(street, position) {
+    for move in rules.allowed_steps(street, position) {
       next = rules.after_turn(street, position, move) else continue
       to_go = least_to_go(next, distances) else continue
       if steps + to_go > limits.steps { continue }
