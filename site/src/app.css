@@ -11,7 +11,10 @@ main {
 
 .name { grid-area: name; }
 .stage { grid-area: stage; padding: 6px 6px 0; }
-.aside { grid-area: aside; display: grid; align-content: start; gap: 0.9rem; }
+.aside { grid-area: aside; display: grid; align-content: start; gap: 0.9rem; --run-height: 2.75rem; }
+
+/* The page is as tall with the run's button as without, so no scrolling or scrollbar moves the street. */
+.spare { padding-bottom: calc(var(--run-height) + 0.9rem); }
 
 @media (max-width: 54rem) {
   .page { padding: 0.5rem 0.4rem 1rem; }

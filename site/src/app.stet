@@ -7,7 +7,7 @@ import ./band { BrowserSpeaker, SoundSwitch, Speaker }
 import ./bench { Checklist, FreshStart, Heading }
 import ./board { Board }
 import ./canvas { Brushes, Canvas }
-import ./commands { Toolbar }
+import ./commands { RunOffer, Toolbar }
 import ./crier { Crier }
 import ./directory { Directory }
 import ./drawer { Retries }
@@ -78,12 +78,15 @@ view Page() {
   </div>
 }
 
+live keeps_room_for_run = game.outcome != :solved and not game.can_run
+
 view Street() {
   <div class="name"><NamePlate/></div>
   <div class="stage"><Board/><Crier/></div>
-  <div class="aside">
+  <div class="aside" class.spare={@keeps_room_for_run}>
     if game.outcome == :solved { <Applause/> }
     <Toolbar/>
+    <RunOffer/>
     if game.outcome != :solved { <Errands advice={game.place.advice}/> }
   </div>
 }
@@ -98,9 +101,10 @@ view Workshop() {
 view Trial() {
   <div class="name"><TrialPlate/></div>
   <div class="stage"><Board/><Crier/></div>
-  <div class="aside">
+  <div class="aside" class.spare={@keeps_room_for_run}>
     if game.outcome == :solved { <TrialVerdict/> }
     <Toolbar/>
+    <RunOffer/>
     if game.outcome != :solved { <Errands advice={trial.advice}/> }
   </div>
 }

@@ -4,7 +4,7 @@ import widgets/shortcuts { Command }
 import ./game
 import ./grid { Direction }
 
-pub type Action = step(Direction) | switch | undo | redo | restart | hint
+pub type Action = step(Direction) | switch | undo | redo | restart | hint | run
 
 pub const all: List<Command<Action>> = [
   Command { id: :step(:up), label: "Step up", keys: "up" },
@@ -17,6 +17,7 @@ pub const all: List<Command<Action>> = [
   Command { id: :redo, label: "Redo", keys: "y" },
   Command { id: :restart, label: "Restart", keys: "r" },
   Command { id: :hint, label: "Hint", keys: "h" },
+  Command { id: :run, label: "Let him run", keys: "f" },
 ]
 
 pub fn perform(command: Action) {
@@ -27,6 +28,7 @@ pub fn perform(command: Action) {
     :redo => game.redo()
     :restart => game.restart()
     :hint => game.ask_for_hint()
+    :run => game.let_run()
   }
 }
 
@@ -51,4 +53,19 @@ pub view Toolbar() {
       </button>
     }
   </div>
+}
+
+pub view RunOffer() {
+  live label = "Let {game.runners} run"
+
+  if game.can_run {
+    <button class="tin bright run" aria-keyshortcuts="F" on.click={game.let_run()}>
+      <Icon name={icons.fast_forward}/>{@label}
+    </button>
+  }
+
+  // A screen reader hears a change only in a region that was already there.
+  <p class="sr-only offer" role="status">
+    if game.can_run { "{@label} is on offer. Its key is F." }
+  </p>
 }

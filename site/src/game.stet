@@ -50,6 +50,7 @@ live last_painted = storage.slot<Text?>("last-painted", none)
 
 pub live achieved = @saved.value
 pub live outcome = @play.outcome()
+pub live can_run = @play.can_run()
 
 // The word for the thief, or the thieves.
 pub live runners = if @play.position().thieves.size > 1 { "them" } else { "him" }
@@ -169,12 +170,20 @@ pub fn consider(direction: Direction?) { @considered = direction }
 pub fn choose_next() { choose((@chosen + 1) % @play.position().guardians.size) }
 
 pub fn step(direction: Direction) {
-  if not @play.step(:step(@chosen, direction)) { return }
+  if @play.step(:step(@chosen, direction)) { advance_from(@play.steps - 1) }
+}
+
+pub fn let_run() {
+  taken = @play.steps
+  if @play.let_run() { advance_from(taken) }
+}
+
+fn advance_from(turn: Int) {
   clear_marks()
   @has_advanced = true
 
-  // An undo may still be rewinding through turns that this step has just replaced.
-  @shown_time = min(@shown_time, F64(@play.steps - 1))
+  // An undo may still be rewinding through turns that have just been replaced.
+  @shown_time = min(@shown_time, F64(turn))
   if @outcome == :solved { save_score() }
   save_steps()
   if @screen == :street { save_last_street() }

@@ -5,7 +5,7 @@ section { display: grid; grid-template-columns: min(8rem, 24%) minmax(0, 1fr); a
 section > svg { width: 100%; border: 3px solid var(--ink); border-radius: 10px; background: #d9a273; }
 h3 { margin: 0 0 0.2rem; font-size: 1.4rem; color: var(--blue); --shade: var(--yellow); }
 section p, .note { margin: 0; }
-.painting { margin-top: 1.2rem; }
+.painting, .ending { margin-top: 1.2rem; }
 
 .keys { display: grid; grid-template-columns: repeat(4, 1fr); gap: 0 1.5rem; margin: 1.2rem 0 0; font-size: 0.85rem; }
 .keys :global(kbd kbd) { border-color: var(--ink); background: white; color: var(--ink); font-size: 0.85rem; }

@@ -50,6 +50,10 @@ pub view Help(on.close) {
         "the elders. Keep him from any way out, which is marked " <i lang="fr">"sortie"</i> "."
       </Lesson>
     </div>
+    <p class="note ending">
+      "Once he would get home if the Zangbeto stood still, you can press “Let him run”, or F. That "
+      "takes the remaining turns for you, and each counts as a step."
+    </p>
     <shortcuts.Sheet class="keys" commands={commands.all}/>
     <h3 class="painting"><Lettering text="Paint a street"/></h3>
     <p class="note">

@@ -41,6 +41,9 @@ pub fn press_moves(tab: test_tabs.BrowserTab, route: [Move]) {
   }
 }
 
+// The label of the button that lets the thieves run, if it's there.
+pub fn run_offered(tab: test_tabs.BrowserTab) -> Text? { tab.texts(test_tabs.css(".run")).first() }
+
 pub fn steps_shown(tab: test_tabs.BrowserTab) -> Int {
   count = tab.texts(test_tabs.css(".score"))[0].cut(' ').0
   count.replace(",", "").to_int() else panic("that's no number")

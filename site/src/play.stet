@@ -70,6 +70,19 @@ pub fn Play.step(edit self, move: Move) -> Bool {
   true
 }
 
+pub fn Play.can_run(self) -> Bool { rules.can_run(@layout.street, @position()) }
+
+// Takes all the remaining turns, with the guardians standing still. Returns false, and takes none,
+// unless that would bring every thief home.
+pub fn Play.let_run(edit self) -> Bool {
+  if not @can_run() { return false }
+  while @outcome() != :solved {
+    if not @step(:stand_still) { panic("a run that can begin can go on") }
+  }
+
+  true
+}
+
 pub fn Play.undo(edit self) {
   claim @steps == max(old @steps - 1, 0) and @positions == old @positions
 

@@ -1,0 +1,176 @@
+// Letting him run. The first seven tests are the ticket's cases.
+import test_tabs { BrowserTab, becomes_true, css, open_tab, wait }
+import ./helpers { all_saved, run_offered, steps_shown, walk }
+
+with test_tabs
+
+fn open_after(number: Int, route: Str) -> BrowserTab {
+  tab = open_tab("/?street={number}")
+  tab.set_frame_rate(10)
+  walk(tab, route)
+  tab
+}
+
+fn expect_solved(tab: BrowserTab, steps: Int) {
+  expect steps_shown(tab) == steps and tab.count(css(".applause")) == 1
+  expect run_offered(tab) is none and tab.is_disabled("Redo")
+}
+
+fn expect_no_run(tab: BrowserTab) {
+  expect run_offered(tab) is none and tab.texts(css(".offer")).join("") == ""
+  before = (tab.screen(), all_saved(tab))
+  tab.press("f")
+  expect (tab.screen(), all_saved(tab)) == before
+}
+
+fn stars(tab: BrowserTab) -> Int {
+  tab.click("Streets")
+  tab.count(css(".entry .star"))
+}
+
+test "it's offered once the signs are set, waits to be asked, and solves the street" {
+  tab = open_after(1, "")
+  for _ in 0..3 {
+    expect_no_run(tab)
+    tab.press("right")
+  }
+
+  wait(10s)
+  expect run_offered(tab) == "Let him run" and steps_shown(tab) == 3
+  expect tab.texts(css(".offer[role=status]")) == ["Let him run is on offer. Its key is F."]
+  tab.click("Let him run")
+  expect_solved(tab, 5)
+  expect tab.texts(css(".verdict")) == ["Not one step wasted."]
+  expect becomes_true(5s, () => tab.count(css(".dancing")) == 1)
+  expect_no_run(tab)
+  expect stars(tab) == 1
+}
+
+test "it isn't offered before or after an escape, and replaces what could be redone" {
+  tab = open_after(1, ">><")
+  expect tab.texts(css(".crier")) == ["Next, the thief runs right and escapes."]
+  expect_no_run(tab)
+  tab.press("left")
+  expect tab.has_text(css(".crier"), "He has slipped away") and steps_shown(tab) == 4
+  expect_no_run(tab)
+  tab.click("Restart")
+  walk(tab, ">>><")
+  for key in ["z", "f"] { tab.press(key) }
+  expect_solved(tab, 5)
+}
+
+test "a run outlasts a reload, and is undone and redone a turn at a time" {
+  tab = open_after(4, ">>^")
+  wait(2s)
+  before = (tab.texts(css(".crier")), tab.attribute(css(".thief"), "transform"))
+  tab.press("f")
+  expect_solved(tab, 7)
+  tab.reload()
+  expect_solved(tab, 7)
+  for steps in [6, 5, 4, 3] {
+    tab.click("Undo")
+    expect steps_shown(tab) == steps and run_offered(tab) == "Let him run"
+  }
+
+  wait(2s)
+  expect (tab.texts(css(".crier")), tab.attribute(css(".thief"), "transform")) == before
+  for _ in 0..4 { tab.click("Redo") }
+  expect_solved(tab, 7)
+}
+
+test "a run that ends over par earns no star" {
+  tab = open_after(2, "^>^v^<")
+  tab.click("Let him run")
+  expect_solved(tab, 7)
+  expect tab.texts(css(".verdict")) == ["There is a way that's 1 step shorter."]
+  expect stars(tab) == 0
+}
+
+test "it comes and goes with the steps, and brings three things home" {
+  tab = open_after(9, "><")
+  expect run_offered(tab) == "Let him run"
+  tab.press("down")
+  expect_no_run(tab)
+  tab.click("Undo")
+  tab.click("Let him run")
+  expect_solved(tab, 12)
+  wait(20s)
+  expect tab.count(css(".door.returned")) == 3
+}
+
+test "two thieves both have to get home, and on a phone the street stays where it is" {
+  set_time_limit(120s)
+  tab = test_tabs.open_blank_tab()
+  tab.add_touch_screen()
+  tab.resize(390, each(800, 600))
+  tab.visit("/?street=32")
+  walk(tab, "1<< 2^> 1v")
+  expect_no_run(tab)
+  before = (tab.bounding_box(css(".board")), tab.bounding_box(css(".page")))
+  tab.tap("Step up")
+  expect run_offered(tab) == "Let them run" and not tab.overflows_horizontally(css("html"))
+  expect (tab.bounding_box(css(".board")), tab.bounding_box(css(".page"))) == before
+  tab.tap("Let them run")
+  expect_solved(tab, 10)
+  expect stars(tab) == 1
+}
+
+test "a run wins a trial, and a painted street, and leaves the street that was copied alone" {
+  tab = helpers.open_copy(2)
+  tab.click("Try it")
+  walk(tab, "^>^v^<")
+  tab.press("f")
+  expect tab.texts(css(".verdict")) == ["That wins in 7 steps. Your street can be shared."]
+  tab.click("Back to the workshop")
+  tab.reload()
+  expect tab.texts(css(".standing")) == ["This street has been won in 7 steps, and can be shared."]
+  tab.click("Share")
+  tab.click("Open")
+  expect tab.texts(css(".score")) == ["0 steps · par 6"]
+  walk(tab, "^><v")
+  tab.press("f")
+  expect_solved(tab, 6)
+  expect stars(tab) == 1 and tab.count(css(".painted .star")) == 1
+  expect tab.is_visible("Street 2, not yet solved")
+}
+
+test "in a trial, a run's turns count toward the limit of 200 steps" {
+  set_time_limit(120s)
+  (route, verdict) = each(
+    (helpers.win_in_200, "That wins in 200 steps. Your street can be shared."),
+    (helpers.win_in_201, "That took 201 steps. A win of over 200 doesn't count."),
+  )
+
+  tab = helpers.open_copy(8)
+  tab.click("Try it")
+  walk(tab, route.first_bytes(route.size - 2))
+  tab.press("f")
+  expect tab.texts(css(".verdict")) == [verdict]
+}
+
+test "partway through a run that's been undone, the street can be finished by hand" {
+  tab = open_after(1, ">>>")
+  for key in ["f", "z"] { tab.press(key) }
+  tab.visit("/")
+  expect tab.address() == "/?street=1" and steps_shown(tab) == 4
+  tab.press("left")
+  tab.reload()
+  expect_solved(tab, 5)
+}
+
+test "the Zangbeto that stepped last before a run still leads after it" {
+  tab = open_after(32, "1<< 2^> 1v^ 2<")
+  tab.press("f")
+  expect_solved(tab, 10)
+  if each(true, false) { tab.reload() }
+  tab.press("z")
+  expect tab.attribute("Crimson Zangbeto, clockwise", "aria-pressed") == "true"
+}
+
+test "the help mentions it and its key, which rests while the help is open" {
+  tab = open_after(1, ">>>")
+  tab.click("How to play")
+  expect tab.has_text(css("dialog"), "you can press “Let him run”, or F.")
+  tab.press("f")
+  expect steps_shown(tab) == 3
+}
