@@ -14,14 +14,14 @@ live is_on = storage.slot("sound", false)
 // A browser allows sound only after a click or a key press, so this is made for the first note.
 var audio: AudioContext? = none
 
-live steps = game.play.steps
 live pulse = dance.time.map(time => ((time + 1.0) * pulses_a_turn).floor().to_int() else 0)
 
 task mark_step {
   run while game.has_advanced
-  restart on @steps
+  restart on game.sounded_turn
 
-  (before, now) = (copy game.play.positions[@steps - 1], copy game.play.position())
+  turn = game.sounded_turn
+  (before, now) = (copy game.play.positions[turn - 1], copy game.play.positions[turn])
   drum()
   await sleep(160ms)
   if now.signs != before.signs { bell(587.0) }

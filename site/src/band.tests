@@ -37,6 +37,17 @@ test "a step and a redo sound, and an undo doesn't" {
   expect heard(() => tab.click("Redo")) == ["drum", "low bell", "high bell"]
 }
 
+// The clippers are dropped in the first of the run's two turns.
+test "each turn of a run sounds as it's drawn" {
+  tab = open_with_sound(1)
+  tab.set_frame_rate(60)
+  _ = heard(() => walk(tab, ">>>"))
+  earlier = Speaker.notes.size
+  tab.press("f")
+  wait(1200ms)
+  expect Speaker.notes[earlier..] == ["drum", "high bell", "drum"]
+}
+
 test "Restart and a hint's Go back are silent" {
   tab = open_with_sound(6)
   expect heard(() => walk(tab, "v<")).has("drum")

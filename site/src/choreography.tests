@@ -34,6 +34,19 @@ test "a route of the player's own dances as cleanly" (number: StreetNumber, choi
   expect dance_flaw(positions_along(level, route.moves)) == none
 }
 
+test "so does one that ends in a run" {
+  number = each(1..=town.designs.size)
+  var play = helpers.played(number, town.designs[number - 1].solution)
+  var earliest = copy play
+  while play.steps > 0 {
+    play.undo()
+    if play.can_run() { earliest = copy play }
+  }
+
+  _ = earliest.let_run()
+  expect dance_flaw(earliest.positions) == none
+}
+
 // The thieves turn at random, as if a sign hung everywhere, which makes for closer shaves than any
 // real street does.
 test "nobody collides in a crowded yard" (seed: u32) {

@@ -60,6 +60,14 @@ pub live must_switch = not @open_steps.is_empty() and @open_steps.all(it => it.m
 
 pub live is_settled = @shown_time == F64(@play.steps)
 
+// The drawing hurries only as far as this, so that all of a run is seen.
+live run_start = @play.steps_before_run()
+live is_showing_run = F64(@run_start) <= @shown_time < F64(@play.steps)
+
+// The turn that's to be heard. It's the latest, except that a run's come as they're drawn.
+pub live sounded_turn =
+  min(@shown_time.floor().to_int_clamped(@run_start, @play.steps) + 1, @play.steps)
+
 pub live outlook = forecast.outlook(@play.layout.street, @play.position())
 pub live previewed = after_considered_step()
 
@@ -277,12 +285,12 @@ pub fn go_back_as_hinted() {
 pub fn prefers_stillness() -> Bool { Window.matches_media("(prefers-reduced-motion: reduce)") }
 
 task catch_up {
-  run while not @is_settled
+  run while not @is_settled and not @is_showing_run
 
   var last_frame = await Window.next_frame()
   loop {
     now = await Window.next_frame()
-    target = F64(@play.steps)
+    target = F64(if @shown_time < F64(@run_start) { @run_start } else { @play.steps })
     gap = target - @shown_time
 
     // The further behind the drawing is, the faster it goes.
@@ -290,5 +298,18 @@ task catch_up {
     last_frame = now
     has_arrived = gap.abs() <= reach or prefers_stillness()
     @shown_time = if has_arrived { target } else { @shown_time + gap.clamp(-reach, reach) }
+  }
+}
+
+// With reduced motion, the thieves go a square at a time.
+task show_run {
+  run while @is_showing_run
+
+  from = @shown_time
+  began = await Window.next_frame()
+  loop {
+    now = await Window.next_frame()
+    reached = min(from + (now - began) / 1000.0 * turns_a_second, F64(@play.steps))
+    @shown_time = if prefers_stillness() { reached.floor() } else { reached }
   }
 }

@@ -83,6 +83,12 @@ pub fn Play.let_run(edit self) -> Bool {
   true
 }
 
+// How many turns came before the run that solved the street. If none did, that's all of them.
+pub fn Play.steps_before_run(self) -> Int {
+  if @outcome() != :solved { return @steps }
+  (@moves.find_last_where(move => move != :stand_still) else return 0) + 1
+}
+
 pub fn Play.undo(edit self) {
   claim @steps == max(old @steps - 1, 0) and @positions == old @positions
 
