@@ -104,6 +104,20 @@ pub fn long_way_round() -> Draft {
   won("Crossed Paths", plan, win_in_25)
 }
 
+// Left alone, he's home in four turns. But the Zangbeto can't take two steps without swinging the
+// sign, which sends him back toward `behind`.
+pub fn best_left_alone(behind: Str) -> Draft {
+  plan = sketched("""
+    ## ## ## ## ## ::
+    ## ## ## Z+ .. ##
+    {behind} 1> .. v. ## ##
+    ## ## B# b1 ## ##
+    ## ## ## EE ## ##
+    """)
+
+  won("Best Left Alone", plan, "....")
+}
+
 const twenty_steps = "2vv<><>v 1<><><v 2^ 1^ 2v^v^v"
 pub const win_in_25 = "{twenty_steps} 1> 2^ 1>v^"
 pub const win_in_24 = "{twenty_steps} 2^ 1>>v"

@@ -124,6 +124,29 @@ test "a hint says only that it found no way, when its search gave up" with test_
   expect tab.is_visible("Go back 1 step")
 }
 
+test "where only a run wins, a hint still goes back, but doesn't say that it's lost"
+    with test_tabs {
+  tab = open_tab("/?street=31")
+  walk(tab, "<<<")
+  tab.press("h")
+  expect tab.texts(css(".reason")) == ["No way home was found from here."]
+  expect tab.is_visible("Go back 1 step")
+  tab.click("Let them run")
+  expect tab.count(css(".applause")) == 1 and tab.count(css(".hint")) == 0
+}
+
+test "partway through a run that's been undone, hints give steps, and win" with test_tabs {
+  tab = open_tab("/?street=4")
+  walk(tab, ">>^")
+  for key in ["f", "z", "z"] { tab.press(key) }
+  for _ in 0..2 {
+    tab.click("Hint")
+    tab.click(css(".hinted"))
+  }
+
+  expect tab.texts(css(".verdict")) == ["Not one step wasted."]
+}
+
 test "with no room to step, a hint adds no words to its button" with test_tabs {
   tab = open_tab("/?street=19")
   walk(tab, ">v^v")
@@ -138,7 +161,7 @@ test "a search that ran out because it couldn't look far enough rules nothing ou
   expect finding is :ran_out(_) and not rules_out_a_win(finding, level.street, level.start)
 }
 
-test "a search that ran out with nothing to cut it short is always believed" (
+test "a search that ran out with nothing to cut it short is believed, unless a run wins" (
   number: Designed,
   choices: List<u8>,
 ) {
@@ -147,5 +170,7 @@ test "a search that ran out with nothing to cut it short is always believed" (
   if play.outcome() != :underway { play.undo() }
   finding =
     solver.search(play.layout.street, play.position(), solver.Limits { steps: 9999, effort: 1000 })
-  expect rules_out_a_win(finding, play.layout.street, play.position()) == (finding is :ran_out(_))
+  is_lost = finding is :ran_out(reached)
+    and not (reached.keys() + [play.position()]).any(it => rules.can_run(play.layout.street, it))
+  expect rules_out_a_win(finding, play.layout.street, play.position()) == is_lost
 }

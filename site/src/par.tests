@@ -20,3 +20,7 @@ test "a search that gives up on a street that can be won says only that" {
   set_time_limit(120s)
   expect search_in(helpers.long_way_round().plan) == :not_found
 }
+
+test "nor is a street that only a run wins called hopeless" {
+  expect search_in(helpers.best_left_alone("::").plan) == :not_found
+}
