@@ -158,6 +158,23 @@ test "partway through a run that's been undone, the street can be finished by ha
   expect_solved(tab, 5)
 }
 
+test "a run goes on where the thief leaves no room to step, and is offered again there" {
+  plan = helpers.sketched("""
+    ## ## ## ## ## ::
+    ## ## Z+ B# ## ##
+    ## 1> .. b1 EE ##
+    ## ## ## ## ## ##
+    ## ## ## ## ## ##
+    """)
+
+  tab = open_tab(helpers.address_of(helpers.won("Alcove", plan, "...")))
+  for key in ["f", "z", "z"] { tab.press(key) }
+  expect tab.count(css(".foothold")) == 0
+  expect tab.texts(css(".crier")) == ["Next, the thief runs right."]
+  tab.click("Let him run")
+  expect_solved(tab, 3)
+}
+
 test "the Zangbeto that stepped last before a run still leads after it" {
   tab = open_after(32, "1<< 2^> 1v^ 2<")
   tab.press("f")

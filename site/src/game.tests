@@ -22,6 +22,7 @@ type Deed =
   | undo
   | redo
   | restart
+  | let_run
   | ask_for_hint
   | follow_hint
   | open_street(StreetNumber)
@@ -71,6 +72,16 @@ fn Model.lead(edit self, guardian: Int) {
 fn Model.step(edit self, direction: Direction) {
   if @halfway(direction) is none { return }
   @taken.push(:step(@leader, direction))
+  @undone = []
+  @previewed = none
+}
+
+// play.tests checks the offer against the ticket's words.
+fn Model.can_run(self) -> Bool { rules.can_run(@level.street, @position()) }
+
+fn Model.let_run(edit self) {
+  if not @can_run() { return }
+  while @outcome() != :solved { @taken.push(:stand_still) }
   @undone = []
   @previewed = none
 }
@@ -139,6 +150,10 @@ fn perform(tab: BrowserTab, edit model: Model, deed: Deed) {
       tab.press("r")
       while not model.taken.is_empty() { model.undo() }
       model.lead(0)
+    }
+    :let_run => {
+      tab.press("f")
+      model.let_run()
     }
     :ask_for_hint => _ = read_hint(tab, edit model)
     :follow_hint => follow_hint(tab, edit model)
@@ -313,6 +328,7 @@ fn play_through(number: StreetNumber, deeds: [Deed]) -> Model {
     expect tab.texts(css(".score"))
       == ["{model.taken.size.with_noun("step", "steps")} · par {model.level.par()}"]
     expect tab.is_disabled("Redo") == model.undone.is_empty()
+    expect (helpers.run_offered(tab) is not none) == model.can_run()
     expect_next_steps(tab, model)
   }
 
@@ -349,6 +365,24 @@ test "the next step is shown all the way home, with a detour at each step" {
 
   deeds.extend(List.filled(10, Deed.follow_hint))
   expect play_through(number, deeds).outcome() == :solved
+}
+
+// Nor do they often come to a run, so these begin where one is on offer.
+test "and after any mix of deeds in and around a run" {
+  set_time_limit(300s)
+  (number, ways) = each((9, [Direction.right, :left, :right]), (31, [Direction.left, :left, :left]))
+  var rng = random.new(each(0..6)), deeds = ways.map(way => Deed.press_arrow(way))
+  deeds.push(:let_run)
+  for _ in 0..30 {
+    pick = u8(rng.below(12))
+    choices: List<Deed> = [
+      :undo, :undo, :undo, :redo, :let_run, :press_marker(pick), :point_at_marker(pick),
+      :follow_hint, :reload, :pause,
+    ]
+    deeds.push(choices[rng.below(choices.size)])
+  }
+
+  _ = play_through(number, deeds)
 }
 
 test "two thieves who cross the same edge each have a lane" {
