@@ -1,7 +1,8 @@
 // One attempt at a street, with every position that it has been through, so that undo has no limit.
 import ./level { Layout }
-import ./promises { guardians_are_apart, nobody_touches, replayed }
+import ./promises { all_are_home, guardians_are_apart, is_allowed, nobody_touches, replayed }
 import ./rules { Move, Outcome }
+import ./run { a_run_goes_on, all_home_after, has_run, one_more_turn, would_get_home }
 import ./street { Position }
 
 // The first `steps` moves have been played. Any after those were undone, and can be redone.
@@ -75,12 +76,36 @@ pub fn Play.can_run(self) -> Bool { rules.can_run(@layout.street, @position()) }
 // Takes all the remaining turns, with the guardians standing still. Returns false, and takes none,
 // unless that would bring every thief home.
 pub fn Play.let_run(edit self) -> Bool {
-  if not @can_run() { return false }
-  while @outcome() != :solved {
-    if not @step(:stand_still) { panic("a run that can begin can go on") }
+  spec street = old @layout.street
+  spec here = old @position()
+  spec taken = old @steps
+  claim result == (old @outcome() == :underway and would_get_home(street, here))
+  claim if result { all_are_home(street, @position()) } else { identical(self, old self) }
+
+  // It adds exactly as many steps as the last thief needs, and leaves none to redo.
+  claim if result {
+    all_home_after(street, here, @steps - taken)
+      and (every fewer in 0..@steps - taken { not all_home_after(street, here, fewer) })
+      and @steps == @moves.size
   }
 
-  true
+  // Each thief goes the very way that he would have, and nothing that came before is forgotten.
+  claim every turn in taken..=@steps { has_run(street, here, turn - taken, @positions[turn]) }
+  claim every turn in 0..=taken { @positions[turn] == (old @positions)[turn] }
+
+  if not @can_run() { return false }
+  loop {
+    invariant @layout == old @layout and @steps >= taken
+    invariant all_are_home(street, @position()) or is_allowed(street, @position(), :stand_still)
+    invariant every turn in taken..=@steps { has_run(street, here, turn - taken, @positions[turn]) }
+    invariant every fewer in 0..@steps - taken { not all_home_after(street, here, fewer) }
+    invariant every turn in 0..=taken { @positions[turn] == (old @positions)[turn] }
+
+    spec before = @position()
+    if not @step(:stand_still) { return true }
+    proof a_run_goes_on(street, before, @position())
+    proof one_more_turn(street, here, @steps - 1 - taken, before, @position())
+  }
 }
 
 // How many turns came before the run that solved the street. If none did, that's all of them.

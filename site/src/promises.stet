@@ -3,6 +3,7 @@
 import ./forecast { Forecast, foretell, outlook }
 import ./grid { Direction, Square, turned }
 import ./rules { Move, after_guardian, after_turn }
+import ./run { would_get_home }
 import ./street { Position, Shop, Street, Thief }
 
 spec fn distance(a: Square, b: Square) -> Int {
@@ -33,15 +34,14 @@ spec fn one_got_away(street: Street, position: Position) -> Bool {
 // stand still only if that would bring every thief home, and can't begin to with no room to step.
 pub spec fn is_allowed(street: Street, position: Position, move: Move) -> Bool {
   not all_are_home(street, position) and not one_got_away(street, position) and match move {
-    :step(guardian, direction) => has_room(street, position, guardian, direction)
-    :stand_still => rules.all_would_get_home(street, position)
-      and (position.is_running or any guardian in 0..position.guardians.size {
-        any direction: Direction { has_room(street, position, guardian, direction) }
-      })
+    :step(_, _) => has_room(street, position, move)
+    :stand_still => would_get_home(street, position)
+      and (position.is_running or any step: Move { has_room(street, position, step) })
   }
 }
 
-spec fn has_room(street: Street, position: Position, guardian: Int, direction: Direction) -> Bool {
+spec fn has_room(street: Street, position: Position, move: Move) -> Bool {
+  :step(guardian, direction) = move else return false
   mover = position.guardians.get(guardian) else return false
   to = mover.at.toward(direction)
   street.ground(to) is not (:house | :tree | :shop(_) | :elders | :way_out)

@@ -3,6 +3,7 @@
 // a run.
 import ./grid { Direction, Spin, Square, turned }
 import ./promises { is_allowed, replayed }
+import ./run { left_alone, nothing_new_follows, would_get_home }
 import ./street { Ground, Guardian, Position, Sign, Street, Thief }
 
 pub type Move = step(guardian: Int, direction: Direction) | stand_still
@@ -94,28 +95,58 @@ pub fn moved(street: Street, position: Position, thief: Thief) -> Thief {
   }
 }
 
+pub fn moved_unless_gone(street: Street, position: Position, thief: Thief) -> Thief? {
+  if street.ground(thief.at) == :way_out { none } else { moved(street, position, thief) }
+}
+
 // All that a thief would go through if the guardians stood still, until he gets away or starts to
 // repeat himself.
 pub fn course(street: Street, position: Position, thief: Thief) -> List<Thief> {
+  claim every i, state in result { left_alone(street, position, thief, i) == state }
+  claim every turns: Int {
+    if left_alone(street, position, thief, turns) is some(state) { result.has(state) }
+  }
+
   var seen = Set<Thief>(), states = List<Thief>(), runner = copy thief
   while not seen.has(runner) {
+    invariant every state: Thief { seen.has(state) == states.has(state) }
+    invariant every i, state in states { left_alone(street, position, thief, i) == state }
+    invariant left_alone(street, position, thief, states.size) == runner
+    invariant every state in states {
+      moved_unless_gone(street, position, state) is some(next)
+        and (next == runner or states.has(next))
+    }
+
     seen.add(copy runner)
     states.push(copy runner)
-    if street.ground(runner.at) == :way_out { break }
-    runner = moved(street, position, runner)
+    runner = moved_unless_gone(street, position, runner) else break
+  }
+
+  prove every turns: Int {
+    if left_alone(street, position, thief, turns) is some(state) { states.has(state) }
+  } by {
+    nothing_new_follows(street, position, thief, states, turns)
   }
 
   states
 }
 
-// Whether every thief would get home if the guardians stood still.
+// Whether every thief would get home if the guardians stood still. Neither minds the other.
 pub fn all_would_get_home(street: Street, position: Position) -> Bool {
-  position.thieves.all(thief => course(street, position, thief).any(it => is_home(street, it)))
+  claim result == would_get_home(street, position)
+
+  still = Position { guardians: position.guardians, signs: position.signs, thieves: [] }
+  position.thieves.all(thief => course(street, still, thief).any(it => is_home(street, it)))
 }
 
 // Whether the guardians may stand still, and let the thieves run.
 pub fn can_run(street: Street, position: Position) -> Bool {
-  all_would_get_home(street, position) and outcome(street, position) == :underway
+  claim result == is_allowed(street, position, :stand_still)
+
+  if is_over(street, position) or not all_would_get_home(street, position) { return false }
+
+  // A run goes on even while a passing thief leaves the guardians no room.
+  position.is_running or not allowed_steps(street, position).is_empty()
 }
 
 // The first half of a turn: the guardian has stepped and the signs have swung.
@@ -169,8 +200,6 @@ fn is_over(street: Street, position: Position) -> Bool {
 pub fn outcome(street: Street, position: Position) -> Outcome {
   if is_solved(street, position) { return :solved }
   if has_escaped(street, position) { return :escaped }
-
-  // A run goes on even while a passing thief leaves the guardians no room.
-  if position.is_running and all_would_get_home(street, position) { return :underway }
-  if allowed_steps(street, position).is_empty() { :hemmed_in } else { :underway }
+  is_stuck = allowed_steps(street, position).is_empty() and not can_run(street, position)
+  if is_stuck { :hemmed_in } else { :underway }
 }

@@ -93,24 +93,24 @@ test "a guardian with nowhere to step is hemmed in" {
   expect outcome_of("Z+ 1> ..", "") == :hemmed_in
 }
 
-fn would_get_home(drawing: Str) -> Bool {
+fn gets_home_alone(drawing: Str) -> Bool {
   (street, start) = sketch.read(drawing) else panic("a bad sketch")
   all_would_get_home(street, start)
 }
 
 test "left alone, a thief gets home by way of signs, walls and a guardian that stands still" {
-  expect would_get_home("1> b1 v.\nZ+ .. EE")
-  expect would_get_home("EE 1> b1 {each("##", "Z+")}")
-  expect would_get_home("b1 1> EE")
+  expect gets_home_alone("1> b1 v.\nZ+ .. EE")
+  expect gets_home_alone("EE 1> b1 {each("##", "Z+")}")
+  expect gets_home_alone("b1 1> EE")
 }
 
 test "he doesn't if he'd go round for ever, miss a door, or pass through a way out" {
-  expect not would_get_home(each("1> b1 ..\nEE .. ..", "1> .. EE b1", "EE 1> b1 ::"))
+  expect not gets_home_alone(each("1> b1 ..\nEE .. ..", "1> .. EE b1", "EE 1> b1 ::"))
 }
 
 test "two thieves both have to get home" {
-  expect would_get_home("1> b1 EE b2 .. 2<")
-  expect not would_get_home(each("1> b1 EE b2 .. 2^", "1^ b1 EE b2 .. 2<"))
+  expect gets_home_alone("1> b1 EE b2 .. 2<")
+  expect not gets_home_alone(each("1> b1 EE b2 .. 2^", "1^ b1 EE b2 .. 2<"))
 }
 
 test "the guardians may stand still only while that would bring the thief home" {
