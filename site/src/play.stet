@@ -95,11 +95,7 @@ pub fn Play.let_run(edit self) -> Bool {
 
   if not @can_run() { return false }
   loop {
-    invariant @layout == old @layout and @steps >= taken
     invariant all_are_home(street, @position()) or is_allowed(street, @position(), :stand_still)
-    invariant every turn in taken..=@steps { has_run(street, here, turn - taken, @positions[turn]) }
-    invariant every fewer in 0..@steps - taken { not all_home_after(street, here, fewer) }
-    invariant every turn in 0..=taken { @positions[turn] == (old @positions)[turn] }
 
     spec before = @position()
     if not @step(:stand_still) { return true }

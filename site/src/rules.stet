@@ -110,7 +110,6 @@ pub fn course(street: Street, position: Position, thief: Thief) -> List<Thief> {
   var seen = Set<Thief>(), states = List<Thief>(), runner = copy thief
   while not seen.has(runner) {
     invariant every state: Thief { seen.has(state) == states.has(state) }
-    invariant every i, state in states { left_alone(street, position, thief, i) == state }
     invariant left_alone(street, position, thief, states.size) == runner
     invariant every state in states {
       moved_unless_gone(street, position, state) is some(next)

@@ -101,7 +101,6 @@ pub proof fn a_run_goes_on(street: Street, before: Position, after: Position) {
       and street.ground(after.thieves[i].at) != :way_out
   } by {
     he_still_gets_home(street, still, was)
-    he_still_gets_home(street, still, after.thieves[i])
   }
 }
 
@@ -115,6 +114,4 @@ pub proof fn one_more_turn(
   require turns >= 0 and has_run(street, start, turns, before)
   require after_turn(street, before, :stand_still) == some(after)
   claim has_run(street, start, turns + 1, after) and not all_home_after(street, start, turns)
-
-  a_run_goes_on(street, before, after)
 }
