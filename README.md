@@ -24,7 +24,7 @@ Each turn goes like this.
 ### Letting him run
 
 - "Let him run", or "Let them run" where there are two thieves, is offered whenever a street is under way and every thief would reach the elders with an empty sack if the Zangbeto stood still. Otherwise it isn't shown, and F does nothing. A screen reader is told when it appears, and the street doesn't shift.
-- It takes the remaining turns at once, and in them the Zangbeto do stand still, since often every step would send a thief another way. The thieves are then drawn running at the pace of a step, with its sounds, and the dance follows. With reduced motion they go a square at a time.
+- It takes the remaining turns at once, and in them the Zangbeto do stand still, since in places every step would send a thief another way. The street is solved, scored and saved from that moment. The thieves are then drawn running at the pace of a step, with its sounds, and the dance follows. With reduced motion they go a square at a time.
 - Each turn counts as a step, and is undone, redone and kept like one. The run replaces any steps that could have been redone. Partway through one that's been undone, the player can step by hand, or let him run again, even if no Zangbeto has room to step there.
 - It works in painted streets and in "Try it", where it's a win like any other, and can be shared.
 - A street with no room to step isn't under way, so a run can't begin there.
@@ -76,7 +76,7 @@ It can be shared once it's been won.
 ### Painted streets
 
 - "Share" shows an address, `?painted=…`, that holds the whole street in under 2,000 characters. Each address is a street of its own, with hints, the dance, kept steps and a best score. Of two Zangbeto, the one that's first in reading order leads.
-- The par is the fewest steps whenever the search can find them. Otherwise it's the painter's best, shown as "painter's par". Matching or beating that earns the star, and a player who beats it is told. The search is made again whenever the address is opened, so that no address can give a false par.
+- The par is the fewest steps by hand whenever the search can find them. Otherwise it's the painter's best, shown as "painter's par". Matching or beating that earns the star, and a player who beats it is told. The search is made again whenever the address is opened, so that no address can give a false par.
 - An address that names no street returns to a painted one as it does to any other. "Next street" leads to the first unsolved numbered street.
 - A damaged address says "This street can't be opened.", offers the barber's board, and saves nothing. So does one whose street is unsound, or isn't won by the steps that it holds.
 - The board's "Painted streets" lists those that the player has shared or stepped in, with stars and "begun". The one that joined the list last comes first. They don't count in the tally, and two tabs don't lose each other's.
@@ -106,11 +106,12 @@ Of each turn, in `promises.stet`:
 - A step is accepted exactly when the street hasn't ended, and it leads to road, a doorstep or water with no sign or anyone on it.
 - It moves that one guardian, by one square, the way that was asked.
 - The signs that it passes, and those on their poles, make a quarter turn its way. No other sign moves.
+- Standing still is accepted exactly when the street hasn't ended, it would bring every thief home, and there's room to step or a run has begun. It moves no guardian and no sign. What follows holds of those turns too.
 - A thief follows the sign above him, and stops only when he's blocked or has reached the elders. He then faces the way that he ran, or back from the way that was blocked.
 - A thing leaves a sack when its thief runs onto its own door, and at no other time.
 - Each thief has a forecast, which rightly says whether he runs, is turned back or stays with the elders. The forecast for a move is what the thieves then do, and it warns of an escape exactly when one follows.
-- The forecast that's shown before a step is chosen comes true after at least one allowed step. It's that of the street as it stands, whenever some step bears that out.
-- A street is solved exactly when every thief is before the elders with an empty sack, lost exactly when one is in a way out, and under way exactly when there's a step to take.
+- The forecast that's shown before a step is chosen comes true after at least one allowed step, or in the run if there's no room for any. It's that of the street as it stands, whenever some step bears that out.
+- A street is solved exactly when every thief is before the elders with an empty sack, lost exactly when one is in a way out, and under way exactly when there's a step to take or a run to go on with.
 
 Of a level, in `level.stet`. The first two are so because they're checked each time that a level is made, and the proof is that none can be made without passing.
 
@@ -118,12 +119,20 @@ Of a level, in `level.stet`. The first two are so because they're checked each t
 - It holds a solution, of at least one step, that brings each thief to the elders with an empty sack.
 - The check refuses nothing that meets those two.
 
+Of letting him run, in `play.stet` and `run.stet`:
+
+- A run is accepted exactly when the street is under way, and each thief would reach the elders with an empty sack, after however many turns, if the guardians stood still. Otherwise it changes nothing.
+- It ends with every thief home, adds exactly as many steps as the last of them needs, leaves none to redo, and forgets none that came before.
+- In each of its turns, every thief is where standing still would have left him, with the same sack.
+
+The claims and the code share one function for a thief's turn when he's left alone, and `play.tests` compares what's offered with a model that doesn't use it. That a run comes to an end at all, that the button and F follow these rules, and that nothing runs until it's asked for, are only tested.
+
 Of a whole game:
 
 - A guardian never shares a square with a thief or with another guardian, at the start or after any steps, undos, redos and restarts. Nor does it step onto a thief who has yet to move (`play.stet`).
 - A step never forgets a position that led to it, and undo goes back exactly one, all the way to the start. A solved street holds no undone steps for the dance to replay (`play.stet`).
 - The route that hints come from wins, which is checked each time by replaying it. There's a hint until the player is at that route's end, and it's the route's next step, or goes back to where they left it. The route doesn't change while it's being followed (`hint.stet`).
-- A hint finds that a street can't be won only if no list of steps, of any length, wins from where the player stands (`hint.stet`). The search's evidence is checked each time, and it's the check that's proved right (`dead_end.stet`). That a hint does find so when its search has tried everything, and which words the page then shows, are only tested.
+- A hint finds that a street can't be won only if no list of steps and runs, of any length, wins from where the player stands (`hint.stet`). The search's evidence is checked each time, and it's the check that's proved right (`dead_end.stet`). That a hint does find so when its search has tried everything, and which words the page then shows, are only tested.
 - A street's steps, written as JSON and read back, give exactly the game that was left, with all that can be undone and redone, however long it is (`bookmark.stet`).
 - Whatever steps are read back, each position that they give is one that the rules reach from the street's start. They're followed in full or not at all (`bookmark.stet`).
 - Recording a score never loses a solved street, makes a best score worse, or makes one up (`progress.stet`). Each seeded street that's solved, or found to be begun, is in the list for the barber's board. Saving the scores, finding the begun streets and drawing the board are only tested.
@@ -135,15 +144,16 @@ Of painted streets:
 - The address of any draft that's been won opens, with that draft's name, ground and figures, and no others (`venue.stet`, `plan.stet`). Which Zangbeto leads and which thief is drawn in white are only tested.
 - A draft that's saved or sent comes back the same, with its win, in at most 788 characters, and no other text gives that draft (`parcel.stet`). That a damaged address gives no other street rests on a 32-bit checksum, and is tested with every cut, and a change of each character, in one address.
 - A draft holds a win only if it's sound and the win's steps, 200 at most, solve it. A change to any square or to its size takes the win away, renaming doesn't, and a longer win never replaces a shorter (`draft.stet`). That undo brings a win back is only tested.
-- "Find a way home" finds that a street can't be won only if no list of steps wins (`par.stet`).
+- "Find a way home" finds that a street can't be won only if no list of steps and runs wins (`par.stet`).
 - A painted street's steps, score and place on the board are written and removed only under keys that begin with "painted", and a numbered street's steps never are (`app.stet`, `journal.stet`, `gallery.stet`). That the page saves each under the right street, and a trial's under none, is only tested.
 
 ## What's only tested
 
 - **Every street loads, and stays the same.** `test/every_street.stet` makes all 9,999. Each has to be well formed, to make a sound draft when it's copied, and to keep its name, layout and par, since saved scores and shared addresses know it only by its number. If a change alters a fingerprint there, it's the change that has to give way. That script runs as native code, and only a sample of streets is compared with the page's JavaScript.
-- **Par is the fewest steps.** The search finds nothing shorter on any designed street, and a seeded or painted street's par is what the search found, unless it's the painter's. It's compared with brute force on small streets. The designed layouts were drawn by hand, and a search helped to choose where the guardians start, how the signs first hang, and a few trees.
-- **Nobody collides or jumps in the dance.** Where a square is 100, the guardians' centers stay over 94 apart, which is the width of their raffia, and over 75 from a thief's. That's measured twenty times a turn, on every street's solution, on random routes of a player's own, and in a crowded yard. A Zangbeto is taller than a square, so its peak can still pass in front of whoever is behind it.
-- **The thief's next step is always shown,** while there's a step to take. `game.tests` plays the page with random mixes of steps, undo, redo, restart, hints, previews, reloads and changes of guardian or street. After each, it reads back every arrow, every marker and the words. `arrows.tests` checks that no arrow hides another, however two thieves stand near a marker.
+- **Par is the fewest steps by hand.** The search finds nothing shorter on any designed street, and a seeded or painted street's par is what the search found, unless it's the painter's. It's compared with brute force on small streets. The designed layouts were drawn by hand, and a search helped to choose where the guardians start, how the signs first hang, and a few trees. Runs were searched just once, and no test repeats that: none beats a numbered street's par, unless it's partly undone and finished by hand, which saves one step on seven seeded streets, such as 2688.
+- **Nobody collides or jumps in the dance.** Where a square is 100, the guardians' centers stay over 94 apart, which is the width of their raffia, and over 75 from a thief's. That's measured twenty times a turn, on every street's solution, on runs in the designed streets, on random routes of a player's own, and in a crowded yard. A Zangbeto is taller than a square, so its peak can still pass in front of whoever is behind it.
+- **The thief's next step is always shown,** while there's a step to take. `game.tests` plays the page with random mixes of steps, runs, undo, redo, restart, hints, previews, reloads and changes of guardian or street. After each, it reads back every arrow, every marker and the words. `arrows.tests` checks that no arrow hides another, however two thieves stand near a marker.
+- **A run is offered, seen and heard.** `commands.tests` has the ticket's cases, and measures that the street stays put on a phone. `dance.tests` reads each square that the thief is drawn on, and `band.tests` the notes. No real screen reader has been tried.
 - **Following hints wins,** from a random position on a designed street, and takes the fewest steps from where they begin, whatever was hinted and undone before.
 - **Each change reaches the browser's storage, and is read back for the right street.** `journal.tests` tries reloads, 2,000 steps, two tabs, damaged saves and full storage. A step takes two characters of the 5 MB or so that a browser gives a site.
 - **Painting and painted streets never change a numbered street.** `workshop.tests` mixes painting, searching, trying, sharing, solving and removing at random, and compares all else that's saved after each. It also paints a street by keys alone, and by touch.
@@ -162,7 +172,7 @@ That the Zangbeto stay dignified, and are never uncovered or explained, is a mat
 
 | | |
 |-|-|
-| The rules | `grid`, `street`, `rules`, `forecast`, `promises`, `level`, `play`, `bookmark`, `progress` |
+| The rules | `grid`, `street`, `rules`, `forecast`, `promises`, `run`, `level`, `play`, `bookmark`, `progress` |
 | The levels | `sketch`, `design`, `streets/`, `seeded/`, `town`, `solver`, `dead_end`, `hint` |
 | Painted streets | `plan`, `brush`, `name`, `soundness`, `draft`, `easel`, `par`, `parcel`, `venue` |
 | Places and movement | `point`, `arrows`, `motion`, `choreography` |
