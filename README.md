@@ -99,53 +99,55 @@ These always hold:
 
 ## What's proved
 
-The proofs are about the rules, and not about what the page draws or which rule a key calls. They hold on any street, for calls that return.
+The proofs are about the rules, and hold on any street. They don't cover the page: what it draws and says, which rule a key or a button calls, and when it saves or reads back are only tested. Nor do they show that the game never hangs or crashes.
 
-Of each turn, in `promises.stet`:
+Of each turn (`promises.stet`):
 
 - A step is accepted exactly when the street hasn't ended, and it leads to road, a doorstep or water with no sign or anyone on it.
-- It moves that one guardian, by one square, the way that was asked.
-- The signs that it passes, and those on their poles, make a quarter turn its way. No other sign moves.
-- Standing still is accepted exactly when the street hasn't ended, it would bring every thief home, and there's room to step or a run has begun. It moves no guardian and no sign. What follows holds of those turns too.
+- It moves that one Zangbeto, by one square, the way that was asked.
+- The signs beside its new square, and those on their poles, make a quarter turn its way. No other sign moves.
+- In a turn of a run, no Zangbeto or sign moves, and the thieves keep to the same rules as ever.
 - A thief follows the sign above him, and stops only when he's blocked or has reached the elders. He then faces the way that he ran, or back from the way that was blocked.
 - A thing leaves a sack when its thief runs onto its own door, and at no other time.
-- Each thief has a forecast, which rightly says whether he runs, is turned back or stays with the elders. The forecast for a move is what the thieves then do, and it warns of an escape exactly when one follows.
-- The forecast that's shown before a step is chosen comes true after at least one allowed step, or in the run if there's no room for any. It's that of the street as it stands, whenever some step bears that out.
+- Each thief has a forecast, which says whether he runs, is turned back or stays with the elders. The one that previews a step is just what he then does, and it warns of an escape exactly when one follows.
+- The forecast before a step is chosen comes true after at least one allowed step, or in the run if there's no room for any. Another step, or a run, may go differently. It's the forecast for the street as it stands, whenever some step bears that out.
 - A street is solved exactly when every thief is before the elders with an empty sack, lost exactly when one is in a way out, and under way exactly when there's a step to take or a run to go on with.
 
-Of a level, in `level.stet`. The first two are so because they're checked each time that a level is made, and the proof is that none can be made without passing.
+Of every numbered or shared street (`level.stet`):
 
-- It has a thief, each thief has stolen something, and no guardian starts on a thief or on another guardian.
-- It holds a solution, of at least one step, that brings each thief to the elders with an empty sack.
-- The check refuses nothing that meets those two.
+- It has a thief, each thief has stolen something, and no Zangbeto starts on a thief or on another Zangbeto.
+- It has a solution, of at least one step, that brings each thief to the elders with an empty sack.
 
-Of letting him run, in `play.stet` and `run.stet`:
+Both are checked each time that a street is made. The proof is that the check can't be got round, and refuses no street that meets them.
 
-- A run is accepted exactly when the street is under way, and each thief would reach the elders with an empty sack, after however many turns, if the guardians stood still. Otherwise it changes nothing.
+Of letting him run (`play.stet`, `run.stet`):
+
+- A run is accepted exactly when the street is under way, and each thief would reach the elders with an empty sack if the Zangbeto stood still, however long that took. So one can't begin where no Zangbeto has room to step. A run that's refused changes nothing.
 - It ends with every thief home, adds exactly as many steps as the last of them needs, leaves none to redo, and forgets none that came before.
-- In each of its turns, every thief is where standing still would have left him, with the same sack.
+- In each of its turns, every thief is where he'd be if the Zangbeto stood still, with the same sack.
 
-The claims and the code share one function for a thief's turn when he's left alone, and `play.tests` compares what's offered with a model that doesn't use it. That a run comes to an end at all, that the button and F follow these rules, and that nothing runs until it's asked for, are only tested.
+That a run comes to an end at all, and that nothing runs until it's asked for, are only tested. These claims work out a thief's turn with the game's own code, so `play.tests` also checks the offer against a separate model.
 
 Of a whole game:
 
-- A guardian never shares a square with a thief or with another guardian, at the start or after any steps, undos, redos and restarts. Nor does it step onto a thief who has yet to move (`play.stet`).
+- A Zangbeto never shares a square with a thief or with another Zangbeto, at the start or after any steps, undos, redos and restarts. Nor does it step onto a thief who has yet to move (`play.stet`).
 - A step never forgets a position that led to it, and undo goes back exactly one, all the way to the start. A solved street holds no undone steps for the dance to replay (`play.stet`).
-- The route that hints come from wins, which is checked each time by replaying it. There's a hint until the player is at that route's end, and it's the route's next step, or goes back to where they left it. The route doesn't change while it's being followed (`hint.stet`).
-- A hint finds that a street can't be won only if no list of steps and runs, of any length, wins from where the player stands (`hint.stet`). The search's evidence is checked each time, and it's the check that's proved right (`dead_end.stet`). That a hint does find so when its search has tried everything, and which words the page then shows, are only tested.
-- A street's steps, written as JSON and read back, give exactly the game that was left, with all that can be undone and redone, however long it is (`bookmark.stet`).
-- Whatever steps are read back, each position that they give is one that the rules reach from the street's start. They're followed in full or not at all (`bookmark.stet`).
-- Recording a score never loses a solved street, makes a best score worse, or makes one up (`progress.stet`). Each seeded street that's solved, or found to be begun, is in the list for the barber's board. Saving the scores, finding the begun streets and drawing the board are only tested.
+- Hints come from a route that wins, which is checked each time by replaying it. Until the player reaches its end, a hint gives its next move, or goes back to where they left it. The route doesn't change while it's being followed (`hint.stet`).
+- A hint, or "Find a way home", finds that a street can't be won only if no steps and runs, however many, would win from there. The search's evidence is checked each time, and the check is proved right (`hint.stet`, `par.stet`, `dead_end.stet`). That they do find a dead end when the search has tried everything is only tested.
+- Reading back a street's saved steps gives exactly the game that was saved, with all that can be undone and redone, however long it is (`bookmark.stet`). That they're read back whenever the player returns isn't proved, and REVIEWS.md has a way back that misses them.
+- Saved steps, however damaged, give only positions that the rules can reach. They're followed in full or not at all (`bookmark.stet`).
+- Recording a numbered street's score never loses a solved street, makes a best score worse, or makes one up (`progress.stet`). A painted street's best score, and the stars, are only tested.
+- Each seeded street that's solved, or found to be begun, is listed for the barber's board (`progress.stet`). Finding the begun ones is only tested.
 
 Of painted streets:
 
-- The workshop's list of faults is empty exactly when the draft is sound (`soundness.stet`). Which sentence names which fault is only tested. A name is refused exactly when it breaks the rule (`name.stet`).
-- No address, however altered, opens a street that's unsound or can't be won (`venue.stet`). Both are checked each time that one is opened, and the proof is that the checks are right and can't be got round.
+- The workshop's list of faults is empty exactly when the draft is sound (`soundness.stet`). Which sentence names which fault is only tested.
+- A name is refused exactly when it's empty, too long, all spaces or not plain (`name.stet`). Which characters count as plain is only tested.
+- No address, however altered, opens a street that's unsound or can't be won, though winning may take a run. Both are checked each time that one is opened, and the proof is that the checks are right and can't be got round (`venue.stet`).
 - The address of any draft that's been won opens, with that draft's name, ground and figures, and no others (`venue.stet`, `plan.stet`). Which Zangbeto leads and which thief is drawn in white are only tested.
-- A draft that's saved or sent comes back the same, with its win, in at most 788 characters, and no other text gives that draft (`parcel.stet`). That a damaged address gives no other street rests on a 32-bit checksum, and is tested with every cut, and a change of each character, in one address.
+- A draft that's saved or sent comes back the same, with its win. It takes at most 788 characters, and no other text gives that draft (`parcel.stet`). That a damaged address gives no other street isn't proved. It rests on a 32-bit checksum, and is tested by cutting and changing one address at each character.
 - A draft holds a win only if it's sound and the win's steps, 200 at most, solve it. A change to any square or to its size takes the win away, renaming doesn't, and a longer win never replaces a shorter (`draft.stet`). That undo brings a win back is only tested.
-- "Find a way home" finds that a street can't be won only if no list of steps and runs wins (`par.stet`).
-- A painted street's steps, score and place on the board are written and removed only under keys that begin with "painted", and a numbered street's steps never are (`app.stet`, `journal.stet`, `gallery.stet`). That the page saves each under the right street, and a trial's under none, is only tested.
+- Saving or removing a painted street's steps, score or place on the board never touches a numbered street's steps or score (`app.stet`, `journal.stet`, `gallery.stet`). That the page files each step and win under the right street, and a trial's under none, is only tested.
 
 ## What's only tested
 
