@@ -38,3 +38,58 @@ README.md names each of these, so they aren't counted as bugs. Each was seen on 
 - **No run is offered where no Zangbeto has room,** even if the thief would go straight home. Wall the Zangbeto in, and give the thief a straight road over his doorstep to the elders. The workshop says "This street can't be won.", and "Try it" says "Undo, and try another way." at 0 steps.
 - **One press and a reload lose the draft.** "Blank yard" replaces a won draft without asking, and after a reload there's nothing to undo.
 - **One step in a stale tab erases another tab's steps.** Open street 8 in two tabs, take 10 steps in one, and then one in the other. Only that one step is kept, and nobody is told.
+
+## 2027-01-08, a second review, of fbd42b2
+
+The code is as it was for the review above, so its two bugs stand. This one looked where that didn't.
+
+### What was tried
+
+All of it used the built site, in Chromium 156.
+
+- 143 random seeded streets, with about 3,500 steps and undos. The drawn Zangbeto, thieves, signs and doors, and the words of each preview, always agreed with a separate model. So did the 43 pars that brute force could finish. Each street opened in under a second.
+- About 3,400 random clicks, keys, reloads and moves through the history, in two tabs, across the workshop, trials and dialogs. Nothing crashed, and the tabs showed the same draft whenever both had it open.
+- "Find a way home" on 40 crowded drafts of 9 by 9, with two thieves and up to 34 signs. The slowest took 0.7 seconds.
+- Storage that's blocked outright, and storage that fills and is then freed, in one tab and in two.
+- The barber's board with 299 streets solved, odd numbers in "Any street", and the last street.
+- Double clicks and taps on buttons that change the screen, on nine sizes of screen. Leaving the tab and coming back, dark mode, forced colors, a screen 320 wide, and the widest name.
+
+### Bugs, worst first
+
+**1. After a look at another tab, the thief's next step is shown wrong, and the warning of his escape is gone.**
+
+- Input: on street 5, click or tap the "Step left" marker twice, and move the mouse off the street. It says "Next, the thief runs up and escapes." Switch to another browser tab, and come back.
+- Right answer: the same warning, since nothing has changed and no marker is pointed at. SPEC.md says that "the thief's next step is always shown". README.md says that his arrow shows it as things stand, and that a step that would change it carries the new arrow.
+- What it did: it said "Next, the thief runs right.", with a white arrow to the right, and still did three seconds later. That's what only a third step left would bring about. No marker had a focus ring, nothing warned of an escape, and the markers for down and right carried no arrow. At the down key, or a tap on "Step down", he ran up and escaped.
+
+**2. Once street 9999 is solved, the site's bare address keeps opening it.** This is minor.
+
+- Input: solve street 1. On the barber's board, whose field offers "Any street, from 1 to 9999", go to 9999, and solve it by hints. Open the site's bare address.
+- Right answer: an unsolved street, here street 2. README.md says that if the last street played stands solved, "it opens the first unsolved street from the one that was last solved", and "Next street" does go round from 9999 to 1.
+- What it did: it opened street 9999, solved. After "Next street", the bare address opened 9999 again.
+
+**3. With forced colors, as in Windows' contrast themes, the workshop's Width and Height are blank.** This is minor, and was seen with Chromium's emulation of them, both light and dark.
+
+- Input: with forced colors on, at 1280 by 800, open `?street=36&workshop=paint`, press "Copy Before Dawn", and click a square.
+- Right answer: Width reads 9 and Height 7, and the chosen square and brush are marked, as they are in ordinary colors.
+- What it did: both fields showed an arrow and no number. Neither the square nor the brush was marked, so only the captions said which they were.
+
+**4. With no room to step, partway through a run, a hint says "No way home was found from here."** This is minor.
+
+- Input: paint this street, which is written as `sketch.stet` explains. Press "Find a way home", share it and open it. Press F, undo three times, and press H.
+
+      :: ## ## ## ## ##
+      ## .. ^. ## .. ##
+      ## .. ## .. .. ##
+      ## ## Z+ b1 1< EE
+      ## ## ## B# ## ##
+
+- Right answer: no such sentence. README.md says of a hint's two reasons, "It says neither after an escape, or with no room to step."
+- What it did: with no marker on the street, it said that, beside "Go back 1 step" and "Let him run".
+
+### For the owner to decide
+
+README.md allows each of these, so they aren't counted as bugs. Each was seen on the page.
+
+- **After one failed save, a tab can go on losing scores when there's room again.** Fill the storage, and solve street 1. Free it, solve street 2 in a second tab, and then street 3 in the first. Street 3's steps are saved but its score isn't, and after a reload the board calls it "begun". The notice that changes couldn't be saved does stay up. Without the second tab's win, both scores are saved.
+- **"Share" goes ahead while the name is refused.** Copy street 1, find a way home, and type "Rue du Marché" over the name. The field objects, but "Share" works, and its dialog names no street. The friend gets "One Good Turn".
