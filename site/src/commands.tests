@@ -1,6 +1,9 @@
 // Letting him run. The first seven tests are the ticket's cases.
 import test_tabs { BrowserTab, becomes_true, css, open_tab, wait }
+import ./draft { Draft }
 import ./helpers { all_saved, run_offered, steps_shown, walk }
+import ./parcel
+import ./point { Point }
 
 with test_tabs
 
@@ -190,4 +193,45 @@ test "the help mentions it and its key, which rests while the help is open" {
   expect tab.has_text(css("dialog"), "you can press “Let him run”, or F.")
   tab.press("f")
   expect steps_shown(tab) == 3
+}
+
+test "no run is offered where the Zangbeto would have to pass" {
+  set_time_limit(120s)
+  (number, route) = each((31, "<<<"), (8, ">>v^^^v^vv<<"), (2688, "1< 2v^v 1^v^v"))
+  tab = open_after(number, route)
+  expect steps_shown(tab) == helpers.moves(route).size
+  expect_no_run(tab)
+}
+
+// The Zangbeto's middle, where a square is 100, once the drawing has caught up.
+fn zangbeto_at(tab: BrowserTab) -> Point {
+  wait(1s)
+  helpers.drawn_at(tab, ".guardian")
+}
+
+test "each turn of a run is a step of one square" {
+  tab = open_after(9, "><")
+  tab.press("f")
+  tab.reload()
+  for _ in 0..10 {
+    before = zangbeto_at(tab)
+    tab.press("z")
+    expect zangbeto_at(tab).distance(before) == 100.0
+  }
+
+  expect steps_shown(tab) == 2
+}
+
+test "a street that only passing would win has no run, and can't be won" {
+  (behind, finding) =
+    each(("##", "There's a way home, and it's par 9."), ("::", "This street can't be won."))
+
+  tab = test_tabs.open_blank_tab()
+  draft = Draft("Best Left Alone", helpers.best_left_alone(behind).plan)
+  tab.store(:local, "draft", `"` + parcel.pack(draft) + `"`)
+  tab.visit("/?street=1&workshop=paint")
+  tab.click("Find a way home")
+  expect tab.texts(css(".finding")) == [finding]
+  tab.click("Try it")
+  expect_no_run(tab)
 }

@@ -4,6 +4,7 @@ import ./name { Name }
 import ./parcel
 import ./plan { Plan }
 import ./play { Play }
+import ./point { Point }
 import ./rules { Move }
 import ./sketch
 import ./town
@@ -47,6 +48,14 @@ pub fn run_offered(tab: test_tabs.BrowserTab) -> Text? { tab.texts(test_tabs.css
 pub fn steps_shown(tab: test_tabs.BrowserTab) -> Int {
   count = tab.texts(test_tabs.css(".score"))[0].cut(' ').0
   count.replace(",", "").to_int() else panic("that's no number")
+}
+
+// Where a figure is drawn, in a street whose squares are 100 across.
+pub fn drawn_at(tab: test_tabs.BrowserTab, selector: Str) -> Point {
+  place = tab.attribute(test_tabs.css(selector), "transform") else panic("it has no place")
+  [x, y] = place["translate(".size..place.size - 1].words().list().filter_map(it => it.to_float())
+    else panic("that's no place")
+  Point { x, y }
 }
 
 // Opens a street from the barber's board, with no reload.
