@@ -1,6 +1,9 @@
 // One attempt at a street, with every position that it has been through, so that undo has no limit.
 import ./level { Layout }
-import ./promises { all_are_home, guardians_are_apart, is_allowed, nobody_touches, replayed }
+import ./promises {
+  all_are_home, exactly_one_has_stepped, goes_as_shown, guardians_are_apart, is_allowed,
+  nobody_touches, replayed,
+}
 import ./rules { Move, Outcome }
 import ./run { a_run_goes_on, all_home_after, has_run, one_more_turn, would_get_home }
 import ./street { Position }
@@ -93,6 +96,9 @@ pub fn Play.let_run(edit self) -> Bool {
   claim every turn in taken..=@steps { has_run(street, here, turn - taken, @positions[turn]) }
   claim every turn in 0..=taken { @positions[turn] == (old @positions)[turn] }
 
+  // The thieves' next step, as it was shown, is the one that they take.
+  claim if result { goes_as_shown(street, here, @positions[taken + 1]) }
+
   if not @can_run() { return false }
   loop {
     invariant all_are_home(street, @position()) or is_allowed(street, @position(), :stand_still)
@@ -131,7 +137,13 @@ pub fn Play.restart(edit self) {
   @steps = 0
 }
 
-// Nor does a guardian meet a thief halfway through a turn, when it has stepped and he hasn't.
+// There's no passing, whether a turn was taken by hand, in a run or from a save.
+pub proof fn no_turn_is_a_pass(play: Play, turn: Int) {
+  require 0 <= turn < play.moves.size
+  claim exactly_one_has_stepped(play.positions[turn], play.positions[turn + 1])
+}
+
+// No guardian meets a thief halfway through a turn, when it has stepped and he hasn't.
 pub proof fn nobody_is_ever_struck(play: Play, turn: Int) {
   require 0 <= turn < play.moves.size
   claim every guardian in play.positions[turn + 1].guardians {

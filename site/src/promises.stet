@@ -115,6 +115,14 @@ pub proof fn one_guardian_takes_one_step(
   claim after.guardians[guardian].at == before.guardians[guardian].at.toward(direction)
 }
 
+pub spec fn exactly_one_has_stepped(before: Position, after: Position) -> Bool {
+  after.guardians.size == before.guardians.size and any mover in 0..before.guardians.size {
+    every i, was in before.guardians {
+      distance(after.guardians[i].at, was.at) == if i == mover { 1 } else { 0 }
+    }
+  }
+}
+
 pub proof fn standing_still_moves_no_guardian_or_sign(
   street: Street,
   before: Position,
@@ -281,6 +289,13 @@ pub proof fn every_thief_has_a_true_forecast(street: Street, position: Position)
         next.intent == :run(way)
           and next.escapes == (street.ground(thief.at.toward(way)) == :way_out)
       }
+  }
+}
+
+// Whether the thieves, in the turn from `before` to `after`, do what's shown with no preview.
+pub spec fn goes_as_shown(street: Street, before: Position, after: Position) -> Bool {
+  every i, next in foretell(street, outlook(street, before)) {
+    after.thieves[i].at == if next.intent is :run(way) { next.at.toward(way) } else { next.at }
   }
 }
 
