@@ -52,7 +52,10 @@ pub fn Square.toward(self, direction: Direction) -> Square {
   Square { column: @column + direction.across, row: @row + direction.downward }
 }
 
-// Squares that only touch at a corner aren't beside each other.
-pub fn Square.is_beside(self, other: Square) -> Bool {
-  (@column - other.column).abs() + (@row - other.row).abs() == 1
+// The number of steps between two squares, if nothing is in the way.
+pub fn Square.distance(self, other: Square) -> Int {
+  (@column - other.column).abs() + (@row - other.row).abs()
 }
+
+// Squares that only touch at a corner aren't beside each other.
+pub fn Square.is_beside(self, other: Square) -> Bool { @distance(other) == 1 }

@@ -180,7 +180,7 @@ pub fn after_turns(street: Street, start: Position, moves: [Move]) -> Position? 
   position
 }
 
-fn is_home(street: Street, thief: Thief) -> Bool {
+pub fn is_home(street: Street, thief: Thief) -> Bool {
   street.ground(thief.at) == :elders and thief.sack.is_empty()
 }
 

@@ -1,8 +1,61 @@
 // What it means that the thieves would get home if the guardians stood still, and why a run that
 // has begun can always go on. It's all proof, so none of it is built.
-import ./promises { all_are_home, is_allowed }
-import ./rules { after_turn, moved_unless_gone }
+import ./pacing
+import ./promises { all_are_home, is_allowed, replayed }
+import ./rules { Move, after_turn, moved_unless_gone }
 import ./street { Position, Street, Thief }
+
+// The search is made at every turn, so this keeps it to a blink.
+pub const effort = 1000
+
+// The steps of a run from here, or none if none is found.
+pub fn find(street: Street, start: Position) -> List<Move>? {
+  claim if result is some(moves) { is_run(street, start, moves) }
+
+  way = try way_home(street, start)
+  moves = try pacing.search(street, start, way, effort)
+  if leaves_them_alone(street, start, moves) { moves } else { none }
+}
+
+// The thieves, turn by turn, if the guardians stood still. This is none unless all would get home.
+fn way_home(street: Street, start: Position) -> List<List<Thief>>? {
+  courses = start.thieves.map(thief => rules.course(street, start, thief))
+  if not courses.all(course => course.any(it => rules.is_home(street, it))) { return none }
+  List.filled_by(
+    try courses.map(course => course.size).max(),
+    turn => courses.map(course => course[min(turn, course.size - 1)]),
+  )
+}
+
+fn leaves_them_alone(street: Street, start: Position, moves: [Move]) -> Bool {
+  claim if result { is_run(street, start, moves) }
+
+  var now = copy start
+  for move in moves {
+    next = after_turn(street, now, move) else return false
+    if next.thieves != now.thieves.map(thief => rules.moved(street, start, thief)) { return false }
+    now = next
+  }
+
+  not moves.is_empty() and rules.is_solved(street, now)
+}
+
+// Each step is allowed, and leaves the thieves as standing still would. The last brings them home.
+pub spec fn is_run(street: Street, start: Position, moves: [Move]) -> Bool {
+  moves.size > 0
+    and (replayed(street, start, moves) is some(end) and all_are_home(street, end))
+    and every turns in 0..=moves.size {
+      replayed(street, start, moves[..turns]) is some(now)
+        and are_left_alone(street, start, turns, now)
+    }
+}
+
+// Whether the thieves are as standing still at `start` for that many turns would leave them.
+pub spec fn are_left_alone(street: Street, start: Position, turns: Int, now: Position) -> Bool {
+  now.thieves.size == start.thieves.size and every i, thief in start.thieves {
+    left_alone(street, start, thief, turns) == now.thieves[i]
+  }
+}
 
 // A thief after some turns in which the guardians stand still, or none if he has got away.
 pub spec fn left_alone(street: Street, still: Position, thief: Thief, turns: Int) -> Thief? {

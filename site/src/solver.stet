@@ -8,7 +8,7 @@ import ./street { Position, Street, Thief }
 // `effort` is how many positions the search may look at before it gives up.
 pub data Limits { steps: Int = 60, effort: Int }
 
-data Node { position: Position, steps: Int, came_by: (Int, Move)? }
+pub data Node { position: Position, steps: Int, came_by: (Int, Move)? }
 
 // A search that runs out of positions to try gives those that it reached, with the steps to each.
 pub type Finding = solution(List<Move>) | ran_out(Map<Position, Int>) | gave_up
@@ -53,7 +53,7 @@ pub fn strays(street: Street, start: Position) -> Set<Thief> {
   Set.of(sources.keys().filter(thief => not distances.has(thief)))
 }
 
-fn moves_to(last: Int, nodes: [Node]) -> List<Move> {
+pub fn moves_to(last: Int, nodes: [Node]) -> List<Move> {
   var moves = List<Move>(), index = last
   while nodes[index].came_by is some((parent, move)) {
     moves.push(move)

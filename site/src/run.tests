@@ -1,0 +1,102 @@
+import ./helpers { played, wandered }
+import ./sketch
+import ./town { StreetNumber }
+
+// The thieves after each turn of standing still, if that brings them all home. No thief has 1,000
+// ways to stand, so after that he never will.
+fn way_by_model(street: Street, still: Position) -> List<List<Thief>>? {
+  if rules.outcome(street, still) != :underway { return none }
+  var turns = List<List<Thief>>(), thieves = copy still.thieves
+  for _ in 0..1000 {
+    thieves = thieves.map(thief => rules.moved(street, still, thief))
+    turns.push(copy thieves)
+    if thieves.any(it => street.ground(it.at) == :way_out) { return none }
+    if thieves.all(it => street.ground(it.at) == :elders and it.sack == []) { return turns }
+  }
+
+  none
+}
+
+// Tries every list of steps.
+fn can_be_kept_to(street: Street, start: Position, way: [List<Thief>]) -> Bool {
+  var positions = Set.of([start])
+  for thieves in way {
+    var next = Set<Position>()
+    for position in positions {
+      for move in helpers.moves("1^>v< 2^>v<") {
+        after = after_turn(street, position, move) else continue
+        if after.thieves.map(it => it.at) == thieves.map(it => it.at) { next.add(after) }
+      }
+    }
+
+    positions = next
+  }
+
+  positions.size > 0
+}
+
+fn expect_run_as_modeled(street: Street, start: Position) {
+  found = find(street, start)
+  way = way_by_model(street, start) else {
+    expect found is none
+    return
+  }
+
+  moves = found else {
+    expect not can_be_kept_to(street, start, way)
+    return
+  }
+
+  expect moves.size == way.size
+  for turn, thieves in way {
+    expect rules.after_turns(street, start, moves[..turn + 1])?.thieves == thieves
+  }
+}
+
+test "a run is found just where the model has one, wherever a player has wandered" (
+  number: StreetNumber,
+  choices: List<u8>,
+) {
+  set_time_limit(120s)
+  play = wandered(number, choices)
+  for position in play.positions { expect_run_as_modeled(play.layout.street, position) }
+}
+
+test "and along each designed street's solution, and a step off it" {
+  number = each(1..=town.designs.size)
+  play = played(number, town.designs[number - 1].solution)
+  street = play.layout.street
+  for position in play.positions {
+    for move in rules.allowed_steps(street, position) {
+      expect_run_as_modeled(street, after_turn(street, position, move) else panic("it's allowed"))
+    }
+  }
+}
+
+test "a run may swing a sign that he has yet to reach, if it comes right round in time" {
+  (street, start) = sketch.read("""
+    ## ## ## ## ## ## ## ## ## .. Z+
+    1> .. .. .. .. .. .. .. .. v. ::
+    ## ## ## ## ## ## ## ## ## b1 ##
+    ## ## ## ## ## ## ## ## ## EE ##
+    """)
+    else panic("a bad sketch")
+  expect find(street, start) is none
+
+  var nearer = copy start
+  nearer.thieves[0].at.column = 2
+  expect find(street, nearer) is some(moves) and moves[..7] == helpers.moves("<><><><")
+}
+
+test "a Zangbeto that has to turn him back is there when he comes" {
+  (street, start) = sketch.read("""
+    ## ## ## ## ## .. ##
+    EE b1 1> .. .. Z+ ::
+    """)
+    else panic("a bad sketch")
+  expect find(street, start) is none
+
+  var nearer = copy start
+  nearer.thieves[0].at.column = 3
+  expect find(street, nearer) is some(moves) and moves.size == 6
+}
