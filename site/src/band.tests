@@ -37,7 +37,7 @@ test "a step and a redo sound, and an undo doesn't" {
   expect heard(() => tab.click("Redo")) == ["drum", "low bell", "high bell"]
 }
 
-// The clippers are dropped in the first of the run's two turns.
+// The clippers are dropped in the first of the run's two turns, and a sign swings in the second.
 test "each turn of a run sounds as it's drawn" {
   tab = open_with_sound(1)
   tab.set_frame_rate(60)
@@ -45,7 +45,7 @@ test "each turn of a run sounds as it's drawn" {
   earlier = Speaker.notes.size
   tab.press("f")
   wait(1200ms)
-  expect Speaker.notes[earlier..] == ["drum", "high bell", "drum"]
+  expect Speaker.notes[earlier..] == ["drum", "high bell", "drum", "low bell"]
 }
 
 test "Restart and a hint's Go back are silent" {

@@ -40,7 +40,7 @@ test "so does one that ends in a run" {
   var earliest = copy play
   while play.steps > 0 {
     play.undo()
-    if play.can_run() { earliest = copy play }
+    if play.offered_run() is not none { earliest = copy play }
   }
 
   _ = earliest.let_run()

@@ -3,6 +3,7 @@ import test_tabs { BrowserTab, becomes_true, css, open_tab, wait }
 import ./draft { Draft }
 import ./helpers { all_saved, run_offered, steps_shown, walk }
 import ./parcel
+import ./plan { Plan }
 import ./point { Point }
 
 with test_tabs
@@ -12,6 +13,10 @@ fn open_after(number: Int, route: Str) -> BrowserTab {
   tab.set_frame_rate(10)
   walk(tab, route)
   tab
+}
+
+fn open_draft(plan: Plan) -> BrowserTab {
+  helpers.open_saved_draft(parcel.pack(Draft("Mine", plan)))
 }
 
 fn expect_solved(tab: BrowserTab, steps: Int) {
@@ -161,7 +166,7 @@ test "partway through a run that's been undone, the street can be finished by ha
   expect_solved(tab, 5)
 }
 
-test "a run goes on where the thief leaves no room to step, and is offered again there" {
+test "no run is offered where the only step would turn the thief back" {
   plan = helpers.sketched("""
     ## ## ## ## ## ::
     ## ## Z+ B# ## ##
@@ -170,21 +175,20 @@ test "a run goes on where the thief leaves no room to step, and is offered again
     ## ## ## ## ## ##
     """)
 
-  tab = open_tab(helpers.address_of(helpers.won("Alcove", plan, "...")))
-  for key in ["f", "z", "z"] { tab.press(key) }
-  expect tab.count(css(".foothold")) == 0
-  expect tab.texts(css(".crier")) == ["Next, the thief runs right."]
-  tab.click("Let him run")
-  expect_solved(tab, 3)
+  tab = open_draft(plan)
+  tab.click("Try it")
+  expect tab.texts(css(".crier")) == ["Next, the thief is turned back."]
+  expect_no_run(tab)
 }
 
-test "the Zangbeto that stepped last before a run still leads after it" {
+// The green one takes this run's steps.
+test "undoing a run's step leads the Zangbeto that took it" {
   tab = open_after(32, "1<< 2^> 1v^ 2<")
   tab.press("f")
   expect_solved(tab, 10)
   if each(true, false) { tab.reload() }
   tab.press("z")
-  expect tab.attribute("Crimson Zangbeto, clockwise", "aria-pressed") == "true"
+  expect tab.attribute("Green Zangbeto, counterclockwise", "aria-pressed") == "true"
 }
 
 test "the help mentions it and its key, which rests while the help is open" {
@@ -226,10 +230,7 @@ test "a street that only passing would win has no run, and can't be won" {
   (behind, finding) =
     each(("##", "There's a way home, and it's par 9."), ("::", "This street can't be won."))
 
-  tab = test_tabs.open_blank_tab()
-  draft = Draft("Best Left Alone", helpers.best_left_alone(behind).plan)
-  tab.store(:local, "draft", `"` + parcel.pack(draft) + `"`)
-  tab.visit("/?street=1&workshop=paint")
+  tab = open_draft(helpers.best_left_alone(behind))
   tab.click("Find a way home")
   expect tab.texts(css(".finding")) == [finding]
   tab.click("Try it")

@@ -39,6 +39,9 @@ pub var advice = Advice {}
 // animation.
 pub var shown_time = 0.0
 
+// The turn at which the player let the thieves run, until they take another step.
+var let_run_at: Int? = none
+
 // Whether a step or a Redo led here, and not going back or opening the street.
 pub var has_advanced = false
 
@@ -50,7 +53,7 @@ live last_painted = storage.slot<Text?>("last-painted", none)
 
 pub live achieved = @saved.value
 pub live outcome = @play.outcome()
-pub live can_run = @play.can_run()
+pub live can_run = @play.offered_run() is not none
 
 // The word for the thief, or the thieves.
 pub live runners = if @play.position().thieves.size > 1 { "them" } else { "him" }
@@ -61,7 +64,7 @@ pub live must_switch = not @open_steps.is_empty() and @open_steps.all(it => it.m
 pub live is_settled = @shown_time == F64(@play.steps)
 
 // The drawing hurries only as far as this, so that all of a run is seen.
-live run_start = @play.steps_before_run()
+live run_start = if @outcome == :solved { @let_run_at else @play.steps } else { @play.steps }
 live is_showing_run = F64(@run_start) <= @shown_time < F64(@play.steps)
 
 // The turn that's to be heard. It's the latest, except that a run's come as they're drawn.
@@ -137,6 +140,7 @@ fn begin(take resumed: Play) {
   @play = resumed
   choose(@play.moves[..@play.steps].filter_map(move => move.mover()).last() else 0)
   @shown_time = F64(@play.steps)
+  @let_run_at = none
   @has_advanced = false
   @advice = Advice {}
 }
@@ -178,12 +182,16 @@ pub fn consider(direction: Direction?) { @considered = direction }
 pub fn choose_next() { choose((@chosen + 1) % @play.position().guardians.size) }
 
 pub fn step(direction: Direction) {
-  if @play.step(:step(@chosen, direction)) { advance_from(@play.steps - 1) }
+  if not @play.step(:step(@chosen, direction)) { return }
+  @let_run_at = none
+  advance_from(@play.steps - 1)
 }
 
 pub fn let_run() {
   taken = @play.steps
-  if @play.let_run() { advance_from(taken) }
+  if not @play.let_run() { return }
+  @let_run_at = taken
+  advance_from(taken)
 }
 
 fn advance_from(turn: Int) {

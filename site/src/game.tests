@@ -6,6 +6,7 @@ import ./forecast { Forecast, foretell }
 import ./helpers
 import ./level { Level }
 import ./motion
+import ./run
 
 with test_tabs
 
@@ -76,12 +77,11 @@ fn Model.step(edit self, direction: Direction) {
   @previewed = none
 }
 
-// play.tests checks the offer against the ticket's words.
-fn Model.can_run(self) -> Bool { rules.can_run(@level.street, @position()) }
+// run.tests checks the offer against the ticket's words.
+fn Model.offered_run(self) -> List<Move>? { run.find(@level.street, @position()) }
 
 fn Model.let_run(edit self) {
-  if not @can_run() { return }
-  while @outcome() != :solved { @taken.push(:stand_still) }
+  @taken.extend(@offered_run() else return)
   @undone = []
   @previewed = none
 }
@@ -328,7 +328,7 @@ fn play_through(number: StreetNumber, deeds: [Deed]) -> Model {
     expect tab.texts(css(".score"))
       == ["{model.taken.size.with_noun("step", "steps")} · par {model.level.par()}"]
     expect tab.is_disabled("Redo") == model.undone.is_empty()
-    expect (helpers.run_offered(tab) is not none) == model.can_run()
+    expect (helpers.run_offered(tab) is not none) == (model.offered_run() is not none)
     expect_next_steps(tab, model)
   }
 
@@ -370,7 +370,7 @@ test "the next step is shown all the way home, with a detour at each step" {
 // Nor do they often come to a run, so these begin where one is on offer.
 test "and after any mix of deeds in and around a run" {
   set_time_limit(300s)
-  (number, ways) = each((9, [Direction.right, :left, :right]), (31, [Direction.left, :left, :left]))
+  (number, ways) = each((9, [Direction.right, :left][..]), (4, [Direction.right, :right, :up][..]))
   var rng = random.new(each(0..6)), deeds = ways.map(way => Deed.press_arrow(way))
   deeds.push(:let_run)
   for _ in 0..30 {

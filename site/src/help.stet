@@ -51,8 +51,8 @@ pub view Help(on.close) {
       </Lesson>
     </div>
     <p class="note ending">
-      "Once he would get home if the Zangbeto stood still, you can press “Let him run”, or F. That "
-      "takes the remaining turns for you, and each counts as a step."
+      "Once his way leads home, and the Zangbeto can keep stepping without changing it, you can "
+      "press “Let him run”, or F. That takes the remaining steps for you, and each one counts."
     </p>
     <shortcuts.Sheet class="keys" commands={commands.all}/>
     <h3 class="painting"><Lettering text="Paint a street"/></h3>

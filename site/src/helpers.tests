@@ -115,16 +115,14 @@ pub fn long_way_round() -> Draft {
 
 // Left alone, he's home in four turns. But the Zangbeto can't take two steps without swinging the
 // sign, which sends him back toward `behind`.
-pub fn best_left_alone(behind: Str) -> Draft {
-  plan = sketched("""
+pub fn best_left_alone(behind: Str) -> Plan {
+  sketched("""
     ## ## ## ## ## ::
     ## ## ## Z+ .. ##
     {behind} 1> .. v. ## ##
     ## ## B# b1 ## ##
     ## ## ## EE ## ##
     """)
-
-  won("Best Left Alone", plan, "....")
 }
 
 const twenty_steps = "2vv<><>v 1<><><v 2^ 1^ 2v^v^v"
@@ -154,6 +152,14 @@ pub fn paint(tab: test_tabs.BrowserTab, brush: Str, column: Int, row: Int) {
 pub fn open_workshop(number: Int) -> test_tabs.BrowserTab {
   tab = test_tabs.open_tab("/?street={number}")
   tab.click("Paint a street")
+  tab
+}
+
+// Opens the workshop in a browser that has saved this parcel as its draft.
+pub fn open_saved_draft(code: Str) -> test_tabs.BrowserTab {
+  tab = test_tabs.open_blank_tab()
+  tab.store(:local, "draft", "\"{code}\"")
+  tab.visit("/?street=1&workshop=paint")
   tab
 }
 

@@ -124,17 +124,6 @@ test "a hint says only that it found no way, when its search gave up" with test_
   expect tab.is_visible("Go back 1 step")
 }
 
-test "where only a run wins, a hint still goes back, but doesn't say that it's lost"
-    with test_tabs {
-  tab = open_tab("/?street=31")
-  walk(tab, "<<<")
-  tab.press("h")
-  expect tab.texts(css(".reason")) == ["No way home was found from here."]
-  expect tab.is_visible("Go back 1 step")
-  tab.click("Let them run")
-  expect tab.count(css(".applause")) == 1 and tab.count(css(".hint")) == 0
-}
-
 test "partway through a run that's been undone, hints give steps, and win" with test_tabs {
   tab = open_tab("/?street=4")
   walk(tab, ">>^")

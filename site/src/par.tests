@@ -22,5 +22,5 @@ test "a search that gives up on a street that can be won says only that" {
 }
 
 test "nor is a street that only a run wins called hopeless" {
-  expect search_in(helpers.best_left_alone("::").plan) == :not_found
+  expect search_in(helpers.best_left_alone("::")) == :not_found
 }

@@ -56,15 +56,12 @@ pub view Errands(advice: Str) {
 pub view Applause() {
   live extra = game.play.steps - game.place.level.par()
 
-  // The search's par is the fewest steps by hand, which a run may beat.
-  live rival = if game.place.has_painters_par { "the painter" } else { "par" }
-
   <Cheer>
     <p class="verdict">
       if @extra > 0 {
         "There is a way that's {@extra.with_noun("step", "steps")} shorter."
       } else if @extra < 0 {
-        "You beat {@rival} by {(-@extra).with_noun("step", "steps")}!"
+        "You beat the painter by {(-@extra).with_noun("step", "steps")}!"
       } else if game.place.has_painters_par {
         "You matched the painter."
       } else {

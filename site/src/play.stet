@@ -1,11 +1,11 @@
 // One attempt at a street, with every position that it has been through, so that undo has no limit.
 import ./level { Layout }
 import ./promises {
-  all_are_home, exactly_one_has_stepped, goes_as_shown, guardians_are_apart, is_allowed,
-  nobody_touches, replayed,
+  all_are_home, exactly_one_has_stepped, goes_as_shown, guardians_are_apart, nobody_touches,
+  replayed,
 }
 import ./rules { Move, Outcome }
-import ./run { a_run_goes_on, all_home_after, has_run, one_more_turn, would_get_home }
+import ./run { all_home_after, are_left_alone }
 import ./street { Position }
 
 // The first `steps` moves have been played. Any after those were undone, and can be redone.
@@ -74,15 +74,15 @@ pub fn Play.step(edit self, move: Move) -> Bool {
   true
 }
 
-pub fn Play.can_run(self) -> Bool { rules.can_run(@layout.street, @position()) }
+// The steps of the run that's on offer, if there is one.
+pub fn Play.offered_run(self) -> List<Move>? { run.find(@layout.street, @position()) }
 
-// Takes all the remaining turns, with the guardians standing still. Returns false, and takes none,
-// unless that would bring every thief home.
+// Takes the steps of the run that's on offer. Returns false, and takes none, if there isn't one.
 pub fn Play.let_run(edit self) -> Bool {
   spec street = old @layout.street
   spec here = old @position()
   spec taken = old @steps
-  claim result == (old @outcome() == :underway and would_get_home(street, here))
+  claim result == (old @offered_run() is not none)
   claim if result { all_are_home(street, @position()) } else { identical(self, old self) }
 
   // It adds exactly as many steps as the last thief needs, and leaves none to redo.
@@ -93,27 +93,20 @@ pub fn Play.let_run(edit self) -> Bool {
   }
 
   // Each thief goes the very way that he would have, and nothing that came before is forgotten.
-  claim every turn in taken..=@steps { has_run(street, here, turn - taken, @positions[turn]) }
+  claim every turn in taken..=@steps {
+    are_left_alone(street, here, turn - taken, @positions[turn])
+  }
+
   claim every turn in 0..=taken { @positions[turn] == (old @positions)[turn] }
 
   // The thieves' next step, as it was shown, is the one that they take.
   claim if result { goes_as_shown(street, here, @positions[taken + 1]) }
 
-  if not @can_run() { return false }
-  loop {
-    invariant all_are_home(street, @position()) or is_allowed(street, @position(), :stand_still)
-
-    spec before = @position()
-    if not @step(:stand_still) { return true }
-    proof a_run_goes_on(street, before, @position())
-    proof one_more_turn(street, here, @steps - 1 - taken, before, @position())
+  for move in @offered_run() else return false {
+    if not @step(move) { panic("a run's steps are allowed") }
   }
-}
 
-// How many turns came before the run that solved the street. If none did, that's all of them.
-pub fn Play.steps_before_run(self) -> Int {
-  if @outcome() != :solved { return @steps }
-  (@moves.find_last_where(move => move != :stand_still) else return 0) + 1
+  true
 }
 
 pub fn Play.undo(edit self) {

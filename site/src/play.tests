@@ -1,7 +1,5 @@
-import ./helpers { played, wandered }
+import ./helpers { played }
 import ./town
-
-type Designed = Int where 1 <= it <= 36
 
 test "five thousand steps can all be undone" {
   // The thief bounces between the sign and the elders while the guardian paces.
@@ -29,50 +27,19 @@ test "an escape ends the street until it's undone" {
   expect play.outcome() == :underway
 }
 
-// The ticket's words, turn by turn. No thief has 1,000 ways to stand, so after that he never will.
-fn run_by_model(play: Play) -> List<Position>? {
-  if play.outcome() != :underway { return none }
-  (street, still) = (play.layout.street, play.position())
-  var turns = List<Position>(), thieves = copy still.thieves
-  for _ in 0..1000 {
-    thieves = thieves.map(thief => rules.moved(street, still, thief))
-    turns.push(Position { ..copy still, thieves, is_running: true })
-    if thieves.any(it => street.ground(it.at) == :way_out) { return none }
-    if thieves.all(it => street.ground(it.at) == :elders and it.sack == []) { return turns }
-  }
-
-  none
-}
-
-fn expect_run_as_modeled(before: Play) {
-  var play = copy before
-  expected = run_by_model(before)
-  expect before.can_run() == (expected is not none) and play.let_run() == (expected is not none)
-  turns = expected else {
-    expect play == before
-    return
-  }
-
-  expect play.positions == before.positions[..before.steps + 1] + turns
-  expect play.outcome() == :solved and play.steps == before.steps + turns.size
-}
-
-test "a run is offered and taken as the model says, wherever a player has wandered" (
-  number: Designed,
-  choices: List<u8>,
-) {
-  var play = wandered(number, choices)
-  for _ in 0..=play.steps {
-    expect_run_as_modeled(play)
-    play.undo()
-  }
-}
-
-test "and at each step of each designed street's solution" {
+// run.tests checks which runs are offered.
+test "a run adds the steps that were offered, in place of any that were undone" {
   number = each(1..=town.designs.size)
-  var play = played(number, town.designs[number - 1].solution)
-  for _ in 0..=play.steps {
-    expect_run_as_modeled(play)
-    play.undo()
+  var before = played(number, town.designs[number - 1].solution)
+  for _ in 0..=before.steps {
+    var play = copy before
+    expect play.let_run() == (before.offered_run() is not none)
+    match before.offered_run() {
+      some(steps) =>
+        expect play.moves == before.moves[..before.steps] + steps and play.outcome() == :solved
+      none => expect play == before
+    }
+
+    before.undo()
   }
 }

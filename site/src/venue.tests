@@ -63,24 +63,6 @@ test "where the search gives up, hints follow the painter home" {
   expect tab.texts(css(".verdict")) == ["You matched the painter."]
 }
 
-test "a street that only a run wins opens at the painter's par, and its hint says to run" {
-  tab = open_tab(address_of(helpers.best_left_alone("::")))
-  expect tab.texts(css(".score")) == ["0 steps · painter's par 4"]
-  tab.click("Hint")
-  expect tab.texts(css(".hint")) == ["Try letting him run."]
-  tab.click("Let him run")
-  expect tab.texts(css(".verdict")) == ["You matched the painter."]
-}
-
-test "a run that beats the fewest steps by hand earns the star, and the player is told" {
-  tab = open_tab(address_of(helpers.best_left_alone("##")))
-  tab.press("f")
-  expect tab.texts(css(".score")) == ["4 steps · par 9"]
-  expect tab.texts(css(".verdict")) == ["You beat par by 5 steps!"]
-  tab.click("Streets")
-  expect tab.count(css(".painted .star")) == 1
-}
-
 test "a player who beats the painter is told" {
   set_time_limit(120s)
   tab = open_tab(address_of(long_way_round()))
