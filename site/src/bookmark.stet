@@ -11,7 +11,6 @@ import ./venue { StreetId }
 
 // The first `steps` moves have been played, and the rest can be redone. So that a long game stays
 // small, 0 to 3 stand for the first guardian's up, right, down and left, and 4 to 7 the second's.
-// A turn in which they stand still is -1.
 pub data Bookmark { moves: List<Int>, steps: Int, checksum: u32? = none }
 pub Bookmark is Json { is_saved = true }
 
@@ -40,17 +39,10 @@ fn checksum_of(id: StreetId, moves: List<Int>, steps: Int) -> u32 {
   crc.crc32(0, "{id.text()} {steps} {json.encode(moves)}")
 }
 
-const still_code = -1
-
-pub fn code_of(move: Move) -> Int {
-  :step(guardian, direction) = move else return still_code
-  if guardian < 0 { panic("the rules allow no such step") }
-  4 * guardian + Int(direction)
-}
+pub fn code_of(move: Move) -> Int { 4 * move.guardian + Int(move.direction) }
 
 pub fn move_of(code: Int) -> Move {
-  if code == still_code { return :stand_still }
-  :step(code.floor_div(4), Direction.all[code.floor_mod(4)])
+  Move { guardian: code.floor_div(4), direction: Direction.all[code.floor_mod(4)] }
 }
 
 // A street that's saved and read back is exactly as it was left, with all that can be undone or

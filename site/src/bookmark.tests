@@ -17,7 +17,6 @@ test "a play comes back from its bookmark, with what was undone" (
 // Players' browsers hold these numbers, so they can't change their meaning.
 test "each number stands for the same step that it always has" {
   expect [0, 1, 2, 3, 4, 5, 6, 7].map(move_of) == helpers.moves("1^>v< 2^>v<")
-  expect move_of(-1) == :stand_still
 }
 
 test "a bookmark is dropped whole if the rules refuse any of it, even a step that was undone" {

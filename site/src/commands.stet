@@ -56,7 +56,7 @@ pub view Toolbar() {
 }
 
 pub view RunOffer() {
-  live label = "Let {game.runners} run"
+  live label = if game.play.position().thieves.size > 1 { "Let them run" } else { "Let him run" }
 
   if game.can_run {
     <button class="tin bright run" aria-keyshortcuts="F" on.click={game.let_run()}>

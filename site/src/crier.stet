@@ -18,8 +18,7 @@ pub view Crier() {
       :solved => "Everything is home. The elders will take it from here."
     }
     match game.shown_hint {
-      some(:make(:step(_, way))) => <span class="hint">" Try a step {way.name}."</span>
-      some(:make(:stand_still)) => <span class="hint">" Try letting {game.runners} run."</span>
+      some(:step(move)) => <span class="hint">" Try a step {move.direction.name}."</span>
       some(:go_back(steps)) => <span class="way-back">
         if game.outcome == :underway {
           <span class="reason">" {reason(game.advice.is_lost)}"</span>

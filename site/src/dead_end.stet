@@ -11,7 +11,7 @@ fn DeadEnd.holds(self, position: Position) -> Bool {
   position.thieves.any(thief => @strays.has(thief)) or @positions.has(position)
 }
 
-// Whether `start` is in the dead end, no move leads out of it, and nothing in it is a win.
+// Whether `start` is in the dead end, no step leads out of it, and nothing in it is a win.
 pub fn DeadEnd.traps(self, street: Street, start: Position) -> Bool {
   @holds(start)
     and @strays.all(thief => @keeps_astray(street, start, thief))
@@ -25,7 +25,6 @@ fn DeadEnd.keeps_astray(self, street: Street, start: Position, thief: Thief) -> 
 
 fn DeadEnd.keeps_in(self, street: Street, position: Position) -> Bool {
   not rules.is_solved(street, position)
-    and not rules.can_run(street, position)
     and rules.allowed_steps(street, position)
       .all(move => rules.after_turn(street, position, move) is some(next) and @holds(next))
 }

@@ -21,33 +21,32 @@ pub view Footholds() {
     ></button>
   }
   for direction in Direction.all {
-    to = rules.destination(game.play.layout.street, @position, game.chosen, direction) else continue
-    <Foothold direction={direction} to={to} spin={@position.guardians[game.chosen].spin}/>
+    move = Move { guardian: game.chosen, direction }
+    to = rules.destination(game.play.layout.street, @position, move) else continue
+    <Foothold move={move} to={to} spin={@position.guardians[game.chosen].spin}/>
   }
 }
 
-view Foothold(direction: Direction, to: Square, spin: Spin) {
-  live move = Move.step(game.chosen, direction)
-
+view Foothold(move: Move, to: Square, spin: Spin) {
   <button
     class="plain square foothold spin-{spin.name}"
-    class.hinted={game.shown_hint == :make(@move)}
+    class.hinted={game.shown_hint == :step(move)}
     style.--column={to.column}
     style.--row={to.row}
-    aria-label="Step {direction.name}"
-    on.click={game.step(direction)}
-    on.pointermove={game.consider(direction)}
+    aria-label="Step {move.direction.name}"
+    on.click={game.step(move.direction)}
+    on.pointermove={game.consider(move.direction)}
     on.pointerleave={game.consider(none)}
-    on.focus={game.consider(direction)}
+    on.focus={game.consider(move.direction)}
     on.blur={game.consider(none)}
   >
     <svg viewBox="-50 -50 100 100" aria-hidden="true">
-      if game.shown_hint == :make(@move) { <circle class="beacon" r="32"/> }
+      if game.shown_hint == :step(move) { <circle class="beacon" r="32"/> }
       <g class="disc">
         <circle r="17"/>
-        <path d="M-7 3L0 -5L7 3" transform="rotate({90 * Int(direction)})"/>
+        <path d="M-7 3L0 -5L7 3" transform="rotate({90 * Int(move.direction)})"/>
       </g>
-      <Consequences move={@move} to={to}/>
+      <Consequences move={move} to={to}/>
     </svg>
   </button>
 }

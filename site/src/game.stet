@@ -55,11 +55,9 @@ pub live achieved = @saved.value
 pub live outcome = @play.outcome()
 pub live can_run = @play.offered_run() is not none
 
-// The word for the thief, or the thieves.
-pub live runners = if @play.position().thieves.size > 1 { "them" } else { "him" }
-
-live open_steps = rules.allowed_steps(@play.layout.street, @play.position())
-pub live must_switch = not @open_steps.is_empty() and @open_steps.all(it => it.mover() != @chosen)
+pub live must_switch = @outcome == :underway
+  and not rules.allowed_steps(@play.layout.street, @play.position())
+    .any(it => it.guardian == @chosen)
 
 pub live is_settled = @shown_time == F64(@play.steps)
 
@@ -79,7 +77,7 @@ pub live foreseen = @previewed else @outlook
 pub live forecasts = forecast.foretell(@play.layout.street, @foreseen)
 
 fn after_considered_step() -> Position? {
-  move = Move.step(@chosen, try @considered)
+  move = Move { guardian: @chosen, direction: try @considered }
   rules.after_guardian(@play.layout.street, @play.position(), move)
 }
 
@@ -138,7 +136,7 @@ fn show(other: Screen) {
 
 fn begin(take resumed: Play) {
   @play = resumed
-  choose(@play.moves[..@play.steps].filter_map(move => move.mover()).last() else 0)
+  choose(if @play.steps == 0 { 0 } else { @play.moves[@play.steps - 1].guardian })
   @shown_time = F64(@play.steps)
   @let_run_at = none
   @has_advanced = false
@@ -182,7 +180,7 @@ pub fn consider(direction: Direction?) { @considered = direction }
 pub fn choose_next() { choose((@chosen + 1) % @play.position().guardians.size) }
 
 pub fn step(direction: Direction) {
-  if not @play.step(:step(@chosen, direction)) { return }
+  if not @play.step(Move { guardian: @chosen, direction }) { return }
   @let_run_at = none
   advance_from(@play.steps - 1)
 }
@@ -253,13 +251,13 @@ fn go_back(steps: Int) {
   if @play.steps == 0 { return }
   for _ in 0..steps { @play.undo() }
   @has_advanced = false
-  choose(@play.moves[@play.steps].mover() else @chosen)
+  choose(@play.moves[@play.steps].guardian)
   save_steps()
 }
 
 pub fn redo() {
   if not @play.can_redo() { return }
-  choose(@play.moves[@play.steps].mover() else @chosen)
+  choose(@play.moves[@play.steps].guardian)
   @play.redo()
   @has_advanced = true
 
@@ -280,7 +278,7 @@ pub fn ask_for_hint() {
   if @screen != :street or @outcome == :solved { return }
   @advice = hint.way_home(@place.level, @play, @advice.route)
   found = hint.along(@play, @advice.route.moves)
-  if found is some(:make(:step(guardian, _))) { choose(guardian) }
+  if found is some(:step(move)) { choose(move.guardian) }
   @shown_hint = found
 }
 

@@ -52,7 +52,7 @@ fn Model.position(self) -> Position {
 fn Model.outcome(self) -> rules.Outcome { rules.outcome(@level.street, @position()) }
 
 fn Model.halfway(self, direction: Direction) -> Position? {
-  rules.after_guardian(@level.street, @position(), :step(@leader, direction))
+  rules.after_guardian(@level.street, @position(), Move { guardian: @leader, direction })
 }
 
 // What's shown with no preview. promises.stet proves that it can come true.
@@ -72,7 +72,7 @@ fn Model.lead(edit self, guardian: Int) {
 
 fn Model.step(edit self, direction: Direction) {
   if @halfway(direction) is none { return }
-  @taken.push(:step(@leader, direction))
+  @taken.push(Move { guardian: @leader, direction })
   @undone = []
   @previewed = none
 }
@@ -89,21 +89,20 @@ fn Model.let_run(edit self) {
 fn Model.undo(edit self) {
   move = @taken.pop() else return
   @undone.push(move)
-  @lead(move.mover() else @leader)
+  @lead(move.guardian)
 }
 
 fn Model.redo(edit self) {
   move = @undone.pop() else return
   @taken.push(move)
-  @lead(move.mover() else @leader)
+  @lead(move.guardian)
 }
 
 fn Model.open(edit self, number: StreetNumber) {
   @left[@number] = (@taken, @undone)
   (taken, undone) = @left.get(number) else ([], [])
   level = if number == @number { @level } else { town.visit(number).1 }
-  leader = taken.filter_map(move => move.mover()).last() else 0
-  self = Model { number, level, taken, undone, leader, left: @left }
+  self = Model { number, level, taken, undone, leader: taken.last()?.guardian else 0, left: @left }
 }
 
 fn perform(tab: BrowserTab, edit model: Model, deed: Deed) {
@@ -196,20 +195,19 @@ fn read_hint(tab: BrowserTab, edit model: Model) -> Hint? {
   }) else panic("no marker is hinted")
 
   model.lead(guardian)
-  :make(:step(guardian, direction))
+  :step(Move { guardian, direction })
 }
 
 fn follow_hint(tab: BrowserTab, edit model: Model) {
   match read_hint(tab, edit model) else return {
-    :make(move) => {
-      :step(_, direction) = move else panic("a numbered street's hints are all steps")
+    :step(move) => {
       tab.click(css(".hinted"))
-      model.step(direction)
+      model.step(move.direction)
     }
     :go_back(steps) => {
       tab.click(css("button.hint"))
       for _ in 0..steps { model.undo() }
-      expect read_hint(tab, edit model) is some(:make(_))
+      expect read_hint(tab, edit model) is some(:step(_))
     }
   }
 }
@@ -389,10 +387,9 @@ test "two thieves who cross the same edge each have a lane" {
   (number, route) = each((31, "<>"), (33, "2^^>v 1>^"), (39, "1v>v^ 2>"))
   var deeds = List<Deed>(), leader = 0
   for move in helpers.moves(route) {
-    :step(guardian, direction) = move else panic("these routes have no run")
-    if guardian != leader { deeds.push(:switch) }
-    leader = guardian
-    deeds.push(:press_arrow(direction))
+    if move.guardian != leader { deeds.push(:switch) }
+    leader = move.guardian
+    deeds.push(:press_arrow(move.direction))
   }
 
   due = play_through(number, deeds).standing()

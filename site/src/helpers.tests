@@ -35,10 +35,9 @@ pub fn walk(tab: test_tabs.BrowserTab, text: Str) { press_moves(tab, moves(text)
 pub fn press_moves(tab: test_tabs.BrowserTab, route: [Move]) {
   var chosen = 0
   for move in route {
-    :step(guardian, direction) = move else panic("a run has a key of its own")
-    if guardian != chosen { tab.press("x") }
-    chosen = guardian
-    tab.press(direction.name)
+    if move.guardian != chosen { tab.press("x") }
+    chosen = move.guardian
+    tab.press(move.direction.name)
   }
 }
 

@@ -6,7 +6,7 @@ import ./rules { Move }
 import ./solver { Finding }
 import ./street { Position, Street }
 
-pub type Hint = make(Move) | go_back(steps: Int)
+pub type Hint = step(Move) | go_back(steps: Int)
 
 // These keep the page from stalling. If the searches give up, a route that's known is used.
 const most_searches = 8
@@ -67,7 +67,7 @@ pub fn rules_out_a_win(finding: Finding, street: Street, here: Position) -> Bool
 
 // What the player should do next to follow a route. This is none once they're at its end.
 pub fn along(play: Play, route: [Move]) -> Hint? {
-  claim if result is some(:make(move)) {
+  claim if result is some(:step(move)) {
     route[..play.steps] == play.moves[..play.steps] and route[play.steps] == move
   }
 
@@ -83,7 +83,7 @@ pub fn along(play: Play, route: [Move]) -> Hint? {
   claim (result is none) == (route == play.moves[..play.steps])
 
   kept = steps_along(play, route)
-  if kept < play.steps { :go_back(play.steps - kept) } else { :make(try route.get(kept)) }
+  if kept < play.steps { :go_back(play.steps - kept) } else { :step(try route.get(kept)) }
 }
 
 // How far the player went before leaving the route.

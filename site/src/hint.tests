@@ -16,7 +16,7 @@ test "from wherever a player has wandered, following the hints wins" (
     if play.outcome() == :solved { break }
     route = way_home(level, play, route).route
     match along(play, route.moves) else panic("there's no hint") {
-      :make(move) => expect play.step(move)
+      :step(move) => expect play.step(move)
       :go_back(steps) => {
         expect asked == 0
         for _ in 0..steps { play.undo() }
@@ -30,12 +30,12 @@ test "from wherever a player has wandered, following the hints wins" (
 test "a hint keeps the player's own steps, if they can still win" {
   play = played(2, "v")
   expect along(play, way_home(town.visit(2).1, play, Route {}).route.moves)
-    == :make(:step(0, :right))
+    == :step(Move { guardian: 0, direction: :right })
 }
 
 test "a hint can be had after twenty thousand steps" {
   play = played(8, ">>" + "v^".repeat(9999))
-  expect along(play, way_home(town.visit(8).1, play, Route {}).route.moves) is some(:make(_))
+  expect along(play, way_home(town.visit(8).1, play, Route {}).route.moves) is some(:step(_))
 }
 
 test "a hint chooses the guardian and marks its step, until that's taken" with test_tabs {
@@ -150,7 +150,7 @@ test "a search that ran out because it couldn't look far enough rules nothing ou
   expect finding is :ran_out(_) and not rules_out_a_win(finding, level.street, level.start)
 }
 
-test "a search that ran out with nothing to cut it short is believed, unless a run wins" (
+test "a search that ran out with nothing to cut it short is believed" (
   number: Designed,
   choices: List<u8>,
 ) {
@@ -159,7 +159,5 @@ test "a search that ran out with nothing to cut it short is believed, unless a r
   if play.outcome() != :underway { play.undo() }
   finding =
     solver.search(play.layout.street, play.position(), solver.Limits { steps: 9999, effort: 1000 })
-  is_lost = finding is :ran_out(reached)
-    and not (reached.keys() + [play.position()]).any(it => rules.can_run(play.layout.street, it))
-  expect rules_out_a_win(finding, play.layout.street, play.position()) == is_lost
+  expect rules_out_a_win(finding, play.layout.street, play.position()) == (finding is :ran_out(_))
 }

@@ -19,7 +19,7 @@ pub fn search(street: Street, start: Position) -> Verdict {
   if hint.rules_out_a_win(finding, street, start) { :hopeless } else { :not_found }
 }
 
-// The same street, with the fewest steps by hand for its par. This is none if the search can't find
+// The same street, with the fewest steps for its par. This is none if the search can't find
 // them.
 pub fn at_fewest(level: Level) -> Level? {
   claim if result is some(found) { found.street == level.street and found.start == level.start }

@@ -21,6 +21,6 @@ test "a search that gives up on a street that can be won says only that" {
   expect search_in(helpers.long_way_round().plan) == :not_found
 }
 
-test "nor is a street that only a run wins called hopeless" {
-  expect search_in(helpers.best_left_alone("::")) == :not_found
+test "a street that only passing would win is hopeless" {
+  expect search_in(helpers.best_left_alone("::")) == :hopeless
 }

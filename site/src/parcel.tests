@@ -11,12 +11,6 @@ test "a won street comes back from its parcel" {
   expect unpack(pack(draft)) == draft
 }
 
-test "so does one that was won by a run, which can't begin before it's on offer" {
-  draft = won("Twice Round", plan_of(2), "^>^v^<.")
-  expect unpack(pack(draft)) == draft and pack(draft).contains("000100020003ff")
-  expect unpack(sealed(contents("Early", plan_of(1), moves(".>><>")))) is none
-}
-
 test "so does any draft, however unsound" (width: Side, height: Side, cells: List<Cell>) {
   var plan = Plan.blank(width, height)
   for i, cell in cells { plan.set(plan.squares()[i % plan.cells.size], cell) }

@@ -15,14 +15,14 @@ test "a new step replaces those that were undone" {
   play.undo()
   play.redo()
   expect play.position() == played(1, ">>").position()
-  expect play.step(:step(0, :left))
+  expect play.step(Move { guardian: 0, direction: :left })
   expect play == played(1, ">><")
 }
 
 test "an escape ends the street until it's undone" {
   var play = played(1, "><><")
   expect play.outcome() == :escaped
-  expect not play.step(:step(0, :right))
+  expect not play.step(Move { guardian: 0, direction: :right })
   play.undo()
   expect play.outcome() == :underway
 }

@@ -3,7 +3,6 @@
 import ./forecast { Forecast, foretell, outlook }
 import ./grid { Direction, Square, turned }
 import ./rules { Move, after_guardian, after_turn }
-import ./run { would_get_home }
 import ./street { Position, Shop, Street, Thief }
 
 spec fn distance(a: Square, b: Square) -> Int {
@@ -30,23 +29,15 @@ spec fn one_got_away(street: Street, position: Position) -> Bool {
   any thief in position.thieves { street.ground(thief.at) == :way_out }
 }
 
-// Until the street has ended, a guardian may step anywhere that nothing is in its way. They may all
-// stand still only if that would bring every thief home, and can't begin to with no room to step.
+// Until the street has ended, a guardian may step anywhere that nothing is in its way.
 pub spec fn is_allowed(street: Street, position: Position, move: Move) -> Bool {
-  not all_are_home(street, position) and not one_got_away(street, position) and match move {
-    :step(_, _) => has_room(street, position, move)
-    :stand_still => would_get_home(street, position)
-      and (position.is_running or any step: Move { has_room(street, position, step) })
-  }
-}
-
-spec fn has_room(street: Street, position: Position, move: Move) -> Bool {
-  :step(guardian, direction) = move else return false
-  mover = position.guardians.get(guardian) else return false
-  to = mover.at.toward(direction)
-  street.ground(to) is not (:house | :tree | :shop(_) | :elders | :way_out)
+  mover = position.guardians.get(move.guardian) else return false
+  to = mover.at.toward(move.direction)
+  not all_are_home(street, position)
+    and not one_got_away(street, position)
+    and street.ground(to) is not (:house | :tree | :shop(_) | :elders | :way_out)
     and (every sign in position.signs { sign.at != to })
-    and (every other in position.guardians { other.at != to })
+    and (every guardian in position.guardians { guardian.at != to })
     and (every thief in position.thieves { thief.at != to })
 }
 
@@ -88,10 +79,8 @@ pub proof fn the_outcome_is_true(street: Street, position: Position) {
   claim (outcome == :solved) == all_are_home(street, position)
   claim (outcome == :escaped) == one_got_away(street, position)
   claim if outcome == :underway {
-    match rules.allowed_steps(street, position).first() {
-      some(move) => is_allowed(street, position, move)
-      none => position.is_running and is_allowed(street, position, :stand_still)
-    }
+    rules.allowed_steps(street, position).first() is some(move)
+      and is_allowed(street, position, move)
   } else {
     every move: Move { not is_allowed(street, position, move) }
   }
@@ -100,19 +89,19 @@ pub proof fn the_outcome_is_true(street: Street, position: Position) {
 pub proof fn one_guardian_takes_one_step(
   street: Street,
   before: Position,
-  guardian: Int,
-  direction: Direction,
+  move: Move,
   after: Position,
 ) {
-  require after_turn(street, before, :step(guardian, direction)) == some(after)
+  require after_turn(street, before, move) == some(after)
   claim after.guardians.size == before.guardians.size
   claim every i, was in before.guardians {
     after.guardians[i].spin == was.spin
-      and distance(after.guardians[i].at, was.at) == if i == guardian { 1 } else { 0 }
+      and distance(after.guardians[i].at, was.at) == if i == move.guardian { 1 } else { 0 }
   }
 
   // It goes the way that it was asked to.
-  claim after.guardians[guardian].at == before.guardians[guardian].at.toward(direction)
+  claim after.guardians[move.guardian].at
+    == before.guardians[move.guardian].at.toward(move.direction)
 }
 
 pub spec fn exactly_one_has_stepped(before: Position, after: Position) -> Bool {
@@ -123,27 +112,17 @@ pub spec fn exactly_one_has_stepped(before: Position, after: Position) -> Bool {
   }
 }
 
-pub proof fn standing_still_moves_no_guardian_or_sign(
-  street: Street,
-  before: Position,
-  after: Position,
-) {
-  require after_turn(street, before, :stand_still) == some(after)
-  claim after.guardians == before.guardians and after.signs == before.signs
-}
-
 // A sign turns if the guardian steps beside it or beside another on its pole, and otherwise
 // doesn't.
 pub proof fn wind_swings_what_it_passes(
   street: Street,
   before: Position,
-  guardian: Int,
-  direction: Direction,
+  move: Move,
   after: Position,
 ) {
-  require after_turn(street, before, :step(guardian, direction)) == some(after)
+  require after_turn(street, before, move) == some(after)
 
-  spec mover = after.guardians[guardian]
+  spec mover = after.guardians[move.guardian]
   claim after.signs.size == before.signs.size
   claim every i, was in before.signs {
     is_passed = any other in before.signs {
@@ -304,21 +283,13 @@ pub spec fn goes_as_shown(street: Street, before: Position, after: Position) -> 
 pub proof fn the_outlook_can_come_true(street: Street, position: Position, shown: List<Forecast>) {
   require rules.outcome(street, position) == :underway
   require shown == foretell(street, outlook(street, position))
-
-  spec steps = rules.allowed_steps(street, position)
-  claim if steps.is_empty() {
-    after_guardian(street, position, :stand_still) is some(halfway)
-      and foretell(street, halfway) == shown
-  } else {
-    any move in steps {
-      after_guardian(street, position, move) is some(halfway) and foretell(street, halfway) == shown
-    }
+  claim any move in rules.allowed_steps(street, position) {
+    after_guardian(street, position, move) is some(halfway) and foretell(street, halfway) == shown
   }
 }
 
 // It departs from what the player can see only when no step would bear that out.
 pub proof fn the_outlook_keeps_to_the_street(street: Street, position: Position, move: Move) {
-  require move is :step(_, _)
   require after_guardian(street, position, move) is some(halfway)
     and foretell(street, halfway) == foretell(street, position)
   claim outlook(street, position) == position

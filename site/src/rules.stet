@@ -1,48 +1,40 @@
-// A turn: one guardian steps, its wind swings the signs, and then each thief moves. Once the
-// thieves would get home by themselves, the guardians may stand still instead, and such turns make
-// a run.
+// A turn: one guardian steps, its wind swings the signs, and then each thief moves.
 import ./grid { Direction, Spin, Square, turned }
 import ./promises { is_allowed, replayed }
-import ./run { left_alone, nothing_new_follows, would_get_home }
+import ./run { left_alone, nothing_new_follows }
 import ./street { Ground, Guardian, Position, Sign, Street, Thief }
 
-pub type Move = step(guardian: Int, direction: Direction) | stand_still
-
-// The guardian that steps, if any does.
-pub fn Move.mover(self) -> Int? {
-  if self is :step(guardian, _) { guardian } else { none }
-}
+pub data Move { guardian: Int, direction: Direction }
 
 // A thief who turns back stays where he is. The direction is the one that he couldn't take.
 pub type Intent = run(Direction) | turn_back(Direction) | stay
 
 pub type Outcome = underway | solved | escaped | hemmed_in
 
-// The square that a step leads to, or none if the step isn't allowed.
-pub fn destination(street: Street, position: Position, guardian: Int, way: Direction) -> Square? {
-  to = (try position.guardians.get(guardian)).at.toward(way)
+// The square that a move leads to, or none if the move isn't allowed.
+pub fn destination(street: Street, position: Position, move: Move) -> Square? {
+  guardian = try position.guardians.get(move.guardian)
+  to = guardian.at.toward(move.direction)
   if position.is_taken(to) or street.ground(to) is not (:road | :door(_) | :water) { return none }
   to
 }
 
 pub fn allowed_steps(street: Street, position: Position) -> List<Move> {
-  claim every move in result { move is :step(_, _) and is_allowed(street, position, move) }
+  claim every move in result { is_allowed(street, position, move) }
   claim every move: Move {
-    if move is :step(_, _) and is_allowed(street, position, move) { result.has(move) }
+    if is_allowed(street, position, move) { result.has(move) }
   }
 
   var moves = List<Move>()
   if is_over(street, position) { return moves }
   for guardian in 0..position.guardians.size {
     invariant every move: Move {
-      if move is :step(earlier, _) and earlier < guardian and is_allowed(street, position, move) {
-        moves.has(move)
-      }
+      if move.guardian < guardian and is_allowed(street, position, move) { moves.has(move) }
     }
 
     for direction in Direction.all {
-      if destination(street, position, guardian, direction) is none { continue }
-      moves.push(:step(guardian, direction))
+      move = Move { guardian, direction }
+      if destination(street, position, move) is not none { moves.push(move) }
     }
   }
 
@@ -130,36 +122,13 @@ pub fn course(street: Street, position: Position, thief: Thief) -> List<Thief> {
   states
 }
 
-// Whether every thief would get home if the guardians stood still. Neither minds the other.
-pub fn all_would_get_home(street: Street, position: Position) -> Bool {
-  claim result == would_get_home(street, position)
-
-  still = Position { guardians: position.guardians, signs: position.signs, thieves: [] }
-  position.thieves.all(thief => course(street, still, thief).any(it => is_home(street, it)))
-}
-
-// Whether the guardians may stand still, and let the thieves run.
-pub fn can_run(street: Street, position: Position) -> Bool {
-  claim result == is_allowed(street, position, :stand_still)
-
-  if is_over(street, position) or not all_would_get_home(street, position) { return false }
-
-  // A run goes on even while a passing thief leaves the guardians no room.
-  position.is_running or not allowed_steps(street, position).is_empty()
-}
-
 // The first half of a turn: the guardian has stepped and the signs have swung.
 pub fn after_guardian(street: Street, position: Position, move: Move) -> Position? {
-  :step(guardian, direction) = move else {
-    if not can_run(street, position) { return none }
-    return Position { ..copy position, is_running: true }
-  }
-
   if is_over(street, position) { return none }
-  to = try destination(street, position, guardian, direction)
+  to = try destination(street, position, move)
   var guardians = copy position.guardians
-  guardians[guardian].at = to
-  signs = swung(position.signs, to, guardians[guardian].spin)
+  guardians[move.guardian].at = to
+  signs = swung(position.signs, to, guardians[move.guardian].spin)
   Position { guardians, signs, thieves: copy position.thieves }
 }
 
@@ -199,6 +168,5 @@ fn is_over(street: Street, position: Position) -> Bool {
 pub fn outcome(street: Street, position: Position) -> Outcome {
   if is_solved(street, position) { return :solved }
   if has_escaped(street, position) { return :escaped }
-  is_stuck = allowed_steps(street, position).is_empty() and not can_run(street, position)
-  if is_stuck { :hemmed_in } else { :underway }
+  if allowed_steps(street, position).is_empty() { :hemmed_in } else { :underway }
 }

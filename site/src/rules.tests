@@ -92,44 +92,3 @@ test "a guardian can't step onto anything else, or off the street" {
 test "a guardian with nowhere to step is hemmed in" {
   expect outcome_of("Z+ 1> ..", "") == :hemmed_in
 }
-
-fn gets_home_alone(drawing: Str) -> Bool {
-  (street, start) = sketch.read(drawing) else panic("a bad sketch")
-  all_would_get_home(street, start)
-}
-
-test "left alone, a thief gets home by way of signs, walls and a guardian that stands still" {
-  expect gets_home_alone("1> b1 v.\nZ+ .. EE")
-  expect gets_home_alone("EE 1> b1 {each("##", "Z+")}")
-  expect gets_home_alone("b1 1> EE")
-}
-
-test "he doesn't if he'd go round for ever, miss a door, or pass through a way out" {
-  expect not gets_home_alone(each("1> b1 ..\nEE .. ..", "1> .. EE b1", "EE 1> b1 ::"))
-}
-
-test "two thieves both have to get home" {
-  expect gets_home_alone("1> b1 EE b2 .. 2<")
-  expect not gets_home_alone(each("1> b1 EE b2 .. 2^", "1^ b1 EE b2 .. 2<"))
-}
-
-test "the guardians may stand still only while that would bring the thief home" {
-  drawing = """
-    Z+ .. .. ##
-    1> b1 >. ::
-    ## ## EE ##
-    """
-  expect try_play(drawing, each(".", ">.", ">>...")) is none
-  expect outcome_of(drawing, ">>.") == :solved
-}
-
-test "a run can't begin with no room to step, but goes on when a thief passes the only way out" {
-  drawing = """
-    ## Z+ ## ## ##
-    1> .. .. b1 EE
-    """
-  expect outcome_of(drawing, ".") == :underway and outcome_of(drawing, "....") == :solved
-  (street, midway) = try_play(drawing, ".") else panic("refused")
-  expect allowed_steps(street, midway) == []
-  expect try_play("## Z+ ## ##\n.. 1> b1 EE", ".") is none
-}

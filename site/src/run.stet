@@ -1,7 +1,7 @@
-// What it means that the thieves would get home if the guardians stood still, and why a run that
-// has begun can always go on. It's all proof, so none of it is built.
+// A run is a list of steps that leave every thief, turn for turn, to the way home that he'd take if
+// the guardians stood still.
 import ./pacing
-import ./promises { all_are_home, is_allowed, replayed }
+import ./promises { all_are_home, replayed }
 import ./rules { Move, after_turn, moved_unless_gone }
 import ./street { Position, Street, Thief }
 
@@ -69,31 +69,8 @@ spec fn is_home_after(street: Street, still: Position, thief: Thief, turns: Int)
     and now.sack.size == 0
 }
 
-spec fn gets_home(street: Street, still: Position, thief: Thief) -> Bool {
-  any turns: Int { is_home_after(street, still, thief, turns) }
-}
-
-// All that stays as it is while the thieves run.
-spec fn setting(position: Position) -> Position {
-  Position { guardians: position.guardians, signs: position.signs, thieves: [] }
-}
-
-pub spec fn would_get_home(street: Street, position: Position) -> Bool {
-  every thief in position.thieves { gets_home(street, setting(position), thief) }
-}
-
 pub spec fn all_home_after(street: Street, position: Position, turns: Int) -> Bool {
-  every thief in position.thieves { is_home_after(street, setting(position), thief, turns) }
-}
-
-// Whether `now` is what standing still for that many turns makes of `start`.
-pub spec fn has_run(street: Street, start: Position, turns: Int, now: Position) -> Bool {
-  now.guardians == start.guardians
-    and now.signs == start.signs
-    and now.thieves.size == start.thieves.size
-    and every i, thief in start.thieves {
-      left_alone(street, setting(start), thief, turns) == now.thieves[i]
-    }
+  every thief in position.thieves { is_home_after(street, position, thief, turns) }
 }
 
 // A thief who has got away, or has come round to where he once was, does nothing new.
@@ -112,59 +89,4 @@ pub proof fn nothing_new_follows(
   claim if left_alone(street, still, thief, turns) is some(state) { states.has(state) }
 
   if turns > 0 { nothing_new_follows(street, still, thief, states, turns - 1) }
-}
-
-// After one turn, a thief's way is the rest of what it was.
-proof fn he_keeps_to_his_way(street: Street, still: Position, thief: Thief, turns: Int) {
-  require turns > 0
-  claim left_alone(street, still, thief, turns) == match moved_unless_gone(street, still, thief) {
-    some(next) => left_alone(street, still, next, turns - 1)
-    none => none
-  }
-
-  if turns > 1 { he_keeps_to_his_way(street, still, thief, turns - 1) }
-}
-
-proof fn he_still_gets_home(street: Street, still: Position, thief: Thief) {
-  require gets_home(street, still, thief)
-  claim moved_unless_gone(street, still, thief) is some(next) and gets_home(street, still, next)
-
-  prove every turns: Int {
-    if is_home_after(street, still, thief, turns) {
-      moved_unless_gone(street, still, thief) is some(next)
-        and is_home_after(street, still, next, turns - 1)
-    }
-  } by {
-    if turns > 0 { he_keeps_to_his_way(street, still, thief, turns) }
-  }
-}
-
-// So nothing can stop a run, until every thief is home.
-pub proof fn a_run_goes_on(street: Street, before: Position, after: Position) {
-  require after_turn(street, before, :stand_still) == some(after)
-  claim all_are_home(street, after) or is_allowed(street, after, :stand_still)
-  claim every i, was in before.thieves {
-    moved_unless_gone(street, setting(before), was) == after.thieves[i]
-  }
-
-  spec still = setting(before)
-  prove every i, was in before.thieves {
-    moved_unless_gone(street, still, was) == after.thieves[i]
-      and gets_home(street, still, after.thieves[i])
-      and street.ground(after.thieves[i].at) != :way_out
-  } by {
-    he_still_gets_home(street, still, was)
-  }
-}
-
-pub proof fn one_more_turn(
-  street: Street,
-  start: Position,
-  turns: Int,
-  before: Position,
-  after: Position,
-) {
-  require turns >= 0 and has_run(street, start, turns, before)
-  require after_turn(street, before, :stand_still) == some(after)
-  claim has_run(street, start, turns + 1, after) and not all_home_after(street, start, turns)
 }

@@ -73,6 +73,26 @@ test "and along each designed street's solution, and a step off it" {
   }
 }
 
+fn would_get_home(drawing: Str) -> Bool {
+  (street, start) = sketch.read(drawing) else panic("a bad sketch")
+  way_home(street, start) is not none
+}
+
+test "left alone, a thief gets home by way of signs, walls and a guardian that stands still" {
+  expect would_get_home("1> b1 v.\nZ+ .. EE")
+  expect would_get_home("EE 1> b1 {each("##", "Z+")}")
+  expect would_get_home("b1 1> EE")
+}
+
+test "he doesn't if he'd go round for ever, miss a door, or pass through a way out" {
+  expect not would_get_home(each("1> b1 ..\nEE .. ..", "1> .. EE b1", "EE 1> b1 ::"))
+}
+
+test "two thieves both have to get home" {
+  expect would_get_home("1> b1 EE b2 .. 2<")
+  expect not would_get_home(each("1> b1 EE b2 .. 2^", "1^ b1 EE b2 .. 2<"))
+}
+
 test "a run may swing a sign that he has yet to reach, if it comes right round in time" {
   (street, start) = sketch.read("""
     ## ## ## ## ## ## ## ## ## .. Z+

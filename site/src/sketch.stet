@@ -77,16 +77,13 @@ fn thief_numbered(number: Char, marks: [Mark]) -> Thief? {
 }
 
 // Reads moves such as "1>>v 2<", in which a digit chooses the guardian for the steps after it.
-// A dot is a turn in which the guardians stand still.
 pub fn read_moves(text: Str) -> List<Move>? {
   var moves = List<Move>(), guardian = 0
   for mark in text.chars {
     if mark.to_digit(10) is some(number) {
       guardian = number - 1
-    } else if mark == '.' {
-      moves.push(:stand_still)
     } else if mark != ' ' {
-      moves.push(:step(guardian, try Direction.from_mark(mark)))
+      moves.push(Move { guardian, direction: try Direction.from_mark(mark) })
     }
   }
 

@@ -26,9 +26,9 @@ test "ragged rows and unknown squares are refused" {
 
 test "a digit chooses the guardian for the steps after it" {
   expect read_moves("> 2^<") == [
-    :step(0, :right),
-    :step(1, :up),
-    :step(1, :left),
+    Move { guardian: 0, direction: :right },
+    Move { guardian: 1, direction: :up },
+    Move { guardian: 1, direction: :left },
   ]
   expect read_moves(">x") is none
 }

@@ -1,6 +1,5 @@
 // Finds a shortest solution by A* search. It only proposes: level.stet checks a solution, and
-// dead_end.stet checks that there's none. It tries steps and never a run, which would change the
-// hints and the par of streets that have been published.
+// dead_end.stet checks that there's none.
 import ./dead_end { lucky_steps }
 import ./rules { Move }
 import ./street { Position, Street, Thief }

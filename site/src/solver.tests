@@ -10,7 +10,7 @@ fn fewest_by_brute_force(street: Street, start: Position, limit: Int) -> Int? {
       if rules.is_solved(street, position) { return steps }
       for guardian in 0..position.guardians.size {
         for direction in Direction.all {
-          next.add(rules.after_turn(street, position, :step(guardian, direction)) else continue)
+          next.add(rules.after_turn(street, position, Move { guardian, direction }) else continue)
         }
       }
     }

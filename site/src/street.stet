@@ -50,13 +50,8 @@ pub data Thief { at: Square, heading: Direction, sack: List<Shop> }
 
 pub fn Thief.facing(self, heading: Direction) -> Thief { Thief { ..copy self, heading } }
 
-// Everything that a turn can change. `is_running` means that the guardians have just stood still.
-pub data Position {
-  guardians: List<Guardian>,
-  signs: List<Sign>,
-  thieves: List<Thief>,
-  is_running: Bool = false,
-}
+// Everything that a turn can change.
+pub data Position { guardians: List<Guardian>, signs: List<Sign>, thieves: List<Thief> }
 
 pub fn Position.has_guardian_at(self, square: Square) -> Bool {
   @guardians.any(guardian => guardian.at == square)

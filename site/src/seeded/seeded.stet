@@ -46,7 +46,7 @@ fn is_urgent(draft: Draft) -> Bool {
 }
 
 fn is_worth_playing(level: Level) -> Bool {
-  movers = Set.of(level.solution.filter_map(move => move.mover()))
+  movers = Set.of(level.solution.map(move => move.guardian))
   level.par() >= least_par
     and signs_changed(level) >= 3
     and movers.size == level.start.guardians.size

@@ -47,5 +47,5 @@ test "a route that once solved a seeded street at par still does on the page" wi
 // Street 38 once had a guardian walled up in a corner.
 test "every guardian has a part in the solution" {
   level = level_for(each(37..=48))
-  for i in 0..level.start.guardians.size { expect level.solution.any(move => move.mover() == i) }
+  for i in 0..level.start.guardians.size { expect level.solution.any(move => move.guardian == i) }
 }
