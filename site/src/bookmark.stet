@@ -7,6 +7,8 @@ import ./level { Layout }
 import ./play { Play, every_play_can_be_resumed, positions_follow_from_moves }
 import ./promises { replayed }
 import ./rules { Move }
+import ./run
+import ./street { Position, Street }
 import ./venue { StreetId }
 
 // The first `steps` moves have been played, and the rest can be redone. So that a long game stays
@@ -22,16 +24,39 @@ pub fn Bookmark.new(id: StreetId, play: Play) -> Bookmark {
 // A bookmark that the rules refuse gives the street's start.
 pub fn Bookmark.resume(self, layout: Layout) -> Play {
   // It's followed in full, or else not at all.
-  claim (result.moves == @moves.map(move_of) and result.steps == @steps) or result.moves.is_empty()
+  claim result.moves.is_empty()
+    or (result.steps == @steps and are_kept(@moves.map(move_of), result.moves))
 
-  Play.resumed(layout, @moves.map(move_of), @steps) else Play(layout)
+  moves = without_passes(layout.street, layout.start, @moves.map(move_of)) else return Play(layout)
+  Play.resumed(layout, moves, @steps) else Play(layout)
+}
+
+// The guardians once stood still for a run, and old saves and parcels have -1 for each such turn.
+// That reads as a step of no guardian, which the rules refuse.
+pub const pass = move_of(-1)
+
+// The same moves, with today's run in place of any passes at their end. This is none if there's no
+// such run.
+pub fn without_passes(street: Street, start: Position, moves: [Move]) -> List<Move>? {
+  claim if result is some(found) { are_kept(moves, found) }
+  claim if moves.last() != pass { result == moves }
+
+  stepped = (moves.find_last_where(move => move != pass) else -1) + 1
+  if stepped == moves.size { return moves }
+  rest = try run.find(street, try rules.after_turns(street, start, moves[..stepped]))
+  if stepped + rest.size == moves.size { moves[..stepped] + rest } else { none }
+}
+
+spec fn are_kept(saved: [Move], moves: [Move]) -> Bool {
+  moves.size == saved.size and every i, move in saved { move == pass or moves[i] == move }
 }
 
 // Whether the street would open past its start. Making a seeded street takes a while, and the
-// barber's board may ask about hundreds, so only a bookmark that's been altered is replayed.
+// barber's board may ask about hundreds, so only a bookmark that's been altered, or has a pass, is
+// replayed.
 pub fn Bookmark.is_past_start(self, id: StreetId) -> Bool {
   if @steps <= 0 { return false }
-  @checksum == checksum_of(id, @moves, @steps)
+  (@checksum == checksum_of(id, @moves, @steps) and not @moves.has(code_of(pass)))
     or (id.level() is some(level) and @resume(level.layout()).steps > 0)
 }
 

@@ -36,6 +36,33 @@ test "a bookmark is dropped whole if the rules refuse any of it, even a step tha
   }
 }
 
+test "passes at the end give way to the run, however many of them were undone" {
+  var play = played(4, ">>^")
+  expect play.let_run()
+  for steps in reverse 0..=7 {
+    expect Bookmark { moves: [1, 1, 0, -1, -1, -1, -1], steps }.resume(play.layout) == play
+    play.undo()
+  }
+}
+
+test "passes are refused if there's no run of that length, or a step follows one" {
+  (number, codes) = each(
+    (31, [3, 3, 3, -1, -1, -1][..]),
+    (4, [1, 1, 0, -1, -1, -1, -1, -1][..]),
+    (4, [1, 1, 0, -1, -1, 2, 0][..]),
+    (4, [1, 1, 0, -1, -1, 2, -1][..]),
+  )
+
+  (start, steps) = (played(number, ""), each(2, codes.size))
+  old_save = Bookmark {
+    moves: codes,
+    steps,
+    checksum: checksum_of(:numbered(number), codes, steps),
+  }
+
+  expect old_save.resume(start.layout) == start and not old_save.is_past_start(:numbered(number))
+}
+
 test "no step can follow a win" {
   start = played(1, "")
   expect Bookmark { moves: [1, 1, 1, 3, 1], steps: 5 }.resume(start.layout).outcome() == :solved

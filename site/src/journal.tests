@@ -193,3 +193,28 @@ test "an address with no street goes by the old scores, if no last street can be
   tab.click("Streets")
   expect tab.address() == "/?street=2" and tab.is_visible("Street 1, solved in 5 steps, par 5")
 }
+
+// This is what the page saved when the Zangbeto stood still for a run.
+test "an old save that ends in passes gets a run, or opens at its start, and keeps its star" {
+  tab = test_tabs.open_blank_tab()
+  tab.store(
+    :local,
+    "progress",
+    `{"best":[[4,{"steps":7,"par":7}],[31,{"steps":6,"par":6}]],"last_solved":31}`,
+  )
+  tab.store(:local, "street/4", `{"moves":[1,1,0,-1,-1,-1,-1],"steps":7,"checksum":3011144962}`)
+  tab.store(:local, "street/31", `{"moves":[3,3,3,-1,-1,-1],"steps":6,"checksum":4215060935}`)
+  tab.visit("/?street=4")
+  expect steps_shown(tab) == 7 and tab.is_visible("Next street")
+  for _ in 0..4 {
+    before = helpers.drawn_at(tab, ".guardian")
+    tab.press("z")
+    wait(1s)
+    expect helpers.drawn_at(tab, ".guardian").distance(before) == 100.0
+  }
+
+  go_to_street(tab, 31)
+  expect steps_shown(tab) == 0 and tab.is_disabled("Redo")
+  tab.click("Streets")
+  expect tab.texts(css(".entry:has(.star) .numeral")) == ["4", "31"]
+}

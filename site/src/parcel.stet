@@ -10,12 +10,13 @@
 // People's addresses hold these numbers, so they can't change their meaning.
 import codec
 import crc
-import ./bookmark { code_of, move_of }
+import ./bookmark { code_of, move_of, pass }
 import ./draft { Draft }
 import ./grid { Direction, Spin }
 import ./name { Name }
 import ./plan { Cell, Figure, Outfit, Plan, Pole, Sack, Side }
 import ./rules { Move }
+import ./soundness
 import ./street { Ground, Shop }
 
 const version = 1
@@ -26,18 +27,34 @@ pub fn pack(draft: Draft) -> Text {
   sealed(contents(draft.name, draft.plan, draft.win?.solution else []))
 }
 
-// This is none unless the text is exactly what `pack` gives for some draft.
+// This is none unless the text is exactly what `pack` gives for some draft, or gave when a win
+// could have passes. Such a win ends in today's run instead, or else it's dropped.
 pub fn unpack(code: Str) -> Draft? {
-  claim if result is some(found) { pack(found) == code }
+  claim if result is some(found) {
+    pack(found) == code or any moves: List<Move> {
+      moves.has(pass) and sealed(contents(found.name, found.plan, moves)) == code
+    }
+  }
 
   bytes = try codec.from_hex(code)
   if bytes.size < checksum_size { return none }
   (name, plan, moves) = try read_contents(bytes[..bytes.size - checksum_size])
-  var found = Draft(name, plan)
-  if not moves.is_empty() and not found.record_win(moves) { return none }
 
   // This tests the version and the checksum, and leaves a street no second spelling.
-  if pack(found) == code { found } else { none }
+  if sealed(contents(name, plan, moves)) != code { return none }
+
+  var found = Draft(name, plan)
+  if not moves.has(pass) {
+    return if moves.is_empty() or found.record_win(moves) { found } else { none }
+  }
+
+  // An unsound plan could have any number of guardians to search through.
+  if soundness.faults(plan).is_empty()
+      and bookmark.without_passes(plan.street(), plan.start(), moves) is some(steps) {
+    _ = found.record_win(steps)
+  }
+
+  found
 }
 
 fn sealed(take bytes: List<u8>) -> Text {

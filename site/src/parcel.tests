@@ -25,7 +25,7 @@ test "the largest street, with the longest name and win, fits an address" {
 }
 
 test "a parcel that's cut short, added to or has any one character changed is refused" {
-  code = pack(mas_yard())
+  code = each(pack(mas_yard()), twice_round_by_a_run)
   for at in 0..code.size {
     expect unpack(code[..at]) is none
     for other in "0123456789abcdefAg ".chars {
@@ -75,6 +75,57 @@ test "each byte stands for what it always has" {
 
   expect figure_of(2) == :guardian(:clockwise)
   expect figure_of(8) == :sign(:up, :yellow) and figure_of(14) == :sign(:down, :blue)
+}
+
+// These three are from the page that let the Zangbeto pass. The first is street 2, won by six steps
+// and a run.
+const twice_round_by_a_run =
+  "0107060b547769636520526f756e640101010101040101020000000d09010000000000010500000000000501"
+    + "00000000000101010101010501000000000000000000000000000000000000000000000089000206000000000000000000000000000000000100020003ff94389094"
+
+// Only passing wins this one.
+const best_left_alone =
+  "0106050f42657374204c65667420416c6f6e650101010101050101010000010500000001010101080c01010101"
+    + "01040101000000000000000000020000008500060000000000000000000000000000ffffffff305039e6"
+
+// Street 4, where half of a run was undone, and the rest taken by hand.
+const finished_by_hand =
+  "01070504476174650101010101010101020000080101040000000c00050100000000000101010101010101"
+    + "0000000000000000000000000000000085000000000000000200000000000000000000010100ffff0200ab8e0265"
+
+test "an old address or draft that ends in passes gets a run in their place" with test_tabs {
+  tab = open_tab("/?painted={twice_round_by_a_run}")
+  expect tab.texts(css(".score")) == ["0 steps · par 6"]
+  tab.press("up")
+  expect tab.stored(:local, "painted-steps/{twice_round_by_a_run}") is not none
+  expect helpers.open_saved_draft(twice_round_by_a_run).texts(css(".standing"))
+    == ["This street has been won in 7 steps, and can be shared."]
+}
+
+test "with no such run, or an earlier pass, the address is refused and the draft loses only its win"
+    with test_tabs {
+  (code, kept) = each(
+    (best_left_alone, Draft("Best Left Alone", helpers.best_left_alone("::"))),
+    (finished_by_hand, Draft("Gate", plan_of(4))),
+  )
+
+  expect unpack(code) == kept
+  expect open_tab("/?painted={code}").is_visible("This street can't be opened.")
+  tab = helpers.open_saved_draft(code)
+  expect tab.value("Name") == kept.name
+  expect tab.texts(css(".standing"))
+    == ["This street is sound. It can be shared once it's been won."]
+}
+
+test "a painted street that can no longer be opened keeps its best score" with test_tabs {
+  tab = test_tabs.open_blank_tab()
+  entry = `{"name":"Best Left Alone","rank":1,"best":{"steps":4,"par":4}}`
+  tab.store(:local, "painted/{best_left_alone}", entry)
+  tab.store(:local, "last-painted", "\"{best_left_alone}\"")
+  tab.visit("/")
+  tab.click("Streets")
+  expect tab.address() == "/?street=1"
+    and tab.is_visible("Best Left Alone, solved in 4 steps, par 4")
 }
 
 test "a damaged address says so, offers the board and saves nothing" with test_tabs {
