@@ -1,5 +1,5 @@
 import random
-import test_tabs { css, open_tab }
+import test_tabs { css, open_tab, wait }
 import ./helpers { played, walk, wandered }
 import ./town
 
@@ -122,6 +122,34 @@ test "a hint says only that it found no way, when its search gave up" with test_
   for key in ["left", "right", "h"] { tab.press(key) }
   expect tab.texts(css(".reason")) == ["No way home was found from here."]
   expect tab.is_visible("Go back 1 step")
+}
+
+// The search gives up on this street, since it hopes in vain for the short cut to the elders.
+test "where a run is offered, a hint gives a step, even if its own search gives up" with test_tabs {
+  set_time_limit(120s)
+  plan = helpers.sketched("""
+    ## ## ## ## ## ## ## ## ::
+    ## 1> .. .. .. .. b1 v. ##
+    ## ## ## ## ## ## B# .. ##
+    ## ## ## v. .. .. .. <. ##
+    ## ## ## >. .. .. .. EE ##
+    ## ## ## ## ## ## ## ## ##
+    ## Z+ .. .. .. .. .. Z- ##
+    ## ^. .. ^. .. ^. .. ^. ##
+    ## ## ## ## ## ## ## ## ##
+    """)
+
+  tab = open_tab(helpers.address_of(helpers.won("Short Cut", plan, "><".repeat(8) + ">")))
+  walk(tab, "2<")
+  expect helpers.run_offered(tab) == "Let him run"
+  for _ in 0..16 {
+    tab.click("Hint")
+    expect tab.count(css(".way-back")) == 0
+    tab.click(css(".hinted"))
+  }
+
+  wait(1s)
+  expect tab.texts(css(".verdict")) == ["You matched the painter."]
 }
 
 test "partway through a run that's been undone, hints give steps, and win" with test_tabs {
