@@ -28,6 +28,9 @@ pub fn way_home(level: Level, play: Play, earlier: Route) -> Advice {
   // Nobody is told that a street can't be won when it can.
   claim if result.is_lost { cannot_be_won(play.layout.street, play.position()) }
 
+  // Nobody is sent back from where a run is on offer.
+  claim if play.offered_run() is not none { along(play, result.route.moves) is some(:step(_)) }
+
   // Hints don't change their mind while they're being followed, so the end gets nearer each time.
   spec is_followed = wins(play.layout.street, play.layout.start, earlier.moves)
     and earlier.own_steps <= play.steps <= earlier.moves.size
