@@ -1,7 +1,7 @@
 // A hint is part of a whole winning route, so following hints always gets the thieves home.
 import ./dead_end { DeadEnd, a_trap_cannot_be_won, cannot_be_won }
 import ./level { Level, wins }
-import ./play { Play }
+import ./play { Play, positions_follow_from_moves }
 import ./rules { Move }
 import ./solver { Finding }
 import ./street { Position, Street }
@@ -12,7 +12,8 @@ pub type Hint = step(Move) | go_back(steps: Int)
 const most_searches = 8
 pub const effort = 6000
 
-// The first `own_steps` moves were the player's, and may wander. The rest waste nothing.
+// The first `own_steps` moves were the player's, and may wander. The rest waste nothing, unless
+// they're a run's.
 pub data Route { moves: List<Move> = [], own_steps: Int = 0 }
 
 // `is_lost` means that the street certainly can't be won from where the player stands.
@@ -46,14 +47,32 @@ pub fn way_home(level: Level, play: Play, earlier: Route) -> Advice {
   for kept in reverse furthest_back..=play.steps {
     finding = solver.search(street, play.positions[kept], solver.Limits { effort })
     if kept == play.steps { is_lost = rules_out_a_win(finding, street, play.position()) }
-    :solution(rest) = finding else continue
-    moves = play.moves[..kept] + rest
-    if wins(street, start, moves) {
-      return Advice { route: Route { moves, own_steps: kept }, is_lost }
+    if finding is :solution(rest) {
+      moves = play.moves[..kept] + rest
+      if wins(street, start, moves) {
+        return Advice { route: Route { moves, own_steps: kept }, is_lost }
+      }
     }
+
+    if kept == play.steps and route_by_run(play) is some(route) { return Advice { route } }
   }
 
   Advice { route: known, is_lost }
+}
+
+// The player's own steps, and then the run that's on offer.
+fn route_by_run(play: Play) -> Route? {
+  claim (result is none) == (play.offered_run() is none)
+  claim if result is some(route) {
+    wins(play.layout.street, play.layout.start, route.moves)
+      and route.moves.size > play.steps
+      and route.moves[..play.steps] == play.moves[..play.steps]
+  }
+
+  var ahead = copy play
+  if not ahead.let_run() { return none }
+  proof positions_follow_from_moves(ahead, ahead.steps)
+  Route { moves: ahead.moves, own_steps: play.steps }
 }
 
 // A search also runs out if every way home is too long for it, so its word isn't enough.
