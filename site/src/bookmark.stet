@@ -36,14 +36,13 @@ pub fn Bookmark.resume(self, layout: Layout) -> Play {
 pub const pass = move_of(-1)
 
 // The same moves, with today's run in place of any passes at their end. This is none if there's no
-// such run.
+// run of that length.
 pub fn without_passes(street: Street, start: Position, moves: [Move]) -> List<Move>? {
   claim if result is some(found) { are_kept(moves, found) }
-  claim if moves.last() != pass { result == moves }
 
+  if moves.last() != pass { return moves }
   stepped = (moves.find_last_where(move => move != pass) else -1) + 1
-  if stepped == moves.size { return moves }
-  rest = try run.find(street, try rules.after_turns(street, start, moves[..stepped]))
+  rest = try run.find(street, try rules.after_turns(street, start, moves[..stepped]))?.moves
   if stepped + rest.size == moves.size { moves[..stepped] + rest } else { none }
 }
 
@@ -74,7 +73,10 @@ pub fn move_of(code: Int) -> Move {
 // redone, however long the game.
 pub proof fn a_street_comes_back_as_it_was_left(id: StreetId, play: Play) {
   claim json.try_decode<Bookmark>(json.encode(Bookmark(id, play))) is some(found)
-    and found.resume(play.layout) == play
+    and if found.resume(play.layout) returns resumed { resumed == play }
+
+  // Each move is some guardian's, so none is taken for a pass.
+  prove every i, move in play.moves { 0 <= move.guardian < play.positions[i].guardians.size }
 
   every_play_can_be_resumed(play)
 }

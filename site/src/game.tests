@@ -78,7 +78,7 @@ fn Model.step(edit self, direction: Direction) {
 }
 
 // run.tests checks the offer against the ticket's words.
-fn Model.offered_run(self) -> List<Move>? { run.find(@level.street, @position()) }
+fn Model.offered_run(self) -> List<Move>? { run.find(@level.street, @position())?.moves }
 
 fn Model.let_run(edit self) {
   @taken.extend(@offered_run() else return)

@@ -1,7 +1,8 @@
 // A hint is part of a whole winning route, so following hints always gets the thieves home.
 import ./dead_end { DeadEnd, a_trap_cannot_be_won, cannot_be_won }
-import ./level { Level, wins }
+import ./level { Layout, Level, wins }
 import ./play { Play, positions_follow_from_moves }
+import ./promises { all_are_home, replayed }
 import ./rules { Move }
 import ./solver { Finding }
 import ./street { Position, Street }
@@ -19,12 +20,17 @@ pub data Route { moves: List<Move> = [], own_steps: Int = 0 }
 // `is_lost` means that the street certainly can't be won from where the player stands.
 pub data Advice { route: Route = Route {}, is_lost: Bool = false }
 
+spec fn leads_home(layout: Layout, route: Route) -> Bool {
+  replayed(layout.street, layout.start, route.moves) is some(end)
+    and all_are_home(layout.street, end)
+}
+
 // A winning route from the start, which keeps as many of the player's steps as it can find a way
 // to. `earlier` is the route that the last hint came from. It's dropped once the player has taken
 // back any of their own steps in it, or hints would lead them through those again.
 pub fn way_home(level: Level, play: Play, earlier: Route) -> Advice {
   require play.layout == level.layout()
-  claim wins(play.layout.street, play.layout.start, result.route.moves)
+  claim leads_home(play.layout, result.route)
 
   // Nobody is told that a street can't be won when it can.
   claim if result.is_lost { cannot_be_won(play.layout.street, play.position()) }
@@ -44,7 +50,10 @@ pub fn way_home(level: Level, play: Play, earlier: Route) -> Advice {
   known = if still_serves { earlier } else { Route { moves: level.solution } }
   furthest_back = max(steps_along(play, known.moves), play.steps - most_searches) + 1
   var is_lost = false
-  for kept in reverse furthest_back..=play.steps {
+  proof positions_follow_from_moves(play, play.steps)
+  for kept in reverse furthest_back..play.steps + 1 {
+    invariant kept > play.steps or play.offered_run() is none
+
     finding = solver.search(street, play.positions[kept], solver.Limits { effort })
     if kept == play.steps { is_lost = rules_out_a_win(finding, street, play.position()) }
     if finding is :solution(rest) {
@@ -64,7 +73,7 @@ pub fn way_home(level: Level, play: Play, earlier: Route) -> Advice {
 fn route_by_run(play: Play) -> Route? {
   claim (result is none) == (play.offered_run() is none)
   claim if result is some(route) {
-    wins(play.layout.street, play.layout.start, route.moves)
+    leads_home(play.layout, route)
       and route.moves.size > play.steps
       and route.moves[..play.steps] == play.moves[..play.steps]
   }

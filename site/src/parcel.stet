@@ -15,9 +15,10 @@ import ./draft { Draft }
 import ./grid { Direction, Spin }
 import ./name { Name }
 import ./plan { Cell, Figure, Outfit, Plan, Pole, Sack, Side }
+import ./promises { replayed }
 import ./rules { Move }
 import ./soundness
-import ./street { Ground, Shop }
+import ./street { Ground, Position, Shop, Street }
 
 const version = 1
 const header_size = 4
@@ -151,7 +152,14 @@ pub proof fn a_draft_arrives_as_it_was_painted(draft: Draft) {
   claim if unpack(pack(draft)) returns found { found == draft }
 
   moves = draft.win?.solution else []
+  a_win_has_no_pass(draft.plan.street(), draft.plan.start(), moves)
   contents_read_back(draft.name, draft.plan, moves)
+}
+
+proof fn a_win_has_no_pass(street: Street, start: Position, moves: [Move]) {
+  claim if replayed(street, start, moves) is not none { not moves.has(pass) }
+
+  if moves.size > 0 { a_win_has_no_pass(street, start, moves[..moves.size - 1]) }
 }
 
 proof fn contents_read_back(name: Name, plan: Plan, moves: [Move]) {

@@ -1,11 +1,10 @@
 // One attempt at a street, with every position that it has been through, so that undo has no limit.
 import ./level { Layout }
 import ./promises {
-  all_are_home, exactly_one_has_stepped, goes_as_shown, guardians_are_apart, nobody_touches,
-  replayed,
+  all_are_home, only_one_has_stepped, goes_as_shown, guardians_are_apart, nobody_touches, replayed,
 }
 import ./rules { Move, Outcome }
-import ./run { all_home_after, are_left_alone }
+import ./run { Run, a_run_starts_as_shown, all_home_after, are_left_alone }
 import ./street { Position }
 
 // The first `steps` moves have been played. Any after those were undone, and can be redone.
@@ -74,8 +73,7 @@ pub fn Play.step(edit self, move: Move) -> Bool {
   true
 }
 
-// The steps of the run that's on offer, if there is one.
-pub fn Play.offered_run(self) -> List<Move>? { run.find(@layout.street, @position()) }
+pub fn Play.offered_run(self) -> Run? { run.find(@layout.street, @position()) }
 
 // Takes the steps of the run that's on offer. Returns false, and takes none, if there isn't one.
 pub fn Play.let_run(edit self) -> Bool {
@@ -87,7 +85,8 @@ pub fn Play.let_run(edit self) -> Bool {
 
   // It adds exactly as many steps as the last thief needs, and leaves none to redo.
   claim if result {
-    all_home_after(street, here, @steps - taken)
+    @steps > taken
+      and all_home_after(street, here, @steps - taken)
       and (every fewer in 0..@steps - taken { not all_home_after(street, here, fewer) })
       and @steps == @moves.size
   }
@@ -98,11 +97,24 @@ pub fn Play.let_run(edit self) -> Bool {
   }
 
   claim every turn in 0..=taken { @positions[turn] == (old @positions)[turn] }
+  claim @layout == old @layout and @moves[..taken] == (old @moves)[..taken]
 
   // The thieves' next step, as it was shown, is the one that they take.
   claim if result { goes_as_shown(street, here, @positions[taken + 1]) }
 
-  for move in @offered_run() else return false {
+  offer = @offered_run() else return false
+  proof a_run_starts_as_shown(street, here, offer.moves[0], offer.positions[1])
+  prove every fewer in 0..offer.moves.size { not all_home_after(street, here, fewer) } by {
+    prove not all_are_home(street, offer.positions[fewer])
+  }
+
+  for turn, move in offer.moves {
+    invariant @steps == taken + turn and (turn == 0 or @steps == @moves.size)
+    invariant @layout == old @layout
+    invariant every i in 0..=taken { @positions[i] == (old @positions)[i] }
+    invariant @moves[..taken] == (old @moves)[..taken]
+    invariant every i in taken..=@steps { @positions[i] == offer.positions[i - taken] }
+
     if not @step(move) { panic("a run's steps are allowed") }
   }
 
@@ -133,7 +145,11 @@ pub fn Play.restart(edit self) {
 // There's no passing, whether a turn was taken by hand, in a run or from a save.
 pub proof fn no_turn_is_a_pass(play: Play, turn: Int) {
   require 0 <= turn < play.moves.size
-  claim exactly_one_has_stepped(play.positions[turn], play.positions[turn + 1])
+  claim only_one_has_stepped(
+    play.moves[turn].guardian,
+    play.positions[turn],
+    play.positions[turn + 1],
+  )
 }
 
 // No guardian meets a thief halfway through a turn, when it has stepped and he hasn't.

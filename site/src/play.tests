@@ -35,8 +35,8 @@ test "a run adds the steps that were offered, in place of any that were undone" 
     var play = copy before
     expect play.let_run() == (before.offered_run() is not none)
     match before.offered_run() {
-      some(steps) =>
-        expect play.moves == before.moves[..before.steps] + steps and play.outcome() == :solved
+      some(offer) => expect play.moves == before.moves[..before.steps] + offer.moves
+        and play.outcome() == :solved
       none => expect play == before
     }
 

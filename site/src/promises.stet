@@ -104,12 +104,12 @@ pub proof fn one_guardian_takes_one_step(
     == before.guardians[move.guardian].at.toward(move.direction)
 }
 
-pub spec fn exactly_one_has_stepped(before: Position, after: Position) -> Bool {
-  after.guardians.size == before.guardians.size and any mover in 0..before.guardians.size {
-    every i, was in before.guardians {
+pub spec fn only_one_has_stepped(mover: Int, before: Position, after: Position) -> Bool {
+  0 <= mover < before.guardians.size
+    and after.guardians.size == before.guardians.size
+    and every i, was in before.guardians {
       distance(after.guardians[i].at, was.at) == if i == mover { 1 } else { 0 }
     }
-  }
 }
 
 // A sign turns if the guardian steps beside it or beside another on its pole, and otherwise

@@ -1,20 +1,21 @@
 // A run is a list of steps that leave every thief, turn for turn, to the way home that he'd take if
 // the guardians stood still.
 import ./pacing
-import ./promises { all_are_home, replayed }
+import ./forecast { outlook }
+import ./promises { all_are_home, goes_as_shown }
 import ./rules { Move, after_turn, moved_unless_gone }
 import ./street { Position, Street, Thief }
 
 // The search is made at every turn, so this keeps it to a blink.
 pub const effort = 1000
 
-// The steps of a run from here, or none if none is found.
-pub fn find(street: Street, start: Position) -> List<Move>? {
-  claim if result is some(moves) { is_run(street, start, moves) }
+// The positions begin with the one that the run starts from.
+pub data Run { moves: List<Move>, positions: List<Position> }
 
-  way = try way_home(street, start)
-  moves = try pacing.search(street, start, way, effort)
-  if leaves_them_alone(street, start, moves) { moves } else { none }
+pub fn find(street: Street, start: Position) -> Run? {
+  claim if result is some(found) { is_run(street, start, found) }
+
+  checked(street, start, try pacing.search(street, start, try way_home(street, start), effort))
 }
 
 // The thieves, turn by turn, if the guardians stood still. This is none unless all would get home.
@@ -27,27 +28,40 @@ fn way_home(street: Street, start: Position) -> List<List<Thief>>? {
   )
 }
 
-fn leaves_them_alone(street: Street, start: Position, moves: [Move]) -> Bool {
-  claim if result { is_run(street, start, moves) }
+fn checked(street: Street, start: Position, take moves: List<Move>) -> Run? {
+  claim if result is some(found) { is_run(street, start, found) }
 
-  var now = copy start
-  for move in moves {
-    next = after_turn(street, now, move) else return false
-    if next.thieves != now.thieves.map(thief => rules.moved(street, start, thief)) { return false }
-    now = next
+  var positions: List<Position> = [start]
+  for turn, move in moves {
+    invariant positions.size == turn + 1 and positions[0] == start
+    invariant every i in 0..turn {
+      after_turn(street, positions[i], moves[i]) == some(positions[i + 1])
+    }
+
+    invariant every i, position in positions { are_left_alone(street, start, i, position) }
+
+    next = try after_turn(street, positions[turn], move)
+    if next.thieves != positions[turn].thieves.map(it => rules.moved(street, start, it)) {
+      return none
+    }
+
+    positions.push(next)
   }
 
-  not moves.is_empty() and rules.is_solved(street, now)
+  if moves.is_empty() or not rules.is_solved(street, positions[moves.size]) { return none }
+  Run { moves, positions }
 }
 
 // Each step is allowed, and leaves the thieves as standing still would. The last brings them home.
-pub spec fn is_run(street: Street, start: Position, moves: [Move]) -> Bool {
-  moves.size > 0
-    and (replayed(street, start, moves) is some(end) and all_are_home(street, end))
-    and every turns in 0..=moves.size {
-      replayed(street, start, moves[..turns]) is some(now)
-        and are_left_alone(street, start, turns, now)
-    }
+pub spec fn is_run(street: Street, start: Position, run: Run) -> Bool {
+  run.moves.size > 0
+    and run.positions.size == run.moves.size + 1
+    and run.positions[0] == start
+    and (every i, move in run.moves {
+      after_turn(street, run.positions[i], move) == some(run.positions[i + 1])
+    })
+    and (every i, position in run.positions { are_left_alone(street, start, i, position) })
+    and all_are_home(street, run.positions[run.moves.size])
 }
 
 // Whether the thieves are as standing still at `start` for that many turns would leave them.
@@ -89,4 +103,23 @@ pub proof fn nothing_new_follows(
   claim if left_alone(street, still, thief, turns) is some(state) { states.has(state) }
 
   if turns > 0 { nothing_new_follows(street, still, thief, states, turns - 1) }
+}
+
+pub proof fn a_run_starts_as_shown(street: Street, start: Position, move: Move, next: Position) {
+  require after_turn(street, start, move) == some(next) and are_left_alone(street, start, 1, next)
+  claim goes_as_shown(street, start, next)
+
+  // Only one intent leads to each place and heading, so this step bears the street out as it
+  // stands.
+  halfway = rules.after_guardian(street, start, move) else return
+  prove every i, thief in start.thieves {
+    rules.intent(street, halfway, thief) == rules.intent(street, start, thief)
+  } by {
+    prove left_alone(street, start, thief, 0) == thief
+    prove rules.moved(street, start, thief) == next.thieves[i]
+    prove rules.moved(street, halfway, thief) == next.thieves[i]
+  }
+
+  prove rules.allowed_steps(street, start).has(move)
+  prove outlook(street, start) == start
 }

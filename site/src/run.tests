@@ -36,7 +36,7 @@ fn can_be_kept_to(street: Street, start: Position, way: [List<Thief>]) -> Bool {
 }
 
 fn expect_run_as_modeled(street: Street, start: Position) {
-  found = find(street, start)
+  found = find(street, start)?.moves
   way = way_by_model(street, start) else {
     expect found is none
     return
@@ -105,7 +105,7 @@ test "a run may swing a sign that he has yet to reach, if it comes right round i
 
   var nearer = copy start
   nearer.thieves[0].at.column = 2
-  expect find(street, nearer) is some(moves) and moves[..7] == helpers.moves("<><><><")
+  expect find(street, nearer)?.moves is some(moves) and moves[..7] == helpers.moves("<><><><")
 }
 
 test "a Zangbeto that has to turn him back is there when he comes" {
@@ -118,5 +118,5 @@ test "a Zangbeto that has to turn him back is there when he comes" {
 
   var nearer = copy start
   nearer.thieves[0].at.column = 3
-  expect find(street, nearer) is some(moves) and moves.size == 6
+  expect find(street, nearer)?.moves is some(moves) and moves.size == 6
 }
