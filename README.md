@@ -17,25 +17,27 @@ Press a marker beside the Zangbeto to step there, or use the arrow keys. Press t
 
 Each turn goes like this.
 
-1. One Zangbeto steps one square. There's no passing, except in a run (below). It can cross water, but can't step under a sign, onto anyone, onto the elders' mat or into a way out.
+1. One Zangbeto steps one square. There's no passing. It can cross water, but can't step under a sign, onto anyone, onto the elders' mat or into a way out.
 2. Each sign on the four squares beside its new one makes a quarter turn, the way that it spins. So does any sign on the same pole.
 3. Each thief runs one square: the way that a sign above him points, or else straight on. If a building, a tree, water or a Zangbeto is in his way, he spends the turn turning back. The elders turn him back too, until his sack is empty. Two thieves can share a square.
 
 ### Letting him run
 
-- "Let him run", or "Let them run" where there are two thieves, is offered whenever a street is under way and every thief would reach the elders with an empty sack if the Zangbeto stood still. Otherwise it isn't shown, and F does nothing. A screen reader is told when it appears, and the street doesn't shift.
-- It takes the remaining turns at once, and in them the Zangbeto do stand still, since in places every step would send a thief another way. The street is solved, scored and saved from that moment. The thieves are then drawn running at the pace of a step, with its sounds, and the dance follows. With reduced motion they go a square at a time.
-- Each turn counts as a step, and is undone, redone and kept like one. The run replaces any steps that could have been redone. Partway through one that's been undone, the player can step by hand, or let him run again, even if no Zangbeto has room to step there.
+- "Let him run", or "Let them run" where there are two thieves, is offered only where every thief would reach the elders with an empty sack if the Zangbeto stood still, and allowed steps can leave each of them to that way, turn for turn. Otherwise it isn't shown, and F does nothing. A screen reader is told when it appears, and the street doesn't shift.
+- The search for those steps gives up, and makes no offer, after 1,000 positions. It prefers steps that leave the signs ahead of a thief alone, and keep the Zangbeto near where they stood.
+- It takes those steps at once, and the street is solved, scored and saved from that moment. They're then drawn at the pace of a step, and swing signs and sound like any others, and the dance follows. With reduced motion they go a square at a time.
+- Each counts as a step, and is undone, redone and kept like one. The run replaces any steps that could have been redone. Partway through one that's been undone, the player can step by hand, or let him run again if that's offered there. It may not be, as when a step has swung a sign that later ones would have brought round again.
 - It works in painted streets and in "Try it", where it's a win like any other, and can be shared.
-- A street with no room to step isn't under way, so a run can't begin there.
-- Par is still the fewest steps by hand. A run that beats it earns the star, and the player is told.
-- Hints and "Find a way home" still search only for steps by hand. Where only a run would win, they say that no way home was found, and never that the street can't be won. A hint names the run only when it's following a painter who won by one.
-- The arrow and the dotted trail still show what follows a step. So where a Zangbeto blocks a thief and any step would free him, they differ from the run, in which he's turned back.
+- The dotted trail doesn't look for steps, so it can lead home where no run is offered. None is offered where no Zangbeto has room to step, even if the thief would go straight home.
+- A save, a draft or an address from when the Zangbeto stood still for a run gets today's run in place of the passes at its end. If none of that length is offered there, or it passes earlier, its steps are refused. The save then opens at its start, the draft loses only its win, and the address can't be opened. Best scores stay, even one that's under par.
 
 These always hold:
 
+- In every turn, however it's taken, exactly one Zangbeto steps one square. So no run beats the search's par.
+- The thief's next step, as shown, is true of any run that's offered. A preview shows what its own step would bring about.
 - Whenever it's pressed, the street ends solved.
 - It adds exactly as many steps as the last thief needs to get home.
+- Where it's offered, a hint never sends the player back.
 - Nothing runs until the player asks.
 
 ### Coming back to a street
@@ -76,7 +78,7 @@ It can be shared once it's been won.
 ### Painted streets
 
 - "Share" shows an address, `?painted=…`, that holds the whole street in under 2,000 characters. Each address is a street of its own, with hints, the dance, kept steps and a best score. Of two Zangbeto, the one that's first in reading order leads.
-- The par is the fewest steps by hand whenever the search can find them. Otherwise it's the painter's best, shown as "painter's par". Matching or beating that earns the star, and a player who beats it is told. The search is made again whenever the address is opened, so that no address can give a false par.
+- The par is the fewest steps whenever the search can find them. Otherwise it's the painter's best, shown as "painter's par". Matching or beating that earns the star, and a player who beats it is told. The search is made again whenever the address is opened, so that no address can give a false par.
 - An address that names no street returns to a painted one as it does to any other. "Next street" leads to the first unsolved numbered street.
 - A damaged address says "This street can't be opened.", offers the barber's board, and saves nothing. So does one whose street is unsound, or isn't won by the steps that it holds.
 - The board's "Painted streets" lists those that the player has shared or stepped in, with stars and "begun". The one that joined the list last comes first. They don't count in the tally, and two tabs don't lose each other's.
@@ -91,7 +93,7 @@ These always hold:
 ### Hints, sound and the look
 
 - Beside "Go back", a hint says "This street can't be won from here." only when that's certain. If its search has merely given up, it says "No way home was found from here." It says neither after an escape, or with no room to step.
-- A hint's search gives up after 6,000 positions, and looks no more than 60 steps ahead. It's tried from where the player stands, and then from at most the seven positions before that.
+- A hint's search gives up after 6,000 positions, and looks no more than 60 steps ahead. It's tried from where the player stands, and then from at most the seven positions before that. If it finds nothing where a run is offered, hints give the run's steps, which may not be the fewest.
 - Undo, Restart and a hint's "Go back" make no sound. A step and a Redo do.
 - A Zangbeto may cover its doorstep and reach into the square above. Signs, thieves and arrows are drawn in front of it.
 - The first thief wears white with no blue, and the second plain blue, each like his own arrow. Where there are two, the list of stolen things says which of them carries each one that's still stolen.
@@ -106,12 +108,11 @@ Of each turn (`promises.stet`):
 - A step is accepted exactly when the street hasn't ended, and it leads to road, a doorstep or water with no sign or anyone on it.
 - It moves that one Zangbeto, by one square, the way that was asked.
 - The signs beside its new square, and those on their poles, make a quarter turn its way. No other sign moves.
-- In a turn of a run, no Zangbeto or sign moves, and the thieves keep to the same rules as ever.
 - A thief follows the sign above him, and stops only when he's blocked or has reached the elders. He then faces the way that he ran, or back from the way that was blocked.
 - A thing leaves a sack when its thief runs onto its own door, and at no other time.
 - Each thief has a forecast, which says whether he runs, is turned back or stays with the elders. The one that previews a step is just what he then does, and it warns of an escape exactly when one follows.
-- The forecast before a step is chosen comes true after at least one allowed step, or in the run if there's no room for any. Another step, or a run, may go differently. It's the forecast for the street as it stands, whenever some step bears that out.
-- A street is solved exactly when every thief is before the elders with an empty sack, lost exactly when one is in a way out, and under way exactly when there's a step to take or a run to go on with.
+- The forecast before a step is chosen comes true after at least one allowed step. Another step may go differently. It's the forecast for the street as it stands, whenever some step bears that out.
+- A street is solved exactly when every thief is before the elders with an empty sack, lost exactly when one is in a way out, and under way exactly when there's a step to take.
 
 Of every numbered or shared street (`level.stet`):
 
@@ -122,20 +123,22 @@ Both are checked each time that a street is made. The proof is that the check ca
 
 Of letting him run (`play.stet`, `run.stet`):
 
-- A run is accepted exactly when the street is under way, and each thief would reach the elders with an empty sack if the Zangbeto stood still, however long that took. So one can't begin where no Zangbeto has room to step. A run that's refused changes nothing.
+- Each step of a run is one that the rules allow. After each, every thief is where he'd be if the Zangbeto stood still, with the same sack.
 - It ends with every thief home, adds exactly as many steps as the last of them needs, leaves none to redo, and forgets none that came before.
-- In each of its turns, every thief is where he'd be if the Zangbeto stood still, with the same sack.
+- In its first turn, each thief goes to the square that the forecast gave, with no step previewed.
+- It's taken exactly when it's offered, and otherwise nothing changes.
 
-That a run comes to an end at all, and that nothing runs until it's asked for, are only tested. These claims work out a thief's turn with the game's own code, so `play.tests` also checks the offer against a separate model.
+The search's steps are checked each time, and the proof is that the check is right and can't be got round. That a run is found where there is one, and that nothing runs until it's asked for, are only tested. These claims work out a thief's turn with the game's own code, whose rules are proved above.
 
 Of a whole game:
 
+- In every turn, whether it was taken by hand, in a run or from a save, exactly one Zangbeto moves, by one square (`play.stet`).
 - A Zangbeto never shares a square with a thief or with another Zangbeto, at the start or after any steps, undos, redos and restarts. Nor does it step onto a thief who has yet to move (`play.stet`).
 - A step never forgets a position that led to it, and undo goes back exactly one, all the way to the start. A solved street holds no undone steps for the dance to replay (`play.stet`).
-- Hints come from a route that wins, which is checked each time by replaying it. Until the player reaches its end, a hint gives its next move, or goes back to where they left it. The route doesn't change while it's being followed (`hint.stet`).
-- A hint, or "Find a way home", finds that a street can't be won only if no steps and runs, however many, would win from there. The search's evidence is checked each time, and the check is proved right (`hint.stet`, `par.stet`, `dead_end.stet`). That they do find a dead end when the search has tried everything is only tested.
+- Hints come from a route that wins, which is checked each time by replaying it. Until the player reaches its end, a hint gives its next move, or goes back to where they left it. The route doesn't change while it's being followed, and where a run is offered, the hint is a step (`hint.stet`).
+- A hint, or "Find a way home", finds that a street can't be won only if no steps, however many, would win from there. The search's evidence is checked each time, and the check is proved right (`hint.stet`, `par.stet`, `dead_end.stet`). That they do find a dead end when the search has tried everything is only tested.
 - Reading back a street's saved steps gives exactly the game that was saved, with all that can be undone and redone, however long it is (`bookmark.stet`). That they're read back whenever the player returns isn't proved, and REVIEWS.md has a way back that misses them.
-- Saved steps, however damaged, give only positions that the rules can reach. They're followed in full or not at all (`bookmark.stet`).
+- Saved steps, however damaged, give only positions that the rules can reach. They're followed in full or not at all, with steps in place of any old passes (`bookmark.stet`). Which passes are refused is only tested.
 - Recording a numbered street's score never loses a solved street, makes a best score worse, or makes one up (`progress.stet`). A painted street's best score, and the stars, are only tested.
 - Each seeded street that's solved, or found to be begun, is listed for the barber's board (`progress.stet`). Finding the begun ones is only tested.
 
@@ -143,19 +146,19 @@ Of painted streets:
 
 - The workshop's list of faults is empty exactly when the draft is sound (`soundness.stet`). Which sentence names which fault is only tested.
 - A name is refused exactly when it's empty, too long, all spaces or not plain (`name.stet`). Which characters count as plain is only tested.
-- No address, however altered, opens a street that's unsound or can't be won, though winning may take a run. Both are checked each time that one is opened, and the proof is that the checks are right and can't be got round (`venue.stet`).
+- No address, however altered, opens a street that's unsound or can't be won. Both are checked each time that one is opened, and the proof is that the checks are right and can't be got round (`venue.stet`).
 - The address of any draft that's been won opens, with that draft's name, ground and figures, and no others (`venue.stet`, `plan.stet`). Which Zangbeto leads and which thief is drawn in white are only tested.
-- A draft that's saved or sent comes back the same, with its win. It takes at most 788 characters, and no other text gives that draft (`parcel.stet`). That a damaged address gives no other street isn't proved. It rests on a 32-bit checksum, and is tested by cutting and changing one address at each character.
+- A draft that's saved or sent comes back the same, with its win. It takes at most 788 characters, and no other text gives that draft, unless it's an old one that holds a pass (`parcel.stet`). That a damaged address gives no other street isn't proved. It rests on a 32-bit checksum, and is tested by cutting and changing one address at each character.
 - A draft holds a win only if it's sound and the win's steps, 200 at most, solve it. A change to any square or to its size takes the win away, renaming doesn't, and a longer win never replaces a shorter (`draft.stet`). That undo brings a win back is only tested.
 - Saving or removing a painted street's steps, score or place on the board never touches a numbered street's steps or score (`app.stet`, `journal.stet`, `gallery.stet`). That the page files each step and win under the right street, and a trial's under none, is only tested.
 
 ## What's only tested
 
 - **Every street loads, and stays the same.** `test/every_street.stet` makes all 9,999. Each has to be well formed, to make a sound draft when it's copied, and to keep its name, layout and par, since saved scores and shared addresses know it only by its number. If a change alters a fingerprint there, it's the change that has to give way. That script runs as native code, and only a sample of streets is compared with the page's JavaScript.
-- **Par is the fewest steps by hand.** The search finds nothing shorter on any designed street, and a seeded or painted street's par is what the search found, unless it's the painter's. It's compared with brute force on small streets. The designed layouts were drawn by hand, and a search helped to choose where the guardians start, how the signs first hang, and a few trees. Runs were searched just once, and no test repeats that: none beats a numbered street's par, unless it's partly undone and finished by hand, which saves one step on seven seeded streets, such as 2688.
+- **Par is the fewest steps.** The search finds nothing shorter on any designed street, and a seeded or painted street's par is what the search found, unless it's the painter's. It's compared with brute force on small streets. The designed layouts were drawn by hand, and a search helped to choose where the guardians start, how the signs first hang, and a few trees.
 - **Nobody collides or jumps in the dance.** Where a square is 100, the guardians' centers stay over 94 apart, which is the width of their raffia, and over 75 from a thief's. That's measured twenty times a turn, on every street's solution, on runs in the designed streets, on random routes of a player's own, and in a crowded yard. A Zangbeto is taller than a square, so its peak can still pass in front of whoever is behind it.
 - **The thief's next step is always shown,** while there's a step to take. `game.tests` plays the page with random mixes of steps, runs, undo, redo, restart, hints, previews, reloads and changes of guardian or street. After each, it reads back every arrow, every marker and the words. `arrows.tests` checks that no arrow hides another, however two thieves stand near a marker.
-- **A run is offered, seen and heard.** `commands.tests` has the ticket's cases, and measures that the street stays put on a phone. `dance.tests` reads each square that the thief is drawn on, and `band.tests` the notes. No real screen reader has been tried.
+- **A run is offered, seen and heard.** `run.tests` compares the offer with a search of every list of steps, on numbered streets. `commands.tests` has the tickets' cases, and measures that the street stays put on a phone. `dance.tests` reads each square that the thief is drawn on, and `band.tests` the notes. No real screen reader has been tried.
 - **Following hints wins,** from a random position on a designed street, and takes the fewest steps from where they begin, whatever was hinted and undone before.
 - **Each change reaches the browser's storage, and is read back for the right street.** `journal.tests` tries reloads, 2,000 steps, two tabs, damaged saves and full storage. A step takes two characters of the 5 MB or so that a browser gives a site.
 - **Painting and painted streets never change a numbered street.** `workshop.tests` mixes painting, searching, trying, sharing, solving and removing at random, and compares all else that's saved after each. It also paints a street by keys alone, and by touch.
@@ -175,7 +178,7 @@ That the Zangbeto stay dignified, and are never uncovered or explained, is a mat
 | | |
 |-|-|
 | The rules | `grid`, `street`, `rules`, `forecast`, `promises`, `run`, `level`, `play`, `bookmark`, `progress` |
-| The levels | `sketch`, `design`, `streets/`, `seeded/`, `town`, `solver`, `dead_end`, `hint` |
+| The levels | `sketch`, `design`, `streets/`, `seeded/`, `town`, `solver`, `pacing`, `dead_end`, `hint` |
 | Painted streets | `plan`, `brush`, `name`, `soundness`, `draft`, `easel`, `par`, `parcel`, `venue` |
 | Places and movement | `point`, `arrows`, `motion`, `choreography` |
 | The page's state | `game`, `workshop`, `journal`, `gallery`, `drawer`, `dance`, `band` |
