@@ -1,0 +1,43 @@
+#!/usr/bin/env -S python3 -B
+"""A look at another tab leaves the thief's next step as it was."""
+from chromium import browser, expect, labeled
+
+LEFT = labeled("Step left")
+WARNING = "Next, the thief runs up and escapes."
+PREVIEW = "Next, the thief runs right."
+
+
+def forecast(tab):
+    """The words, and all the arrows, gusts and dots."""
+    marks = tab.run("[...document.querySelectorAll('.next-step, .gust, .trail')].map(it => it.outerHTML)")
+    return tab.texts(".crier")[0], marks
+
+
+def look_away(tab, other):
+    before = forecast(tab)
+    other.show()
+    tab.wait_until("!document.hasFocus()")
+    tab.show()
+    expect(forecast(tab), before, "after a look at another tab")
+
+
+def test_the_warning_stays(press):
+    with browser() as chromium:
+        other, tab = chromium.open_tab(), chromium.open_tab("/?street=5")
+        for _ in range(2):
+            getattr(tab, press)(LEFT)
+        if press == "click":
+            tab.hover("h1")
+        expect(forecast(tab)[0], WARNING, f"after a {press} or two")
+        look_away(tab, other)
+
+        tab.hover(LEFT)
+        expect(forecast(tab)[0], PREVIEW, "under the pointer")
+        tab.hover("h1")
+        expect(forecast(tab)[0], WARNING, "once the pointer has left")
+        tab.tab_to(LEFT)
+        expect(forecast(tab)[0], PREVIEW, "with the keyboard's focus")
+
+
+test_the_warning_stays("click")
+test_the_warning_stays("tap")
