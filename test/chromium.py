@@ -149,7 +149,8 @@ class Tab:
         self.settle()
 
     def tap(self, selector):
-        self.call("Input.synthesizeTapGesture", gestureSourceType="touch", **self.middle(selector))
+        self.call("Input.dispatchTouchEvent", type="touchStart", touchPoints=[self.middle(selector)])
+        self.call("Input.dispatchTouchEvent", type="touchEnd", touchPoints=[])
         self.settle()
 
     def press(self, *keys):
@@ -160,7 +161,9 @@ class Tab:
             self.settle()
 
     def tab_to(self, selector):
-        """Presses the Tab key until the element has the focus."""
+        """Presses the Tab key until the element has the focus. It starts from the top of the page,
+        since going round past the bottom would take the focus into the browser's own controls."""
+        self.run("document.querySelector('button').focus()")
         for _ in range(60):
             self.press("Tab")
             if self.run(f"document.activeElement.matches({json.dumps(selector)})"):
