@@ -169,7 +169,7 @@ Of painted streets:
 - **With reduced motion,** steps don't glide, the raffia doesn't sway, nothing moves under the pointer, and the dance shows only its finished ribbons until it's asked for. One style rule stops the raffia and the other animations and transitions, and of those only the raffia is measured.
 - All else that the page draws and does, including the keys, touch and two tabs at once.
 
-The arrow by a thief shows his next step as things stand, unless no step would leave him to it, as when a lone Zangbeto blocks him and has to move. It then shows what he does after one that can be taken. If a step of the chosen Zangbeto would change it, that step's marker carries the new arrow, and pointing at the marker previews it in full.
+The arrow by a thief shows his next step as things stand, unless no step would leave him to it, as when a lone Zangbeto blocks him and has to move. It then shows what he does after one that can be taken. If a step of the chosen Zangbeto would change it, that step's marker carries the new arrow, and it's previewed in full only while the marker is pointed at, or visibly has the keyboard's focus. A look at another tab leaves the words and arrows as they were, which `test/switching_tabs.py` tries in a real Chromium.
 
 That the Zangbeto stay dignified, and are never uncovered or explained, is a matter of the pictures and the words, which no test judges. Nor does any test judge how the notes sound, or whether the thieves or the haircuts can be told apart at a glance. A test only finds that the 36 outlines and titles differ.
 

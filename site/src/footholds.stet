@@ -27,7 +27,31 @@ pub view Footholds() {
   }
 }
 
+fn marker_has_focus(selector: Str) -> Bool {
+  Window.find(selector, "aria-label").any(((_, has_focus)) => has_focus)
+}
+
 view Foothold(move: Move, to: Square, spin: Spin) {
+  // Leaving the tab blurs a marker, though it stays the page's focused element, and coming back
+  // focuses it again. In between, this says whether that focus had been previewing its step.
+  var previews_on_return: Bool? = none
+
+  fn gain_focus() {
+    if @previews_on_return is some(previews) {
+      if previews { game.focus_on(move.direction) }
+    } else if marker_has_focus(".foothold:focus-visible") {
+      game.point_at(none)
+      game.focus_on(move.direction)
+    }
+
+    @previews_on_return = none
+  }
+
+  fn lose_focus() {
+    if marker_has_focus(".foothold") { @previews_on_return = game.focused_on == move.direction }
+    game.focus_on(none)
+  }
+
   <button
     class="plain square foothold spin-{spin.name}"
     class.hinted={game.shown_hint == :step(move)}
@@ -35,10 +59,10 @@ view Foothold(move: Move, to: Square, spin: Spin) {
     style.--row={to.row}
     aria-label="Step {move.direction.name}"
     on.click={game.step(move.direction)}
-    on.pointermove={game.consider(move.direction)}
-    on.pointerleave={game.consider(none)}
-    on.focus={game.consider(move.direction)}
-    on.blur={game.consider(none)}
+    on.pointermove={game.point_at(move.direction)}
+    on.pointerleave={game.point_at(none)}
+    on.focus={gain_focus()}
+    on.blur={lose_focus()}
   >
     <svg viewBox="-50 -50 100 100" aria-hidden="true">
       if game.shown_hint == :step(move) { <circle class="beacon" r="32"/> }

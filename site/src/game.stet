@@ -28,8 +28,10 @@ pub var play = Play(@place.level.layout())
 // The guardian that the player is leading.
 pub var chosen = 0
 
-// The step that the player is pointing at, and hasn't yet taken.
-var considered: Direction? = none
+// A step that hasn't yet been taken is previewed while the player points at its marker, or else
+// while that visibly has the keyboard's focus.
+var pointed_at: Direction? = none
+pub var focused_on: Direction? = none
 
 // A hint lasts until the player does something. Its route is kept, so that the next one agrees.
 pub var shown_hint: Hint? = none
@@ -77,7 +79,7 @@ pub live foreseen = @previewed else @outlook
 pub live forecasts = forecast.foretell(@play.layout.street, @foreseen)
 
 fn after_considered_step() -> Position? {
-  move = Move { guardian: @chosen, direction: try @considered }
+  move = Move { guardian: @chosen, direction: try (@pointed_at else @focused_on) }
   rules.after_guardian(@play.layout.street, @play.position(), move)
 }
 
@@ -171,11 +173,14 @@ pub fn choose(guardian: Int) {
 }
 
 fn clear_marks() {
-  @considered = none
+  @pointed_at = none
+  @focused_on = none
   @shown_hint = none
 }
 
-pub fn consider(direction: Direction?) { @considered = direction }
+pub fn point_at(direction: Direction?) { @pointed_at = direction }
+
+pub fn focus_on(direction: Direction?) { @focused_on = direction }
 
 pub fn choose_next() { choose((@chosen + 1) % @play.position().guardians.size) }
 

@@ -125,7 +125,7 @@ fn perform(tab: BrowserTab, edit model: Model, deed: Deed) {
     :focus_marker(pick) => {
       way = model.marker(pick) else return
       tab.focus("Streets")
-      tab.focus("Step {way.name}")
+      while not tab.is_focused("Step {way.name}") { tab.press("tab") }
       model.previewed = way
     }
     :look_away => {
