@@ -114,13 +114,22 @@ class Tab:
         self.run("new Promise(done => requestAnimationFrame(() => requestAnimationFrame(done)))")
 
     def leave_by(self, method, **params):
-        self.run("window.isLeaving = true; addEventListener('pageshow', () => { isLeaving = false })")
+        self.run("window.isLeaving = true; onpageshow = onpopstate = () => { isLeaving = false }")
         self.call(method, **params)
         self.wait_until("!window.isLeaving && document.querySelector('main')")
         self.settle()
 
     def visit(self, address):
         self.leave_by("Page.navigate", url=self.chromium.origin + address)
+
+    def go(self, distance):
+        """Goes back or forward through the history, as far as it can."""
+        history = self.call("Page.getNavigationHistory")
+
+        # The first entry is the blank page that the tab began with.
+        index = max(1, min(history["currentIndex"] + distance, len(history["entries"]) - 1))
+        if index != history["currentIndex"]:
+            self.leave_by("Page.navigateToHistoryEntry", entryId=history["entries"][index]["id"])
 
     def show(self):
         self.call("Page.bringToFront")
