@@ -43,13 +43,14 @@ These always hold:
 ### Coming back to a street
 
 - Each street keeps its own steps in the browser, including those that Redo would bring back. However the player returns, it's as they left it, and Undo, Redo and Restart work as if they had never gone.
+- Back and Forward never lose a street's steps, even where the browser has kept an earlier page. Merely switching tabs moves nothing. "Try it" saves no steps, so going back to the workshop ends a trial.
 - It opens at once, with no gliding, sound or hint. The Zangbeto that took the last step leads, or the first one at the street's start.
 - An escape opens as an escape. A solved street opens with its finished ribbons, and dances the player's route at "Dance again". Opening a street never changes a score. If its score has been lost, redoing the winning step records it again.
 - An address that names no street opens the one in which the player last took a step, unless it stands solved. Undo, Redo and Restart don't count as steps for this. Otherwise it opens the first unsolved street from the one that was last solved.
 - The barber's board marks as "begun" each street that has never been solved and stands past its start, and tells a screen reader too. It lists a seeded street that's begun, however far ahead that is.
 - Two tabs on different streets don't lose each other's steps. On the same street the later change is kept, and neither tab moves under its player. Opening a street isn't a change, and nor is a hint, a change of leader, or a key that does nothing.
 - If a street's saved steps can't be read, or the rules refuse any of them, even an undone one, it opens at its start and isn't begun. Other streets and the best scores are unharmed.
-- If the browser won't save, play and undo go on, and the player is told. The tab still remembers each street until it's closed or reloaded.
+- If the browser won't save, play and undo go on, and the player is told. The tab still remembers each street until it's closed or reloaded, or loads another address.
 
 ### Painting a street
 
@@ -137,7 +138,7 @@ Of a whole game:
 - A step never forgets a position that led to it, and undo goes back exactly one, all the way to the start. A solved street holds no undone steps for the dance to replay (`play.stet`).
 - Hints come from a route that wins, which is checked each time by replaying it. Until the player reaches its end, a hint gives its next move, or goes back to where they left it. The route doesn't change while it's being followed, and where a run is offered, the hint is a step (`hint.stet`).
 - A hint, or "Find a way home", finds that a street can't be won only if no steps, however many, would win from there. The search's evidence is checked each time, and the check is proved right (`hint.stet`, `par.stet`, `dead_end.stet`). That they do find a dead end when the search has tried everything is only tested.
-- Reading back a street's saved steps gives exactly the game that was saved, with all that can be undone and redone, however long it is (`bookmark.stet`). That they're read back whenever the player returns isn't proved, and REVIEWS.md has a way back that misses them.
+- Reading back a street's saved steps gives exactly the game that was saved, with all that can be undone and redone, however long it is (`bookmark.stet`). That they're read back whenever the player returns is only tested.
 - Saved steps, however damaged, give only positions that the rules can reach. They're followed in full or not at all, with steps in place of any old passes (`bookmark.stet`). Which passes are refused is only tested.
 - Recording a numbered street's score never loses a solved street, makes a best score worse, or makes one up (`progress.stet`). A painted street's best score, and the stars, are only tested.
 - Each seeded street that's solved, or found to be begun, is listed for the barber's board (`progress.stet`). Finding the begun ones is only tested.
@@ -160,7 +161,7 @@ Of painted streets:
 - **The thief's next step is always shown,** while there's a step to take. `game.tests` plays the page with random mixes of steps, runs, undo, redo, restart, hints, previews, reloads and changes of guardian or street. After each, it reads back every arrow, every marker and the words. `arrows.tests` checks that no arrow hides another, however two thieves stand near a marker.
 - **A run is offered, seen and heard.** `run.tests` compares the offer with a search of every list of steps, on numbered streets. `commands.tests` has the tickets' cases, and measures that the street stays put on a phone. `dance.tests` reads each square that the thief is drawn on, and `band.tests` the notes. No real screen reader has been tried.
 - **Following hints wins,** from a random position on a designed street, and takes the fewest steps from where they begin, whatever was hinted and undone before.
-- **Each change reaches the browser's storage, and is read back for the right street.** `journal.tests` tries reloads, 2,000 steps, two tabs, damaged saves and full storage. A step takes two characters of the 5 MB or so that a browser gives a site.
+- **Each change reaches the browser's storage, and is read back for the right street.** `journal.tests` tries reloads, 2,000 steps, two tabs, damaged saves and full storage. `test/going_back.py` tries Back and Forward in a real Chromium, which keeps its pages. A step takes two characters of the 5 MB or so that a browser gives a site.
 - **Painting and painted streets never change a numbered street.** `workshop.tests` mixes painting, searching, trying, sharing, solving and removing at random, and compares all else that's saved after each. It also paints a street by keys alone, and by touch.
 - **The workshop's undo and redo** are compared with a plain list of versions in `easel.tests`, and tried over 1,001 changes on the page.
 - **Two tabs keep each other's painted streets.** Each street has keys of its own, and `gallery.tests` plays three at once.

@@ -67,6 +67,21 @@ def test_any_way_of_coming_and_going(seed):
             ])()
 
 
+def test_an_encore_ends_when_its_page_is_left():
+    with browser() as chromium:
+        tab = chromium.open_tab("/?street=2")
+        walk(tab, "^><v^^")
+        tab.wait_until("document.querySelector('.applause')")
+        tab.click(".applause button")
+        tab.visit("/?street=2&again")
+        tab.press("r")
+        walk(tab, "^><><v^")
+        tab.visit("/?street=2&once-more")
+        finished = tab.run("document.querySelector('.ribbon').innerHTML")
+        tab.go(-2)
+        expect(tab.run("document.querySelector('.ribbon')?.innerHTML"), finished, "the ribbon")
+
+
 def test_switching_tabs_moves_nothing():
     with browser() as chromium:
         first, second = chromium.open_tab("/?street=8"), chromium.open_tab("/?street=8")
@@ -78,4 +93,5 @@ def test_switching_tabs_moves_nothing():
 test_back_to_a_kept_page()
 for seed in range(3):
     test_any_way_of_coming_and_going(seed)
+test_an_encore_ends_when_its_page_is_left()
 test_switching_tabs_moves_nothing()

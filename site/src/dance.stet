@@ -23,7 +23,7 @@ pub fn encore() { @encores += 1 }
 
 // One solved street may follow straight after another.
 task forget_encores {
-  restart on game.place.id
+  restart on game.openings
 
   @encores = 0
 }

@@ -25,6 +25,9 @@ pub var screen = Screen.street
 pub var place = venue.numbered(1)
 pub var play = Play(@place.level.layout())
 
+// This goes up each time that a street is opened, even if it's the same one again.
+pub var openings = 0
+
 // The guardian that the player is leading.
 pub var chosen = 0
 
@@ -90,6 +93,15 @@ task follow_address {
   if @id_in_address is some(id) { open(id) } else { go_to_last_street() }
 }
 
+// A browser may keep a page for Back and Forward, while later ones in the tab go on saving steps.
+// A trial's steps are nowhere else, so it's left as it is.
+task follow_history {
+  loop {
+    await Window.wait_for(["pageshow"])
+    if @screen == :street { open(@place.id) }
+  }
+}
+
 live id_in_address = read_address()
 
 fn read_address() -> StreetId? {
@@ -138,6 +150,7 @@ fn show(other: Screen) {
 
 fn begin(take resumed: Play) {
   @play = resumed
+  @openings += 1
   choose(if @play.steps == 0 { 0 } else { @play.moves[@play.steps - 1].guardian })
   @shown_time = F64(@play.steps)
   @let_run_at = none
