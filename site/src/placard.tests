@@ -1,5 +1,7 @@
+import random
 import test_tabs { BrowserTab, becomes_true, css, open_tab, wait }
 import ./helpers
+import ./point { center }
 import ./town
 
 with test_tabs
@@ -55,4 +57,52 @@ test "the cheer waits until the thief is drawn home, though the win is saved at 
   expect is_cheered(tab) and helpers.steps_shown(tab) == 12
   tab.click("Streets")
   expect tab.texts(css(".entry:has(.star) .numeral")) == ["9"]
+}
+
+// `has_gone_back` is for while an undo may still be rewinding, since that takes effect at once.
+fn expect_words_to_match_the_drawing(tab: BrowserTab, number: Int, has_gone_back: Bool) {
+  level = town.visit(number).1
+  elders = center(level.street.find(:elders) else panic("a street has elders"))
+  var are_drawn_home = true
+  for i in 0..level.start.thieves.size {
+    // Two who share the mat stand a little to each side.
+    if helpers.drawn_at(tab, ".thief-{i}").distance(elders) > 20.0 { are_drawn_home = false }
+  }
+
+  is_announced = tab.has_text(css(".crier"), "Everything is home.")
+  expect tab.count(css(".applause")) == Int(is_announced)
+    and tab.count(css(".errands")) == Int(not is_announced)
+  if is_announced {
+    expect are_drawn_home or tab.count(css(".dancing")) == 1
+    return
+  }
+
+  for shop in level.start.thieves.flat_map(thief => thief.sack) {
+    is_listed = tab.count(css(".errand.done.shop-{shop.name}")) == 1
+    is_dropped = tab.count(css(".door.returned.shop-{shop.name}")) == 1
+    expect is_listed == is_dropped or (has_gone_back and is_dropped)
+  }
+}
+
+test "in no frame do the words get ahead of the drawing, by hand or in a run, in a street or a trial" {
+  set_time_limit(120s)
+  (number, route, is_trial) =
+    each((9, "><", false), (32, "1<< 2^> 1v^", false), (1, ">>><", false), (4, ">>^", true))
+  tab = if is_trial { helpers.open_copy(number) } else { open_tab("/?street={number}") }
+  if is_trial { tab.click("Try it") }
+  tab.set_frame_rate(10)
+  helpers.walk(tab, route)
+  var rng = random.new(number), has_gone_back = false
+  tab.press(if number == 1 { "left" } else { "f" })
+  for frame in 0..110 {
+    expect_words_to_match_the_drawing(tab, number, has_gone_back)
+    if frame == 55 { expect tab.count(css(".applause")) == 1 }
+    if frame > 55 and rng.chance(0.4) {
+      key = ["z", "z", "y", "y", "f", "f", "r"][rng.below(7)]
+      has_gone_back = has_gone_back or key is "z" | "r"
+      tab.press(key)
+    } else {
+      wait(100ms)
+    }
+  }
 }
