@@ -93,6 +93,8 @@ These always hold:
 
 ### Hints, sound and the look
 
+- However a street or a trial is won, the win is saved at once. "All home!", "Everything is home.", the verdict and "Next street" wait until the last thief is drawn before the elders, for a screen reader too. Until then the page says that he runs on, and Undo and Restart work at once.
+- A stolen thing is listed as home when its thief is drawn dropping it, and as stolen again as soon as that's undone.
 - Beside "Go back", a hint says "This street can't be won from here." only when that's certain. If its search has merely given up, it says "No way home was found from here." It says neither after an escape, or with no room to step.
 - A hint's search gives up after 6,000 positions, and looks no more than 60 steps ahead. It's tried from where the player stands, and then from at most the seven positions before that. If it finds nothing where a run is offered, hints give the run's steps, which may not be the fewest.
 - Undo, Restart and a hint's "Go back" make no sound. A step and a Redo do.
@@ -160,6 +162,7 @@ Of painted streets:
 - **Nobody collides or jumps in the dance.** Where a square is 100, the guardians' centers stay over 94 apart, which is the width of their raffia, and over 75 from a thief's. That's measured twenty times a turn, on every street's solution, on runs in the designed streets, on random routes of a player's own, and in a crowded yard. A Zangbeto is taller than a square, so its peak can still pass in front of whoever is behind it.
 - **The thief's next step is always shown,** while there's a step to take. `game.tests` plays the page with random mixes of steps, runs, undo, redo, restart, hints, previews, reloads and changes of guardian or street. After each, it reads back every arrow, every marker and the words. `arrows.tests` checks that no arrow hides another, however two thieves stand near a marker.
 - **A run is offered, seen and heard.** `run.tests` compares the offer with a search of every list of steps, on numbered streets. `commands.tests` has the tickets' cases, and measures that the street stays put on a phone. `dance.tests` reads each square that the thief is drawn on, and `band.tests` the notes. No real screen reader has been tried.
+- **Nothing is called home before it's drawn so.** `placard.tests` compares the words with the drawing, frame by frame.
 - **Following hints wins,** from a random position on a designed street, and takes the fewest steps from where they begin, whatever was hinted and undone before.
 - **Each change reaches the browser's storage, and is read back for the right street.** `journal.tests` tries reloads, 2,000 steps, two tabs, damaged saves and full storage. `test/going_back.py` tries Back and Forward in a real Chromium, which keeps its pages. A step takes two characters of the 5 MB or so that a browser gives a site.
 - **Painting and painted streets never change a numbered street.** `workshop.tests` mixes painting, searching, trying, sharing, solving and removing at random, and compares all else that's saved after each. It also paints a street by keys alone, and by touch.

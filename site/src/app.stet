@@ -78,16 +78,16 @@ view Page() {
   </div>
 }
 
-live keeps_room_for_run = game.outcome != :solved and not game.can_run
+live keeps_room_for_run = not game.is_seen_home and not game.can_run
 
 view Street() {
   <div class="name"><NamePlate/></div>
   <div class="stage"><Board/><Crier/></div>
   <div class="aside" class.spare={@keeps_room_for_run}>
-    if game.outcome == :solved { <Applause/> }
+    if game.is_seen_home { <Applause/> }
     <Toolbar/>
     <RunOffer/>
-    if game.outcome != :solved { <Errands advice={game.place.advice}/> }
+    if not game.is_seen_home { <Errands advice={game.place.advice}/> }
   </div>
 }
 
@@ -102,9 +102,9 @@ view Trial() {
   <div class="name"><TrialPlate/></div>
   <div class="stage"><Board/><Crier/></div>
   <div class="aside" class.spare={@keeps_room_for_run}>
-    if game.outcome == :solved { <TrialVerdict/> }
+    if game.is_seen_home { <TrialVerdict/> }
     <Toolbar/>
     <RunOffer/>
-    if game.outcome != :solved { <Errands advice={trial.advice}/> }
+    if not game.is_seen_home { <Errands advice={trial.advice}/> }
   </div>
 }

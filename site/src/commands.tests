@@ -20,8 +20,8 @@ fn open_draft(plan: Plan) -> BrowserTab {
 }
 
 fn expect_solved(tab: BrowserTab, steps: Int) {
-  expect steps_shown(tab) == steps and tab.count(css(".applause")) == 1
-  expect run_offered(tab) is none and tab.is_disabled("Redo")
+  expect steps_shown(tab) == steps and run_offered(tab) is none and tab.is_disabled("Redo")
+  helpers.see_home(tab)
 }
 
 fn expect_no_run(tab: BrowserTab) {
@@ -128,6 +128,7 @@ test "a run wins a trial, and a painted street, and leaves the street that was c
   tab.click("Try it")
   walk(tab, "^>^v^<")
   tab.press("f")
+  helpers.see_home(tab)
   expect tab.texts(css(".verdict")) == ["That wins in 7 steps. Your street can be shared."]
   tab.click("Back to the workshop")
   tab.reload()
@@ -153,6 +154,7 @@ test "in a trial, a run's turns count toward the limit of 200 steps" {
   tab.click("Try it")
   walk(tab, route.first_bytes(route.size - 2))
   tab.press("f")
+  helpers.see_home(tab)
   expect tab.texts(css(".verdict")) == [verdict]
 }
 

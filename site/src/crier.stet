@@ -15,7 +15,9 @@ pub view Crier() {
       :underway => "{forecast.in_words(game.forecasts)}"
       :escaped => "He has slipped away into the night. Undo, and try another step."
       :hemmed_in => "No Zangbeto has room to step. Undo, and try another way."
-      :solved => "Everything is home. The elders will take it from here."
+      :solved if game.is_seen_home => "Everything is home. The elders will take it from here."
+      :solved if game.play.position().thieves.size > 1 => "The thieves run on."
+      :solved => "The thief runs on."
     }
     match game.shown_hint {
       some(:step(move)) => <span class="hint">" Try a step {move.direction.name}."</span>

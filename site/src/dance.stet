@@ -9,15 +9,19 @@ const longest_seconds = 14.0
 var clock: F64? = none
 var encores = 0
 
-live is_due = game.outcome == :solved and game.is_settled
-
 // A street that was solved when it was opened shows the dance's end, until there's an encore.
 pub live is_performed = game.has_advanced or @encores > 0
 
 live end = choreography.end_time(game.play.positions)
 
 // How far the dance has gone, in turns, or none if there's no dance to show.
-pub live time: F64? = if not @is_due { none } else if @is_performed { @clock } else { @end }
+pub live time: F64? = if not game.is_seen_home {
+  none
+} else if @is_performed {
+  @clock
+} else {
+  @end
+}
 
 pub fn encore() { @encores += 1 }
 
@@ -28,19 +32,20 @@ task forget_encores {
   @encores = 0
 }
 
-// A small screen has to scroll to the buttons that follow a solved street, and one takes the focus.
+// A small screen has to scroll to the run's button, and to those that follow a solved street, of
+// which one takes the focus.
 task keep_in_sight {
   run while game.outcome == :solved
-  restart on @encores
+  restart on game.is_seen_home, @encores
 
   Window.scroll_into_view("street")
 }
 
 task perform {
-  restart on @is_due, @is_performed, @encores
+  restart on game.is_seen_home, @is_performed, @encores
 
   @clock = none
-  if not @is_due {
+  if not game.is_seen_home {
     @encores = 0
     return
   }

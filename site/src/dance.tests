@@ -5,7 +5,7 @@ with test_tabs
 
 test "a solved street replays from its start, and can be danced again" {
   tab = open_tab("/")
-  walk(tab, ">>><<")
+  helpers.walk_home(tab, ">>><<")
   expect tab.texts(css(".verdict")) == ["Not one step wasted."]
   for _ in 0..2 {
     expect becomes_true(5s, () => tab.count(css(".ribbon")) == 1 and tab.count(css(".loot")) == 1)
@@ -186,6 +186,8 @@ test "solving a street on a phone that's held sideways doesn't scroll its dance 
   tab = open_first_street(false)
   tab.resize(740, 360)
   walk(tab, ">>><<")
+  expect tab.bounding_box(css(".board")).y > -1.0
+  helpers.see_home(tab)
   expect tab.bounding_box(css(".board")).y > -1.0 and tab.is_focused("Next street")
 }
 
@@ -204,6 +206,8 @@ test "on any screen, the whole street is in sight for its dance and for an encor
   tab.visit("/?street=7")
   walk(tab, "^v^v>>^v><^v^")
   expect_street_in_sight(tab, width, height)
+  helpers.see_home(tab)
+  expect_street_in_sight(tab, width, height)
   tab.click("Dance again")
   expect_street_in_sight(tab, width, height)
 }
@@ -216,6 +220,8 @@ test "so is the tallest street that can be painted" {
   tab.resize(width, height)
   tab.visit(helpers.address_of(helpers.won("Tall", plan, ">><v^><")))
   walk(tab, ">><v^><")
+  expect_street_in_sight(tab, width, height)
+  helpers.see_home(tab)
   expect_street_in_sight(tab, width, height)
 }
 

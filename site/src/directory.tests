@@ -28,6 +28,7 @@ test "only par earns a star, and a slower night doesn't take it away" {
     tab.click("Close")
   }
 
+  helpers.see_home(tab)
   expect tab.texts(css(".verdict")) == ["There is a way that's 1 step shorter."]
 }
 
@@ -114,6 +115,7 @@ test "a street that's been stepped in is begun, and one that's only been opened 
 test "a street that has ever been solved keeps its star, and isn't begun" {
   tab = open_tab("/?street=1")
   walk(tab, ">>><>")
+  helpers.see_home(tab)
   tab.click(each("Dance again", "Undo", "Restart"))
   tab.reload()
   tab.click("Streets")

@@ -27,7 +27,7 @@ test "a painted street is listed once it's stepped in, earns a star, and can be 
   expect listed(tab) == ["Ma's Yard 2"] and tab.texts(css(".painted .begun")) == ["begun"]
   tab.click("Ma's Yard 2, begun, not yet solved")
 
-  walk(tab, "v^><")
+  helpers.walk_home(tab, "v^><")
   tab.click("Next street")
   tab.click("Streets")
   expect tab.is_visible("Ma's Yard 2, solved in 7 steps, par 7")

@@ -7,6 +7,7 @@ import ./gallery
 import ./grid { Direction }
 import ./hint { Advice, Hint }
 import ./journal
+import ./motion
 import ./play { Play }
 import ./progress { Progress, Score }
 import ./rules { Move }
@@ -64,7 +65,14 @@ pub live must_switch = @outcome == :underway
   and not rules.allowed_steps(@play.layout.street, @play.position())
     .any(it => it.guardian == @chosen)
 
-pub live is_settled = @shown_time == F64(@play.steps)
+live is_settled = @shown_time == F64(@play.steps)
+
+// A win is saved at once, but nothing announces it until the last thief is drawn before the elders.
+pub live is_seen_home = @outcome == :solved and @is_settled
+
+// What each thief is seen to carry. Going back doesn't wait for the drawing.
+pub live seen_sacks = motion.poses_at(@play.positions, min(@shown_time, F64(@play.steps))).thieves
+  .map(pose => pose.sack)
 
 // The drawing hurries only as far as this, so that all of a run is seen.
 live run_start = if @outcome == :solved { @let_run_at else @play.steps } else { @play.steps }

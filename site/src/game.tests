@@ -267,7 +267,10 @@ fn expect_next_steps(tab: BrowserTab, model: Model) {
   if model.outcome() != :underway {
     expect tab.count(css(".arrow, .foothold")) == 0
     expect tab.has_text(css(".crier"), match model.outcome() {
-      :solved => "Everything is home."
+      // placard.tests checks when the cheer comes.
+      :solved if tab.count(css(".applause")) == 1 => "Everything is home."
+      :solved if model.level.start.thieves.size == 2 => "The thieves run on."
+      :solved => "The thief runs on."
       :escaped => "He has slipped away"
       else => "No Zangbeto has room"
     })
@@ -332,6 +335,7 @@ fn play_through(number: StreetNumber, deeds: [Deed]) -> Model {
 
   // Once the drawing has caught up, and any dance is over, each thief is on his own square.
   wait(20s)
+  expect tab.has_text(css(".crier"), "Everything is home.") == (model.outcome() == :solved)
   for i, pose in motion.scene_at([model.position()], 0.0).thieves {
     expect tab.attribute(css(".thief-{i}"), "transform") == "translate({pose.at.text()})"
   }

@@ -44,6 +44,17 @@ pub fn press_moves(tab: test_tabs.BrowserTab, route: [Move]) {
 // The label of the button that lets the thieves run, if it's there.
 pub fn run_offered(tab: test_tabs.BrowserTab) -> Text? { tab.texts(test_tabs.css(".run")).first() }
 
+// Waits for the last thief to be drawn before the elders, and for the cheer.
+pub fn see_home(tab: test_tabs.BrowserTab) {
+  expect test_tabs.becomes_true(8s, () => tab.count(test_tabs.css(".applause")) == 1)
+}
+
+// Plays a route that wins, and waits for that to be drawn.
+pub fn walk_home(tab: test_tabs.BrowserTab, text: Str) {
+  walk(tab, text)
+  see_home(tab)
+}
+
 pub fn steps_shown(tab: test_tabs.BrowserTab) -> Int {
   count = tab.texts(test_tabs.css(".score"))[0].cut(' ').0
   count.replace(",", "").to_int() else panic("that's no number")

@@ -1,5 +1,5 @@
 import random
-import test_tabs { css, open_tab, wait }
+import test_tabs { css, open_tab }
 import ./helpers { played, walk, wandered }
 import ./town
 
@@ -148,7 +148,7 @@ test "where a run is offered, a hint gives a step, even if its own search gives 
     tab.click(css(".hinted"))
   }
 
-  wait(1s)
+  helpers.see_home(tab)
   expect tab.texts(css(".verdict")) == ["You matched the painter."]
 }
 
@@ -161,6 +161,7 @@ test "partway through a run that's been undone, hints give steps, and win" with 
     tab.click(css(".hinted"))
   }
 
+  helpers.see_home(tab)
   expect tab.texts(css(".verdict")) == ["Not one step wasted."]
 }
 

@@ -29,23 +29,21 @@ pub view Plate(portrait: Int, district: Str, name: Str, children: view()) {
 }
 
 pub view Errands(advice: Str) {
-  live thieves = game.play.position().thieves
-
   <div class="signboard errands">
     <p class="advice">{advice}</p>
     <ul aria-label="Stolen things">
       for shop in game.play.layout.start.thieves.flat_map(thief => thief.sack) {
-        is_returned = game.play.position().is_returned(shop)
-        <li class="errand shop-{shop.name}" class.done={is_returned}>
+        carrier = game.seen_sacks.find_where(sack => sack.has(shop))
+        <li class="errand shop-{shop.name}" class.done={carrier is none}>
           <svg viewBox="-30 -30 60 60" aria-hidden="true"><Thing shop={shop}/></svg>
           <span>
             "The {shop.keeper}'s {shop.thing} "
-            if @thieves.size > 1 and @thieves.find_where(it => it.sack.has(shop)) is some(carrier) {
-              <span class="carrier">"carried by {thief_names[carrier]} "</span>
+            if game.seen_sacks.size > 1 and carrier is some(thief) {
+              <span class="carrier">"carried by {thief_names[thief]} "</span>
             }
           </span>
           <strong>
-            if is_returned { "home" } else { "stolen" }
+            if carrier is none { "home" } else { "stolen" }
           </strong>
         </li>
       }

@@ -15,6 +15,7 @@ test "with two thieves, the list says who carries each thing, until it's home" {
   ]
 
   helpers.press_moves(tab, town.visit(33).1.solution[..3])
+  wait(2s)
   expect tab.texts(css(".errand")) == [
     "The photographer's camera carried by the thief in white stolen",
     "The tailor's wax cloth home",

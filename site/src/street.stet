@@ -66,7 +66,3 @@ pub fn Position.has_sign_at(self, square: Square) -> Bool { @signs.any(sign => s
 pub fn Position.is_taken(self, square: Square) -> Bool {
   @has_sign_at(square) or @has_guardian_at(square) or @has_thief_at(square)
 }
-
-pub fn Position.is_returned(self, shop: Shop) -> Bool {
-  not @thieves.any(thief => thief.sack.has(shop))
-}

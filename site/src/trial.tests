@@ -30,6 +30,7 @@ test "the shortest win is kept, and the street that was copied isn't touched" {
     tab.click("Try it")
     walk(tab, route)
     for key in ["z", "y"] { tab.press(key) }
+    helpers.see_home(tab)
     expect tab.texts(css(".verdict")) == [verdict]
     tab.click("Back to the workshop")
     expect standing(tab) == "This street has been won in {best} steps, and can be shared."
@@ -44,7 +45,7 @@ test "a win of over 200 steps doesn't count, and the painter is told" {
   set_time_limit(120s)
   tab = open_copy(8)
   tab.click("Try it")
-  walk(tab, helpers.win_in_201)
+  helpers.walk_home(tab, helpers.win_in_201)
   expect tab.texts(css(".verdict")) == ["That took 201 steps. A win of over 200 doesn't count."]
   tab.click("Back to the workshop")
   expect standing(tab) == unwon
@@ -59,7 +60,7 @@ test "a win doesn't count for a draft that another tab has changed meanwhile" {
   tab.click("Try it")
   walk(tab, ">>")
   helpers.paint(helpers.open_workshop(1), "Eraser", 6, 3)
-  walk(tab, "><>")
+  helpers.walk_home(tab, "><>")
   expect tab.texts(css(".verdict"))
     == ["That wins, but the draft has since been changed in another tab."]
   tab.click("Back to the workshop")

@@ -24,7 +24,7 @@ test "a painted street leads on to the first numbered one that's unsolved" {
   walk(open_tab("/?street=1"), ">>><>")
   walk(open_tab("/?street=4"), ">>^v^v^")
   tab = open_tab(address_of(mas_yard()))
-  walk(tab, ">><v^><")
+  helpers.walk_home(tab, ">><v^><")
   tab.click("Next street")
   expect tab.address() == "/?street=2"
 }
@@ -60,6 +60,7 @@ test "where the search gives up, hints follow the painter home" {
     tab.click(css(".hinted"))
   }
 
+  helpers.see_home(tab)
   expect tab.texts(css(".verdict")) == ["You matched the painter."]
 }
 
@@ -67,6 +68,7 @@ test "a player who beats the painter is told" {
   set_time_limit(120s)
   tab = open_tab(address_of(long_way_round()))
   walk(tab, helpers.win_in_24)
+  helpers.see_home(tab)
   expect tab.texts(css(".verdict")) == ["You beat the painter by 1 step!"]
 }
 

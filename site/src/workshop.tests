@@ -162,7 +162,7 @@ test "a win outlasts resizing that's undone, renaming, a reload, and 1,001 turns
 test "a street that was only played is shared at the fewest steps, and listed once" {
   tab = open_copy(2)
   tab.click("Try it")
-  walk(tab, "^>^v^<v")
+  helpers.walk_home(tab, "^>^v^<v")
   expect tab.has_text(css(".verdict"), "That wins in 7 steps.")
   tab.click("Back to the workshop")
   address = shared_address(tab)
@@ -189,7 +189,7 @@ test "a street that the search gives up on is shared at the painter's par" {
 
   expect search_says(tab) == "No way home was found." and not can_share(tab)
   tab.click("Try it")
-  walk(tab, helpers.win_in_25)
+  helpers.walk_home(tab, helpers.win_in_25)
   tab.click("Back to the workshop")
   expect search_says(tab) == "No way home was found."
   address = shared_address(tab)

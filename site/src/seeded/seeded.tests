@@ -38,7 +38,7 @@ test "a route that once solved a seeded street at par still does on the page" wi
     (9999, "Calabash Crossing", "1>v^<< 2^ 1> 2^ 1v^v^>"),
   )
   tab = open_tab("/?street={number}")
-  helpers.walk(tab, route)
+  helpers.walk_home(tab, route)
   par = helpers.moves(route).size
   expect tab.texts(css("h2")) == [name] and tab.is_visible("Next street")
   expect tab.texts(css(".score")) == ["{par} steps · par {par}"]
