@@ -87,11 +87,14 @@ class Tab:
         self.chromium = chromium
         target = chromium.call("Target.createTarget", url="about:blank")["targetId"]
         self.session = chromium.call("Target.attachToTarget", targetId=target, flatten=True)["sessionId"]
-        self.call("Emulation.setDeviceMetricsOverride", width=1280, height=800, deviceScaleFactor=1, mobile=False)
+        self.resize(1280, 800)
         self.show()
 
     def call(self, method, **params):
         return self.chromium.call(method, self.session, **params)
+
+    def resize(self, width, height):
+        self.call("Emulation.setDeviceMetricsOverride", width=width, height=height, deviceScaleFactor=1, mobile=False)
 
     def run(self, script):
         reply = self.call("Runtime.evaluate", expression=script, returnByValue=True, awaitPromise=True)
