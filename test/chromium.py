@@ -12,7 +12,7 @@ import threading
 import time
 
 PATIENCE = 30  # seconds
-KEY_CODES = {"Tab": 9, "Enter": 13, "ArrowLeft": 37, "ArrowUp": 38, "ArrowRight": 39, "ArrowDown": 40}
+KEY_CODES = {"Tab": 9, "Enter": 13, "Shift": 16, "ArrowLeft": 37, "ArrowUp": 38, "ArrowRight": 39, "ArrowDown": 40}
 
 
 class QuietHandler(http.server.SimpleHTTPRequestHandler):

@@ -63,6 +63,25 @@ class Screen:
         self.activate(selector)
         self.expect_to_see(what, selector, lambda: self.activate(other))
 
+    def expect_focus_everywhere(self, within):
+        """Tries one control of each kind, and each that's pressed or current."""
+        self.tab.press("Shift")
+        names = self.tab.run(f"""(() => {{
+            const kinds = new Map()
+            for (const it of document.querySelectorAll(`{within} :is(a, button, input, select, textarea)`)) {{
+                if (it.matches(':disabled, [tabindex="-1"], [type=radio]:not(:checked)')) continue
+                kinds.set([it.tagName, it.type, it.className, it.ariaPressed, it.ariaCurrent].join(), it)
+            }}
+            return [...kinds.values()].map((it, i) => {{ it.dataset.tried = `{within}${{i}}`; return it.ariaLabel ?? it.textContent }})
+        }})()""")
+        assert names, f"there are no controls in {within}"
+        for i, name in enumerate(names):
+            control = f'[data-tried="{within}{i}"]'
+            self.tab.run("document.activeElement.blur()")
+            focus = f"document.querySelector({control!r}).focus({{preventScroll: true}})"
+            self.expect_to_see(f"the focus on {name!r}", control, lambda: self.tab.run(focus))
+        self.tab.run("document.querySelectorAll('[data-tried]').forEach(it => delete it.dataset.tried)")
+
     def pick(self, selector, side):
         self.tab.run(f"""(field => {{ field.value = {side}; field.dispatchEvent(new Event('change', {{bubbles: true}})) }})
             (document.querySelector({selector!r}))""")
@@ -75,10 +94,62 @@ def test_the_workshop(screen):
     screen.expect_choice("the Select brush", labeled("Select"), labeled("Water"))
     for what, field in [("Width", "label:nth-of-type(2) select"), ("Height", "label:nth-of-type(3) select")]:
         screen.expect_to_see(what, field, lambda: screen.pick(field, 8), pixels=DIGIT)
+    screen.activate("#square-2-4")
+    screen.expect_choice("the thief's heading", labeled("Point left"), labeled("Point up"))
+    screen.expect_to_see("his sack", labeled("Carry the camera"), lambda: screen.activate(labeled("Carry the camera")))
+    screen.expect_focus_everywhere("body")
+
+    # The elders' mat and the shops are bright, and the rest of a street is dark.
+    for square in ["#square-2-5", "#square-4-1", "#square-3-4", "#square-4-3", "#square-2-1"]:
+        screen.expect_choice(f"the choice of {square}", square, "#square-8-6")
+    for brush in ["Water", "Elders' mat"]:
+        screen.expect_choice(f"the brush for {brush}", labeled(brush), labeled("Select"))
+
+
+def test_a_street(screen):
+    screen.tab.visit("/?street=36")
+    green, crimson = labeled("Green Zangbeto, counterclockwise"), labeled("Crimson Zangbeto, clockwise")
+    screen.expect_choice("the Zangbeto that leads", green, crimson)
+    screen.activate(green)
+    screen.expect_to_see("the sound's switch", labeled("Sound"), lambda: screen.activate(labeled("Sound")))
+    screen.expect_focus_everywhere("body")
+    screen.tab.run("document.activeElement.blur()")
+    water = labeled("Step right")
+    screen.expect_to_see("the focus on water", water, lambda: screen.tab.run(f"document.querySelector({water!r}).focus()"))
+
+
+def test_the_dialogs(screen):
+    screen.tab.visit("/?street=1&workshop=paint")
+    for button in [".fresh-start button:last-child", ".deeds button", ".share"]:
+        screen.activate(button)
+    screen.expect_focus_everywhere("dialog")
+    screen.activate("dialog a")
+    screen.activate(labeled("Streets"))
+    screen.expect_focus_everywhere("dialog")
+
+    name = "[aria-current] .street-name"
+    screen.expect_to_see(
+        "the current street's name",
+        name,
+        lambda: screen.tab.run(f"document.querySelector({name!r}).style.opacity = 0"),
+        pixels=DIGIT * len("OneGoodTurn"),
+    )
+    tile = ".painted .entry"
+    screen.expect_to_see(
+        "which street is current",
+        tile,
+        lambda: screen.tab.run(f"document.querySelector({tile!r}).ariaCurrent = null"),
+    )
+    screen.activate(labeled("Remove One Good Turn"))
+    screen.expect_focus_everywhere("dialog.confirm")
 
 
 for theme in ["light", "dark"]:
-    with browser() as chromium:
-        test_the_workshop(Screen(chromium, theme, 1280, 800))
+    for width, height in [(1280, 800), (390, 800)]:
+        with browser() as chromium:
+            screen = Screen(chromium, theme, width, height)
+            test_the_workshop(screen)
+            test_a_street(screen)
+            test_the_dialogs(screen)
 
 assert not complaints, "\n".join(complaints)
