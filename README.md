@@ -8,7 +8,7 @@ It's HTML and SVG, written in Stet, and even the lettering is drawn stroke by st
 
     stet run --watch                  # serves it on port 8080
     stet prove --thorough             # proves the claims
-    stet test --thorough --scripts    # runs the tests, a few in Chromium, and makes every street
+    stet test --thorough --scripts    # runs the tests, some in Chromium by Python, and makes every street
     stet release                      # writes the site to site/dist
 
 ## Playing
@@ -100,6 +100,7 @@ These always hold:
 - Undo, Restart and a hint's "Go back" make no sound. A step and a Redo do.
 - A Zangbeto may cover its doorstep and reach into the square above. Signs, thieves and arrows are drawn in front of it.
 - The first thief wears white with no blue, and the second plain blue, each like his own arrow. Where there are two, the list of stolen things says which of them carries each one that's still stolen.
+- With forced colors, as in Windows' contrast themes, the street and the draft keep their own colors, and the Zangbeto that leads has a frame. Every other choice, and the focus, is marked in the theme's colors.
 - Each designed street has a haircut of its own, with its own title. Seeded streets go round the first twelve.
 
 ## What's proved
@@ -171,6 +172,7 @@ Of painted streets:
 - **Going back and opening a street are silent.** `band.tests` reads which notes are played.
 - **The whole street is in sight for its dance,** on six sizes of screen, and the tallest that can be painted on three.
 - **With reduced motion,** steps don't glide, the raffia doesn't sway, nothing moves under the pointer, and the dance shows only its finished ribbons until it's asked for. One style rule stops the raffia and the other animations and transitions, and of those only the raffia is measured.
+- **With forced colors, each choice and the focus are plain to see.** `test/forced_colors.py` counts the pixels that each kind changes, in a light theme and a dark one, on a wide screen and a phone's. That's Chromium's emulation, and Windows itself hasn't been tried.
 - All else that the page draws and does, including the keys, touch and two tabs at once.
 
 The arrow by a thief shows his next step as things stand, unless no step would leave him to it, as when a lone Zangbeto blocks him and has to move. It then shows what he does after one that can be taken. If a step of the chosen Zangbeto would change it, that step's marker carries the new arrow, and it's previewed in full only while the marker is pointed at, or visibly has the keyboard's focus. A look at another tab leaves the words and arrows as they were, which `test/switching_tabs.py` tries in a real Chromium.

@@ -83,3 +83,9 @@ svg { stroke-linecap: round; stroke-linejoin: round; }
   *, ::backdrop { animation: none !important; transition: none !important; }
   :hover, :hover .disc { rotate: none !important; scale: none !important; }
 }
+
+/* Forced colors drop shadows and backgrounds, so a choice and the focus need marks of the theme's own. */
+@media (forced-colors: active) {
+  .tin:focus-visible, :is(a, button, input, select, textarea):focus-visible { outline: 3px solid Highlight; outline-offset: 2px; }
+  .tin[aria-pressed="true"] { border-color: ButtonText; background: Highlight; box-shadow: none; color: HighlightText; }
+}

@@ -27,3 +27,8 @@ li::marker { color: var(--red); }
   .heading { padding-block: 0.8rem; }
   .heading h2 { font-size: 1.35rem; }
 }
+
+/* With forced colors the browser draws its own arrow, beside the room that was left for the look's. */
+@media (forced-colors: active) {
+  select { padding-inline-end: 0; }
+}

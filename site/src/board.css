@@ -18,3 +18,8 @@
 
 .still { transition: filter 0.8s; }
 .dancing .still { filter: brightness(0.8); }
+
+/* The street is a picture, and its marks are colored to show against it. */
+@media (forced-colors: active) {
+  .board { forced-color-adjust: none; }
+}

@@ -64,3 +64,10 @@
 @media (max-width: 32rem) {
   .brushes { grid-template-columns: repeat(7, minmax(0, 1fr)); }
 }
+
+/* The draft is a picture, and its marks are colored to show against it. */
+@media (forced-colors: active) {
+  .canvas { forced-color-adjust: none; }
+  .brushes label:has(:checked) { forced-color-adjust: none; border-color: Canvas; background: Highlight; box-shadow: 0 0 0 3px Highlight; color: HighlightText; }
+  .brushes label:has(:focus-visible) { z-index: 1; outline-color: CanvasText; outline-offset: 5px; }
+}

@@ -64,3 +64,8 @@ input { min-height: 2.75rem; border: 2px solid var(--ink); }
 @media (max-width: 32rem) {
   .heads { grid-template-columns: repeat(3, minmax(0, 1fr)); }
 }
+
+@media (forced-colors: active) {
+  .entry[aria-current] { color: HighlightText; }
+  .entry[aria-current] .begun { color: var(--ink); }
+}

@@ -26,3 +26,8 @@
 
 .beacon { fill: none; stroke: var(--yellow); stroke-width: 15; stroke-dasharray: 5 11.75; stroke-linecap: butt; animation: turn 8s linear infinite; }
 @keyframes turn { to { rotate: 1turn; } }
+
+@media (forced-colors: active) {
+  .lead[aria-pressed="true"] { box-shadow: inset 0 0 0 3px var(--yellow), inset 0 0 0 5px var(--ink); }
+  .square:focus-visible { outline-offset: 0; }
+}
