@@ -13,7 +13,7 @@ It's HTML and SVG, written in Stet, and even the lettering is drawn stroke by st
 
 ## Playing
 
-Press a marker beside the Zangbeto to step there, or use the arrow keys. Press the other Zangbeto, or X, to lead it. Z undoes, Y redoes, R restarts, H gives a hint and F lets the thief run the rest of the way. Every street is open from the start, and has an address such as `?street=21`. Best scores and each street's steps are kept in the browser. Sound is off until you turn it on.
+Press a marker beside the Zangbeto to step there, or use the arrow keys. Press the other Zangbeto, or X, to lead it. Z undoes, Y redoes, R restarts, H gives a hint and F lets the thief run the rest of the way. Every street is open from the start, and has an address such as `?street=21`. Best scores and each street's steps are kept in the browser, within the limits below. Sound is off until you turn it on.
 
 Each turn goes like this.
 
@@ -46,20 +46,20 @@ These always hold:
 - Back and Forward never lose a street's steps, even where the browser has kept an earlier page. Merely switching tabs moves nothing. "Try it" saves no steps, so going back to the workshop ends a trial.
 - It opens at once, with no gliding, sound or hint. The Zangbeto that took the last step leads, or the first one at the street's start.
 - An escape opens as an escape. A solved street opens with its finished ribbons, and dances the player's route at "Dance again". Opening a street never changes a score. If its score has been lost, redoing the winning step records it again.
-- An address that names no street opens the one in which the player last took a step, unless it stands solved. Undo, Redo and Restart don't count as steps for this. Otherwise it opens the first unsolved street from the one that was last solved.
+- An address that names no street opens the one in which the player last took a step, unless it stands solved. Undo, Redo and Restart don't count as steps for this. Otherwise it opens the first unsolved street from the one that was last solved. That doesn't go round, so if all from there to 9999 are solved, it opens 9999.
 - The barber's board marks as "begun" each street that has never been solved and stands past its start, and tells a screen reader too. It lists a seeded street that's begun, however far ahead that is.
-- Two tabs on different streets don't lose each other's steps. On the same street the later change is kept, and neither tab moves under its player. Opening a street isn't a change, and nor is a hint, a change of leader, or a key that does nothing.
+- Two tabs on different streets don't lose each other's steps. On the same street the later change is kept, and neither tab moves under its player. So one step in a tab that's behind erases the other's steps, and nobody is told. Opening a street isn't a change, and nor is a hint, a change of leader, or a key that does nothing.
 - If a street's saved steps can't be read, or the rules refuse any of them, even an undone one, it opens at its start and isn't begun. Other streets and the best scores are unharmed.
-- If the browser won't save, play and undo go on, and the player is told. The tab still remembers each street until it's closed or reloaded, or loads another address.
+- If the browser won't save, play and undo go on, and the player is told. The tab still remembers each street until it's closed or reloaded, or loads another address. After one failed save, and then a win in another tab, this tab can go on losing scores even once there's room. Its notice stays up.
 
 ### Painting a street
 
 "Paint a street" opens the player's one draft. Choose a brush, and press a square to paint it. The controls under the draft then point what's there, join a sign to a pole, or pack a thief's sack. The first brush only selects a square. By keys, the arrows move over the squares and Enter paints. T turns a sign or a thief, Shift with an arrow points it, Delete removes, Z undoes and Y redoes.
 
-- The first draft is a blank yard, 5 by 5, called "My Street". "Blank yard" keeps the draft's size. A copy of the street that was being played takes its name, and has to be won afresh.
+- The first draft is a blank yard, 5 by 5, called "My Street". "Blank yard" keeps the draft's size. A copy of the street that was being played takes its name, and has to be won afresh. Both replace the draft without asking, even a won one, and after a reload that can't be undone.
 - Each side is 5 to 9 squares. Resizing cuts, or adds houses, at the right and bottom.
 - A sign, a Zangbeto or a thief replaces any other on its square, and stays if the ground is painted under it. Painting a Zangbeto or a thief that's already in the street moves it. "Remove" takes away what stands on a square, or else leaves road there, or a house on the edge.
-- A name has 1 to 24 plain letters, digits, spaces or apostrophes, and isn't all spaces. It's taken at Enter, when the field is left, or after a second's pause. A phone's curly apostrophe is read as a plain one.
+- A name has 1 to 24 plain letters, digits, spaces or apostrophes, and isn't all spaces. It's taken at Enter, when the field is left, or after a second's pause. A phone's curly apostrophe is read as a plain one. While the field is refusing a name, "Share" still works, and sends the last one that was taken.
 - Every change can be undone and redone, without limit, until a reload. The draft and its win outlast one. An unreadable draft opens blank. Tabs share the draft, and another tab's change can be undone like one's own.
 
 A draft is sound if it meets all of these, and the workshop lists each that's broken. Only a sound draft can be searched or tried.
@@ -73,7 +73,7 @@ A draft is sound if it meets all of these, and the workshop lists each that's br
 It can be shared once it's been won.
 
 - "Find a way home" makes one search, with a hint's limits. It gives the par, or says "This street can't be won." only if that's certain, or else "No way home was found."
-- "Try it" plays the draft with no hints or score, and saves no steps. The shortest win is kept. One of over 200 steps doesn't count, and the painter is told.
+- "Try it" plays the draft with no hints or score, and saves no steps. The shortest win is kept. One of over 200 steps doesn't count, and the painter is told. Nor does a win count if another tab has changed the draft meanwhile. If that tab has won its draft too, the verdict wrongly speaks of that win as this street's.
 - Any change but renaming takes the win away, and undoing that change brings it back. Winning isn't a change, and nor is painting what's already there.
 
 ### Painted streets
