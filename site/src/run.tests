@@ -120,3 +120,26 @@ test "a Zangbeto that has to turn him back is there when he comes" {
   nearer.thieves[0].at.column = 3
   expect find(street, nearer)?.moves is some(moves) and moves.size == 6
 }
+
+// Of some 600,000 random crowded streets in which the thief would get home alone, eleven took the
+// search to its limit. This is the most crowded of them.
+test "the search gives up, and makes no offer, when its effort is spent" {
+  (street, start) = sketch.read("""
+    ## ## ## ## B# ## ## ## ::
+    ## Z- .. 1> b1 v. >. >. ##
+    ## >. v. <. <. .. <. .. ##
+    ## ^. v. v. v. >. ^. >. ##
+    ## Z+ .. .. >. ^. ^. <. ##
+    ## <. .. .. >. ^. .. v. ##
+    ## ^. v. .. .. ^. .. >. ##
+    ## ^. EE ^. <. .. .. ^. ##
+    ## ## ## ## ## ## ## ## ##
+    """)
+    else panic("a bad sketch")
+  expect way_home(street, start) is not none and find(street, start) is none
+
+  play = played(9, "><")
+  way = way_home(play.layout.street, play.position()) else panic("he'd get home")
+  expect pacing.search(play.layout.street, play.position(), way, 5) is none
+  expect pacing.search(play.layout.street, play.position(), way, effort) is not none
+}
