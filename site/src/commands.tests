@@ -1,4 +1,4 @@
-// Letting him run. The first seven tests are the ticket's cases.
+// Letting him run. The first seven tests are the cases of "Let him run the rest of the way".
 import test_tabs { BrowserTab, becomes_true, css, open_tab, wait }
 import ./draft { Draft }
 import ./helpers { all_saved, run_offered, steps_shown, walk }

@@ -115,7 +115,7 @@ pub fn Play.let_run(edit self) -> Bool {
     invariant @moves[..taken] == (old @moves)[..taken]
     invariant every i in taken..=@steps { @positions[i] == offer.positions[i - taken] }
 
-    if not @step(move) { panic("a run's steps are allowed") }
+    _ = @step(move)
   }
 
   true

@@ -98,8 +98,7 @@ pub fn search() {
 
 // Lists the draft on the barber's board, and gives its parcel. This is none until it's been won.
 pub fn share() -> Text? {
-  // With the search's solution, a street has the same address however it was won, unless a run
-  // beat that.
+  // With the search's solution, a street has the same address however it was won.
   if par.at_fewest(try @easel.draft.win) is some(fewest) { record_win(fewest.solution) }
   code = parcel.pack(@easel.draft)
   gallery.add(code, @easel.draft.name)
