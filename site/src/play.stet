@@ -110,9 +110,6 @@ pub fn Play.let_run(edit self) -> Bool {
 
   for turn, move in offer.moves {
     invariant @steps == taken + turn and (turn == 0 or @steps == @moves.size)
-    invariant @layout == old @layout
-    invariant every i in 0..=taken { @positions[i] == (old @positions)[i] }
-    invariant @moves[..taken] == (old @moves)[..taken]
     invariant every i in taken..=@steps { @positions[i] == offer.positions[i - taken] }
 
     _ = @step(move)

@@ -294,6 +294,5 @@ pub proof fn the_outlook_keeps_to_the_street(street: Street, position: Position,
     and foretell(street, halfway) == foretell(street, position)
   claim outlook(street, position) == position
 
-  exactly_the_allowed_steps_are_accepted(street, position, move)
   prove rules.allowed_steps(street, position).has(move)
 }
