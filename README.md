@@ -43,7 +43,7 @@ These always hold:
 ### Coming back to a street
 
 - Each street keeps its own steps in the browser, including those that Redo would bring back. However the player returns, it's as they left it, and Undo, Redo and Restart work as if they had never gone.
-- Back and Forward never lose a street's steps, even where the browser has kept an earlier page. Merely switching tabs moves nothing. "Try it" saves no steps, so going back to the workshop ends a trial.
+- Back and Forward never lose steps that the browser has saved, even where the browser has kept an earlier page. Merely switching tabs moves nothing. "Try it" saves no steps, so going back to the workshop ends a trial.
 - It opens at once, with no gliding, sound or hint. The Zangbeto that took the last step leads, or the first one at the street's start.
 - An escape opens as an escape. A solved street opens with its finished ribbons, and dances the player's route at "Dance again". Opening a street never changes a score. If its score has been lost, redoing the winning step records it again.
 - An address that names no street opens the one in which the player last took a step, unless it stands solved. Undo, Redo and Restart don't count as steps for this. Otherwise it opens the first unsolved street from the one that was last solved. That doesn't go round, so if all from there to 9999 are solved, it opens 9999.
@@ -132,7 +132,7 @@ Of letting him run (`play.stet`, `run.stet`):
 - In its first turn, each thief goes to the square that the forecast gave, with no step previewed.
 - It's taken exactly when it's offered, and otherwise nothing changes.
 
-The search's steps are checked each time, and the proof is that the check is right and can't be got round. That a run is found where there is one, and that nothing runs until it's asked for, are only tested. These claims work out a thief's turn with the game's own code, whose rules are proved above.
+The search's steps are checked each time, and the proof is that the check passes only such steps, and can't be got round. That a run is found where there is one, and that nothing runs until it's asked for, are only tested. These claims work out a thief's turn with the game's own code, whose rules are proved above.
 
 Of a whole game:
 
