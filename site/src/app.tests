@@ -1,5 +1,5 @@
 import test_tabs { css, open_tab, wait }
-import ./helpers
+import ./testing/player
 import ./town
 
 with test_tabs
@@ -74,11 +74,11 @@ test "only the chosen guardian steps, and undo goes back to the one that stepped
 
 test "the last designed street leads on to a seeded one, which can be solved at par" {
   tab = open_tab("/?street=36")
-  helpers.walk_home(tab, town.designs[35].solution)
+  player.walk_home(tab, town.designs[35].solution)
   tab.click("Next street")
   expect tab.texts(css(".address")) == ["No. 37 · The Long Night"]
-  helpers.press_moves(tab, town.visit(37).1.solution)
-  helpers.see_home(tab)
+  player.press_moves(tab, town.visit(37).1.solution)
+  player.see_home(tab)
   expect tab.texts(css(".verdict")) == ["Not one step wasted."]
 }
 

@@ -1,5 +1,5 @@
 import test_tabs { BrowserTab, open_tab, wait }
-import ./helpers { go_to_street, walk }
+import ./testing/player { go_to_street, walk }
 
 type Ear { notes: List<Text> = [] }
 

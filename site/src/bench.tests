@@ -1,5 +1,7 @@
 import test_tabs { BrowserTab, css, open_tab, wait }
-import ./helpers { on_square, open_copy, open_workshop, rename }
+import ./testing/painter { on_square, open_copy, open_workshop, rename }
+import ./testing/player
+import ./testing/samples
 
 with test_tabs
 
@@ -7,10 +9,10 @@ fn faults(tab: BrowserTab) -> List<Text> { tab.texts(css(".fault")) }
 
 test "a copy is of the street's start, even after a reload, and replacing a draft can be undone" {
   tab = open_tab("/?street=1")
-  helpers.walk(tab, ">>")
+  player.walk(tab, ">>")
   tab.click("Paint a street")
   expect faults(tab).size == 4
-  helpers.paint(tab, "Tree", 3, 2)
+  painter.paint(tab, "Tree", 3, 2)
   tab.reload()
   tab.click("Copy One Good Turn")
   expect on_square(tab, 3, 2) == "Crimson Zangbeto, clockwise, on road"
@@ -24,17 +26,17 @@ test "a copy is of the street's start, even after a reload, and replacing a draf
 }
 
 test "a painted street can be copied too" {
-  tab = open_tab(helpers.address_of(helpers.mas_yard()))
+  tab = open_tab(samples.address_of(samples.mas_yard()))
   tab.click("Paint a street")
   tab.click("Copy Ma's Yard 2")
   expect on_square(tab, 2, 3) == "Thief in white, heading right with the wax cloth, on road"
   tab.click("Back to the street")
-  expect tab.address() == helpers.address_of(helpers.mas_yard())
+  expect tab.address() == samples.address_of(samples.mas_yard())
 }
 
 test "the chosen square moves in when it's cut off" {
   tab = open_copy(34)
-  helpers.paint(tab, "Select", 9, 7)
+  painter.paint(tab, "Select", 9, 7)
   for side in ["Width", "Height"] { tab.type(side, "5") }
   expect tab.texts(css(".chosen")) == ["Column 5, row 5: Road"]
   tab.click("Remove")
@@ -75,7 +77,7 @@ test "the largest draft, with the widest name, fits a phone" {
   tab.resize(each(320, 390), 800)
   tab.type("Height", "9")
   rename(tab, "W".repeat(24))
-  helpers.paint(tab, "Select", 2, each(2, 4))
+  painter.paint(tab, "Select", 2, each(2, 4))
   (sign, name) = (tab.bounding_box(css(".heading")), tab.bounding_box(css("h2 .brush")))
   expect sign.x < name.x and name.x + name.width < sign.x + sign.width - 9.0
   expect not tab.overflows_horizontally(css("html"))

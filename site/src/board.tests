@@ -1,5 +1,5 @@
 import test_tabs { BrowserTab, css, open_tab, wait }
-import ./helpers { walk }
+import ./testing/player { walk }
 
 with test_tabs
 
@@ -53,7 +53,7 @@ test "a thing lands on its mat when it's returned, and not when its street is op
   walk(tab, "v")
   wait(1s)
   expect tab.count(landing) == 1
-  helpers.go_to_street(tab, 1)
+  player.go_to_street(tab, 1)
   tab.back()
   expect tab.count(landing) == 0 and tab.count(css(".door.returned")) == 1
   for key in ["z", "y"] {

@@ -1,7 +1,5 @@
-import ./helpers { played, wandered }
+import ./testing/plays { Designed, played, wandered }
 import ./town
-
-type Designed = Int where 1 <= it <= 36
 
 test "a play comes back from its bookmark, with what was undone" (
   number: Designed,
@@ -16,7 +14,7 @@ test "a play comes back from its bookmark, with what was undone" (
 
 // Players' browsers hold these numbers, so they can't change their meaning.
 test "each number stands for the same step that it always has" {
-  expect [0, 1, 2, 3, 4, 5, 6, 7].map(move_of) == helpers.moves("1^>v< 2^>v<")
+  expect [0, 1, 2, 3, 4, 5, 6, 7].map(move_of) == plays.moves("1^>v< 2^>v<")
 }
 
 test "a bookmark is dropped whole if the rules refuse any of it, even a step that was undone" {

@@ -1,4 +1,4 @@
-import ./helpers { plan_of }
+import ./testing/samples { plan_of }
 import ./town
 
 fn at(column: Int, row: Int) -> Square { Square { column: column - 1, row: row - 1 } }

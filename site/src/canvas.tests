@@ -1,5 +1,6 @@
 import test_tabs { css, open_tab }
-import ./helpers { on_square, open_workshop, paint, square }
+import ./testing/painter { on_square, open_workshop, paint, square }
+import ./testing/player
 
 with test_tabs
 
@@ -37,7 +38,7 @@ test "the keys move over the squares and stop at the edge, and none of them play
   }
 
   tab.click("Back to the street")
-  expect helpers.steps_shown(tab) == 0 and tab.stored_keys(:local) == ["draft"]
+  expect player.steps_shown(tab) == 0 and tab.stored_keys(:local) == ["draft"]
 }
 
 test "the draft outlasts a reload, and one that's unreadable opens blank" {

@@ -1,10 +1,10 @@
 import random
 import ./grid { Direction }
-import ./helpers { wandered }
 import ./hint
 import ./rules
 import ./sketch
 import ./survey { dance_flaw, positions_along }
+import ./testing/plays { wandered }
 import ./town { StreetNumber }
 
 fn flaw_in_solution(number: StreetNumber) -> Text? {
@@ -36,7 +36,7 @@ test "a route of the player's own dances as cleanly" (number: StreetNumber, choi
 
 test "so does one that ends in a run" {
   number = each(1..=town.designs.size)
-  var play = helpers.played(number, town.designs[number - 1].solution)
+  var play = plays.played(number, town.designs[number - 1].solution)
   var earliest = copy play
   while play.steps > 0 {
     play.undo()

@@ -1,10 +1,13 @@
 // Letting him run. The first seven tests are the cases of "Let him run the rest of the way".
 import test_tabs { BrowserTab, becomes_true, css, open_tab, wait }
 import ./draft { Draft }
-import ./helpers { all_saved, run_offered, steps_shown, walk }
 import ./parcel
 import ./plan { Plan }
 import ./point { Point }
+import ./testing/painter
+import ./testing/player { all_saved, run_offered, steps_shown, walk }
+import ./testing/plays
+import ./testing/samples
 
 with test_tabs
 
@@ -16,12 +19,12 @@ fn open_after(number: Int, route: Str) -> BrowserTab {
 }
 
 fn open_draft(plan: Plan) -> BrowserTab {
-  helpers.open_saved_draft(parcel.pack(Draft("Mine", plan)))
+  painter.open_saved_draft(parcel.pack(Draft("Mine", plan)))
 }
 
 fn expect_solved(tab: BrowserTab, steps: Int) {
   expect steps_shown(tab) == steps and run_offered(tab) is none and tab.is_disabled("Redo")
-  helpers.see_home(tab)
+  player.see_home(tab)
 }
 
 fn expect_no_run(tab: BrowserTab) {
@@ -124,11 +127,11 @@ test "two thieves both have to get home, and on a phone the street stays where i
 }
 
 test "a run wins a trial, and a painted street, and leaves the street that was copied alone" {
-  tab = helpers.open_copy(2)
+  tab = painter.open_copy(2)
   tab.click("Try it")
   walk(tab, "^>^v^<")
   tab.press("f")
-  helpers.see_home(tab)
+  player.see_home(tab)
   expect tab.texts(css(".verdict")) == ["That wins in 7 steps. Your street can be shared."]
   tab.click("Back to the workshop")
   tab.reload()
@@ -146,15 +149,15 @@ test "a run wins a trial, and a painted street, and leaves the street that was c
 test "in a trial, a run's turns count toward the limit of 200 steps" {
   set_time_limit(120s)
   (route, verdict) = each(
-    (helpers.win_in_200, "That wins in 200 steps. Your street can be shared."),
-    (helpers.win_in_201, "That took 201 steps. A win of over 200 doesn't count."),
+    (samples.win_in_200, "That wins in 200 steps. Your street can be shared."),
+    (samples.win_in_201, "That took 201 steps. A win of over 200 doesn't count."),
   )
 
-  tab = helpers.open_copy(8)
+  tab = painter.open_copy(8)
   tab.click("Try it")
   walk(tab, route.first_bytes(route.size - 2))
   tab.press("f")
-  helpers.see_home(tab)
+  player.see_home(tab)
   expect tab.texts(css(".verdict")) == [verdict]
 }
 
@@ -169,7 +172,7 @@ test "partway through a run that's been undone, the street can be finished by ha
 }
 
 test "no run is offered where the only step would turn the thief back" {
-  plan = helpers.sketched("""
+  plan = samples.sketched("""
     ## ## ## ## ## ::
     ## ## Z+ B# ## ##
     ## 1> .. b1 EE ##
@@ -205,14 +208,14 @@ test "no run is offered where the Zangbeto would have to pass" {
   set_time_limit(120s)
   (number, route) = each((31, "<<<"), (8, ">>v^^^v^vv<<"), (2688, "1< 2v^v 1^v^v"))
   tab = open_after(number, route)
-  expect steps_shown(tab) == helpers.moves(route).size
+  expect steps_shown(tab) == plays.moves(route).size
   expect_no_run(tab)
 }
 
 // The Zangbeto's middle, where a square is 100, once the drawing has caught up.
 fn zangbeto_at(tab: BrowserTab) -> Point {
   wait(1s)
-  helpers.drawn_at(tab, ".guardian")
+  player.drawn_at(tab, ".guardian")
 }
 
 test "each turn of a run is a step of one square" {
@@ -232,7 +235,7 @@ test "a street that only passing would win has no run, and can't be won" {
   (behind, finding) =
     each(("##", "There's a way home, and it's par 9."), ("::", "This street can't be won."))
 
-  tab = open_draft(helpers.best_left_alone(behind))
+  tab = open_draft(samples.best_left_alone(behind))
   tab.click("Find a way home")
   expect tab.texts(css(".finding")) == [finding]
   tab.click("Try it")

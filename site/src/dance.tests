@@ -1,11 +1,12 @@
 import test_tabs { BrowserTab, becomes_true, css, open_tab, wait }
-import ./helpers { walk }
+import ./testing/player { walk }
+import ./testing/samples
 
 with test_tabs
 
 test "a solved street replays from its start, and can be danced again" {
   tab = open_tab("/")
-  helpers.walk_home(tab, ">>><<")
+  player.walk_home(tab, ">>><<")
   expect tab.texts(css(".verdict")) == ["Not one step wasted."]
   for _ in 0..2 {
     expect becomes_true(5s, () => tab.count(css(".ribbon")) == 1 and tab.count(css(".loot")) == 1)
@@ -187,7 +188,7 @@ test "solving a street on a phone that's held sideways doesn't scroll its dance 
   tab.resize(740, 360)
   walk(tab, ">>><<")
   expect tab.bounding_box(css(".board")).y > -1.0
-  helpers.see_home(tab)
+  player.see_home(tab)
   expect tab.bounding_box(css(".board")).y > -1.0 and tab.is_focused("Next street")
 }
 
@@ -206,7 +207,7 @@ test "on any screen, the whole street is in sight for its dance and for an encor
   tab.visit("/?street=7")
   walk(tab, "^v^v>>^v><^v^")
   expect_street_in_sight(tab, width, height)
-  helpers.see_home(tab)
+  player.see_home(tab)
   expect_street_in_sight(tab, width, height)
   tab.click("Dance again")
   expect_street_in_sight(tab, width, height)
@@ -215,13 +216,13 @@ test "on any screen, the whole street is in sight for its dance and for an encor
 test "so is the tallest street that can be painted" {
   set_time_limit(120s)
   (width, height) = each((320, 568), (740, 360), (1280, 800))
-  plan = helpers.mas_yard().plan.resized(5, 9)
+  plan = samples.mas_yard().plan.resized(5, 9)
   tab = open_first_street(false)
   tab.resize(width, height)
-  tab.visit(helpers.address_of(helpers.won("Tall", plan, ">><v^><")))
+  tab.visit(samples.address_of(samples.won("Tall", plan, ">><v^><")))
   walk(tab, ">><v^><")
   expect_street_in_sight(tab, width, height)
-  helpers.see_home(tab)
+  player.see_home(tab)
   expect_street_in_sight(tab, width, height)
 }
 

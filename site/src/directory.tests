@@ -1,6 +1,6 @@
 import json
 import test_tabs { BrowserTab, becomes_true, css, open_tab }
-import ./helpers { go_to_street, walk }
+import ./testing/player { go_to_street, walk }
 
 with test_tabs
 
@@ -28,7 +28,7 @@ test "only par earns a star, and a slower night doesn't take it away" {
     tab.click("Close")
   }
 
-  helpers.see_home(tab)
+  player.see_home(tab)
   expect tab.texts(css(".verdict")) == ["There is a way that's 1 step shorter."]
 }
 
@@ -75,7 +75,7 @@ test "a seeded street paints its haircut, even if it ends a row or is far ahead"
   tab = open_tab("/")
   for number in [37, 38, 39, 40, 41, 42, 500] {
     tab.visit("/?street={number}")
-    helpers.press_moves(tab, town.visit(number).1.solution)
+    player.press_moves(tab, town.visit(number).1.solution)
   }
 
   tab.click("Streets")
@@ -115,7 +115,7 @@ test "a street that's been stepped in is begun, and one that's only been opened 
 test "a street that has ever been solved keeps its star, and isn't begun" {
   tab = open_tab("/?street=1")
   walk(tab, ">>><>")
-  helpers.see_home(tab)
+  player.see_home(tab)
   tab.click(each("Dance again", "Undo", "Restart"))
   tab.reload()
   tab.click("Streets")
@@ -124,7 +124,7 @@ test "a street that has ever been solved keeps its star, and isn't begun" {
 
 test "a seeded street that's begun is listed, however far ahead it is" {
   tab = open_tab("/?street=500")
-  helpers.press_moves(tab, town.visit(500).1.solution[..1])
+  player.press_moves(tab, town.visit(500).1.solution[..1])
   tab.click("Streets")
   expect marked_begun(tab) == ["500"]
 }

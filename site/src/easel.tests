@@ -1,8 +1,9 @@
 import ./grid
-import ./helpers { moves, plan_of }
 import ./level
 import ./name { Name }
 import ./plan { Cell }
+import ./testing/plays { moves }
+import ./testing/samples { plan_of }
 
 fn par(draft: Draft) -> Int? { draft.win?.par() }
 
@@ -15,7 +16,7 @@ test "the shortest win is kept, and only a win counts" {
 }
 
 test "a win of 200 steps counts, and one of 201 doesn't" {
-  (steps, route) = each((200, moves(helpers.win_in_200)), (201, moves(helpers.win_in_201)))
+  (steps, route) = each((200, moves(samples.win_in_200)), (201, moves(samples.win_in_201)))
   var draft = Draft("Dawdling", plan_of(8))
   expect route.size == steps and level.wins(draft.plan.street(), draft.plan.start(), route)
   expect draft.record_win(route) == (steps == 200)

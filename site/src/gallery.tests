@@ -1,7 +1,8 @@
 import test_tabs { BrowserTab, css, open_tab }
-import ./helpers { address_of, mas_yard, steps_shown, walk }
 import ./name { Name }
 import ./parcel
+import ./testing/player { steps_shown, walk }
+import ./testing/samples { address_of, mas_yard }
 
 with test_tabs
 
@@ -27,7 +28,7 @@ test "a painted street is listed once it's stepped in, earns a star, and can be 
   expect listed(tab) == ["Ma's Yard 2"] and tab.texts(css(".painted .begun")) == ["begun"]
   tab.click("Ma's Yard 2, begun, not yet solved")
 
-  helpers.walk_home(tab, "v^><")
+  player.walk_home(tab, "v^><")
   tab.click("Next street")
   tab.click("Streets")
   expect tab.is_visible("Ma's Yard 2, solved in 7 steps, par 7")
@@ -40,7 +41,7 @@ test "a painted street is listed once it's stepped in, earns a star, and can be 
   tab.back()
   expect tab.texts(css("h2")) == ["Ma's Yard 2"]
   expect steps_shown(tab) == 0 and tab.is_disabled("Redo")
-  expect not helpers.all_saved(tab).any(((key, _)) => key.starts_with("painted"))
+  expect not player.all_saved(tab).any(((key, _)) => key.starts_with("painted"))
 }
 
 test "nothing is removed unless the player agrees, and then only that street" {
@@ -77,7 +78,7 @@ test "the newest comes first, and two tabs keep each other's streets, steps and 
 }
 
 test "a slower night doesn't take a painted street's star away" {
-  tab = open_tab(address_of(helpers.won("Round", helpers.plan_of(2), "^><v^^")))
+  tab = open_tab(address_of(samples.won("Round", samples.plan_of(2), "^><v^^")))
   for (route, stars) in [("^><><v^", 0), ("^><v^^", 1), ("^><><v^", 1)] {
     tab.press("r")
     walk(tab, route)
@@ -89,8 +90,8 @@ test "a slower night doesn't take a painted street's star away" {
 
 test "matching or beating the painter earns the star" {
   set_time_limit(120s)
-  tab = open_tab(address_of(helpers.long_way_round()))
-  walk(tab, each(helpers.win_in_24, helpers.win_in_25))
+  tab = open_tab(address_of(samples.long_way_round()))
+  walk(tab, each(samples.win_in_24, samples.win_in_25))
   tab.click("Streets")
   expect tab.count(css(".painted .star")) == 1
 }

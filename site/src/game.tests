@@ -3,14 +3,13 @@
 import random
 import test_tabs { BrowserTab, css, open_tab, wait }
 import ./forecast { Forecast, foretell }
-import ./helpers
 import ./level { Level }
 import ./motion
 import ./run
+import ./testing/player
+import ./testing/plays { Designed }
 
 with test_tabs
-
-type Designed = Int where 1 <= it <= 36
 
 // A u8 picks one of the markers that are showing.
 type Deed =
@@ -329,7 +328,7 @@ fn play_through(number: StreetNumber, deeds: [Deed]) -> Model {
     expect tab.texts(css(".score"))
       == ["{model.taken.size.with_noun("step", "steps")} · par {model.level.par()}"]
     expect tab.is_disabled("Redo") == model.undone.is_empty()
-    expect (helpers.run_offered(tab) is not none) == (model.offered_run() is not none)
+    expect (player.run_offered(tab) is not none) == (model.offered_run() is not none)
     expect_next_steps(tab, model)
   }
 
@@ -390,7 +389,7 @@ test "and after any mix of deeds in and around a run" {
 test "two thieves who cross the same edge each have a lane" {
   (number, route) = each((31, "<>"), (33, "2^^>v 1>^"), (39, "1v>v^ 2>"))
   var deeds = List<Deed>(), leader = 0
-  for move in helpers.moves(route) {
+  for move in plays.moves(route) {
     if move.guardian != leader { deeds.push(:switch) }
     leader = move.guardian
     deeds.push(:press_arrow(move.direction))

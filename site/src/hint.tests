@@ -1,9 +1,9 @@
 import random
 import test_tabs { css, open_tab }
-import ./helpers { played, walk, wandered }
+import ./testing/player { walk }
+import ./testing/plays { Designed, played, wandered }
+import ./testing/samples
 import ./town
-
-type Designed = Int where 1 <= it <= 36
 
 test "from wherever a player has wandered, following the hints wins" (
   number: Designed,
@@ -111,7 +111,7 @@ test "a hint says that a street can't be won, when that's certain" with test_tab
   tab.click("Go back 1 step")
   expect tab.count(css(".reason")) == 0
   tab.reload()
-  expect helpers.steps_shown(tab) == 1
+  expect player.steps_shown(tab) == 1
 }
 
 test "a hint says only that it found no way, when its search gave up" with test_tabs {
@@ -127,7 +127,7 @@ test "a hint says only that it found no way, when its search gave up" with test_
 // The search gives up on this street, since it hopes in vain for the short cut to the elders.
 test "where a run is offered, a hint gives a step, even if its own search gives up" with test_tabs {
   set_time_limit(120s)
-  plan = helpers.sketched("""
+  plan = samples.sketched("""
     ## ## ## ## ## ## ## ## ::
     ## 1> .. .. .. .. b1 v. ##
     ## ## ## ## ## ## B# .. ##
@@ -139,16 +139,16 @@ test "where a run is offered, a hint gives a step, even if its own search gives 
     ## ## ## ## ## ## ## ## ##
     """)
 
-  tab = open_tab(helpers.address_of(helpers.won("Short Cut", plan, "><".repeat(8) + ">")))
+  tab = open_tab(samples.address_of(samples.won("Short Cut", plan, "><".repeat(8) + ">")))
   walk(tab, "2<")
-  expect helpers.run_offered(tab) == "Let him run"
+  expect player.run_offered(tab) == "Let him run"
   for _ in 0..16 {
     tab.click("Hint")
     expect tab.count(css(".way-back")) == 0
     tab.click(css(".hinted"))
   }
 
-  helpers.see_home(tab)
+  player.see_home(tab)
   expect tab.texts(css(".verdict")) == ["You matched the painter."]
 }
 
@@ -161,7 +161,7 @@ test "partway through a run that's been undone, hints give steps, and win" with 
     tab.click(css(".hinted"))
   }
 
-  helpers.see_home(tab)
+  player.see_home(tab)
   expect tab.texts(css(".verdict")) == ["Not one step wasted."]
 }
 

@@ -1,5 +1,5 @@
 import test_tabs { css, open_tab, wait }
-import ./helpers { go_to_street, steps_shown, walk }
+import ./testing/player { go_to_street, steps_shown, walk }
 
 with test_tabs
 
@@ -207,10 +207,10 @@ test "an old save that ends in passes gets a run, or opens at its start, and kee
   tab.visit("/?street=4")
   expect steps_shown(tab) == 7 and tab.is_visible("Next street")
   for _ in 0..4 {
-    before = helpers.drawn_at(tab, ".guardian")
+    before = player.drawn_at(tab, ".guardian")
     tab.press("z")
     wait(1s)
-    expect helpers.drawn_at(tab, ".guardian").distance(before) == 100.0
+    expect player.drawn_at(tab, ".guardian").distance(before) == 100.0
   }
 
   go_to_street(tab, 31)

@@ -1,6 +1,6 @@
-import ./helpers
 import ./sketch
 import ./street { Guardian }
+import ./testing/plays
 import ./town
 
 fn par_with(moves: Str) -> Int? {
@@ -28,8 +28,8 @@ test "a level needs a thief, and each thief something to return" {
   (drawing, steps) =
     each(("Z+ .. EE", ""), ("Z+ ..\n1> EE", ">"), ("Z+ .. .. ..\n1> b1 EE 2<", ">>"))
   (street, start) = sketch.read(drawing) else panic("a bad sketch")
-  expect wins(street, start, helpers.moves(steps))
-  expect Level.verified(street, start, helpers.moves(steps)) is none
+  expect wins(street, start, plays.moves(steps))
+  expect Level.verified(street, start, plays.moves(steps)) is none
 }
 
 test "a guardian can't start on a thief or on another guardian, even if the solution wins" {

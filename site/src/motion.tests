@@ -1,4 +1,4 @@
-import ./helpers { played }
+import ./testing/plays { played }
 
 test "the guardian has finished its step before the thief starts his" {
   scene = scene_at(played(1, ">").positions, 0.5)

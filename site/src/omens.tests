@@ -1,5 +1,5 @@
 import test_tabs { css, open_tab, wait }
-import ./helpers { walk }
+import ./testing/player { walk }
 
 with test_tabs
 

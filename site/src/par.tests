@@ -1,6 +1,6 @@
 import ./grid { Square }
-import ./helpers { plan_of }
 import ./plan { Cell, Figure, Plan }
+import ./testing/samples { plan_of }
 
 fn search_in(plan: Plan) -> Verdict { search(plan.street(), plan.start()) }
 
@@ -18,9 +18,9 @@ test "the search gives the par, or is certain that there's no way home" {
 
 test "a search that gives up on a street that can be won says only that" {
   set_time_limit(120s)
-  expect search_in(helpers.long_way_round().plan) == :not_found
+  expect search_in(samples.long_way_round().plan) == :not_found
 }
 
 test "a street that only passing would win is hopeless" {
-  expect search_in(helpers.best_left_alone("::")) == :hopeless
+  expect search_in(samples.best_left_alone("::")) == :hopeless
 }

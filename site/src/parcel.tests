@@ -1,7 +1,10 @@
 import test_tabs { css, open_tab }
 import ./grid { Square }
-import ./helpers { mas_yard, moves, plan_of, won }
 import ./soundness
+import ./testing/painter
+import ./testing/player
+import ./testing/plays { moves }
+import ./testing/samples { mas_yard, plan_of, won }
 import ./town
 
 test "a won street comes back from its parcel" {
@@ -20,7 +23,7 @@ test "so does any draft, however unsound" (width: Side, height: Side, cells: Lis
 test "the largest street, with the longest name and win, fits an address" {
   var plan = plan_of(8).resized(9, 9)
   plan.set(Square { column: 6, row: 3 }, Cell { ground: :house })
-  draft = won("W".repeat(24), plan, helpers.win_in_200)
+  draft = won("W".repeat(24), plan, samples.win_in_200)
   expect pack(draft).size == 788 and unpack(pack(draft)) == draft
 }
 
@@ -50,7 +53,7 @@ test "a parcel that's well formed is refused if its street is unsound, or its st
   expect unpack(forged(first, sign, Cell { ground: :road })) is none
   expect unpack(forged(mas_yard(), corner, Cell { ground: :elders })) is none
   expect unpack(forged(mas_yard(), corner, Cell { ground: :tree })) is not none
-  expect unpack(sealed(contents("Long", plan_of(8), moves(helpers.win_in_201)))) is none
+  expect unpack(sealed(contents("Long", plan_of(8), moves(samples.win_in_201)))) is none
 }
 
 test "no byte that's forged panics, or gives a win on an unsound street" (at: u8, byte: u8) {
@@ -98,20 +101,20 @@ test "an old address or draft that ends in passes gets a run in their place" wit
   expect tab.texts(css(".score")) == ["0 steps · par 6"]
   tab.press("up")
   expect tab.stored(:local, "painted-steps/{twice_round_by_a_run}") is not none
-  expect helpers.open_saved_draft(twice_round_by_a_run).texts(css(".standing"))
+  expect painter.open_saved_draft(twice_round_by_a_run).texts(css(".standing"))
     == ["This street has been won in 7 steps, and can be shared."]
 }
 
 test "with no such run, or an earlier pass, the address is refused and the draft loses only its win"
     with test_tabs {
   (code, kept) = each(
-    (best_left_alone, Draft("Best Left Alone", helpers.best_left_alone("::"))),
+    (best_left_alone, Draft("Best Left Alone", samples.best_left_alone("::"))),
     (finished_by_hand, Draft("Gate", plan_of(4))),
   )
 
   expect unpack(code) == kept
   expect open_tab("/?painted={code}").is_visible("This street can't be opened.")
-  tab = helpers.open_saved_draft(code)
+  tab = painter.open_saved_draft(code)
   expect tab.value("Name") == kept.name
   expect tab.texts(css(".standing"))
     == ["This street is sound. It can be shared once it's been won."]
@@ -140,12 +143,12 @@ test "a damaged address says so, offers the board and saves nothing" with test_t
 
   tab = open_tab("/?street=1")
   tab.press("right")
-  before = helpers.all_saved(tab)
+  before = player.all_saved(tab)
   tab.visit("/?painted={code}")
   expect tab.is_visible("This street can't be opened.") and tab.count(css(".board")) == 0
   for key in ["right", "z", "y", "r", "h"] { tab.press(key) }
   tab.click("The barber's board")
   expect tab.count(css("[aria-current]")) == 0
   tab.click("Street 1, begun, not yet solved")
-  expect helpers.steps_shown(tab) == 1 and helpers.all_saved(tab) == before
+  expect player.steps_shown(tab) == 1 and player.all_saved(tab) == before
 }

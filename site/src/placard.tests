@@ -1,7 +1,8 @@
 import random
 import test_tabs { BrowserTab, becomes_true, css, open_tab, wait }
-import ./helpers
 import ./point { center }
+import ./testing/painter
+import ./testing/player
 import ./town
 
 with test_tabs
@@ -14,7 +15,7 @@ test "with two thieves, the list says who carries each thing, until it's home" {
     "The barber's clippers carried by the one in blue stolen",
   ]
 
-  helpers.press_moves(tab, town.visit(33).1.solution[..3])
+  player.press_moves(tab, town.visit(33).1.solution[..3])
   wait(2s)
   expect tab.texts(css(".errand")) == [
     "The photographer's camera carried by the thief in white stolen",
@@ -41,21 +42,21 @@ fn is_cheered(tab: BrowserTab) -> Bool {
 test "the cheer waits until the thief is drawn home, though the win is saved at the press" {
   tab = open_tab("/?street=9")
   tab.set_frame_rate(10)
-  helpers.walk(tab, "><")
+  player.walk(tab, "><")
   tab.press("f")
   wait(1s)
   expect not is_cheered(tab)
     and tab.count(css(".errand")) == 3
     and tab.count(css(".errand.done")) < 3
-  expect becomes_true(7s, () => is_cheered(tab)) and helpers.steps_shown(tab) == 12
+  expect becomes_true(7s, () => is_cheered(tab)) and player.steps_shown(tab) == 12
   expect tab.is_focused("Next street")
 
   for _ in 0..10 { tab.press("z") }
-  expect not is_cheered(tab) and helpers.steps_shown(tab) == 2
+  expect not is_cheered(tab) and player.steps_shown(tab) == 2
   tab.store(:local, "progress", none)
   tab.press("f")
   tab.reload()
-  expect is_cheered(tab) and helpers.steps_shown(tab) == 12
+  expect is_cheered(tab) and player.steps_shown(tab) == 12
   tab.click("Streets")
   expect tab.texts(css(".entry:has(.star) .numeral")) == ["9"]
 }
@@ -67,7 +68,7 @@ fn expect_words_to_match_the_drawing(tab: BrowserTab, number: Int, has_gone_back
   var are_drawn_home = true
   for i in 0..level.start.thieves.size {
     // Two who share the mat stand a little to each side.
-    if helpers.drawn_at(tab, ".thief-{i}").distance(elders) > 20.0 { are_drawn_home = false }
+    if player.drawn_at(tab, ".thief-{i}").distance(elders) > 20.0 { are_drawn_home = false }
   }
 
   is_announced = tab.has_text(css(".crier"), "Everything is home.")
@@ -89,10 +90,10 @@ test "in no frame do the words get ahead of the drawing, by hand or in a run, in
   set_time_limit(120s)
   (number, route, is_trial) =
     each((9, "><", false), (32, "1<< 2^> 1v^", false), (1, ">>><", false), (4, ">>^", true))
-  tab = if is_trial { helpers.open_copy(number) } else { open_tab("/?street={number}") }
+  tab = if is_trial { painter.open_copy(number) } else { open_tab("/?street={number}") }
   if is_trial { tab.click("Try it") }
   tab.set_frame_rate(10)
-  helpers.walk(tab, route)
+  player.walk(tab, route)
   var rng = random.new(number), has_gone_back = false
   tab.press(if number == 1 { "left" } else { "f" })
   for frame in 0..110 {

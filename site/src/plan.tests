@@ -1,4 +1,4 @@
-import ./helpers { sketched }
+import ./testing/samples { sketched }
 import ./town
 
 test "a copy of a designed street is that street, whatever the order in its sacks" {
@@ -20,7 +20,7 @@ test "a blank yard is ringed by houses" {
 }
 
 test "resizing cuts, or adds houses, at the right and bottom" {
-  resized = helpers.plan_of(2).resized(5, 5).resized(6, 7)
+  resized = samples.plan_of(2).resized(5, 5).resized(6, 7)
   expect resized.street()
     == sketched("""
       ## ## ## ## ## ##
@@ -32,5 +32,5 @@ test "resizing cuts, or adds houses, at the right and bottom" {
       ## ## ## ## ## ##
       """)
       .street()
-  expect resized.start() == Position { ..helpers.plan_of(2).start(), signs: [] }
+  expect resized.start() == Position { ..samples.plan_of(2).start(), signs: [] }
 }

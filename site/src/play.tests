@@ -1,4 +1,4 @@
-import ./helpers { played }
+import ./testing/plays { played }
 import ./town
 
 test "five thousand steps can all be undone" {

@@ -1,5 +1,5 @@
-import ./helpers { played, wandered }
 import ./sketch
+import ./testing/plays { played, wandered }
 import ./town { StreetNumber }
 
 // The thieves after each turn of standing still, if that brings them all home. No thief has 1,000
@@ -23,7 +23,7 @@ fn can_be_kept_to(street: Street, start: Position, way: [List<Thief>]) -> Bool {
   for thieves in way {
     var next = Set<Position>()
     for position in positions {
-      for move in helpers.moves("1^>v< 2^>v<") {
+      for move in plays.moves("1^>v< 2^>v<") {
         after = after_turn(street, position, move) else continue
         if after.thieves.map(it => it.at) == thieves.map(it => it.at) { next.add(after) }
       }
@@ -105,7 +105,7 @@ test "a run may swing a sign that he has yet to reach, if it comes right round i
 
   var nearer = copy start
   nearer.thieves[0].at.column = 2
-  expect find(street, nearer)?.moves is some(moves) and moves[..7] == helpers.moves("<><><><")
+  expect find(street, nearer)?.moves is some(moves) and moves[..7] == plays.moves("<><><><")
 }
 
 test "a Zangbeto that has to turn him back is there when he comes" {

@@ -1,5 +1,5 @@
-import ./helpers { plan_of }
 import ./plan { Cell, Figure, Sack }
+import ./testing/samples { plan_of }
 import ./town
 
 test "every designed street is sound" { expect faults(plan_of(each(1..=town.designs.size))) == [] }

@@ -1,5 +1,7 @@
 import test_tabs { BrowserTab, css, open_tab, wait }
-import ./helpers { open_copy, steps_shown, walk }
+import ./testing/painter { open_copy }
+import ./testing/player { steps_shown, walk }
+import ./testing/samples
 
 with test_tabs
 
@@ -30,7 +32,7 @@ test "the shortest win is kept, and the street that was copied isn't touched" {
     tab.click("Try it")
     walk(tab, route)
     for key in ["z", "y"] { tab.press(key) }
-    helpers.see_home(tab)
+    player.see_home(tab)
     expect tab.texts(css(".verdict")) == [verdict]
     tab.click("Back to the workshop")
     expect standing(tab) == "This street has been won in {best} steps, and can be shared."
@@ -45,12 +47,12 @@ test "a win of over 200 steps doesn't count, and the painter is told" {
   set_time_limit(120s)
   tab = open_copy(8)
   tab.click("Try it")
-  helpers.walk_home(tab, helpers.win_in_201)
+  player.walk_home(tab, samples.win_in_201)
   expect tab.texts(css(".verdict")) == ["That took 201 steps. A win of over 200 doesn't count."]
   tab.click("Back to the workshop")
   expect standing(tab) == unwon
   tab.click("Try it")
-  walk(tab, helpers.win_in_200)
+  walk(tab, samples.win_in_200)
   tab.back()
   expect standing(tab) == "This street has been won in 200 steps, and can be shared."
 }
@@ -59,8 +61,8 @@ test "a win doesn't count for a draft that another tab has changed meanwhile" {
   tab = open_copy(1)
   tab.click("Try it")
   walk(tab, ">>")
-  helpers.paint(helpers.open_workshop(1), "Eraser", 6, 3)
-  helpers.walk_home(tab, "><>")
+  painter.paint(painter.open_workshop(1), "Eraser", 6, 3)
+  player.walk_home(tab, "><>")
   expect tab.texts(css(".verdict"))
     == ["That wins, but the draft has since been changed in another tab."]
   tab.click("Back to the workshop")
@@ -90,6 +92,6 @@ test "a search's finding is shown until the draft changes" {
   tab = open_copy(1)
   tab.click("Find a way home")
   expect tab.texts(css(".finding")) == ["There's a way home, and it's par 5."]
-  helpers.paint(tab, "Eraser", 6, 3)
+  painter.paint(tab, "Eraser", 6, 3)
   expect tab.count(css(".finding")) == 0 and standing(tab) == unwon
 }

@@ -1,5 +1,6 @@
 import test_tabs { css, open_tab, wait }
-import ./helpers { address_of, long_way_round, mas_yard, plan_of, steps_shown, walk, won }
+import ./testing/player { steps_shown, walk }
+import ./testing/samples { address_of, long_way_round, mas_yard, plan_of, won }
 
 with test_tabs
 
@@ -24,7 +25,7 @@ test "a painted street leads on to the first numbered one that's unsolved" {
   walk(open_tab("/?street=1"), ">>><>")
   walk(open_tab("/?street=4"), ">>^v^v^")
   tab = open_tab(address_of(mas_yard()))
-  helpers.walk_home(tab, ">><v^><")
+  player.walk_home(tab, ">><v^><")
   tab.click("Next street")
   expect tab.address() == "/?street=2"
 }
@@ -60,15 +61,15 @@ test "where the search gives up, hints follow the painter home" {
     tab.click(css(".hinted"))
   }
 
-  helpers.see_home(tab)
+  player.see_home(tab)
   expect tab.texts(css(".verdict")) == ["You matched the painter."]
 }
 
 test "a player who beats the painter is told" {
   set_time_limit(120s)
   tab = open_tab(address_of(long_way_round()))
-  walk(tab, helpers.win_in_24)
-  helpers.see_home(tab)
+  walk(tab, samples.win_in_24)
+  player.see_home(tab)
   expect tab.texts(css(".verdict")) == ["You beat the painter by 1 step!"]
 }
 
@@ -76,12 +77,12 @@ test "solving a painted copy of a street leaves all that's saved of the numbered
   walk(open_tab("/?street=2"), "^><v^^")
   tab = open_tab("/?street=1")
   walk(tab, ">>")
-  before = helpers.all_saved(tab)
+  before = player.all_saved(tab)
   tab.visit(address_of(won("One Good Turn", plan_of(1), ">>><>")))
   expect steps_shown(tab) == 0
   walk(tab, ">>><>")
   for key in ["z", "y", "r"] { tab.press(key) }
-  expect helpers.all_saved(tab).filter(((key, _)) => not key.contains("painted")) == before
+  expect player.all_saved(tab).filter(((key, _)) => not key.contains("painted")) == before
 }
 
 test "a name of 24 W's fits its signboard on a phone" {

@@ -1,6 +1,8 @@
 // From painting a street to a friend's opening it.
 import test_tabs { BrowserTab, css, open_tab, role, wait }
-import ./helpers { on_square, open_copy, square, walk }
+import ./testing/painter { on_square, open_copy, square }
+import ./testing/player { walk }
+import ./testing/samples
 
 with test_tabs
 
@@ -50,7 +52,7 @@ test "a street is painted, won and shared by keys alone" {
   tab = open_tab("/")
   for button in ["Paint a street", "Blank yard"] { press_by_keys(tab, button) }
   tab_to(tab, "Name")
-  helpers.rename(tab, "Ma's Yard 2")
+  painter.rename(tab, "Ma's Yard 2")
   tab_to(tab, css("[aria-selected=true] button"))
   for (brush, column, row) in yard {
     tab.press("shift+tab")
@@ -78,7 +80,7 @@ test "a street is painted, won and shared by keys alone" {
 
 fn expect_mas_yard(tab: BrowserTab) {
   sent = parcel.unpack(tab.address().cut('=').1 else "") else panic("it can't be opened")
-  expect sent.plan == helpers.mas_yard().plan and tab.texts(css("h2")) == ["Ma's Yard 2"]
+  expect sent.plan == samples.mas_yard().plan and tab.texts(css("h2")) == ["Ma's Yard 2"]
   expect tab.texts(css(".score")) == ["0 steps · par 7"]
 }
 
@@ -148,7 +150,7 @@ test "a win outlasts resizing that's undone, renaming, a reload, and 1,001 turns
   expect (on_square(tab, 7, 3), on_square(tab, 7, 4)) == ("Way out", "Barber's shop")
   expect can_share(tab)
 
-  helpers.rename(tab, "Another Turn")
+  painter.rename(tab, "Another Turn")
   tab.reload()
   expect can_share(tab) and tab.value("Name") == "Another Turn"
   tab.click(square(6, 3))
@@ -162,7 +164,7 @@ test "a win outlasts resizing that's undone, renaming, a reload, and 1,001 turns
 test "a street that was only played is shared at the fewest steps, and listed once" {
   tab = open_copy(2)
   tab.click("Try it")
-  helpers.walk_home(tab, "^>^v^<v")
+  player.walk_home(tab, "^>^v^<v")
   expect tab.has_text(css(".verdict"), "That wins in 7 steps.")
   tab.click("Back to the workshop")
   address = shared_address(tab)
@@ -183,17 +185,17 @@ test "a street that the search gives up on is shared at the painter's par" {
   for (brush, column, row) in [
     ("Select", 3, 2), ("Thief in white", 3, 3), ("Thief in blue", 7, 3),
   ] {
-    helpers.paint(tab, brush, column, row)
+    painter.paint(tab, brush, column, row)
     tab.click("Point down")
   }
 
   expect search_says(tab) == "No way home was found." and not can_share(tab)
   tab.click("Try it")
-  helpers.walk_home(tab, helpers.win_in_25)
+  player.walk_home(tab, samples.win_in_25)
   tab.click("Back to the workshop")
   expect search_says(tab) == "No way home was found."
   address = shared_address(tab)
-  expect address == helpers.address_of(helpers.long_way_round())
+  expect address == samples.address_of(samples.long_way_round())
   expect at_a_friends(address).texts(css(".score")) == ["0 steps · painter's par 25"]
 }
 
@@ -216,7 +218,7 @@ test "no mix of painting and painted streets changes what's saved of the numbere
   tab = open_tab("/?street=1")
   walk(tab, ">>><>")
   tab.press("z")
-  before = helpers.all_saved(tab)
+  before = player.all_saved(tab)
   for button in ["Paint a street", "Copy One Good Turn"] { tab.click(button) }
 
   // After this the copy can't be undone, so the draft stays sound.
@@ -224,7 +226,7 @@ test "no mix of painting and painted streets changes what's saved of the numbere
   for pastime in pastimes {
     pass_time(tab, pastime)
     if not tab.is_visible("Share") { tab.click("Paint a street") }
-    expect helpers.all_saved(tab).filter(((key, _)) => is_numbered(key)) == before
+    expect player.all_saved(tab).filter(((key, _)) => is_numbered(key)) == before
   }
 
   tab.visit("/?street=1")

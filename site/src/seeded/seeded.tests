@@ -1,6 +1,7 @@
 import test_tabs { css, open_tab }
-import ../helpers
 import ../survey
+import ../testing/player
+import ../testing/plays
 import ../town { StreetNumber }
 
 test "a seeded street is well formed, and has what its recipe asks for" (seed: StreetNumber) {
@@ -38,8 +39,8 @@ test "a route that once solved a seeded street at par still does on the page" wi
     (9999, "Calabash Crossing", "1>v^<< 2^ 1> 2^ 1v^v^>"),
   )
   tab = open_tab("/?street={number}")
-  helpers.walk_home(tab, route)
-  par = helpers.moves(route).size
+  player.walk_home(tab, route)
+  par = plays.moves(route).size
   expect tab.texts(css("h2")) == [name] and tab.is_visible("Next street")
   expect tab.texts(css(".score")) == ["{par} steps · par {par}"]
 }
