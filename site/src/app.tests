@@ -1,5 +1,5 @@
 import test_tabs { css, open_tab, wait }
-import ./testing/player
+import ./testing/player { name_shown, score_shown, verdict_shown }
 import ./town
 
 with test_tabs
@@ -15,7 +15,7 @@ test "a step moves the guardian, swings the sign and moves the thief" {
   expect tab.attribute(css(".guardian"), "transform") == "translate(550.0 150.0)"
   expect tab.attribute(css(".swivel"), "transform") == "rotate(90)"
   expect tab.attribute(css(".thief"), "transform") == "translate(550.0 250.0)"
-  expect tab.texts(css(".score")) == ["3 steps · par 5"]
+  expect score_shown(tab) == "3 steps · par 5"
   expect tab.texts(css(".errand")) == ["The barber's clippers stolen"]
   expect (tab.count(css(".loot")), tab.count(css(".door.returned"))) == (1, 0)
 
@@ -29,7 +29,7 @@ test "a step into a wall, a tree or the thief isn't offered, and costs nothing" 
   tab = open_tab("/")
   expect tab.count(css(".foothold")) == 1
   for key in ["up", "left", "down", "z", "y"] { tab.press(key) }
-  expect tab.texts(css(".score")) == ["0 steps · par 5"]
+  expect score_shown(tab) == "0 steps · par 5"
   expect tab.is_disabled("Undo") and tab.is_disabled("Redo") and tab.is_disabled("Restart")
 }
 
@@ -43,18 +43,18 @@ test "a restart can be redone, and a new step may interrupt the rewind" {
   wait(2s)
   expect tab.attribute(css(".guardian"), "transform") == "translate(250.0 150.0)"
   expect tab.attribute(css(".swivel"), "transform") == "rotate(0)"
-  expect tab.texts(css(".score")) == ["2 steps · par 5"] and tab.is_disabled("Redo")
+  expect score_shown(tab) == "2 steps · par 5" and tab.is_disabled("Redo")
 }
 
 test "the address chooses the street" {
   tab = open_tab("/?street=14")
-  expect tab.texts(css("h2")) == ["Two on Watch"]
+  expect name_shown(tab) == "Two on Watch"
   expect tab.texts(css(".address")) == ["No. 14 · Contrary Winds"]
 }
 
 test "an address that names no street opens the first" {
   tab = open_tab("/?street={each("0", "-3", "ten", "", "99999999999999999999")}")
-  expect tab.texts(css("h2")) == ["One Good Turn"] and tab.address() == "/?street=1"
+  expect name_shown(tab) == "One Good Turn" and tab.address() == "/?street=1"
 }
 
 test "only the chosen guardian steps, and undo goes back to the one that stepped" {
@@ -79,7 +79,7 @@ test "the last designed street leads on to a seeded one, which can be solved at 
   expect tab.texts(css(".address")) == ["No. 37 · The Long Night"]
   player.press_moves(tab, town.visit(37).1.solution)
   player.see_home(tab)
-  expect tab.texts(css(".verdict")) == ["Not one step wasted."]
+  expect verdict_shown(tab) == "Not one step wasted."
 }
 
 test "the keys rest while the help is open, and work again once it's closed" {
@@ -89,7 +89,7 @@ test "the keys rest while the help is open, and work again once it's closed" {
   tab.press("right")
   tab.press("escape")
   tab.press("right")
-  expect tab.texts(css(".score")) == ["1 step · par 5"]
+  expect score_shown(tab) == "1 step · par 5"
 }
 
 test "the sound is off until it's asked for, and then stays on" {
@@ -126,7 +126,7 @@ test "the widest street fits a phone, and can be played by touch" {
   tab.resize(360, 740)
   tab.visit("/?street=36")
   tab.tap("Step left")
-  expect tab.texts(css(".score")) == ["1 step · par 19"] and tab.count(css(".gust")) == 0
+  expect score_shown(tab) == "1 step · par 19" and tab.count(css(".gust")) == 0
   expect not tab.overflows_horizontally(css("html"))
 }
 

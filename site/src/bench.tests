@@ -1,6 +1,6 @@
 import test_tabs { BrowserTab, css, open_tab, wait }
 import ./testing/painter { on_square, open_copy, open_workshop, rename }
-import ./testing/player
+import ./testing/player { name_shown }
 import ./testing/samples
 
 with test_tabs
@@ -53,10 +53,10 @@ test "a bad name is refused, with the reason" {
 
   tab = open_workshop(1)
   rename(tab, typed)
-  expect tab.texts(css(".objection")) == [reason] and tab.texts(css("h2")) == ["My Street"]
+  expect tab.texts(css(".objection")) == [reason] and name_shown(tab) == "My Street"
   expect tab.is_disabled("Undo")
   rename(tab, "Ma’s Lazy Yard")
-  expect tab.count(css(".objection")) == 0 and tab.texts(css("h2")) == ["Ma's Lazy Yard"]
+  expect tab.count(css(".objection")) == 0 and name_shown(tab) == "Ma's Lazy Yard"
   tab.click("Undo")
   expect tab.value("Name") == "My Street" and tab.is_disabled("Undo")
 }
@@ -65,10 +65,10 @@ test "a name is taken once the typing pauses, and stays undone once it's undone"
   tab = open_workshop(1)
   tab.type("Name", "Quiet Lane")
   wait(2s)
-  expect open_workshop(1).texts(css("h2")) == ["Quiet Lane"]
+  expect name_shown(open_workshop(1)) == "Quiet Lane"
   tab.click("Undo")
   wait(2s)
-  expect tab.texts(css("h2")) == ["My Street"] and tab.is_enabled("Redo")
+  expect name_shown(tab) == "My Street" and tab.is_enabled("Redo")
 }
 
 test "the largest draft, with the widest name, fits a phone" {

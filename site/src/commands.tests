@@ -4,8 +4,10 @@ import ./draft { Draft }
 import ./parcel
 import ./plan { Plan }
 import ./point { Point }
-import ./testing/painter
-import ./testing/player { all_saved, run_offered, steps_shown, walk }
+import ./testing/painter { finding_shown, standing_shown }
+import ./testing/player {
+  all_saved, crier_says, run_offered, score_shown, steps_shown, verdict_shown, walk,
+}
 import ./testing/plays
 import ./testing/samples
 
@@ -51,7 +53,7 @@ test "it's offered once the signs are set, waits to be asked, and solves the str
   expect tab.texts(css(".offer[role=status]")) == ["Let him run is on offer. Its key is F."]
   tab.click("Let him run")
   expect_solved(tab, 5)
-  expect tab.texts(css(".verdict")) == ["Not one step wasted."]
+  expect verdict_shown(tab) == "Not one step wasted."
   expect becomes_true(5s, () => tab.count(css(".dancing")) == 1)
   expect_no_run(tab)
   expect stars(tab) == 1
@@ -59,10 +61,10 @@ test "it's offered once the signs are set, waits to be asked, and solves the str
 
 test "it isn't offered before or after an escape, and replaces what could be redone" {
   tab = open_after(1, ">><")
-  expect tab.texts(css(".crier")) == ["Next, the thief runs right and escapes."]
+  expect crier_says(tab) == "Next, the thief runs right and escapes."
   expect_no_run(tab)
   tab.press("left")
-  expect tab.has_text(css(".crier"), "He has slipped away") and steps_shown(tab) == 4
+  expect crier_says(tab).contains("He has slipped away") and steps_shown(tab) == 4
   expect_no_run(tab)
   tab.click("Restart")
   walk(tab, ">>><")
@@ -73,7 +75,7 @@ test "it isn't offered before or after an escape, and replaces what could be red
 test "a run outlasts a reload, and is undone and redone a turn at a time" {
   tab = open_after(4, ">>^")
   wait(2s)
-  before = (tab.texts(css(".crier")), tab.attribute(css(".thief"), "transform"))
+  before = (crier_says(tab), tab.attribute(css(".thief"), "transform"))
   tab.press("f")
   expect_solved(tab, 7)
   tab.reload()
@@ -84,7 +86,7 @@ test "a run outlasts a reload, and is undone and redone a turn at a time" {
   }
 
   wait(2s)
-  expect (tab.texts(css(".crier")), tab.attribute(css(".thief"), "transform")) == before
+  expect (crier_says(tab), tab.attribute(css(".thief"), "transform")) == before
   for _ in 0..4 { tab.click("Redo") }
   expect_solved(tab, 7)
 }
@@ -93,7 +95,7 @@ test "a run that ends over par earns no star" {
   tab = open_after(2, "^>^v^<")
   tab.click("Let him run")
   expect_solved(tab, 7)
-  expect tab.texts(css(".verdict")) == ["There is a way that's 1 step shorter."]
+  expect verdict_shown(tab) == "There is a way that's 1 step shorter."
   expect stars(tab) == 0
 }
 
@@ -132,13 +134,13 @@ test "a run wins a trial, and a painted street, and leaves the street that was c
   walk(tab, "^>^v^<")
   tab.press("f")
   player.see_home(tab)
-  expect tab.texts(css(".verdict")) == ["That wins in 7 steps. Your street can be shared."]
+  expect verdict_shown(tab) == "That wins in 7 steps. Your street can be shared."
   tab.click("Back to the workshop")
   tab.reload()
-  expect tab.texts(css(".standing")) == ["This street has been won in 7 steps, and can be shared."]
+  expect standing_shown(tab) == "This street has been won in 7 steps, and can be shared."
   tab.click("Share")
   tab.click("Open")
-  expect tab.texts(css(".score")) == ["0 steps · par 6"]
+  expect score_shown(tab) == "0 steps · par 6"
   walk(tab, "^><v")
   tab.press("f")
   expect_solved(tab, 6)
@@ -158,7 +160,7 @@ test "in a trial, a run's turns count toward the limit of 200 steps" {
   walk(tab, route.first_bytes(route.size - 2))
   tab.press("f")
   player.see_home(tab)
-  expect tab.texts(css(".verdict")) == [verdict]
+  expect verdict_shown(tab) == verdict
 }
 
 test "partway through a run that's been undone, the street can be finished by hand" {
@@ -182,7 +184,7 @@ test "no run is offered where the only step would turn the thief back" {
 
   tab = open_draft(plan)
   tab.click("Try it")
-  expect tab.texts(css(".crier")) == ["Next, the thief is turned back."]
+  expect crier_says(tab) == "Next, the thief is turned back."
   expect_no_run(tab)
 }
 
@@ -237,7 +239,7 @@ test "a street that only passing would win has no run, and can't be won" {
 
   tab = open_draft(samples.best_left_alone(behind))
   tab.click("Find a way home")
-  expect tab.texts(css(".finding")) == [finding]
+  expect finding_shown(tab) == finding
   tab.click("Try it")
   expect_no_run(tab)
 }

@@ -1,5 +1,7 @@
 import test_tabs { BrowserTab, becomes_true, css, open_tab, wait }
-import ./testing/player { walk }
+import ./grid { Square }
+import ./point { center }
+import ./testing/player { name_shown, score_shown, verdict_shown, walk }
 import ./testing/samples
 
 with test_tabs
@@ -7,7 +9,7 @@ with test_tabs
 test "a solved street replays from its start, and can be danced again" {
   tab = open_tab("/")
   player.walk_home(tab, ">>><<")
-  expect tab.texts(css(".verdict")) == ["Not one step wasted."]
+  expect verdict_shown(tab) == "Not one step wasted."
   for _ in 0..2 {
     expect becomes_true(5s, () => tab.count(css(".ribbon")) == 1 and tab.count(css(".loot")) == 1)
     wait(5s)
@@ -34,11 +36,11 @@ test "the next street can be opened in the middle of the dance, and Back returns
   walk(tab, ">>><<")
   wait(3s)
   tab.press("enter")
-  expect tab.texts(css("h2")) == ["Twice Round"] and tab.count(css(".ribbon")) == 0
+  expect name_shown(tab) == "Twice Round" and tab.count(css(".ribbon")) == 0
   tab.press("up")
-  expect tab.texts(css(".score")) == ["1 step · par 6"]
+  expect score_shown(tab) == "1 step · par 6"
   tab.back()
-  expect tab.texts(css("h2")) == ["One Good Turn"]
+  expect name_shown(tab) == "One Good Turn"
 }
 
 fn ribbon(tab: BrowserTab) -> Text? { tab.attribute(css(".ribbon .bristle-0"), "d") }
@@ -53,7 +55,7 @@ test "a solved street opens with its finished ribbons, and dances only when it's
   tab.click("Next street")
   tab.back()
   if each(true, false) { tab.reload() }
-  expect tab.texts(css(".score")) == ["5 steps · par 5"] and ribbon(tab) == finished
+  expect score_shown(tab) == "5 steps · par 5" and ribbon(tab) == finished
   expect places_seen(tab, 2) == ["translate(550.0 450.0)"]
 
   tab.click("Dance again")
@@ -61,7 +63,7 @@ test "a solved street opens with its finished ribbons, and dances only when it's
 
   tab.click("Restart")
   tab.reload()
-  expect tab.texts(css(".score")) == ["0 steps · par 5"] and tab.count(css(".ribbon")) == 0
+  expect score_shown(tab) == "0 steps · par 5" and tab.count(css(".ribbon")) == 0
 }
 
 test "neither a dance nor an encore carries over to another solved street" {
@@ -123,15 +125,10 @@ test "a run is seen square by square, at the pace of a step, and then the dance 
   var squares = List<(Int, Int, Int)>(), glides = false
   for frame in 0..100 {
     if tab.count(css(".dancing")) == 1 { break }
-    place = tab.attribute(css(".thief"), "transform") else panic("he has no place")
-    [x, y] = place["translate(".size..place.size - 1].words().list().filter_map(it => it.to_float())
-      else panic("that's no place")
-    seen = (hundreds(x), hundreds(y), tab.count(css(".door.returned")))
-    if not place.ends_with("50.0)") or not place.contains("50.0 ") {
-      glides = true
-    } else if squares.last() != seen {
-      squares.push(seen)
-    }
+    at = player.drawn_at(tab, ".thief")
+    square = Square { column: hundreds(at.x), row: hundreds(at.y) }
+    seen = (square.column, square.row, tab.count(css(".door.returned")))
+    if at != center(square) { glides = true } else if squares.last() != seen { squares.push(seen) }
 
     expect seen != (1, 5, 3) or frame > 40
     wait(100ms)

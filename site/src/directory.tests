@@ -1,19 +1,19 @@
 import json
 import test_tabs { BrowserTab, becomes_true, css, open_tab }
-import ./testing/player { go_to_street, walk }
+import ./testing/player { go_to_street, name_shown, score_shown, verdict_shown, walk }
 
 with test_tabs
 
 test "a solved street is remembered, and the game carries on after it" {
   walk(open_tab("/"), ">>><<")
   tab = open_tab("/")
-  expect tab.texts(css("h2")) == ["Twice Round"]
+  expect name_shown(tab) == "Twice Round"
   tab.click("Streets")
   expect tab.has_text(css(".tally"), "1 street solved.")
   expect tab.texts(css(".numeral")) == List.filled_by(42, i => "{i + 1}")
   expect tab.texts(css(".solved .numeral")) == ["1"]
   tab.click("Street 1, solved in 5 steps, par 5")
-  expect tab.texts(css("h2")) == ["One Good Turn"]
+  expect name_shown(tab) == "One Good Turn"
 }
 
 test "only par earns a star, and a slower night doesn't take it away" {
@@ -29,7 +29,7 @@ test "only par earns a star, and a slower night doesn't take it away" {
   }
 
   player.see_home(tab)
-  expect tab.texts(css(".verdict")) == ["There is a way that's 1 step shorter."]
+  expect verdict_shown(tab) == "There is a way that's 1 step shorter."
 }
 
 test "two tabs keep each other's progress" {
@@ -61,13 +61,13 @@ test "looking at the board leaves the street as it was" {
   tab.click("Streets")
   tab.press("right")
   tab.click("Street 1, begun, not yet solved")
-  expect tab.texts(css(".score")) == ["1 step · par 5"]
+  expect score_shown(tab) == "1 step · par 5"
 }
 
 test "a damaged save is treated as a new game" {
   tab = open_tab("/")
   tab.store(:local, "progress", each("[", `{"last_solved":-4}`))
-  expect open_tab("/").texts(css("h2")) == ["One Good Turn"]
+  expect name_shown(open_tab("/")) == "One Good Turn"
 }
 
 test "a seeded street paints its haircut, even if it ends a row or is far ahead" {

@@ -1,7 +1,7 @@
 import test_tabs { BrowserTab, css, open_tab }
 import ./name { Name }
 import ./parcel
-import ./testing/player { steps_shown, walk }
+import ./testing/player { name_shown, steps_shown, walk }
 import ./testing/samples { address_of, mas_yard }
 
 with test_tabs
@@ -39,7 +39,7 @@ test "a painted street is listed once it's stepped in, earns a star, and can be 
   expect listed(tab) == []
   tab.click("Close")
   tab.back()
-  expect tab.texts(css("h2")) == ["Ma's Yard 2"]
+  expect name_shown(tab) == "Ma's Yard 2"
   expect steps_shown(tab) == 0 and tab.is_disabled("Redo")
   expect not player.all_saved(tab).any(((key, _)) => key.starts_with("painted"))
 }

@@ -6,7 +6,7 @@ import ./forecast { Forecast, foretell }
 import ./level { Level }
 import ./motion
 import ./run
-import ./testing/player
+import ./testing/player { crier_says, score_shown }
 import ./testing/plays { Designed }
 
 with test_tabs
@@ -76,7 +76,7 @@ fn Model.step(edit self, direction: Direction) {
   @previewed = none
 }
 
-// run.tests checks the offer against the ticket's words.
+// run.tests checks the offer against a search of every list of steps.
 fn Model.offered_run(self) -> List<Move>? { run.find(@level.street, @position())?.moves }
 
 fn Model.let_run(edit self) {
@@ -156,9 +156,7 @@ fn perform(tab: BrowserTab, edit model: Model, deed: Deed) {
     :ask_for_hint => _ = read_hint(tab, edit model)
     :follow_hint => follow_hint(tab, edit model)
     :open_street(number) => {
-      tab.click("Streets")
-      tab.type(css("input"), "{number}")
-      tab.click("Go")
+      player.go_to_street(tab, number)
       if number != model.number { model.open(number) }
       model.previewed = none
     }
@@ -265,7 +263,7 @@ fn expect_arrow(tab: BrowserTab, arrow: Str, next: Forecast) {
 fn expect_next_steps(tab: BrowserTab, model: Model) {
   if model.outcome() != :underway {
     expect tab.count(css(".arrow, .foothold")) == 0
-    expect tab.has_text(css(".crier"), match model.outcome() {
+    expect crier_says(tab).contains(match model.outcome() {
       // placard.tests checks when the cheer comes.
       :solved if tab.count(css(".applause")) == 1 => "Everything is home."
       :solved if model.level.start.thieves.size == 2 => "The thieves run on."
@@ -294,7 +292,7 @@ fn expect_next_steps(tab: BrowserTab, model: Model) {
       == "translate({100 * next.at.column + x}.0 {100 * next.at.row + y}.0)"
   }
 
-  expect tab.has_text(css(".crier"), match due.map(phrase) {
+  expect crier_says(tab).contains(match due.map(phrase) {
     [white, blue] => "Next, the thief in white {white}, and the one in blue {blue}."
     phrases => "Next, the thief {phrases[0]}."
   })
@@ -325,8 +323,8 @@ fn play_through(number: StreetNumber, deeds: [Deed]) -> Model {
   expect_next_steps(tab, model)
   for deed in deeds {
     perform(tab, edit model, deed)
-    expect tab.texts(css(".score"))
-      == ["{model.taken.size.with_noun("step", "steps")} · par {model.level.par()}"]
+    expect score_shown(tab)
+      == "{model.taken.size.with_noun("step", "steps")} · par {model.level.par()}"
     expect tab.is_disabled("Redo") == model.undone.is_empty()
     expect (player.run_offered(tab) is not none) == (model.offered_run() is not none)
     expect_next_steps(tab, model)
@@ -334,7 +332,7 @@ fn play_through(number: StreetNumber, deeds: [Deed]) -> Model {
 
   // Once the drawing has caught up, and any dance is over, each thief is on his own square.
   wait(20s)
-  expect tab.has_text(css(".crier"), "Everything is home.") == (model.outcome() == :solved)
+  expect crier_says(tab).contains("Everything is home.") == (model.outcome() == :solved)
   for i, pose in motion.scene_at([model.position()], 0.0).thieves {
     expect tab.attribute(css(".thief-{i}"), "transform") == "translate({pose.at.text()})"
   }

@@ -1,6 +1,6 @@
 import random
 import test_tabs { css, open_tab }
-import ./testing/player { walk }
+import ./testing/player { score_shown, verdict_shown, walk }
 import ./testing/plays { Designed, played, wandered }
 import ./testing/samples
 import ./town
@@ -54,7 +54,7 @@ test "after an escape, a hint offers to go back to where it went wrong" with tes
   tab.press("h")
   expect tab.count(css(".reason")) == 0
   tab.click("Go back 3 steps")
-  expect tab.texts(css(".score")) == ["1 step · par 5"]
+  expect score_shown(tab) == "1 step · par 5"
   expect tab.texts(css(".hint")) == ["Try a step right."]
   walk(tab, ">><<")
   tab.press("h")
@@ -70,7 +70,7 @@ test "after a restart, hints don't lead through the steps that were wasted" with
     tab.click(css(".hinted"))
   }
 
-  expect tab.texts(css(".score")) == ["6 steps · par 6"]
+  expect score_shown(tab) == "6 steps · par 6"
 }
 
 test "whatever was hinted and undone before, hints take the fewest steps from where they begin" (
@@ -149,7 +149,7 @@ test "where a run is offered, a hint gives a step, even if its own search gives 
   }
 
   player.see_home(tab)
-  expect tab.texts(css(".verdict")) == ["You matched the painter."]
+  expect verdict_shown(tab) == "You matched the painter."
 }
 
 test "partway through a run that's been undone, hints give steps, and win" with test_tabs {
@@ -162,7 +162,7 @@ test "partway through a run that's been undone, hints give steps, and win" with 
   }
 
   player.see_home(tab)
-  expect tab.texts(css(".verdict")) == ["Not one step wasted."]
+  expect verdict_shown(tab) == "Not one step wasted."
 }
 
 test "with no room to step, a hint adds no words to its button" with test_tabs {

@@ -1,5 +1,5 @@
 import test_tabs { css, open_tab, wait }
-import ./testing/player { go_to_street, steps_shown, walk }
+import ./testing/player { crier_says, go_to_street, score_shown, steps_shown, walk }
 
 with test_tabs
 
@@ -9,10 +9,10 @@ test "a reload keeps the steps, and those that were undone or restarted" {
   tab.click("Undo")
   tab.reload()
   expect steps_shown(tab) == 2 and tab.texts(css(".errand.done")) == ["The barber's clippers home"]
-  expect tab.texts(css(".crier")) == ["Next, the thief runs right."]
+  expect crier_says(tab) == "Next, the thief runs right."
   tab.click("Redo")
   expect steps_shown(tab) == 3
-  expect tab.texts(css(".crier")) == ["Next, the thief runs right and escapes."]
+  expect crier_says(tab) == "Next, the thief runs right and escapes."
 
   tab.click("Restart")
   tab.reload()
@@ -46,7 +46,7 @@ test "a street opens at once, with no hint, and led by the Zangbeto that stepped
 test "an escape opens as an escape" {
   walk(open_tab("/?street=1"), "><><")
   tab = open_tab("/?street=1")
-  expect steps_shown(tab) == 4 and tab.has_text(css(".crier"), "He has slipped away")
+  expect steps_shown(tab) == 4 and crier_says(tab).contains("He has slipped away")
 }
 
 test "two thousand steps are kept, and can all be undone" {
@@ -54,8 +54,8 @@ test "two thousand steps are kept, and can all be undone" {
   tab = open_tab("/?street=8")
   walk(tab, ">>" + "v^".repeat(999))
   tab.reload()
-  expect tab.has_text(css(".score"), "2,000 steps")
-  expect tab.texts(css(".crier")) == ["Next, the thief runs up."]
+  expect score_shown(tab).contains("2,000 steps")
+  expect crier_says(tab) == "Next, the thief runs up."
   for _ in 0..1999 { tab.press("z") }
   expect steps_shown(tab) == 1
   tab.press("z")

@@ -1,12 +1,12 @@
 import test_tabs { css, open_tab, wait }
-import ./testing/player { walk }
+import ./testing/player { crier_says, score_shown, walk }
 
 with test_tabs
 
 test "the next step is drawn and said, and the dots run on to the way out" {
   tab = open_tab("/")
   walk(tab, ">>")
-  expect tab.texts(css(".crier")) == ["Next, the thief runs right."]
+  expect crier_says(tab) == "Next, the thief runs right."
   expect tab.attribute(css(".next-step"), "transform") == "translate(512.0 250.0)"
   expect tab.attribute(css(".next-step .arrow"), "transform") == "rotate(90)"
   expect tab.attribute(css(".trail"), "d") == "M450.0 250.0L550.0 250.0M550.0 250.0L650.0 250.0"
@@ -18,8 +18,8 @@ test "an escape is announced, and can be undone" {
   expect tab.texts(css(".crier.urgent")) == ["Next, the thief runs right and escapes."]
   expect tab.count(css(".next-step .escaping")) == 1
   walk(tab, "<>>")
-  expect tab.has_text(css(".crier"), "He has slipped away")
-  expect tab.texts(css(".score")) == ["4 steps · par 5"] and tab.count(css(".foothold")) == 0
+  expect crier_says(tab).contains("He has slipped away")
+  expect score_shown(tab) == "4 steps · par 5" and tab.count(css(".foothold")) == 0
   tab.click("Undo")
   expect tab.count(css(".next-step .escaping")) == 1
 }
@@ -27,14 +27,14 @@ test "an escape is announced, and can be undone" {
 test "a step that saves the night shows its effect before it's taken" {
   tab = open_tab("/?street=2")
   walk(tab, "^><")
-  expect tab.texts(css(".crier")) == ["Next, the thief runs left."]
+  expect crier_says(tab) == "Next, the thief runs left."
   expect tab.attribute(css("[aria-label='Step down'] .arrow"), "transform") == "rotate(0)"
   expect tab.count(css("[aria-label='Step left'] .arrow")) == 0
 
   tab.hover("Step down")
-  expect tab.texts(css(".crier")) == ["Next, the thief runs up."] and tab.count(css(".gust")) == 1
+  expect crier_says(tab) == "Next, the thief runs up." and tab.count(css(".gust")) == 1
   tab.hover("Undo")
-  expect tab.texts(css(".crier")) == ["Next, the thief runs left."] and tab.count(css(".gust")) == 0
+  expect crier_says(tab) == "Next, the thief runs left." and tab.count(css(".gust")) == 0
 
   tab.click("Step down")
   wait(2s)
@@ -53,15 +53,14 @@ test "a thief who is blocked gets a different arrow" {
   tab = open_tab("/?street=4")
   walk(tab, ">>")
   tab.hover("Step up")
-  expect tab.texts(css(".crier")) == ["Next, the thief is turned back."]
+  expect crier_says(tab) == "Next, the thief is turned back."
   expect tab.count(css(".next-step .about-turn")) == 1
 }
 
 test "each of two thieves has his own arrow" {
   tab = open_tab("/?street=31")
   expect tab.count(css(".next-step")) == 2
-  expect tab.texts(css(".crier"))
-    == ["Next, the thief in white runs right, and the one in blue runs left."]
+  expect crier_says(tab) == "Next, the thief in white runs right, and the one in blue runs left."
 }
 
 test "a player with nowhere to step is told what to do" {
@@ -73,9 +72,9 @@ test "a player with nowhere to step is told what to do" {
 
   tab.visit("/?street=19")
   walk(tab, ">v^v")
-  expect tab.has_text(css(".crier"), "No Zangbeto has room to step.")
+  expect crier_says(tab).contains("No Zangbeto has room to step.")
   tab.press("ctrl+z")
-  expect tab.texts(css(".score")) == ["3 steps · par 9"]
+  expect score_shown(tab) == "3 steps · par 9"
 }
 
 test "each thief's arrow is in his own color" {
@@ -93,7 +92,7 @@ test "the dots turn at a sign, and end at the elders" {
 test "a Zangbeto that has to step out of his way isn't shown turning him back" {
   tab = open_tab("/?street=11")
   walk(tab, ">")
-  expect tab.texts(css(".crier")) == ["Next, the thief runs up."]
+  expect crier_says(tab) == "Next, the thief runs up."
   expect tab.count(css(".next-step .onward")) == 1 and tab.count(css(".consequence, .gust")) == 0
   expect (tab.attribute(css(".trail"), "d") else "").starts_with("M250.0 250.0L250.0 150.0")
 }

@@ -1,8 +1,8 @@
 import test_tabs { css, open_tab }
 import ./grid { Square }
 import ./soundness
-import ./testing/painter
-import ./testing/player
+import ./testing/painter { standing_shown }
+import ./testing/player { score_shown }
 import ./testing/plays { moves }
 import ./testing/samples { mas_yard, plan_of, won }
 import ./town
@@ -98,11 +98,11 @@ const finished_by_hand =
 
 test "an old address or draft that ends in passes gets a run in their place" with test_tabs {
   tab = open_tab("/?painted={twice_round_by_a_run}")
-  expect tab.texts(css(".score")) == ["0 steps · par 6"]
+  expect score_shown(tab) == "0 steps · par 6"
   tab.press("up")
   expect tab.stored(:local, "painted-steps/{twice_round_by_a_run}") is not none
-  expect painter.open_saved_draft(twice_round_by_a_run).texts(css(".standing"))
-    == ["This street has been won in 7 steps, and can be shared."]
+  expect standing_shown(painter.open_saved_draft(twice_round_by_a_run))
+    == "This street has been won in 7 steps, and can be shared."
 }
 
 test "with no such run, or an earlier pass, the address is refused and the draft loses only its win"
@@ -116,8 +116,7 @@ test "with no such run, or an earlier pass, the address is refused and the draft
   expect open_tab("/?painted={code}").is_visible("This street can't be opened.")
   tab = painter.open_saved_draft(code)
   expect tab.value("Name") == kept.name
-  expect tab.texts(css(".standing"))
-    == ["This street is sound. It can be shared once it's been won."]
+  expect standing_shown(tab) == "This street is sound. It can be shared once it's been won."
 }
 
 test "a painted street that can no longer be opened keeps its best score" with test_tabs {

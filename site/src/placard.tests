@@ -2,7 +2,7 @@ import random
 import test_tabs { BrowserTab, becomes_true, css, open_tab, wait }
 import ./point { center }
 import ./testing/painter
-import ./testing/player
+import ./testing/player { crier_says }
 import ./town
 
 with test_tabs
@@ -71,7 +71,7 @@ fn expect_words_to_match_the_drawing(tab: BrowserTab, number: Int, has_gone_back
     if player.drawn_at(tab, ".thief-{i}").distance(elders) > 20.0 { are_drawn_home = false }
   }
 
-  is_announced = tab.has_text(css(".crier"), "Everything is home.")
+  is_announced = crier_says(tab).contains("Everything is home.")
   expect tab.count(css(".applause")) == Int(is_announced)
     and tab.count(css(".errands")) == Int(not is_announced)
   if is_announced {

@@ -1,25 +1,23 @@
-import test_tabs { BrowserTab, css, open_tab, wait }
-import ./testing/painter { open_copy }
-import ./testing/player { steps_shown, walk }
+import test_tabs { css, open_tab, wait }
+import ./testing/painter { finding_shown, open_copy, standing_shown }
+import ./testing/player { crier_says, score_shown, steps_shown, verdict_shown, walk }
 import ./testing/samples
 
 with test_tabs
-
-fn standing(tab: BrowserTab) -> Text { tab.texts(css(".standing"))[0] }
 
 const unwon = "This street is sound. It can be shared once it's been won."
 
 test "a trial shows the thief's next step and has undo, but no hints, par or saved steps" {
   tab = open_copy(1)
   tab.click("Try it")
-  expect tab.texts(css(".crier")) == ["Next, the thief runs right."]
+  expect crier_says(tab) == "Next, the thief runs right."
   walk(tab, "><><")
-  expect tab.has_text(css(".crier"), "He has slipped away")
+  expect crier_says(tab).contains("He has slipped away")
   for key in ["z", "h"] { tab.press(key) }
-  expect tab.texts(css(".score")) == ["3 steps"] and tab.count(css(".hint")) == 0
+  expect score_shown(tab) == "3 steps" and tab.count(css(".hint")) == 0
   expect not tab.is_visible("Hint") and tab.stored_keys(:local) == ["draft"]
   tab.click("Paint")
-  expect standing(tab) == unwon
+  expect standing_shown(tab) == unwon
 }
 
 test "the shortest win is kept, and the street that was copied isn't touched" {
@@ -33,14 +31,14 @@ test "the shortest win is kept, and the street that was copied isn't touched" {
     walk(tab, route)
     for key in ["z", "y"] { tab.press(key) }
     player.see_home(tab)
-    expect tab.texts(css(".verdict")) == [verdict]
+    expect verdict_shown(tab) == verdict
     tab.click("Back to the workshop")
-    expect standing(tab) == "This street has been won in {best} steps, and can be shared."
+    expect standing_shown(tab) == "This street has been won in {best} steps, and can be shared."
   }
 
   expect tab.stored_keys(:local) == ["draft"]
   tab.click("Back to the street")
-  expect tab.texts(css(".score")) == ["0 steps · par 6"]
+  expect score_shown(tab) == "0 steps · par 6"
 }
 
 test "a win of over 200 steps doesn't count, and the painter is told" {
@@ -48,13 +46,13 @@ test "a win of over 200 steps doesn't count, and the painter is told" {
   tab = open_copy(8)
   tab.click("Try it")
   player.walk_home(tab, samples.win_in_201)
-  expect tab.texts(css(".verdict")) == ["That took 201 steps. A win of over 200 doesn't count."]
+  expect verdict_shown(tab) == "That took 201 steps. A win of over 200 doesn't count."
   tab.click("Back to the workshop")
-  expect standing(tab) == unwon
+  expect standing_shown(tab) == unwon
   tab.click("Try it")
   walk(tab, samples.win_in_200)
   tab.back()
-  expect standing(tab) == "This street has been won in 200 steps, and can be shared."
+  expect standing_shown(tab) == "This street has been won in 200 steps, and can be shared."
 }
 
 test "a win doesn't count for a draft that another tab has changed meanwhile" {
@@ -63,10 +61,9 @@ test "a win doesn't count for a draft that another tab has changed meanwhile" {
   walk(tab, ">>")
   painter.paint(painter.open_workshop(1), "Eraser", 6, 3)
   player.walk_home(tab, "><>")
-  expect tab.texts(css(".verdict"))
-    == ["That wins, but the draft has since been changed in another tab."]
+  expect verdict_shown(tab) == "That wins, but the draft has since been changed in another tab."
   tab.click("Back to the workshop")
-  expect standing(tab) == unwon
+  expect standing_shown(tab) == unwon
 }
 
 test "an unsound draft can't be tried, even by its address" {
@@ -91,7 +88,7 @@ test "a trial starts again after a reload, and its dance stops when it's left" {
 test "a search's finding is shown until the draft changes" {
   tab = open_copy(1)
   tab.click("Find a way home")
-  expect tab.texts(css(".finding")) == ["There's a way home, and it's par 5."]
+  expect finding_shown(tab) == "There's a way home, and it's par 5."
   painter.paint(tab, "Eraser", 6, 3)
-  expect tab.count(css(".finding")) == 0 and standing(tab) == unwon
+  expect tab.count(css(".finding")) == 0 and standing_shown(tab) == unwon
 }

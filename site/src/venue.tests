@@ -1,13 +1,13 @@
 import test_tabs { css, open_tab, wait }
-import ./testing/player { steps_shown, walk }
+import ./testing/player { crier_says, name_shown, score_shown, steps_shown, verdict_shown, walk }
 import ./testing/samples { address_of, long_way_round, mas_yard, plan_of, won }
 
 with test_tabs
 
 test "a painted street opens from its address, keeps its steps, and dances when it's solved" {
   tab = open_tab(address_of(mas_yard()))
-  expect tab.texts(css("h2")) == ["Ma's Yard 2"] and tab.texts(css(".score")) == ["0 steps · par 7"]
-  expect tab.texts(css(".crier")) == ["Next, the thief runs right."]
+  expect name_shown(tab) == "Ma's Yard 2" and score_shown(tab) == "0 steps · par 7"
+  expect crier_says(tab) == "Next, the thief runs right."
   expect tab.stored_keys(:local) == []
   walk(tab, ">><")
   tab.visit("/")
@@ -15,7 +15,7 @@ test "a painted street opens from its address, keeps its steps, and dances when 
 
   walk(tab, "v^><")
   wait(4s)
-  expect tab.texts(css(".verdict")) == ["Not one step wasted."] and tab.count(css(".ribbon")) == 1
+  expect verdict_shown(tab) == "Not one step wasted." and tab.count(css(".ribbon")) == 1
   expect open_tab("/").address() == "/?street=1"
   tab.click("Next street")
   expect tab.address() == "/?street=1" and steps_shown(tab) == 0
@@ -49,20 +49,20 @@ test "two addresses are two streets, even if only their names differ" {
 
 test "the par is the fewest steps, even if the address holds a longer way" {
   tab = open_tab(address_of(won("Twice Round", plan_of(2), "^><><v^")))
-  expect tab.texts(css(".score")) == ["0 steps · par 6"]
+  expect score_shown(tab) == "0 steps · par 6"
 }
 
 test "where the search gives up, hints follow the painter home" {
   set_time_limit(120s)
   tab = open_tab(address_of(long_way_round()))
-  expect tab.texts(css(".score")) == ["0 steps · painter's par 25"]
+  expect score_shown(tab) == "0 steps · painter's par 25"
   for _ in 0..25 {
     tab.click("Hint")
     tab.click(css(".hinted"))
   }
 
   player.see_home(tab)
-  expect tab.texts(css(".verdict")) == ["You matched the painter."]
+  expect verdict_shown(tab) == "You matched the painter."
 }
 
 test "a player who beats the painter is told" {
@@ -70,7 +70,7 @@ test "a player who beats the painter is told" {
   tab = open_tab(address_of(long_way_round()))
   walk(tab, samples.win_in_24)
   player.see_home(tab)
-  expect tab.texts(css(".verdict")) == ["You beat the painter by 1 step!"]
+  expect verdict_shown(tab) == "You beat the painter by 1 step!"
 }
 
 test "solving a painted copy of a street leaves all that's saved of the numbered ones alone" {

@@ -1,14 +1,14 @@
 // From painting a street to a friend's opening it.
 import test_tabs { BrowserTab, css, open_tab, role, wait }
-import ./testing/painter { on_square, open_copy, square }
-import ./testing/player { walk }
+import ./testing/painter { finding_shown, on_square, open_copy, square }
+import ./testing/player { name_shown, score_shown, verdict_shown, walk }
 import ./testing/samples
 
 with test_tabs
 
 fn search_says(tab: BrowserTab) -> Text {
   tab.click("Find a way home")
-  tab.texts(css(".finding"))[0]
+  finding_shown(tab)
 }
 
 fn can_share(tab: BrowserTab) -> Bool { tab.is_enabled("Share") }
@@ -73,15 +73,15 @@ test "a street is painted, won and shared by keys alone" {
   press_by_keys(tab, role(:button, "Carry the wax cloth"))
   expect tab.count(css(".fault")) == 0 and not can_share(tab)
   press_by_keys(tab, "Find a way home")
-  expect tab.texts(css(".finding")) == ["There's a way home, and it's par 7."]
+  expect finding_shown(tab) == "There's a way home, and it's par 7."
   for button in ["Share", "Open"] { press_by_keys(tab, button) }
   expect_mas_yard(tab)
 }
 
 fn expect_mas_yard(tab: BrowserTab) {
   sent = parcel.unpack(tab.address().cut('=').1 else "") else panic("it can't be opened")
-  expect sent.plan == samples.mas_yard().plan and tab.texts(css("h2")) == ["Ma's Yard 2"]
-  expect tab.texts(css(".score")) == ["0 steps · par 7"]
+  expect sent.plan == samples.mas_yard().plan and name_shown(tab) == "Ma's Yard 2"
+  expect score_shown(tab) == "0 steps · par 7"
 }
 
 test "and by touch, on a phone, with no scrolling sideways" {
@@ -131,9 +131,9 @@ test "a change takes the win away, undo brings it back, and what was shared stay
 
   tab.visit(address)
   expect tab.attribute(css(".swivel"), "transform") == "rotate(-90)"
-  expect tab.texts(css(".score")) == ["0 steps · par 8"]
+  expect score_shown(tab) == "0 steps · par 8"
   tab.visit("/?street=1")
-  expect tab.texts(css(".score")) == ["2 steps · par 5"]
+  expect score_shown(tab) == "2 steps · par 5"
 }
 
 test "a win outlasts resizing that's undone, renaming, a reload, and 1,001 turns that are undone" {
@@ -165,10 +165,10 @@ test "a street that was only played is shared at the fewest steps, and listed on
   tab = open_copy(2)
   tab.click("Try it")
   player.walk_home(tab, "^>^v^<v")
-  expect tab.has_text(css(".verdict"), "That wins in 7 steps.")
+  expect verdict_shown(tab).contains("That wins in 7 steps.")
   tab.click("Back to the workshop")
   address = shared_address(tab)
-  expect at_a_friends(address).texts(css(".score")) == ["0 steps · par 6"]
+  expect score_shown(at_a_friends(address)) == "0 steps · par 6"
   _ = search_says(tab)
   expect shared_address(tab) == address
 
@@ -196,7 +196,7 @@ test "a street that the search gives up on is shared at the painter's par" {
   expect search_says(tab) == "No way home was found."
   address = shared_address(tab)
   expect address == samples.address_of(samples.long_way_round())
-  expect at_a_friends(address).texts(css(".score")) == ["0 steps · painter's par 25"]
+  expect score_shown(at_a_friends(address)) == "0 steps · painter's par 25"
 }
 
 test "pressing things at random in the workshop breaks nothing" {
@@ -230,7 +230,7 @@ test "no mix of painting and painted streets changes what's saved of the numbere
   }
 
   tab.visit("/?street=1")
-  expect tab.texts(css(".score")) == ["4 steps · par 5"] and tab.is_enabled("Redo")
+  expect score_shown(tab) == "4 steps · par 5" and tab.is_enabled("Redo")
 }
 
 fn pass_time(tab: BrowserTab, pastime: Pastime) {

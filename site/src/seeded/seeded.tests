@@ -1,6 +1,6 @@
-import test_tabs { css, open_tab }
+import test_tabs { open_tab }
 import ../survey
-import ../testing/player
+import ../testing/player { name_shown, score_shown }
 import ../testing/plays
 import ../town { StreetNumber }
 
@@ -41,8 +41,8 @@ test "a route that once solved a seeded street at par still does on the page" wi
   tab = open_tab("/?street={number}")
   player.walk_home(tab, route)
   par = plays.moves(route).size
-  expect tab.texts(css("h2")) == [name] and tab.is_visible("Next street")
-  expect tab.texts(css(".score")) == ["{par} steps · par {par}"]
+  expect name_shown(tab) == name and tab.is_visible("Next street")
+  expect score_shown(tab) == "{par} steps · par {par}"
 }
 
 // Street 38 once had a guardian walled up in a corner.

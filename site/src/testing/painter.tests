@@ -1,6 +1,7 @@
 // What a painter does in the workshop, and sees there.
 import test_tabs { BrowserTab, css, open_blank_tab, open_tab, role }
 import ../town
+import ./player { text_of }
 
 pub fn square(column: Int, row: Int) -> Text { css("#square-{column}-{row}") }
 
@@ -40,3 +41,8 @@ pub fn rename(tab: BrowserTab, name: Str) {
   tab.type("Name", name)
   tab.press("enter")
 }
+
+// Whether the draft is sound, and has been won.
+pub fn standing_shown(tab: BrowserTab) -> Text { text_of(tab, ".standing") }
+
+pub fn finding_shown(tab: BrowserTab) -> Text { text_of(tab, ".finding") }

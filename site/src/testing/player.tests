@@ -30,8 +30,24 @@ pub fn walk_home(tab: BrowserTab, text: Str) {
   see_home(tab)
 }
 
+// The whole text of the one element that matches.
+pub fn text_of(tab: BrowserTab, selector: Str) -> Text {
+  [text] = tab.texts(css(selector)) else panic("the page doesn't show just one {selector}")
+  text
+}
+
+// The line under the street.
+pub fn crier_says(tab: BrowserTab) -> Text { text_of(tab, ".crier") }
+
+pub fn name_shown(tab: BrowserTab) -> Text { text_of(tab, "h2") }
+
+pub fn verdict_shown(tab: BrowserTab) -> Text { text_of(tab, ".verdict") }
+
+// Such as "3 steps · par 5".
+pub fn score_shown(tab: BrowserTab) -> Text { text_of(tab, ".score") }
+
 pub fn steps_shown(tab: BrowserTab) -> Int {
-  count = tab.texts(css(".score"))[0].cut(' ').0
+  count = score_shown(tab).cut(' ').0
   count.replace(",", "").to_int() else panic("that's no number")
 }
 
