@@ -7,7 +7,7 @@ import ./band { BrowserSpeaker, SoundSwitch, Speaker }
 import ./bench { Checklist, FreshStart, Heading }
 import ./board { Board }
 import ./canvas { Brushes, Canvas }
-import ./commands { RunOffer, Toolbar }
+import ./commands { Toolbar }
 import ./crier { Crier }
 import ./directory { Directory }
 import ./drawer { Retries }
@@ -18,6 +18,7 @@ import ./journal
 import ./help { Help }
 import ./placard { Applause, Errands, NamePlate }
 import ./roadblock { Roadblock }
+import ./run_offer { RunOffer }
 import ./trial { TrialPlate, TrialVerdict }
 
 // Each of these claims that what it does for a painted street stays under keys that begin with

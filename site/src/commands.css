@@ -1,5 +1,4 @@
 .toolbar { display: grid; grid-template-columns: 1fr 1fr; gap: 0.6rem; }
-.run { height: var(--run-height); }
 
 @media (max-width: 54rem) {
   .toolbar { grid-template-columns: repeat(4, 1fr); gap: 0.4rem; }

@@ -1,4 +1,4 @@
-// Letting him run. The first seven tests are the cases of "Let him run the rest of the way".
+// Letting him run, on the page. run.tests checks which runs are found.
 import test_tabs { BrowserTab, becomes_true, css, open_tab, wait }
 import ./draft { Draft }
 import ./parcel

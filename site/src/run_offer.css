@@ -1,0 +1,1 @@
+.run { height: var(--run-height); }
