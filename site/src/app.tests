@@ -1,5 +1,7 @@
 import test_tabs { css, open_tab, wait }
+import ./parcel
 import ./testing/player { name_shown, score_shown, verdict_shown }
+import ./testing/samples
 import ./town
 
 with test_tabs
@@ -135,4 +137,25 @@ test "pressing things at random breaks nothing" {
   tab = open_tab("/?street={each(1, 33)}")
   tab.run_random_steps(40)
   expect tab.count(css(".board")) == 1
+}
+
+test "the last street of all leads round to the first" {
+  set_time_limit(120s)
+  tab = open_tab("/?street=9999")
+  player.walk_home(tab, "1>v^<< 2^ 1> 2^ 1v^v^>")
+  expect score_shown(tab) == "13 steps · par 13"
+  tab.click("Next street")
+  expect tab.address() == "/?street=1" and name_shown(tab) == "One Good Turn"
+}
+
+test "an address that names both kinds of street goes by the painted one, even if it's damaged" {
+  tab = open_tab("{samples.address_of(samples.mas_yard())}&street=5")
+  expect name_shown(tab) == "Ma's Yard 2"
+  tab.visit("/?street=5&painted={parcel.pack(samples.mas_yard())}")
+  expect name_shown(tab) == "Ma's Yard 2"
+
+  tab.visit("/?street=5&painted=00")
+  expect tab.is_visible("This street can't be opened.")
+  for key in ["right", "f"] { tab.press(key) }
+  expect player.all_saved(tab) == []
 }

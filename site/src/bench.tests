@@ -82,3 +82,16 @@ test "the largest draft, with the widest name, fits a phone" {
   expect sign.x < name.x and name.x + name.width < sign.x + sign.width - 9.0
   expect not tab.overflows_horizontally(css("html"))
 }
+
+test "a removal that's undone brings the win back, and a name that's refused isn't shared" {
+  tab = open_copy(1)
+  for target in ["Find a way home", painter.square(3, 2)] { tab.click(target) }
+  tab.press("backspace")
+  expect tab.texts(css(".chosen")) == ["Column 3, row 2: Road"]
+  expect faults(tab) == ["There's no Zangbeto."]
+  tab.press("ctrl+z")
+  expect painter.standing_shown(tab) == "This street has been won in 5 steps, and can be shared."
+  tab.type("Name", "Rue du Marché")
+  for button in ["Share", "Open"] { tab.click(button) }
+  expect name_shown(tab) == "One Good Turn" and player.steps_shown(tab) == 0
+}

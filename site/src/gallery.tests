@@ -1,6 +1,7 @@
 import test_tabs { BrowserTab, css, open_tab }
 import ./name { Name }
 import ./parcel
+import ./testing/painter
 import ./testing/player { name_shown, steps_shown, walk }
 import ./testing/samples { address_of, mas_yard }
 
@@ -112,4 +113,18 @@ fn listed_on_opening(tab: BrowserTab) -> List<Text> {
   names = listed(tab)
   tab.click("Close")
   names
+}
+
+test "a shared street that another tab removes stays as it is, and a step lists it again" {
+  playing = painter.share_copy(2)
+  playing.click("Open")
+  walk(playing, "^>")
+  watching = open_tab("/?street=1")
+  watching.click("Streets")
+  remove_from_board(watching, "Twice Round")
+  expect listed(watching) == [] and steps_shown(playing) == 2
+  walk(playing, "<")
+  expect watching.is_visible("Twice Round, begun, not yet solved")
+  playing.reload()
+  expect steps_shown(playing) == 3
 }

@@ -1,4 +1,6 @@
+import crc
 import test_tabs { css, open_tab, wait }
+import ./testing/painter
 import ./testing/player { crier_says, go_to_street, score_shown, steps_shown, walk }
 
 with test_tabs
@@ -217,4 +219,24 @@ test "an old save that ends in passes gets a run, or opens at its start, and kee
   expect steps_shown(tab) == 0 and tab.is_disabled("Redo")
   tab.click("Streets")
   expect tab.texts(css(".entry:has(.star) .numeral")) == ["4", "31"]
+}
+
+test "a painted street's old save is begun, and redoing its last pass wins" {
+  tab = painter.share_copy(2)
+  code = (tab.attribute("Open", "href") else "").strip_prefix("?painted=") else panic("no parcel")
+  tab.click("Close")
+  moves = "[0,1,3,2,-1,-1]"
+  checksum = crc.crc32(0, "{code} 5 {moves}")
+  tab.store(
+    :local,
+    "painted-steps/{code}",
+    "\{\"moves\":{moves},\"steps\":5,\"checksum\":{checksum}}",
+  )
+  for button in ["Streets", "Twice Round, begun, not yet solved"] { tab.click(button) }
+  expect steps_shown(tab) == 5
+  tab.click("Redo")
+  player.see_home(tab)
+  expect player.verdict_shown(tab) == "Not one step wasted."
+  tab.click("Streets")
+  expect tab.is_visible("Twice Round, solved in 6 steps, par 6")
 }

@@ -124,3 +124,14 @@ test "a thief's arrow covers neither his partner's nor the one on a marker" {
     expect arrows.count(other => other.overlaps(middle)) == 1
   }
 }
+
+test "the pointer's preview comes before the focus's, which is back once the pointer leaves" {
+  tab = open_tab("/?street=5")
+  walk(tab, "<<")
+  while not tab.is_focused("Step left") { tab.press("tab") }
+  expect crier_says(tab) == "Next, the thief runs right."
+  tab.hover("Step down")
+  expect crier_says(tab) == "Next, the thief runs up and escapes."
+  tab.hover(css("h1"))
+  expect crier_says(tab) == "Next, the thief runs right."
+}

@@ -2,6 +2,7 @@ import test_tabs { css, open_tab, wait }
 import ./testing/painter { finding_shown, open_copy, standing_shown }
 import ./testing/player { crier_says, score_shown, steps_shown, verdict_shown, walk }
 import ./testing/samples
+import ./town
 
 with test_tabs
 
@@ -91,4 +92,22 @@ test "a search's finding is shown until the draft changes" {
   expect finding_shown(tab) == "There's a way home, and it's par 5."
   painter.paint(tab, "Eraser", 6, 3)
   expect tab.count(css(".finding")) == 0 and standing_shown(tab) == unwon
+}
+
+test "a trial leaves the copied street's steps alone, and isn't where the player last stepped" {
+  tab = open_tab("/?street=8")
+  walk(tab, ">>v")
+  tab.press("z")
+  player.go_to_street(tab, 4)
+  walk(tab, ">")
+  player.go_to_street(tab, 8)
+  for button in ["Paint a street", "Copy {town.designs[7].name}", "Try it"] { tab.click(button) }
+  expect steps_shown(tab) == 0
+  walk(tab, ">>v^")
+  expect steps_shown(tab) == 4
+  for button in ["Restart", "Paint", "Back to the street"] { tab.click(button) }
+  expect steps_shown(tab) == 2
+  tab.click("Redo")
+  expect steps_shown(tab) == 3 and tab.is_disabled("Redo")
+  expect open_tab("/").address() == "/?street=4"
 }

@@ -46,3 +46,10 @@ pub fn rename(tab: BrowserTab, name: Str) {
 pub fn standing_shown(tab: BrowserTab) -> Text { text_of(tab, ".standing") }
 
 pub fn finding_shown(tab: BrowserTab) -> Text { text_of(tab, ".finding") }
+
+// Shares a copy of a designed street, and leaves the dialog with its address open.
+pub fn share_copy(number: Int) -> BrowserTab {
+  tab = open_copy(number)
+  for button in ["Find a way home", "Share"] { tab.click(button) }
+  tab
+}
