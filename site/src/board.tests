@@ -77,3 +77,14 @@ test "each thief is dressed in his own color" {
     expect (tab.attribute(css(".thief-{i} .shirt"), "style") else "").contains(color)
   }
 }
+
+test "nothing lands on its mat when a solved street is opened in the middle of an encore" {
+  walk(open_tab("/?street=2"), "^><v^^")
+  tab = open_tab("/?street=1")
+  player.walk_home(tab, ">>><>")
+  tab.click("Dance again")
+  wait(500ms)
+  expect tab.count(css(".door.returned")) == 0
+  tab.click("Next street")
+  expect tab.count(css(".door.returned")) == 1 and tab.count(css(".door.missed")) == 0
+}
