@@ -30,7 +30,7 @@ test "a route of the player's own dances as cleanly" (number: StreetNumber, choi
   play = wandered(number, choices)
   expect dance_flaw(play.positions) == none
   level = town.visit(number).1
-  route = hint.way_home(level, play, hint.Route {}).route
+  route = hint.guide(level, play, hint.Route {}).route
   expect dance_flaw(positions_along(level, route.moves)) == none
 }
 

@@ -23,7 +23,7 @@ pub view Crier() {
       some(:step(move)) => <span class="hint">" Try a step {move.direction.name}."</span>
       some(:go_back(steps)) => <span class="way-back">
         if game.outcome == :underway {
-          <span class="reason">" {reason(game.advice.is_lost)}"</span>
+          <span class="reason">" {reason(game.guidance.is_lost)}"</span>
         }
         <button class="tin bright hint" on.click={game.go_back_as_hinted()}>
           "Go back {steps.with_noun("step", "steps")}"

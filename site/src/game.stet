@@ -5,7 +5,7 @@ import ./bookmark { Bookmark }
 import ./forecast
 import ./gallery
 import ./grid { Direction }
-import ./hint { Advice, Hint }
+import ./hint { Guidance, Hint }
 import ./journal
 import ./motion
 import ./play { Play }
@@ -39,7 +39,7 @@ pub var focused_on: Direction? = none
 
 // A hint lasts until the player does something. Its route is kept, so that the next one agrees.
 pub var shown_hint: Hint? = none
-pub var advice = Advice {}
+pub var guidance = Guidance {}
 
 // The turn that the drawing has reached. It chases the real one, so no input waits for an
 // animation.
@@ -163,7 +163,7 @@ fn begin(take resumed: Play) {
   @shown_time = F64(@play.steps)
   @let_run_at = none
   @has_advanced = false
-  @advice = Advice {}
+  @guidance = Guidance {}
 }
 
 pub fn go_to(number: StreetNumber) { router.push(StreetId.numbered(number).address()) }
@@ -302,8 +302,8 @@ pub fn restart() {
 
 pub fn ask_for_hint() {
   if @screen != :street or @outcome == :solved { return }
-  @advice = hint.way_home(@place.level, @play, @advice.route)
-  found = hint.along(@play, @advice.route.moves)
+  @guidance = hint.guide(@place.level, @play, @guidance.route)
+  found = hint.along(@play, @guidance.route.moves)
   if found is some(:step(move)) { choose(move.guardian) }
   @shown_hint = found
 }

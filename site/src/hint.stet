@@ -18,7 +18,7 @@ pub const effort = 6000
 pub data Route { moves: List<Move> = [], own_steps: Int = 0 }
 
 // `is_lost` means that the street certainly can't be won from where the player stands.
-pub data Advice { route: Route = Route {}, is_lost: Bool = false }
+pub data Guidance { route: Route = Route {}, is_lost: Bool = false }
 
 spec fn leads_home(layout: Layout, route: Route) -> Bool {
   replayed(layout.street, layout.start, route.moves) is some(end)
@@ -28,7 +28,7 @@ spec fn leads_home(layout: Layout, route: Route) -> Bool {
 // A winning route from the start, which keeps as many of the player's steps as it can find a way
 // to. `earlier` is the route that the last hint came from. It's dropped once the player has taken
 // back any of their own steps in it, or hints would lead them through those again.
-pub fn way_home(level: Level, play: Play, earlier: Route) -> Advice {
+pub fn guide(level: Level, play: Play, earlier: Route) -> Guidance {
   require play.layout == level.layout()
   claim leads_home(play.layout, result.route)
 
@@ -59,14 +59,14 @@ pub fn way_home(level: Level, play: Play, earlier: Route) -> Advice {
     if finding is :solution(rest) {
       moves = play.moves[..kept] + rest
       if wins(street, start, moves) {
-        return Advice { route: Route { moves, own_steps: kept }, is_lost }
+        return Guidance { route: Route { moves, own_steps: kept }, is_lost }
       }
     }
 
-    if kept == play.steps and route_by_run(play) is some(route) { return Advice { route } }
+    if kept == play.steps and route_by_run(play) is some(route) { return Guidance { route } }
   }
 
-  Advice { route: known, is_lost }
+  Guidance { route: known, is_lost }
 }
 
 // The player's own steps, and then the run that's on offer.

@@ -14,7 +14,7 @@ test "from wherever a player has wandered, following the hints wins" (
   var play = wandered(number, choices), route = Route {}
   for asked in 0..100 {
     if play.outcome() == :solved { break }
-    route = way_home(level, play, route).route
+    route = guide(level, play, route).route
     match along(play, route.moves) else panic("there's no hint") {
       :step(move) => expect play.step(move)
       :go_back(steps) => {
@@ -29,13 +29,13 @@ test "from wherever a player has wandered, following the hints wins" (
 
 test "a hint keeps the player's own steps, if they can still win" {
   play = played(2, "v")
-  expect along(play, way_home(town.visit(2).1, play, Route {}).route.moves)
+  expect along(play, guide(town.visit(2).1, play, Route {}).route.moves)
     == :step(Move { guardian: 0, direction: :right })
 }
 
 test "a hint can be had after twenty thousand steps" {
   play = played(8, ">>" + "v^".repeat(9999))
-  expect along(play, way_home(town.visit(8).1, play, Route {}).route.moves) is some(:step(_))
+  expect along(play, guide(town.visit(8).1, play, Route {}).route.moves) is some(:step(_))
 }
 
 test "a hint chooses the guardian and marks its step, until that's taken" with test_tabs {
@@ -86,11 +86,11 @@ test "whatever was hinted and undone before, hints take the fewest steps from wh
       expect play.step(move)
     }
 
-    route = way_home(level, play, route).route
+    route = guide(level, play, route).route
     for _ in 0..rng.below(play.steps + 1) { play.undo() }
   }
 
-  route = way_home(level, play, route).route
+  route = guide(level, play, route).route
   if along(play, route.moves) is some(:go_back(steps)) {
     for _ in 0..steps { play.undo() }
   }

@@ -15,11 +15,12 @@ pub data Run { moves: List<Move>, positions: List<Position> }
 pub fn find(street: Street, start: Position) -> Run? {
   claim if result is some(found) { is_run(street, start, found) }
 
-  checked(street, start, try pacing.search(street, start, try way_home(street, start), effort))
+  way = try way_if_left_alone(street, start)
+  checked(street, start, try pacing.search(street, start, way, effort))
 }
 
 // The thieves, turn by turn, if the guardians stood still. This is none unless all would get home.
-fn way_home(street: Street, start: Position) -> List<List<Thief>>? {
+fn way_if_left_alone(street: Street, start: Position) -> List<List<Thief>>? {
   courses = start.thieves.map(thief => rules.course(street, start, thief))
   if not courses.all(course => course.any(it => rules.is_home(street, it))) { return none }
   List.filled_by(

@@ -75,7 +75,7 @@ test "and along each designed street's solution, and a step off it" {
 
 fn would_get_home(drawing: Str) -> Bool {
   (street, start) = sketch.read(drawing) else panic("a bad sketch")
-  way_home(street, start) is not none
+  way_if_left_alone(street, start) is not none
 }
 
 test "left alone, a thief gets home by way of signs, walls and a guardian that stands still" {
@@ -136,10 +136,10 @@ test "the search gives up, and makes no offer, when its effort is spent" {
     ## ## ## ## ## ## ## ## ##
     """)
     else panic("a bad sketch")
-  expect way_home(street, start) is not none and find(street, start) is none
+  expect way_if_left_alone(street, start) is not none and find(street, start) is none
 
   play = played(9, "><")
-  way = way_home(play.layout.street, play.position()) else panic("he'd get home")
+  way = way_if_left_alone(play.layout.street, play.position()) else panic("he'd get home")
   expect pacing.search(play.layout.street, play.position(), way, 5) is none
   expect pacing.search(play.layout.street, play.position(), way, effort) is not none
 }

@@ -6,22 +6,22 @@ import ../grid { Spin }
 import ../level { Level }
 import ../rules
 import ../solver
-import ./draft { Draft, Recipe }
-import ./route { wander }
+import ./candidate { Candidate, Recipe }
+import ./track { wander }
 
 const least_par = 11
 
-// Drafts are drawn until one is solved by the search, and is worth playing.
+// Candidates are drawn until one is solved by the search, and is worth playing.
 pub fn level_for(seed: Int) -> Level {
   var rng = random.new(seed)
   recipe = recipe_for(seed)
   loop {
-    route = wander(edit rng, recipe.corners) else continue
-    limits = solver.Limits { steps: route.squares.size + 1, effort: 1000 }
-    draft = Draft.around(route, recipe, edit rng) else continue
-    if not is_urgent(draft) { continue }
-    solution = solver.solve(draft.street, draft.start, limits) else continue
-    level = Level.verified(copy draft.street, copy draft.start, solution) else continue
+    track = wander(edit rng, recipe.corners) else continue
+    limits = solver.Limits { steps: track.squares.size + 1, effort: 1000 }
+    candidate = Candidate.around(track, recipe, edit rng) else continue
+    if not is_urgent(candidate) { continue }
+    solution = solver.solve(candidate.street, candidate.start, limits) else continue
+    level = Level.verified(copy candidate.street, copy candidate.start, solution) else continue
     if is_worth_playing(level) { return level }
   }
 }
@@ -39,9 +39,10 @@ fn recipe_for(seed: Int) -> Recipe {
 }
 
 // Left alone, a thief would get away.
-fn is_urgent(draft: Draft) -> Bool {
-  draft.start.thieves.any(thief => {
-    forecast.trail(draft.street, draft.start, thief).any(at => draft.street.ground(at) == :way_out)
+fn is_urgent(candidate: Candidate) -> Bool {
+  candidate.start.thieves.any(thief => {
+    forecast.trail(candidate.street, candidate.start, thief)
+      .any(at => candidate.street.ground(at) == :way_out)
   })
 }
 

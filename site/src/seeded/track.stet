@@ -6,7 +6,7 @@ pub const width = 8
 pub const height = 7
 
 // `squares` runs from where he starts to where the elders wait. A sign will hang at each corner.
-pub data Route { heading: Direction, squares: List<Square>, corners: List<Square> }
+pub data Track { heading: Direction, squares: List<Square>, corners: List<Square> }
 
 // The outermost squares are kept for houses, shops and ways out.
 pub fn is_inside(square: Square) -> Bool {
@@ -19,21 +19,21 @@ pub fn any_square(edit rng: Rng) -> Square {
 
 pub fn any_direction(edit rng: Rng) -> Direction { Direction.all[rng.below(4)] }
 
-// A route may cross itself, but only where both stretches run straight. This is none if it strays.
-pub fn wander(edit rng: Rng, corners: Int) -> Route? {
+// A track may cross itself, but only where both stretches run straight. This is none if it strays.
+pub fn wander(edit rng: Rng, corners: Int) -> Track? {
   var at = any_square(edit rng), heading = any_direction(edit rng)
-  var route = Route { heading, squares: [at], corners: [] }
+  var track = Track { heading, squares: [at], corners: [] }
   for stretch in 0..=corners {
     for _ in 0..2 + rng.below(3) {
       at = at.toward(heading)
-      if not is_inside(at) or route.corners.has(at) or at == route.squares[0] { return none }
-      route.squares.push(at)
+      if not is_inside(at) or track.corners.has(at) or at == track.squares[0] { return none }
+      track.squares.push(at)
     }
 
-    if route.squares.count(square => square == at) > 1 { return none }
-    if stretch < corners { route.corners.push(at) }
+    if track.squares.count(square => square == at) > 1 { return none }
+    if stretch < corners { track.corners.push(at) }
     heading = turned(heading, Spin.all[rng.below(2)])
   }
 
-  route
+  track
 }
