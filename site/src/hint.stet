@@ -1,17 +1,15 @@
 // A hint is part of a whole winning route, so following hints always gets the thieves home.
-import ./dead_end { DeadEnd, a_trap_cannot_be_won, cannot_be_won }
+import ./dead_end { cannot_be_won }
 import ./level { Layout, Level, wins }
 import ./play { Play, positions_follow_from_moves }
 import ./promises { all_are_home, replayed }
 import ./rules { Move }
-import ./solver { Finding }
-import ./street { Position, Street }
+import ./solver
 
 pub type Hint = step(Move) | go_back(steps: Int)
 
-// These keep the page from stalling. If the searches give up, a route that's known is used.
+// This keeps the page from stalling. If the searches give up, a route that's known is used.
 const most_searches = 8
-pub const effort = 6000
 
 // The first `own_steps` moves were the player's, and may wander. The rest waste nothing, unless
 // they're a run's.
@@ -54,8 +52,8 @@ pub fn guide(level: Level, play: Play, earlier: Route) -> Guidance {
   for kept in reverse furthest_back..play.steps + 1 {
     invariant kept > play.steps or play.offered_run() is none
 
-    finding = solver.search(street, play.positions[kept], solver.Limits { effort })
-    if kept == play.steps { is_lost = rules_out_a_win(finding, street, play.position()) }
+    finding = solver.search(street, play.positions[kept], solver.page_limits)
+    if kept == play.steps { is_lost = finding.rules_out_a_win(street, play.position()) }
     if finding is :solution(rest) {
       moves = play.moves[..kept] + rest
       if wins(street, start, moves) {
@@ -82,18 +80,6 @@ fn route_by_run(play: Play) -> Route? {
   if not ahead.let_run() { return none }
   proof positions_follow_from_moves(ahead, ahead.steps)
   Route { moves: ahead.moves, own_steps: play.steps }
-}
-
-// A search also runs out if every way home is too long for it, so its word isn't enough.
-pub fn rules_out_a_win(finding: Finding, street: Street, here: Position) -> Bool {
-  claim if result { cannot_be_won(street, here) }
-
-  :ran_out(reached) = finding else return false
-  positions = Set.of(reached.keys() + [here])
-  evidence = DeadEnd { positions, strays: solver.strays(street, here) }
-  if not evidence.traps(street, here) { return false }
-  proof a_trap_cannot_be_won(evidence, street, here)
-  true
 }
 
 // What the player should do next to follow a route. This is none once they're at its end.

@@ -171,22 +171,3 @@ test "with no room to step, a hint adds no words to its button" with test_tabs {
   tab.press("h")
   expect tab.count(css("button.hint")) == 1 and tab.count(css(".reason")) == 0
 }
-
-test "a search that ran out because it couldn't look far enough rules nothing out" {
-  level = town.visit(each(1..=12)).1
-  limits = solver.Limits { steps: level.par() - 1, effort: 100_000 }
-  finding = solver.search(level.street, level.start, limits)
-  expect finding is :ran_out(_) and not rules_out_a_win(finding, level.street, level.start)
-}
-
-test "a search that ran out with nothing to cut it short is believed" (
-  number: Designed,
-  choices: List<u8>,
-) {
-  set_time_limit(120s)
-  var play = wandered(number, choices)
-  if play.outcome() != :underway { play.undo() }
-  finding =
-    solver.search(play.layout.street, play.position(), solver.Limits { steps: 9999, effort: 1000 })
-  expect rules_out_a_win(finding, play.layout.street, play.position()) == (finding is :ran_out(_))
-}

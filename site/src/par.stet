@@ -1,6 +1,5 @@
-// The one search that a painted street gets, which has a hint's limits.
+// The one search that a painted street gets.
 import ./dead_end { cannot_be_won }
-import ./hint
 import ./level { Level }
 import ./solver
 import ./street { Position, Street }
@@ -11,12 +10,12 @@ pub fn search(street: Street, start: Position) -> Verdict {
   claim if result == :hopeless { cannot_be_won(street, start) }
   claim if result is :shortest(level) { level.street == street and level.start == start }
 
-  finding = solver.search(street, start, solver.Limits { effort: hint.effort })
+  finding = solver.search(street, start, solver.page_limits)
   if finding is :solution(moves) and Level.verified(street, start, moves) is some(level) {
     return :shortest(level)
   }
 
-  if hint.rules_out_a_win(finding, street, start) { :hopeless } else { :not_found }
+  if finding.rules_out_a_win(street, start) { :hopeless } else { :not_found }
 }
 
 // The same street, with the fewest steps for its par. This is none if the search can't find

@@ -1,11 +1,14 @@
 // Finds a shortest solution by A* search. It only proposes: level.stet checks a solution, and
 // dead_end.stet checks that there's none.
-import ./dead_end { lucky_steps }
+import ./dead_end { DeadEnd, a_trap_cannot_be_won, cannot_be_won, lucky_steps }
 import ./rules { Move }
 import ./street { Position, Street, Thief }
 
 // `effort` is how many positions the search may look at before it gives up.
 pub data Limits { steps: Int = 60, effort: Int }
+
+// For a search that a player waits for, which mustn't stall the page.
+pub const page_limits = Limits { effort: 6000 }
 
 pub data Node { position: Position, steps: Int, came_by: (Int, Move)? }
 
@@ -45,8 +48,20 @@ pub fn search(street: Street, start: Position, limits: Limits) -> Finding {
   :ran_out(fewest_steps)
 }
 
+// A search also runs out if every way home is too long for it, so its word isn't enough.
+pub fn Finding.rules_out_a_win(self, street: Street, here: Position) -> Bool {
+  claim if result { cannot_be_won(street, here) }
+
+  :ran_out(reached) = self else return false
+  positions = Set.of(reached.keys() + [here])
+  evidence = DeadEnd { positions, strays: strays(street, here) }
+  if not evidence.traps(street, here) { return false }
+  proof a_trap_cannot_be_won(evidence, street, here)
+  true
+}
+
 // The states of a thief that the search doesn't follow up, since no luck would get him home.
-pub fn strays(street: Street, start: Position) -> Set<Thief> {
+fn strays(street: Street, start: Position) -> Set<Thief> {
   sources = thief_sources(street, start)
   distances = thief_distances(street, sources)
   Set.of(sources.keys().filter(thief => not distances.has(thief)))
