@@ -1,4 +1,5 @@
 // What each thief is about to do, in the form that the page shows it.
+import ./course
 import ./grid { Square }
 import ./rules { Intent, Move }
 import ./street { Position, Street, Thief }
@@ -34,7 +35,7 @@ fn bears_out(street: Street, position: Position, move: Move, supposed: Position)
 
 // The squares that a thief would run through if the guardians stood still.
 pub fn trail(street: Street, position: Position, thief: Thief) -> List<Square> {
-  rules.course(street, position, thief).map(runner => runner.at)
+  course.of(street, position, thief).map(runner => runner.at)
 }
 
 // What the thieves are called on a street that has two.

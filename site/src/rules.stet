@@ -1,7 +1,6 @@
 // A turn: one guardian steps, its wind swings the signs, and then each thief moves.
 import ./grid { Direction, Spin, Square, turned }
 import ./promises { is_allowed, replayed }
-import ./run { left_alone, nothing_new_follows }
 import ./street { Ground, Guardian, Position, Sign, Street, Thief }
 
 pub data Move { guardian: Int, direction: Direction }
@@ -85,41 +84,6 @@ pub fn moved(street: Street, position: Position, thief: Thief) -> Thief {
       Thief { at, heading: way, sack: thief.sack.filter(shop => ground != :door(shop)) }
     }
   }
-}
-
-pub fn moved_unless_gone(street: Street, position: Position, thief: Thief) -> Thief? {
-  if street.ground(thief.at) == :way_out { none } else { moved(street, position, thief) }
-}
-
-// All that a thief would go through if the guardians stood still, until he gets away or starts to
-// repeat himself.
-pub fn course(street: Street, position: Position, thief: Thief) -> List<Thief> {
-  claim every i, state in result { left_alone(street, position, thief, i) == state }
-  claim every turns: Int {
-    if left_alone(street, position, thief, turns) is some(state) { result.has(state) }
-  }
-
-  var seen = Set<Thief>(), states = List<Thief>(), runner = copy thief
-  while not seen.has(runner) {
-    invariant every state: Thief { seen.has(state) == states.has(state) }
-    invariant left_alone(street, position, thief, states.size) == runner
-    invariant every state in states {
-      moved_unless_gone(street, position, state) is some(next)
-        and (next == runner or states.has(next))
-    }
-
-    seen.add(copy runner)
-    states.push(copy runner)
-    runner = moved_unless_gone(street, position, runner) else break
-  }
-
-  prove every turns: Int {
-    if left_alone(street, position, thief, turns) is some(state) { states.has(state) }
-  } by {
-    nothing_new_follows(street, position, thief, states, turns)
-  }
-
-  states
 }
 
 // The first half of a turn: the guardian has stepped and the signs have swung.

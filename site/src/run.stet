@@ -1,9 +1,10 @@
 // A run is a list of steps that leave every thief, turn for turn, to the way home that he'd take if
 // the guardians stood still.
-import ./pacing
+import ./course { left_alone }
 import ./forecast { outlook }
+import ./pacing
 import ./promises { all_are_home, goes_as_shown }
-import ./rules { Move, after_turn, moved_unless_gone }
+import ./rules { Move, after_turn }
 import ./street { Position, Street, Thief }
 
 // The search is made at every turn, so this keeps it to a blink.
@@ -21,11 +22,11 @@ pub fn find(street: Street, start: Position) -> Run? {
 
 // The thieves, turn by turn, if the guardians stood still. This is none unless all would get home.
 fn way_if_left_alone(street: Street, start: Position) -> List<List<Thief>>? {
-  courses = start.thieves.map(thief => rules.course(street, start, thief))
-  if not courses.all(course => course.any(it => rules.is_home(street, it))) { return none }
+  courses = start.thieves.map(thief => course.of(street, start, thief))
+  if not courses.all(states => states.any(it => rules.is_home(street, it))) { return none }
   List.filled_by(
-    try courses.map(course => course.size).max(),
-    turn => courses.map(course => course[min(turn, course.size - 1)]),
+    try courses.map(states => states.size).max(),
+    turn => courses.map(states => states[min(turn, states.size - 1)]),
   )
 }
 
@@ -72,12 +73,6 @@ pub spec fn are_left_alone(street: Street, start: Position, turns: Int, now: Pos
   }
 }
 
-// A thief after some turns in which the guardians stand still, or none if he has got away.
-pub spec fn left_alone(street: Street, still: Position, thief: Thief, turns: Int) -> Thief? {
-  if turns <= 0 { return thief }
-  moved_unless_gone(street, still, try left_alone(street, still, thief, turns - 1))
-}
-
 spec fn is_home_after(street: Street, still: Position, thief: Thief, turns: Int) -> Bool {
   left_alone(street, still, thief, turns) is some(now)
     and street.ground(now.at) == :elders
@@ -86,24 +81,6 @@ spec fn is_home_after(street: Street, still: Position, thief: Thief, turns: Int)
 
 pub spec fn all_home_after(street: Street, position: Position, turns: Int) -> Bool {
   every thief in position.thieves { is_home_after(street, position, thief, turns) }
-}
-
-// A thief who has got away, or has come round to where he once was, does nothing new.
-pub proof fn nothing_new_follows(
-  street: Street,
-  still: Position,
-  thief: Thief,
-  states: List<Thief>,
-  turns: Int,
-) {
-  require states.has(thief)
-  require every state in states {
-    if moved_unless_gone(street, still, state) is some(next) { states.has(next) }
-  }
-
-  claim if left_alone(street, still, thief, turns) is some(state) { states.has(state) }
-
-  if turns > 0 { nothing_new_follows(street, still, thief, states, turns - 1) }
 }
 
 pub proof fn a_run_starts_as_shown(street: Street, start: Position, move: Move, next: Position) {
