@@ -2,17 +2,15 @@
 // back to one is through the rules.
 import crc
 import json { Json }
-import ./grid { Direction }
 import ./level { Layout }
+import ./move_codes { code_of, move_of }
+import ./old_passes { are_kept }
 import ./play { Play, every_play_can_be_resumed, positions_follow_from_moves }
 import ./promises { replayed }
-import ./rules { Move }
-import ./run
-import ./street { Position, Street }
 import ./venue { StreetId }
 
-// The first `steps` moves have been played, and the rest can be redone. So that a long game stays
-// small, 0 to 3 stand for the first guardian's up, right, down and left, and 4 to 7 the second's.
+// The first `steps` moves have been played, and the rest can be redone. They're kept as their
+// codes, so that a long game stays small.
 pub data Bookmark { moves: List<Int>, steps: Int, checksum: u32? = none }
 pub Bookmark is Json { is_saved = true }
 
@@ -24,30 +22,17 @@ pub fn Bookmark.new(id: StreetId, play: Play) -> Bookmark {
 // A bookmark that the rules refuse gives the street's start.
 pub fn Bookmark.resume(self, layout: Layout) -> Play {
   // It's followed in full, or else not at all.
-  claim result.moves.is_empty()
-    or (result.steps == @steps and are_kept(@moves.map(move_of), result.moves))
+  claim result.moves.is_empty() or (result.steps == @steps and are_kept(@moves, result.moves))
 
-  moves = without_passes(layout.street, layout.start, @moves.map(move_of)) else return Play(layout)
-  Play.resumed(layout, moves, @steps) else Play(layout)
+  if old_passes.are_in(@moves) {
+    return old_passes.resume(layout, @moves, @steps) else Play(layout)
+  }
+
+  @replay(layout)
 }
 
-// The guardians once stood still for a run, and old saves and parcels have -1 for each such turn.
-// That reads as a step of no guardian, which the rules refuse.
-pub const pass = move_of(-1)
-
-// The same moves, with today's run in place of any passes at their end. This is none if there's no
-// run of that length.
-pub fn without_passes(street: Street, start: Position, moves: [Move]) -> List<Move>? {
-  claim if result is some(found) { are_kept(moves, found) }
-
-  if moves.last() != pass { return moves }
-  stepped = (moves.find_last_where(move => move != pass) else -1) + 1
-  rest = try run.find(street, try rules.after_turns(street, start, moves[..stepped]))?.moves
-  if stepped + rest.size == moves.size { moves[..stepped] + rest } else { none }
-}
-
-spec fn are_kept(saved: [Move], moves: [Move]) -> Bool {
-  moves.size == saved.size and every i, move in saved { move == pass or moves[i] == move }
+fn Bookmark.replay(self, layout: Layout) -> Play {
+  Play.resumed(layout, @moves.map(move_of), @steps) else Play(layout)
 }
 
 // Whether the street would open past its start. Making a seeded street takes a while, and the
@@ -55,7 +40,7 @@ spec fn are_kept(saved: [Move], moves: [Move]) -> Bool {
 // replayed.
 pub fn Bookmark.is_past_start(self, id: StreetId) -> Bool {
   if @steps <= 0 { return false }
-  (@checksum == checksum_of(id, @moves, @steps) and not @moves.has(code_of(pass)))
+  (@checksum == checksum_of(id, @moves, @steps) and not old_passes.are_in(@moves))
     or (id.level() is some(level) and @resume(level.layout()).steps > 0)
 }
 
@@ -63,16 +48,12 @@ fn checksum_of(id: StreetId, moves: List<Int>, steps: Int) -> u32 {
   crc.crc32(0, "{id.text()} {steps} {json.encode(moves)}")
 }
 
-pub fn code_of(move: Move) -> Int { 4 * move.guardian + Int(move.direction) }
-
-pub fn move_of(code: Int) -> Move {
-  Move { guardian: code.floor_div(4), direction: Direction.all[code.floor_mod(4)] }
-}
-
 // A street that's saved and read back is exactly as it was left, with all that can be undone or
-// redone, however long the game.
+// redone, however long the game. No save of today's has a pass, so `resume` has only to replay it.
 pub proof fn a_street_comes_back_as_it_was_left(id: StreetId, play: Play) {
   claim json.try_decode<Bookmark>(json.encode(Bookmark(id, play))) is some(found)
+    and not old_passes.are_in(found.moves)
+    and found.replay(play.layout) == play
     and if found.resume(play.layout) returns resumed { resumed == play }
 
   // Each move is some guardian's, so none is taken for a pass.

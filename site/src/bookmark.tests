@@ -12,11 +12,6 @@ test "a play comes back from its bookmark, with what was undone" (
     == play
 }
 
-// Players' browsers hold these numbers, so they can't change their meaning.
-test "each number stands for the same step that it always has" {
-  expect [0, 1, 2, 3, 4, 5, 6, 7].map(move_of) == plays.moves("1^>v< 2^>v<")
-}
-
 test "a bookmark is dropped whole if the rules refuse any of it, even a step that was undone" {
   start = played(6, "")
   expect Bookmark { moves: [2, 0, 3], steps: 3 }.resume(start.layout) == played(6, "v^<")
@@ -32,33 +27,6 @@ test "a bookmark is dropped whole if the rules refuse any of it, even a step tha
   ] {
     expect refused.resume(start.layout) == start
   }
-}
-
-test "passes at the end give way to the run, however many of them were undone" {
-  var play = played(4, ">>^")
-  expect play.let_run()
-  for steps in reverse 0..=7 {
-    expect Bookmark { moves: [1, 1, 0, -1, -1, -1, -1], steps }.resume(play.layout) == play
-    play.undo()
-  }
-}
-
-test "passes are refused if there's no run of that length, or a step follows one" {
-  (number, codes) = each(
-    (31, [3, 3, 3, -1, -1, -1][..]),
-    (4, [1, 1, 0, -1, -1, -1, -1, -1][..]),
-    (4, [1, 1, 0, -1, -1, 2, 0][..]),
-    (4, [1, 1, 0, -1, -1, 2, -1][..]),
-  )
-
-  (start, steps) = (played(number, ""), each(2, codes.size))
-  old_save = Bookmark {
-    moves: codes,
-    steps,
-    checksum: checksum_of(:numbered(number), codes, steps),
-  }
-
-  expect old_save.resume(start.layout) == start and not old_save.is_past_start(:numbered(number))
 }
 
 test "no step can follow a win" {

@@ -1,6 +1,4 @@
-import crc
 import test_tabs { css, open_tab, wait }
-import ./testing/painter
 import ./testing/player { crier_says, go_to_street, score_shown, steps_shown, walk }
 
 with test_tabs
@@ -194,49 +192,4 @@ test "an address with no street goes by the old scores, if no last street can be
   tab.visit("/")
   tab.click("Streets")
   expect tab.address() == "/?street=2" and tab.is_visible("Street 1, solved in 5 steps, par 5")
-}
-
-// This is what the page saved when the Zangbeto stood still for a run.
-test "an old save that ends in passes gets a run, or opens at its start, and keeps its star" {
-  tab = test_tabs.open_blank_tab()
-  tab.store(
-    :local,
-    "progress",
-    `{"best":[[4,{"steps":7,"par":7}],[31,{"steps":6,"par":6}]],"last_solved":31}`,
-  )
-  tab.store(:local, "street/4", `{"moves":[1,1,0,-1,-1,-1,-1],"steps":7,"checksum":3011144962}`)
-  tab.store(:local, "street/31", `{"moves":[3,3,3,-1,-1,-1],"steps":6,"checksum":4215060935}`)
-  tab.visit("/?street=4")
-  expect steps_shown(tab) == 7 and tab.is_visible("Next street")
-  for _ in 0..4 {
-    before = player.drawn_at(tab, ".guardian")
-    tab.press("z")
-    wait(1s)
-    expect player.drawn_at(tab, ".guardian").distance(before) == 100.0
-  }
-
-  go_to_street(tab, 31)
-  expect steps_shown(tab) == 0 and tab.is_disabled("Redo")
-  tab.click("Streets")
-  expect tab.texts(css(".entry:has(.star) .numeral")) == ["4", "31"]
-}
-
-test "a painted street's old save is begun, and redoing its last pass wins" {
-  tab = painter.share_copy(2)
-  code = (tab.attribute("Open", "href") else "").strip_prefix("?painted=") else panic("no parcel")
-  tab.click("Close")
-  moves = "[0,1,3,2,-1,-1]"
-  checksum = crc.crc32(0, "{code} 5 {moves}")
-  tab.store(
-    :local,
-    "painted-steps/{code}",
-    "\{\"moves\":{moves},\"steps\":5,\"checksum\":{checksum}}",
-  )
-  for button in ["Streets", "Twice Round, begun, not yet solved"] { tab.click(button) }
-  expect steps_shown(tab) == 5
-  tab.click("Redo")
-  player.see_home(tab)
-  expect player.verdict_shown(tab) == "Not one step wasted."
-  tab.click("Streets")
-  expect tab.is_visible("Twice Round, solved in 6 steps, par 6")
 }

@@ -4,16 +4,17 @@
 //     a version, the width, the height, and the size of the name
 //     the name
 //     each square's ground, and then each square's figure
-//     each move of the win, if there is one, as a signed byte
+//     the code of each move of the win, if there is one, as a signed byte
 //     four bytes of checksum
 //
 // People's addresses hold these numbers, so they can't change their meaning.
 import codec
 import crc
-import ./bookmark { code_of, move_of, pass }
 import ./draft { Draft }
 import ./grid { Direction, Spin }
+import ./move_codes { code_of, move_of }
 import ./name { Name }
+import ./old_passes { pass_code }
 import ./plan { Cell, Figure, Outfit, Plan, Pole, Sack, Side }
 import ./promises { replayed }
 import ./rules { Move }
@@ -25,37 +26,33 @@ const header_size = 4
 const checksum_size = 4
 
 pub fn pack(draft: Draft) -> Text {
-  sealed(contents(draft.name, draft.plan, draft.win?.solution else []))
+  sealed(contents(draft.name, draft.plan, codes_of_win(draft)))
 }
 
+fn codes_of_win(draft: Draft) -> List<Int> { draft.win?.solution.map(code_of) else [] }
+
 // This is none unless the text is exactly what `pack` gives for some draft, or gave when a win
-// could have passes. Such a win ends in today's run instead, or else it's dropped.
+// could have passes.
 pub fn unpack(code: Str) -> Draft? {
   claim if result is some(found) {
-    pack(found) == code or any moves: List<Move> {
-      moves.has(pass) and sealed(contents(found.name, found.plan, moves)) == code
+    pack(found) == code or any win_codes: List<Int> {
+      win_codes.has(pass_code) and sealed(contents(found.name, found.plan, win_codes)) == code
     }
   }
 
   bytes = try codec.from_hex(code)
   if bytes.size < checksum_size { return none }
-  (name, plan, moves) = try read_contents(bytes[..bytes.size - checksum_size])
+  (name, plan, win_codes) = try read_contents(bytes[..bytes.size - checksum_size])
 
-  // This tests the version and the checksum, and leaves a street no second spelling.
-  if sealed(contents(name, plan, moves)) != code { return none }
+  // Packing it again tests the version and the checksum, and leaves a street no second spelling.
+  if old_passes.are_in(win_codes) {
+    if sealed(contents(name, plan, win_codes)) != code { return none }
+    return old_passes.draft_of(name, plan, win_codes)
+  }
 
   var found = Draft(name, plan)
-  if not moves.has(pass) {
-    return if moves.is_empty() or found.record_win(moves) { found } else { none }
-  }
-
-  // An unsound plan could have any number of guardians to search through.
-  if soundness.faults(plan).is_empty()
-      and bookmark.without_passes(plan.street(), plan.start(), moves) is some(steps) {
-    _ = found.record_win(steps)
-  }
-
-  found
+  if not win_codes.is_empty() and not found.record_win(win_codes.map(move_of)) { return none }
+  if pack(found) == code { found } else { none }
 }
 
 fn sealed(take bytes: List<u8>) -> Text {
@@ -63,16 +60,16 @@ fn sealed(take bytes: List<u8>) -> Text {
   codec.hex(bytes)
 }
 
-fn contents(name: Name, plan: Plan, moves: [Move]) -> List<u8> {
+fn contents(name: Name, plan: Plan, win_codes: [Int]) -> List<u8> {
   var bytes: List<u8> = [version, u8(plan.width), u8(plan.height), u8(name.size)]
   bytes.extend(name)
   bytes.extend(plan.cells.map(cell => ground_code(cell.ground)))
   bytes.extend(plan.cells.map(cell => figure_code(cell.figure)))
-  bytes.extend(moves.map(move => u8.wrap(i8(code_of(move)))))
+  bytes.extend(win_codes.map(code => u8.wrap(i8(code))))
   bytes
 }
 
-fn read_contents(bytes: [u8]) -> (Name, Plan, List<Move>)? {
+fn read_contents(bytes: [u8]) -> (Name, Plan, List<Int>)? {
   if bytes.size < header_size { return none }
   (width, height) = (try Side.of(bytes[1]), try Side.of(bytes[2]))
   grounds = header_size + Int(bytes[3])
@@ -86,7 +83,7 @@ fn read_contents(bytes: [u8]) -> (Name, Plan, List<Move>)? {
     figure: figure_of(bytes[figures + i]),
   })
 
-  (name, try Plan.of(width, height, cells), bytes[steps..].map(code => move_of(i8.wrap(code))))
+  (name, try Plan.of(width, height, cells), bytes[steps..].map(byte => Int(i8.wrap(byte))))
 }
 
 table ground_code(ground: Ground) -> u8 {
@@ -153,18 +150,24 @@ pub proof fn a_draft_arrives_as_it_was_painted(draft: Draft) {
 
   moves = draft.win?.solution else []
   a_win_has_no_pass(draft.plan.street(), draft.plan.start(), moves)
-  contents_read_back(draft.name, draft.plan, moves)
+  prove not old_passes.are_in(codes_of_win(draft)) and codes_of_win(draft).map(move_of) == moves
+  contents_read_back(draft.name, draft.plan, codes_of_win(draft))
 }
 
 proof fn a_win_has_no_pass(street: Street, start: Position, moves: [Move]) {
-  claim if replayed(street, start, moves) is not none { not moves.has(pass) }
+  claim if replayed(street, start, moves) is not none {
+    every move in moves { move.guardian >= 0 }
+  }
 
   if moves.size > 0 { a_win_has_no_pass(street, start, moves[..moves.size - 1]) }
 }
 
-proof fn contents_read_back(name: Name, plan: Plan, moves: [Move]) {
-  claim if contents(name, plan, moves) returns bytes {
-    read_contents(bytes) is some(found) and found.0 == name and found.1 == plan and found.2 == moves
+proof fn contents_read_back(name: Name, plan: Plan, win_codes: [Int]) {
+  claim if contents(name, plan, win_codes) returns bytes {
+    read_contents(bytes) is some(found)
+      and found.0 == name
+      and found.1 == plan
+      and found.2 == win_codes
   }
 
   // Each byte stands for just one thing, so the rest is a matter of where each part begins.

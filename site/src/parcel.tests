@@ -1,10 +1,9 @@
 import test_tabs { css, open_tab }
 import ./grid { Square }
 import ./soundness
-import ./testing/painter { standing_shown }
-import ./testing/player { score_shown }
+import ./testing/player
 import ./testing/plays { moves }
-import ./testing/samples { mas_yard, plan_of, won }
+import ./testing/samples { mas_yard, plan_of, twice_round_by_a_run, won }
 import ./town
 
 test "a won street comes back from its parcel" {
@@ -44,7 +43,7 @@ test "a parcel that's cut short, added to or has any one character changed is re
 fn forged(draft: Draft, at: Square, cell: Cell) -> Text {
   var plan = copy draft.plan
   plan.set(at, cell)
-  sealed(contents(draft.name, plan, draft.win?.solution else []))
+  sealed(contents(draft.name, plan, codes_of_win(draft)))
 }
 
 test "a parcel that's well formed is refused if its street is unsound, or its steps don't win" {
@@ -53,11 +52,12 @@ test "a parcel that's well formed is refused if its street is unsound, or its st
   expect unpack(forged(first, sign, Cell { ground: :road })) is none
   expect unpack(forged(mas_yard(), corner, Cell { ground: :elders })) is none
   expect unpack(forged(mas_yard(), corner, Cell { ground: :tree })) is not none
-  expect unpack(sealed(contents("Long", plan_of(8), moves(samples.win_in_201)))) is none
+  expect unpack(sealed(contents("Long", plan_of(8), moves(samples.win_in_201).map(code_of))))
+    is none
 }
 
 test "no byte that's forged panics, or gives a win on an unsound street" (at: u8, byte: u8) {
-  var bytes = contents("Ma", mas_yard().plan, moves(">><v^><"))
+  var bytes = contents("Ma", mas_yard().plan, moves(">><v^><").map(code_of))
   bytes[Int(at) % bytes.size] = byte
   found = unpack(sealed(bytes))
   expect found?.win is none or soundness.faults((found else panic("it's there")).plan) == []
@@ -78,56 +78,6 @@ test "each byte stands for what it always has" {
 
   expect figure_of(2) == :guardian(:clockwise)
   expect figure_of(8) == :sign(:up, :yellow) and figure_of(14) == :sign(:down, :blue)
-}
-
-// These three are from the page that let the Zangbeto pass. The first is street 2, won by six steps
-// and a run.
-const twice_round_by_a_run =
-  "0107060b547769636520526f756e640101010101040101020000000d09010000000000010500000000000501"
-    + "00000000000101010101010501000000000000000000000000000000000000000000000089000206000000000000000000000000000000000100020003ff94389094"
-
-// Only passing wins this one.
-const best_left_alone =
-  "0106050f42657374204c65667420416c6f6e650101010101050101010000010500000001010101080c01010101"
-    + "01040101000000000000000000020000008500060000000000000000000000000000ffffffff305039e6"
-
-// Street 4, where half of a run was undone, and the rest taken by hand.
-const finished_by_hand =
-  "01070504476174650101010101010101020000080101040000000c00050100000000000101010101010101"
-    + "0000000000000000000000000000000085000000000000000200000000000000000000010100ffff0200ab8e0265"
-
-test "an old address or draft that ends in passes gets a run in their place" with test_tabs {
-  tab = open_tab("/?painted={twice_round_by_a_run}")
-  expect score_shown(tab) == "0 steps · par 6"
-  tab.press("up")
-  expect tab.stored(:local, "painted-steps/{twice_round_by_a_run}") is not none
-  expect standing_shown(painter.open_saved_draft(twice_round_by_a_run))
-    == "This street has been won in 7 steps, and can be shared."
-}
-
-test "with no such run, or an earlier pass, the address is refused and the draft loses only its win"
-    with test_tabs {
-  (code, kept) = each(
-    (best_left_alone, Draft("Best Left Alone", samples.best_left_alone("::"))),
-    (finished_by_hand, Draft("Gate", plan_of(4))),
-  )
-
-  expect unpack(code) == kept
-  expect open_tab("/?painted={code}").is_visible("This street can't be opened.")
-  tab = painter.open_saved_draft(code)
-  expect tab.value("Name") == kept.name
-  expect standing_shown(tab) == "This street is sound. It can be shared once it's been won."
-}
-
-test "a painted street that can no longer be opened keeps its best score" with test_tabs {
-  tab = test_tabs.open_blank_tab()
-  entry = `{"name":"Best Left Alone","rank":1,"best":{"steps":4,"par":4}}`
-  tab.store(:local, "painted/{best_left_alone}", entry)
-  tab.store(:local, "last-painted", "\"{best_left_alone}\"")
-  tab.visit("/")
-  tab.click("Streets")
-  expect tab.address() == "/?street=1"
-    and tab.is_visible("Best Left Alone, solved in 4 steps, par 4")
 }
 
 test "a damaged address says so, offers the board and saves nothing" with test_tabs {

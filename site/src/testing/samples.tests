@@ -72,3 +72,8 @@ pub const win_in_25 = "{twenty_steps} 1> 2^ 1>v^"
 pub const win_in_24 = "{twenty_steps} 2^ 1>>v"
 
 pub fn address_of(draft: Draft) -> Text { "/?painted={parcel.pack(draft)}" }
+
+// A parcel from when the Zangbeto could pass. It's street 2, won by six steps and a run.
+pub const twice_round_by_a_run =
+  "0107060b547769636520526f756e640101010101040101020000000d09010000000000010500000000000501"
+    + "00000000000101010101010501000000000000000000000000000000000000000000000089000206000000000000000000000000000000000100020003ff94389094"
