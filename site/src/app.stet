@@ -21,8 +21,8 @@ import ./roadblock { Roadblock }
 import ./run_offer { RunOffer }
 import ./trial { TrialPlate, TrialVerdict }
 
-// Each of these claims that what it does for a painted street stays under keys that begin with
-// "painted", where no numbered street's steps or score are kept.
+// Each of these claims that what it does for a painted street stays under that kind of street's
+// keys, where no numbered street's steps or score are kept.
 claim never uses drawer.remove except [journal.forget_painted, gallery.remove]
 claim never uses drawer.write except [journal.write, gallery.write]
 

@@ -4,12 +4,13 @@ import icons { Icon }
 import storage
 import ./dance
 import ./game
+import ./storage_keys
 
 // A seven-stroke bell pattern over twelve pulses, as is played all along this coast.
 const bell_pattern = "L.h.hh.h.h.h"
 const pulses_a_turn = 3.0
 
-live is_on = storage.slot("sound", false)
+live is_on = storage.slot(storage_keys.sound, false)
 
 // A browser allows sound only after a click or a key press, so this is made for the first note.
 var audio: AudioContext? = none

@@ -9,6 +9,7 @@ import ./game
 import ./journal
 import ./notice { Notice }
 import ./progress { Score }
+import ./storage_keys
 import ./town { StreetNumber }
 import ./venue { StreetId }
 
@@ -18,8 +19,10 @@ const most_drawn_at_once = 120
 pub view Directory(on.close) {
   var begun = journal.begun(game.achieved)
 
-  live other_tabs =
-    storage.watch(journal.prefix, on.outside_change: @begun = journal.begun(game.achieved))
+  live other_tabs = storage.watch(
+    storage_keys.numbered_steps,
+    on.outside_change: @begun = journal.begun(game.achieved),
+  )
   live solved = game.achieved.best.size
 
   <Notice title="The barber's board" on.close={on.close()}>
@@ -103,8 +106,7 @@ fn read_painted() -> List<Painted> {
 view PaintedStreets(on.pick) {
   var listed = read_painted()
 
-  // Both the entries and the steps have keys that begin with this.
-  live other_tabs = storage.watch("painted", on.outside_change: @listed = read_painted())
+  live other_tabs = storage.watch(storage_keys.painted, on.outside_change: @listed = read_painted())
 
   action remove(code: Text, name: Text) {
     skip if running

@@ -3,28 +3,30 @@
 import json { Json }
 import ./drawer
 import ./progress { Score }
-
-const prefix = "painted/"
+import ./storage_keys
 
 // An entry's rank is above those of all that were listed before it.
 pub data Entry { name: Text, rank: Int, best: Score? = none }
 Entry is Json { is_saved = true }
 
-fn key_for(code: Str) -> Text { "{prefix}{code}" }
-
 // An entry that can't be read counts as none.
-pub fn read(code: Str) -> Entry? { json.try_decode<Entry>(try drawer.read(key_for(code))) }
+pub fn read(code: Str) -> Entry? {
+  json.try_decode<Entry>(try drawer.read(storage_keys.entry_of(code)))
+}
 
 fn write(code: Str, entry: Entry) {
-  claim before drawer.write(key, _) { key.starts_with("painted") }
+  claim before drawer.write(key, _) { key.starts_with(storage_keys.painted) }
 
-  drawer.write(key_for(code), json.encode(entry))
+  drawer.write(storage_keys.entry_of(code), json.encode(entry))
 }
 
 // Each street's parcel and entry, newest first.
 pub fn entries() -> List<(Text, Entry)> {
   var found = List<(Text, Entry)>()
-  for code in drawer.names_under(prefix) { found.push((code, read(code) else continue)) }
+  for code in drawer.names_under(storage_keys.painted_entries) {
+    found.push((code, read(code) else continue))
+  }
+
   found.sorted_by(((_, entry)) => entry.rank).reversed()
 }
 
@@ -43,7 +45,7 @@ pub fn record(code: Str, name: Str, score: Score) {
 }
 
 pub fn remove(code: Str) {
-  claim before drawer.remove(key) { key.starts_with("painted") }
+  claim before drawer.remove(key) { key.starts_with(storage_keys.painted) }
 
-  drawer.remove(key_for(code))
+  drawer.remove(storage_keys.entry_of(code))
 }

@@ -11,6 +11,7 @@ import ./motion
 import ./play { Play }
 import ./progress { Progress, Score }
 import ./rules { Move }
+import ./storage_keys
 import ./street { Position }
 import ./town { StreetNumber }
 import ./venue { StreetId }
@@ -51,11 +52,11 @@ var let_run_at: Int? = none
 // Whether a step or a Redo led here, and not going back or opening the street.
 pub var has_advanced = false
 
-live saved = storage.slot("progress", Progress {})
-live last_numbered = storage.slot<StreetNumber?>("last-street", none)
+live saved = storage.slot(storage_keys.numbered_scores, Progress {})
+live last_numbered = storage.slot<StreetNumber?>(storage_keys.last_numbered, none)
 
 // This is none unless the player's very last step was in a painted street.
-live last_painted = storage.slot<Text?>("last-painted", none)
+live last_painted = storage.slot<Text?>(storage_keys.last_painted, none)
 
 pub live achieved = @saved.value
 pub live outcome = @play.outcome()

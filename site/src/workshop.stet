@@ -12,9 +12,10 @@ import ./parcel
 import ./plan { Plan, Side }
 import ./rules { Move }
 import ./soundness
+import ./storage_keys
 
 // Another tab's change is taken like one of this tab's own, so it too can be undone.
-live saved = storage.slot<Text>("draft", "", on.outside_change: @easel.put(read_draft()))
+live saved = storage.slot<Text>(storage_keys.draft, "", on.outside_change: @easel.put(read_draft()))
 
 pub var easel = Easel(read_draft())
 pub var in_hand = Brush.pointer

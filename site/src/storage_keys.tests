@@ -4,7 +4,6 @@ import ./testing/painter
 import ./testing/player { all_saved, walk }
 import ./testing/samples
 
-// Players' browsers hold these, so neither a key nor the form of its text can change.
 test "everything is saved under the key, and in the form, that it always has been" with test_tabs {
   code = parcel.pack(samples.won("One Good Turn", samples.plan_of(1), ">>><>"))
   tab = painter.open_saved_draft(code)
