@@ -1,15 +1,12 @@
 // The list of streets, laid out as a barber's board. Solving a street paints its haircut.
 import icons { Icon }
-import storage
 import widgets/dialog
 import ./art/haircuts { Portrait }
 import ./art/lettering { Lettering }
-import ./gallery
 import ./game
-import ./journal
+import ./ledger
 import ./notice { Notice }
 import ./progress { Score }
-import ./storage_keys
 import ./town { StreetNumber }
 import ./venue { StreetId }
 
@@ -17,13 +14,8 @@ import ./venue { StreetId }
 const most_drawn_at_once = 120
 
 pub view Directory(on.close) {
-  var begun = journal.begun(game.achieved)
-
-  live other_tabs = storage.watch(
-    storage_keys.numbered_steps,
-    on.outside_change: @begun = journal.begun(game.achieved),
-  )
-  live solved = game.achieved.best.size
+  live standings = ledger.standings()
+  live solved = ledger.achieved.best.size
 
   <Notice title="The barber's board" on.close={on.close()}>
     <p class="tally">
@@ -35,19 +27,17 @@ pub view Directory(on.close) {
         numbers = List.filled_by(quarter.designs.size, offset => first + offset)
         <section>
           <h3><Lettering text={quarter.name}/></h3>
-          <Row numbers={numbers} begun={@begun} on.pick={on.close()}/>
+          <Row numbers={numbers} standings={@standings} on.pick={on.close()}/>
         </section>
       }
-      <PaintedStreets on.pick={on.close()}/>
-      <Outskirts begun={@begun} on.pick={on.close()}/>
+      <PaintedStreets standings={@standings} on.pick={on.close()}/>
+      <Outskirts standings={@standings} on.pick={on.close()}/>
     </div>
   </Notice>
 }
 
-view Outskirts(begun: Set<Int>, on.pick) {
+view Outskirts(standings: ledger.standings, on.pick) {
   var wanted: StreetNumber? = none
-
-  live listed = game.achieved.seeded_to_list(begun)
 
   fn go() {
     game.go_to(@wanted else return)
@@ -56,12 +46,14 @@ view Outskirts(begun: Set<Int>, on.pick) {
 
   <section class="outskirts">
     <h3><Lettering text={town.outskirts}/></h3>
-    rows = @listed.chunks(progress.row_size)
-    if @listed.size <= most_drawn_at_once {
-      for i, row in rows key i { <Row numbers={row} begun={begun} on.pick={on.pick()}/> }
+    rows = standings.seeded.chunks(progress.row_size)
+    if standings.seeded.size <= most_drawn_at_once {
+      for i, row in rows key i {
+        <Row numbers={row} standings={standings} on.pick={on.pick()}/>
+      }
     } else {
       for i, row in rows key i row_height 118 {
-        <Row numbers={row} begun={begun} on.pick={on.pick()}/>
+        <Row numbers={row} standings={standings} on.pick={on.pick()}/>
       }
     }
   </section>
@@ -73,41 +65,18 @@ view Outskirts(begun: Set<Int>, on.pick) {
   </form>
 }
 
-view Row(numbers: [Int], begun: Set<Int>, on.pick) {
+view Row(numbers: [Int], standings: ledger.standings, on.pick) {
   <div class="heads">
     for number in numbers {
-      <Entry number={number} is_begun={begun.has(number)} on.pick={on.pick()}/>
+      <Tile id={:numbered(number)} name="Street {number}" standings={standings} on.pick={on.pick()}>
+        <span class="numeral">"{number}"</span>
+        <span class="cut">{haircuts.sitter_for(number).haircut.title}</span>
+      </Tile>
     }
   </div>
 }
 
-view Entry(number: Int, is_begun: Bool, on.pick) {
-  <Tile
-    id={:numbered(number)}
-    name="Street {number}"
-    best={game.achieved.best.get(number)}
-    is_begun={is_begun}
-    on.pick={on.pick()}
-  >
-    <span class="numeral">"{number}"</span>
-    <span class="cut">{haircuts.sitter_for(number).haircut.title}</span>
-  </Tile>
-}
-
-data Painted { key code: Text, name: Text, best: Score?, is_begun: Bool }
-
-fn read_painted() -> List<Painted> {
-  gallery.entries().map(((code, entry)) => {
-    is_begun = entry.best is none and journal.is_past_start(:painted(code))
-    Painted { code, name: entry.name, best: entry.best, is_begun }
-  })
-}
-
-view PaintedStreets(on.pick) {
-  var listed = read_painted()
-
-  live other_tabs = storage.watch(storage_keys.painted, on.outside_change: @listed = read_painted())
-
+view PaintedStreets(standings: ledger.standings, on.pick) {
   action remove(code: Text, name: Text) {
     skip if running
 
@@ -118,31 +87,21 @@ view PaintedStreets(on.pick) {
       accept: "Remove",
       is_destructive: true,
     ) {
-      game.forget(code)
-      @listed = read_painted()
+      standings.remove(code)
+      game.read_back(:painted(code))
     }
   }
 
   <section class="painted" tabindex="-1">
     <h3><Lettering text="Painted streets"/></h3>
-    if @listed.is_empty() { <p>"Those that you share or step in will hang here."</p> }
+    if standings.painted.is_empty() { <p>"Those that you share or step in will hang here."</p> }
     <ul>
-      for street in @listed {
+      for (code, name) in standings.painted key code {
         <li>
-          <Tile
-            id={:painted(street.code)}
-            name={street.name}
-            best={street.best}
-            is_begun={street.is_begun}
-            on.pick={on.pick()}
-          >
-            <span class="street-name">{street.name}</span>
+          <Tile id={:painted(code)} name={name} standings={standings} on.pick={on.pick()}>
+            <span class="street-name">{name}</span>
           </Tile>
-          <button
-            class="tin"
-            aria-label="Remove {street.name}"
-            on.click={remove(street.code, street.name)}
-          >
+          <button class="tin" aria-label="Remove {name}" on.click={remove(code, name)}>
             <Icon name={icons.trash_2}/>
           </button>
         </li>
@@ -151,13 +110,15 @@ view PaintedStreets(on.pick) {
   </section>
 }
 
-view Tile(id: StreetId, name: Str, best: Score?, is_begun: Bool, children: view(), on.pick) {
+view Tile(id: StreetId, name: Str, standings: ledger.standings, children: view(), on.pick) {
+  (best, is_begun) = (standings.best(id), standings.is_begun(id))
+
   <a
     class="entry"
     class.solved={best is not none}
     href={id.address()}
-    aria-label="{name}, {standing(best, is_begun)}"
-    aria-current={if game.screen == :street and game.place.id == id { "page" }}
+    aria-label="{name}, {in_words(best, is_begun)}"
+    aria-current={if game.is_showing(id) { "page" }}
     on.click={on.pick()}
   >
     <span class="picture backdrop-{id.portrait() % 4}">
@@ -171,7 +132,7 @@ view Tile(id: StreetId, name: Str, best: Score?, is_begun: Bool, children: view(
   </a>
 }
 
-fn standing(best: Score?, is_begun: Bool) -> Text {
+fn in_words(best: Score?, is_begun: Bool) -> Text {
   if is_begun { return "begun, not yet solved" }
   score = best else return "not yet solved"
   "solved in {score.steps} steps, par {score.par}"

@@ -1,17 +1,15 @@
 // The street that's being played, and what the player can do in it.
 import router
-import storage
 import ./bookmark { Bookmark }
 import ./forecast
-import ./gallery
 import ./grid { Direction }
 import ./hint { Guidance, Hint }
 import ./journal
+import ./ledger
 import ./motion
 import ./play { Play }
-import ./progress { Progress, Score }
+import ./progress { Score }
 import ./rules { Move }
-import ./storage_keys
 import ./street { Position }
 import ./town { StreetNumber }
 import ./venue { StreetId }
@@ -52,13 +50,6 @@ var let_run_at: Int? = none
 // Whether a step or a Redo led here, and not going back or opening the street.
 pub var has_advanced = false
 
-live saved = storage.slot(storage_keys.numbered_scores, Progress {})
-live last_numbered = storage.slot<StreetNumber?>(storage_keys.last_numbered, none)
-
-// This is none unless the player's very last step was in a painted street.
-live last_painted = storage.slot<Text?>(storage_keys.last_painted, none)
-
-pub live achieved = @saved.value
 pub live outcome = @play.outcome()
 pub live can_run = @play.offered_run() is not none
 
@@ -107,7 +98,7 @@ task follow_address {
 task follow_history {
   loop {
     await Window.wait_for(["pageshow"])
-    if @screen == :street { open(@place.id) }
+    read_back(@place.id)
   }
 }
 
@@ -119,18 +110,14 @@ fn read_address() -> StreetId? {
 }
 
 fn go_to_last_street() {
-  id = unfinished_street() else :numbered(@achieved.next_street())
+  id = unfinished_street() else :numbered(ledger.achieved.next_street())
   is_painting = router.query("workshop") is not none
   router.replace(if is_painting { router.with_current_query(id.address()) } else { id.address() })
 }
 
 // The street that was last stepped in, unless it stands solved.
 fn unfinished_street() -> StreetId? {
-  id: StreetId = match @last_painted.value {
-    some(code) => :painted(code)
-    none => :numbered(try @last_numbered.value)
-  }
-
+  id = try journal.last_street()
   as_left = journal.read(id).resume((try id.level()).layout())
   if as_left.outcome() == :solved { none } else { id }
 }
@@ -185,7 +172,7 @@ pub fn leave_workshop() { router.push(@place.id.address()) }
 pub fn go_on() {
   go_to(match @place.id {
     :numbered(number) => number % town.last_street + 1
-    :painted(_) => @achieved.first_unsolved(1)
+    :painted(_) => ledger.achieved.first_unsolved(1)
   })
 }
 
@@ -227,49 +214,34 @@ fn advance_from(turn: Int) {
   @shown_time = min(@shown_time, F64(turn))
   if @outcome == :solved { save_score() }
   save_steps()
-  if @screen == :street { save_last_street() }
-}
-
-fn save_last_street() {
-  match @place.id {
-    :numbered(number) => {
-      @last_numbered.set(number)
-      if @last_painted.value is not none { @last_painted.set(none) }
-    }
-    :painted(code) => @last_painted.set(code)
-  }
+  if @screen == :street { journal.set_last_street(@place.id) }
 }
 
 // Only a real change may call this, or it would overwrite a later one from another tab.
 fn save_steps() {
   if @screen != :street { return }
   journal.write(@place.id, Bookmark(@place.id, @play))
-  if @place.id is :painted(code) { gallery.add(code, @place.name) }
+  ledger.list(@place.id, @place.name)
 }
 
 fn save_score() {
   if @screen != :street { return workshop.record_win(@play.moves) }
-  (id, score) = (copy @place.id, Score { steps: @play.steps, par: @place.level.par() })
-  match id {
-    :numbered(number) => @saved.change(it => it.record(number, score))
-    :painted(code) => gallery.record(code, @place.name, score)
-  }
+  ledger.record(@place.id, @place.name, Score { steps: @play.steps, par: @place.level.par() })
 }
 
 fn has_score() -> Bool {
-  if @screen != :street { return workshop.easel.draft.win is not none }
-  match @place.id {
-    :numbered(number) => @achieved.best.has(number)
-    :painted(code) => gallery.read(code)?.best is not none
+  if @screen == :street {
+    ledger.has_score(@place.id)
+  } else {
+    workshop.easel.draft.win is not none
   }
 }
 
-// Removes a painted street from the barber's board, with its steps and its score.
-pub fn forget(code: Str) {
-  gallery.remove(code)
-  journal.forget_painted(code)
-  if @last_painted.value == code { @last_painted.set(none) }
-  if @screen == :street and @place.id == :painted(code) { begin(Play(@place.level.layout())) }
+pub fn is_showing(id: StreetId) -> Bool { @screen == :street and @place.id == id }
+
+// Opens a street afresh from what's saved, if it's the one that's showing.
+pub fn read_back(id: StreetId) {
+  if is_showing(id) { open(id) }
 }
 
 pub fn undo() { go_back(1) }

@@ -1,5 +1,6 @@
-// Keeps each street's bookmark in the browser.
+// Keeps each street's bookmark in the browser, and which street was stepped in last.
 import json
+import storage
 import ./bookmark { Bookmark }
 import ./drawer
 import ./progress { Progress }
@@ -8,6 +9,11 @@ import ./town { StreetNumber }
 import ./venue { StreetId }
 
 const unplayed = Bookmark { moves: [], steps: 0 }
+
+// The painted one is none unless it's the later. The numbered one outlasts it, and is the last
+// street again if that's removed.
+live last_numbered = storage.slot<StreetNumber?>(storage_keys.last_numbered, none)
+live last_painted = storage.slot<Text?>(storage_keys.last_painted, none)
 
 // A bookmark that can't be read counts as none.
 pub fn read(id: StreetId) -> Bookmark {
@@ -25,6 +31,22 @@ pub fn forget_painted(code: Str) {
   claim before drawer.remove(key) { key.starts_with(storage_keys.painted) }
 
   drawer.remove(storage_keys.steps_of(:painted(code)))
+  if @last_painted.value == code { @last_painted.set(none) }
+}
+
+pub fn last_street() -> StreetId? {
+  if @last_painted.value is some(code) { return :painted(code) }
+  :numbered(try @last_numbered.value)
+}
+
+pub fn set_last_street(id: StreetId) {
+  match id {
+    :numbered(number) => {
+      @last_numbered.set(number)
+      if @last_painted.value is not none { @last_painted.set(none) }
+    }
+    :painted(code) => @last_painted.set(code)
+  }
 }
 
 pub fn is_past_start(id: StreetId) -> Bool { read(id).is_past_start(id) }
