@@ -1,6 +1,7 @@
 // The line under the street, which says what happens next or how the street ended.
 import ./forecast
 import ./game
+import ./omens
 
 table reason(is_lost: Bool) -> Str {
   true  => "This street can't be won from here."
@@ -8,11 +9,12 @@ table reason(is_lost: Bool) -> Str {
 }
 
 pub view Crier() {
-  live is_urgent = game.outcome is :escaped | :hemmed_in or game.forecasts.any(next => next.escapes)
+  live is_urgent =
+    game.outcome is :escaped | :hemmed_in or omens.forecasts.any(next => next.escapes)
 
   <p class="crier" class.urgent={@is_urgent} role="status">
     match game.outcome {
-      :underway => "{forecast.in_words(game.forecasts)}"
+      :underway => "{forecast.in_words(omens.forecasts)}"
       :escaped => "He has slipped away into the night. Undo, and try another step."
       :hemmed_in => "No Zangbeto has room to step. Undo, and try another way."
       :solved if game.is_seen_home => "Everything is home. The elders will take it from here."

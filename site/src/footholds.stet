@@ -5,6 +5,7 @@ import ./forecast
 import ./game
 import ./grid { Direction, Spin, Square }
 import ./omens { StepArrow }
+import ./preview
 import ./rules { Move }
 
 pub view Footholds() {
@@ -27,30 +28,8 @@ pub view Footholds() {
   }
 }
 
-fn marker_has_focus(selector: Str) -> Bool {
-  Window.find(selector, "aria-label").any(((_, has_focus)) => has_focus)
-}
-
 view Foothold(move: Move, to: Square, spin: Spin) {
-  // Leaving the tab blurs a marker, though it stays the page's focused element, and coming back
-  // focuses it again. In between, this says whether that focus had been previewing its step.
-  var previews_on_return: Bool? = none
-
-  fn gain_focus() {
-    if @previews_on_return is some(previews) {
-      if previews { game.focus_on(move.direction) }
-    } else if marker_has_focus(".foothold:focus-visible") {
-      game.point_at(none)
-      game.focus_on(move.direction)
-    }
-
-    @previews_on_return = none
-  }
-
-  fn lose_focus() {
-    if marker_has_focus(".foothold") { @previews_on_return = game.focused_on == move.direction }
-    game.focus_on(none)
-  }
+  live marker = preview.marker(move.direction)
 
   <button
     class="plain square foothold spin-{spin.name}"
@@ -59,10 +38,10 @@ view Foothold(move: Move, to: Square, spin: Spin) {
     style.--row={to.row}
     aria-label="Step {move.direction.name}"
     on.click={game.step(move.direction)}
-    on.pointermove={game.point_at(move.direction)}
-    on.pointerleave={game.point_at(none)}
-    on.focus={gain_focus()}
-    on.blur={lose_focus()}
+    on.pointermove={@marker.gain_pointer()}
+    on.pointerleave={@marker.lose_pointer()}
+    on.focus={@marker.gain_focus()}
+    on.blur={@marker.lose_focus()}
   >
     <svg viewBox="-50 -50 100 100" aria-hidden="true">
       if game.shown_hint == :step(move) { <circle class="beacon" r="32"/> }
@@ -80,7 +59,7 @@ view Foothold(move: Move, to: Square, spin: Spin) {
 view Consequences(move: Move, to: Square) {
   (street, now) = (game.play.layout.street, game.play.position())
   halfway = rules.after_guardian(street, now, move) else return
-  unchanged = forecast.foretell(street, game.outlook)
+  unchanged = forecast.foretell(street, omens.outlook)
   forecasts = forecast.foretell(street, halfway)
 
   for i, next in forecasts key i {

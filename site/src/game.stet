@@ -1,16 +1,15 @@
 // The street that's being played, and what the player can do in it.
 import router
 import ./bookmark { Bookmark }
-import ./forecast
 import ./grid { Direction }
 import ./hint { Guidance, Hint }
 import ./journal
 import ./ledger
 import ./motion
 import ./play { Play }
+import ./preview
 import ./progress { Score }
 import ./rules { Move }
-import ./street { Position }
 import ./town { StreetNumber }
 import ./venue { StreetId }
 import ./workshop
@@ -30,11 +29,6 @@ pub var openings = 0
 
 // The guardian that the player is leading.
 pub var chosen = 0
-
-// A step that hasn't yet been taken is previewed while the player points at its marker, or else
-// while that visibly has the keyboard's focus.
-var pointed_at: Direction? = none
-pub var focused_on: Direction? = none
 
 // A hint lasts until the player does something. Its route is kept, so that the next one agrees.
 pub var shown_hint: Hint? = none
@@ -73,18 +67,6 @@ live is_showing_run = F64(@run_start) <= @shown_time < F64(@play.steps)
 // The turn that's to be heard. It's the latest, except that a run's come as they're drawn.
 pub live sounded_turn =
   min(@shown_time.floor().to_int_clamped(@run_start, @play.steps) + 1, @play.steps)
-
-pub live outlook = forecast.outlook(@play.layout.street, @play.position())
-pub live previewed = after_considered_step()
-
-// The position that the thieves' arrows are drawn from.
-pub live foreseen = @previewed else @outlook
-pub live forecasts = forecast.foretell(@play.layout.street, @foreseen)
-
-fn after_considered_step() -> Position? {
-  move = Move { guardian: @chosen, direction: try (@pointed_at else @focused_on) }
-  rules.after_guardian(@play.layout.street, @play.position(), move)
-}
 
 // The address names the street, so that one can be sent to a friend, and Back works.
 task follow_address {
@@ -182,14 +164,9 @@ pub fn choose(guardian: Int) {
 }
 
 fn clear_marks() {
-  @pointed_at = none
-  @focused_on = none
+  preview.clear()
   @shown_hint = none
 }
-
-pub fn point_at(direction: Direction?) { @pointed_at = direction }
-
-pub fn focus_on(direction: Direction?) { @focused_on = direction }
 
 pub fn choose_next() { choose((@chosen + 1) % @play.position().guardians.size) }
 

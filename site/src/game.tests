@@ -6,6 +6,7 @@ import ./forecast { Forecast, foretell }
 import ./level { Level }
 import ./motion
 import ./run
+import ./street { Position }
 import ./testing/player { crier_says, score_shown }
 import ./testing/plays { Designed }
 

@@ -1,14 +1,29 @@
-// The marks that show what is about to happen.
+// What is about to happen, and the marks that show it.
 import ./arrows
 import ./art/zangbeto { SpinMark }
 import ./forecast { Forecast }
 import ./game
 import ./grid { Square }
 import ./point { center }
+import ./preview
+import ./rules { Move }
+import ./street { Position }
+
+pub live outlook = forecast.outlook(game.play.layout.street, game.play.position())
+live previewed = after_previewed_step()
+
+// The position that the thieves' arrows and trails are drawn from.
+live foreseen = @previewed else @outlook
+pub live forecasts = forecast.foretell(game.play.layout.street, @foreseen)
+
+fn after_previewed_step() -> Position? {
+  move = Move { guardian: game.chosen, direction: try preview.direction }
+  rules.after_guardian(game.play.layout.street, game.play.position(), move)
+}
 
 pub view Trails() {
-  for i, thief in game.foreseen.thieves key i {
-    squares = forecast.trail(game.play.layout.street, game.foreseen, thief)
+  for i, thief in @foreseen.thieves key i {
+    squares = forecast.trail(game.play.layout.street, @foreseen, thief)
     <path class="trail runner-{i}" d={dotted_line(squares)}/>
   }
 }
@@ -24,8 +39,8 @@ fn dotted_line(squares: [Square]) -> Text {
 }
 
 pub view NextSteps() {
-  for i, next in game.forecasts key i {
-    edge = arrows.by_thief(game.forecasts, i) else continue
+  for i, next in @forecasts key i {
+    edge = arrows.by_thief(@forecasts, i) else continue
     <g class="next-step" transform="translate({edge.text()})"><StepArrow thief={i} next={next}/></g>
   }
 }
@@ -49,14 +64,14 @@ pub view StepArrow(thief: Int, next: Forecast) {
   </g>
 }
 
-// Marks each sign that the step under the pointer would swing.
+// Marks each sign that the previewed step would swing.
 pub view Gusts() {
   live now = game.play.position()
 
-  previewed = game.previewed else return
+  halfway = @previewed else return
 
   for i, sign in @now.signs key i {
-    if previewed.signs[i] == sign { continue }
+    if halfway.signs[i] == sign { continue }
     spin = @now.guardians[game.chosen].spin
     <g
       class="gust spin-{spin.name}"

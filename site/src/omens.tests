@@ -1,4 +1,4 @@
-import test_tabs { css, open_tab, wait }
+import test_tabs { css, open_tab }
 import ./testing/player { crier_says, score_shown, walk }
 
 with test_tabs
@@ -22,31 +22,6 @@ test "an escape is announced, and can be undone" {
   expect score_shown(tab) == "4 steps · par 5" and tab.count(css(".foothold")) == 0
   tab.click("Undo")
   expect tab.count(css(".next-step .escaping")) == 1
-}
-
-test "a step that saves the night shows its effect before it's taken" {
-  tab = open_tab("/?street=2")
-  walk(tab, "^><")
-  expect crier_says(tab) == "Next, the thief runs left."
-  expect tab.attribute(css("[aria-label='Step down'] .arrow"), "transform") == "rotate(0)"
-  expect tab.count(css("[aria-label='Step left'] .arrow")) == 0
-
-  tab.hover("Step down")
-  expect crier_says(tab) == "Next, the thief runs up." and tab.count(css(".gust")) == 1
-  tab.hover("Undo")
-  expect crier_says(tab) == "Next, the thief runs left." and tab.count(css(".gust")) == 0
-
-  tab.click("Step down")
-  wait(2s)
-  expect tab.attribute(css(".thief"), "transform") == "translate(550.0 250.0)"
-}
-
-test "a preview doesn't outlast an undo" {
-  tab = open_tab("/?street=2")
-  walk(tab, "^<")
-  tab.hover("Step right")
-  tab.press("z")
-  expect tab.count(css(".gust")) == 0
 }
 
 test "a thief who is blocked gets a different arrow" {
@@ -123,15 +98,4 @@ test "a thief's arrow covers neither his partner's nor the one on a marker" {
     middle = test_tabs.BoundingBox { x, y, width: 1.0, height: 1.0 }
     expect arrows.count(other => other.overlaps(middle)) == 1
   }
-}
-
-test "the pointer's preview comes before the focus's, which is back once the pointer leaves" {
-  tab = open_tab("/?street=5")
-  walk(tab, "<<")
-  while not tab.is_focused("Step left") { tab.press("tab") }
-  expect crier_says(tab) == "Next, the thief runs right."
-  tab.hover("Step down")
-  expect crier_says(tab) == "Next, the thief runs up and escapes."
-  tab.hover(css("h1"))
-  expect crier_says(tab) == "Next, the thief runs right."
 }
