@@ -11,6 +11,7 @@ import ./commands { Toolbar }
 import ./crier { Crier }
 import ./directory { Directory }
 import ./drawer { Retries }
+import ./drawing
 import ./fittings { Fittings, Rewinder }
 import ./gallery
 import ./game
@@ -79,16 +80,16 @@ view Page() {
   </div>
 }
 
-live keeps_room_for_run = not game.is_seen_home and not game.can_run
+live keeps_room_for_run = not drawing.shows_home and not game.can_run
 
 view Street() {
   <div class="name"><NamePlate/></div>
   <div class="stage"><Board/><Crier/></div>
   <div class="aside" class.spare={@keeps_room_for_run}>
-    if game.is_seen_home { <Applause/> }
+    if drawing.shows_home { <Applause/> }
     <Toolbar/>
     <RunOffer/>
-    if not game.is_seen_home { <Errands advice={game.place.advice}/> }
+    if not drawing.shows_home { <Errands advice={game.place.advice}/> }
   </div>
 }
 
@@ -103,9 +104,9 @@ view Trial() {
   <div class="name"><TrialPlate/></div>
   <div class="stage"><Board/><Crier/></div>
   <div class="aside" class.spare={@keeps_room_for_run}>
-    if game.is_seen_home { <TrialVerdict/> }
+    if drawing.shows_home { <TrialVerdict/> }
     <Toolbar/>
     <RunOffer/>
-    if not game.is_seen_home { <Errands advice={trial.advice}/> }
+    if not drawing.shows_home { <Errands advice={trial.advice}/> }
   </div>
 }

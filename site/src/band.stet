@@ -3,6 +3,7 @@ import browser
 import icons { Icon }
 import storage
 import ./dance
+import ./drawing
 import ./game
 import ./storage_keys
 
@@ -18,10 +19,8 @@ var audio: AudioContext? = none
 live pulse = dance.time.map(time => ((time + 1.0) * pulses_a_turn).floor().to_int() else 0)
 
 task mark_step {
-  run while game.has_advanced
-  restart on game.sounded_turn
+  run while drawing.sounding_turn is some(turn)
 
-  turn = game.sounded_turn
   (before, now) = (copy game.play.positions[turn - 1], copy game.play.positions[turn])
   drum()
   await sleep(160ms)

@@ -3,6 +3,7 @@ import ./art/scenery { Scenery }
 import ./art/shops { Door }
 import ./choreography
 import ./dance { Ribbons }
+import ./drawing
 import ./figures { Figures }
 import ./footholds { Footholds }
 import ./game
@@ -18,7 +19,7 @@ pub view Board() {
   live elders = center(@ground.find(:elders) else panic("a level has elders"))
   live scene = match dance.time {
     some(time) => choreography.scene_at(game.play.positions, time)
-    none => motion.scene_at(game.play.positions, game.shown_time)
+    none => motion.scene_at(game.play.positions, drawing.time)
   }
 
   <div

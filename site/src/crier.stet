@@ -1,4 +1,5 @@
 // The line under the street, which says what happens next or how the street ended.
+import ./drawing
 import ./forecast
 import ./game
 import ./omens
@@ -17,7 +18,7 @@ pub view Crier() {
       :underway => "{forecast.in_words(omens.forecasts)}"
       :escaped => "He has slipped away into the night. Undo, and try another step."
       :hemmed_in => "No Zangbeto has room to step. Undo, and try another way."
-      :solved if game.is_seen_home => "Everything is home. The elders will take it from here."
+      :solved if drawing.shows_home => "Everything is home. The elders will take it from here."
       :solved if game.play.position().thieves.size > 1 => "The thieves run on."
       :solved => "The thief runs on."
     }

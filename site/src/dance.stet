@@ -1,5 +1,6 @@
 // Replays a solved street as a dance.
 import ./choreography
+import ./drawing
 import ./game
 import ./point { Point }
 
@@ -10,12 +11,12 @@ var clock: F64? = none
 var encores = 0
 
 // A street that was solved when it was opened shows the dance's end, until there's an encore.
-pub live is_performed = game.has_advanced or @encores > 0
+pub live is_performed = drawing.has_advanced or @encores > 0
 
 live end = choreography.end_time(game.play.positions)
 
 // How far the dance has gone, in turns, or none if there's no dance to show.
-pub live time: F64? = if not game.is_seen_home {
+pub live time: F64? = if not drawing.shows_home {
   none
 } else if @is_performed {
   @clock
@@ -36,16 +37,16 @@ task forget_encores {
 // which one takes the focus.
 task keep_in_sight {
   run while game.outcome == :solved
-  restart on game.is_seen_home, @encores
+  restart on drawing.shows_home, @encores
 
   Window.scroll_into_view("street")
 }
 
 task perform {
-  restart on game.is_seen_home, @is_performed, @encores
+  restart on drawing.shows_home, @is_performed, @encores
 
   @clock = none
-  if not game.is_seen_home {
+  if not drawing.shows_home {
     @encores = 0
     return
   }
@@ -54,7 +55,7 @@ task perform {
   if @encores == 0 { await sleep(600ms) }
 
   // Someone who has asked for less motion sees the finished ribbons, unless they ask for the dance.
-  if @encores > 0 or not game.prefers_stillness() { await run_clock_to(@end) }
+  if @encores > 0 or not drawing.prefers_stillness() { await run_clock_to(@end) }
   @clock = @end
 }
 

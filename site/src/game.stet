@@ -1,11 +1,12 @@
 // The street that's being played, and what the player can do in it.
 import router
 import ./bookmark { Bookmark }
+import ./change { Change }
+import ./drawing
 import ./grid { Direction }
 import ./hint { Guidance, Hint }
 import ./journal
 import ./ledger
-import ./motion
 import ./play { Play }
 import ./preview
 import ./progress { Score }
@@ -13,8 +14,6 @@ import ./rules { Move }
 import ./town { StreetNumber }
 import ./venue { StreetId }
 import ./workshop
-
-const turns_a_second = 2.2
 
 // A roadblock stands in for a street whose address is damaged. In a trial, it's the draft
 // that's played, and nothing is saved but its win.
@@ -34,39 +33,12 @@ pub var chosen = 0
 pub var shown_hint: Hint? = none
 pub var guidance = Guidance {}
 
-// The turn that the drawing has reached. It chases the real one, so no input waits for an
-// animation.
-pub var shown_time = 0.0
-
-// The turn at which the player let the thieves run, until they take another step.
-var let_run_at: Int? = none
-
-// Whether a step or a Redo led here, and not going back or opening the street.
-pub var has_advanced = false
-
 pub live outcome = @play.outcome()
 pub live can_run = @play.offered_run() is not none
 
 pub live must_switch = @outcome == :underway
   and not rules.allowed_steps(@play.layout.street, @play.position())
     .any(it => it.guardian == @chosen)
-
-live is_settled = @shown_time == F64(@play.steps)
-
-// A win is saved at once, but nothing announces it until the last thief is drawn before the elders.
-pub live is_seen_home = @outcome == :solved and @is_settled
-
-// What each thief is seen to carry. Going back doesn't wait for the drawing.
-pub live seen_sacks = motion.poses_at(@play.positions, min(@shown_time, F64(@play.steps))).thieves
-  .map(pose => pose.sack)
-
-// The drawing hurries only as far as this, so that all of a run is seen.
-live run_start = if @outcome == :solved { @let_run_at else @play.steps } else { @play.steps }
-live is_showing_run = F64(@run_start) <= @shown_time < F64(@play.steps)
-
-// The turn that's to be heard. It's the latest, except that a run's come as they're drawn.
-pub live sounded_turn =
-  min(@shown_time.floor().to_int_clamped(@run_start, @play.steps) + 1, @play.steps)
 
 // The address names the street, so that one can be sent to a friend, and Back works.
 task follow_address {
@@ -130,9 +102,7 @@ fn begin(take resumed: Play) {
   @play = resumed
   @openings += 1
   choose(if @play.steps == 0 { 0 } else { @play.moves[@play.steps - 1].guardian })
-  @shown_time = F64(@play.steps)
-  @let_run_at = none
-  @has_advanced = false
+  drawing.follow(@play, :opened)
   @guidance = Guidance {}
 }
 
@@ -171,24 +141,17 @@ fn clear_marks() {
 pub fn choose_next() { choose((@chosen + 1) % @play.position().guardians.size) }
 
 pub fn step(direction: Direction) {
-  if not @play.step(Move { guardian: @chosen, direction }) { return }
-  @let_run_at = none
-  advance_from(@play.steps - 1)
+  if @play.step(Move { guardian: @chosen, direction }) { advance(:stepped) }
 }
 
 pub fn let_run() {
   taken = @play.steps
-  if not @play.let_run() { return }
-  @let_run_at = taken
-  advance_from(taken)
+  if @play.let_run() { advance(:ran(taken)) }
 }
 
-fn advance_from(turn: Int) {
+fn advance(change: Change) {
   clear_marks()
-  @has_advanced = true
-
-  // An undo may still be rewinding through turns that have just been replaced.
-  @shown_time = min(@shown_time, F64(turn))
+  drawing.follow(@play, change)
   if @outcome == :solved { save_score() }
   save_steps()
   if @screen == :street { journal.set_last_street(@place.id) }
@@ -226,7 +189,7 @@ pub fn undo() { go_back(1) }
 fn go_back(steps: Int) {
   if @play.steps == 0 { return }
   for _ in 0..steps { @play.undo() }
-  @has_advanced = false
+  drawing.follow(@play, :went_back)
   choose(@play.moves[@play.steps].guardian)
   save_steps()
 }
@@ -235,7 +198,7 @@ pub fn redo() {
   if not @play.can_redo() { return }
   choose(@play.moves[@play.steps].guardian)
   @play.redo()
-  @has_advanced = true
+  drawing.follow(@play, :redone)
 
   // The steps can outlast their score, if that was damaged or couldn't be saved.
   if @outcome == :solved and not has_score() { save_score() }
@@ -246,7 +209,7 @@ pub fn restart() {
   choose(0)
   if @play.steps == 0 { return }
   @play.restart()
-  @has_advanced = false
+  drawing.follow(@play, :went_back)
   save_steps()
 }
 
@@ -262,36 +225,4 @@ pub fn go_back_as_hinted() {
   some(:go_back(steps)) = @shown_hint else return
   go_back(steps)
   ask_for_hint()
-}
-
-pub fn prefers_stillness() -> Bool { Window.matches_media("(prefers-reduced-motion: reduce)") }
-
-task catch_up {
-  run while not @is_settled and not @is_showing_run
-
-  var last_frame = await Window.next_frame()
-  loop {
-    now = await Window.next_frame()
-    target = F64(if @shown_time < F64(@run_start) { @run_start } else { @play.steps })
-    gap = target - @shown_time
-
-    // The further behind the drawing is, the faster it goes.
-    reach = (now - last_frame) / 1000.0 * turns_a_second * max(1.0, 2.0 * gap.abs() - 1.0)
-    last_frame = now
-    has_arrived = gap.abs() <= reach or prefers_stillness()
-    @shown_time = if has_arrived { target } else { @shown_time + gap.clamp(-reach, reach) }
-  }
-}
-
-// With reduced motion, the thieves go a square at a time.
-task show_run {
-  run while @is_showing_run
-
-  from = @shown_time
-  began = await Window.next_frame()
-  loop {
-    now = await Window.next_frame()
-    reached = min(from + (now - began) / 1000.0 * turns_a_second, F64(@play.steps))
-    @shown_time = if prefers_stillness() { reached.floor() } else { reached }
-  }
 }

@@ -4,8 +4,10 @@ import ./art/haircuts { Portrait }
 import ./art/lettering { Lettering }
 import ./art/shops { Thing }
 import ./dance
+import ./drawing
 import ./forecast { thief_names }
 import ./game
+import ./motion
 
 pub view NamePlate() {
   live par = if game.place.has_painters_par { "painter's par" } else { "par" }
@@ -29,16 +31,20 @@ pub view Plate(portrait: Int, district: Str, name: Str, children: view()) {
 }
 
 pub view Errands(advice: Str) {
+  // A thing is home once it's drawn so, but going back doesn't wait for the drawing.
+  live seen_time = min(drawing.time, F64(game.play.steps))
+  live seen_sacks = motion.poses_at(game.play.positions, @seen_time).thieves.map(pose => pose.sack)
+
   <div class="signboard errands">
     <p class="advice">{advice}</p>
     <ul aria-label="Stolen things">
       for shop in game.play.layout.start.thieves.flat_map(thief => thief.sack) {
-        carrier = game.seen_sacks.find_where(sack => sack.has(shop))
+        carrier = @seen_sacks.find_where(sack => sack.has(shop))
         <li class="errand shop-{shop.name}" class.done={carrier is none}>
           <svg viewBox="-30 -30 60 60" aria-hidden="true"><Thing shop={shop}/></svg>
           <span>
             "The {shop.keeper}'s {shop.thing} "
-            if game.seen_sacks.size > 1 and carrier is some(thief) {
+            if @seen_sacks.size > 1 and carrier is some(thief) {
               <span class="carrier">"carried by {thief_names[thief]} "</span>
             }
           </span>

@@ -52,6 +52,8 @@ pub fn Play.position(self) -> read Position { @positions[@steps] }
 
 pub fn Play.outcome(self) -> Outcome { rules.outcome(@layout.street, @position()) }
 
+pub fn Play.is_solved(self) -> Bool { rules.is_solved(@layout.street, @position()) }
+
 // Returns false if the rules don't allow the move.
 pub fn Play.step(edit self, move: Move) -> Bool {
   claim result == (rules.after_turn(@layout.street, old @position(), move) is not none)

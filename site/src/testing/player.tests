@@ -1,5 +1,5 @@
 // What a player does on the page, and sees there.
-import test_tabs { BrowserTab, becomes_true, css }
+import test_tabs { BrowserTab, becomes_true, css, open_blank_tab, wait }
 import ../point { Point }
 import ../rules { Move }
 import ./plays { moves }
@@ -69,4 +69,24 @@ pub fn go_to_street(tab: BrowserTab, number: Int) {
 // All that the browser has saved.
 pub fn all_saved(tab: BrowserTab) -> List<(Text, Text?)> {
   tab.stored_keys(:local).map(key => (key, tab.stored(:local, key)))
+}
+
+pub fn open_first_street(is_reduced: Bool) -> BrowserTab {
+  tab = open_blank_tab()
+  tab.set_reduced_motion(is_reduced)
+  tab.set_frame_rate(10)
+  tab.visit("/?street=1")
+  tab
+}
+
+// Each place where the thief is drawn, frame by frame, over the next few seconds.
+pub fn places_seen(tab: BrowserTab, seconds: Int) -> List<Text> {
+  var places = List<Text>()
+  for _ in 0..seconds * 10 {
+    place = tab.attribute(css(".thief"), "transform") else panic("he has no place")
+    if places.last() != place { places.push(place) }
+    wait(100ms)
+  }
+
+  places
 }
