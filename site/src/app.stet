@@ -7,7 +7,7 @@ import ./band { BrowserSpeaker, SoundSwitch, Speaker }
 import ./bench { Checklist, FreshStart, Heading }
 import ./board { Board }
 import ./canvas { Brushes, Canvas }
-import ./commands { Toolbar }
+import ./commands { HintButton, PaintButton, Toolbar }
 import ./crier { Crier }
 import ./directory { Directory }
 import ./drawer { Retries }
@@ -21,6 +21,7 @@ import ./placard { Applause, Errands, NamePlate }
 import ./roadblock { Roadblock }
 import ./run_offer { RunOffer }
 import ./trial { TrialPlate, TrialVerdict }
+import ./venue { Venue }
 
 // Each of these claims that what it does for a painted street stays under that kind of street's
 // keys, where no numbered street's steps or score are kept.
@@ -37,7 +38,7 @@ view Page() {
   <div
     class="page light"
     on.keydown={match game.screen {
-      :street | :trial => if @keys.press(event, commands.all) is some(command) {
+      :playing(_) => if @keys.press(event, commands.all) is some(command) {
         commands.perform(command)
       }
       :workshop => if @keys.press(event, fittings.commands) is some(command) {
@@ -51,7 +52,7 @@ view Page() {
       <button class="tin" aria-label="Streets" on.click={@shows_directory = true}>
         <Icon name={icons.signpost}/><span class="wide-only">"Streets"</span>
       </button>
-      if game.screen == :workshop {
+      if game.screen is :workshop {
         <button class="tin" aria-label="Back to the street" on.click={game.leave_workshop()}>
           <Icon name={icons.arrow_left}/><span class="wide-only">"Back to the street"</span>
         </button>
@@ -67,9 +68,9 @@ view Page() {
     </header>
     <main>
       match game.screen {
-        :street => <Street/>
+        :playing(:street(venue)) => <Street venue={venue}/>
+        :playing(:trial(_)) => <Trial/>
         :workshop => <Workshop/>
-        :trial => <Trial/>
         :roadblock => <Roadblock on.browse={@shows_directory = true}/>
       }
     </main>
@@ -80,16 +81,32 @@ view Page() {
   </div>
 }
 
-live keeps_room_for_run = not drawing.shows_home and not game.can_run
+view Street(venue: Venue) {
+  <Playing advice={venue.advice}>
+    view plate() { <NamePlate venue={venue}/> }
+    view cheer() { <Applause venue={venue}/> }
+    view tool() { <HintButton/> }
+  </Playing>
+}
 
-view Street() {
-  <div class="name"><NamePlate/></div>
+view Trial() {
+  <Playing advice={trial.advice}>
+    view plate() { <TrialPlate/> }
+    view cheer() { <TrialVerdict/> }
+    view tool() { <PaintButton/> }
+  </Playing>
+}
+
+view Playing(advice: Str, plate: view(), cheer: view(), tool: view()) {
+  live keeps_room_for_run = not drawing.shows_home and not game.can_run
+
+  <div class="name">plate()</div>
   <div class="stage"><Board/><Crier/></div>
   <div class="aside" class.spare={@keeps_room_for_run}>
-    if drawing.shows_home { <Applause/> }
-    <Toolbar/>
+    if drawing.shows_home { cheer() }
+    <Toolbar>tool()</Toolbar>
     <RunOffer/>
-    if not drawing.shows_home { <Errands advice={game.place.advice}/> }
+    if not drawing.shows_home { <Errands advice={advice}/> }
   </div>
 }
 
@@ -98,15 +115,4 @@ view Workshop() {
   <div class="stage"><Brushes/><Canvas/><Fittings/></div>
   <div class="aside"><Rewinder/><Checklist/><FreshStart/></div>
   <tooltips.Tooltips/>
-}
-
-view Trial() {
-  <div class="name"><TrialPlate/></div>
-  <div class="stage"><Board/><Crier/></div>
-  <div class="aside" class.spare={@keeps_room_for_run}>
-    if drawing.shows_home { <TrialVerdict/> }
-    <Toolbar/>
-    <RunOffer/>
-    if not drawing.shows_home { <Errands advice={trial.advice}/> }
-  </div>
 }

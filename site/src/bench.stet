@@ -75,8 +75,8 @@ pub view FreshStart() {
     <button class="tin" on.click={workshop.clear()}>
       <Icon name={icons.square_dashed}/>"Blank yard"
     </button>
-    <button class="tin" on.click={workshop.copy_in(game.place.name, game.place.level)}>
-      <Icon name={icons.stamp}/><span>"Copy {game.place.name}"</span>
+    <button class="tin" on.click={workshop.copy_in(game.last_venue.name, game.last_venue.level)}>
+      <Icon name={icons.stamp}/><span>"Copy {game.last_venue.name}"</span>
     </button>
   </div>
 }

@@ -37,7 +37,7 @@ pub view Board() {
       for (shop, door) in @doors key shop {
         <g transform="translate({center(door).text()})">
           <Door
-            key={game.place.id}
+            key={game.street_id}
             shop={shop}
             is_returned={not @scene.thieves.any(thief => thief.sack.has(shop))}
           />

@@ -32,7 +32,7 @@ pub fn perform(command: Action) {
   }
 }
 
-pub view Toolbar() {
+pub view Toolbar(children: view()) {
   <div class="toolbar">
     <button class="tin" disabled={game.play.steps == 0} on.click={game.undo()}>
       <Icon name={icons.undo_2}/>"Undo"
@@ -43,14 +43,18 @@ pub view Toolbar() {
     <button class="tin" disabled={game.play.steps == 0} on.click={game.restart()}>
       <Icon name={icons.rewind}/>"Restart"
     </button>
-    if game.screen == :trial {
-      <button class="tin bright" on.click={game.end_trial()}>
-        <Icon name={icons.paintbrush}/>"Paint"
-      </button>
-    } else {
-      <button class="tin bright" disabled={game.outcome == :solved} on.click={game.ask_for_hint()}>
-        <Icon name={icons.lightbulb}/>"Hint"
-      </button>
-    }
+    children()
   </div>
+}
+
+pub view HintButton() {
+  <button class="tin bright" disabled={game.outcome == :solved} on.click={game.ask_for_hint()}>
+    <Icon name={icons.lightbulb}/>"Hint"
+  </button>
+}
+
+pub view PaintButton() {
+  <button class="tin bright" on.click={game.end_trial()}>
+    <Icon name={icons.paintbrush}/>"Paint"
+  </button>
 }

@@ -118,7 +118,7 @@ view Tile(id: StreetId, name: Str, standings: ledger.standings, children: view()
     class.solved={best is not none}
     href={id.address()}
     aria-label="{name}, {in_words(best, is_begun)}"
-    aria-current={if game.is_showing(id) { "page" }}
+    aria-current={if game.street_id == id { "page" }}
     on.click={on.pick()}
   >
     <span class="picture backdrop-{id.portrait() % 4}">

@@ -8,12 +8,13 @@ import ./drawing
 import ./forecast { thief_names }
 import ./game
 import ./motion
+import ./venue { Venue }
 
-pub view NamePlate() {
-  live par = if game.place.has_painters_par { "painter's par" } else { "par" }
+pub view NamePlate(venue: Venue) {
+  live par = if venue.has_painters_par { "painter's par" } else { "par" }
 
-  <Plate portrait={game.place.id.portrait()} district={game.place.district} name={game.place.name}>
-    "{game.play.steps.with_noun("step", "steps")} · {@par} {game.place.level.par()}"
+  <Plate portrait={venue.id.portrait()} district={venue.district} name={venue.name}>
+    "{game.play.steps.with_noun("step", "steps")} · {@par} {venue.level.par()}"
   </Plate>
 }
 
@@ -57,8 +58,8 @@ pub view Errands(advice: Str) {
   </div>
 }
 
-pub view Applause() {
-  live extra = game.play.steps - game.place.level.par()
+pub view Applause(venue: Venue) {
+  live extra = game.play.steps - venue.level.par()
 
   <Cheer>
     <p class="verdict">
@@ -66,7 +67,7 @@ pub view Applause() {
         "There is a way that's {@extra.with_noun("step", "steps")} shorter."
       } else if @extra < 0 {
         "You beat the painter by {(-@extra).with_noun("step", "steps")}!"
-      } else if game.place.has_painters_par {
+      } else if venue.has_painters_par {
         "You matched the painter."
       } else {
         "Not one step wasted."
@@ -76,7 +77,7 @@ pub view Applause() {
       <button class="tin" on.click={dance.encore()}>
         <Icon name={icons.rotate_cw}/>"Dance again"
       </button>
-      <button class="tin bright" autofocus on.click={game.go_on()}>
+      <button class="tin bright" autofocus on.click={game.go_on_from(venue.id)}>
         "Next street"<Icon name={icons.arrow_right}/>
       </button>
     </div>
