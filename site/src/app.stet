@@ -17,6 +17,7 @@ import ./gallery
 import ./game
 import ./journal
 import ./help { Help }
+import ./navigation
 import ./placard { Applause, Errands, NamePlate }
 import ./roadblock { Roadblock }
 import ./run_offer { RunOffer }
@@ -37,7 +38,7 @@ view Page() {
 
   <div
     class="page light"
-    on.keydown={match game.screen {
+    on.keydown={match navigation.screen {
       :playing(_) => if @keys.press(event, commands.all) is some(command) {
         commands.perform(command)
       }
@@ -52,12 +53,12 @@ view Page() {
       <button class="tin" aria-label="Streets" on.click={@shows_directory = true}>
         <Icon name={icons.signpost}/><span class="wide-only">"Streets"</span>
       </button>
-      if game.screen is :workshop {
-        <button class="tin" aria-label="Back to the street" on.click={game.leave_workshop()}>
+      if navigation.screen is :workshop {
+        <button class="tin" aria-label="Back to the street" on.click={navigation.leave_workshop()}>
           <Icon name={icons.arrow_left}/><span class="wide-only">"Back to the street"</span>
         </button>
       } else {
-        <button class="tin" aria-label="Paint a street" on.click={game.go_to_workshop()}>
+        <button class="tin" aria-label="Paint a street" on.click={navigation.go_to_workshop()}>
           <Icon name={icons.paintbrush}/><span class="wide-only">"Paint a street"</span>
         </button>
       }
@@ -67,7 +68,7 @@ view Page() {
       <SoundSwitch/>
     </header>
     <main>
-      match game.screen {
+      match navigation.screen {
         :playing(:street(venue)) => <Street venue={venue}/>
         :playing(:trial(_)) => <Trial/>
         :workshop => <Workshop/>

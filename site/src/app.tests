@@ -1,7 +1,5 @@
 import test_tabs { css, open_tab, wait }
-import ./parcel
-import ./testing/player { name_shown, score_shown, verdict_shown }
-import ./testing/samples
+import ./testing/player { score_shown }
 import ./town
 
 with test_tabs
@@ -48,17 +46,6 @@ test "a restart can be redone, and a new step may interrupt the rewind" {
   expect score_shown(tab) == "2 steps · par 5" and tab.is_disabled("Redo")
 }
 
-test "the address chooses the street" {
-  tab = open_tab("/?street=14")
-  expect name_shown(tab) == "Two on Watch"
-  expect tab.texts(css(".address")) == ["No. 14 · Contrary Winds"]
-}
-
-test "an address that names no street opens the first" {
-  tab = open_tab("/?street={each("0", "-3", "ten", "", "99999999999999999999")}")
-  expect name_shown(tab) == "One Good Turn" and tab.address() == "/?street=1"
-}
-
 test "only the chosen guardian steps, and undo goes back to the one that stepped" {
   tab = open_tab("/?street=14")
   tab.click("Green Zangbeto, counterclockwise")
@@ -72,16 +59,6 @@ test "only the chosen guardian steps, and undo goes back to the one that stepped
   expect tab.attribute("Crimson Zangbeto, clockwise", "aria-pressed") == "true"
   tab.press("z")
   expect tab.attribute("Green Zangbeto, counterclockwise", "aria-pressed") == "true"
-}
-
-test "the last designed street leads on to a seeded one, which can be solved at par" {
-  tab = open_tab("/?street=36")
-  player.walk_home(tab, town.designs[35].solution)
-  tab.click("Next street")
-  expect tab.texts(css(".address")) == ["No. 37 · The Long Night"]
-  player.press_moves(tab, town.visit(37).1.solution)
-  player.see_home(tab)
-  expect verdict_shown(tab) == "Not one step wasted."
 }
 
 test "the keys rest while the help is open, and work again once it's closed" {
@@ -137,25 +114,4 @@ test "pressing things at random breaks nothing" {
   tab = open_tab("/?street={each(1, 33)}")
   tab.run_random_steps(40)
   expect tab.count(css(".board")) == 1
-}
-
-test "the last street of all leads round to the first" {
-  set_time_limit(120s)
-  tab = open_tab("/?street=9999")
-  player.walk_home(tab, "1>v^<< 2^ 1> 2^ 1v^v^>")
-  expect score_shown(tab) == "13 steps · par 13"
-  tab.click("Next street")
-  expect tab.address() == "/?street=1" and name_shown(tab) == "One Good Turn"
-}
-
-test "an address that names both kinds of street goes by the painted one, even if it's damaged" {
-  tab = open_tab("{samples.address_of(samples.mas_yard())}&street=5")
-  expect name_shown(tab) == "Ma's Yard 2"
-  tab.visit("/?street=5&painted={parcel.pack(samples.mas_yard())}")
-  expect name_shown(tab) == "Ma's Yard 2"
-
-  tab.visit("/?street=5&painted=00")
-  expect tab.is_visible("This street can't be opened.")
-  for key in ["right", "f"] { tab.press(key) }
-  expect player.all_saved(tab) == []
 }

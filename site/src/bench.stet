@@ -1,8 +1,8 @@
 // The signboards beside the draft: its name and size, and what it still needs.
 import icons { Icon }
 import ./art/lettering { Lettering }
-import ./game
 import ./name { Name }
+import ./navigation
 import ./par { Verdict }
 import ./plan { Side, longest_side, shortest_side }
 import ./share { Share }
@@ -75,8 +75,11 @@ pub view FreshStart() {
     <button class="tin" on.click={workshop.clear()}>
       <Icon name={icons.square_dashed}/>"Blank yard"
     </button>
-    <button class="tin" on.click={workshop.copy_in(game.last_venue.name, game.last_venue.level)}>
-      <Icon name={icons.stamp}/><span>"Copy {game.last_venue.name}"</span>
+    <button
+      class="tin"
+      on.click={workshop.copy_in(navigation.last_venue.name, navigation.last_venue.level)}
+    >
+      <Icon name={icons.stamp}/><span>"Copy {navigation.last_venue.name}"</span>
     </button>
   </div>
 }
@@ -106,7 +109,7 @@ pub view Checklist() {
       <button class="tin" disabled={workshop.layout is none} on.click={workshop.search()}>
         <Icon name={icons.search}/>"Find a way home"
       </button>
-      <button class="tin" disabled={workshop.layout is none} on.click={game.start_trial()}>
+      <button class="tin" disabled={workshop.layout is none} on.click={navigation.start_trial()}>
         <Icon name={icons.footprints}/>"Try it"
       </button>
       <button

@@ -3,6 +3,7 @@ import icons { Icon }
 import widgets/shortcuts { Command }
 import ./game
 import ./grid { Direction }
+import ./navigation
 
 pub type Action = step(Direction) | switch | undo | redo | restart | hint | run
 
@@ -54,7 +55,7 @@ pub view HintButton() {
 }
 
 pub view PaintButton() {
-  <button class="tin bright" on.click={game.end_trial()}>
+  <button class="tin bright" on.click={navigation.end_trial()}>
     <Icon name={icons.paintbrush}/>"Paint"
   </button>
 }

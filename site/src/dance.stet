@@ -2,6 +2,7 @@
 import ./choreography
 import ./drawing
 import ./game
+import ./navigation
 import ./point { Point }
 
 const turns_a_second = 2.6
@@ -28,7 +29,7 @@ pub fn encore() { @encores += 1 }
 
 // One solved street may follow straight after another.
 task forget_encores {
-  restart on game.openings
+  restart on navigation.openings
 
   @encores = 0
 }

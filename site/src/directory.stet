@@ -5,6 +5,7 @@ import ./art/haircuts { Portrait }
 import ./art/lettering { Lettering }
 import ./game
 import ./ledger
+import ./navigation
 import ./notice { Notice }
 import ./progress { Score }
 import ./town { StreetNumber }
@@ -40,7 +41,7 @@ view Outskirts(standings: ledger.standings, on.pick) {
   var wanted: StreetNumber? = none
 
   fn go() {
-    game.go_to(@wanted else return)
+    navigation.go_to(@wanted else return)
     on.pick()
   }
 
@@ -88,7 +89,7 @@ view PaintedStreets(standings: ledger.standings, on.pick) {
       is_destructive: true,
     ) {
       standings.remove(code)
-      game.read_back(:painted(code))
+      navigation.read_back(:painted(code))
     }
   }
 

@@ -9,6 +9,7 @@ import ./run
 import ./street { Position }
 import ./testing/player { crier_says, score_shown }
 import ./testing/plays { Designed }
+import ./town { StreetNumber }
 
 with test_tabs
 

@@ -157,39 +157,3 @@ test "another tab's later change replaces one that couldn't be saved" {
   first.close()
   expect steps_shown(open_tab("/?street=6")) == 2
 }
-
-test "an address with no street opens the one that was last stepped in" {
-  tab = open_tab("/?street=6")
-  walk(tab, "v")
-  go_to_street(tab, 33)
-  fresh = open_tab(each("/", "/?street=ten"))
-  expect fresh.address() == "/?street=6" and steps_shown(fresh) == 1
-}
-
-test "a step in any tab chooses that street, and an undo or a redo doesn't" {
-  (first, second) = (open_tab("/?street=6"), open_tab("/?street=8"))
-  walk(first, "v")
-  walk(second, ">")
-  for key in ["z", "y"] { first.press(key) }
-  expect open_tab("/").address() == "/?street=8"
-  walk(first, "^")
-  expect open_tab("/").address() == "/?street=6"
-}
-
-test "an address with no street passes over the last one only while it stands solved" {
-  walk(open_tab("/?street=6"), "v")
-  tab = open_tab("/?street=1")
-  walk(tab, ">>><>")
-  expect open_tab("/").address() == "/?street=2"
-  tab.press(each("z", "r"))
-  expect open_tab("/").address() == "/?street=1"
-}
-
-test "an address with no street goes by the old scores, if no last street can be read" {
-  tab = test_tabs.open_blank_tab()
-  tab.store(:local, "progress", `{"best":[[1,{"steps":5,"par":5}]],"last_solved":1}`)
-  tab.store(:local, "last-street", each(none, "0", "10000", "["))
-  tab.visit("/")
-  tab.click("Streets")
-  expect tab.address() == "/?street=2" and tab.is_visible("Street 1, solved in 5 steps, par 5")
-}

@@ -8,6 +8,7 @@ import ./drawing
 import ./forecast { thief_names }
 import ./game
 import ./motion
+import ./navigation
 import ./venue { Venue }
 
 pub view NamePlate(venue: Venue) {
@@ -77,7 +78,7 @@ pub view Applause(venue: Venue) {
       <button class="tin" on.click={dance.encore()}>
         <Icon name={icons.rotate_cw}/>"Dance again"
       </button>
-      <button class="tin bright" autofocus on.click={game.go_on_from(venue.id)}>
+      <button class="tin bright" autofocus on.click={navigation.go_on_from(venue.id)}>
         "Next street"<Icon name={icons.arrow_right}/>
       </button>
     </div>

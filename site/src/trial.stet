@@ -2,6 +2,7 @@
 import icons { Icon }
 import ./draft { longest_win }
 import ./game
+import ./navigation
 import ./placard { Cheer, Plate }
 import ./workshop
 
@@ -29,7 +30,7 @@ pub view TrialVerdict() {
         "That wins, but the draft has since been changed in another tab."
       }
     </p>
-    <button class="tin bright" autofocus on.click={game.end_trial()}>
+    <button class="tin bright" autofocus on.click={navigation.end_trial()}>
       <Icon name={icons.paintbrush}/>"Back to the workshop"
     </button>
   </Cheer>

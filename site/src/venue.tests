@@ -21,27 +21,6 @@ test "a painted street opens from its address, keeps its steps, and dances when 
   expect tab.address() == "/?street=1" and steps_shown(tab) == 0
 }
 
-test "a painted street leads on to the first numbered one that's unsolved" {
-  walk(open_tab("/?street=1"), ">>><>")
-  walk(open_tab("/?street=4"), ">>^v^v^")
-  tab = open_tab(address_of(mas_yard()))
-  player.walk_home(tab, ">><v^><")
-  tab.click("Next street")
-  expect tab.address() == "/?street=2"
-}
-
-test "an address with no street goes by the last step, whether it was painted or numbered" {
-  (painted, numbered) = (open_tab(address_of(mas_yard())), open_tab("/?street=6"))
-  walk(painted, ">")
-  walk(numbered, "v")
-  painted.press("z")
-  expect open_tab("/").address() == "/?street=6"
-  walk(painted, ">")
-  expect open_tab("/").address() == address_of(mas_yard())
-  painted.store(:local, "last-painted", each(`"00"`, "["))
-  expect open_tab("/").count(css(".board")) == 1
-}
-
 test "two addresses are two streets, even if only their names differ" {
   walk(open_tab(address_of(mas_yard())), ">>")
   expect steps_shown(open_tab(address_of(mas_yard().changed("Pa's Yard", mas_yard().plan)))) == 0
