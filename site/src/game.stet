@@ -9,9 +9,12 @@ import ./rules { Move }
 import ./setting { Setting }
 import ./venue
 
+// The page holds this street until it has read its address.
+pub live first_venue = venue.numbered(1)
+
 // This is none while the game is put away.
-var setting: Setting? = :street(venue.first)
-pub var play = Play(venue.first.level.layout())
+var setting: Setting? = :street(@first_venue)
+pub var play = Play(@first_venue.level.layout())
 
 // The guardian that the player is leading.
 pub var chosen = 0
@@ -100,9 +103,9 @@ pub fn restart() {
 
 pub fn ask_for_hint() {
   // A hint may fall back on a street's solution, and a draft may have none.
-  some(:street(played)) = @setting else return
+  some(:street(venue)) = @setting else return
   if @outcome == :solved { return }
-  @guidance = hint.guide(played.level, @play, @guidance.route)
+  @guidance = hint.guide(venue.level, @play, @guidance.route)
   found = hint.along(@play, @guidance.route.moves)
   if found is some(:step(move)) { choose(move.guardian) }
   @shown_hint = found

@@ -11,13 +11,13 @@ import ./workshop
 // A roadblock stands in for a street whose address is damaged.
 pub type Screen = playing(Setting) | workshop | roadblock
 
-pub var screen = Screen.playing(:street(venue.first))
+pub var screen = Screen.playing(:street(game.first_venue))
 
 // This goes up each time that a screen is opened, even if it's the same one again.
 pub var openings = 0
 
 // The last street that an address named. The workshop can copy it, and leads back to it.
-pub var last_venue = venue.first
+pub var last_venue = game.first_venue
 
 // The address names the street, so that one can be sent to a friend, and Back works.
 task follow_address {

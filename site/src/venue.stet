@@ -49,8 +49,6 @@ pub data Venue {
   has_painters_par: Bool = false,
 }
 
-pub const first = numbered(1)
-
 // This is none if a painted street's address is damaged.
 pub fn open(id: StreetId) -> Venue? {
   match id {
@@ -59,7 +57,7 @@ pub fn open(id: StreetId) -> Venue? {
   }
 }
 
-fn numbered(number: StreetNumber) -> Venue {
+pub fn numbered(number: StreetNumber) -> Venue {
   (place, level) = town.visit(number)
   district = "No. {number} · {place.quarter}"
   Venue { id: :numbered(number), name: place.name, district, advice: place.advice, level }
