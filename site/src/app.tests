@@ -8,6 +8,19 @@ test "the painted title can be read as text" {
   expect open_tab("/").texts(css("h1")) == ["Every Sign Points Home"]
 }
 
+test "the first street is won as README.md shows" {
+  tab = open_tab("/?street=1")
+  for way in ["right", "right", "down"] {
+    tab.press("right")
+    expect player.crier_says(tab) == "Next, the thief runs {way}."
+  }
+
+  tab.press("f")
+  player.see_home(tab)
+  expect player.crier_says(tab) == "Everything is home. The elders will take it from here."
+  expect tab.is_visible("All home!") and score_shown(tab) == "5 steps · par 5"
+}
+
 test "a step moves the guardian, swings the sign and moves the thief" {
   tab = open_tab("/")
   for _ in 0..3 { tab.click("Step right") }
