@@ -1,4 +1,5 @@
 // The game that's being played, and what the player can do in it.
+import ./bookmark { Bookmark }
 import ./change { Change }
 import ./drawing
 import ./grid { Direction }
@@ -54,7 +55,10 @@ fn begin(take play: Play) {
 fn draw_and_keep(change: Change) {
   clear_marks()
   drawing.follow(@play, change)
-  if @setting is some(setting) { setting.keep(@play, change) }
+  if @setting is some(setting) {
+    if @play.is_solved() { setting.keep_win(change, @play.moves) }
+    setting.keep_steps(change, id => Bookmark(id, @play))
+  }
 }
 
 fn clear_marks() {

@@ -6,6 +6,7 @@ import ./ledger
 import ./level { Layout }
 import ./play { Play }
 import ./progress { Score }
+import ./rules { Move }
 import ./venue { StreetId, Venue }
 import ./workshop
 
@@ -24,22 +25,22 @@ pub fn Setting.resume(self) -> Play {
   }
 }
 
-// Only a real change may be kept, or it would overwrite a later one from another tab.
-pub fn Setting.keep(self, play: Play, change: Change) {
-  // A win that's redone counts only if it's missing, as when it was damaged or couldn't be saved.
-  is_new_win = play.is_solved() and (change.takes_steps() or not @has_win())
+// Only a real change may be kept, or it would overwrite a later one from another tab. A trial keeps
+// no steps. This isn't given the Play itself, since the page would copy all of a long one.
+pub fn Setting.keep_steps(self, change: Change, bookmark_for: fn(StreetId) -> Bookmark) {
+  :street(venue) = self else return
+  journal.write(venue.id, bookmark_for(venue.id))
+  ledger.list(venue.id, venue.name)
+  if change.takes_steps() { journal.set_last_street(venue.id) }
+}
 
+// A win that's redone counts only if it's missing, as when it was damaged or couldn't be saved.
+pub fn Setting.keep_win(self, change: Change, moves: [Move]) {
+  if change == :redone and @has_win() { return }
   match self {
-    :street(venue) => {
-      if is_new_win {
-        ledger.record(venue.id, venue.name, Score { steps: play.steps, par: venue.level.par() })
-      }
-
-      journal.write(venue.id, Bookmark(venue.id, play))
-      ledger.list(venue.id, venue.name)
-      if change.takes_steps() { journal.set_last_street(venue.id) }
-    }
-    :trial(_) => if is_new_win { workshop.record_win(play.moves) }
+    :street(venue) =>
+      ledger.record(venue.id, venue.name, Score { steps: moves.size, par: venue.level.par() })
+    :trial(_) => workshop.record_win(moves)
   }
 }
 
